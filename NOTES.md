@@ -1,0 +1,14 @@
+# Notes
+
+## Open questions about the spec
+- **Are two tokens that differ only in cost the same token?** Here they are, and the cheaper one is used. Otherwise two readings could look exactly alike.
+- **Do readings disagree where their tokens match and their trees don't?** Here they don't. A disagreement is about tokens, which are what the recognizer was unsure of.
+- **What kind of number is a cost?** Here it's a whole number, since sums have to be exact. A caller with probabilities scales and rounds their logarithms.
+
+## Rules that must always hold
+1. Every reading follows one unbroken path, from the lattice's start to its end.
+2. Every reading's tree fits the grammar, and its leaves are that path.
+3. A reading's cost is exactly the sum of its token and rule costs.
+4. Readings come cheapest first, and no cheaper reading is left out.
+5. The same token path is never returned twice.
+6. The disagreements show every place where the readings take different tokens, and no other.

@@ -1,0 +1,3 @@
+# uncertain
+
+A Stet package that finds the cheapest grammatical readings through a lattice of alternative tokens.

@@ -1,0 +1,3 @@
+// Finds the cheapest grammatical readings through a lattice of alternative tokens.
+
+pub module
