@@ -1,0 +1,21 @@
+// A grammar's rules, as the caller gives them.
+
+// Says that `head` can stand for the symbols of `body`, in order. Each symbol is matched by a token
+// of that kind, or by a rule with that head.
+pub data Rule { head: Text, body: List<Text>, cost: Int = 0 }
+
+// Makes a rule from a body whose symbols are separated by spaces, as in Rule("sum", "sum + term").
+pub fn Rule.new(head: Str, body: Str, cost: Int = 0) -> Rule {
+  Rule { head, body: body.words().map(word => copy word), cost }
+}
+
+pub type GrammarError = no_start_rule(Text) | unsupported_rule(Int)
+
+GrammarError is Shown {
+  fn text(self) -> Text {
+    match self {
+      :no_start_rule(symbol) => "no rule has the start symbol {symbol} as its head"
+      :unsupported_rule(rule) => "rule {rule} has an empty body or a negative cost"
+    }
+  }
+}
