@@ -1,0 +1,150 @@
+// The parser. It fills in a shortlist of matches for each symbol over each span of the lattice.
+//
+// It goes through the columns in order, and finishes the spans that end at each one from the
+// shortest to the longest. So both halves of a pair are final before they're combined.
+
+import ./derivations { Derivations, Parts }
+import ./paths { Paths }
+import ./shortlist { Match, Ranking }
+import ./tables { Pair, Tables }
+import ./tokens { Columns, Token }
+
+// The shortlist of each symbol that matches one span.
+type Span = Map<Size, List<Match>>
+
+// A pair that has its left half, which starts at `origin`. `left` is an index in Chart.lefts.
+type Waiting { pair: Pair, origin: Int, left: Size }
+
+type Chart {
+  tables: read Tables,
+  ranking: Ranking,
+  // The unfinished spans that end at the current column, by the column where they start.
+  open_spans: Map<Int, Span> = Map(),
+  open_origins: Heap<Int> = Heap(),
+  // The pairs that need a symbol to start at a column, by that column and symbol.
+  waiting: Map<(Int, Size), List<Waiting>> = Map(),
+  lefts: List<List<Match>> = [],
+}
+
+// The start symbol's best matches over the whole lattice, and what they refer to.
+pub data Found { matches: List<Match>, derivations: Derivations }
+
+pub fn find_best(tables: Tables, tokens: [Token], columns: Columns, count: Int) -> Found {
+  paths = Paths.new(columns.edges.size)
+  ranking = Ranking { capacity: count, paths, derivations: Derivations.new() }
+  var chart = Chart { tables, ranking }, matches = List<Match>()
+  for column, arriving in columns.arriving {
+    for at in arriving {
+      edge = columns.edges[at]
+      chart.scan(tokens[edge.token], edge.token, edge.from, at)
+    }
+
+    while chart.open_origins.pop(is_later) is some(origin) {
+      var span = chart.open_spans.swap_remove(origin) else panic("an open origin has a span")
+      chart.lift_all(edit span)
+      if origin == 0 and column == columns.arriving.size - 1 {
+        matches = span.swap_remove(tables.start) else []
+      }
+
+      for symbol, shortlist in span {
+        chart.complete_pairs(symbol, origin, shortlist)
+        chart.begin_pairs(symbol, origin, column, shortlist)
+      }
+    }
+  }
+
+  Found { matches, derivations: take chart.ranking.derivations }
+}
+
+fn is_later(a: Int, b: Int) -> Bool { a > b }
+
+// Returns a symbol's shortlist for the span from `origin` to the current column.
+fn open_shortlist(
+  edit spans: Map<Int, Span>,
+  edit origins: Heap<Int>,
+  origin: Int,
+  symbol: Size,
+) -> edit List<Match> {
+  if not spans.has(origin) { origins.push(origin, is_later) }
+  spans.get_or_insert(origin, Span()).get_or_insert(symbol, [])
+}
+
+fn Chart.scan(edit self, token: Token, index: Int, origin: Int, edge: Int) {
+  symbol = @tables.names.get(token.kind) else return
+  edit shortlist = open_shortlist(edit @open_spans, edit @open_origins, origin, symbol)
+  _ = @ranking.offer(edit shortlist, token.cost, @ranking.paths.single(edge), :token(index))
+}
+
+// Applies lifts within a span until no shortlist improves. Rules may form a loop, but going around
+// one never makes a path cheaper, so this ends.
+fn Chart.lift_all(edit self, edit span: Span) {
+  var due = Deque<Size>(), is_due = Set<Size>()
+  for symbol, _ in span {
+    due.push_back(symbol)
+    is_due.add(symbol)
+  }
+
+  while due.pop_front() is some(symbol) {
+    _ = is_due.swap_remove(symbol)
+    if @tables.lifts[symbol].is_empty() { continue }
+    children = copy span[symbol]
+    for lift in @tables.lifts[symbol] {
+      edit shortlist = span.get_or_insert(lift.parent, [])
+      for child in children {
+        parts = Parts { rule: lift.rule, left: child.derivation, right: none }
+        match @ranking.offer(edit shortlist, child.cost + lift.cost, child.path, :joined(parts)) {
+          :added => if is_due.add(lift.parent) { due.push_back(lift.parent) }
+          :known => {}
+          :outranked => break
+        }
+      }
+    }
+  }
+}
+
+// Uses a finished shortlist as the right half of each pair that was waiting for it.
+fn Chart.complete_pairs(edit self, symbol: Size, origin: Int, rights: [Match]) {
+  for waiting in @waiting.get((origin, symbol)) else return {
+    pair = waiting.pair
+    edit shortlist =
+      open_shortlist(edit @open_spans, edit @open_origins, waiting.origin, pair.parent)
+    combine(edit @ranking, edit shortlist, pair, @lefts[waiting.left], rights)
+  }
+}
+
+// Uses a finished shortlist as the left half of each pair that starts with its symbol.
+fn Chart.begin_pairs(edit self, symbol: Size, origin: Int, column: Int, shortlist: [Match]) {
+  left = @lefts.size
+  for pair in @tables.pairs[symbol] {
+    if @lefts.size == left { @lefts.push(copy shortlist) }
+    @waiting.get_or_insert((column, pair.right), []).push(Waiting { pair, origin, left })
+  }
+}
+
+// Offers each left match followed by each right one. Both are sorted, so once a combination is
+// outranked, so is every one that's as far down both lists.
+fn combine(
+  edit ranking: Ranking,
+  edit shortlist: List<Match>,
+  pair: Pair,
+  lefts: [Match],
+  rights: [Match],
+) {
+  var usable = rights.size
+  for left in lefts {
+    var rank = 0
+    while rank < usable {
+      right = rights[rank]
+      cost = left.cost + right.cost + pair.cost
+      if ranking.is_too_dear(shortlist, cost) { break }
+
+      path = ranking.paths.join(left.path, right.path)
+      parts = Parts { rule: pair.rule, left: left.derivation, right: right.derivation }
+      if ranking.offer(edit shortlist, cost, path, :joined(parts)) is :outranked { break }
+      rank += 1
+    }
+
+    usable = rank
+    if usable == 0 { return }
+  }
+}

@@ -1,0 +1,38 @@
+import ./rules { Rule }
+import ./tables { tables_of }
+import ./tokens { Lattice, columns_of }
+
+fn mark(from: Int, to: Int, kind: Str, cost: Int) -> Token {
+  Token { from, to, kind, text: kind, cost }
+}
+
+fn best_costs(rules: [Rule], end: Int, tokens: [Token], count: Int) -> List<Int> {
+  columns = columns_of(Lattice { start: 0, end, tokens })
+  find_best(tables_of("s", rules), tokens, columns, count).matches.map(found => Int(found.cost))
+}
+
+test "a cheaper path that doesn't fit the grammar is passed over" {
+  tokens = [mark(0, 1, "a", 1), mark(0, 1, "b", 20), mark(1, 2, "a", 300), mark(0, 2, "c", 0)]
+  expect best_costs([Rule("s", "b a", 4000)], 2, tokens, 9) == [4320]
+}
+
+test "a path with many trees is found once" {
+  tokens = List.filled_by(6, at => mark(at, at + 1, "a", 1)) + [mark(2, 4, "a", 50)]
+  expect best_costs([Rule("s", "s s"), Rule("s", "a")], 6, tokens, 9) == [6, 54]
+}
+
+test "rules that form a loop give the cheapest way around it" {
+  rules = [Rule("s", "t"), Rule("t", "s"), Rule("s", "a", 9), Rule("t", "u", 1), Rule("u", "a", 2)]
+  expect best_costs(rules, 1, [mark(0, 1, "a", 0)], 9) == [3]
+}
+
+test "only as many matches are found as were asked for" {
+  var tokens = List<Token>()
+  for at in 0..3 {
+    tokens.extend([mark(at, at + 1, "a", 0), mark(at, at + 1, "b", 1 << at)])
+  }
+
+  rules = [Rule("s", "x x x"), Rule("x", "a"), Rule("x", "b")]
+  count = each(0..10)
+  expect best_costs(rules, 3, tokens, count) == List.filled_by(min(count, 8), cost => cost)
+}
