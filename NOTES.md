@@ -12,3 +12,9 @@
 4. Readings come cheapest first, and no cheaper reading is left out.
 5. The same token path is never returned twice.
 6. The disagreements show every place where the readings take different tokens, and no other.
+
+## Other rules
+- Tokens that reach outside the lattice's start and end are ignored, but one that doesn't move forward is refused wherever it is.
+- Of tokens that differ only in cost, a path names the first of the cheapest.
+- A token may have the kind of a rule's head, and then stands for that whole symbol, even the start symbol.
+- Which tree is returned when a path has several at the same lowest cost is not specified, but it's the same on every run.

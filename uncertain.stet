@@ -1,9 +1,47 @@
-// Finds the cheapest grammatical readings through a lattice of alternative tokens.
+// Finds the cheapest grammatical readings through a lattice of alternative tokens, such as the
+// competing guesses of a handwriting, scanning or speech recognizer.
 
 pub module
 
+import ./src/chart
+import ./src/readings
+import ./src/rules
+import ./src/tables
 import ./src/tokens
 
 pub type Token = tokens.Token
 pub type Lattice = tokens.Lattice
 pub type LatticeError = tokens.LatticeError
+
+pub type Rule = rules.Rule
+pub type GrammarError = rules.GrammarError
+
+pub type Reading = readings.Reading
+pub type Node = readings.Node
+pub type Source = readings.Source
+pub type CostOverflow = readings.CostOverflow
+
+// A set of rules that's ready to parse with. Make it once, and use it for any number of lattices.
+pub type Grammar { pub readonly start: Text, pub readonly rules: List<Rule>, tables: tables.Tables }
+
+// Every reading will have `start` at the root of its tree.
+pub fn Grammar.new(start: Str, take all_rules: List<Rule>) -> Grammar fails GrammarError {
+  Grammar { start, tables: tables.tables_of(start, all_rules), rules: all_rules }
+}
+
+pub data Parse { readings: List<Reading> }
+
+// Returns the `count` cheapest readings, or all of them if there are fewer. Each has a different
+// path, with the cheapest tree that the path has. Of two that cost the same, the first is the one
+// whose token comes earlier in the lattice's list, at the point where their paths part.
+pub fn Grammar.parse(self, lattice: Lattice, count: Int) -> Parse
+    fails LatticeError | CostOverflow {
+  require count >= 0
+
+  found = chart.find_best(@tables, lattice.tokens, tokens.columns_of(lattice), count)
+  best = found.matches.map(each => {
+    readings.reading_of(@rules, lattice.tokens, found.derivations, each.derivation, each.cost)
+  })
+
+  Parse { readings: best }
+}

@@ -7,6 +7,11 @@ pub data Token { from: Int, to: Int, kind: Text, text: Text, cost: Int = 0 }
 // rise through the input, and the tokens may be in any order.
 pub data Lattice { start: Int, end: Int, tokens: List<Token> }
 
+// Joins the texts of a path's tokens, which are given by their indexes.
+pub fn Lattice.text(self, path: [Int], separator: Str = " ") -> Text {
+  path.map(token => @tokens[token].text[..]).join(separator)
+}
+
 // The number in `not_forward` is an index in the lattice's tokens.
 pub type LatticeError = ends_before_start | not_forward(Int)
 

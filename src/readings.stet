@@ -1,0 +1,102 @@
+// A reading and its tree, as the caller gets them.
+
+import ./derivations { DerivationId, Derivations }
+import ./rules { Rule }
+import ./tokens { Lattice, Token }
+
+// `path` has the indexes of the reading's tokens in the lattice, from start to end. `tree` lists
+// each node after its children, so the root is last. It's flat because a long input can have a tree
+// that's too deep for recursion.
+pub data Reading { cost: Int, path: List<Int>, tree: List<Node> }
+
+// A symbol that matches `path[first..end]`. Its cost includes everything below it.
+pub data Node { symbol: Text, first: Int, end: Int, cost: Int, source: Source }
+
+// A leaf has the index of its token in the lattice. A branch has the index of its rule in the
+// grammar, and the index in the tree of a child for each symbol in that rule's body.
+pub type Source = leaf(Int) | branch(Int, List<Int>)
+
+// The cost of a reading that would be returned, or of a part of its tree, doesn't fit in an Int.
+pub data CostOverflow {}
+
+CostOverflow is Shown {
+  fn text(self) -> Text { "a reading's cost doesn't fit in 64 bits" }
+}
+
+type Visit = token(Int) | rule(Int)
+
+// Lists a derivation's tokens and rules from left to right, with each rule after its body.
+fn visits(derivations: Derivations, root: DerivationId) -> List<Visit> {
+  var backward = List<Visit>(), pending: List<DerivationId> = [root]
+  while pending.pop() is some(id) {
+    match derivations.all[id] {
+      :token(token) => backward.push(:token(token))
+      :joined(parts) => {
+        if parts.rule is some(rule) { backward.push(:rule(rule)) }
+        if parts.left is some(left) { pending.push(left) }
+        if parts.right is some(right) { pending.push(right) }
+      }
+    }
+  }
+
+  backward.reversed()
+}
+
+pub fn reading_of(
+  rules: [Rule],
+  tokens: [Token],
+  derivations: Derivations,
+  root: DerivationId,
+  total: i128,
+) -> Reading fails CostOverflow {
+  var path = List<Int>(), tree = List<Node>(), parentless = List<Int>()
+  for visit in visits(derivations, root) {
+    match visit {
+      :token(index) => {
+        Token { kind, cost, .. } = tokens[index]
+        first = path.size
+        path.push(index)
+        tree.push(Node { symbol: kind, first, end: path.size, cost, source: :leaf(index) })
+      }
+      :rule(index) => {
+        rule = rules[index]
+        children = parentless.split_off(parentless.size - rule.body.size)
+        first = if children.first() is some(child) { tree[child].first } else { path.size }
+        cost = narrowed(children.sum(child => i128(tree[child].cost)) + rule.cost)
+        source = Source.branch(index, children)
+        tree.push(Node { symbol: rule.head, first, end: path.size, cost, source })
+      }
+    }
+
+    parentless.push(tree.size - 1)
+  }
+
+  Reading { cost: narrowed(total), path, tree }
+}
+
+fn narrowed(cost: i128) -> Int fails CostOverflow { Int.of(cost) else fail CostOverflow {} }
+
+type Piece = node(Int) | close
+
+// Writes the tree for people to read, as in "[sum [term 1] + [term 2]]".
+pub fn Reading.tree_text(self, lattice: Lattice) -> Text {
+  var text = "", pending: List<Piece> = [:node(@tree.size - 1)]
+  while pending.pop() is some(piece) {
+    :node(at) = piece else {
+      text.add("]")
+      continue
+    }
+
+    if not text.is_empty() { text.add(" ") }
+    match @tree[at].source {
+      :leaf(token) => text.add(lattice.tokens[token].text)
+      :branch(_, children) => {
+        text.add("[{@tree[at].symbol}")
+        pending.push(:close)
+        for child in reverse children { pending.push(:node(child)) }
+      }
+    }
+  }
+
+  text
+}
