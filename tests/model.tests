@@ -1,0 +1,132 @@
+// Compares the parser with a slow model that lists every path, and parses each one alone.
+
+import random
+import uncertain { Grammar, Lattice, Rule, Token }
+
+fn same_guess(a: Token, b: Token) -> Bool { Token { ..a, cost: 0 } == Token { ..b, cost: 0 } }
+
+fn paths_from(lattice: Lattice, position: Int) -> List<List<Int>> {
+  if position == lattice.end { return [[]] }
+
+  var paths = List<List<Int>>()
+  for index, token in lattice.tokens {
+    if token.from != position { continue }
+    var is_repeat = false
+    for other_index, other in lattice.tokens {
+      if same_guess(token, other) and (other.cost, other_index) < (token.cost, index) {
+        is_repeat = true
+      }
+    }
+
+    if is_repeat { continue }
+    for rest in paths_from(lattice, token.to) { paths.push([index] + rest) }
+  }
+
+  paths
+}
+
+// The lowest known cost of each symbol over each stretch of a path.
+type Known = Map<(Text, Int, Int), Int>
+
+fn body_cost(known: Known, body: [Text], first: Int, end: Int) -> Int? {
+  if body.is_empty() {
+    return if first == end { 0 } else { none }
+  }
+
+  var costs = List<Int>()
+  for cut in first..=end {
+    before = known.get((body[0], first, cut)) else continue
+    after = body_cost(known, body[1..], cut, end) else continue
+    costs.push(before + after)
+  }
+
+  costs.min()
+}
+
+// Applies every rule to every stretch, until nothing gets cheaper.
+fn path_cost(rules: [Rule], tokens: [Token]) -> Int? {
+  var known = Known(), has_changed = true
+  for at, token in tokens { known[(token.kind, at, at + 1)] = token.cost }
+  while has_changed {
+    has_changed = false
+    for first in reverse 0..tokens.size + 1 {
+      for end in first..=tokens.size {
+        for rule in rules {
+          cost = rule.cost + (body_cost(known, rule.body, first, end) else continue)
+          if known.get((rule.head, first, end)) is some(lowest) and lowest <= cost { continue }
+          known[(rule.head, first, end)] = cost
+          has_changed = true
+        }
+      }
+    }
+  }
+
+  known.get(("s", 0, tokens.size))
+}
+
+// Every grammatical path with its cost, best first.
+fn all_readings(rules: [Rule], lattice: Lattice) -> List<(Int, List<Int>)> {
+  paths_from(lattice, lattice.start)
+    .filter_map(path => (try path_cost(rules, path.map(token => lattice.tokens[token])), path))
+    .sorted()
+}
+
+// There are few names and costs, so that loops, ambiguity, repeats and ties are all common.
+const heads: List<Text> = ["s", "t", "u"]
+const symbols: List<Text> = ["s", "s", "t", "t", "u", "a", "a", "b"]
+const kinds: List<Text> = ["a", "a", "a", "a", "b", "b", "b", "u", "c"]
+
+fn pick(edit rng: random.Rng, names: [Text]) -> Text { names[rng.below(names.size)] }
+
+fn random_rules(edit rng: random.Rng) -> List<Rule> {
+  // Without these, few grammars would match anything.
+  var rules = List<Rule>()
+  for head in heads { rules.push(Rule(head, pick(edit rng, kinds), rng.below(4))) }
+
+  for _ in 0..3 + rng.below(8) {
+    head = pick(edit rng, heads)
+    size = [1, 1, 1, 2, 2, 2, 2, 3, 4][rng.below(9)]
+    body = List.filled_by(size, _ => pick(edit rng, symbols))
+    rules.push(Rule { head, body, cost: rng.below(4) })
+  }
+
+  rng.shuffle(edit rules)
+  rules
+}
+
+fn random_lattice(edit rng: random.Rng) -> Lattice {
+  size = rng.below(6)
+  var tokens = List<Token>()
+  for at in -1..size {
+    for _ in 0..2 + rng.below(3) {
+      to = at + [1, 1, 1, 2, 3][rng.below(5)]
+      (kind, text) = (pick(edit rng, kinds), "{rng.below(2)}")
+      tokens.push(Token { from: at * 10, to: to * 10, kind, text, cost: rng.below(5) - 1 })
+    }
+  }
+
+  rng.shuffle(edit tokens)
+  Lattice { start: 0, end: size * 10, tokens }
+}
+
+// Returns how many readings the seed's grammar and lattice have.
+fn compare_with_model(seed: Int) -> Int {
+  var rng = random.new(seed)
+  (rules, lattice) = (random_rules(edit rng), random_lattice(edit rng))
+  grammar = Grammar("s", rules)
+  expected = all_readings(rules, lattice)
+  for count in [1, 2, 3, 7, 1000] {
+    found = grammar.parse(lattice, count).readings.map(reading => (reading.cost, reading.path))
+    expect found == expected.first_items(count)
+  }
+
+  expected.size
+}
+
+test "the readings are the model's best" (seed: Int) { _ = compare_with_model(seed) }
+
+test "the readings are the model's best, on worlds of which many have more than are asked for" {
+  set_time_limit(120s)
+  sizes = List.filled_by(4000, seed => compare_with_model(seed))
+  expect sizes.count(size => size > 3) > 300
+}
