@@ -39,7 +39,7 @@ pub fn Grammar.parse(self, lattice: Lattice, count: Int) -> Parse
   require count >= 0
 
   found = chart.find_best(@tables, lattice.tokens, tokens.columns_of(lattice), count)
-  best = found.matches.map(each => {
+  best = found.best.map(each => {
     readings.reading_of(@rules, lattice.tokens, found.derivations, each.derivation, each.cost)
   })
 

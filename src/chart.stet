@@ -3,7 +3,7 @@
 // It goes through the columns in order, and finishes the spans that end at each one from the
 // shortest to the longest. So both halves of a pair are final before they're combined.
 
-import ./derivations { Derivations, Parts }
+import ./derivations { DerivationId, Derivations, Parts }
 import ./paths { Paths }
 import ./shortlist { Match, Ranking }
 import ./tables { Pair, Tables }
@@ -27,11 +27,14 @@ type Chart {
 }
 
 // The start symbol's best matches over the whole lattice, and what they refer to.
-pub data Found { matches: List<Match>, derivations: Derivations }
+pub data Found { best: List<Candidate>, derivations: Derivations }
+pub data Candidate { cost: i128, derivation: DerivationId }
 
 pub fn find_best(tables: Tables, tokens: [Token], columns: Columns, count: Int) -> Found {
+  if columns.arriving.size == 1 { return find_empty(tables, count) }
+
   paths = Paths.new(columns.edges.size)
-  ranking = Ranking { capacity: count, paths, derivations: Derivations.new() }
+  ranking = Ranking { capacity: count, paths, derivations: tables.empties.derivations }
   var chart = Chart { tables, ranking }, matches = List<Match>()
   for column, arriving in columns.arriving {
     for at in arriving {
@@ -53,7 +56,18 @@ pub fn find_best(tables: Tables, tokens: [Token], columns: Columns, count: Int) 
     }
   }
 
-  Found { matches, derivations: take chart.ranking.derivations }
+  best = matches.map(found => Candidate { cost: found.cost, derivation: found.derivation })
+  Found { best, derivations: take chart.ranking.derivations }
+}
+
+// A lattice that ends where it starts has one path, with no tokens.
+fn find_empty(tables: Tables, count: Int) -> Found {
+  var best = List<Candidate>()
+  if count > 0 and tables.empties.cheapest[tables.start] is some(empty) {
+    best.push(Candidate { cost: empty.cost, derivation: empty.derivation })
+  }
+
+  Found { best, derivations: tables.empties.derivations }
 }
 
 fn is_later(a: Int, b: Int) -> Bool { a > b }
@@ -91,7 +105,7 @@ fn Chart.lift_all(edit self, edit span: Span) {
     for lift in @tables.lifts[symbol] {
       edit shortlist = span.get_or_insert(lift.parent, [])
       for child in children {
-        parts = Parts { rule: lift.rule, left: child.derivation, right: none }
+        parts = lift.parts(child.derivation)
         match @ranking.offer(edit shortlist, child.cost + lift.cost, child.path, :joined(parts)) {
           :added => if is_due.add(lift.parent) { due.push_back(lift.parent) }
           :known => {}

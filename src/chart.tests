@@ -8,7 +8,7 @@ fn mark(from: Int, to: Int, kind: Str, cost: Int) -> Token {
 
 fn best_costs(rules: [Rule], end: Int, tokens: [Token], count: Int) -> List<Int> {
   columns = columns_of(Lattice { start: 0, end, tokens })
-  find_best(tables_of("s", rules), tokens, columns, count).matches.map(found => Int(found.cost))
+  find_best(tables_of("s", rules), tokens, columns, count).best.map(found => Int(found.cost))
 }
 
 test "a cheaper path that doesn't fit the grammar is passed over" {

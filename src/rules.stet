@@ -1,7 +1,7 @@
 // A grammar's rules, as the caller gives them.
 
 // Says that `head` can stand for the symbols of `body`, in order. Each symbol is matched by a token
-// of that kind, or by a rule with that head.
+// of that kind, or by a rule with that head. An empty body matches no tokens.
 pub data Rule { head: Text, body: List<Text>, cost: Int = 0 }
 
 // Makes a rule from a body whose symbols are separated by spaces, as in Rule("sum", "sum + term").
@@ -9,13 +9,14 @@ pub fn Rule.new(head: Str, body: Str, cost: Int = 0) -> Rule {
   Rule { head, body: body.words().map(word => copy word), cost }
 }
 
-pub type GrammarError = no_start_rule(Text) | unsupported_rule(Int)
+pub type GrammarError = no_start_rule(Text) | empty_cost_overflow(Text) | unsupported_rule(Int)
 
 GrammarError is Shown {
   fn text(self) -> Text {
     match self {
       :no_start_rule(symbol) => "no rule has the start symbol {symbol} as its head"
-      :unsupported_rule(rule) => "rule {rule} has an empty body or a negative cost"
+      :empty_cost_overflow(symbol) => "the cost of an empty {symbol} doesn't fit in 64 bits"
+      :unsupported_rule(rule) => "rule {rule} has a negative cost"
     }
   }
 }

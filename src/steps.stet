@@ -1,6 +1,7 @@
 // Numbers a grammar's symbols, and cuts its rules into steps of at most two symbols.
 //
 // The rule `a = b c d` becomes `prefix = b c` and `a = prefix d`, where the prefix is a new symbol.
+// A rule with an empty body has no steps.
 
 import ./rules { GrammarError, Rule }
 
@@ -31,7 +32,8 @@ pub fn steps_of(start: Str, rules: [Rule]) -> Steps fails GrammarError {
 
   var symbol_count = names.size, all = List<Step>()
   for index, rule in rules {
-    if rule.body.is_empty() or rule.cost < 0 { fail :unsupported_rule(index) }
+    if rule.cost < 0 { fail :unsupported_rule(index) }
+    if rule.body.is_empty() { continue }
     head = names[rule.head]
     body = rule.body.map(name => names[name])
     var left = body[0]

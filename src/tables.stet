@@ -1,11 +1,24 @@
 // Indexes a grammar's steps by the symbol that sets each one going, so that a parse only looks at
 // the rules that its tokens touch.
 
+import ./derivations { DerivationId, Parts }
+import ./empties { Empties, empties_of }
 import ./rules { GrammarError, Rule }
 import ./steps { Step, steps_of }
 
-// Makes a match of `parent` from one match of another symbol, over the same span.
-pub data Lift { parent: Size, head: Size, rule: Int?, cost: i128 }
+// Makes a match of `parent` from one match of another symbol, over the same span. It comes from
+// a step with one symbol, or from one with two where the other is empty, and `cost` includes that.
+pub data Lift { parent: Size, head: Size, rule: Int?, cost: i128, sibling: Sibling }
+
+pub type Sibling = absent | empty_left(DerivationId) | empty_right(DerivationId)
+
+pub fn Lift.parts(self, child: DerivationId) -> Parts {
+  match @sibling {
+    :absent => Parts { rule: @rule, left: child, right: none }
+    :empty_left(left) => Parts { rule: @rule, left, right: child }
+    :empty_right(right) => Parts { rule: @rule, left: child, right }
+  }
+}
 
 // Makes a match of `parent` from a match of one symbol that's followed by a match of `right`.
 pub data Pair { parent: Size, head: Size, rule: Int?, cost: Int, right: Size }
@@ -16,19 +29,33 @@ pub data Tables {
   start: Size,
   lifts: List<List<Lift>>,
   pairs: List<List<Pair>>,
+  empties: Empties,
 }
 
 pub fn tables_of(start: Str, rules: [Rule]) -> Tables fails GrammarError {
   steps = steps_of(start, rules)
+  empties = empties_of(steps, rules)
   var lifts = List.filled(steps.symbol_count, List<Lift>())
   var pairs = List.filled(steps.symbol_count, List<Pair>())
   for step in steps.all {
     Step { parent, head, left, rule, cost, .. } = step
-    match step.right {
-      some(right) => pairs[left].push(Pair { parent, head, rule, cost, right })
-      none => lifts[left].push(Lift { parent, head, rule, cost })
+    lift = Lift { parent, head, rule, cost, sibling: :absent }
+    right = step.right else {
+      lifts[left].push(lift)
+      continue
+    }
+
+    pairs[left].push(Pair { parent, head, rule, cost, right })
+    if empties.cheapest[left] is some(empty) {
+      sibling = Sibling.empty_left(empty.derivation)
+      lifts[right].push(Lift { ..lift, cost: lift.cost + empty.cost, sibling })
+    }
+
+    if empties.cheapest[right] is some(empty) {
+      sibling = Sibling.empty_right(empty.derivation)
+      lifts[left].push(Lift { ..lift, cost: lift.cost + empty.cost, sibling })
     }
   }
 
-  Tables { names: steps.names, start: steps.start, lifts, pairs }
+  Tables { names: steps.names, start: steps.start, lifts, pairs, empties }
 }

@@ -85,7 +85,7 @@ fn random_rules(edit rng: random.Rng) -> List<Rule> {
 
   for _ in 0..3 + rng.below(8) {
     head = pick(edit rng, heads)
-    size = [1, 1, 1, 2, 2, 2, 2, 3, 4][rng.below(9)]
+    size = [0, 1, 1, 1, 2, 2, 2, 2, 3, 4][rng.below(10)]
     body = List.filled_by(size, _ => pick(edit rng, symbols))
     rules.push(Rule { head, body, cost: rng.below(4) })
   }
@@ -115,7 +115,7 @@ fn compare_with_model(seed: Int) -> Int {
   (rules, lattice) = (random_rules(edit rng), random_lattice(edit rng))
   grammar = Grammar("s", rules)
   expected = all_readings(rules, lattice)
-  for count in [1, 2, 3, 7, 1000] {
+  for count in [0, 1, 2, 3, 7, 1000] {
     found = grammar.parse(lattice, count).readings.map(reading => (reading.cost, reading.path))
     expect found == expected.first_items(count)
   }

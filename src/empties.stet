@@ -1,0 +1,59 @@
+// Finds the cheapest way for each symbol to match no tokens. That's the same at every position, so
+// it's worked out once for a grammar, and the chart never holds an empty span.
+
+import ./derivations { DerivationId, Derivations, Parts }
+import ./rules { GrammarError, Rule }
+import ./steps { Steps }
+
+pub data Empty { cost: Int, derivation: DerivationId }
+
+// `cheapest` is indexed by symbol, and has none for a symbol that needs a token.
+pub data Empties { cheapest: List<Empty?>, derivations: Derivations }
+
+pub fn empties_of(steps: Steps, rules: [Rule]) -> Empties fails GrammarError {
+  var empties = Empties {
+    cheapest: List<Empty?>.filled(steps.symbol_count, none),
+    derivations: Derivations.new(),
+  }
+
+  for index, rule in rules {
+    if not rule.body.is_empty() { continue }
+    _ = empties.offer(steps.names[rule.head], rule.cost, Parts {
+      rule: index,
+      left: none,
+      right: none,
+    })
+  }
+
+  loop {
+    var has_improved = false, too_dear: Size? = none
+    for step in steps.all {
+      left = empties.cheapest[step.left] else continue
+      var cost = i128(left.cost) + step.cost
+      var parts = Parts { rule: step.rule, left: left.derivation, right: none }
+      if step.right is some(symbol) {
+        right = empties.cheapest[symbol] else continue
+        cost += right.cost
+        parts.right = right.derivation
+      }
+
+      // A cost that overflows only matters if the symbol ends up with no cheaper one.
+      if Int.of(cost) is some(narrow) {
+        if empties.offer(step.parent, narrow, parts) { has_improved = true }
+      } else if empties.cheapest[step.parent] is none {
+        too_dear = step.head
+      }
+    }
+
+    if has_improved { continue }
+    if too_dear is some(head) { fail :empty_cost_overflow(steps.names.key_at(head)) }
+    return empties
+  }
+}
+
+// Returns whether this is the symbol's cheapest way so far.
+fn Empties.offer(edit self, symbol: Size, cost: Int, parts: Parts) -> Bool {
+  if @cheapest[symbol] is some(held) and held.cost <= cost { return false }
+  @cheapest[symbol] = Empty { cost, derivation: @derivations.add(:joined(parts)) }
+  true
+}

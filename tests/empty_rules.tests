@@ -1,0 +1,46 @@
+import uncertain { Grammar, Lattice, Rule }
+import ./helpers { digit, trees, word }
+
+fn signed() -> Grammar {
+  Grammar("value", [
+    Rule("value", "sign digit unit"),
+    Rule("sign", "", 1),
+    Rule("sign", "-"),
+    Rule("unit", "", 10),
+    Rule("unit", "g"),
+  ])
+}
+
+test "an empty rule is in the tree, and its cost counts" {
+  lattice = Lattice {
+    start: 0,
+    end: 2,
+    tokens: [
+      word(0, 1, "-"),
+      digit(0, 1, "1"),
+      digit(1, 2, "9"),
+      word(1, 2, "g"),
+      digit(0, 2, "4"),
+    ],
+  }
+
+  expect trees(signed(), lattice)
+    == ["1 [value [sign] 1 [unit g]]", "10 [value [sign -] 9 [unit]]", "11 [value [sign] 4 [unit]]"]
+}
+
+test "a lattice with no length has one reading, if the start symbol can be empty" {
+  lattice = Lattice { start: 7, end: 7, tokens: [] }
+  grammar =
+    Grammar("s", [Rule("s", "s s"), Rule("s", "", 9), Rule("s", "t t t", 1), Rule("t", "", 2)])
+  expect trees(grammar, lattice) == ["7 [s [t] [t] [t]]"]
+  expect trees(grammar, lattice, 0) == []
+  expect trees(signed(), lattice) == []
+}
+
+test "an empty symbol whose cost overflows is refused, unless it has a cheaper way" {
+  rules: List<Rule> = [Rule("s", "t t"), Rule("t", "", Int.max_value())]
+  expect Grammar("s", rules) fails :empty_cost_overflow("s")
+
+  grammar = Grammar("s", rules + [Rule("s", "u"), Rule("u", "")])
+  expect trees(grammar, Lattice { start: 0, end: 0, tokens: [] }) == ["0 [s [u]]"]
+}
