@@ -89,8 +89,8 @@ fn Chart.scan(edit self, token: Token, index: Int, origin: Int, edge: Int) {
   _ = @ranking.offer(edit shortlist, token.cost, @ranking.paths.single(edge), :token(index))
 }
 
-// Applies lifts within a span until no shortlist improves. Rules may form a loop, but going around
-// one never makes a path cheaper, so this ends.
+// Applies lifts within a span until no shortlist improves. Rules may form a loop, but a grammar is
+// refused if going around one makes a path cheaper, so this ends.
 fn Chart.lift_all(edit self, edit span: Span) {
   var due = Deque<Size>(), is_due = Set<Size>()
   for symbol, _ in span {

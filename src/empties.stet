@@ -25,8 +25,11 @@ pub fn empties_of(steps: Steps, rules: [Rule]) -> Empties fails GrammarError {
     })
   }
 
+  // Each round reaches trees that are one rule taller. A cheapest tree never needs a symbol below
+  // itself, so only a negative loop can go on improving.
+  var rounds = 0
   loop {
-    var has_improved = false, too_dear: Size? = none
+    var improved: Size? = none, too_dear: Size? = none
     for step in steps.all {
       left = empties.cheapest[step.left] else continue
       var cost = i128(left.cost) + step.cost
@@ -37,17 +40,24 @@ pub fn empties_of(steps: Steps, rules: [Rule]) -> Empties fails GrammarError {
         parts.right = right.derivation
       }
 
-      // A cost that overflows only matters if the symbol ends up with no cheaper one.
       if Int.of(cost) is some(narrow) {
-        if empties.offer(step.parent, narrow, parts) { has_improved = true }
+        if empties.offer(step.parent, narrow, parts) { improved = step.head }
+      } else if cost < 0 {
+        fail :empty_cost_overflow(steps.names.key_at(step.head))
       } else if empties.cheapest[step.parent] is none {
+        // This only matters if the symbol ends up with no cheaper way.
         too_dear = step.head
       }
     }
 
-    if has_improved { continue }
-    if too_dear is some(head) { fail :empty_cost_overflow(steps.names.key_at(head)) }
-    return empties
+    rounds += 1
+    match (improved, too_dear) {
+      (some(head), _) => if rounds > steps.head_count + 1 {
+        fail :negative_loop(steps.names.key_at(head))
+      }
+      (none, some(head)) => fail :empty_cost_overflow(steps.names.key_at(head))
+      (none, none) => return empties
+    }
   }
 }
 

@@ -9,14 +9,16 @@ pub fn Rule.new(head: Str, body: Str, cost: Int = 0) -> Rule {
   Rule { head, body: body.words().map(word => copy word), cost }
 }
 
-pub type GrammarError = no_start_rule(Text) | empty_cost_overflow(Text) | unsupported_rule(Int)
+// Each case names a symbol. `negative_loop` means that some rules can be repeated without using a
+// token, and lower the symbol's cost each time, so that it has no cheapest tree.
+pub type GrammarError = no_start_rule(Text) | negative_loop(Text) | empty_cost_overflow(Text)
 
 GrammarError is Shown {
   fn text(self) -> Text {
     match self {
       :no_start_rule(symbol) => "no rule has the start symbol {symbol} as its head"
+      :negative_loop(symbol) => "a loop of rules lowers the cost of {symbol} without end"
       :empty_cost_overflow(symbol) => "the cost of an empty {symbol} doesn't fit in 64 bits"
-      :unsupported_rule(rule) => "rule {rule} has a negative cost"
     }
   }
 }

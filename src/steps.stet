@@ -32,7 +32,6 @@ pub fn steps_of(start: Str, rules: [Rule]) -> Steps fails GrammarError {
 
   var symbol_count = names.size, all = List<Step>()
   for index, rule in rules {
-    if rule.cost < 0 { fail :unsupported_rule(index) }
     if rule.body.is_empty() { continue }
     head = names[rule.head]
     body = rule.body.map(name => names[name])

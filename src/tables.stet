@@ -57,5 +57,31 @@ pub fn tables_of(start: Str, rules: [Rule]) -> Tables fails GrammarError {
     }
   }
 
+  if find_negative_loop(lifts, steps.head_count) is some(head) {
+    fail :negative_loop(steps.names.key_at(head))
+  }
+
   Tables { names: steps.names, start: steps.start, lifts, pairs, empties }
+}
+
+// Returns a head that lifts can make cheaper without end, by Bellman and Ford's method. Prefixes
+// are numbered in order and after the heads, so each round follows a chain from one head to the
+// next.
+fn find_negative_loop(lifts: [List<Lift>], head_count: Size) -> Size? {
+  var lowest = List.filled(lifts.size, i128(0)), improved: Size? = none
+  for _ in 0..head_count + 2 {
+    improved = none
+    for symbol, symbol_lifts in lifts {
+      for lift in symbol_lifts {
+        cost = lowest[symbol] + lift.cost
+        if cost >= lowest[lift.parent] { continue }
+        lowest[lift.parent] = cost
+        improved = lift.head
+      }
+    }
+
+    if improved is none { break }
+  }
+
+  improved
 }

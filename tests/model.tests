@@ -43,25 +43,39 @@ fn body_cost(known: Known, body: [Text], first: Int, end: Int) -> Int? {
   costs.min()
 }
 
-// Applies every rule to every stretch, until nothing gets cheaper.
-fn path_cost(rules: [Rule], tokens: [Token]) -> Int? {
-  var known = Known(), has_changed = true
+// Applies every rule to every stretch until nothing gets cheaper, or returns none if that goes on
+// for far longer than these small grammars could need.
+fn settle(rules: [Rule], tokens: [Token]) -> Known? {
+  var known = Known()
   for at, token in tokens { known[(token.kind, at, at + 1)] = token.cost }
-  while has_changed {
-    has_changed = false
+  for _ in 0..25 {
+    var has_changed = false
     for first in reverse 0..tokens.size + 1 {
       for end in first..=tokens.size {
         for rule in rules {
           cost = rule.cost + (body_cost(known, rule.body, first, end) else continue)
           if known.get((rule.head, first, end)) is some(lowest) and lowest <= cost { continue }
+          if cost < -1_000_000 { return none }
           known[(rule.head, first, end)] = cost
           has_changed = true
         }
       }
     }
+
+    if not has_changed { return known }
   }
 
+  none
+}
+
+fn path_cost(rules: [Rule], tokens: [Token]) -> Int? {
+  known = settle(rules, tokens) else panic("a grammar with no negative loop settles")
   known.get(("s", 0, tokens.size))
+}
+
+// A loop uses no tokens of its own, so one token of each head's kind is enough to set it going.
+fn has_negative_loop(rules: [Rule]) -> Bool {
+  rules.any(rule => settle(rules, [Token { from: 0, to: 1, kind: rule.head, text: "" }]) is none)
 }
 
 // Every grammatical path with its cost, best first.
@@ -87,7 +101,7 @@ fn random_rules(edit rng: random.Rng) -> List<Rule> {
     head = pick(edit rng, heads)
     size = [0, 1, 1, 1, 2, 2, 2, 2, 3, 4][rng.below(10)]
     body = List.filled_by(size, _ => pick(edit rng, symbols))
-    rules.push(Rule { head, body, cost: rng.below(4) })
+    rules.push(Rule { head, body, cost: rng.below(5) - 1 })
   }
 
   rng.shuffle(edit rules)
@@ -113,6 +127,11 @@ fn random_lattice(edit rng: random.Rng) -> Lattice {
 fn compare_with_model(seed: Int) -> Int {
   var rng = random.new(seed)
   (rules, lattice) = (random_rules(edit rng), random_lattice(edit rng))
+  if has_negative_loop(rules) {
+    expect Grammar("s", rules) fails :negative_loop(_)
+    return 0
+  }
+
   grammar = Grammar("s", rules)
   expected = all_readings(rules, lattice)
   for count in [0, 1, 2, 3, 7, 1000] {

@@ -1,0 +1,34 @@
+import uncertain { Grammar, Lattice, Rule }
+import ./helpers { trees, word }
+
+test "a rule's bonus can put a dearer path first" {
+  grammar = Grammar("s", [Rule("s", "a"), Rule("s", "t", -9), Rule("t", "s", 9), Rule("t", "b")])
+  lattice = Lattice { start: 0, end: 1, tokens: [word(0, 1, "a", 1), word(0, 1, "b", 5)] }
+  expect trees(grammar, lattice) == ["-4 [s [t b]]", "1 [s a]"]
+}
+
+test "a loop that uses a token may have a bonus" {
+  grammar = Grammar("s", [Rule("s", "s a", -1), Rule("s", "")])
+  lattice = Lattice { start: 0, end: 2, tokens: [word(0, 1, "a"), word(1, 2, "a")] }
+  expect trees(grammar, lattice) == ["-2 [s [s [s] a] a]"]
+}
+
+test "a loop that gets cheaper without using a token is refused" {
+  expect Grammar("s", [Rule("s", "s", -1)]) fails :negative_loop("s")
+  expect Grammar("s", [Rule("s", "t s t", 1), Rule("t", "", -1)]) fails :negative_loop("s")
+  expect Grammar("s", [Rule("s", "s s"), Rule("s", "", -1)]) fails :negative_loop("s")
+}
+
+test "a long chain of bonuses isn't taken for a loop, in either order" {
+  var rules = List.filled_by(40, n => Rule("s{n}", "gap s{n + 1} gap", -1))
+  rules.extend([Rule("s40", "a"), Rule("s40", ""), Rule("gap", "")])
+  if each(false, true) { rules.reverse() }
+
+  lattice = Lattice { start: 0, end: 1, tokens: [word(0, 1, "a")] }
+  expect Grammar("s0", rules).parse(lattice, 2).readings.map(reading => reading.cost) == [-40]
+}
+
+test "an empty symbol whose cost is too far below zero is refused" {
+  rules: List<Rule> = [Rule("s", "t t"), Rule("s", ""), Rule("t", "", Int.min_value())]
+  expect Grammar("s", rules) fails :empty_cost_overflow("s")
+}
