@@ -4,9 +4,10 @@
 pub module
 
 import ./src/chart
+import ./src/context { Context }
 import ./src/readings
 import ./src/rules
-import ./src/tables
+import ./src/tables { Tables, tables_of }
 import ./src/tokens
 
 pub type Token = tokens.Token
@@ -22,11 +23,17 @@ pub type Source = readings.Source
 pub type CostOverflow = readings.CostOverflow
 
 // A set of rules that's ready to parse with. Make it once, and use it for any number of lattices.
-pub type Grammar { pub readonly start: Text, pub readonly rules: List<Rule>, tables: tables.Tables }
+pub type Grammar {
+  pub readonly start: Text,
+  pub readonly rules: List<Rule>,
+  tables: Tables,
+  context: Context,
+}
 
 // Every reading will have `start` at the root of its tree.
 pub fn Grammar.new(start: Str, take all_rules: List<Rule>) -> Grammar fails GrammarError {
-  Grammar { start, tables: tables.tables_of(start, all_rules), rules: all_rules }
+  indexed = tables_of(start, all_rules)
+  Grammar { start, rules: all_rules, context: Context(indexed), tables: indexed }
 }
 
 pub data Parse { readings: List<Reading> }
@@ -38,7 +45,7 @@ pub fn Grammar.parse(self, lattice: Lattice, count: Int) -> Parse
     fails LatticeError | CostOverflow {
   require count >= 0
 
-  found = chart.find_best(@tables, lattice.tokens, tokens.columns_of(lattice), count)
+  found = chart.find_best(@tables, @context, lattice.tokens, tokens.columns_of(lattice), count)
   best = found.best.map(each => {
     readings.reading_of(@rules, lattice.tokens, found.derivations, each.derivation, each.cost)
   })

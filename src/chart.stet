@@ -3,6 +3,8 @@
 // It goes through the columns in order, and finishes the spans that end at each one from the
 // shortest to the longest. So both halves of a pair are final before they're combined.
 
+import bitset { BitSet }
+import ./context { Context }
 import ./derivations { DerivationId, Derivations, Parts }
 import ./paths { Paths }
 import ./shortlist { Match, Ranking }
@@ -24,18 +26,28 @@ type Chart {
   // The pairs that need a symbol to start at a column, by that column and symbol.
   waiting: Map<(Int, Size), List<Waiting>> = Map(),
   lefts: List<List<Match>> = [],
+  // The symbols that pairs need to start at the current column.
+  needed: List<Int>,
+  // For each finished column, the heads whose rules may start there.
+  expected: List<BitSet> = [],
 }
 
 // The start symbol's best matches over the whole lattice, and what they refer to.
 pub data Found { best: List<Candidate>, derivations: Derivations }
 pub data Candidate { cost: i128, derivation: DerivationId }
 
-pub fn find_best(tables: Tables, tokens: [Token], columns: Columns, count: Int) -> Found {
+pub fn find_best(
+  tables: Tables,
+  context: Context,
+  tokens: [Token],
+  columns: Columns,
+  count: Int,
+) -> Found {
   if columns.arriving.size == 1 { return find_empty(tables, count) }
 
   paths = Paths.new(columns.edges.size)
   ranking = Ranking { capacity: count, paths, derivations: tables.empties.derivations }
-  var chart = Chart { tables, ranking }, matches = List<Match>()
+  var chart = Chart { tables, ranking, needed: [tables.start] }, matches = List<Match>()
   for column, arriving in columns.arriving {
     for at in arriving {
       edge = columns.edges[at]
@@ -44,7 +56,7 @@ pub fn find_best(tables: Tables, tokens: [Token], columns: Columns, count: Int) 
 
     while chart.open_origins.pop(is_later) is some(origin) {
       var span = chart.open_spans.swap_remove(origin) else panic("an open origin has a span")
-      chart.lift_all(edit span)
+      chart.lift_all(origin, edit span)
       if origin == 0 and column == columns.arriving.size - 1 {
         matches = span.swap_remove(tables.start) else []
       }
@@ -54,6 +66,9 @@ pub fn find_best(tables: Tables, tokens: [Token], columns: Columns, count: Int) 
         chart.begin_pairs(symbol, origin, column, shortlist)
       }
     }
+
+    chart.expected.push(context.expected_heads(chart.needed))
+    chart.needed.clear()
   }
 
   best = matches.map(found => Candidate { cost: found.cost, derivation: found.derivation })
@@ -91,7 +106,7 @@ fn Chart.scan(edit self, token: Token, index: Int, origin: Int, edge: Int) {
 
 // Applies lifts within a span until no shortlist improves. Rules may form a loop, but a grammar is
 // refused if going around one makes a path cheaper, so this ends.
-fn Chart.lift_all(edit self, edit span: Span) {
+fn Chart.lift_all(edit self, origin: Int, edit span: Span) {
   var due = Deque<Size>(), is_due = Set<Size>()
   for symbol, _ in span {
     due.push_back(symbol)
@@ -103,6 +118,7 @@ fn Chart.lift_all(edit self, edit span: Span) {
     if @tables.lifts[symbol].is_empty() { continue }
     children = copy span[symbol]
     for lift in @tables.lifts[symbol] {
+      if not @expected[origin].has(lift.head) { continue }
       edit shortlist = span.get_or_insert(lift.parent, [])
       for child in children {
         parts = lift.parts(child.derivation)
@@ -130,8 +146,12 @@ fn Chart.complete_pairs(edit self, symbol: Size, origin: Int, rights: [Match]) {
 fn Chart.begin_pairs(edit self, symbol: Size, origin: Int, column: Int, shortlist: [Match]) {
   left = @lefts.size
   for pair in @tables.pairs[symbol] {
+    if not @expected[origin].has(pair.head) { continue }
     if @lefts.size == left { @lefts.push(copy shortlist) }
-    @waiting.get_or_insert((column, pair.right), []).push(Waiting { pair, origin, left })
+
+    edit others = @waiting.get_or_insert((column, pair.right), [])
+    if others.is_empty() { @needed.push(pair.right) }
+    others.push(Waiting { pair, origin, left })
   }
 }
 

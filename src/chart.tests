@@ -8,7 +8,8 @@ fn mark(from: Int, to: Int, kind: Str, cost: Int) -> Token {
 
 fn best_costs(rules: [Rule], end: Int, tokens: [Token], count: Int) -> List<Int> {
   columns = columns_of(Lattice { start: 0, end, tokens })
-  find_best(tables_of("s", rules), tokens, columns, count).best.map(found => Int(found.cost))
+  tables = tables_of("s", rules)
+  find_best(tables, Context(tables), tokens, columns, count).best.map(found => Int(found.cost))
 }
 
 test "a cheaper path that doesn't fit the grammar is passed over" {
@@ -35,4 +36,18 @@ test "only as many matches are found as were asked for" {
   rules = [Rule("s", "x x x"), Rule("x", "a"), Rule("x", "b")]
   count = each(0..10)
   expect best_costs(rules, 3, tokens, count) == List.filled_by(min(count, 8), cost => cost)
+}
+
+// Counts the matches that the chart makes for a row of tokens that one list covers.
+fn work_for_list(rules: [Rule], size: Int) -> Int {
+  tokens = List.filled_by(size, at => mark(at, at + 1, "a", 1))
+  columns = columns_of(Lattice { start: 0, end: size, tokens })
+  tables = tables_of("s", rules)
+  found = find_best(tables, Context(tables), tokens, columns, 3)
+  expect found.best.map(best => Int(best.cost)) == [size]
+  found.derivations.all.size
+}
+
+test "a list that grows on the right takes work in step with its length" {
+  expect work_for_list([Rule("s", "s a"), Rule("s", "a")], 300) <= 2 * 300
 }

@@ -27,6 +27,7 @@ pub data Pair { parent: Size, head: Size, rule: Int?, cost: Int, right: Size }
 pub data Tables {
   names: Map<Text, Size>,
   start: Size,
+  head_count: Size,
   lifts: List<List<Lift>>,
   pairs: List<List<Pair>>,
   empties: Empties,
@@ -61,7 +62,14 @@ pub fn tables_of(start: Str, rules: [Rule]) -> Tables fails GrammarError {
     fail :negative_loop(steps.names.key_at(head))
   }
 
-  Tables { names: steps.names, start: steps.start, lifts, pairs, empties }
+  Tables {
+    names: steps.names,
+    start: steps.start,
+    head_count: steps.head_count,
+    lifts,
+    pairs,
+    empties,
+  }
 }
 
 // Returns a head that lifts can make cheaper without end, by Bellman and Ford's method. Prefixes
