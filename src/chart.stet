@@ -4,12 +4,12 @@
 // shortest to the longest. So both halves of a pair are final before they're combined.
 
 import bitset { BitSet }
-import ./context { Context }
+import ./context { Context, Lookahead }
 import ./derivations { DerivationId, Derivations, Parts }
 import ./paths { Paths }
 import ./shortlist { Match, Ranking }
 import ./tables { Pair, Tables }
-import ./tokens { Columns, Token }
+import ./tokens { Columns, Edge, Token }
 
 // The shortlist of each symbol that matches one span.
 type Span = Map<Size, List<Match>>
@@ -47,26 +47,21 @@ pub fn find_best(
 
   paths = Paths.new(columns.edges.size)
   ranking = Ranking { capacity: count, paths, derivations: tables.empties.derivations }
+  kinds = tokens.map(token => tables.names.get(token.kind))
   var chart = Chart { tables, ranking, needed: [tables.start] }, matches = List<Match>()
   for column, arriving in columns.arriving {
     for at in arriving {
       edge = columns.edges[at]
-      chart.scan(tokens[edge.token], edge.token, edge.from, at)
+      if kinds[edge.token] is some(kind) { chart.scan(at, edge, kind, tokens[edge.token].cost) }
     }
 
-    while chart.open_origins.pop(is_later) is some(origin) {
-      var span = chart.open_spans.swap_remove(origin) else panic("an open origin has a span")
-      chart.lift_all(origin, edit span)
-      if origin == 0 and column == columns.arriving.size - 1 {
-        matches = span.swap_remove(tables.start) else []
-      }
-
-      for symbol, shortlist in span {
-        chart.complete_pairs(symbol, origin, shortlist)
-        chart.begin_pairs(symbol, origin, column, shortlist)
-      }
+    lookahead = if column == columns.arriving.size - 1 {
+      context.before_end()
+    } else {
+      context.before_tokens(columns.leaving(column).filter_map(edge => Int(try kinds[edge.token])))
     }
 
+    matches = chart.finish_spans(column, lookahead)
     chart.expected.push(context.expected_heads(chart.needed))
     chart.needed.clear()
   }
@@ -98,15 +93,33 @@ fn open_shortlist(
   spans.get_or_insert(origin, Span()).get_or_insert(symbol, [])
 }
 
-fn Chart.scan(edit self, token: Token, index: Int, origin: Int, edge: Int) {
-  symbol = @tables.names.get(token.kind) else return
-  edit shortlist = open_shortlist(edit @open_spans, edit @open_origins, origin, symbol)
-  _ = @ranking.offer(edit shortlist, token.cost, @ranking.paths.single(edge), :token(index))
+// Matches the token on the edge whose index is `at`.
+fn Chart.scan(edit self, at: Int, edge: Edge, kind: Size, cost: Int) {
+  edit shortlist = open_shortlist(edit @open_spans, edit @open_origins, edge.from, kind)
+  _ = @ranking.offer(edit shortlist, cost, @ranking.paths.single(at), :token(edge.token))
+}
+
+// Finishes every span that ends at a column, and returns the start symbol's matches from the first
+// column to that one.
+fn Chart.finish_spans(edit self, column: Int, lookahead: Lookahead) -> List<Match> {
+  var from_start = List<Match>()
+  while @open_origins.pop(is_later) is some(origin) {
+    var span = @open_spans.swap_remove(origin) else panic("an open origin has a span")
+    @lift_all(origin, edit span, lookahead)
+    for symbol, shortlist in span {
+      @complete_pairs(symbol, origin, shortlist, lookahead)
+      @begin_pairs(symbol, origin, column, shortlist, lookahead)
+    }
+
+    if origin == 0 { from_start = span.swap_remove(@tables.start) else [] }
+  }
+
+  from_start
 }
 
 // Applies lifts within a span until no shortlist improves. Rules may form a loop, but a grammar is
 // refused if going around one makes a path cheaper, so this ends.
-fn Chart.lift_all(edit self, origin: Int, edit span: Span) {
+fn Chart.lift_all(edit self, origin: Int, edit span: Span, lookahead: Lookahead) {
   var due = Deque<Size>(), is_due = Set<Size>()
   for symbol, _ in span {
     due.push_back(symbol)
@@ -118,7 +131,7 @@ fn Chart.lift_all(edit self, origin: Int, edit span: Span) {
     if @tables.lifts[symbol].is_empty() { continue }
     children = copy span[symbol]
     for lift in @tables.lifts[symbol] {
-      if not @expected[origin].has(lift.head) { continue }
+      if not (@expected[origin].has(lift.head) and lookahead.may_end(lift.parent)) { continue }
       edit shortlist = span.get_or_insert(lift.parent, [])
       for child in children {
         parts = lift.parts(child.derivation)
@@ -133,9 +146,16 @@ fn Chart.lift_all(edit self, origin: Int, edit span: Span) {
 }
 
 // Uses a finished shortlist as the right half of each pair that was waiting for it.
-fn Chart.complete_pairs(edit self, symbol: Size, origin: Int, rights: [Match]) {
+fn Chart.complete_pairs(
+  edit self,
+  symbol: Size,
+  origin: Int,
+  rights: [Match],
+  lookahead: Lookahead,
+) {
   for waiting in @waiting.get((origin, symbol)) else return {
     pair = waiting.pair
+    if not lookahead.may_end(pair.parent) { continue }
     edit shortlist =
       open_shortlist(edit @open_spans, edit @open_origins, waiting.origin, pair.parent)
     combine(edit @ranking, edit shortlist, pair, @lefts[waiting.left], rights)
@@ -143,10 +163,17 @@ fn Chart.complete_pairs(edit self, symbol: Size, origin: Int, rights: [Match]) {
 }
 
 // Uses a finished shortlist as the left half of each pair that starts with its symbol.
-fn Chart.begin_pairs(edit self, symbol: Size, origin: Int, column: Int, shortlist: [Match]) {
+fn Chart.begin_pairs(
+  edit self,
+  symbol: Size,
+  origin: Int,
+  column: Int,
+  shortlist: [Match],
+  lookahead: Lookahead,
+) {
   left = @lefts.size
   for pair in @tables.pairs[symbol] {
-    if not @expected[origin].has(pair.head) { continue }
+    if not (@expected[origin].has(pair.head) and lookahead.may_start(pair.right)) { continue }
     if @lefts.size == left { @lefts.push(copy shortlist) }
 
     edit others = @waiting.get_or_insert((column, pair.right), [])

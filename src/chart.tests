@@ -51,3 +51,8 @@ fn work_for_list(rules: [Rule], size: Int) -> Int {
 test "a list that grows on the right takes work in step with its length" {
   expect work_for_list([Rule("s", "s a"), Rule("s", "a")], 300) <= 2 * 300
 }
+
+test "a list that grows on the left takes work in step with its length" {
+  expect work_for_list([Rule("s", "a s"), Rule("s", "a")], 300) <= 2 * 300
+  expect work_for_list([Rule("s", "a s"), Rule("s", "")], 300) <= 2 * 300 + 1
+}

@@ -33,6 +33,9 @@ pub data Tables {
   empties: Empties,
 }
 
+// Says whether a symbol is a head or a prefix, and not just a kind of token.
+pub fn Tables.is_built(self, symbol: Size) -> Bool { symbol < @head_count or symbol >= @names.size }
+
 pub fn tables_of(start: Str, rules: [Rule]) -> Tables fails GrammarError {
   steps = steps_of(start, rules)
   empties = empties_of(steps, rules)

@@ -32,6 +32,11 @@ pub data Edge { token: Int, from: Int, to: Int }
 // indexes rise along any path. `arriving` has the indexes of those that end at each column.
 pub data Columns { edges: List<Edge>, arriving: List<List<Int>> }
 
+pub fn Columns.leaving(self, column: Int) -> [Edge] {
+  first = @edges.partition_point(edge => edge.from < column)
+  @edges[first..@edges.partition_point(edge => edge.from <= column)]
+}
+
 pub fn columns_of(lattice: Lattice) -> Columns fails LatticeError {
   if lattice.end < lattice.start { fail :ends_before_start }
 

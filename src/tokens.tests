@@ -12,6 +12,7 @@ test "positions become columns, and edges are ordered by where they start" {
   ]
 
   expect columns.arriving == [[], [1], [0, 2]]
+  expect [0, 1, 2].map(column => columns.leaving(column).size) == [2, 1, 0]
 }
 
 test "a repeated guess keeps the first of its cheapest tokens" {
