@@ -5,6 +5,7 @@ pub module
 
 import ./src/chart
 import ./src/context { Context }
+import ./src/disagreements
 import ./src/readings
 import ./src/rules
 import ./src/tables { Tables, tables_of }
@@ -20,6 +21,8 @@ pub type GrammarError = rules.GrammarError
 pub type Reading = readings.Reading
 pub type Node = readings.Node
 pub type Source = readings.Source
+pub type Disagreement = disagreements.Disagreement
+pub type Choice = disagreements.Choice
 pub type CostOverflow = readings.CostOverflow
 
 // A set of rules that's ready to parse with. Make it once, and use it for any number of lattices.
@@ -36,7 +39,8 @@ pub fn Grammar.new(start: Str, take all_rules: List<Rule>) -> Grammar fails Gram
   Grammar { start, rules: all_rules, context: Context(indexed), tables: indexed }
 }
 
-pub data Parse { readings: List<Reading> }
+// The readings are best first, and the disagreements among them are in order of position.
+pub data Parse { readings: List<Reading>, disagreements: List<Disagreement> }
 
 // Returns the `count` cheapest readings, or all of them if there are fewer. Each has a different
 // path, with the cheapest tree that the path has. Of two that cost the same, the first is the one
@@ -50,5 +54,5 @@ pub fn Grammar.parse(self, lattice: Lattice, count: Int) -> Parse
     readings.reading_of(@rules, lattice.tokens, found.derivations, each.derivation, each.cost)
   })
 
-  Parse { readings: best }
+  Parse { disagreements: disagreements.disagreements_of(lattice, best), readings: best }
 }

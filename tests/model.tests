@@ -1,7 +1,7 @@
 // Compares the parser with a slow model that lists every path, and parses each one alone.
 
 import random
-import uncertain { Grammar, Lattice, Rule, Token }
+import uncertain { Grammar, Lattice, Parse, Rule, Token }
 
 fn same_guess(a: Token, b: Token) -> Bool { Token { ..a, cost: 0 } == Token { ..b, cost: 0 } }
 
@@ -85,6 +85,39 @@ fn all_readings(rules: [Rule], lattice: Lattice) -> List<(Int, List<Int>)> {
     .sorted()
 }
 
+fn expect_right_disagreements(lattice: Lattice, found: Parse) {
+  paths = found.readings.map(reading => reading.path)
+
+  // The places cover exactly the tokens that some reading lacks.
+  for path in paths {
+    for index in path {
+      token = lattice.tokens[index]
+      covering =
+        found.disagreements.count(place => place.from <= token.from and token.to <= place.to)
+      expect covering == if paths.all(other => other.has(index)) { 0 } else { 1 }
+    }
+  }
+
+  expect found.disagreements.map(place => place.from).is_sorted()
+  for place in found.disagreements {
+    // No place could be cut in two.
+    for position in place.from + 1..place.to {
+      expect not paths.all(path => path.any(token => lattice.tokens[token].to == position))
+    }
+
+    crossings =
+      paths.map(path => path.filter(token => place.from <= lattice.tokens[token].from < place.to))
+    expect place.choices.size >= 2
+    expect place.choices.map(choice => choice.path) == Set.of(crossings).keys()
+    for choice in place.choices {
+      expect lattice.tokens[choice.path[0]].from == place.from
+      expect lattice.tokens[choice.path[choice.path.size - 1]].to == place.to
+      ranks = List.filled_by(paths.size, rank => rank)
+      expect choice.readings == ranks.filter(rank => crossings[rank] == choice.path)
+    }
+  }
+}
+
 // There are few names and costs, so that loops, ambiguity, repeats and ties are all common.
 const heads: List<Text> = ["s", "t", "u"]
 const symbols: List<Text> = ["s", "s", "t", "t", "u", "a", "a", "b"]
@@ -135,8 +168,10 @@ fn compare_with_model(seed: Int) -> Int {
   grammar = Grammar("s", rules)
   expected = all_readings(rules, lattice)
   for count in [0, 1, 2, 3, 7, 1000] {
-    found = grammar.parse(lattice, count).readings.map(reading => (reading.cost, reading.path))
-    expect found == expected.first_items(count)
+    found = grammar.parse(lattice, count)
+    expect found.readings.map(reading => (reading.cost, reading.path))
+      == expected.first_items(count)
+    expect_right_disagreements(lattice, found)
   }
 
   expected.size
