@@ -3,9 +3,11 @@
 
 pub module
 
+import ./src/audit
 import ./src/chart
 import ./src/context { Context }
 import ./src/disagreements
+import ./src/promises { fits_grammar, has_exact_cost, is_unbroken }
 import ./src/readings
 import ./src/rules
 import ./src/tables { Tables, tables_of }
@@ -35,6 +37,8 @@ pub type Grammar {
 
 // Every reading will have `start` at the root of its tree.
 pub fn Grammar.new(start: Str, take all_rules: List<Rule>) -> Grammar fails GrammarError {
+  claim if succeeds { result.start == start and result.rules == old all_rules }
+
   indexed = tables_of(start, all_rules)
   Grammar { start, rules: all_rules, context: Context(indexed), tables: indexed }
 }
@@ -48,11 +52,22 @@ pub data Parse { readings: List<Reading>, disagreements: List<Disagreement> }
 pub fn Grammar.parse(self, lattice: Lattice, count: Int) -> Parse
     fails LatticeError | CostOverflow {
   require count >= 0
+  claim if succeeds {
+    every reading in result.readings {
+      is_unbroken(lattice, reading.path)
+        and fits_grammar(@start, @rules, lattice.tokens, reading)
+        and has_exact_cost(@rules, lattice.tokens, reading)
+    }
+  }
 
   found = chart.find_best(@tables, @context, lattice.tokens, tokens.columns_of(lattice), count)
   best = found.best.map(each => {
     readings.reading_of(@rules, lattice.tokens, found.derivations, each.derivation, each.cost)
   })
+
+  if not best.all(reading => audit.is_sound(@start, @rules, lattice, reading)) {
+    panic("the parser made a reading that breaks its promises")
+  }
 
   Parse { disagreements: disagreements.disagreements_of(lattice, best), readings: best }
 }

@@ -1,0 +1,94 @@
+// Checks the parser's answer before the caller gets it. Each test here is local and quick, and is
+// proved to imply the promises, so the parser itself can be as clever as it likes.
+
+import ./promises {
+  fits_grammar, has_exact_cost, is_unbroken, runs_between, leaves, leaves_of_children, node_fits,
+  rule_costs, rule_costs_of_children, token_costs,
+}
+import ./readings { Node, Reading }
+import ./rules { Rule }
+import ./tokens { Lattice, Token }
+
+pub fn is_sound(start: Str, rules: [Rule], lattice: Lattice, reading: Reading) -> Bool {
+  claim if result { is_unbroken(lattice, reading.path) }
+  claim if result { fits_grammar(start, rules, lattice.tokens, reading) }
+  claim if result { has_exact_cost(rules, lattice.tokens, reading) }
+
+  Reading { cost, path, tree } = reading
+  if not connects(lattice, path) { return false }
+  for at in 0..tree.size {
+    invariant every done in 0..at { is_right(rules, lattice.tokens, path, tree, done) }
+
+    if not is_sound_node(rules, lattice.tokens, path, tree, at) { return false }
+  }
+
+  root = tree.last() else return false
+  root.symbol == start and root.first == 0 and root.end == path.size and root.cost == cost
+}
+
+fn connects(lattice: Lattice, path: [Int]) -> Bool {
+  claim result == is_unbroken(lattice, path)
+
+  var position = lattice.start
+  for at, index in path {
+    invariant runs_between(lattice.tokens, path[..at], lattice.start, position)
+
+    token = lattice.tokens.get(index) else return false
+    if token.from != position { return false }
+    position = token.to
+  }
+
+  position == lattice.end
+}
+
+// A node fits the grammar, and its range and its cost are those of what's under it.
+spec fn is_right(rules: [Rule], tokens: [Token], path: [Int], tree: [Node], at: Int) -> Bool {
+  node = tree.get(at) else return false
+  node_fits(rules, tokens, tree, at)
+    and 0 <= node.first <= node.end <= path.size
+    and leaves(tree, at) == path[node.first..node.end]
+    and node.cost == token_costs(tokens, path[node.first..node.end]) + rule_costs(rules, tree, at)
+}
+
+// Checks a node against its children, which have been checked already.
+fn is_sound_node(rules: [Rule], tokens: [Token], path: [Int], tree: [Node], at: Size) -> Bool {
+  require at < tree.size
+  proved require every done in 0..at { is_right(rules, tokens, path, tree, done) }
+  claim if result { is_right(rules, tokens, path, tree, at) }
+
+  node = tree[at]
+  if not 0 <= node.first <= node.end <= path.size { return false }
+  match node.source {
+    :leaf(index) => {
+      token = tokens.get(index) else return false
+      path[node.first..node.end] == [index]
+        and token.kind == node.symbol
+        and token.cost == node.cost
+    }
+    :branch(index, children) => {
+      rule = rules.get(index) else return false
+      if rule.head != node.symbol or rule.body.size != children.size { return false }
+
+      var end = node.first, cost = i128(rule.cost)
+      for place, child in children {
+        invariant node.first <= end <= path.size
+        invariant every done in 0..place {
+          0 <= children[done] < at and tree[children[done]].symbol == rule.body[done]
+        }
+
+        invariant leaves_of_children(tree, at, children[..place]) == path[node.first..end]
+        invariant cost
+          == rule.cost
+            + token_costs(tokens, path[node.first..end])
+            + rule_costs_of_children(rules, tree, at, children[..place])
+
+        if not 0 <= child < at { return false }
+        if tree[child].symbol != rule.body[place] or tree[child].first != end { return false }
+        end = tree[child].end
+        cost += tree[child].cost
+      }
+
+      end == node.end and cost == node.cost
+    }
+  }
+}

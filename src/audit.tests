@@ -1,0 +1,47 @@
+const sample_rules: List<Rule> = [Rule("s", "t b", 100), Rule("t", "a", 10), Rule("u", "t b", 100)]
+
+fn lattice() -> Lattice {
+  tokens: List<Token> = [
+    Token { from: 0, to: 1, kind: "a", text: "a", cost: 1 },
+    Token { from: 1, to: 2, kind: "b", text: "b", cost: 2 },
+    Token { from: 0, to: 2, kind: "b", text: "b", cost: 2 },
+  ]
+
+  Lattice { start: 0, end: 2, tokens }
+}
+
+fn right_reading() -> Reading {
+  tree: List<Node> = [
+    Node { symbol: "a", first: 0, end: 1, cost: 1, source: :leaf(0) },
+    Node { symbol: "t", first: 0, end: 1, cost: 11, source: :branch(1, [0]) },
+    Node { symbol: "b", first: 1, end: 2, cost: 2, source: :leaf(1) },
+    Node { symbol: "s", first: 0, end: 2, cost: 113, source: :branch(0, [1, 2]) },
+  ]
+
+  Reading { cost: 113, path: [0, 1], tree }
+}
+
+expect is_sound("s", sample_rules, lattice(), right_reading())
+expect not is_sound("u", sample_rules, lattice(), right_reading())
+expect not is_sound("s", sample_rules, Lattice { ..lattice(), end: 3 }, right_reading())
+
+type Damage = total | node_cost | broken_path | other_leaf | other_rule | swapped | cycle | no_tree
+
+test "a damaged reading is caught" {
+  var reading = right_reading()
+  match each(Damage.all) {
+    :total => reading.cost -= 1
+    :node_cost => reading.tree[1].cost += 1
+    :broken_path => {
+      reading.path[1] = 2
+      reading.tree[2].source = :leaf(2)
+    }
+    :other_leaf => reading.tree[2].source = :leaf(2)
+    :other_rule => reading.tree[3].source = :branch(2, [1, 2])
+    :swapped => reading.tree[3].source = :branch(0, [2, 1])
+    :cycle => reading.tree[1].source = :branch(1, [1])
+    :no_tree => reading.tree.clear()
+  }
+
+  expect not is_sound("s", sample_rules, lattice(), reading)
+}

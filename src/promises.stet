@@ -1,0 +1,93 @@
+// What the package promises about a reading, in the spec's terms. These definitions are only used
+// by claims, and share no code with the parser.
+
+import ./readings { Node, Reading }
+import ./rules { Rule }
+import ./tokens { Lattice, Token }
+
+pub spec fn is_unbroken(lattice: Lattice, path: [Int]) -> Bool {
+  runs_between(lattice.tokens, path, lattice.start, lattice.end)
+}
+
+pub spec fn runs_between(tokens: [Token], path: [Int], start: Int, end: Int) -> Bool {
+  if path.size == 0 { return start == end }
+
+  (every token in path { 0 <= token < tokens.size })
+    and tokens[path[0]].from == start
+    and tokens[path[path.size - 1]].to == end
+    and every at in 1..path.size { tokens[path[at - 1]].to == tokens[path[at]].from }
+}
+
+// The root is the start symbol, every node is a token or follows a rule, and the leaves are the
+// path.
+pub spec fn fits_grammar(start: Str, rules: [Rule], tokens: [Token], reading: Reading) -> Bool {
+  tree = reading.tree
+  tree.size > 0
+    and tree[tree.size - 1].symbol == start
+    and (every at in 0..tree.size { node_fits(rules, tokens, tree, at) })
+    and leaves(tree, tree.size - 1) == reading.path
+}
+
+pub spec fn node_fits(rules: [Rule], tokens: [Token], tree: [Node], at: Int) -> Bool {
+  node = tree.get(at) else return false
+  match node.source {
+    :leaf(token) => 0 <= token < tokens.size and tokens[token].kind == node.symbol
+    :branch(rule, children) => 0 <= rule < rules.size
+      and rules[rule].head == node.symbol
+      and rules[rule].body.size == children.size
+      and every place, child in children {
+        0 <= child < at and tree[child].symbol == rules[rule].body[place]
+      }
+  }
+}
+
+// The tokens under a node, from left to right.
+pub spec fn leaves(tree: [Node], at: Int) -> [Int] {
+  decreases (max(at + 1, 0), 0)
+
+  node = tree.get(at) else return []
+  match node.source {
+    :leaf(token) => [token]
+    :branch(_, children) => leaves_of_children(tree, at, children)
+  }
+}
+
+pub spec fn leaves_of_children(tree: [Node], parent: Int, children: [Int]) -> [Int] {
+  decreases (max(parent, 0), children.size)
+
+  last = children.last() else return []
+  if not 0 <= last < parent { return [] }
+  leaves_of_children(tree, parent, children[..children.size - 1]) + leaves(tree, last)
+}
+
+pub spec fn has_exact_cost(rules: [Rule], tokens: [Token], reading: Reading) -> Bool {
+  reading.cost
+    == token_costs(tokens, reading.path) + rule_costs(rules, reading.tree, reading.tree.size - 1)
+}
+
+pub spec fn token_costs(tokens: [Token], path: [Int]) -> Int {
+  path.sum(token => tokens.get(token)?.cost else 0)
+}
+
+// The cost of each rule at or under a node, once for each time that it's used.
+pub spec fn rule_costs(rules: [Rule], tree: [Node], at: Int) -> Int {
+  decreases (max(at + 1, 0), 0)
+
+  node = tree.get(at) else return 0
+  :branch(rule, children) = node.source else return 0
+  (rules.get(rule)?.cost else 0) + rule_costs_of_children(rules, tree, at, children)
+}
+
+pub spec fn rule_costs_of_children(
+  rules: [Rule],
+  tree: [Node],
+  parent: Int,
+  children: [Int],
+) -> Int {
+  decreases (max(parent, 0), children.size)
+
+  last = children.last() else return 0
+  if not 0 <= last < parent { return 0 }
+  rule_costs_of_children(rules, tree, parent, children[..children.size - 1])
+    + rule_costs(rules, tree, last)
+}
