@@ -7,7 +7,7 @@ import ./src/audit
 import ./src/chart
 import ./src/context { Context }
 import ./src/disagreements
-import ./src/promises { fits_grammar, has_exact_cost, is_unbroken }
+import ./src/promises { fits_grammar, has_exact_cost, is_unbroken, same_guesses }
 import ./src/readings
 import ./src/rules
 import ./src/tables { Tables, tables_of }
@@ -60,6 +60,15 @@ pub fn Grammar.parse(self, lattice: Lattice, count: Int) -> Parse
     }
   }
 
+  claim if succeeds { result.readings.size <= count }
+  claim if succeeds {
+    every at, later in result.readings {
+      every earlier in result.readings[..at] {
+        earlier.cost <= later.cost and not same_guesses(lattice.tokens, earlier.path, later.path)
+      }
+    }
+  }
+
   found = chart.find_best(@tables, @context, lattice.tokens, tokens.columns_of(lattice), count)
   best = found.best.map(each => {
     readings.reading_of(@rules, lattice.tokens, found.derivations, each.derivation, each.cost)
@@ -67,6 +76,10 @@ pub fn Grammar.parse(self, lattice: Lattice, count: Int) -> Parse
 
   if not best.all(reading => audit.is_sound(@start, @rules, lattice, reading)) {
     panic("the parser made a reading that breaks its promises")
+  }
+
+  if best.size > count or not audit.is_ranked(lattice.tokens, best) {
+    panic("the parser's readings are too many, repeated or out of order")
   }
 
   Parse { disagreements: disagreements.disagreements_of(lattice, best), readings: best }

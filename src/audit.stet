@@ -3,7 +3,7 @@
 
 import ./promises {
   fits_grammar, has_exact_cost, is_unbroken, runs_between, leaves, leaves_of_children, node_fits,
-  rule_costs, rule_costs_of_children, token_costs,
+  rule_costs, rule_costs_of_children, same_guesses, token_costs,
 }
 import ./readings { Node, Reading }
 import ./rules { Rule }
@@ -91,4 +91,36 @@ fn is_sound_node(rules: [Rule], tokens: [Token], path: [Int], tree: [Node], at: 
       end == node.end and cost == node.cost
     }
   }
+}
+
+// Checks that the readings are cheapest first, and that no two have the same path.
+pub fn is_ranked(tokens: [Token], readings: [Reading]) -> Bool {
+  claim result == every later in 0..readings.size {
+    every earlier in 0..later {
+      readings[earlier].cost <= readings[later].cost
+        and not same_guesses(tokens, readings[earlier].path, readings[later].path)
+    }
+  }
+
+  for at, later in readings {
+    for earlier in readings[..at] {
+      if earlier.cost > later.cost or looks_same(tokens, earlier.path, later.path) { return false }
+    }
+  }
+
+  true
+}
+
+fn looks_same(tokens: [Token], a: [Int], b: [Int]) -> Bool {
+  claim result == same_guesses(tokens, a, b)
+
+  if a.size != b.size { return false }
+  for at in 0..a.size {
+    x = tokens.get(a[at]) else return false
+    y = tokens.get(b[at]) else return false
+    if a[at] == b[at] { continue }
+    if x.from != y.from or x.to != y.to or x.kind != y.kind or x.text != y.text { return false }
+  }
+
+  true
 }

@@ -45,3 +45,13 @@ test "a damaged reading is caught" {
 
   expect not is_sound("s", sample_rules, lattice(), reading)
 }
+
+test "readings that are out of order or look the same are caught" {
+  repeat = Token { from: 1, to: 2, kind: "b", text: "b", cost: 9 }
+  tokens = lattice().tokens + [repeat]
+  first = right_reading()
+  expect is_ranked(tokens, [first, Reading { ..first, path: [2] }])
+  expect not is_ranked(tokens, [first, Reading { ..first, path: [2], cost: 0 }])
+  expect not is_ranked(tokens, [first, first])
+  expect not is_ranked(tokens, [first, Reading { ..first, path: [0, 3], cost: 120 }])
+}

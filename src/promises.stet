@@ -60,6 +60,18 @@ pub spec fn leaves_of_children(tree: [Node], parent: Int, children: [Int]) -> [I
   leaves_of_children(tree, parent, children[..children.size - 1]) + leaves(tree, last)
 }
 
+// Two paths look the same to a person, even if they name different entries of the lattice.
+pub spec fn same_guesses(tokens: [Token], a: [Int], b: [Int]) -> Bool {
+  a.size == b.size and every at in 0..a.size {
+    tokens.get(a[at]) is some(x)
+      and tokens.get(b[at]) is some(y)
+      and x.from == y.from
+      and x.to == y.to
+      and x.kind == y.kind
+      and x.text == y.text
+  }
+}
+
 pub spec fn has_exact_cost(rules: [Rule], tokens: [Token], reading: Reading) -> Bool {
   reading.cost
     == token_costs(tokens, reading.path) + rule_costs(rules, reading.tree, reading.tree.size - 1)
