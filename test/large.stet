@@ -1,0 +1,63 @@
+// Runs inputs with far too many paths to list, and checks the costs against what they have to be.
+
+import uncertain { Grammar, Lattice, Rule, Token }
+
+data WrongCosts { name: Text, costs: List<Int> }
+
+// Each mark has a free guess, and a second guess that costs one more than the mark's position.
+fn two_guesses(size: Int, kind_at: fn(Int) -> Text) -> Lattice {
+  var tokens = List<Token>()
+  for at in 0..size {
+    kind = kind_at(at)
+    tokens.push(Token { from: at, to: at + 1, kind, text: "x", cost: at + 1 })
+    tokens.push(Token { from: at, to: at + 1, kind, text: "y" })
+  }
+
+  Lattice { start: 0, end: size, tokens }
+}
+
+// The best costs of such a lattice are the lowest sums of distinct numbers from 1 to its size.
+fn lowest_sums(size: Int, count: Int) -> List<Int> {
+  var sums: List<Int> = [0]
+  for number in 1..=size {
+    sums = (sums + sums.map(sum => sum + number)).sorted()
+    sums.truncate(count)
+  }
+
+  sums
+}
+
+fn run(name: Str, rules: [Rule], size: Int, count: Int, kind_at: fn(Int) -> Text) {
+  lattice = two_guesses(size, kind_at)
+  start = Clock.monotonic()
+  found = Grammar("s", rules).parse(lattice, count)
+  Console.print("{name}: best {count} of {size} marks in {Clock.monotonic() - start}")
+
+  costs = found.readings.map(reading => reading.cost)
+  if costs != lowest_sums(size, count) { fail WrongCosts { name, costs } }
+  if found.readings[0].tree_text(lattice).count("y") != size { fail WrongCosts { name, costs } }
+}
+
+fn formula(at: Int) -> Text {
+  if at % 2 == 0 { "digit" } else if at % 6 == 1 { "*" } else { "+" }
+}
+
+fn main() {
+  arithmetic = [
+    Rule("s", "s + term"),
+    Rule("s", "term"),
+    Rule("term", "term * factor"),
+    Rule("term", "factor"),
+    Rule("factor", "( s )"),
+    Rule("factor", "digit"),
+  ]
+
+  run("arithmetic", arithmetic, 50_001, 5, formula)
+  run("many readings", arithmetic, 101, 1000, formula)
+  run("right recursion", [Rule("s", "a s"), Rule("s", "")], 50_000, 5, _ => "a")
+  run("every bracketing", [Rule("s", "s s"), Rule("s", "a")], 200, 5, _ => "a")
+
+  var lexicon: List<Rule> = [Rule("s", "s word"), Rule("s", "word")]
+  for word in 0..50_000 { lexicon.push(Rule("word", "w{word}")) }
+  run("large lexicon", lexicon, 5000, 5, at => "w{at * 7}")
+}
