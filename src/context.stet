@@ -61,6 +61,8 @@ fn implications_of(tables: Tables) -> Graph {
 // Returns the heads whose rules may start at a column where one of these symbols is needed.
 pub fn Context.expected_heads(self, needed: [Int]) -> BitSet {
   var heads = BitSet.new()
+
+  // allow(slow-guard): it checks each starting node once, which the search then visits anyway.
   for head in @first_heads.reachable(needed.filter(symbol => symbol < @head_count)) {
     heads.add(head)
   }
@@ -73,10 +75,12 @@ pub type Lookahead { symbol_count: Size, holds: List<Bool> }
 
 // For a column that tokens of these kinds start from.
 pub fn Context.before_tokens(self, kinds: [Int]) -> Lookahead {
+  // allow(slow-guard): it checks each starting node once, which the search then visits anyway.
   Lookahead { symbol_count: @symbol_count, holds: @implications.reached(kinds) }
 }
 
 pub fn Context.before_end(self) -> Lookahead {
+  // allow(slow-guard): the list has one item.
   Lookahead { symbol_count: @symbol_count, holds: @implications.reached([@symbol_count + @start]) }
 }
 

@@ -23,6 +23,7 @@ pub fn Paths.new(edge_count: Size) -> Paths {
 pub fn Paths.single(self, edge: Int) -> PathId { PathId.at(@nodes, edge) }
 
 // Returns the path that follows `a` and then `b`.
+// allow(may-not-terminate): each call goes down one of two tries, which are at most 32 levels deep.
 pub fn Paths.join(edit self, a: PathId, b: PathId) -> PathId {
   require a.last < b.first
 
@@ -38,6 +39,7 @@ pub fn Paths.join(edit self, a: PathId, b: PathId) -> PathId {
 
 // Says whether `a` has the lowest edge that's in only one of the two paths. For paths between the
 // same positions, that's the one whose token was listed first, at the point where they part.
+// allow(may-not-terminate): each call goes down one of two tries, which are at most 32 levels deep.
 pub fn Paths.is_before(self, a: PathId, b: PathId) -> Bool {
   if a == b { return false }
   if a.first != b.first { return a.first < b.first }
