@@ -29,6 +29,16 @@ pub fn Ranking.offer(
   path: PathId,
   take derivation: Derivation,
 ) -> Outcome {
+  spec was_valid = is_valid(old shortlist, old @capacity)
+  claim @capacity == old @capacity
+  claim if was_valid { is_valid(shortlist, @capacity) }
+
+  // Nothing is ever dropped in favor of something dearer.
+  claim if was_valid { accounts_for(shortlist, @capacity, cost, path) }
+  claim if was_valid {
+    every held in old shortlist { accounts_for(shortlist, @capacity, held.cost, held.path) }
+  }
+
   if shortlist.find_where(held => held.path == path) is some(at) {
     if shortlist[at].cost <= cost { return :known }
     _ = shortlist.remove(at)
@@ -42,4 +52,19 @@ pub fn Ranking.offer(
   shortlist.truncate(@capacity - 1)
   shortlist.insert(rank, Match { cost, path, derivation: @derivations.add(derivation) })
   :added
+}
+
+spec fn is_valid(shortlist: [Match], capacity: Int) -> Bool {
+  shortlist.size <= capacity and every later in 0..shortlist.size {
+    every earlier in 0..later {
+      shortlist[earlier].cost <= shortlist[later].cost
+        and shortlist[earlier].path != shortlist[later].path
+    }
+  }
+}
+
+// The path is there at no greater cost, or the shortlist is full of paths that cost no more.
+spec fn accounts_for(shortlist: [Match], capacity: Int, cost: i128, path: PathId) -> Bool {
+  (any held in shortlist { held.path == path and held.cost <= cost })
+    or (shortlist.size == capacity and every held in shortlist { held.cost <= cost })
 }
