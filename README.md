@@ -1,3 +1,83 @@
 # uncertain
 
-A Stet package that finds the cheapest grammatical readings through a lattice of alternative tokens.
+A Stet package that finds the cheapest grammatical readings through a lattice of alternative tokens, such as the competing guesses of a handwriting, scanning or speech recognizer. It returns the best few, with their trees and the places where they disagree, and never lists all the paths to do so.
+
+Add it to your project with `stet add DIR local/uncertain`, where DIR is this folder.
+
+```stet
+import local/uncertain { Grammar, Lattice, Rule, Token }
+
+fn main() {
+  grammar = Grammar("sum", [Rule("sum", "digit"), Rule("sum", "sum plus digit", cost: 2)])
+
+  // The first mark may be an l, a 1 or a 7, or all three marks may be one 4.
+  tokens: List<Token> = [
+    Token { from: 0, to: 1, kind: "letter", text: "l", cost: 1 },
+    Token { from: 0, to: 1, kind: "digit", text: "1", cost: 2 },
+    Token { from: 0, to: 1, kind: "digit", text: "7", cost: 5 },
+    Token { from: 1, to: 2, kind: "plus", text: "+", cost: 1 },
+    Token { from: 2, to: 3, kind: "digit", text: "2", cost: 1 },
+    Token { from: 0, to: 3, kind: "digit", text: "4", cost: 20 },
+  ]
+
+  lattice = Lattice { start: 0, end: 3, tokens }
+  found = grammar.parse(lattice, 2)
+  for reading in found.readings { Console.print("{reading.cost} {reading.tree_text(lattice)}") }
+  for place in found.disagreements {
+    choices = place.choices.map(choice => lattice.text(choice.path))
+    Console.print("{place.from} to {place.to}: {choices.join(" or ")}")
+  }
+}
+```
+```text
+6 [sum [sum 1] + 2]
+9 [sum [sum 7] + 2]
+0 to 1: 1 or 7
+```
+
+demo/main.stet is a longer program, which also walks each tree to work out its value.
+
+## What goes in
+- **A token** is a guess that the input between two positions says `text`. Positions are any whole numbers that rise through the input, such as pixels or milliseconds. A path is unbroken when each token starts exactly where the last one ended.
+- **A rule** has a head and a body of symbols. A symbol is matched by a token of that `kind`, or by a rule with that head. Any context-free grammar will do, including one that's ambiguous, left or right recursive, or has loops or empty bodies. For a symbol with a space in its name, write `Rule { head, body: ["a b"] }`.
+- **A cost** is a whole number, which may be negative, and lower is better. For a probability p, use something like -1000 × ln p, rounded.
+
+## What comes out
+`grammar.parse(lattice, count)` returns:
+- **`readings`:** the `count` cheapest, best first. There are fewer if fewer paths fit the grammar, and none if no path does.
+  - `path` has the indexes of the reading's tokens in `lattice.tokens`.
+  - `tree` is the cheapest tree for that path. It's a list of nodes with children before their parents, so the root is last.
+  - Of two readings that cost the same, the first is the one whose token you listed earlier, at the point where their paths part.
+- **`disagreements`:** each stretch where those readings take different tokens, from one position that they all pass through to the next. Each of its `choices` has the tokens taken, and the readings that take them.
+
+| Failure | From | When |
+|-|-|-|
+| `:no_start_rule` | `Grammar` | No rule has the start symbol as its head. |
+| `:negative_loop` | `Grammar` | Rules can be repeated without using a token, and get cheaper each time. |
+| `:empty_cost_overflow` | `Grammar` | The lowest cost for a symbol to match nothing doesn't fit in 64 bits. |
+| `:ends_before_start` | `parse` | The lattice's end is before its start. |
+| `:not_forward` | `parse` | A token doesn't end after it starts. |
+| `CostOverflow` | `parse` | The cost of a reading that would be returned, or of one of its nodes, doesn't fit in 64 bits. |
+
+A negative `count` is the caller's bug, and panics.
+
+## Speed
+With the usual grammars for lists and expressions, time grows about in step with the input. With a very ambiguous one, it grows with the cube of the number of positions, and memory with the square. It can also grow with the square of `count`. These times are from test/large.stet, where each mark has two guesses.
+
+| Grammar | Marks | Readings | Time |
+|-|-:|-:|-:|
+| Arithmetic | 50,001 | 5 | 0.5 s |
+| Arithmetic | 101 | 1,000 | 0.15 s |
+| A lexicon of 50,000 words | 5,000 | 5 | 0.06 s |
+| Every bracketing is allowed | 200 | 5 | 1 s |
+
+## What's proved, and what's tested
+**Checked on every call.** `parse` checks its own answer, and would panic sooner than return a wrong one. It's proved that an answer which passes that check keeps these promises, which src/promises.stet defines:
+- Every reading follows one unbroken path from the lattice's start to its end.
+- Its tree has the start symbol at the root, follows the rules, and has that path as its leaves.
+- Its cost is exactly the sum of its token and rule costs.
+- There are at most `count` readings, cheapest first, and no two have the same token path, even if a guess was listed twice.
+
+**Proved.** The step that adds a path to a span's shortlist keeps that list sorted by cost, and never drops a path in favor of a dearer one.
+
+**Only tested.** That no cheaper reading is left out, that each tree is its path's cheapest, the order of ties, the disagreements, the refusal of negative loops, and that the check above never fails. These are compared with a model that lists every path, on thousands of small random grammars and lattices. Large inputs are tested against costs that are known in advance, and the other failures by example.
