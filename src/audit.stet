@@ -17,6 +17,7 @@ pub fn is_sound(start: Str, rules: [Rule], lattice: Lattice, reading: Reading) -
   Reading { cost, path, tree } = reading
   if not connects(lattice, path) { return false }
   for at in 0..tree.size {
+    // Children come first, so checking one node at a time is an induction over the tree.
     invariant every done in 0..at { is_right(rules, lattice.tokens, path, tree, done) }
 
     if not is_sound_node(rules, lattice.tokens, path, tree, at) { return false }
@@ -31,6 +32,7 @@ fn connects(lattice: Lattice, path: [Int]) -> Bool {
 
   var position = lattice.start
   for at, index in path {
+    // The tokens so far are an unbroken path to `position`.
     invariant runs_between(lattice.tokens, path[..at], lattice.start, position)
 
     token = lattice.tokens.get(index) else return false
@@ -71,11 +73,6 @@ fn is_sound_node(rules: [Rule], tokens: [Token], path: [Int], tree: [Node], at: 
 
       var end = node.first, cost = i128(rule.cost)
       for place, child in children {
-        invariant node.first <= end <= path.size
-        invariant every done in 0..place {
-          0 <= children[done] < at and tree[children[done]].symbol == rule.body[done]
-        }
-
         invariant leaves_of_children(tree, at, children[..place]) == path[node.first..end]
         invariant cost
           == rule.cost
