@@ -72,7 +72,7 @@ With the usual grammars for lists and expressions, time grows about in step with
 | Every bracketing is allowed | 200 | 5 | 1 s |
 
 ## What's proved, and what's tested
-**Checked on every call.** `parse` checks its own answer, and would panic sooner than return a wrong one. It's proved that an answer which passes that check keeps these promises, which src/promises.stet defines:
+**Checked on every call.** `parse` checks its own answer, and panics if the check fails. It's proved that an answer which passes that check keeps these promises, which src/promises.stet defines:
 - Every reading follows one unbroken path from the lattice's start to its end.
 - Its tree has the start symbol at the root, follows the rules, and has that path as its leaves.
 - Its cost is exactly the sum of its token and rule costs.
@@ -80,4 +80,4 @@ With the usual grammars for lists and expressions, time grows about in step with
 
 **Proved.** The step that adds a path to a span's shortlist keeps that list sorted by cost, and never drops a path in favor of a dearer one.
 
-**Only tested.** That no cheaper reading is left out, that each tree is its path's cheapest, the order of ties, the disagreements, the refusal of negative loops, and that the check above never fails. These are compared with a model that lists every path, on thousands of small random grammars and lattices. Large inputs are tested against costs that are known in advance, and the other failures by example.
+**Only tested.** The promises above would hold for an answer with no readings. So it's only tested that a reading is found when there is one, and that no cheaper reading is left out. The same goes for whether each tree is its path's cheapest, the order of ties, the disagreements, the refusal of negative loops, and whether the check above always passes. These are compared with a model that lists every path, on thousands of small random grammars and lattices. Large inputs are tested against costs that are known in advance, and the other failures by example.
