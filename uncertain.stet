@@ -7,7 +7,7 @@ import ./src/audit
 import ./src/chart
 import ./src/context { Context }
 import ./src/disagreements
-import ./src/promises { fits_grammar, has_exact_cost, is_unbroken, same_guesses }
+import ./src/promises { fits_grammar, has_exact_cost, has_exact_nodes, is_unbroken, same_guesses }
 import ./src/readings
 import ./src/rules
 import ./src/tables { Tables, tables_of }
@@ -57,6 +57,7 @@ pub fn Grammar.parse(self, lattice: Lattice, count: Int) -> Parse
       is_unbroken(lattice, reading.path)
         and fits_grammar(@start, @rules, lattice.tokens, reading)
         and has_exact_cost(@rules, lattice.tokens, reading)
+        and has_exact_nodes(@rules, lattice.tokens, reading)
     }
   }
 

@@ -2,8 +2,8 @@
 // proved to imply the promises, so the parser itself can be as clever as it likes.
 
 import ./promises {
-  fits_grammar, has_exact_cost, is_unbroken, runs_between, leaves, leaves_of_children, node_fits,
-  rule_costs, rule_costs_of_children, same_guesses, token_costs,
+  fits_grammar, has_exact_cost, has_exact_nodes, is_unbroken, runs_between, leaves,
+  leaves_of_children, node_fits, rule_costs, rule_costs_of_children, same_guesses, token_costs,
 }
 import ./readings { Node, Reading }
 import ./rules { Rule }
@@ -13,6 +13,7 @@ pub fn is_sound(start: Str, rules: [Rule], lattice: Lattice, reading: Reading) -
   claim if result { is_unbroken(lattice, reading.path) }
   claim if result { fits_grammar(start, rules, lattice.tokens, reading) }
   claim if result { has_exact_cost(rules, lattice.tokens, reading) }
+  claim if result { has_exact_nodes(rules, lattice.tokens, reading) }
 
   Reading { cost, path, tree } = reading
   if not connects(lattice, path) { return false }

@@ -25,13 +25,23 @@ expect is_sound("s", sample_rules, lattice(), right_reading())
 expect not is_sound("u", sample_rules, lattice(), right_reading())
 expect not is_sound("s", sample_rules, Lattice { ..lattice(), end: 3 }, right_reading())
 
-type Damage = total | node_cost | broken_path | other_leaf | other_rule | swapped | cycle | no_tree
+type Damage =
+  | total
+  | node_cost
+  | node_range
+  | broken_path
+  | other_leaf
+  | other_rule
+  | swapped
+  | cycle
+  | no_tree
 
 test "a damaged reading is caught" {
   var reading = right_reading()
   match each(Damage.all) {
     :total => reading.cost -= 1
     :node_cost => reading.tree[1].cost += 1
+    :node_range => reading.tree[1].end = 2
     :broken_path => {
       reading.path[1] = 2
       reading.tree[2].source = :leaf(2)

@@ -77,6 +77,16 @@ pub spec fn has_exact_cost(rules: [Rule], tokens: [Token], reading: Reading) -> 
     == token_costs(tokens, reading.path) + rule_costs(rules, reading.tree, reading.tree.size - 1)
 }
 
+// Each node names the part of the path that's under it, and has the cost of all that's under it.
+pub spec fn has_exact_nodes(rules: [Rule], tokens: [Token], reading: Reading) -> Bool {
+  every at, node in reading.tree {
+    0 <= node.first <= node.end <= reading.path.size
+      and leaves(reading.tree, at) == reading.path[node.first..node.end]
+      and node.cost
+        == token_costs(tokens, leaves(reading.tree, at)) + rule_costs(rules, reading.tree, at)
+  }
+}
+
 pub spec fn token_costs(tokens: [Token], path: [Int]) -> Int {
   path.sum(token => tokens.get(token)?.cost else 0)
 }
