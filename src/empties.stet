@@ -5,7 +5,8 @@ import ./derivations { DerivationId, Derivations, Parts }
 import ./rules { GrammarError, Rule }
 import ./steps { Steps }
 
-pub data Empty { cost: Int, derivation: DerivationId }
+// A head's cost fits in an Int. A prefix's needn't, since it's never a node of a tree.
+pub data Empty { cost: i128, derivation: DerivationId }
 
 // `cheapest` is indexed by symbol, and has none for a symbol that needs a token.
 pub data Empties { cheapest: List<Empty?>, derivations: Derivations }
@@ -32,7 +33,7 @@ pub fn empties_of(steps: Steps, rules: [Rule]) -> Empties fails GrammarError {
     var improved: Size? = none, too_dear: Size? = none
     for step in steps.all {
       left = empties.cheapest[step.left] else continue
-      var cost = i128(left.cost) + step.cost
+      var cost = left.cost + step.cost
       var parts = Parts { rule: step.rule, left: left.derivation, right: none }
       if step.right is some(symbol) {
         right = empties.cheapest[symbol] else continue
@@ -40,8 +41,8 @@ pub fn empties_of(steps: Steps, rules: [Rule]) -> Empties fails GrammarError {
         parts.right = right.derivation
       }
 
-      if Int.of(cost) is some(narrow) {
-        if empties.offer(step.parent, narrow, parts) { improved = step.head }
+      if step.rule is none or Int.of(cost) is not none {
+        if empties.offer(step.parent, cost, parts) { improved = step.head }
       } else if cost < 0 {
         fail :empty_cost_overflow(steps.names.key_at(step.head))
       } else if empties.cheapest[step.parent] is none {
@@ -62,7 +63,7 @@ pub fn empties_of(steps: Steps, rules: [Rule]) -> Empties fails GrammarError {
 }
 
 // Returns whether this is the symbol's cheapest way so far.
-fn Empties.offer(edit self, symbol: Size, cost: Int, parts: Parts) -> Bool {
+fn Empties.offer(edit self, symbol: Size, cost: i128, parts: Parts) -> Bool {
   if @cheapest[symbol] is some(held) and held.cost <= cost { return false }
   @cheapest[symbol] = Empty { cost, derivation: @derivations.add(:joined(parts)) }
   true

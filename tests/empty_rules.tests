@@ -44,3 +44,18 @@ test "an empty symbol whose cost overflows is refused, unless it has a cheaper w
   grammar = Grammar("s", rules + [Rule("s", "u"), Rule("u", "")])
   expect trees(grammar, Lattice { start: 0, end: 0, tokens: [] }) == ["0 [s [u]]"]
 }
+
+test "a rule isn't refused because its first few symbols would overflow when they're empty" {
+  dear = Rule("t", "", Int.max_value())
+  lattice = Lattice { start: 0, end: 2, tokens: [word(0, 1, "t"), word(1, 2, "a")] }
+
+  // This s can't be empty at all.
+  grammar = Grammar("s", [Rule("s", "t t a"), Rule("s", "t a"), dear])
+  expect trees(grammar, lattice) == ["0 [s t a]"]
+
+  // The third symbol brings the sum back in range, from above or from below.
+  for (cost, rest) in [(Int.max_value(), -Int.max_value()), (-Int.max_value(), Int.max_value())] {
+    balanced = Grammar("s", [Rule("s", "t t u"), Rule("t", "", cost), Rule("u", "", rest)])
+    expect trees(balanced, Lattice { start: 0, end: 0, tokens: [] }) == ["{cost} [s [t] [t] [u]]"]
+  }
+}
