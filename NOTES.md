@@ -18,4 +18,5 @@
 - Of tokens that differ only in cost, a path names the first of the cheapest.
 - A token may have the kind of a rule's head, and then stands for that whole symbol, even the start symbol.
 - A grammar is refused for a negative loop, or for an empty symbol whose cost overflows, even if the start symbol can't reach those rules.
+- A grammar that has both a negative loop and an empty symbol whose cost overflows may be refused for either.
 - Which tree is returned when a path has several at the same lowest cost is not specified, but it's the same on every run.

@@ -1,9 +1,10 @@
 // Finds the cheapest way for each symbol to match no tokens. That's the same at every position, so
 // it's worked out once for a grammar, and the chart never holds an empty span.
 
+import graph { Graph }
 import ./derivations { DerivationId, Derivations, Parts }
 import ./rules { GrammarError, Rule }
-import ./steps { Steps }
+import ./steps { Step, Steps }
 
 // A head's cost fits in an Int. A prefix's needn't, since it's never a node of a tree.
 pub data Empty { cost: i128, derivation: DerivationId }
@@ -28,7 +29,7 @@ pub fn empties_of(steps: Steps, rules: [Rule]) -> Empties fails GrammarError {
 
   // Each round reaches trees that are one rule taller. A cheapest tree never needs a symbol below
   // itself, so only a negative loop can go on improving.
-  var rounds = 0
+  var rounds = 0, chosen = List<Step?>.filled(steps.symbol_count, none)
   loop {
     var improved: Size? = none, too_dear: Size? = none
     for step in steps.all {
@@ -42,8 +43,14 @@ pub fn empties_of(steps: Steps, rules: [Rule]) -> Empties fails GrammarError {
       }
 
       if step.rule is none or Int.of(cost) is not none {
-        if empties.offer(step.parent, cost, parts) { improved = step.head }
+        if empties.offer(step.parent, cost, parts) {
+          improved = step.head
+          chosen[step.parent] = step
+        }
       } else if cost < 0 {
+        // A loop that doubles a cost can overflow before the rounds run out.
+        chosen[step.parent] = step
+        if find_loop(chosen) is some(head) { fail :negative_loop(steps.names.key_at(head)) }
         fail :empty_cost_overflow(steps.names.key_at(step.head))
       } else if empties.cheapest[step.parent] is none {
         // This only matters if the symbol ends up with no cheaper way.
@@ -60,6 +67,18 @@ pub fn empties_of(steps: Steps, rules: [Rule]) -> Empties fails GrammarError {
       (none, none) => return empties
     }
   }
+}
+
+// Given the step that last made each symbol cheaper, returns a head that was made cheaper by way of
+// itself. Heads are numbered first, and every loop has one.
+fn find_loop(chosen: [Step?]) -> Size? {
+  uses = Graph.of(chosen, (edit graph, choice) => {
+    step = choice else return
+    graph.add(step.left)
+    if step.right is some(right) { graph.add(right) }
+  })
+
+  uses.cycles().find_where(cycle => cycle is not none)
 }
 
 // Returns whether this is the symbol's cheapest way so far.

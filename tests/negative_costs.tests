@@ -32,3 +32,12 @@ test "an empty symbol whose cost is too far below zero is refused" {
   rules: List<Rule> = [Rule("s", "t t"), Rule("s", ""), Rule("t", "", Int.min_value())]
   expect Grammar("s", rules) fails :empty_cost_overflow("s")
 }
+
+test "a loop that doubles a bonus is called a loop, even if its cost overflows first" {
+  lexicon = List.filled_by(100, n => Rule("word{n}", "a"))
+  expect Grammar("s", lexicon + [Rule("s", "s s"), Rule("s", "", -1)]) fails :negative_loop("s")
+
+  // The symbol that overflows first is above the loop.
+  rules = [Rule("s", "t t t"), Rule("t", "u u"), Rule("u", "t"), Rule("u", "", -1)]
+  expect Grammar("s", lexicon + rules) fails :negative_loop("t")
+}
