@@ -7,7 +7,10 @@ import ./src/audit
 import ./src/chart
 import ./src/context { Context }
 import ./src/disagreements
-import ./src/promises { fits_grammar, has_exact_cost, has_exact_nodes, is_unbroken, same_guesses }
+import ./src/promises {
+  fits_grammar, has_bonus, has_empty_body, has_exact_cost, has_exact_nodes, is_unbroken,
+  runs_forward, same_guesses,
+}
 import ./src/readings
 import ./src/rules
 import ./src/tables { Tables, tables_of }
@@ -38,6 +41,11 @@ pub type Grammar {
 // Every reading will have `start` at the root of its tree.
 pub fn Grammar.new(start: Str, take all_rules: List<Rule>) -> Grammar fails GrammarError {
   claim if succeeds { result.start == start and result.rules == old all_rules }
+  claim (fails :no_start_rule(_)) == not (old all_rules).any(rule => rule.head == start)
+  claim if not has_empty_body(old all_rules) { never fails :empty_cost_overflow(_) }
+  claim if not has_empty_body(old all_rules) and not has_bonus(old all_rules) {
+    never fails :negative_loop(_)
+  }
 
   indexed = tables_of(start, all_rules)
   Grammar { start, rules: all_rules, context: Context(indexed), tables: indexed }
@@ -52,6 +60,12 @@ pub data Parse { readings: List<Reading>, disagreements: List<Disagreement> }
 pub fn Grammar.parse(self, lattice: Lattice, count: Int) -> Parse
     fails LatticeError | CostOverflow {
   require count >= 0
+  claim (fails :ends_before_start) == (lattice.end < lattice.start)
+  claim (fails LatticeError) == not runs_forward(lattice)
+  claim if fails :not_forward(at) {
+    lattice.tokens.get(at) is some(token) and token.to <= token.from
+  }
+
   claim if succeeds {
     every reading in result.readings {
       is_unbroken(lattice, reading.path)

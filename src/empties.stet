@@ -3,6 +3,7 @@
 
 import graph { Graph }
 import ./derivations { DerivationId, Derivations, Parts }
+import ./promises { has_empty_body }
 import ./rules { GrammarError, Rule }
 import ./steps { Step, Steps }
 
@@ -13,6 +14,11 @@ pub data Empty { cost: i128, derivation: DerivationId }
 pub data Empties { cheapest: List<Empty?>, derivations: Derivations }
 
 pub fn empties_of(steps: Steps, rules: [Rule]) -> Empties fails GrammarError {
+  claim never fails :no_start_rule(_)
+  claim if not has_empty_body(rules) {
+    succeeds and every empty in result.cheapest { empty is none }
+  }
+
   var empties = Empties {
     cheapest: List<Empty?>.filled(steps.symbol_count, none),
     derivations: Derivations.new(),
@@ -31,8 +37,16 @@ pub fn empties_of(steps: Steps, rules: [Rule]) -> Empties fails GrammarError {
   // itself, so only a negative loop can go on improving.
   var rounds = 0, chosen = List<Step?>.filled(steps.symbol_count, none)
   loop {
+    invariant if not has_empty_body(rules) {
+      every empty in empties.cheapest { empty is none }
+    }
+
     var improved: Size? = none, too_dear: Size? = none
     for step in steps.all {
+      invariant if not has_empty_body(rules) {
+        improved is none and too_dear is none and every empty in empties.cheapest { empty is none }
+      }
+
       left = empties.cheapest[step.left] else continue
       var cost = left.cost + step.cost
       var parts = Parts { rule: step.rule, left: left.derivation, right: none }

@@ -5,6 +5,18 @@ import ./readings { Node, Reading }
 import ./rules { Rule }
 import ./tokens { Lattice, Token }
 
+pub spec fn has_empty_body(rules: [Rule]) -> Bool {
+  any rule in rules { rule.body.size == 0 }
+}
+
+pub spec fn has_bonus(rules: [Rule]) -> Bool {
+  any rule in rules { rule.cost < 0 }
+}
+
+pub spec fn runs_forward(lattice: Lattice) -> Bool {
+  lattice.start <= lattice.end and every token in lattice.tokens { token.from < token.to }
+}
+
 pub spec fn is_unbroken(lattice: Lattice, path: [Int]) -> Bool {
   runs_between(lattice.tokens, path, lattice.start, lattice.end)
 }

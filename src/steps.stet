@@ -3,6 +3,7 @@
 // The rule `a = b c d` becomes `prefix = b c` and `a = prefix d`, where the prefix is a new symbol.
 // A rule with an empty body has no steps.
 
+import ./promises { has_bonus }
 import ./rules { GrammarError, Rule }
 
 // `head` is the head of the rule that the step came from. Only a rule's last step has the rule's
@@ -19,6 +20,12 @@ pub data Steps {
 }
 
 pub fn steps_of(start: Str, rules: [Rule]) -> Steps fails GrammarError {
+  claim fails == not rules.any(rule => rule.head == start)
+  claim if fails { fails :no_start_rule(_) }
+  claim if succeeds and not has_bonus(rules) {
+    every step in result.all { step.cost >= 0 }
+  }
+
   var names = Map<Text, Size>()
   for rule in rules { _ = names.get_or_insert(rule.head, names.size) }
   head_count = names.size

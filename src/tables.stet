@@ -3,6 +3,7 @@
 
 import ./derivations { DerivationId, Parts }
 import ./empties { Empties, empties_of }
+import ./promises { has_bonus, has_empty_body }
 import ./rules { GrammarError, Rule }
 import ./steps { Step, steps_of }
 
@@ -37,11 +38,17 @@ pub data Tables {
 pub fn Tables.is_built(self, symbol: Size) -> Bool { symbol < @head_count or symbol >= @names.size }
 
 pub fn tables_of(start: Str, rules: [Rule]) -> Tables fails GrammarError {
+  claim (fails :no_start_rule(_)) == not rules.any(rule => rule.head == start)
+  claim if not has_empty_body(rules) { never fails :empty_cost_overflow(_) }
+  claim if not has_empty_body(rules) and not has_bonus(rules) { never fails :negative_loop(_) }
+
   steps = steps_of(start, rules)
   empties = empties_of(steps, rules)
   var lifts = List.filled(steps.symbol_count, List<Lift>())
   var pairs = List.filled(steps.symbol_count, List<Pair>())
   for step in steps.all {
+    invariant if not has_empty_body(rules) and not has_bonus(rules) { are_free_of_bonuses(lifts) }
+
     Step { parent, head, left, rule, cost, .. } = step
     lift = Lift { parent, head, rule, cost, sibling: :absent }
     right = step.right else {
@@ -79,11 +86,21 @@ pub fn tables_of(start: Str, rules: [Rule]) -> Tables fails GrammarError {
 // are numbered in order and after the heads, so each round follows a chain from one head to the
 // next.
 fn find_negative_loop(lifts: [List<Lift>], head_count: Size) -> Size? {
+  claim if are_free_of_bonuses(lifts) { result is none }
+
   var lowest = List.filled(lifts.size, i128(0)), improved: Size? = none
   for _ in 0..head_count + 2 {
+    invariant if are_free_of_bonuses(lifts) { improved is none and lowest.all(cost => cost == 0) }
+
     improved = none
     for symbol, symbol_lifts in lifts {
+      invariant if are_free_of_bonuses(lifts) { improved is none and lowest.all(cost => cost == 0) }
+
       for lift in symbol_lifts {
+        invariant if are_free_of_bonuses(lifts) {
+          improved is none and lowest.all(cost => cost == 0)
+        }
+
         cost = lowest[symbol] + lift.cost
         if cost >= lowest[lift.parent] { continue }
         lowest[lift.parent] = cost
@@ -95,4 +112,10 @@ fn find_negative_loop(lifts: [List<Lift>], head_count: Size) -> Size? {
   }
 
   improved
+}
+
+spec fn are_free_of_bonuses(lifts: [List<Lift>]) -> Bool {
+  every symbol_lifts in lifts {
+    every lift in symbol_lifts { lift.cost >= 0 }
+  }
 }
