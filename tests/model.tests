@@ -1,7 +1,7 @@
 // Compares the parser with a slow model that lists every path, and parses each one alone.
 
 import random
-import uncertain { Grammar, Lattice, Parse, Rule, Token }
+import uncertain { CostOverflow, Grammar, Lattice, Parse, Rule, Token }
 
 fn same_guess(a: Token, b: Token) -> Bool { Token { ..a, cost: 0 } == Token { ..b, cost: 0 } }
 
@@ -183,4 +183,46 @@ test "the readings are the model's best, on worlds of which many have more than 
   set_time_limit(120s)
   sizes = List.filled_by(4000, seed => compare_with_model(seed))
   expect sizes.count(size => size > 3) > 300
+}
+
+// Multiplying every cost changes no choice, so it's known just which costs will overflow. Returns
+// how many of the calls were refused for that.
+fn compare_near_overflow(seed: Int) -> Int {
+  var rng = random.new(seed)
+  (rules, lattice) = (random_rules(edit rng), random_lattice(edit rng))
+  if has_negative_loop(rules) { return 0 }
+
+  scale = Int.max_value() / [3, 4, 6, 12][rng.below(4)]
+  dear_rules = rules.map(rule => Rule { ..rule, cost: rule.cost * scale })
+  empty_costs = settle(rules, []) else panic("a grammar with no negative loop settles")
+  if empty_costs.any((_, cost) => cost.checked_mul(scale) is none) {
+    expect Grammar("s", dear_rules) fails :empty_cost_overflow(_)
+    return 1
+  }
+
+  tokens = lattice.tokens.map(token => Token { ..token, cost: token.cost * scale })
+  var refusals = 0
+  for count in [0, 1, 3] {
+    plain = Grammar("s", rules).parse(lattice, count).readings
+    if plain.any(reading => reading.tree.any(node => node.cost.checked_mul(scale) is none)) {
+      expect Grammar("s", dear_rules)
+        .parse(Lattice { ..lattice, tokens }, count) fails CostOverflow {}
+      refusals += 1
+      continue
+    }
+
+    dear = Grammar("s", dear_rules).parse(Lattice { ..lattice, tokens }, count).readings
+    expect dear.map(reading => (reading.cost, reading.path))
+      == plain.map(reading => (reading.cost * scale, reading.path))
+  }
+
+  refusals
+}
+
+test "a cost is refused just when it overflows" (seed: Int) { _ = compare_near_overflow(seed) }
+
+test "a cost is refused just when it overflows, on worlds of which many do" {
+  set_time_limit(120s)
+  refusals = List.filled_by(4000, seed => compare_near_overflow(seed))
+  expect 200 < refusals.count(count => count > 0) < 2000
 }
