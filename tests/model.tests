@@ -74,18 +74,18 @@ fn path_cost(rules: [Rule], tokens: [Token]) -> Int? {
 }
 
 // A loop uses no tokens of its own, so one token of each head's kind is enough to set it going.
-fn has_negative_loop(rules: [Rule]) -> Bool {
+pub fn has_negative_loop(rules: [Rule]) -> Bool {
   rules.any(rule => settle(rules, [Token { from: 0, to: 1, kind: rule.head, text: "" }]) is none)
 }
 
 // Every grammatical path with its cost, best first.
-fn all_readings(rules: [Rule], lattice: Lattice) -> List<(Int, List<Int>)> {
+pub fn all_readings(rules: [Rule], lattice: Lattice) -> List<(Int, List<Int>)> {
   paths_from(lattice, lattice.start)
     .filter_map(path => (try path_cost(rules, path.map(token => lattice.tokens[token])), path))
     .sorted()
 }
 
-fn expect_right_disagreements(lattice: Lattice, found: Parse) {
+pub fn expect_right_disagreements(lattice: Lattice, found: Parse) {
   paths = found.readings.map(reading => reading.path)
 
   // The places cover exactly the tokens that some reading lacks.
@@ -125,7 +125,7 @@ const kinds: List<Text> = ["a", "a", "a", "a", "b", "b", "b", "u", "c"]
 
 fn pick(edit rng: random.Rng, names: [Text]) -> Text { names[rng.below(names.size)] }
 
-fn random_rules(edit rng: random.Rng) -> List<Rule> {
+pub fn random_rules(edit rng: random.Rng) -> List<Rule> {
   // Without these, few grammars would match anything.
   var rules = List<Rule>()
   for head in heads { rules.push(Rule(head, pick(edit rng, kinds), rng.below(4))) }
@@ -143,6 +143,10 @@ fn random_rules(edit rng: random.Rng) -> List<Rule> {
 
 fn random_lattice(edit rng: random.Rng) -> Lattice {
   size = rng.below(6)
+  lattice_of_size(edit rng, size)
+}
+
+pub fn lattice_of_size(edit rng: random.Rng, size: Int) -> Lattice {
   var tokens = List<Token>()
   for at in -1..size {
     for _ in 0..2 + rng.below(3) {

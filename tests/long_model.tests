@@ -1,0 +1,142 @@
+// Compares the parser with a second model, on lattices that have far too many paths to list. This
+// one keeps the best few paths for every symbol and span, as the parser does. But it has no path
+// ids, no context and no early exits, and it's checked against the model that lists every path.
+
+import random
+import uncertain { Grammar, Lattice, Rule, Token }
+import ./model {
+  all_readings, expect_right_disagreements, has_negative_loop, lattice_of_size, random_rules,
+}
+
+// Paths with their costs, best first.
+type Ways = List<(Int, List<Int>)>
+
+// The best ways to match a run of symbols between two positions.
+type Table { count: Int, ways: Map<(List<Text>, Int, Int), Ways> = Map() }
+
+fn Table.at(self, run: [Text], from: Int, to: Int) -> Ways {
+  if run.is_empty() and from == to { return [(0, [])] }
+  @ways.get((run, from, to)) else []
+}
+
+// Returns whether any of the offers was kept.
+fn Table.offer(edit self, run: [Text], from: Int, to: Int, offers: Ways) -> Bool {
+  before = @at(run, from, to)
+  var best = Ways()
+  for (cost, path) in (before + offers).sorted() {
+    if best.size < @count and not best.any(way => way.1 == path) { best.push((cost, path)) }
+  }
+
+  if best == before { return false }
+  @ways[(run, from, to)] = best
+  true
+}
+
+// Applies a rule to the span from the first of the cuts to the last.
+fn Table.apply(edit self, rule: Rule, cuts: [Int]) -> Bool {
+  (from, to) = (cuts[0], cuts[cuts.size - 1])
+  for size in 2..=rule.body.size {
+    var joined = Ways()
+    for cut in cuts {
+      for left in @at(rule.body[..size - 1], from, cut) {
+        for right in @at(rule.body[size - 1..size], cut, to) {
+          joined.push((left.0 + right.0, left.1 + right.1))
+        }
+      }
+    }
+
+    _ = @offer(rule.body[..size], from, to, joined)
+  }
+
+  ways = @at(rule.body, from, to).map(((cost, path)) => (cost + rule.cost, path))
+  @offer([rule.head], from, to, ways)
+}
+
+fn guess_of(token: Token) -> (Int, Int, Text, Text) {
+  (token.from, token.to, token.kind, token.text)
+}
+
+fn best_readings(rules: [Rule], lattice: Lattice, count: Int) -> Ways {
+  var table = Table { count }, seen = Set<(Int, Int, Text, Text)>()
+  for index in List
+      .filled_by(lattice.tokens.size, at => at)
+      .sorted_by(at => lattice.tokens[at].cost) {
+    token = lattice.tokens[index]
+    if seen.add(guess_of(token)) {
+      _ = table.offer([token.kind], token.from, token.to, [(token.cost, [index])])
+    }
+  }
+
+  ends = lattice.tokens.map(token => token.to).filter(to => lattice.start < to < lattice.end)
+  positions = Set.of(ends + [lattice.start, lattice.end]).keys().sorted()
+  for size in 1..=positions.size {
+    for first in 0..=positions.size - size {
+      while rules.count(rule => table.apply(rule, positions[first..first + size])) > 0 {}
+    }
+  }
+
+  table.at(["s"], lattice.start, lattice.end)
+}
+
+// Returns whether there were as many readings as were asked for.
+fn compare(rules: [Rule], lattice: Lattice, count: Int) -> Bool {
+  found = Grammar("s", rules).parse(lattice, count)
+  expect found.readings.map(reading => (reading.cost, reading.path))
+    == best_readings(rules, lattice, count)
+  expect_right_disagreements(lattice, found)
+  found.readings.size == count
+}
+
+test "the two models agree on short lattices" (seed: Int) {
+  var rng = random.new(seed)
+  (rules, lattice) = (random_rules(edit rng), lattice_of_size(edit rng, each(0, 2, 4)))
+  if has_negative_loop(rules) { return }
+  expect best_readings(rules, lattice, 3) == all_readings(rules, lattice).first_items(3)
+}
+
+test "the readings are the best, for random grammars on 6 to 25 marks" {
+  set_time_limit(120s)
+  var full = 0
+  for seed in 0..300 {
+    var rng = random.new(seed)
+    (rules, lattice) = (random_rules(edit rng), lattice_of_size(edit rng, 6 + seed % 20))
+    if not has_negative_loop(rules) and compare(rules, lattice, 1 + rng.below(5)) { full += 1 }
+  }
+
+  expect full > 60
+}
+
+// Here the context prunes most of the chart, which it seldom does for a random grammar.
+const calls: List<Rule> = [
+  Rule("s", "s + term", 1),
+  Rule("s", "sign term"),
+  Rule("sign", ""),
+  Rule("sign", "+", 2),
+  Rule("term", "digit"),
+  Rule("term", "( s )", -1),
+  Rule("term", "name ( arguments )"),
+  Rule("arguments", "", 1),
+  Rule("arguments", "s more"),
+  Rule("more", ", s more"),
+  Rule("more", ""),
+]
+
+test "the readings are the best, for 41 marks of arithmetic whose kinds are in doubt" {
+  set_time_limit(120s)
+  var full = 0
+  for seed in 0..20 {
+    var rng = random.new(seed), tokens = List<Token>()
+    for from in 0..41 {
+      for kind in ["digit", "+", "(", ")", "name", ","] {
+        if rng.below(8) == 0 { continue }
+        to = from + [1, 1, 1, 1, 2][rng.below(5)]
+        tokens.push(Token { from, to, kind, text: kind, cost: rng.below(4) })
+      }
+    }
+
+    rng.shuffle(edit tokens)
+    if compare(calls, Lattice { start: 0, end: 41, tokens }, 6) { full += 1 }
+  }
+
+  expect full > 12
+}
