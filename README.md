@@ -62,14 +62,21 @@ demo/main.stet is a longer program, which also walks each tree to work out its v
 A negative `count` is the caller's bug, and panics.
 
 ## Speed
-With the usual grammars for lists and expressions, time grows about in step with the input. With a very ambiguous one, it grows with the cube of the number of positions, and memory with the square. It can also grow with the square of `count`. These times are from test/large.stet, where each mark has two guesses.
+Time grows about in step with the input only while the guesses leave its structure clear. That's so for the usual grammars of lists and expressions if each mark's `kind` is known, and just its `text` is in doubt, as with a 1 or a 7.
 
-| Grammar | Marks | Readings | Time |
-|-|-:|-:|-:|
-| Arithmetic | 50,001 | 5 | 0.5 s |
-| Arithmetic | 101 | 1,000 | 0.15 s |
-| A lexicon of 50,000 words | 5,000 | 5 | 0.06 s |
-| Every bracketing is allowed | 200 | 5 | 1 s |
+Once a phrase could start and end almost anywhere, time grows with the cube of the number of positions, and memory a little faster than the square. A very ambiguous grammar does that, and so does ordinary arithmetic if any mark might be a digit, an operator or a bracket. A high cost doesn't spare the work of a guess, so leave out the hopeless ones, or parse a long input in pieces. Time can also grow with the square of `count`.
+
+| Grammar | Guesses for each mark | Marks | Readings | Time |
+|-|-|-:|-:|-:|
+| Arithmetic | Two, of one kind | 50,001 | 5 | 0.3 s |
+| Arithmetic | Two, of one kind | 101 | 1,000 | 0.07 s |
+| A lexicon of 50,000 words | Two, of one kind | 5,000 | 5 | 0.03 s |
+| Every bracketing is allowed | Two, of one kind | 200 | 5 | 0.6 s |
+| Arithmetic | A digit, +, *, ( or ) | 201 | 5 | 0.3 s |
+| Arithmetic | A digit, +, *, ( or ) | 401 | 5 | 3 s |
+| Arithmetic | A digit, +, *, ( or ) | 801 | 5 | 20 s, and 1.8 GB |
+
+test/large.stet runs all of these but the last two.
 
 ## What's proved, and what's tested
 **Checked on every call.** `parse` checks its own answer, and panics if the check fails. It's proved that an answer which passes that check keeps these promises, which src/promises.stet defines:

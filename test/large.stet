@@ -42,6 +42,25 @@ fn formula(at: Int) -> Text {
   if at % 2 == 0 { "digit" } else if at % 6 == 1 { "*" } else { "+" }
 }
 
+// Each mark could be any of five kinds. A formula is free, and any other guess costs one.
+fn run_unsure(rules: [Rule], size: Int) {
+  var tokens = List<Token>()
+  for at in 0..size {
+    for kind in ["digit", "+", "*", "(", ")"] {
+      cost = if kind == formula(at) { 0 } else { 1 }
+      tokens.push(Token { from: at, to: at + 1, kind, text: kind, cost })
+    }
+  }
+
+  start = Clock.monotonic()
+  found = Grammar("s", rules).parse(Lattice { start: 0, end: size, tokens }, 5)
+  Console.print("unsure kinds: best 5 of {size} marks in {Clock.monotonic() - start}")
+
+  // The runners-up each swap one operator for the other.
+  costs = found.readings.map(reading => reading.cost)
+  if costs != [0, 1, 1, 1, 1] { fail WrongCosts { name: "unsure kinds", costs } }
+}
+
 fn main() {
   arithmetic = [
     Rule("s", "s + term"),
@@ -54,6 +73,7 @@ fn main() {
 
   run("arithmetic", arithmetic, 50_001, 5, formula)
   run("many readings", arithmetic, 101, 1000, formula)
+  run_unsure(arithmetic, 201)
   run("right recursion", [Rule("s", "a s"), Rule("s", "")], 50_000, 5, _ => "a")
   run("every bracketing", [Rule("s", "s s"), Rule("s", "a")], 200, 5, _ => "a")
 
