@@ -8,8 +8,8 @@ import ./src/chart
 import ./src/context { Context }
 import ./src/disagreements
 import ./src/promises {
-  fits_grammar, has_bonus, has_empty_body, has_exact_cost, has_exact_nodes, is_unbroken,
-  runs_forward, same_guesses,
+  fits_grammar, are_right_disagreements, has_bonus, has_empty_body, has_exact_cost, has_exact_nodes,
+  is_unbroken, runs_forward, same_guesses,
 }
 import ./src/readings
 import ./src/rules
@@ -82,6 +82,10 @@ pub fn Grammar.parse(self, lattice: Lattice, count: Int) -> Parse
         earlier.cost <= later.cost and not same_guesses(lattice.tokens, earlier.path, later.path)
       }
     }
+  }
+
+  claim if succeeds {
+    are_right_disagreements(lattice, result.readings, result.disagreements)
   }
 
   found = chart.find_best(@tables, @context, lattice.tokens, tokens.columns_of(lattice), count)

@@ -1,7 +1,13 @@
 // Finds the places where readings take different tokens.
 
+import ./promises {
+  are_right_disagreements, end_of, has_right_choices, is_shared, is_stretch, is_unbroken, passes,
+  runs_forward, start_of, tokens_between, is_contested, lies_in,
+}
 import ./readings { Reading }
 import ./tokens { Lattice }
+
+part proofs/disagreements
 
 // Every reading passes through `from` and `to`, and no position between them is on all the paths.
 // There are at least two choices, in the order of the best reading that takes each.
@@ -12,39 +18,92 @@ pub data Disagreement { from: Int, to: Int, choices: List<Choice> }
 pub data Choice { path: List<Int>, readings: List<Int> }
 
 pub fn disagreements_of(lattice: Lattice, readings: [Reading]) -> List<Disagreement> {
+  proved require runs_forward(lattice)
+  proved require every reading in readings { is_unbroken(lattice, reading.path) }
+  claim are_right_disagreements(lattice, readings, result)
+
+  prove all_rise(lattice, readings) by { unbroken_paths_rise(lattice, readings) }
   var disagreements = List<Disagreement>(), from = lattice.start
-  for to in shared_positions(lattice, readings) {
-    var takers = Map<List<Int>, List<Int>>()
-    for rank, reading in readings {
-      takers.get_or_insert(stretch(lattice, reading.path, from, to), []).push(rank)
+  best = readings.first() else return []
+  for at, token in best.path {
+    invariant is_shared(lattice, readings, from)
+    invariant from <= position_before(lattice, best.path, at)
+    invariant every position in from + 1..=position_before(lattice, best.path, at) {
+      not is_shared(lattice, readings, position)
     }
 
-    if takers.size > 1 {
-      choices = takers.map((path, ranks) => Choice { path, readings: ranks })
-      disagreements.push(Disagreement { from, to, choices })
+    invariant are_right_up_to(lattice, readings, disagreements, from)
+
+    to = lattice.tokens[token].to
+    proof nothing_shared_inside(lattice, readings, 0, at)
+    if not is_on_all(lattice, readings, to) { continue }
+
+    choices = choices_between(lattice, readings, from, to)
+    if choices.size > 1 {
+      place = Disagreement { from, to, choices }
+      proof one_more_place(lattice, readings, disagreements, place)
+      disagreements.push(place)
+    } else {
+      proof one_more_agreement(lattice, readings, disagreements, from, to, choices)
     }
 
     from = to
   }
 
+  prove is_shared(lattice, readings, lattice.end)
   disagreements
 }
 
-// Returns the positions where every reading has a token end. They're in order, since they're all
-// added by the first reading.
-fn shared_positions(lattice: Lattice, readings: [Reading]) -> List<Int> {
-  var visits = Map<Int, Int>()
-  for reading in readings {
-    for token in reading.path { visits.increment(lattice.tokens[token].to) }
+// Says whether every reading has a token that ends at a position.
+fn is_on_all(lattice: Lattice, readings: [Reading], position: Int) -> Bool {
+  proved require all_rise(lattice, readings) and position > lattice.start
+  claim result == is_shared(lattice, readings, position)
+
+  readings.all(reading => {
+    before = count_up_to(lattice, reading.path, position)
+    before > 0 and lattice.tokens[reading.path[before - 1]].to == position
+  })
+}
+
+fn choices_between(lattice: Lattice, readings: [Reading], from: Int, to: Int) -> List<Choice> {
+  proved require all_rise(lattice, readings) and from <= to
+  claim has_right_choices(lattice, readings, from, to, result)
+
+  var takers = Map<List<Int>, List<Int>>()
+  for rank, reading in readings {
+    invariant every path, ranks in takers {
+      ranks.size > 0
+        and ranks == range_list(0, rank)
+          .filter(each => tokens_between(lattice, readings[each].path, from, to) == path)
+    }
+
+    invariant every done in 0..rank {
+      takers.has(tokens_between(lattice, readings[done].path, from, to))
+    }
+
+    takers.get_or_insert(stretch(lattice, reading.path, from, to), []).push(rank)
   }
 
-  visits.filter((_, count) => count == readings.size).keys()
+  takers.map((path, ranks) => Choice { path, readings: ranks })
 }
 
 // Returns the part of a path that runs between two of its positions.
 fn stretch(lattice: Lattice, path: [Int], from: Int, to: Int) -> [Int] {
   from path
+  proved require rises(lattice, path) and from <= to
+  claim result == tokens_between(lattice, path, from, to)
 
-  first = path.partition_point(token => lattice.tokens[token].to <= from)
-  path[first..path.partition_point(token => lattice.tokens[token].to <= to)]
+  first = count_up_to(lattice, path, from)
+  end = count_up_to(lattice, path, to)
+  proof slice_is_between(lattice, path, from, to, first, end)
+  path[first..end]
+}
+
+// Returns how many of a path's tokens end at a position or before it.
+fn count_up_to(lattice: Lattice, path: [Int], position: Int) -> Size {
+  proved require rises(lattice, path)
+  claim result <= path.size
+  claim every at, token in path { (at < result) == (end_of(lattice, token) <= position) }
+
+  path.partition_point(token => lattice.tokens[token].to <= position)
 }

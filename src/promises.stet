@@ -1,6 +1,7 @@
 // What the package promises about a reading, in the spec's terms. These definitions are only used
 // by claims, and share no code with the parser.
 
+import ./disagreements { Choice, Disagreement }
 import ./readings { Node, Reading }
 import ./rules { Rule }
 import ./tokens { Lattice, Token }
@@ -125,3 +126,75 @@ pub spec fn rule_costs_of_children(
   rule_costs_of_children(rules, tree, parent, children[..children.size - 1])
     + rule_costs(rules, tree, last)
 }
+
+// The places are in order. A reading's token lies in one of them just if another reading lacks it.
+pub spec fn are_right_disagreements(
+  lattice: Lattice,
+  readings: [Reading],
+  places: [Disagreement],
+) -> Bool {
+  (every place in places {
+    is_stretch(lattice, readings, place.from, place.to)
+      and place.choices.size >= 2
+      and has_right_choices(lattice, readings, place.from, place.to, place.choices)
+  })
+    and (every at in 1..places.size { places[at - 1].to <= places[at].from })
+    and every reading in readings {
+      every token in reading.path {
+        is_contested(readings, token)
+          == any place in places { lies_in(lattice, token, place.from, place.to) }
+      }
+    }
+}
+
+pub spec fn is_contested(readings: [Reading], token: Int) -> Bool {
+  any reading in readings { not reading.path.has(token) }
+}
+
+pub spec fn lies_in(lattice: Lattice, token: Int, from: Int, to: Int) -> Bool {
+  from <= start_of(lattice, token) and end_of(lattice, token) <= to
+}
+
+// The readings all meet at `from`, and next at `to`.
+pub spec fn is_stretch(lattice: Lattice, readings: [Reading], from: Int, to: Int) -> Bool {
+  from < to
+    and is_shared(lattice, readings, from)
+    and is_shared(lattice, readings, to)
+    and every position in from + 1..to { not is_shared(lattice, readings, position) }
+}
+
+pub spec fn is_shared(lattice: Lattice, readings: [Reading], position: Int) -> Bool {
+  every reading in readings { passes(lattice, reading.path, position) }
+}
+
+pub spec fn passes(lattice: Lattice, path: [Int], position: Int) -> Bool {
+  position == lattice.start or any token in path { end_of(lattice, token) == position }
+}
+
+// Each way across that a reading takes is listed once, with just the readings that take it.
+pub spec fn has_right_choices(
+  lattice: Lattice,
+  readings: [Reading],
+  from: Int,
+  to: Int,
+  choices: [Choice],
+) -> Bool {
+  choices.all_distinct(choice => choice.path)
+    and (every reading in readings {
+      any choice in choices {
+        choice.path == tokens_between(lattice, reading.path, from, to)
+      }
+    })
+    and every choice in choices {
+      choice.readings.size > 0
+        and choice.readings == range_list(0, readings.size)
+          .filter(rank => tokens_between(lattice, readings[rank].path, from, to) == choice.path)
+    }
+}
+
+pub spec fn tokens_between(lattice: Lattice, path: [Int], from: Int, to: Int) -> [Int] {
+  path.filter(token => from < end_of(lattice, token) <= to)
+}
+
+pub spec fn start_of(lattice: Lattice, token: Int) -> Int { lattice.tokens.get(token)?.from else 0 }
+pub spec fn end_of(lattice: Lattice, token: Int) -> Int { lattice.tokens.get(token)?.to else 0 }
