@@ -1,13 +1,14 @@
 // Keeps the best few paths that one symbol matches over one span.
 //
 // A few are enough. If a reading used a path that isn't among its span's best n, then swapping in
-// each of those would give n better readings, all with different paths.
+// each of those would give n better readings, all with different paths. src/proofs/enough.stet
+// proves that.
 
 import ./derivations { Derivation, DerivationId, Derivations }
-import ./paths { PathId, Paths }
+import ./paths { PathId, Paths, ids_are_exact }
 
 // A cost is wider than an Int here, so that a dear match that no reading uses can't overflow.
-pub data Match { cost: i128, path: PathId, derivation: DerivationId }
+pub data Match { cost: i128, path: PathId, derivation: DerivationId, edges: ProofOnly<List<Int>> }
 
 // What all the shortlists of one parse share. A shortlist is a list of at most `capacity` matches,
 // best first, in which no path appears twice.
@@ -15,6 +16,8 @@ pub data Ranking { capacity: Int, paths: Paths, derivations: Derivations }
 
 // A quick test that spares the work of joining a path that `offer` would refuse.
 pub fn Ranking.is_too_dear(self, shortlist: [Match], cost: i128) -> Bool {
+  claim if result and @is_valid(shortlist) { is_full(shortlist, @capacity, cost) }
+
   shortlist.size == @capacity and shortlist.last() is some(worst) and cost > worst.cost
 }
 
@@ -29,14 +32,26 @@ pub fn Ranking.offer(
   path: PathId,
   take derivation: Derivation,
 ) -> Outcome {
-  spec was_valid = is_valid(old shortlist, old @capacity)
-  claim @capacity == old @capacity
-  claim if was_valid { is_valid(shortlist, @capacity) }
+  spec was_valid = (old self).is_valid(old shortlist) and (old self).paths.has(path)
+  claim @capacity == old @capacity and identical(@paths, old @paths)
+  claim if was_valid { @is_valid(shortlist) }
 
   // Nothing is ever dropped in favor of something dearer.
-  claim if was_valid { accounts_for(shortlist, @capacity, cost, path) }
   claim if was_valid {
-    every held in old shortlist { accounts_for(shortlist, @capacity, held.cost, held.path) }
+    accounts_for(shortlist, @capacity, Way { cost, edges: @paths.edges(path) })
+  }
+
+  claim if was_valid { loses_nothing(old shortlist, shortlist, @capacity) }
+
+  claim if was_valid and result is not :added { identical(shortlist, old shortlist) }
+  claim if was_valid and result is :outranked { is_full(shortlist, @capacity, cost) }
+
+  prove if was_valid {
+    every held in shortlist { (held.path == path) == (held.edges == @paths.edges(path)) }
+  } by {
+    prove every held in shortlist { (held.path == path) == (held.edges == @paths.edges(path)) } by {
+      ids_are_exact(@paths, held.path, path)
+    }
   }
 
   if shortlist.find_where(held => held.path == path) is some(at) {
@@ -50,21 +65,45 @@ pub fn Ranking.offer(
 
   if rank >= @capacity { return :outranked }
   shortlist.truncate(@capacity - 1)
-  shortlist.insert(rank, Match { cost, path, derivation: @derivations.add(derivation) })
+  edges: ProofOnly<List<Int>> = proof_only(@paths.edges(path))
+  shortlist.insert(rank, Match { cost, path, derivation: @derivations.add(derivation), edges })
   :added
 }
 
-spec fn is_valid(shortlist: [Match], capacity: Int) -> Bool {
+pub spec fn Ranking.is_valid(self, shortlist: [Match]) -> Bool {
+  is_ranked(shortlist, @capacity) and has_true_ids(shortlist, @paths)
+}
+
+pub spec fn is_ranked(shortlist: [Match], capacity: Int) -> Bool {
   shortlist.size <= capacity and every later in 0..shortlist.size {
     every earlier in 0..later {
       shortlist[earlier].cost <= shortlist[later].cost
-        and shortlist[earlier].path != shortlist[later].path
+        and shortlist[earlier].edges != shortlist[later].edges
     }
   }
 }
 
+pub spec fn has_true_ids(shortlist: [Match], paths: Paths) -> Bool {
+  every held in shortlist {
+    paths.has(held.path) and paths.edges(held.path) == held.edges
+  }
+}
+
+// A path that a symbol could match, and what that would cost.
+pub spec data Way { cost: Int, edges: List<Int> }
+
 // The path is there at no greater cost, or the shortlist is full of paths that cost no more.
-spec fn accounts_for(shortlist: [Match], capacity: Int, cost: i128, path: PathId) -> Bool {
-  (any held in shortlist { held.path == path and held.cost <= cost })
-    or (shortlist.size == capacity and every held in shortlist { held.cost <= cost })
+pub spec fn accounts_for(shortlist: [Match], capacity: Int, way: Way) -> Bool {
+  (any held in shortlist { held.edges == way.edges and held.cost <= way.cost })
+    or is_full(shortlist, capacity, way.cost)
+}
+
+pub spec fn is_full(shortlist: [Match], capacity: Int, cost: Int) -> Bool {
+  shortlist.size == capacity and every held in shortlist { held.cost <= cost }
+}
+
+pub spec fn loses_nothing(before: [Match], after: [Match], capacity: Int) -> Bool {
+  every way: Way {
+    if accounts_for(before, capacity, way) { accounts_for(after, capacity, way) }
+  }
 }
