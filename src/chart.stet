@@ -7,8 +7,11 @@ import bitset { BitSet }
 import ./context { Context, Lookahead }
 import ./derivations { DerivationId, Derivations, Parts }
 import ./paths { Paths }
-import ./shortlist { Match, Ranking }
-import ./tables { Pair, Tables }
+import ./proofs/enough {
+  covers_lift, covers_pair, enough_for_lift, enough_for_pair, joined, lifted, way_of,
+}
+import ./shortlist { Match, Ranking, Way, accounts_for, is_full, loses_nothing }
+import ./tables { Lift, Pair, Tables }
 import ./tokens { Columns, Edge, Token }
 
 // The shortlist of each symbol that matches one span.
@@ -133,13 +136,8 @@ fn Chart.lift_all(edit self, origin: Int, edit span: Span, lookahead: Lookahead)
     for lift in @tables.lifts[symbol] {
       if not (@expected[origin].has(lift.head) and lookahead.may_end(lift.parent)) { continue }
       edit shortlist = span.get_or_insert(lift.parent, [])
-      for child in children {
-        parts = lift.parts(child.derivation)
-        match @ranking.offer(edit shortlist, child.cost + lift.cost, child.path, :joined(parts)) {
-          :added => if is_due.add(lift.parent) { due.push_back(lift.parent) }
-          :known => {}
-          :outranked => break
-        }
+      if apply_lift(edit @ranking, edit shortlist, lift, children) and is_due.add(lift.parent) {
+        due.push_back(lift.parent)
       }
     }
   }
@@ -182,6 +180,51 @@ fn Chart.begin_pairs(
   }
 }
 
+// Offers each child, and returns whether the shortlist changed. The children are sorted, so once
+// one is outranked, so are the rest.
+fn apply_lift(
+  edit ranking: Ranking,
+  edit shortlist: List<Match>,
+  lift: Lift,
+  children: [Match],
+) -> Bool {
+  spec was_valid = (old ranking).is_valid(old shortlist) and (old ranking).is_valid(children)
+  claim ranking.capacity == old ranking.capacity and identical(ranking.paths, old ranking.paths)
+  claim if was_valid {
+    ranking.is_valid(shortlist)
+      and loses_nothing(old shortlist, shortlist, ranking.capacity)
+      and covers_lift(shortlist, ranking.capacity, children, lift.cost)
+      and (result or identical(shortlist, old shortlist))
+  }
+
+  var has_changed = false
+  for at, child in children {
+    invariant ranking.capacity == old ranking.capacity
+      and identical(ranking.paths, old ranking.paths)
+    invariant if was_valid {
+      ranking.is_valid(shortlist)
+        and loses_nothing(old shortlist, shortlist, ranking.capacity)
+        and (has_changed or identical(shortlist, old shortlist))
+        and every done in 0..at {
+          accounts_for(shortlist, ranking.capacity, lifted(way_of(children[done]), lift.cost))
+        }
+    }
+
+    parts = lift.parts(child.derivation)
+    match ranking.offer(edit shortlist, child.cost + lift.cost, child.path, :joined(parts)) {
+      :added => has_changed = true
+      :known => {}
+      :outranked => break
+    }
+  }
+
+  proof if was_valid {
+    enough_for_lift(shortlist, ranking.capacity, children, lift.cost)
+  }
+
+  has_changed
+}
+
 // Offers each left match followed by each right one. Both are sorted, so once a combination is
 // outranked, so is every one that's as far down both lists.
 fn combine(
@@ -191,10 +234,55 @@ fn combine(
   lefts: [Match],
   rights: [Match],
 ) {
+  spec was_valid = (old ranking).is_valid(old shortlist)
+    and (old ranking).is_valid(lefts)
+    and (old ranking).is_valid(rights)
+  claim ranking.capacity == old ranking.capacity and ranking.paths.extends(old ranking.paths)
+  claim if was_valid {
+    ranking.is_valid(shortlist)
+      and loses_nothing(old shortlist, shortlist, ranking.capacity)
+      and covers_pair(shortlist, ranking.capacity, lefts, rights, pair.cost)
+  }
+
   var usable = rights.size
-  for left in lefts {
+  for at, left in lefts {
+    invariant ranking.capacity == old ranking.capacity and ranking.paths.extends(old ranking.paths)
+    invariant if was_valid {
+      ranking.is_valid(shortlist)
+        and loses_nothing(old shortlist, shortlist, ranking.capacity)
+        and every row in 0..lefts.size {
+          every column in 0..rights.size {
+            if row < at or column >= usable {
+              accounts_for(
+                shortlist,
+                ranking.capacity,
+                joined(way_of(lefts[row]), way_of(rights[column]), pair.cost),
+              )
+            }
+          }
+        }
+    }
+
     var rank = 0
     while rank < usable {
+      invariant ranking.capacity == old ranking.capacity
+        and ranking.paths.extends(old ranking.paths)
+      invariant if was_valid {
+        ranking.is_valid(shortlist)
+          and loses_nothing(old shortlist, shortlist, ranking.capacity)
+          and every row in 0..lefts.size {
+            every column in 0..rights.size {
+              if row < at or column >= usable or (row == at and column < rank) {
+                accounts_for(
+                  shortlist,
+                  ranking.capacity,
+                  joined(way_of(lefts[row]), way_of(rights[column]), pair.cost),
+                )
+              }
+            }
+          }
+      }
+
       right = rights[rank]
       cost = left.cost + right.cost + pair.cost
       if ranking.is_too_dear(shortlist, cost) { break }
@@ -206,6 +294,10 @@ fn combine(
     }
 
     usable = rank
-    if usable == 0 { return }
+    if usable == 0 { break }
+  }
+
+  proof if was_valid {
+    enough_for_pair(shortlist, ranking.capacity, lefts, rights, pair.cost)
   }
 }

@@ -94,6 +94,8 @@ pub spec data Way { cost: Int, edges: List<Int> }
 
 // The path is there at no greater cost, or the shortlist is full of paths that cost no more.
 pub spec fn accounts_for(shortlist: [Match], capacity: Int, way: Way) -> Bool {
+  opaque
+
   (any held in shortlist { held.edges == way.edges and held.cost <= way.cost })
     or is_full(shortlist, capacity, way.cost)
 }
