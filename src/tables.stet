@@ -34,6 +34,9 @@ pub data Tables {
   empties: Empties,
 }
 
+pub spec fn Tables.lifts_of(self, symbol: Int) -> [Lift] { @lifts.get(symbol) else [] }
+pub spec fn Tables.pairs_of(self, symbol: Int) -> [Pair] { @pairs.get(symbol) else [] }
+
 // Says whether a symbol is a head or a prefix, and not just a kind of token.
 pub fn Tables.is_built(self, symbol: Size) -> Bool { symbol < @head_count or symbol >= @names.size }
 
