@@ -10,12 +10,10 @@ import ./paths { Paths }
 import ./proofs/enough {
   covers_lift, covers_pair, enough_for_lift, enough_for_pair, joined, lifted, way_of,
 }
-import ./shortlist { Match, Ranking, Way, accounts_for, is_full, loses_nothing }
+import ./shortlist { Match, Ranking, Way, accounts_for, follows, loses_nothing }
+import ./spans { OpenSpans, Span, is_valid_span }
 import ./tables { Lift, Pair, Tables }
 import ./tokens { Columns, Edge, Token }
-
-// The shortlist of each symbol that matches one span.
-type Span = Map<Size, List<Match>>
 
 // A pair that has its left half, which starts at `origin`. `left` is an index in Chart.lefts.
 type Waiting { pair: Pair, origin: Int, left: Size }
@@ -23,9 +21,7 @@ type Waiting { pair: Pair, origin: Int, left: Size }
 type Chart {
   tables: read Tables,
   ranking: Ranking,
-  // The unfinished spans that end at the current column, by the column where they start.
-  open_spans: Map<Int, Span> = Map(),
-  open_origins: Heap<Int> = Heap(),
+  open: OpenSpans = OpenSpans.new(),
   // The pairs that need a symbol to start at a column, by that column and symbol.
   waiting: Map<(Int, Size), List<Waiting>> = Map(),
   lefts: List<List<Match>> = [],
@@ -34,6 +30,9 @@ type Chart {
   // For each finished column, the heads whose rules may start there.
   expected: List<BitSet> = [],
 }
+  claim every _, span in @open.spans { is_valid_span(@ranking, span) }
+  claim every shortlist in @lefts { @ranking.is_valid(shortlist) }
+  claim @ranking.capacity > 0
 
 // The start symbol's best matches over the whole lattice, and what they refer to.
 pub data Found { best: List<Candidate>, derivations: Derivations }
@@ -46,7 +45,8 @@ pub fn find_best(
   columns: Columns,
   count: Int,
 ) -> Found {
-  if columns.arriving.size == 1 { return find_empty(tables, count) }
+  if count <= 0 { return Found { best: [], derivations: Derivations.new() } }
+  if columns.arriving.size == 1 { return find_empty(tables) }
 
   paths = Paths.new(columns.edges.size)
   ranking = Ranking { capacity: count, paths, derivations: tables.empties.derivations }
@@ -74,55 +74,58 @@ pub fn find_best(
 }
 
 // A lattice that ends where it starts has one path, with no tokens.
-fn find_empty(tables: Tables, count: Int) -> Found {
+fn find_empty(tables: Tables) -> Found {
   var best = List<Candidate>()
-  if count > 0 and tables.empties.cheapest[tables.start] is some(empty) {
+  if tables.empties.cheapest[tables.start] is some(empty) {
     best.push(Candidate { cost: empty.cost, derivation: empty.derivation })
   }
 
   Found { best, derivations: tables.empties.derivations }
 }
 
-fn is_later(a: Int, b: Int) -> Bool { a > b }
-
-// Returns a symbol's shortlist for the span from `origin` to the current column.
-fn open_shortlist(
-  edit spans: Map<Int, Span>,
-  edit origins: Heap<Int>,
-  origin: Int,
-  symbol: Size,
-) -> edit List<Match> {
-  if not spans.has(origin) { origins.push(origin, is_later) }
-  spans.get_or_insert(origin, Span()).get_or_insert(symbol, [])
-}
-
 // Matches the token on the edge whose index is `at`.
 fn Chart.scan(edit self, at: Int, edge: Edge, kind: Size, cost: Int) {
-  edit shortlist = open_shortlist(edit @open_spans, edit @open_origins, edge.from, kind)
+  edit shortlist = @open.shortlist(edge.from, kind)
   _ = @ranking.offer(edit shortlist, cost, @ranking.paths.single(at), :token(edge.token))
 }
 
 // Finishes every span that ends at a column, and returns the start symbol's matches from the first
 // column to that one.
 fn Chart.finish_spans(edit self, column: Int, lookahead: Lookahead) -> List<Match> {
-  var from_start = List<Match>()
-  while @open_origins.pop(is_later) is some(origin) {
-    var span = @open_spans.swap_remove(origin) else panic("an open origin has a span")
-    @lift_all(origin, edit span, lookahead)
-    for symbol, shortlist in span {
-      @complete_pairs(symbol, origin, shortlist, lookahead)
-      @begin_pairs(symbol, origin, column, shortlist, lookahead)
-    }
+  claim @ranking.is_valid(result)
 
+  var from_start = List<Match>()
+  loop {
+    invariant @ranking.is_valid(from_start)
+
+    var (origin, span) = @open.pop() else break
+    @lift_all(origin, edit span, lookahead)
+    @use_span(origin, column, span, lookahead)
     if origin == 0 { from_start = span.swap_remove(@tables.start) else [] }
   }
 
   from_start
 }
 
+// Uses each of a finished span's shortlists as both halves of pairs.
+fn Chart.use_span(edit self, origin: Int, column: Int, span: Span, lookahead: Lookahead) {
+  proved require is_valid_span(@ranking, span)
+  claim follows(@ranking, old @ranking)
+
+  for symbol, shortlist in span {
+    invariant follows(@ranking, old @ranking)
+
+    @complete_pairs(symbol, origin, shortlist, lookahead)
+    @begin_pairs(symbol, origin, column, shortlist, lookahead)
+  }
+}
+
 // Applies lifts within a span until no shortlist improves. Rules may form a loop, but a grammar is
 // refused if going around one makes a path cheaper, so this ends.
 fn Chart.lift_all(edit self, origin: Int, edit span: Span, lookahead: Lookahead) {
+  proved require is_valid_span(@ranking, span)
+  claim follows(@ranking, old @ranking) and is_valid_span(@ranking, span)
+
   var due = Deque<Size>(), is_due = Set<Size>()
   for symbol, _ in span {
     due.push_back(symbol)
@@ -130,10 +133,16 @@ fn Chart.lift_all(edit self, origin: Int, edit span: Span, lookahead: Lookahead)
   }
 
   while due.pop_front() is some(symbol) {
+    invariant follows(@ranking, old @ranking) and is_valid_span(@ranking, span)
+
     _ = is_due.swap_remove(symbol)
     if @tables.lifts[symbol].is_empty() { continue }
     children = copy span[symbol]
     for lift in @tables.lifts[symbol] {
+      invariant follows(@ranking, old @ranking)
+        and is_valid_span(@ranking, span)
+        and @ranking.is_valid(children)
+
       if not (@expected[origin].has(lift.head) and lookahead.may_end(lift.parent)) { continue }
       edit shortlist = span.get_or_insert(lift.parent, [])
       if apply_lift(edit @ranking, edit shortlist, lift, children) and is_due.add(lift.parent) {
@@ -151,11 +160,15 @@ fn Chart.complete_pairs(
   rights: [Match],
   lookahead: Lookahead,
 ) {
+  proved require @ranking.is_valid(rights)
+  claim follows(@ranking, old @ranking)
+
   for waiting in @waiting.get((origin, symbol)) else return {
+    invariant follows(@ranking, old @ranking)
+
     pair = waiting.pair
     if not lookahead.may_end(pair.parent) { continue }
-    edit shortlist =
-      open_shortlist(edit @open_spans, edit @open_origins, waiting.origin, pair.parent)
+    edit shortlist = @open.shortlist(waiting.origin, pair.parent)
     combine(edit @ranking, edit shortlist, pair, @lefts[waiting.left], rights)
   }
 }
@@ -169,6 +182,8 @@ fn Chart.begin_pairs(
   shortlist: [Match],
   lookahead: Lookahead,
 ) {
+  proved require @ranking.is_valid(shortlist)
+
   left = @lefts.size
   for pair in @tables.pairs[symbol] {
     if not (@expected[origin].has(pair.head) and lookahead.may_start(pair.right)) { continue }
@@ -237,7 +252,7 @@ fn combine(
   spec was_valid = (old ranking).is_valid(old shortlist)
     and (old ranking).is_valid(lefts)
     and (old ranking).is_valid(rights)
-  claim ranking.capacity == old ranking.capacity and ranking.paths.extends(old ranking.paths)
+  claim follows(ranking, old ranking)
   claim if was_valid {
     ranking.is_valid(shortlist)
       and loses_nothing(old shortlist, shortlist, ranking.capacity)
@@ -246,7 +261,7 @@ fn combine(
 
   var usable = rights.size
   for at, left in lefts {
-    invariant ranking.capacity == old ranking.capacity and ranking.paths.extends(old ranking.paths)
+    invariant follows(ranking, old ranking)
     invariant if was_valid {
       ranking.is_valid(shortlist)
         and loses_nothing(old shortlist, shortlist, ranking.capacity)

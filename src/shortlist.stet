@@ -74,6 +74,11 @@ pub spec fn Ranking.is_valid(self, shortlist: [Match]) -> Bool {
   is_ranked(shortlist, @capacity) and has_true_ids(shortlist, @paths)
 }
 
+// A shortlist that was valid in the earlier state is valid in this one.
+pub spec fn follows(ranking: Ranking, earlier: Ranking) -> Bool {
+  ranking.capacity == earlier.capacity and ranking.paths.extends(earlier.paths)
+}
+
 pub spec fn is_ranked(shortlist: [Match], capacity: Int) -> Bool {
   shortlist.size <= capacity and every later in 0..shortlist.size {
     every earlier in 0..later {
