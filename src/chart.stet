@@ -11,9 +11,11 @@ import ./proofs/enough {
   covers_lift, covers_pair, enough_for_lift, enough_for_pair, joined, lifted, way_of,
 }
 import ./shortlist { Match, Ranking, Way, accounts_for, follows, loses_nothing }
-import ./spans { OpenSpans, Span, is_valid_span }
+import ./spans { OpenSpans, Span, is_valid_span, keeps_span, span_holds }
 import ./tables { Lift, Pair, Tables }
 import ./tokens { Columns, Edge, Token }
+
+part proofs/chart
 
 // A pair that has its left half, which starts at `origin`. `left` is an index in Chart.lefts.
 type Waiting { pair: Pair, origin: Int, left: Size }
@@ -124,30 +126,67 @@ fn Chart.use_span(edit self, origin: Int, column: Int, span: Span, lookahead: Lo
 // refused if going around one makes a path cheaper, so this ends.
 fn Chart.lift_all(edit self, origin: Int, edit span: Span, lookahead: Lookahead) {
   proved require is_valid_span(@ranking, span)
+  require 0 <= origin < @expected.size
   claim follows(@ranking, old @ranking) and is_valid_span(@ranking, span)
+  claim keeps_span(old span, span, @ranking.capacity)
+  claim is_all_lifted(@tables, @ranking.capacity, span, @expected[origin], lookahead)
 
+  spec capacity = @ranking.capacity
   var due = Deque<Size>(), is_due = Set<Size>()
   for symbol, _ in span {
+    invariant every each, _ in span { _rest.has(each) or is_due.has(each) }
+    invariant every each in is_due { due.items().has(each) }
+
     due.push_back(symbol)
     is_due.add(symbol)
   }
 
   while due.pop_front() is some(symbol) {
     invariant follows(@ranking, old @ranking) and is_valid_span(@ranking, span)
+    invariant keeps_span(old span, span, capacity)
+    invariant every each in is_due { due.items().has(each) }
+    invariant every each: Size {
+      is_due.has(each) or is_lifted(@tables, capacity, span, each, @expected[origin], lookahead)
+    }
 
     _ = is_due.swap_remove(symbol)
     if @tables.lifts[symbol].is_empty() { continue }
     children = copy span[symbol]
-    for lift in @tables.lifts[symbol] {
+    for at, lift in @tables.lifts[symbol] {
       invariant follows(@ranking, old @ranking)
         and is_valid_span(@ranking, span)
         and @ranking.is_valid(children)
+      invariant keeps_span(old span, span, capacity)
+      invariant every each in is_due { due.items().has(each) }
+      invariant every each: Size {
+        each == symbol
+          or is_due.has(each)
+          or is_lifted(@tables, capacity, span, each, @expected[origin], lookahead)
+      }
+
+      invariant is_due.has(symbol)
+        or (span.has(symbol)
+          and identical(span[symbol], children)
+          and every done in @tables.lifts[symbol][..at] {
+            if @expected[origin].has(done.head) and lookahead.ends(done.parent) {
+              has_lift(span, capacity, symbol, done)
+            }
+          })
 
       if not (@expected[origin].has(lift.head) and lookahead.may_end(lift.parent)) { continue }
-      edit shortlist = span.get_or_insert(lift.parent, [])
-      if apply_lift(edit @ranking, edit shortlist, lift, children) and is_due.add(lift.parent) {
-        due.push_back(lift.parent)
+      spec before = span
+      has_changed =
+        apply_lift(edit @ranking, edit span.get_or_insert(lift.parent, []), lift, children)
+      prove keeps_span(before, span, capacity)
+      prove every each: Size {
+        every way: Way {
+          if span_holds(span, capacity, each, way) and not (has_changed and each == lift.parent) {
+            span_holds(before, capacity, each, way)
+          }
+        }
       }
+
+      if has_changed and is_due.add(lift.parent) { due.push_back(lift.parent) }
     }
   }
 }

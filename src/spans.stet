@@ -1,6 +1,6 @@
 // The unfinished spans that end at the current column.
 
-import ./shortlist { Match, Ranking }
+import ./shortlist { Match, Ranking, Way, accounts_for }
 
 // The shortlist of each symbol that matches one span.
 pub type Span = Map<Size, List<Match>>
@@ -38,4 +38,16 @@ pub fn OpenSpans.pop(edit self) -> (Int, Span)? {
 
 pub spec fn is_valid_span(ranking: Ranking, span: Span) -> Bool {
   every _, shortlist in span { ranking.is_valid(shortlist) }
+}
+
+pub spec fn span_holds(span: Span, capacity: Int, symbol: Size, way: Way) -> Bool {
+  span.get(symbol) is some(shortlist) and accounts_for(shortlist, capacity, way)
+}
+
+pub spec fn keeps_span(before: Span, after: Span, capacity: Int) -> Bool {
+  every symbol: Size {
+    every way: Way {
+      if span_holds(before, capacity, symbol, way) { span_holds(after, capacity, symbol, way) }
+    }
+  }
 }
