@@ -11,7 +11,7 @@ import ./proofs/enough {
   covers_lift, covers_pair, enough_for_lift, enough_for_pair, joined, lifted, way_of,
 }
 import ./shortlist { Match, Ranking, Way, accounts_for, follows, loses_nothing }
-import ./spans { OpenSpans, Span, is_valid_span, keeps_span, span_holds }
+import ./spans { Item, OpenSpans, Span, is_valid_span, keeps_span, span_holds }
 import ./tables { Lift, Pair, Tables }
 import ./tokens { Columns, Edge, Token }
 
@@ -20,21 +20,29 @@ part proofs/chart
 // A pair that has its left half, which starts at `origin`. `left` is an index in Chart.lefts.
 type Waiting { pair: Pair, origin: Int, left: Size }
 
+// The pairs that need a symbol to start at a column, by that column and symbol.
+type WaitingPairs = Map<(Int, Size), List<Waiting>>
+
 type Chart {
   tables: read Tables,
   ranking: Ranking,
   open: OpenSpans = OpenSpans.new(),
-  // The pairs that need a symbol to start at a column, by that column and symbol.
-  waiting: Map<(Int, Size), List<Waiting>> = Map(),
+  waiting: WaitingPairs = Map(),
   lefts: List<List<Match>> = [],
   // The symbols that pairs need to start at the current column.
   needed: List<Int>,
-  // For each finished column, the heads whose rules may start there.
+  // For each finished column, the heads whose rules may start there. So its size is the current
+  // column.
   expected: List<BitSet> = [],
 }
   claim every _, span in @open.spans { is_valid_span(@ranking, span) }
   claim every shortlist in @lefts { @ranking.is_valid(shortlist) }
   claim @ranking.capacity > 0
+  claim every (column, symbol), others in @waiting {
+    column <= @expected.size
+      and (every each in others { each.origin < column })
+      and (column < @expected.size or others.is_empty() or @needed.has(symbol))
+  }
 
 // The start symbol's best matches over the whole lattice, and what they refer to.
 pub data Found { best: List<Candidate>, derivations: Derivations }
@@ -66,7 +74,7 @@ pub fn find_best(
       context.before_tokens(columns.leaving(column).filter_map(edge => Int(try kinds[edge.token])))
     }
 
-    matches = chart.finish_spans(column, lookahead)
+    matches = chart.finish_spans(lookahead)
     chart.expected.push(context.expected_heads(chart.needed))
     chart.needed.clear()
   }
@@ -91,9 +99,9 @@ fn Chart.scan(edit self, at: Int, edge: Edge, kind: Size, cost: Int) {
   _ = @ranking.offer(edit shortlist, cost, @ranking.paths.single(at), :token(edge.token))
 }
 
-// Finishes every span that ends at a column, and returns the start symbol's matches from the first
-// column to that one.
-fn Chart.finish_spans(edit self, column: Int, lookahead: Lookahead) -> List<Match> {
+// Finishes every span that ends at the current column, and returns the start symbol's matches from
+// the first column to that one.
+fn Chart.finish_spans(edit self, lookahead: Lookahead) -> List<Match> {
   claim @ranking.is_valid(result)
 
   var from_start = List<Match>()
@@ -102,7 +110,7 @@ fn Chart.finish_spans(edit self, column: Int, lookahead: Lookahead) -> List<Matc
 
     var (origin, span) = @open.pop() else break
     @lift_all(origin, edit span, lookahead)
-    @use_span(origin, column, span, lookahead)
+    @use_span(origin, span, lookahead)
     if origin == 0 { from_start = span.swap_remove(@tables.start) else [] }
   }
 
@@ -110,15 +118,29 @@ fn Chart.finish_spans(edit self, column: Int, lookahead: Lookahead) -> List<Matc
 }
 
 // Uses each of a finished span's shortlists as both halves of pairs.
-fn Chart.use_span(edit self, origin: Int, column: Int, span: Span, lookahead: Lookahead) {
+fn Chart.use_span(edit self, origin: Int, span: Span, lookahead: Lookahead) {
   proved require is_valid_span(@ranking, span)
-  claim follows(@ranking, old @ranking)
+  claim follows(@ranking, old @ranking) and keeps_open(old @open, @open, @ranking.capacity, origin)
+  claim keeps_waiting(old self, self)
+  claim every symbol, shortlist in span {
+    has_completed(old self, @open, symbol, origin, shortlist, lookahead)
+      and @has_begun(@tables.pairs_of(symbol), symbol, origin, shortlist, lookahead)
+  }
 
   for symbol, shortlist in span {
     invariant follows(@ranking, old @ranking)
+      and keeps_open(old @open, @open, @ranking.capacity, origin)
+    invariant keeps_waiting(old self, self)
+    invariant every each, matches in span {
+      _rest.has(each) or has_completed(old self, @open, each, origin, matches, lookahead)
+    }
+
+    invariant every each, matches in span {
+      _rest.has(each) or @has_begun(@tables.pairs_of(each), each, origin, matches, lookahead)
+    }
 
     @complete_pairs(symbol, origin, shortlist, lookahead)
-    @begin_pairs(symbol, origin, column, shortlist, lookahead)
+    @begin_pairs(symbol, origin, shortlist, lookahead)
   }
 }
 
@@ -200,15 +222,31 @@ fn Chart.complete_pairs(
   lookahead: Lookahead,
 ) {
   proved require @ranking.is_valid(rights)
-  claim follows(@ranking, old @ranking)
+  claim follows(@ranking, old @ranking) and keeps_open(old @open, @open, @ranking.capacity, origin)
+  claim has_completed(old self, @open, symbol, origin, rights, lookahead)
 
-  for waiting in @waiting.get((origin, symbol)) else return {
-    invariant follows(@ranking, old @ranking)
+  spec capacity = @ranking.capacity
+  all_waiting = @waiting.get((origin, symbol)) else return
+  for at, waiting in all_waiting {
+    invariant follows(@ranking, old @ranking) and keeps_open(old @open, @open, capacity, origin)
+    invariant every done in 0..at {
+      every half: Half {
+        every right: Way {
+          if stands_in(all_waiting[done], @lefts, capacity, half)
+              and lookahead.ends(half.pair.parent)
+              and accounts_for(rights, capacity, right) {
+            @open.holds(capacity, completed(half, right))
+          }
+        }
+      }
+    }
 
     pair = waiting.pair
     if not lookahead.may_end(pair.parent) { continue }
+    spec before = @open
     edit shortlist = @open.shortlist(waiting.origin, pair.parent)
     combine(edit @ranking, edit shortlist, pair, @lefts[waiting.left], rights)
+    prove keeps_open(before, @open, capacity, origin)
   }
 }
 
@@ -217,21 +255,40 @@ fn Chart.begin_pairs(
   edit self,
   symbol: Size,
   origin: Int,
-  column: Int,
   shortlist: [Match],
   lookahead: Lookahead,
 ) {
   proved require @ranking.is_valid(shortlist)
+  claim keeps_waiting(old self, self)
+  claim @has_begun(@tables.pairs_of(symbol), symbol, origin, shortlist, lookahead)
 
   left = @lefts.size
-  for pair in @tables.pairs[symbol] {
-    if not (@expected[origin].has(pair.head) and lookahead.may_start(pair.right)) { continue }
-    if @lefts.size == left { @lefts.push(copy shortlist) }
+  for at, pair in @tables.pairs[symbol] {
+    invariant keeps_waiting(old self, self)
+    invariant @lefts.size == left
+      or (@lefts.size == left + 1 and identical(@lefts[left], shortlist))
+    invariant @has_begun(@tables.pairs[symbol][..at], symbol, origin, shortlist, lookahead)
 
-    edit others = @waiting.get_or_insert((column, pair.right), [])
-    if others.is_empty() { @needed.push(pair.right) }
-    others.push(Waiting { pair, origin, left })
+    if not (@expected[origin].has(pair.head) and lookahead.may_start(pair.right)) { continue }
+    spec before = self
+    if @lefts.size == left { @lefts.push(copy shortlist) }
+    prove keeps_waiting(before, self)
+    @add_waiting(Waiting { pair, origin, left })
   }
+}
+
+fn Chart.add_waiting(edit self, waiting: Waiting) {
+  proved require waiting.origin < @expected.size
+  claim keeps_waiting(old self, self)
+  claim every half: Half {
+    if half.column == @expected.size and stands_in(waiting, @lefts, @ranking.capacity, half) {
+      @awaits(half)
+    }
+  }
+
+  edit others = @waiting.get_or_insert((@expected.size, waiting.pair.right), [])
+  if others.is_empty() { @needed.push(waiting.pair.right) }
+  others.push(waiting)
 }
 
 // Offers each child, and returns whether the shortlist changed. The children are sorted, so once

@@ -51,3 +51,10 @@ pub spec fn keeps_span(before: Span, after: Span, capacity: Int) -> Bool {
     }
   }
 }
+
+// One way to match a symbol from `origin` to some column.
+pub spec data Item { origin: Int, symbol: Size, way: Way }
+
+pub spec fn OpenSpans.holds(self, capacity: Int, item: Item) -> Bool {
+  @spans.get(item.origin) is some(span) and span_holds(span, capacity, item.symbol, item.way)
+}
