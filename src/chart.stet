@@ -4,16 +4,17 @@
 // shortest to the longest. So both halves of a pair are final before they're combined.
 
 import bitset { BitSet }
-import ./context { Context, Lookahead }
+import ./context { Context, Lookahead, expects_first_heads }
 import ./derivations { DerivationId, Derivations, Parts }
 import ./paths { Paths }
 import ./proofs/enough {
   covers_lift, covers_pair, enough_for_lift, enough_for_pair, joined, lifted, way_of,
 }
+import ./proofs/history { Column, Half, History, completed, has_roots, right_of, token_item }
 import ./shortlist { Match, Ranking, Way, accounts_for, follows, loses_nothing }
-import ./spans { Item, OpenSpans, Span, is_valid_span, keeps_span, span_holds }
+import ./spans { Item, OpenSpans, Span, is_valid_span, keeps_span, span_holds, spans_hold }
 import ./tables { Lift, Pair, Tables }
-import ./tokens { Columns, Edge, Token }
+import ./tokens { Columns, Token }
 
 part proofs/chart
 
@@ -27,6 +28,9 @@ type Chart {
   tables: read Tables,
   ranking: Ranking,
   open: OpenSpans = OpenSpans.new(),
+  // The spans that have been taken out of `open` at this column, by origin.
+  finished: ProofOnly<SpecMap<Int, Span>> = proof_only(SpecMap<Int, Span>()),
+  history: ProofOnly<History>,
   waiting: WaitingPairs = Map(),
   lefts: List<List<Match>> = [],
   // The symbols that pairs need to start at the current column.
@@ -55,30 +59,21 @@ pub fn find_best(
   columns: Columns,
   count: Int,
 ) -> Found {
+  proved require context.is_for(tables)
+
   if count <= 0 { return Found { best: [], derivations: Derivations.new() } }
   if columns.arriving.size == 1 { return find_empty(tables) }
 
   paths = Paths.new(columns.edges.size)
   ranking = Ranking { capacity: count, paths, derivations: tables.empties.derivations }
-  kinds = tokens.map(token => tables.names.get(token.kind))
-  var chart = Chart { tables, ranking, needed: [tables.start] }, matches = List<Match>()
-  for column, arriving in columns.arriving {
-    for at in arriving {
-      edge = columns.edges[at]
-      if kinds[edge.token] is some(kind) { chart.scan(at, edge, kind, tokens[edge.token].cost) }
-    }
-
-    lookahead = if column == columns.arriving.size - 1 {
-      context.before_end()
-    } else {
-      context.before_tokens(columns.leaving(column).filter_map(edge => Int(try kinds[edge.token])))
-    }
-
-    matches = chart.finish_spans(lookahead)
-    chart.expected.push(context.expected_heads(chart.needed))
-    chart.needed.clear()
+  var chart = Chart {
+    tables,
+    ranking,
+    needed: [tables.start],
+    history: proof_only(History { capacity: count }),
   }
 
+  matches = chart.fill(context, tokens, columns)
   best = matches.map(found => Candidate { cost: found.cost, derivation: found.derivation })
   Found { best, derivations: take chart.ranking.derivations }
 }
@@ -93,24 +88,153 @@ fn find_empty(tables: Tables) -> Found {
   Found { best, derivations: tables.empties.derivations }
 }
 
-// Matches the token on the edge whose index is `at`.
-fn Chart.scan(edit self, at: Int, edge: Edge, kind: Size, cost: Int) {
-  edit shortlist = @open.shortlist(edge.from, kind)
-  _ = @ranking.offer(edit shortlist, cost, @ranking.paths.single(at), :token(edge.token))
+// Goes through all the columns, and returns the start symbol's matches from the first to the last.
+fn Chart.fill(edit self, context: Context, tokens: [Token], columns: Columns) -> List<Match> {
+  proved require context.is_for(@tables)
+    and @agrees_with(@history)
+    and @expected.is_empty()
+    and @needed.has(@tables.start)
+  claim @history.is_complete(@tables, tokens, columns) and @ranking.is_valid(result)
+  claim @ranking.capacity == old @ranking.capacity
+    and has_roots(@history, @tables, result, @ranking.capacity)
+
+  kinds = tokens.map(token => @tables.names.get(token.kind))
+  var matches = List<Match>()
+  for column in 0..columns.arriving.size {
+    invariant @agrees_with(@history) and @expected.size == column
+    invariant @history.has_tokens(@tables, tokens, columns)
+    invariant @tables.start >= @tables.head_count
+      or if column == 0 { @needed.has(@tables.start) } else { @history.expects(0, @tables.start) }
+    invariant column < columns.arriving.size or @history.ends(column - 1, @tables.start)
+    invariant @ranking.capacity == old @ranking.capacity
+      and @ranking.is_valid(matches)
+      and has_roots(@history, @tables, matches, @ranking.capacity)
+
+    @scan(tokens, kinds, columns, column)
+    lookahead = lookahead_at(context, kinds, columns, column)
+    matches = @finish_column(context, lookahead)
+  }
+
+  matches
+}
+
+fn lookahead_at(context: Context, kinds: [Size?], columns: Columns, column: Int) -> Lookahead {
+  claim every tables: Tables {
+    if context.is_for(tables) {
+      result.follows_steps(tables)
+        and (column != columns.arriving.size - 1 or result.ends(tables.start))
+    }
+  }
+
+  claim every edge in columns.edges {
+    if edge.from == column and kinds.get(edge.token) is some(some(kind)) { result.starts(kind) }
+  }
+
+  if column == columns.arriving.size - 1 { return context.before_end() }
+  context.before_tokens(columns.leaving(column).filter_map(edge => Int(try kinds[edge.token])))
+}
+
+// Matches the tokens that end at a column.
+fn Chart.scan(edit self, tokens: [Token], kinds: [Size?], columns: Columns, column: Int) {
+  proved require are_kinds(kinds, @tables, tokens)
+  claim follows(@ranking, old @ranking)
+  claim every at, edge in columns.edges {
+    if edge.to == column and token_item(@tables, tokens, columns, at) is some(item) {
+      @open.holds(@ranking.capacity, item)
+    }
+  }
+
+  for done, at in columns.arriving[column] {
+    invariant follows(@ranking, old @ranking)
+    invariant every each in columns.arriving[column][..done] {
+      if token_item(@tables, tokens, columns, each) is some(item) {
+        @open.holds(@ranking.capacity, item)
+      }
+    }
+
+    edge = columns.edges[at]
+    kind = kinds[edge.token] else continue
+    path = @ranking.paths.single(at)
+    spec before = @open
+    edit shortlist = @open.shortlist(edge.from, kind)
+    _ = @ranking.offer(edit shortlist, tokens[edge.token].cost, path, :token(edge.token))
+    prove keeps_open(before, @open, @ranking.capacity, edge.from + 1)
+  }
+}
+
+// Finishes the current column and moves on to the next. It returns what `finish_spans` does.
+fn Chart.finish_column(edit self, context: Context, lookahead: Lookahead) -> List<Match> {
+  spec column = old @expected.size
+  proved require context.is_for(@tables)
+    and lookahead.follows_steps(@tables)
+    and @agrees_with(@history)
+  claim @agrees_with(@history) and @history.capacity == old @history.capacity
+  claim @history.columns.size == column + 1
+    and identical(@history.columns[..column], old @history.columns)
+  claim identical(@history.columns[column].lookahead, lookahead)
+  claim every item: Item {
+    if (old @open).holds(@history.capacity, item) { @history.holds(column, item) }
+  }
+
+  claim every symbol in old @needed {
+    symbol >= @tables.head_count or @history.expects(column, symbol)
+  }
+
+  claim @ranking.is_valid(result) and has_roots(@history, @tables, result, @ranking.capacity)
+
+  matches = @finish_spans(lookahead)
+  heads = context.expected_heads(@needed)
+  spec finished = Column { spans: @finished, lookahead, heads }
+  proof closes_column(@history, old self, self, finished)
+  spec before = self
+  @history = proof_only(@history.with_column(finished))
+  @expected.push(heads)
+  @needed.clear()
+  prove every half: Half {
+    if before.awaits(half) { @awaits(half) }
+  }
+
+  matches
 }
 
 // Finishes every span that ends at the current column, and returns the start symbol's matches from
 // the first column to that one.
 fn Chart.finish_spans(edit self, lookahead: Lookahead) -> List<Match> {
-  claim @ranking.is_valid(result)
+  claim @ranking.capacity == old @ranking.capacity
+    and @ranking.is_valid(result)
+    and @open.spans.is_empty()
+  claim keeps_waiting(old self, self) and @has_used_finished(old self, lookahead)
+  claim every way: Way {
+    if spans_hold(@finished, @ranking.capacity, Item { origin: 0, symbol: @tables.start, way }) {
+      accounts_for(result, @ranking.capacity, way)
+    }
+  }
 
+  @finished = proof_only(SpecMap<Int, Span>())
   var from_start = List<Match>()
   loop {
-    invariant @ranking.is_valid(from_start)
+    invariant @ranking.is_valid(from_start) and @ranking.capacity == old @ranking.capacity
+    invariant keeps_waiting(old self, self) and @has_used_finished(old self, lookahead)
+    invariant every done, _ in @finished {
+      every origin, _ in @open.spans { origin < done }
+    }
 
+    invariant every way: Way {
+      if spans_hold(@finished, @ranking.capacity, Item { origin: 0, symbol: @tables.start, way }) {
+        accounts_for(from_start, @ranking.capacity, way)
+      }
+    }
+
+    spec before = self
     var (origin, span) = @open.pop() else break
+    prove not @finished.has(origin)
     @lift_all(origin, edit span, lookahead)
     @use_span(origin, span, lookahead)
+    @finished = proof_only(@finished.with_entry(origin, span))
+    prove every item: Item {
+      if before.has_matched(item) { @has_matched(item) }
+    }
+
     if origin == 0 { from_start = span.swap_remove(@tables.start) else [] }
   }
 

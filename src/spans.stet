@@ -58,3 +58,7 @@ pub spec data Item { origin: Int, symbol: Size, way: Way }
 pub spec fn OpenSpans.holds(self, capacity: Int, item: Item) -> Bool {
   @spans.get(item.origin) is some(span) and span_holds(span, capacity, item.symbol, item.way)
 }
+
+pub spec fn spans_hold(spans: SpecMap<Int, Span>, capacity: Int, item: Item) -> Bool {
+  spans.get(item.origin) is some(span) and span_holds(span, capacity, item.symbol, item.way)
+}

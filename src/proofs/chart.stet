@@ -36,17 +36,6 @@ spec fn is_all_lifted(
   every symbol: Size { is_lifted(tables, capacity, span, symbol, heads, lookahead) }
 }
 
-// One way for a pair to have its left half, which ends at `column`.
-pub spec data Half { left: Item, column: Int, pair: Pair }
-
-pub spec fn completed(half: Half, right: Way) -> Item {
-  Item {
-    origin: half.left.origin,
-    symbol: half.pair.parent,
-    way: joined(half.left.way, right, half.pair.cost),
-  }
-}
-
 spec fn is_waiting(waiting: WaitingPairs, lefts: [List<Match>], capacity: Int, half: Half) -> Bool {
   opaque
 
@@ -66,9 +55,9 @@ spec fn Chart.awaits(self, half: Half) -> Bool {
 }
 
 spec fn keeps_waiting(before: Chart, after: Chart) -> Bool {
-  every half: Half {
+  (every half: Half {
     if before.awaits(half) { after.awaits(half) }
-  }
+  }) and every symbol in before.needed { after.needed.has(symbol) }
 }
 
 // The open spans have lost nothing, and any new one starts before `origin`.
@@ -125,4 +114,102 @@ spec fn Chart.has_begun(
       @awaits(half)
     }
   }
+}
+
+// Since `was`, each span that has been finished has been lifted, and used as both halves of pairs.
+spec fn Chart.has_used_finished(self, was: Chart, lookahead: Lookahead) -> Bool {
+  capacity = @ranking.capacity
+  (every item: Item {
+    if was.open.holds(capacity, item) { @has_matched(item) }
+  })
+    and (every origin, span in @finished {
+      @expected.get(origin) is some(heads)
+        and is_all_lifted(@tables, capacity, span, heads, lookahead)
+    })
+    and (every half: Half {
+      every right: Way {
+        if was.awaits(half)
+            and lookahead.ends(half.pair.parent)
+            and spans_hold(@finished, capacity, right_of(half, right)) {
+          @has_matched(completed(half, right))
+        }
+      }
+    })
+    and every half: Half {
+      if half.column == @expected.size
+          and spans_hold(@finished, capacity, half.left)
+          and @tables.pairs_of(half.left.symbol).has(half.pair)
+          and @allows(half.pair, half.left.origin, lookahead) {
+        @awaits(half)
+      }
+    }
+}
+
+spec fn Chart.has_matched(self, item: Item) -> Bool {
+  spans_hold(@finished, @ranking.capacity, item) or @open.holds(@ranking.capacity, item)
+}
+
+// Between columns, the history is closed, and each pair that it begins is waiting.
+spec fn Chart.agrees_with(self, history: History) -> Bool {
+  history.capacity == @ranking.capacity
+    and history.columns.size == @expected.size
+    and (every at, heads in @expected { identical(history.columns[at].heads, heads) })
+    and history.is_closed(@tables)
+    and every half: Half {
+      if history.begins(@tables, half) { @awaits(half) }
+    }
+}
+
+// A column whose spans have all been used keeps the history closed.
+proof fn closes_column(history: History, was: Chart, now: Chart, column: Column) {
+  require was.agrees_with(history),
+    keeps_waiting(was, now),
+    now.has_used_finished(was, column.lookahead)
+  require now.open.spans.is_empty(), identical(column.spans, now.finished)
+  require identical(now.tables, was.tables),
+    identical(now.expected, was.expected),
+    now.ranking.capacity == was.ranking.capacity
+  require column.lookahead.follows_steps(now.tables), expects_first_heads(now.tables, column.heads)
+  require every symbol in now.needed {
+    if symbol < now.tables.head_count { column.heads.has(symbol) }
+  }
+
+  spec next = history.with_column(column)
+  claim next.is_closed(now.tables)
+  claim every half: Half {
+    if next.begins(now.tables, half) { now.awaits(half) }
+  }
+
+  last = history.columns.size
+  prove every at: Int {
+    every item: Item {
+      next.holds(at, item)
+        == if at == last {
+          spans_hold(now.finished, history.capacity, item)
+        } else {
+          history.holds(at, item)
+        }
+    }
+  }
+
+  prove every half: Half {
+    if next.begins(now.tables, half) and half.column < last { history.begins(now.tables, half) }
+  }
+
+  prove every half: Half {
+    if next.begins(now.tables, half) { now.awaits(half) }
+  }
+
+  prove next.has_lifts(now.tables)
+  prove next.has_pairs(now.tables)
+  prove every half: Half {
+    if now.awaits(half) and half.column == last { now.needed.has(half.pair.right) }
+  }
+
+  prove next.expects_right_halves(now.tables)
+}
+
+spec fn are_kinds(kinds: [Size?], tables: Tables, tokens: [Token]) -> Bool {
+  kinds.size == tokens.size
+    and every at, token in tokens { kinds[at] == tables.names.get(token.kind) }
 }
