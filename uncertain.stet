@@ -37,7 +37,7 @@ pub type Grammar {
   tables: Tables,
   context: Context,
 }
-  claim @context.is_for(@tables)
+  claim @tables.is_for(@start, @rules) and @context.is_for(@tables)
 
 // Every reading will have `start` at the root of its tree.
 pub fn Grammar.new(start: Str, take all_rules: List<Rule>) -> Grammar fails GrammarError {

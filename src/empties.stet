@@ -14,6 +14,7 @@ pub data Empty { cost: i128, derivation: DerivationId }
 pub data Empties { cheapest: List<Empty?>, derivations: Derivations }
 
 pub fn empties_of(steps: Steps, rules: [Rule]) -> Empties fails GrammarError {
+  claim if succeeds { result.is_settled(steps, rules) }
   claim never fails :no_start_rule(_)
   claim if not has_empty_body(rules) {
     succeeds and every empty in result.cheapest { empty is none }
@@ -25,24 +26,30 @@ pub fn empties_of(steps: Steps, rules: [Rule]) -> Empties fails GrammarError {
   }
 
   for index, rule in rules {
+    invariant empties.has_empty_rules(steps, rules[..index])
+
     if not rule.body.is_empty() { continue }
-    _ = empties.offer(steps.names[rule.head], rule.cost, Parts {
-      rule: index,
-      left: none,
-      right: none,
-    })
+    head = steps.names[rule.head]
+    if empties.has_way(head, rule.cost) { continue }
+    empties.set(head, rule.cost, Parts { rule: index, left: none, right: none })
   }
 
   // Each round reaches trees that are one rule taller. A cheapest tree never needs a symbol below
   // itself, so only a negative loop can go on improving.
   var rounds = 0, chosen = List<Step?>.filled(steps.symbol_count, none)
   loop {
+    invariant empties.has_empty_rules(steps, rules)
     invariant if not has_empty_body(rules) {
       every empty in empties.cheapest { empty is none }
     }
 
     var improved: Size? = none, too_dear: Size? = none
-    for step in steps.all {
+    for at, step in steps.all {
+      invariant empties.has_empty_rules(steps, rules)
+      invariant if improved is none and too_dear is none {
+        every done in 0..at { empties.has_step(steps.all[done]) }
+      }
+
       invariant if not has_empty_body(rules) {
         improved is none and too_dear is none and every empty in empties.cheapest { empty is none }
       }
@@ -56,17 +63,17 @@ pub fn empties_of(steps: Steps, rules: [Rule]) -> Empties fails GrammarError {
         parts.right = right.derivation
       }
 
+      if empties.has_way(step.parent, cost) { continue }
       if step.rule is none or Int.of(cost) is not none {
-        if empties.offer(step.parent, cost, parts) {
-          improved = step.head
-          chosen[step.parent] = step
-        }
+        empties.set(step.parent, cost, parts)
+        chosen[step.parent] = step
+        improved = step.head
       } else if cost < 0 {
         // A loop that doubles a cost can overflow before the rounds run out.
         chosen[step.parent] = step
         if find_loop(chosen) is some(head) { fail :negative_loop(steps.names.key_at(head)) }
         fail :empty_cost_overflow(steps.names.key_at(step.head))
-      } else if empties.cheapest[step.parent] is none {
+      } else {
         // This only matters if the symbol ends up with no cheaper way.
         too_dear = step.head
       }
@@ -95,9 +102,37 @@ fn find_loop(chosen: [Step?]) -> Size? {
   uses.cycles().find_where(cycle => cycle is not none)
 }
 
-// Returns whether this is the symbol's cheapest way so far.
-fn Empties.offer(edit self, symbol: Size, cost: i128, parts: Parts) -> Bool {
-  if @cheapest[symbol] is some(held) and held.cost <= cost { return false }
+// Says whether a symbol is known to match nothing at this cost or less.
+fn Empties.has_way(self, symbol: Size, cost: i128) -> Bool {
+  @cheapest[symbol] is some(held) and held.cost <= cost
+}
+
+fn Empties.set(edit self, symbol: Size, cost: i128, parts: Parts) {
   @cheapest[symbol] = Empty { cost, derivation: @derivations.add(:joined(parts)) }
-  true
+}
+
+pub spec fn Empties.cost_of(self, symbol: Size) -> Int? { (try try @cheapest.get(symbol)).cost }
+
+pub spec fn Empties.is_at_most(self, symbol: Size, cost: Int) -> Bool {
+  @cost_of(symbol) is some(lowest) and lowest <= cost
+}
+
+// No empty rule and no step gives a symbol a cheaper way.
+pub spec fn Empties.is_settled(self, steps: Steps, rules: [Rule]) -> Bool {
+  @has_empty_rules(steps, rules) and every step in steps.all { @has_step(step) }
+}
+
+spec fn Empties.has_empty_rules(self, steps: Steps, rules: [Rule]) -> Bool {
+  every rule in rules {
+    if rule.body.size == 0 {
+      steps.names.get(rule.head) is some(head) and @is_at_most(head, rule.cost)
+    }
+  }
+}
+
+pub spec fn Empties.has_step(self, step: Step) -> Bool {
+  left = @cost_of(step.left) else return true
+  symbol = step.right else return @is_at_most(step.parent, left + step.cost)
+  right = @cost_of(symbol) else return true
+  @is_at_most(step.parent, left + right + step.cost)
 }

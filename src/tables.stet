@@ -5,7 +5,7 @@ import ./derivations { DerivationId, Parts }
 import ./empties { Empties, empties_of }
 import ./promises { has_bonus, has_empty_body }
 import ./rules { GrammarError, Rule }
-import ./steps { Step, steps_of }
+import ./steps { Step, Steps, steps_of }
 
 // Makes a match of `parent` from one match of another symbol, over the same span. It comes from
 // a step with one symbol, or from one with two where the other is empty, and `cost` includes that.
@@ -32,6 +32,54 @@ pub data Tables {
   lifts: List<List<Lift>>,
   pairs: List<List<Pair>>,
   empties: Empties,
+  steps: ProofOnly<Steps>,
+}
+
+// The tables have all that the rules say.
+pub spec fn Tables.is_for(self, start: Str, rules: [Rule]) -> Bool {
+  @steps.is_for(start, rules)
+    and identical(@names, @steps.names)
+    and @start == @steps.start
+    and @head_count == @steps.head_count
+    and @pairs.size == @lifts.size
+    and @empties.is_settled(@steps, rules)
+    and every step in @steps.all { is_indexed(step, @lifts, @pairs, @empties) }
+}
+
+// A step is there as a pair, and as a lift for each way that one symbol can take its whole span.
+pub spec fn is_indexed(
+  step: Step,
+  lifts: [List<Lift>],
+  pairs: [List<Pair>],
+  empties: Empties,
+) -> Bool {
+  right = step.right else return has_lift(lifts, step.left, step, 0)
+  has_pair(pairs, step)
+    and (if empties.cost_of(step.left) is some(cost) {
+      has_lift(lifts, right, step, cost)
+    } else {
+      true
+    })
+    and if empties.cost_of(right) is some(cost) {
+      has_lift(lifts, step.left, step, cost)
+    } else {
+      true
+    }
+}
+
+pub spec fn has_lift(lifts: [List<Lift>], child: Size, step: Step, extra: Int) -> Bool {
+  child < lifts.size and any lift in lifts[child] {
+    lift.parent == step.parent and lift.head == step.head and lift.cost == step.cost + extra
+  }
+}
+
+pub spec fn has_pair(pairs: [List<Pair>], step: Step) -> Bool {
+  step.left < pairs.size and any pair in pairs[step.left] {
+    pair.parent == step.parent
+      and pair.head == step.head
+      and pair.cost == step.cost
+      and step.right == pair.right
+  }
 }
 
 pub spec fn Tables.lifts_of(self, symbol: Int) -> [Lift] { @lifts.get(symbol) else [] }
@@ -41,6 +89,7 @@ pub spec fn Tables.pairs_of(self, symbol: Int) -> [Pair] { @pairs.get(symbol) el
 pub fn Tables.is_built(self, symbol: Size) -> Bool { symbol < @head_count or symbol >= @names.size }
 
 pub fn tables_of(start: Str, rules: [Rule]) -> Tables fails GrammarError {
+  claim if succeeds { result.is_for(start, rules) }
   claim (fails :no_start_rule(_)) == not rules.any(rule => rule.head == start)
   claim if not has_empty_body(rules) { never fails :empty_cost_overflow(_) }
   claim if not has_empty_body(rules) and not has_bonus(rules) { never fails :negative_loop(_) }
@@ -49,7 +98,8 @@ pub fn tables_of(start: Str, rules: [Rule]) -> Tables fails GrammarError {
   empties = empties_of(steps, rules)
   var lifts = List.filled(steps.symbol_count, List<Lift>())
   var pairs = List.filled(steps.symbol_count, List<Pair>())
-  for step in steps.all {
+  for at, step in steps.all {
+    invariant every done in 0..at { is_indexed(steps.all[done], lifts, pairs, empties) }
     invariant if not has_empty_body(rules) and not has_bonus(rules) { are_free_of_bonuses(lifts) }
 
     Step { parent, head, left, rule, cost, .. } = step
@@ -82,6 +132,7 @@ pub fn tables_of(start: Str, rules: [Rule]) -> Tables fails GrammarError {
     lifts,
     pairs,
     empties,
+    steps: proof_only(steps),
   }
 }
 
