@@ -4,6 +4,7 @@ import ./promises {
   are_right_disagreements, end_of, has_right_choices, is_shared, is_stretch, is_unbroken, passes,
   runs_forward, start_of, tokens_between, is_contested, lies_in,
 }
+import ./proofs/routes { rises, unbroken_path_rises }
 import ./readings { Reading }
 import ./tokens { Lattice }
 

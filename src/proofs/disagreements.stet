@@ -2,42 +2,8 @@
 
 part of disagreements
 
-// An unbroken path whose tokens all move forward, so that it has them in order.
-spec fn rises(lattice: Lattice, path: [Int]) -> Bool {
-  is_unbroken(lattice, path)
-    and (every token in path {
-      lattice.start <= start_of(lattice, token) < end_of(lattice, token) <= lattice.end
-    })
-    and every later in 0..path.size {
-      every earlier in 0..later {
-        end_of(lattice, path[earlier]) <= start_of(lattice, path[later])
-      }
-    }
-}
-
 spec fn all_rise(lattice: Lattice, readings: [Reading]) -> Bool {
   every reading in readings { rises(lattice, reading.path) }
-}
-
-proof fn is_in_order(lattice: Lattice, path: [Int], earlier: Int, later: Int) {
-  require runs_forward(lattice), is_unbroken(lattice, path), 0 <= earlier < later < path.size
-  claim end_of(lattice, path[earlier]) <= start_of(lattice, path[later])
-  decreases later
-
-  if earlier < later - 1 { is_in_order(lattice, path, earlier, later - 1) }
-}
-
-proof fn unbroken_path_rises(lattice: Lattice, path: [Int]) {
-  require runs_forward(lattice), is_unbroken(lattice, path)
-  claim rises(lattice, path)
-
-  prove every later in 0..path.size {
-    every earlier in 0..later {
-      end_of(lattice, path[earlier]) <= start_of(lattice, path[later])
-    }
-  } by {
-    is_in_order(lattice, path, earlier, later)
-  }
 }
 
 proof fn unbroken_paths_rise(lattice: Lattice, readings: [Reading]) {
