@@ -9,8 +9,9 @@ import ./src/context { Context }
 import ./src/disagreements
 import ./src/promises {
   fits_grammar, are_right_disagreements, has_bonus, has_empty_body, has_exact_cost, has_exact_nodes,
-  is_unbroken, runs_forward, same_guesses,
+  is_returned_or_outranked, is_unbroken, runs_forward, same_guesses,
 }
+import ./src/proofs/best { leaves_nothing_out }
 import ./src/readings
 import ./src/rules
 import ./src/tables { Tables, tables_of }
@@ -76,6 +77,15 @@ pub fn Grammar.parse(self, lattice: Lattice, count: Int) -> Parse
     }
   }
 
+  // No cheaper reading is left out. A rival is any path and tree that fit the lattice and grammar.
+  claim if succeeds {
+    every rival: Reading {
+      if is_unbroken(lattice, rival.path) and fits_grammar(@start, @rules, lattice.tokens, rival) {
+        is_returned_or_outranked(@rules, lattice.tokens, result.readings, count, rival)
+      }
+    }
+  }
+
   claim if succeeds { result.readings.size <= count }
   claim if succeeds {
     every at, later in result.readings {
@@ -89,7 +99,8 @@ pub fn Grammar.parse(self, lattice: Lattice, count: Int) -> Parse
     are_right_disagreements(lattice, result.readings, result.disagreements)
   }
 
-  found = chart.find_best(@tables, @context, lattice.tokens, tokens.columns_of(lattice), count)
+  columns = tokens.columns_of(lattice)
+  found = chart.find_best(@tables, @context, lattice.tokens, columns, count)
   best = found.best.map(each => {
     readings.reading_of(@rules, lattice.tokens, found.derivations, each.derivation, each.cost)
   })
@@ -100,6 +111,18 @@ pub fn Grammar.parse(self, lattice: Lattice, count: Int) -> Parse
 
   if best.size > count or not audit.is_ranked(lattice.tokens, best) {
     panic("the parser's readings are too many, repeated or out of order")
+  }
+
+  if not audit.has_paths(best, found.best) {
+    panic("a reading's tree isn't for the path that was ranked")
+  }
+
+  prove every rival: Reading {
+    if is_unbroken(lattice, rival.path) and fits_grammar(@start, @rules, lattice.tokens, rival) {
+      is_returned_or_outranked(@rules, lattice.tokens, best, count, rival)
+    }
+  } by {
+    leaves_nothing_out(@start, @rules, @tables, lattice, columns, count, found, best, rival)
   }
 
   Parse { disagreements: disagreements.disagreements_of(lattice, best), readings: best }

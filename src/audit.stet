@@ -1,6 +1,7 @@
 // Checks the parser's answer before the caller gets it. Each test here is local and quick, and is
 // proved to imply the promises, so the parser itself can be as clever as it likes.
 
+import ./chart { Candidate }
 import ./promises {
   fits_grammar, has_exact_cost, has_exact_nodes, is_unbroken, runs_between, leaves,
   leaves_of_children, node_fits, rule_costs, rule_costs_of_children, same_guesses, token_costs,
@@ -89,6 +90,18 @@ fn is_sound_node(rules: [Rule], tokens: [Token], path: [Int], tree: [Node], at: 
       end == node.end and cost == node.cost
     }
   }
+}
+
+// Checks that each tree was built for the path that the chart ranked.
+pub fn has_paths(readings: [Reading], candidates: [Candidate]) -> Bool {
+  require readings.size == candidates.size
+  claim result == every at, reading in readings { reading.path == candidates[at].path }
+
+  for at, reading in readings {
+    if reading.path != candidates[at].path { return false }
+  }
+
+  true
 }
 
 // Checks that the readings are cheapest first, and that no two have the same path.

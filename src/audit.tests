@@ -1,3 +1,5 @@
+import ./derivations { DerivationId }
+
 const sample_rules: List<Rule> = [Rule("s", "t b", 100), Rule("t", "a", 10), Rule("u", "t b", 100)]
 
 fn lattice() -> Lattice {
@@ -64,4 +66,10 @@ test "readings that are out of order or look the same are caught" {
   expect not is_ranked(tokens, [first, Reading { ..first, path: [2], cost: 0 }])
   expect not is_ranked(tokens, [first, first])
   expect not is_ranked(tokens, [first, Reading { ..first, path: [0, 3], cost: 120 }])
+}
+
+test "a tree for another path than the one that was ranked is caught" {
+  ranked = Candidate { cost: 113, path: [0, 1], derivation: DerivationId(0) }
+  expect has_paths([right_reading()], [ranked])
+  expect not has_paths([right_reading()], [Candidate { ..ranked, path: [2] }])
 }

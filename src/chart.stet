@@ -7,10 +7,12 @@ import bitset { BitSet }
 import ./context { Context, Lookahead, expects_first_heads }
 import ./derivations { DerivationId, Derivations, Parts }
 import ./paths { Paths }
+import ./proofs/best { has_every_root, has_path }
 import ./proofs/enough {
   covers_lift, covers_pair, enough_for_lift, enough_for_pair, joined, lifted, way_of,
 }
 import ./proofs/history { Column, Half, History, completed, has_roots, right_of, token_item }
+import ./proofs/routes { path_of }
 import ./shortlist { Match, Ranking, Way, accounts_for, follows, loses_nothing }
 import ./spans { Item, OpenSpans, Span, is_valid_span, keeps_span, span_holds, spans_hold }
 import ./tables { Lift, Pair, Tables }
@@ -49,8 +51,10 @@ type Chart {
   }
 
 // The start symbol's best matches over the whole lattice, and what they refer to.
-pub data Found { best: List<Candidate>, derivations: Derivations }
-pub data Candidate { cost: i128, derivation: DerivationId }
+pub data Found { best: List<Candidate>, derivations: Derivations, history: ProofOnly<History> }
+
+// `path` has the indexes of the tokens that the match was ranked by.
+pub data Candidate { cost: i128, path: List<Int>, derivation: DerivationId }
 
 pub fn find_best(
   tables: Tables,
@@ -60,32 +64,59 @@ pub fn find_best(
   count: Int,
 ) -> Found {
   proved require context.is_for(tables)
+  claim has_every_root(result, tables, tokens, columns, count)
 
-  if count <= 0 { return Found { best: [], derivations: Derivations.new() } }
+  spec history = History { capacity: count }
+  if count <= 0 {
+    return Found { best: [], derivations: Derivations.new(), history: proof_only(history) }
+  }
+
   if columns.arriving.size == 1 { return find_empty(tables) }
 
   paths = Paths.new(columns.edges.size)
   ranking = Ranking { capacity: count, paths, derivations: tables.empties.derivations }
-  var chart = Chart {
-    tables,
-    ranking,
-    needed: [tables.start],
-    history: proof_only(History { capacity: count }),
-  }
+  var chart = Chart { tables, ranking, needed: [tables.start], history: proof_only(history) }
 
   matches = chart.fill(context, tokens, columns)
-  best = matches.map(found => Candidate { cost: found.cost, derivation: found.derivation })
-  Found { best, derivations: take chart.ranking.derivations }
+  best = candidates_of(chart.ranking, columns, matches)
+  Found { best, history: proof_only(chart.history), derivations: take chart.ranking.derivations }
+}
+
+fn candidates_of(ranking: Ranking, columns: Columns, matches: [Match]) -> List<Candidate> {
+  proved require ranking.is_valid(matches)
+  claim every way: Way {
+    if accounts_for(matches, ranking.capacity, way) {
+      has_path(result, ranking.capacity, path_of(columns, way.edges), way.cost)
+    }
+  }
+
+  var best = List<Candidate>()
+  for at, found in matches {
+    invariant best.size == at and every done, each in best {
+      each.cost == matches[done].cost and each.path == path_of(columns, matches[done].edges)
+    }
+
+    var edges = List<Int>()
+    ranking.paths.list_edges(found.path, edit edges)
+    path = edges.map(edge => columns.edges[edge].token)
+    best.push(Candidate { cost: found.cost, path, derivation: found.derivation })
+  }
+
+  best
 }
 
 // A lattice that ends where it starts has one path, with no tokens.
 fn find_empty(tables: Tables) -> Found {
   var best = List<Candidate>()
   if tables.empties.cheapest[tables.start] is some(empty) {
-    best.push(Candidate { cost: empty.cost, derivation: empty.derivation })
+    best.push(Candidate { cost: empty.cost, path: [], derivation: empty.derivation })
   }
 
-  Found { best, derivations: tables.empties.derivations }
+  Found {
+    best,
+    derivations: tables.empties.derivations,
+    history: proof_only(History { capacity: 1 }),
+  }
 }
 
 // Goes through all the columns, and returns the start symbol's matches from the first to the last.

@@ -74,6 +74,16 @@ pub fn Paths.join(edit self, a: PathId, b: PathId) -> PathId {
   }
 }
 
+// Adds a path's edges to a list, in order.
+// allow(may-not-terminate): each call goes down a trie, which is at most 32 levels deep.
+pub fn Paths.list_edges(self, id: PathId, edit edges: List<Int>) {
+  claim edges == old edges + @edges(id)
+
+  halves = id.halves else return edges.push(id.first)
+  @list_edges(halves.low, edit edges)
+  @list_edges(halves.high, edit edges)
+}
+
 // Says whether `a` has the lowest edge that's in only one of the two paths. For paths between the
 // same positions, that's the one whose token was listed first, at the point where they part.
 // allow(may-not-terminate): each call goes down one of two tries, which are at most 32 levels deep.

@@ -86,8 +86,27 @@ pub spec fn same_guesses(tokens: [Token], a: [Int], b: [Int]) -> Bool {
 }
 
 pub spec fn has_exact_cost(rules: [Rule], tokens: [Token], reading: Reading) -> Bool {
-  reading.cost
-    == token_costs(tokens, reading.path) + rule_costs(rules, reading.tree, reading.tree.size - 1)
+  reading.cost == cost_of(rules, tokens, reading)
+}
+
+// What a reading's tokens and rules add up to, whatever its `cost` says, and however large that is.
+pub spec fn cost_of(rules: [Rule], tokens: [Token], reading: Reading) -> Int {
+  token_costs(tokens, reading.path) + rule_costs(rules, reading.tree, reading.tree.size - 1)
+}
+
+// The rival's path is among the readings at no greater cost, or there are `count` of them and none
+// costs more than the rival does.
+pub spec fn is_returned_or_outranked(
+  rules: [Rule],
+  tokens: [Token],
+  readings: [Reading],
+  count: Int,
+  rival: Reading,
+) -> Bool {
+  cost = cost_of(rules, tokens, rival)
+  (any reading in readings {
+    same_guesses(tokens, reading.path, rival.path) and reading.cost <= cost
+  }) or (readings.size == count and every reading in readings { reading.cost <= cost })
 }
 
 // Each node names the part of the path that's under it, and has the cost of all that's under it.

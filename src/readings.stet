@@ -49,6 +49,8 @@ pub fn reading_of(
   root: DerivationId,
   total: i128,
 ) -> Reading fails CostOverflow {
+  claim if succeeds { result.cost == total }
+
   var path = List<Int>(), tree = List<Node>(), parentless = List<Int>()
   for visit in visits(derivations, root) {
     match visit {

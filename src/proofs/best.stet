@@ -1,0 +1,81 @@
+// Why no cheaper reading is left out. This ties what the chart found to any reading of the lattice.
+
+import ../chart { Candidate, Found }
+import ../promises { cost_of, fits_grammar, is_returned_or_outranked, is_unbroken, runs_forward }
+import ../readings { Reading }
+import ../rules { Rule }
+import ../shortlist { Way }
+import ../spans { Item }
+import ../tables { Tables }
+import ../tokens { Columns, Lattice, Token }
+import ./phrases { Phrase, Run, has_every_node }
+import ./routes { has_route, path_of }
+
+// The candidates account for every way that the start symbol was matched over the whole lattice.
+pub spec fn has_every_root(
+  found: Found,
+  tables: Tables,
+  tokens: [Token],
+  columns: Columns,
+  count: Int,
+) -> Bool {
+  if count <= 0 { return found.best.size == 0 }
+  if columns.arriving.size == 1 {
+    cost = tables.empties.cost_of(tables.start) else return true
+    return has_path(found.best, count, [], cost)
+  }
+
+  found.history.is_complete(tables, tokens, columns) and every way: Way {
+    if found.history.holds(columns.arriving.size - 1, Item {
+      origin: 0,
+      symbol: tables.start,
+      way,
+    }) {
+      has_path(found.best, count, path_of(columns, way.edges), way.cost)
+    }
+  }
+}
+
+pub spec fn has_path(best: [Candidate], count: Int, path: [Int], cost: Int) -> Bool {
+  (any each in best { each.path == path and each.cost <= cost })
+    or (best.size == count and every each in best { each.cost <= cost })
+}
+
+pub proof fn leaves_nothing_out(
+  start: Str,
+  rules: [Rule],
+  tables: Tables,
+  lattice: Lattice,
+  columns: Columns,
+  count: Int,
+  found: Found,
+  readings: [Reading],
+  rival: Reading,
+) {
+  require tables.is_for(start, rules), runs_forward(lattice), columns.is_for(lattice), count >= 0
+  require has_every_root(found, tables, lattice.tokens, columns, count),
+    readings.size == found.best.size
+  require every at, reading in readings {
+    reading.path == found.best[at].path and reading.cost == found.best[at].cost
+  }
+
+  require is_unbroken(lattice, rival.path), fits_grammar(start, rules, lattice.tokens, rival)
+  claim is_returned_or_outranked(rules, lattice.tokens, readings, count, rival)
+
+  if count == 0 { return }
+  run = Run { tables, tokens: lattice.tokens, columns, history: found.history }
+  root = Phrase {
+    symbol: tables.start,
+    head: tables.start,
+    way: run.way_of_node(rules, rival.tree, rival.tree.size - 1),
+  }
+
+  has_every_node(run, start, rules, rival.tree, rival.tree.size - 1)
+  has_route(lattice, columns, rival.path)
+  unfold run.has(root)
+  prove run.has(root) and root.way.cost == cost_of(rules, lattice.tokens, rival)
+  prove has_path(found.best, count, path_of(columns, root.way.edges), root.way.cost)
+  prove every at, each in found.best {
+    readings[at].path == each.path and readings[at].cost == each.cost
+  }
+}
