@@ -9,7 +9,7 @@ import ./src/context { Context }
 import ./src/disagreements
 import ./src/promises {
   fits_grammar, are_right_disagreements, has_bonus, has_empty_body, has_exact_cost, has_exact_nodes,
-  is_returned_or_outranked, is_unbroken, runs_forward, same_guesses,
+  is_returned_or_outranked, is_unbroken, overflows, runs_forward, same_guesses,
 }
 import ./src/proofs/best { leaves_nothing_out }
 import ./src/readings
@@ -68,6 +68,14 @@ pub fn Grammar.parse(self, lattice: Lattice, count: Int) -> Parse
     lattice.tokens.get(at) is some(token) and token.to <= token.from
   }
 
+  claim if fails CostOverflow(_) {
+    count > 0 and any reading: Reading {
+      is_unbroken(lattice, reading.path)
+        and fits_grammar(@start, @rules, lattice.tokens, reading)
+        and overflows(@rules, lattice.tokens, reading)
+    }
+  }
+
   claim if succeeds {
     every reading in result.readings {
       is_unbroken(lattice, reading.path)
@@ -105,16 +113,20 @@ pub fn Grammar.parse(self, lattice: Lattice, count: Int) -> Parse
     readings.reading_of(@rules, lattice.tokens, found.derivations, each.derivation, each.cost)
   })
 
-  if not best.all(reading => audit.is_sound(@start, @rules, lattice, reading)) {
-    panic("the parser made a reading that breaks its promises")
+  for reading in best {
+    match audit.judge(@start, @rules, lattice, reading) {
+      :sound => {}
+      :overflows => fail CostOverflow {}
+      :broken => panic("the parser made a reading that breaks its promises")
+    }
   }
 
   if best.size > count or not audit.is_ranked(lattice.tokens, best) {
     panic("the parser's readings are too many, repeated or out of order")
   }
 
-  if not audit.has_paths(best, found.best) {
-    panic("a reading's tree isn't for the path that was ranked")
+  if not audit.are_as_ranked(best, found.best) {
+    panic("a reading isn't the one that the chart ranked")
   }
 
   prove every rival: Reading {

@@ -3,30 +3,49 @@
 
 import ./chart { Candidate }
 import ./promises {
-  fits_grammar, has_exact_cost, has_exact_nodes, is_unbroken, runs_between, leaves,
-  leaves_of_children, node_fits, rule_costs, rule_costs_of_children, same_guesses, token_costs,
+  fits_grammar, has_exact_cost, has_exact_nodes, has_exact_range, is_unbroken, leaves_of_children,
+  node_cost, node_fits, overflows, rule_costs_of_children, runs_between, same_guesses, token_costs,
 }
 import ./readings { Node, Reading }
 import ./rules { Rule }
 import ./tokens { Lattice, Token }
 
-pub fn is_sound(start: Str, rules: [Rule], lattice: Lattice, reading: Reading) -> Bool {
-  claim if result { is_unbroken(lattice, reading.path) }
-  claim if result { fits_grammar(start, rules, lattice.tokens, reading) }
-  claim if result { has_exact_cost(rules, lattice.tokens, reading) }
-  claim if result { has_exact_nodes(rules, lattice.tokens, reading) }
+// A reading that `overflows` has a sound path and tree, but a cost that an Int can't hold.
+pub type Verdict = sound | overflows | broken
 
-  Reading { cost, path, tree } = reading
-  if not connects(lattice, path) { return false }
-  for at in 0..tree.size {
-    // Children come first, so checking one node at a time is an induction over the tree.
-    invariant every done in 0..at { is_right(rules, lattice.tokens, path, tree, done) }
-
-    if not is_sound_node(rules, lattice.tokens, path, tree, at) { return false }
+pub fn judge(start: Str, rules: [Rule], lattice: Lattice, reading: Reading) -> Verdict {
+  claim if result is not :broken {
+    is_unbroken(lattice, reading.path) and fits_grammar(start, rules, lattice.tokens, reading)
   }
 
-  root = tree.last() else return false
-  root.symbol == start and root.first == 0 and root.end == path.size and root.cost == cost
+  claim if result is :sound {
+    has_exact_cost(rules, lattice.tokens, reading)
+      and has_exact_nodes(rules, lattice.tokens, reading)
+  }
+
+  claim if result is :overflows { overflows(rules, lattice.tokens, reading) }
+
+  Reading { path, tree, .. } = reading
+  root = tree.last() else return :broken
+  if root.symbol != start or root.first != 0 or root.end != path.size { return :broken }
+  if not connects(lattice, path) { return :broken }
+  for at in 0..tree.size {
+    // Children come first, so checking one node at a time is an induction over the tree.
+    invariant every done in 0..at { is_in_place(rules, lattice.tokens, reading, done) }
+
+    if not has_sound_shape(rules, lattice.tokens, reading, at) { return :broken }
+  }
+
+  for at, node in tree {
+    invariant every done in 0..at {
+      tree[done].cost == node_cost(rules, lattice.tokens, tree, done)
+    }
+
+    cost = Int.of(cost_from_children(rules, lattice.tokens, tree, at)) else return :overflows
+    if cost != node.cost { return :broken }
+  }
+
+  if root.cost == reading.cost { :sound } else { :broken }
 }
 
 fn connects(lattice: Lattice, path: [Int]) -> Bool {
@@ -45,60 +64,74 @@ fn connects(lattice: Lattice, path: [Int]) -> Bool {
   position == lattice.end
 }
 
-// A node fits the grammar, and its range and its cost are those of what's under it.
-spec fn is_right(rules: [Rule], tokens: [Token], path: [Int], tree: [Node], at: Int) -> Bool {
-  node = tree.get(at) else return false
-  node_fits(rules, tokens, tree, at)
-    and 0 <= node.first <= node.end <= path.size
-    and leaves(tree, at) == path[node.first..node.end]
-    and node.cost == token_costs(tokens, path[node.first..node.end]) + rule_costs(rules, tree, at)
+spec fn is_in_place(rules: [Rule], tokens: [Token], reading: Reading, at: Int) -> Bool {
+  node_fits(rules, tokens, reading.tree, at) and has_exact_range(reading, at)
 }
 
 // Checks a node against its children, which have been checked already.
-fn is_sound_node(rules: [Rule], tokens: [Token], path: [Int], tree: [Node], at: Size) -> Bool {
-  require at < tree.size
-  proved require every done in 0..at { is_right(rules, tokens, path, tree, done) }
-  claim if result { is_right(rules, tokens, path, tree, at) }
+fn has_sound_shape(rules: [Rule], tokens: [Token], reading: Reading, at: Size) -> Bool {
+  require at < reading.tree.size
+  proved require every done in 0..at { is_in_place(rules, tokens, reading, done) }
+  claim if result { is_in_place(rules, tokens, reading, at) }
 
+  Reading { path, tree, .. } = reading
   node = tree[at]
   if not 0 <= node.first <= node.end <= path.size { return false }
   match node.source {
     :leaf(index) => {
       token = tokens.get(index) else return false
-      path[node.first..node.end] == [index]
-        and token.kind == node.symbol
-        and token.cost == node.cost
+      path[node.first..node.end] == [index] and token.kind == node.symbol
     }
     :branch(index, children) => {
       rule = rules.get(index) else return false
       if rule.head != node.symbol or rule.body.size != children.size { return false }
 
-      var end = node.first, cost = i128(rule.cost)
+      var end = node.first
       for place, child in children {
         invariant leaves_of_children(tree, at, children[..place]) == path[node.first..end]
-        invariant cost
-          == rule.cost
-            + token_costs(tokens, path[node.first..end])
-            + rule_costs_of_children(rules, tree, at, children[..place])
 
         if not 0 <= child < at { return false }
         if tree[child].symbol != rule.body[place] or tree[child].first != end { return false }
         end = tree[child].end
-        cost += tree[child].cost
       }
 
-      end == node.end and cost == node.cost
+      end == node.end
     }
   }
 }
 
-// Checks that each tree was built for the path that the chart ranked.
-pub fn has_paths(readings: [Reading], candidates: [Candidate]) -> Bool {
+fn cost_from_children(rules: [Rule], tokens: [Token], tree: [Node], at: Size) -> i128 {
+  proved require node_fits(rules, tokens, tree, at)
+  proved require every done in 0..at { tree[done].cost == node_cost(rules, tokens, tree, done) }
+  claim result == node_cost(rules, tokens, tree, at)
+
+  match tree[at].source {
+    :leaf(index) => tokens[index].cost
+    :branch(index, children) => {
+      var cost = i128(rules[index].cost)
+      for place, child in children {
+        invariant cost
+          == rules[index].cost
+            + token_costs(tokens, leaves_of_children(tree, at, children[..place]))
+            + rule_costs_of_children(rules, tree, at, children[..place])
+
+        cost += tree[child].cost
+      }
+
+      cost
+    }
+  }
+}
+
+// Checks that each reading has the path and the cost that the chart ranked it by.
+pub fn are_as_ranked(readings: [Reading], candidates: [Candidate]) -> Bool {
   require readings.size == candidates.size
-  claim result == every at, reading in readings { reading.path == candidates[at].path }
+  claim result == every at, reading in readings {
+    reading.path == candidates[at].path and reading.cost == candidates[at].cost
+  }
 
   for at, reading in readings {
-    if reading.path != candidates[at].path { return false }
+    if reading.path != candidates[at].path or reading.cost != candidates[at].cost { return false }
   }
 
   true

@@ -23,9 +23,9 @@ fn right_reading() -> Reading {
   Reading { cost: 113, path: [0, 1], tree }
 }
 
-expect is_sound("s", sample_rules, lattice(), right_reading())
-expect not is_sound("u", sample_rules, lattice(), right_reading())
-expect not is_sound("s", sample_rules, Lattice { ..lattice(), end: 3 }, right_reading())
+expect judge("s", sample_rules, lattice(), right_reading()) is :sound
+expect judge("u", sample_rules, lattice(), right_reading()) is :broken
+expect judge("s", sample_rules, Lattice { ..lattice(), end: 3 }, right_reading()) is :broken
 
 type Damage =
   | total
@@ -55,7 +55,7 @@ test "a damaged reading is caught" {
     :no_tree => reading.tree.clear()
   }
 
-  expect not is_sound("s", sample_rules, lattice(), reading)
+  expect judge("s", sample_rules, lattice(), reading) is :broken
 }
 
 test "readings that are out of order or look the same are caught" {
@@ -68,8 +68,18 @@ test "readings that are out of order or look the same are caught" {
   expect not is_ranked(tokens, [first, Reading { ..first, path: [0, 3], cost: 120 }])
 }
 
-test "a tree for another path than the one that was ranked is caught" {
+test "a reading with another path or cost than it was ranked by is caught" {
   ranked = Candidate { cost: 113, path: [0, 1], derivation: DerivationId(0) }
-  expect has_paths([right_reading()], [ranked])
-  expect not has_paths([right_reading()], [Candidate { ..ranked, path: [2] }])
+  expect are_as_ranked([right_reading()], [ranked])
+  expect not are_as_ranked([right_reading()], [Candidate { ..ranked, path: [2] }])
+  expect not are_as_ranked([right_reading()], [Candidate { ..ranked, cost: 112 }])
+}
+
+test "a cost that doesn't fit is an overflow, but only in a tree that's otherwise sound" {
+  var dear = lattice()
+  dear.tokens[1].cost = Int.max_value()
+  var reading = right_reading()
+  reading.tree[2].cost = Int.max_value()
+  expect judge("s", sample_rules, dear, reading) is :overflows
+  expect judge("u", sample_rules, dear, reading) is :broken
 }

@@ -112,10 +112,25 @@ pub spec fn is_returned_or_outranked(
 // Each node names the part of the path that's under it, and has the cost of all that's under it.
 pub spec fn has_exact_nodes(rules: [Rule], tokens: [Token], reading: Reading) -> Bool {
   every at, node in reading.tree {
-    0 <= node.first <= node.end <= reading.path.size
-      and leaves(reading.tree, at) == reading.path[node.first..node.end]
-      and node.cost
-        == token_costs(tokens, leaves(reading.tree, at)) + rule_costs(rules, reading.tree, at)
+    has_exact_range(reading, at) and node.cost == node_cost(rules, tokens, reading.tree, at)
+  }
+}
+
+pub spec fn has_exact_range(reading: Reading, at: Int) -> Bool {
+  node = reading.tree.get(at) else return false
+  0 <= node.first <= node.end <= reading.path.size
+    and leaves(reading.tree, at) == reading.path[node.first..node.end]
+}
+
+pub spec fn node_cost(rules: [Rule], tokens: [Token], tree: [Node], at: Int) -> Int {
+  token_costs(tokens, leaves(tree, at)) + rule_costs(rules, tree, at)
+}
+
+// A node over some part of the path has a cost that doesn't fit in 64 bits.
+pub spec fn overflows(rules: [Rule], tokens: [Token], reading: Reading) -> Bool {
+  any at in 0..reading.tree.size {
+    has_exact_range(reading, at)
+      and not Int.min_value() <= node_cost(rules, tokens, reading.tree, at) <= Int.max_value()
   }
 }
 
