@@ -41,3 +41,17 @@ test "a loop that doubles a bonus is called a loop, even if its cost overflows f
   rules = [Rule("s", "t t t"), Rule("t", "u u"), Rule("u", "t"), Rule("u", "", -1)]
   expect Grammar("s", lexicon + rules) fails :negative_loop("t")
 }
+
+test "a long loop is refused if it gains one each time around, and not if it breaks even" {
+  (size, gap) = (each(1, 2, 3, 70), each("", "gap", "gap gap gap"))
+  var rules = List.filled_by(size, n => Rule("s{n}", "{gap} s{(n + 1) % size} {gap}", -1))
+  if each(false, true) { rules.reverse() }
+  rules.extend([Rule("gap", ""), Rule("s{size - 1}", each("a", ""))])
+
+  // One of the loop's rules pays back the others' bonuses.
+  at = rules.find_where(rule => rule.head == "s{size - 1}") else panic("the loop has that head")
+  rules[at].cost = size - 1
+  expect Grammar("s0", rules) succeeds
+  rules[at].cost -= 1
+  expect Grammar("s0", rules) fails :negative_loop(_)
+}
