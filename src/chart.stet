@@ -454,26 +454,17 @@ fn apply_lift(
   lift: Lift,
   children: [Match],
 ) -> Bool {
-  spec was_valid = (old ranking).is_valid(old shortlist) and (old ranking).is_valid(children)
-  claim ranking.capacity == old ranking.capacity and identical(ranking.paths, old ranking.paths)
-  claim if was_valid {
-    ranking.is_valid(shortlist)
-      and loses_nothing(old shortlist, shortlist, ranking.capacity)
-      and covers_lift(shortlist, ranking.capacity, children, lift.cost)
-      and (result or identical(shortlist, old shortlist))
-  }
+  proved require ranking.is_valid(shortlist) and ranking.is_valid(children)
+  claim improves(old ranking, old shortlist, ranking, shortlist)
+  claim covers_lift(shortlist, ranking.capacity, children, lift.cost)
+  claim result or identical(shortlist, old shortlist)
 
   var has_changed = false
   for at, child in children {
-    invariant ranking.capacity == old ranking.capacity
-      and identical(ranking.paths, old ranking.paths)
-    invariant if was_valid {
-      ranking.is_valid(shortlist)
-        and loses_nothing(old shortlist, shortlist, ranking.capacity)
-        and (has_changed or identical(shortlist, old shortlist))
-        and every done in 0..at {
-          accounts_for(shortlist, ranking.capacity, lifted(way_of(children[done]), lift.cost))
-        }
+    invariant improves(old ranking, old shortlist, ranking, shortlist)
+    invariant has_changed or identical(shortlist, old shortlist)
+    invariant every done in 0..at {
+      accounts_for(shortlist, ranking.capacity, lifted(way_of(children[done]), lift.cost))
     }
 
     parts = lift.parts(child.derivation)
@@ -484,10 +475,7 @@ fn apply_lift(
     }
   }
 
-  proof if was_valid {
-    enough_for_lift(shortlist, ranking.capacity, children, lift.cost)
-  }
-
+  proof enough_for_lift(shortlist, ranking.capacity, children, lift.cost)
   has_changed
 }
 
@@ -500,54 +488,21 @@ fn combine(
   lefts: [Match],
   rights: [Match],
 ) {
-  spec was_valid = (old ranking).is_valid(old shortlist)
-    and (old ranking).is_valid(lefts)
-    and (old ranking).is_valid(rights)
-  claim follows(ranking, old ranking)
-  claim if was_valid {
-    ranking.is_valid(shortlist)
-      and loses_nothing(old shortlist, shortlist, ranking.capacity)
-      and covers_pair(shortlist, ranking.capacity, lefts, rights, pair.cost)
-  }
+  proved require ranking.is_valid(shortlist)
+    and ranking.is_valid(lefts)
+    and ranking.is_valid(rights)
+  claim improves(old ranking, old shortlist, ranking, shortlist)
+  claim covers_pair(shortlist, ranking.capacity, lefts, rights, pair.cost)
 
   var usable = rights.size
   for at, left in lefts {
-    invariant follows(ranking, old ranking)
-    invariant if was_valid {
-      ranking.is_valid(shortlist)
-        and loses_nothing(old shortlist, shortlist, ranking.capacity)
-        and every row in 0..lefts.size {
-          every column in 0..rights.size {
-            if row < at or column >= usable {
-              accounts_for(
-                shortlist,
-                ranking.capacity,
-                joined(way_of(lefts[row]), way_of(rights[column]), pair.cost),
-              )
-            }
-          }
-        }
-    }
+    invariant improves(old ranking, old shortlist, ranking, shortlist)
+    invariant has_combined(shortlist, ranking.capacity, pair, lefts, rights, at, 0, usable)
 
     var rank = 0
     while rank < usable {
-      invariant ranking.capacity == old ranking.capacity
-        and ranking.paths.extends(old ranking.paths)
-      invariant if was_valid {
-        ranking.is_valid(shortlist)
-          and loses_nothing(old shortlist, shortlist, ranking.capacity)
-          and every row in 0..lefts.size {
-            every column in 0..rights.size {
-              if row < at or column >= usable or (row == at and column < rank) {
-                accounts_for(
-                  shortlist,
-                  ranking.capacity,
-                  joined(way_of(lefts[row]), way_of(rights[column]), pair.cost),
-                )
-              }
-            }
-          }
-      }
+      invariant improves(old ranking, old shortlist, ranking, shortlist)
+      invariant has_combined(shortlist, ranking.capacity, pair, lefts, rights, at, rank, usable)
 
       right = rights[rank]
       cost = left.cost + right.cost + pair.cost
@@ -563,7 +518,5 @@ fn combine(
     if usable == 0 { break }
   }
 
-  proof if was_valid {
-    enough_for_pair(shortlist, ranking.capacity, lefts, rights, pair.cost)
-  }
+  proof enough_for_pair(shortlist, ranking.capacity, lefts, rights, pair.cost)
 }

@@ -2,6 +2,34 @@
 
 part of chart
 
+// A shortlist is still valid, and has lost nothing.
+spec fn improves(was: Ranking, before: [Match], ranking: Ranking, after: [Match]) -> Bool {
+  follows(ranking, was)
+    and ranking.is_valid(after)
+    and loses_nothing(before, after, ranking.capacity)
+}
+
+// The shortlist accounts for each combination before `lefts[at]` with `rights[rank]`, and for each
+// with a right that's no longer usable.
+spec fn has_combined(
+  shortlist: [Match],
+  capacity: Int,
+  pair: Pair,
+  lefts: [Match],
+  rights: [Match],
+  at: Int,
+  rank: Int,
+  usable: Int,
+) -> Bool {
+  every row, left in lefts {
+    every column, right in rights {
+      if row < at or (row == at and column < rank) or column >= usable {
+        accounts_for(shortlist, capacity, joined(way_of(left), way_of(right), pair.cost))
+      }
+    }
+  }
+}
+
 // The span has all that the allowed lifts make of a symbol's matches.
 spec fn is_lifted(
   tables: Tables,
