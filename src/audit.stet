@@ -37,6 +37,7 @@ pub fn judge(start: Str, rules: [Rule], lattice: Lattice, reading: Reading) -> V
   }
 
   for at, node in tree {
+    // The nodes so far have exact costs, so this one's can be added up from its children's.
     invariant every done in 0..at {
       tree[done].cost == node_cost(rules, lattice.tokens, tree, done)
     }

@@ -137,9 +137,6 @@ fn Chart.fill(edit self, context: Context, tokens: [Token], columns: Columns) ->
     invariant @tables.start >= @tables.head_count
       or if column == 0 { @needed.has(@tables.start) } else { @history.expects(0, @tables.start) }
     invariant column < columns.arriving.size or @history.ends(column - 1, @tables.start)
-    invariant @ranking.capacity == old @ranking.capacity
-      and @ranking.is_valid(matches)
-      and has_roots(@history, @tables, matches, @ranking.capacity)
 
     @scan(tokens, kinds, columns, column)
     lookahead = lookahead_at(context, kinds, columns, column)
@@ -217,13 +214,9 @@ fn Chart.finish_column(edit self, context: Context, lookahead: Lookahead) -> Lis
   heads = context.expected_heads(@needed)
   spec finished = Column { spans: @finished, lookahead, heads }
   proof closes_column(@history, old self, self, finished)
-  spec before = self
   @history = proof_only(@history.with_column(finished))
   @expected.push(heads)
   @needed.clear()
-  prove every half: Half {
-    if before.awaits(half) { @awaits(half) }
-  }
 
   matches
 }
@@ -283,8 +276,6 @@ fn Chart.use_span(edit self, origin: Int, span: Span, lookahead: Lookahead) {
   }
 
   for symbol, shortlist in span {
-    invariant follows(@ranking, old @ranking)
-      and keeps_open(old @open, @open, @ranking.capacity, origin)
     invariant keeps_waiting(old self, self)
     invariant every each, matches in span {
       _rest.has(each) or has_completed(old self, @open, each, origin, matches, lookahead)
@@ -419,10 +410,10 @@ fn Chart.begin_pairs(
 
   left = @lefts.size
   for at, pair in @tables.pairs[symbol] {
-    invariant keeps_waiting(old self, self)
+    // Each allowed pair so far is waiting, and they all share one copy of the shortlist.
+    invariant @has_begun(@tables.pairs[symbol][..at], symbol, origin, shortlist, lookahead)
     invariant @lefts.size == left
       or (@lefts.size == left + 1 and identical(@lefts[left], shortlist))
-    invariant @has_begun(@tables.pairs[symbol][..at], symbol, origin, shortlist, lookahead)
 
     if not (@expected[origin].has(pair.head) and lookahead.may_start(pair.right)) { continue }
     spec before = self
@@ -461,8 +452,6 @@ fn apply_lift(
 
   var has_changed = false
   for at, child in children {
-    invariant improves(old ranking, old shortlist, ranking, shortlist)
-    invariant has_changed or identical(shortlist, old shortlist)
     invariant every done in 0..at {
       accounts_for(shortlist, ranking.capacity, lifted(way_of(children[done]), lift.cost))
     }

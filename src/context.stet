@@ -36,8 +36,6 @@ fn first_heads_of(tables: Tables) -> List<List<Int>> {
 
   var first_heads = List.filled(tables.head_count, List<Int>())
   for symbol in 0..tables.head_count {
-    invariant has_first_heads(first_heads, tables, symbol)
-
     spec before = first_heads
     for at, lift in tables.lifts[symbol] {
       invariant keeps_edges(before, first_heads)
@@ -70,8 +68,6 @@ fn implications_of(tables: Tables) -> List<List<Int>> {
   ends = tables.lifts.size
   var implied = List.filled(2 * ends, List<Int>())
   for symbol in 0..ends {
-    invariant has_implications(implied, tables, symbol)
-
     spec before = implied
     for at, lift in tables.lifts[symbol] {
       invariant keeps_edges(before, implied)

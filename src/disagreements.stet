@@ -27,7 +27,6 @@ pub fn disagreements_of(lattice: Lattice, readings: [Reading]) -> List<Disagreem
   var disagreements = List<Disagreement>(), from = lattice.start
   best = readings.first() else return []
   for at, token in best.path {
-    invariant is_shared(lattice, readings, from)
     invariant from <= position_before(lattice, best.path, at)
     invariant every position in from + 1..=position_before(lattice, best.path, at) {
       not is_shared(lattice, readings, position)
@@ -44,8 +43,6 @@ pub fn disagreements_of(lattice: Lattice, readings: [Reading]) -> List<Disagreem
       place = Disagreement { from, to, choices }
       proof one_more_place(lattice, readings, disagreements, place)
       disagreements.push(place)
-    } else {
-      proof one_more_agreement(lattice, readings, disagreements, from, to, choices)
     }
 
     from = to

@@ -39,13 +39,9 @@ pub fn empties_of(steps: Steps, rules: [Rule]) -> Empties fails GrammarError {
   var rounds = 0, chosen = List<Step?>.filled(steps.symbol_count, none)
   loop {
     invariant empties.has_empty_rules(steps, rules)
-    invariant if not has_empty_body(rules) {
-      every empty in empties.cheapest { empty is none }
-    }
 
     var improved: Size? = none, too_dear: Size? = none
     for at, step in steps.all {
-      invariant empties.has_empty_rules(steps, rules)
       invariant if improved is none and too_dear is none {
         every done in 0..at { empties.has_step(steps.all[done]) }
       }

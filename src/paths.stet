@@ -118,16 +118,12 @@ fn Paths.node_of(edit self, low: PathId, high: PathId) -> PathId {
   unused = PathId(@nodes.size)
   id = @ids.get_or_insert(halves, unused)
   if id == unused {
-    spec before = @nodes
     @nodes.push(Node {
       first: low.first,
       last: high.last,
       halves,
       edges: proof_only(@nodes[low].edges + @nodes[high].edges),
     })
-
-    prove every at in 0..before.size { is_well_formed(@nodes, @edge_count, at) }
-    prove is_well_formed(@nodes, @edge_count, before.size)
   }
 
   id

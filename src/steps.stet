@@ -29,7 +29,6 @@ pub fn steps_of(start: Str, rules: [Rule]) -> Steps fails GrammarError {
 
   var names = Map<Text, Size>()
   for at, rule in rules {
-    invariant are_in_range(names)
     invariant every name: Text {
       names.has(name) == any done in 0..at { rules[done].head == name }
     }
@@ -44,8 +43,6 @@ pub fn steps_of(start: Str, rules: [Rule]) -> Steps fails GrammarError {
 
   spec heads = names
   for rule in rules {
-    invariant are_in_range(names) and every name, symbol in heads { names.get(name) == symbol }
-
     for name in rule.body {
       invariant are_in_range(names) and every each, symbol in heads { names.get(each) == symbol }
 
@@ -56,7 +53,6 @@ pub fn steps_of(start: Str, rules: [Rule]) -> Steps fails GrammarError {
   var steps = Steps { names, start: start_symbol, head_count, symbol_count: names.size, all: [] }
   for index, rule in rules {
     invariant every done in 0..index { steps.has_rule(rules[done]) }
-    invariant steps.symbol_count >= steps.names.size
     invariant has_bonus(rules) or every step in steps.all { step.cost >= 0 }
 
     if not rule.body.is_empty() { steps.add_rule(index, rule) }
@@ -104,11 +100,6 @@ fn Steps.add_rule(edit self, index: Int, rule: Rule) {
   right = if body.size > 1 { body.last() } else { none }
   @all.push(Step { parent: head, head, left, right, rule: index, cost: rule.cost })
   prove @has_rule_at(rule, first)
-  prove every other: Rule {
-    every at in 0..first {
-      if (old self).has_rule_at(other, at) { @has_rule_at(other, at) }
-    }
-  }
 }
 
 // The steps say all that the rules do.

@@ -148,13 +148,7 @@ fn find_negative_loop(lifts: [List<Lift>], head_count: Size) -> Size? {
 
     improved = none
     for symbol, symbol_lifts in lifts {
-      invariant if are_free_of_bonuses(lifts) { improved is none and lowest.all(cost => cost == 0) }
-
       for lift in symbol_lifts {
-        invariant if are_free_of_bonuses(lifts) {
-          improved is none and lowest.all(cost => cost == 0)
-        }
-
         cost = lowest[symbol] + lift.cost
         if cost >= lowest[lift.parent] { continue }
         lowest[lift.parent] = cost

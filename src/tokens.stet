@@ -127,13 +127,9 @@ fn positions_of(lattice: Lattice, usable: [Int]) -> List<Int> {
   }
 
   var positions: List<Int> = [lattice.start, lattice.end]
-  for done, at in usable {
+  for at in usable {
     invariant positions.has(lattice.start) and positions.has(lattice.end)
     invariant every position in positions { lattice.start <= position <= lattice.end }
-    invariant every index in 0..done {
-      positions.has(lattice.tokens[usable[index]].from)
-        and positions.has(lattice.tokens[usable[index]].to)
-    }
 
     positions.extend([lattice.tokens[at].from, lattice.tokens[at].to])
   }

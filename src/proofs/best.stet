@@ -73,9 +73,5 @@ pub proof fn leaves_nothing_out(
   has_every_node(run, start, rules, rival.tree, rival.tree.size - 1)
   has_route(lattice, columns, rival.path)
   unfold run.has(root)
-  prove run.has(root) and root.way.cost == cost_of(rules, lattice.tokens, rival)
   prove has_path(found.best, count, path_of(columns, root.way.edges), root.way.cost)
-  prove every at, each in found.best {
-    readings[at].path == each.path and readings[at].cost == each.cost
-  }
 }

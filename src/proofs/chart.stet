@@ -220,21 +220,11 @@ proof fn closes_column(history: History, was: Chart, now: Chart, column: Column)
     }
   }
 
-  prove every half: Half {
-    if next.begins(now.tables, half) and half.column < last { history.begins(now.tables, half) }
-  }
-
-  prove every half: Half {
-    if next.begins(now.tables, half) { now.awaits(half) }
-  }
-
   prove next.has_lifts(now.tables)
   prove next.has_pairs(now.tables)
   prove every half: Half {
     if now.awaits(half) and half.column == last { now.needed.has(half.pair.right) }
   }
-
-  prove next.expects_right_halves(now.tables)
 }
 
 spec fn are_kinds(kinds: [Size?], tables: Tables, tokens: [Token]) -> Bool {

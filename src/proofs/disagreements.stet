@@ -36,11 +36,6 @@ proof fn slice_is_between(lattice: Lattice, path: [Int], from: Int, to: Int, fir
   require every at, token in path { (at < end) == (end_of(lattice, token) <= to) }
   claim first <= end and path[first..end] == tokens_between(lattice, path, from, to)
 
-  prove first <= end by {
-    if end < path.size { prove end_of(lattice, path[end]) > to }
-  }
-
-  prove path == path[..first] + path[first..end] + path[end..]
   prove tokens_between(lattice, path[..first], from, to) == []
   prove tokens_between(lattice, path[first..end], from, to) == path[first..end]
   prove tokens_between(lattice, path[end..], from, to) == []
@@ -84,8 +79,6 @@ proof fn stays_in_stretch(
 
   spec token = readings[rank].path[at]
   claim lies_in(lattice, token, from, to) == (from < end_of(lattice, token) <= to)
-
-  nothing_shared_inside(lattice, readings, rank, at)
 }
 
 // A token that every reading takes is a whole stretch, with no other way across it.
@@ -110,12 +103,8 @@ proof fn is_the_only_way(
     }
   }
 
-  prove is_shared(lattice, readings, start_of(lattice, token))
   prove is_shared(lattice, readings, end_of(lattice, token))
-  if path.find(token) is some(at) {
-    prove start_of(lattice, token) == from and end_of(lattice, token) == to
-    slice_is_between(lattice, path, from, to, at, at + 1)
-  }
+  if path.find(token) is some(at) { slice_is_between(lattice, path, from, to, at, at + 1) }
 }
 
 proof fn contested_if_choices(
@@ -143,14 +132,6 @@ proof fn contested_if_choices(
     is_the_only_way(lattice, readings, from, to, token, choices[0].readings[0])
     is_the_only_way(lattice, readings, from, to, token, choices[1].readings[0])
   }
-
-  if choices.size < 2 {
-    prove tokens_between(lattice, readings[rank].path, from, to).has(token)
-    prove every other in readings { other.path.has(token) } by {
-      prove tokens_between(lattice, other.path, from, to)
-        == tokens_between(lattice, readings[rank].path, from, to)
-    }
-  }
 }
 
 proof fn one_more_place(
@@ -173,27 +154,5 @@ proof fn one_more_place(
     }
   } by {
     contested_if_choices(lattice, readings, place.from, place.to, place.choices, rank, at)
-  }
-}
-
-proof fn one_more_agreement(
-  lattice: Lattice,
-  readings: [Reading],
-  places: [Disagreement],
-  from: Int,
-  to: Int,
-  choices: [Choice],
-) {
-  require all_rise(lattice, readings), are_right_up_to(lattice, readings, places, from)
-  require is_stretch(lattice, readings, from, to), choices.size < 2
-  require has_right_choices(lattice, readings, from, to, choices)
-  claim are_right_up_to(lattice, readings, places, to)
-
-  prove every rank, reading in readings {
-    every at, token in reading.path {
-      if from < end_of(lattice, token) <= to { not is_contested(readings, token) }
-    }
-  } by {
-    contested_if_choices(lattice, readings, from, to, choices, rank, at)
   }
 }

@@ -108,7 +108,6 @@ proof fn enough_rights(
 
   if is_full(rights, capacity, right.cost) {
     ways = rights.map(held => joined(left, way_of(held), cost))
-    prove every at, way in ways { way.edges[left.edges.size..] == rights[at].edges }
     fills_up(parent, capacity, ways, left.cost + right.cost + cost)
   }
 }
@@ -130,9 +129,6 @@ proof fn enough_lefts(
 
   if is_full(lefts, capacity, left.cost) {
     ways = lefts.map(held => joined(way_of(held), right, cost))
-    prove every at, way in ways {
-      way.edges[..way.edges.size - right.edges.size] == lefts[at].edges
-    }
 
     fills_up(parent, capacity, ways, left.cost + right.cost + cost)
   }
@@ -148,13 +144,6 @@ proof fn fills_up(shortlist: [Match], capacity: Int, ways: [Way], cost: Int) {
   if any way in ways { is_full(shortlist, capacity, way.cost) } { return }
   cheap = shortlist.filter(held => held.cost <= cost)
   keys = cheap.map(held => way_of(held).edges)
-  prove every way in ways { keys.has(way.edges) } by {
-    if shortlist.first_where(held => held.edges == way.edges and held.cost <= way.cost)
-        is some(held) {
-      prove any each in cheap { each.edges == way.edges }
-    }
-  }
 
   pigeonhole(ways, way => way.edges, keys)
-  prove cheap.size == shortlist.size
 }

@@ -46,13 +46,9 @@ proof fn changes_once(x: u32, y: u32, z: u32) {
   claim if x < z { spread(x, y) != spread(y, z) }
   claim spread(x, x) == 0 and spread(z, z) == 0 and spread(x, y) >= 0 and spread(y, z) >= 0
 
-  unfold spread(x, z)
-  unfold spread(x, y)
-  unfold spread(y, z)
-  unfold spread(x, x)
-  unfold spread(z, z)
   prove if x < z { height_of(x, y) != height_of(y, z) } by bits
   prove (x ^ z) == ((x ^ y) ^ (y ^ z))
+
   wider_wins(x ^ y, y ^ z)
   wider_wins(y ^ z, x ^ y)
 }
@@ -83,7 +79,6 @@ proof fn splits_of_join(paths: Paths, a: PathId, b: PathId) {
       and spread(left.first, paths.nodes[Int(halves.low)].last) < whole
   }
 
-  prove is_well_formed(paths.nodes, paths.edge_count, Int(a))
   prove is_well_formed(paths.nodes, paths.edge_count, Int(b))
   changes_once(left.first, left.last, right.last)
   changes_once(left.first, right.first, right.last)
@@ -106,8 +101,6 @@ proof fn has_one_split(a: Node, a_low: Node, a_high: Node, b: Node, b_low: Node,
   claim a_low.edges.size >= b_low.edges.size
 
   if a_low.edges.size < b_low.edges.size {
-    prove a.edges[a_low.edges.size] == a_high.first
-    prove b_low.edges[a_low.edges.size] == a_high.first
     changes_once(a.first, a_high.first, b_low.last)
     changes_once(a.first, a_high.first, a.last)
   }
@@ -120,12 +113,7 @@ proof fn has_one_node(paths: Paths, a: Int, b: Int) {
   decreases a
 
   nodes = paths.nodes
-  prove is_well_formed(nodes, paths.edge_count, a) and is_well_formed(nodes, paths.edge_count, b)
   if nodes[a].halves is some(x) and nodes[b].halves is some(y) {
-    prove is_well_formed(nodes, paths.edge_count, Int(x.low))
-      and is_well_formed(nodes, paths.edge_count, Int(x.high))
-    prove is_well_formed(nodes, paths.edge_count, Int(y.low))
-      and is_well_formed(nodes, paths.edge_count, Int(y.high))
     has_one_split(
       nodes[a],
       nodes[Int(x.low)],

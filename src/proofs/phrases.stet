@@ -56,9 +56,6 @@ proof fn has_if_dearer(run: Run, phrase: Phrase, cost: Int) {
 
   spec dearer = Phrase { ..phrase, way: Way { cost, edges: phrase.way.edges } }
   claim run.has(dearer)
-
-  unfold run.has(phrase)
-  unfold run.has(dearer)
 }
 
 proof fn has_lifted(run: Run, step: Step, child: Phrase, extra: Int) {
@@ -70,8 +67,6 @@ proof fn has_lifted(run: Run, step: Step, child: Phrase, extra: Int) {
   spec parent = parent_of(step, lifted(child.way, step.cost + extra))
   claim run.has(parent)
 
-  unfold run.has(child)
-  unfold run.has(parent)
   if not is_route(run.columns, child.way.edges) { return }
   runs_on(run.columns, child.way.edges)
   (from, to) = (from_of(run.columns, child.way.edges), to_of(run.columns, child.way.edges))
@@ -149,8 +144,6 @@ proof fn has_step_of_one(run: Run, step: Step, child: Phrase) {
   spec parent = parent_of(step, lifted(child.way, step.cost))
   claim run.has(parent)
 
-  unfold run.has(child)
-  unfold run.has(parent)
   if child.way.edges.size > 0 { has_lifted(run, step, child, 0) }
 }
 
@@ -167,19 +160,16 @@ proof fn has_step_of_two(run: Run, step: Step, left: Phrase, right: Phrase) {
     return
   }
 
-  unfold run.has(left)
   unfold run.has(right)
-  unfold run.has(parent)
   if left.way.edges.size > 0 and run.tables.empties.cost_of(right.symbol) is some(extra) {
     has_lifted(run, step, left, extra)
     has_if_dearer(run, parent_of(step, lifted(left.way, step.cost + extra)), parent.way.cost)
-    prove parent.way.edges == left.way.edges
   }
 
   if right.way.edges.size > 0 and run.tables.empties.cost_of(left.symbol) is some(extra) {
+    // An empty left half is a lift of the right, just as an empty right half is of the left.
     has_lifted(run, step, right, extra)
     has_if_dearer(run, parent_of(step, lifted(right.way, step.cost + extra)), parent.way.cost)
-    prove parent.way.edges == right.way.edges
   }
 }
 
@@ -213,11 +203,8 @@ proof fn has_token(run: Run, token: Int, symbol: Size) {
   claim run.has(phrase)
 
   at = edge_for(run.columns, run.tokens, token)
-  prove phrase.way.edges == [at] and phrase.way.cost == run.tokens[token].cost
-  unfold run.has(phrase)
   if token_item(run.tables, run.tokens, run.columns, at) is some(item) {
     kept = Phrase { symbol, head: symbol, way: item.way }
-    unfold run.has(kept)
     has_if_dearer(run, kept, phrase.way.cost)
   }
 }
@@ -236,11 +223,6 @@ proof fn one_more_child(
     run.way_of_node(rules, tree, children[count]),
     0,
   )
-
-  prove children[..count + 1][..count] == children[..count]
-
-  unfold leaves_of_children(tree, at, children[..count + 1])
-  unfold rule_costs_of_children(rules, tree, at, children[..count + 1])
 }
 
 // Takes a rule's steps, which begin at `first`, as far as the one that's `done` further on.
@@ -279,8 +261,6 @@ proof fn has_steps(
   prove run.tables.steps.is_step_of(rule, first, done)
 
   step = run.tables.steps.all[first + done]
-  prove run.has_step(step)
-  one_more_child(run, rules, tree, at, children, done)
   before = run.way_of_children(rules, tree, at, children[..done + 1])
   left = Phrase {
     symbol: step.left,
@@ -288,11 +268,8 @@ proof fn has_steps(
     way: before,
   }
 
-  if done == 0 {
-    prove before == run.way_of_node(rules, tree, children[0])
-  } else {
+  if done > 0 {
     has_steps(run, start, rules, tree, at, rule, children, first, done - 1)
-    prove run.tables.steps.is_step_of(rule, first, done - 1)
   }
 
   prove run.has(left)
@@ -311,18 +288,12 @@ pub proof fn has_every_node(run: Run, start: Str, rules: [Rule], tree: [Node], a
   claim run.has_node(rules, tree, at)
   decreases at
 
-  prove node_fits(rules, run.tokens, tree, at)
-
   if run.tables.names.get(tree[at].symbol) is some(symbol) {
     if tree[at].source is :leaf(token) { has_token(run, token, symbol) }
     if tree[at].source is :branch(index, children) {
       rule = rules[index]
       phrase = Phrase { symbol, head: symbol, way: run.way_of_node(rules, tree, at) }
-      prove phrase.way == lifted(run.way_of_children(rules, tree, at, children), rule.cost)
-      if children.size == 0 {
-        unfold run.has(phrase)
-        return
-      }
+      if children.size == 0 { return }
 
       prove every child in children { run.has_node(rules, tree, child) } by {
         has_every_node(run, start, rules, tree, child)
@@ -332,8 +303,6 @@ pub proof fn has_every_node(run: Run, start: Str, rules: [Rule], tree: [Node], a
         if run.tables.steps.has_rule_at(rule, first) { run.has(phrase) }
       } by {
         has_steps(run, start, rules, tree, at, rule, children, first, step_count(rule) - 1)
-        prove run.tables.steps.is_step_of(rule, first, step_count(rule) - 1)
-        prove children[..children.size] == children
       }
     }
   }

@@ -46,9 +46,6 @@ pub proof fn route_splits(columns: Columns, left: [Int], right: [Int]) {
     and to_of(columns, left) == from_of(columns, right)
   claim from_of(columns, left + right) == from_of(columns, left)
     and to_of(columns, left + right) == to_of(columns, right)
-
-  prove every at, edge in left { (left + right)[at] == edge }
-  prove every at, edge in right { (left + right)[left.size + at] == edge }
 }
 
 // Every unbroken path has a route through all the columns, with the same guesses.
@@ -84,23 +81,7 @@ pub spec fn rises(lattice: Lattice, path: [Int]) -> Bool {
     }
 }
 
-proof fn is_in_order(lattice: Lattice, path: [Int], earlier: Int, later: Int) {
-  require runs_forward(lattice), is_unbroken(lattice, path), 0 <= earlier < later < path.size
-  claim end_of(lattice, path[earlier]) <= start_of(lattice, path[later])
-  decreases later
-
-  if earlier < later - 1 { is_in_order(lattice, path, earlier, later - 1) }
-}
-
 pub proof fn unbroken_path_rises(lattice: Lattice, path: [Int]) {
   require runs_forward(lattice), is_unbroken(lattice, path)
   claim rises(lattice, path)
-
-  prove every later in 0..path.size {
-    every earlier in 0..later {
-      end_of(lattice, path[earlier]) <= start_of(lattice, path[later])
-    }
-  } by {
-    is_in_order(lattice, path, earlier, later)
-  }
 }
