@@ -8,7 +8,7 @@ import ./src/chart
 import ./src/context { Context }
 import ./src/disagreements
 import ./src/promises {
-  fits_grammar, are_right_disagreements, has_bonus, has_empty_body, has_exact_cost, has_exact_nodes,
+  are_right_disagreements, fits_grammar, has_bonus, has_empty_body, has_exact_cost, has_exact_nodes,
   is_returned_or_outranked, is_unbroken, overflows, runs_forward, same_guesses,
 }
 import ./src/proofs/best { leaves_nothing_out }
@@ -45,9 +45,7 @@ pub fn Grammar.new(start: Str, take all_rules: List<Rule>) -> Grammar fails Gram
   claim if succeeds { result.start == start and result.rules == old all_rules }
   claim (fails :no_start_rule(_)) == not (old all_rules).any(rule => rule.head == start)
   claim if not has_empty_body(old all_rules) { never fails :empty_cost_overflow(_) }
-  claim if not has_empty_body(old all_rules) and not has_bonus(old all_rules) {
-    never fails :negative_loop(_)
-  }
+  claim if not has_bonus(old all_rules) { never fails :negative_loop(_) }
 
   indexed = tables_of(start, all_rules)
   Grammar { start, rules: all_rules, context: Context(indexed), tables: indexed }

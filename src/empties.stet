@@ -3,9 +3,11 @@
 
 import graph { Graph }
 import ./derivations { DerivationId, Derivations, Parts }
-import ./promises { has_empty_body }
+import ./promises { has_bonus, has_empty_body }
 import ./rules { GrammarError, Rule }
 import ./steps { Step, Steps }
+
+part proofs/empties
 
 // A head's cost fits in an Int. A prefix's needn't, since it's never a node of a tree.
 pub data Empty { cost: i128, derivation: DerivationId }
@@ -14,10 +16,14 @@ pub data Empty { cost: i128, derivation: DerivationId }
 pub data Empties { cheapest: List<Empty?>, derivations: Derivations }
 
 pub fn empties_of(steps: Steps, rules: [Rule]) -> Empties fails GrammarError {
+  spec is_plain = not has_bonus(rules)
+    and steps.is_in_order()
+    and every step in steps.all { step.cost >= 0 }
   claim if succeeds { result.is_settled(steps, rules) }
   claim never fails :no_start_rule(_)
-  claim if not has_empty_body(rules) {
-    succeeds and every empty in result.cheapest { empty is none }
+  claim if not has_empty_body(rules) { succeeds and result.is_blank() }
+  claim if is_plain {
+    not (fails :negative_loop(_)) and (fails or result.has_no_bonus())
   }
 
   var empties = Empties {
@@ -27,6 +33,8 @@ pub fn empties_of(steps: Steps, rules: [Rule]) -> Empties fails GrammarError {
 
   for index, rule in rules {
     invariant empties.has_empty_rules(steps, rules[..index])
+    invariant (has_bonus(rules) or empties.has_no_bonus())
+      and (has_empty_body(rules) or empties.is_blank())
 
     if not rule.body.is_empty() { continue }
     head = steps.names[rule.head]
@@ -39,42 +47,12 @@ pub fn empties_of(steps: Steps, rules: [Rule]) -> Empties fails GrammarError {
   var rounds = 0, chosen = List<Step?>.filled(steps.symbol_count, none)
   loop {
     invariant empties.has_empty_rules(steps, rules)
-
-    var improved: Size? = none, too_dear: Size? = none
-    for at, step in steps.all {
-      invariant if improved is none and too_dear is none {
-        every done in 0..at { empties.has_step(steps.all[done]) }
-      }
-
-      invariant if not has_empty_body(rules) {
-        improved is none and too_dear is none and every empty in empties.cheapest { empty is none }
-      }
-
-      left = empties.cheapest[step.left] else continue
-      var cost = left.cost + step.cost
-      var parts = Parts { rule: step.rule, left: left.derivation, right: none }
-      if step.right is some(symbol) {
-        right = empties.cheapest[symbol] else continue
-        cost += right.cost
-        parts.right = right.derivation
-      }
-
-      if empties.has_way(step.parent, cost) { continue }
-      if step.rule is none or Int.of(cost) is not none {
-        empties.set(step.parent, cost, parts)
-        chosen[step.parent] = step
-        improved = step.head
-      } else if cost < 0 {
-        // A loop that doubles a cost can overflow before the rounds run out.
-        chosen[step.parent] = step
-        if find_loop(chosen) is some(head) { fail :negative_loop(steps.names.key_at(head)) }
-        fail :empty_cost_overflow(steps.names.key_at(step.head))
-      } else {
-        // This only matters if the symbol ends up with no cheaper way.
-        too_dear = step.head
-      }
+      and (has_empty_body(rules) or empties.is_blank())
+    invariant if is_plain {
+      empties.has_no_bonus() and (empties.is_idle(steps) or rounds <= empties.final_count(steps))
     }
 
+    (improved, too_dear) = empties.take_round(steps, edit chosen)
     rounds += 1
     match (improved, too_dear) {
       (some(head), _) => if rounds > steps.head_count + 1 {
@@ -84,6 +62,78 @@ pub fn empties_of(steps: Steps, rules: [Rule]) -> Empties fails GrammarError {
       (none, none) => return empties
     }
   }
+}
+
+// Tries each step once. It returns a head whose rule made something cheaper, and one whose cost
+// would overflow.
+fn Empties.take_round(edit self, steps: Steps, edit chosen: List<Step?>) -> (Size?, Size?)
+    fails GrammarError {
+  spec can_settle = (old self).can_settle(steps)
+  claim never fails :no_start_rule(_)
+  claim @is_no_dearer_than(old self)
+  claim if succeeds and result is (none, none) {
+    every step in steps.all { @has_step(step) }
+  }
+
+  claim if (old self).is_blank() { @is_blank() and succeeds and result is (none, none) }
+  claim if can_settle {
+    succeeds
+      and @has_no_bonus()
+      and (result.0 is none or not (old self).is_idle(steps))
+      and (@is_idle(steps) or @final_count(steps) > (old self).final_count(steps))
+  }
+
+  var improved: Size? = none, too_dear: Size? = none
+  spec var lowest: Size? = none
+  for at, step in steps.all {
+    invariant @is_no_dearer_than(old self)
+    invariant if improved is none and too_dear is none {
+      every done in 0..at { @has_step(steps.all[done]) }
+    }
+
+    invariant if (old self).is_blank() { @is_blank() and improved is none and too_dear is none }
+    invariant if improved is none { identical(self, old self) }
+    invariant if can_settle {
+      @has_no_bonus() and (improved is none or not (old self).is_idle(steps))
+    }
+
+    invariant if can_settle {
+      keeps_final(old self, self, steps) and @has_round_up_to(old self, steps, at, lowest)
+    }
+
+    left = @cheapest[step.left] else continue
+    var cost = left.cost + step.cost
+    var parts = Parts { rule: step.rule, left: left.derivation, right: none }
+    if step.right is some(symbol) {
+      right = @cheapest[symbol] else continue
+      cost += right.cost
+      parts.right = right.derivation
+    }
+
+    if @has_way(step.parent, cost) { continue }
+    if step.rule is none or Int.of(cost) is not none {
+      spec before = self
+      @set(step.parent, cost, parts)
+      chosen[step.parent] = step
+      improved = step.head
+      proof if can_settle { takes_step(old self, before, self, steps, at, cost, lowest) }
+      spec lowest = lowest_after(before, steps, lowest, step.parent, cost)
+    } else if cost < 0 {
+      // A loop that doubles a cost can overflow before the rounds run out.
+      chosen[step.parent] = step
+      if find_loop(chosen) is some(head) { fail :negative_loop(steps.names.key_at(head)) }
+      fail :empty_cost_overflow(steps.names.key_at(step.head))
+    } else {
+      // This only matters if the symbol ends up with no cheaper way.
+      too_dear = step.head
+    }
+  }
+
+  proof if can_settle and lowest is some(head) {
+    has_more_final(old self, self, steps, head, steps.head_count)
+  }
+
+  (improved, too_dear)
 }
 
 // Given the step that last made each symbol cheaper, returns a head that was made cheaper by way of
@@ -127,8 +177,23 @@ spec fn Empties.has_empty_rules(self, steps: Steps, rules: [Rule]) -> Bool {
 }
 
 pub spec fn Empties.has_step(self, step: Step) -> Bool {
-  left = @cost_of(step.left) else return true
-  symbol = step.right else return @is_at_most(step.parent, left + step.cost)
-  right = @cost_of(symbol) else return true
-  @is_at_most(step.parent, left + right + step.cost)
+  cost = @cost_by(step) else return true
+  @is_at_most(step.parent, cost)
+}
+
+// What a step costs if its symbols are all empty.
+pub spec fn Empties.cost_by(self, step: Step) -> Int? {
+  left = try @cost_of(step.left)
+  symbol = step.right else return left + step.cost
+  left + (try @cost_of(symbol)) + step.cost
+}
+
+pub spec fn Empties.is_blank(self) -> Bool {
+  every empty in @cheapest { empty is none }
+}
+
+spec fn Empties.is_no_dearer_than(self, earlier: Empties) -> Bool {
+  every symbol: Size {
+    if earlier.cost_of(symbol) is some(cost) { @is_at_most(symbol, cost) }
+  }
 }

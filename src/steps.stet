@@ -22,7 +22,7 @@ pub data Steps {
 pub fn steps_of(start: Str, rules: [Rule]) -> Steps fails GrammarError {
   claim fails == not rules.any(rule => rule.head == start)
   claim if fails { fails :no_start_rule(_) }
-  claim if succeeds { result.is_for(start, rules) }
+  claim if succeeds { result.is_for(start, rules) and result.is_in_order() }
   claim if succeeds and not has_bonus(rules) {
     every step in result.all { step.cost >= 0 }
   }
@@ -53,6 +53,7 @@ pub fn steps_of(start: Str, rules: [Rule]) -> Steps fails GrammarError {
   var steps = Steps { names, start: start_symbol, head_count, symbol_count: names.size, all: [] }
   for index, rule in rules {
     invariant every done in 0..index { steps.has_rule(rules[done]) }
+    invariant steps.is_in_order()
     invariant has_bonus(rules) or every step in steps.all { step.cost >= 0 }
 
     if not rule.body.is_empty() { steps.add_rule(index, rule) }
@@ -74,6 +75,10 @@ fn add_name(edit names: Map<Text, Size>, name: Str) {
 fn Steps.add_rule(edit self, index: Int, rule: Rule) {
   proved require @symbol_count >= @names.size
   claim @has_rule(rule) and @symbol_count >= @names.size
+  claim if (old self).is_in_order() and are_in_range(@names) and @names[rule.head] < @head_count {
+    @is_in_order()
+  }
+
   claim every other: Rule {
     if (old self).has_rule(other) { @has_rule(other) }
   }
@@ -89,6 +94,10 @@ fn Steps.add_rule(edit self, index: Int, rule: Rule) {
     invariant @symbol_count >= @names.size
       and (old @all).is_prefix_of(@all)
       and @all.size == first + at - 1
+    invariant if (old self).is_in_order() and are_in_range(@names) {
+      @is_in_order() and left < @symbol_count
+    }
+
     invariant left == if at == 1 { body[0] } else { @all[@all.size - 1].parent }
     invariant every done in 0..at - 1 { @is_step_of(rule, first, done) }
 
@@ -110,6 +119,17 @@ pub spec fn Steps.is_for(self, start: Str, rules: [Rule]) -> Bool {
     and every rule in rules {
       @names.get(rule.head) is some(head) and head < @head_count and @has_rule(rule)
     }
+}
+
+// The step that makes a prefix comes before any that uses it.
+pub spec fn Steps.is_in_order(self) -> Bool {
+  every at, step in @all {
+    step.left < @symbol_count
+      and (step.right else 0) < @symbol_count
+      and every later in @all[at..] {
+        later.parent < @head_count or (later.parent != step.left and step.right != later.parent)
+      }
+  }
 }
 
 pub spec fn are_in_range(names: Map<Text, Size>) -> Bool {

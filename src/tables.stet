@@ -92,7 +92,7 @@ pub fn tables_of(start: Str, rules: [Rule]) -> Tables fails GrammarError {
   claim if succeeds { result.is_for(start, rules) }
   claim (fails :no_start_rule(_)) == not rules.any(rule => rule.head == start)
   claim if not has_empty_body(rules) { never fails :empty_cost_overflow(_) }
-  claim if not has_empty_body(rules) and not has_bonus(rules) { never fails :negative_loop(_) }
+  claim if not has_bonus(rules) { never fails :negative_loop(_) }
 
   steps = steps_of(start, rules)
   empties = empties_of(steps, rules)
@@ -100,7 +100,7 @@ pub fn tables_of(start: Str, rules: [Rule]) -> Tables fails GrammarError {
   var pairs = List.filled(steps.symbol_count, List<Pair>())
   for at, step in steps.all {
     invariant every done in 0..at { is_indexed(steps.all[done], lifts, pairs, empties) }
-    invariant if not has_empty_body(rules) and not has_bonus(rules) { are_free_of_bonuses(lifts) }
+    invariant if not has_bonus(rules) { are_free_of_bonuses(lifts) }
 
     Step { parent, head, left, rule, cost, .. } = step
     lift = Lift { parent, head, rule, cost, sibling: :absent }
