@@ -416,9 +416,7 @@ fn Chart.begin_pairs(
       or (@lefts.size == left + 1 and identical(@lefts[left], shortlist))
 
     if not (@expected[origin].has(pair.head) and lookahead.may_start(pair.right)) { continue }
-    spec before = self
     if @lefts.size == left { @lefts.push(copy shortlist) }
-    prove keeps_waiting(before, self)
     @add_waiting(Waiting { pair, origin, left })
   }
 }

@@ -33,8 +33,6 @@ pub fn empties_of(steps: Steps, rules: [Rule]) -> Empties fails GrammarError {
 
   for index, rule in rules {
     invariant empties.has_empty_rules(steps, rules[..index])
-    invariant (has_bonus(rules) or empties.has_no_bonus())
-      and (has_empty_body(rules) or empties.is_blank())
 
     if not rule.body.is_empty() { continue }
     head = steps.names[rule.head]
@@ -86,11 +84,6 @@ fn Empties.take_round(edit self, steps: Steps, edit chosen: List<Step?>) -> (Siz
   var improved: Size? = none, too_dear: Size? = none
   spec var lowest: Size? = none
   for at, step in steps.all {
-    invariant @is_no_dearer_than(old self)
-    invariant if improved is none and too_dear is none {
-      every done in 0..at { @has_step(steps.all[done]) }
-    }
-
     invariant if (old self).is_blank() { @is_blank() and improved is none and too_dear is none }
     invariant if improved is none { identical(self, old self) }
     invariant if can_settle {

@@ -38,7 +38,6 @@ proof fn slice_is_between(lattice: Lattice, path: [Int], from: Int, to: Int, fir
 
   prove tokens_between(lattice, path[..first], from, to) == []
   prove tokens_between(lattice, path[first..end], from, to) == path[first..end]
-  prove tokens_between(lattice, path[end..], from, to) == []
 }
 
 // The places account for the input up to a position.

@@ -103,7 +103,6 @@ proof fn takes_step(
   )
 
   parent = steps.all[at].parent
-  prove not before.is_final(steps, parent)
 
   // A step only becomes due by using the new cost, so it costs at least that.
   prove every step in steps.all {
@@ -111,23 +110,6 @@ proof fn takes_step(
       after.spares(step, parent)
     } else {
       after.cost_by(step) == before.cost_by(step)
-    }
-  }
-
-  prove every symbol: Size {
-    if before.is_at_most(symbol, cost) {
-      every step in steps.all {
-        if before.spares(step, symbol) { after.spares(step, symbol) }
-      }
-    }
-  }
-
-  prove keeps_final(before, after, steps)
-  prove every done in 0..at + 1 {
-    if lowest_after(before, steps, lowest, parent, cost) is some(head) {
-      after.spares(steps.all[done], head)
-    } else {
-      not after.is_due(steps.all[done])
     }
   }
 }

@@ -73,6 +73,8 @@ proof fn has_lifted(run: Run, step: Step, child: Phrase, extra: Int) {
   prove run.history.columns[from].lookahead.follows_steps(run.tables)
     and run.history.columns[to].lookahead.follows_steps(run.tables)
   prove run.history.starts(from, step.parent)
+
+  // If the context wants the parent, it wanted the child, so the chart has that.
   if run.wants(parent) {
     prove run.wants(child)
     prove run.history.holds(to, Item { origin: from, symbol: child.symbol, way: child.way })
@@ -144,6 +146,7 @@ proof fn has_step_of_one(run: Run, step: Step, child: Phrase) {
   spec parent = parent_of(step, lifted(child.way, step.cost))
   claim run.has(parent)
 
+  // A step with one symbol is a lift, unless that symbol is empty.
   if child.way.edges.size > 0 { has_lifted(run, step, child, 0) }
 }
 
