@@ -12,6 +12,8 @@
 4. Readings come cheapest first, and no cheaper reading is left out.
 5. The same token path is never returned twice.
 6. The disagreements show every place where the readings take different tokens, and no other.
+7. Each node's `first`, `end` and `cost` are those of what's under it.
+8. A grammar or a lattice is only refused for a reason that README.md lists.
 
 ## Other rules
 - Tokens that reach outside the lattice's start and end are ignored, but one that doesn't move forward is refused wherever it is.

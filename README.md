@@ -79,12 +79,29 @@ Once a phrase could start and end almost anywhere, time grows with the cube of t
 test/large.stet runs all of these but the last two.
 
 ## What's proved, and what's tested
-**Checked on every call.** `parse` checks its own answer, and panics if the check fails. It's proved that an answer which passes that check keeps these promises, which src/promises.stet defines:
+The claims are on `Grammar.new` and `Grammar.parse` in uncertain.stet, in terms that src/promises.stet defines. They're about calls that return or fail, so they don't rule out a panic or a call that never ends. They assume the claims of std, `graph` and `bitset`.
+
+**Proved.**
+- **No cheaper reading is left out.** Take any unbroken path, with any tree that fits the grammar. Either those guesses are among the readings at no greater cost, or there are `count` readings and none costs more. So a reading is found if there is one and `count` isn't 0, and each has its path's cheapest tree. This covers the whole search, including its pruning and early exits. It stops at building the trees, so it relies on the last check below.
+- **The disagreements are exact.** A reading's token lies in one just if another reading lacks it. They're in order, and each runs from one position that all the readings pass to the next. Each lists every way across that they take, once, with just the readings that take it.
+- **A lattice is refused** just when it ends before it starts, or has a token that doesn't move forward.
+- **`CostOverflow`** is only reported if some part of a grammatical path has a tree whose cost doesn't fit in 64 bits.
+- **A grammar is refused** with `:no_start_rule` just when it has none. It's never refused with `:negative_loop` unless a rule has a negative cost, or with `:empty_cost_overflow` unless a rule has an empty body.
+
+**Checked on every call.** `parse` checks its own answer, and panics if the check fails. It's proved that an answer which passes keeps these promises:
 - Every reading follows one unbroken path from the lattice's start to its end.
 - Its tree has the start symbol at the root, follows the rules, and has that path as its leaves.
-- Its cost is exactly the sum of its token and rule costs.
+- Its cost is exactly the sum of its token and rule costs. So is each node's, and a node's `first` and `end` give just the tokens under it.
 - There are at most `count` readings, cheapest first, and no two have the same token path, even if a guess was listed twice.
+- Each reading has the path and the cost that the search ranked it by.
 
-**Proved.** The step that adds a path to a span's shortlist keeps that list sorted by cost, and never drops a path in favor of a dearer one.
+**Only tested.**
+- That those checks always pass, that nothing else panics, and that every call ends.
+- The order of readings that cost the same, which of two equally cheap copies of a guess is named, and the order of a disagreement's choices.
+- Just which grammars with negative costs or empty rules are refused. That includes refusing every negative loop, which could otherwise keep a parse from ending.
+- That `CostOverflow` only comes from a reading that would have been returned.
+- `tree_text`, `Lattice.text`, and how `Rule(…)` splits a body.
 
-**Only tested.** The promises above would hold for an answer with no readings. So it's only tested that a reading is found when there is one, and that no cheaper reading is left out. The same goes for whether each tree is its path's cheapest, the order of ties, the disagreements, the refusal of negative loops, and whether the check above always passes. These are compared with a model that lists every path, on thousands of small random grammars and lattices. Large inputs are tested against costs that are known in advance, and the other failures by example.
+The tests compare the parser with a model that lists every path, on thousands of small random grammars and lattices, and with a second model on hundreds of lattices of up to 41 marks. The small cases are run again with their costs scaled up to the edge of 64 bits. Large inputs are tested against costs that are known in advance.
+
+To follow the main proof, start at src/proofs/best.stet. Beside it, phrases.stet shows that a chart which took every allowed step has every tree, history.stet and chart.stet show that it took them, and enough.stet shows why a few paths for each span are enough.
