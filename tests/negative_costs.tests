@@ -55,3 +55,8 @@ test "a long loop is refused if it gains one each time around, and not if it bre
   rules[at].cost -= 1
   expect Grammar("s0", rules) fails :negative_loop(_)
 }
+
+test "a loop isn't blamed on a rule that only uses it" {
+  rules = [Rule("noise", "noise", -1), Rule("s", "gap noise a"), Rule("gap", "")]
+  expect Grammar("s", rules + [Rule("noise", each("b", ""))]) fails :negative_loop("noise")
+}
