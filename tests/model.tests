@@ -1,7 +1,7 @@
 // Compares the parser with a slow model that lists every path, and parses each one alone.
 
 import random
-import uncertain { CostOverflow, Grammar, Lattice, Parse, Rule, Token }
+import uncertain { CostOverflow, Grammar, GrammarError, Lattice, Parse, Rule, Token }
 
 fn same_guess(a: Token, b: Token) -> Bool { Token { ..a, cost: 0 } == Token { ..b, cost: 0 } }
 
@@ -76,6 +76,28 @@ fn path_cost(rules: [Rule], tokens: [Token]) -> Int? {
 // A loop uses no tokens of its own, so one token of each head's kind is enough to set it going.
 pub fn has_negative_loop(rules: [Rule]) -> Bool {
   rules.any(rule => settle(rules, [Token { from: 0, to: 1, kind: rule.head, text: "" }]) is none)
+}
+
+// Says whether rules can turn a symbol into a cheaper one of itself, with no other token.
+fn is_on_negative_loop(rules: [Rule], symbol: Str) -> Bool {
+  var known = Known()
+  known[(symbol, 0, 1)] = 0
+  for _ in 0..25 {
+    for (first, end) in [(0, 0), (1, 1), (0, 1)] {
+      for rule in rules {
+        cost = rule.cost + (body_cost(known, rule.body, first, end) else continue)
+        edit lowest = known.get_or_insert((rule.head, first, end), cost)
+        lowest = max(min(lowest, cost), -1_000_000)
+      }
+    }
+  }
+
+  known[(symbol, 0, 1)] < 0
+}
+
+fn refusal_of(rules: [Rule]) -> GrammarError? {
+  _ = Grammar("s", rules) catch refusal { return refusal }
+  none
 }
 
 // Every grammatical path with its cost, best first.
@@ -165,7 +187,7 @@ fn compare_with_model(seed: Int) -> Int {
   var rng = random.new(seed)
   (rules, lattice) = (random_rules(edit rng), random_lattice(edit rng))
   if has_negative_loop(rules) {
-    expect Grammar("s", rules) fails :negative_loop(_)
+    expect refusal_of(rules) is some(:negative_loop(symbol)) and is_on_negative_loop(rules, symbol)
     return 0
   }
 
