@@ -3,6 +3,7 @@
 
 import graph { Graph }
 import ./derivations { DerivationId, Derivations, Parts }
+import ./loops { head_on_loop }
 import ./promises { has_bonus, has_empty_body }
 import ./rules { GrammarError, Rule }
 import ./steps { Step, Steps }
@@ -50,44 +51,46 @@ pub fn empties_of(steps: Steps, rules: [Rule]) -> Empties fails GrammarError {
       empties.has_no_bonus() and (empties.is_idle(steps) or rounds <= empties.final_count(steps))
     }
 
-    (improved, too_dear) = empties.take_round(steps, edit chosen)
+    (has_improved, too_dear) = empties.take_round(steps, edit chosen)
+    if not has_improved {
+      if too_dear is some(head) { fail :empty_cost_overflow(steps.names.key_at(head)) }
+      return empties
+    }
+
     rounds += 1
-    match (improved, too_dear) {
-      (some(head), _) => if rounds > steps.head_count + 1 {
-        fail :negative_loop(steps.names.key_at(head))
-      }
-      (none, some(head)) => fail :empty_cost_overflow(steps.names.key_at(head))
-      (none, none) => return empties
+    if rounds > steps.head_count + 1 {
+      head = find_loop(chosen) else panic("only a loop goes on getting cheaper")
+      fail :negative_loop(steps.names.key_at(head))
     }
   }
 }
 
-// Tries each step once. It returns a head whose rule made something cheaper, and one whose cost
-// would overflow.
-fn Empties.take_round(edit self, steps: Steps, edit chosen: List<Step?>) -> (Size?, Size?)
+// Tries each step once. It returns whether anything got cheaper, and a head whose cost would
+// overflow.
+fn Empties.take_round(edit self, steps: Steps, edit chosen: List<Step?>) -> (Bool, Size?)
     fails GrammarError {
   spec can_settle = (old self).can_settle(steps)
   claim never fails :no_start_rule(_)
   claim @is_no_dearer_than(old self)
-  claim if succeeds and result is (none, none) {
+  claim if succeeds and result is (false, none) {
     every step in steps.all { @has_step(step) }
   }
 
-  claim if (old self).is_blank() { @is_blank() and succeeds and result is (none, none) }
+  claim if (old self).is_blank() { @is_blank() and succeeds and result is (false, none) }
   claim if can_settle {
     succeeds
       and @has_no_bonus()
-      and (result.0 is none or not (old self).is_idle(steps))
+      and (not result.0 or not (old self).is_idle(steps))
       and (@is_idle(steps) or @final_count(steps) > (old self).final_count(steps))
   }
 
-  var improved: Size? = none, too_dear: Size? = none
+  var has_improved = false, too_dear: Size? = none
   spec var lowest: Size? = none
   for at, step in steps.all {
-    invariant if (old self).is_blank() { @is_blank() and improved is none and too_dear is none }
-    invariant if improved is none { identical(self, old self) }
+    invariant if (old self).is_blank() { @is_blank() and not has_improved and too_dear is none }
+    invariant if not has_improved { identical(self, old self) }
     invariant if can_settle {
-      @has_no_bonus() and (improved is none or not (old self).is_idle(steps))
+      @has_no_bonus() and (not has_improved or not (old self).is_idle(steps))
     }
 
     invariant if can_settle {
@@ -108,7 +111,7 @@ fn Empties.take_round(edit self, steps: Steps, edit chosen: List<Step?>) -> (Siz
       spec before = self
       @set(step.parent, cost, parts)
       chosen[step.parent] = step
-      improved = step.head
+      has_improved = true
       proof if can_settle { takes_step(old self, before, self, steps, at, cost, lowest) }
       spec lowest = lowest_after(before, steps, lowest, step.parent, cost)
     } else if cost < 0 {
@@ -126,19 +129,18 @@ fn Empties.take_round(edit self, steps: Steps, edit chosen: List<Step?>) -> (Siz
     has_more_final(old self, self, steps, head, steps.head_count)
   }
 
-  (improved, too_dear)
+  (has_improved, too_dear)
 }
 
-// Given the step that last made each symbol cheaper, returns a head that was made cheaper by way of
-// itself. Heads are numbered first, and every loop has one.
+// Given the step that last made each symbol cheaper, returns a head on a negative loop.
 fn find_loop(chosen: [Step?]) -> Size? {
-  uses = Graph.of(chosen, (edit graph, choice) => {
+  causes = Graph.of(chosen, (edit graph, choice) => {
     step = choice else return
     graph.add(step.left)
     if step.right is some(right) { graph.add(right) }
   })
 
-  uses.cycles().find_where(cycle => cycle is not none)
+  head_on_loop(causes)
 }
 
 // Says whether a symbol is known to match nothing at this cost or less.

@@ -10,7 +10,7 @@ pub fn Rule.new(head: Str, body: Str, cost: Int = 0) -> Rule {
 }
 
 // Each case names a symbol. `negative_loop` means that some rules can be repeated without using a
-// token, and lower the symbol's cost each time, so that it has no cheapest tree.
+// token, and lower the symbol's cost each time. The symbol is the head of one of those rules.
 pub type GrammarError = no_start_rule(Text) | negative_loop(Text) | empty_cost_overflow(Text)
 
 GrammarError is Shown {

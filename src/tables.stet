@@ -1,8 +1,10 @@
 // Indexes a grammar's steps by the symbol that sets each one going, so that a parse only looks at
 // the rules that its tokens touch.
 
+import graph { Graph }
 import ./derivations { DerivationId, Parts }
 import ./empties { Empties, empties_of }
+import ./loops { head_on_loop }
 import ./promises { has_bonus, has_empty_body }
 import ./rules { GrammarError, Rule }
 import ./steps { Step, Steps, steps_of }
@@ -136,30 +138,35 @@ pub fn tables_of(start: Str, rules: [Rule]) -> Tables fails GrammarError {
   }
 }
 
-// Returns a head that lifts can make cheaper without end, by Bellman and Ford's method. Prefixes
-// are numbered in order and after the heads, so each round follows a chain from one head to the
-// next.
+// Returns a head on a negative loop of lifts, by Bellman and Ford's method. Prefixes are numbered
+// in order and after the heads, so each round follows a chain from one head to the next.
 fn find_negative_loop(lifts: [List<Lift>], head_count: Size) -> Size? {
   claim if are_free_of_bonuses(lifts) { result is none }
 
-  var lowest = List.filled(lifts.size, i128(0)), improved: Size? = none
-  for _ in 0..head_count + 2 {
-    invariant if are_free_of_bonuses(lifts) { improved is none and lowest.all(cost => cost == 0) }
+  var lowest = List.filled(lifts.size, i128(0)), children = List<Size?>.filled(lifts.size, none)
+  for round in 0..head_count + 2 {
+    invariant if are_free_of_bonuses(lifts) { round == 0 and lowest.all(cost => cost == 0) }
 
-    improved = none
+    var has_improved = false
     for symbol, symbol_lifts in lifts {
       for lift in symbol_lifts {
         cost = lowest[symbol] + lift.cost
         if cost >= lowest[lift.parent] { continue }
         lowest[lift.parent] = cost
-        improved = lift.head
+        children[lift.parent] = symbol
+        has_improved = true
       }
     }
 
-    if improved is none { break }
+    if not has_improved { return none }
   }
 
-  improved
+  find_loop(children) else panic("only a loop goes on getting cheaper")
+}
+
+// Given the child whose lift last made each symbol cheaper, returns a head on a negative loop.
+fn find_loop(children: [Size?]) -> Size? {
+  head_on_loop(Graph.of(children, (edit causes, child) => causes.add(child else return)))
 }
 
 spec fn are_free_of_bonuses(lifts: [List<Lift>]) -> Bool {
