@@ -60,3 +60,9 @@ test "a loop isn't blamed on a rule that only uses it" {
   rules = [Rule("noise", "noise", -1), Rule("s", "gap noise a"), Rule("gap", "")]
   expect Grammar("s", rules + [Rule("noise", each("b", ""))]) fails :negative_loop("noise")
 }
+
+test "a loop that a whole lexicon uses is refused promptly" {
+  lexicon = List.filled_by(20_000, n => Rule("word{n}", "gap noise a"))
+  rules = [Rule("gap", ""), Rule("gap", "gap noise", -1), Rule("noise", "")]
+  expect Grammar("word0", rules + lexicon) fails :negative_loop("gap")
+}
