@@ -3,7 +3,7 @@
 
 import graph { Graph }
 import ./derivations { DerivationId, Derivations, Parts }
-import ./loops { head_on_loop }
+import ./loops { head_on_loop, is_time_to_look }
 import ./promises { has_bonus, has_empty_body }
 import ./rules { GrammarError, Rule }
 import ./steps { Step, Steps }
@@ -43,6 +43,7 @@ pub fn empties_of(steps: Steps, rules: [Rule]) -> Empties fails GrammarError {
 
   // Each round reaches trees that are one rule taller. A cheapest tree never needs a symbol below
   // itself, so only a negative loop can go on improving.
+  may_loop = rules.any(rule => rule.cost < 0)
   var rounds = 0, chosen = List<Step?>.filled(steps.symbol_count, none)
   loop {
     invariant empties.has_empty_rules(steps, rules)
@@ -58,6 +59,10 @@ pub fn empties_of(steps: Steps, rules: [Rule]) -> Empties fails GrammarError {
     }
 
     rounds += 1
+    if may_loop and is_time_to_look(rounds) and find_loop(chosen) is some(head) {
+      fail :negative_loop(steps.names.key_at(head))
+    }
+
     if rounds > steps.head_count + 1 {
       head = find_loop(chosen) else panic("only a loop goes on getting cheaper")
       fail :negative_loop(steps.names.key_at(head))

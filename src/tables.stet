@@ -4,7 +4,7 @@
 import graph { Graph }
 import ./derivations { DerivationId, Parts }
 import ./empties { Empties, empties_of }
-import ./loops { head_on_loop }
+import ./loops { head_on_loop, is_time_to_look }
 import ./promises { has_bonus, has_empty_body }
 import ./rules { GrammarError, Rule }
 import ./steps { Step, Steps, steps_of }
@@ -159,6 +159,7 @@ fn find_negative_loop(lifts: [List<Lift>], head_count: Size) -> Size? {
     }
 
     if not has_improved { return none }
+    if is_time_to_look(round + 1) and find_loop(children) is some(head) { return head }
   }
 
   find_loop(children) else panic("only a loop goes on getting cheaper")
