@@ -21,6 +21,7 @@ pub fn empties_of(steps: Steps, rules: [Rule]) -> Empties fails GrammarError {
     and steps.is_in_order()
     and every step in steps.all { step.cost >= 0 }
   claim if succeeds { result.is_settled(steps, rules) }
+  claim if succeeds { result.derivations.all.size <= steps.symbol_count }
   claim never fails :no_start_rule(_)
   claim if not has_empty_body(rules) { succeeds and result.is_blank() }
   claim if is_plain {
