@@ -109,7 +109,8 @@ fn candidates_of(ranking: Ranking, columns: Columns, matches: [Match]) -> List<C
 fn find_empty(tables: Tables) -> Found {
   var best = List<Candidate>()
   if tables.empties.cheapest[tables.start] is some(empty) {
-    best.push(Candidate { cost: empty.cost, path: [], derivation: empty.derivation })
+    derivation = tables.empties.root_of(tables.start)
+    best.push(Candidate { cost: empty.cost, path: [], derivation })
   }
 
   Found {

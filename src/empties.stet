@@ -10,11 +10,16 @@ import ./steps { Step, Steps }
 
 part proofs/empties
 
-// A head's cost fits in an Int. A prefix's needn't, since it's never a node of a tree.
-pub data Empty { cost: i128, derivation: DerivationId }
+// A head's cost fits in an Int. A prefix's needn't, since it's never a node of a tree. `left` and
+// `right` are the empty symbols that it's made from.
+pub data Empty { cost: i128, rule: Int?, left: Size? = none, right: Size? = none }
 
-// `cheapest` is indexed by symbol, and has none for a symbol that needs a token.
-pub data Empties { cheapest: List<Empty?>, derivations: Derivations }
+// The lists are indexed by symbol, and have none for a symbol that needs a token.
+pub data Empties {
+  cheapest: List<Empty?>,
+  roots: List<DerivationId?> = [],
+  derivations: Derivations = Derivations.new(),
+}
 
 pub fn empties_of(steps: Steps, rules: [Rule]) -> Empties fails GrammarError {
   spec is_plain = not has_bonus(rules)
@@ -28,24 +33,20 @@ pub fn empties_of(steps: Steps, rules: [Rule]) -> Empties fails GrammarError {
     not (fails :negative_loop(_)) and (fails or result.has_no_bonus())
   }
 
-  var empties = Empties {
-    cheapest: List<Empty?>.filled(steps.symbol_count, none),
-    derivations: Derivations.new(),
-  }
-
+  var empties = Empties { cheapest: List<Empty?>.filled(steps.symbol_count, none) }
   for index, rule in rules {
     invariant empties.has_empty_rules(steps, rules[..index])
 
     if not rule.body.is_empty() { continue }
     head = steps.names[rule.head]
     if empties.has_way(head, rule.cost) { continue }
-    empties.set(head, rule.cost, Parts { rule: index, left: none, right: none })
+    empties.cheapest[head] = Empty { cost: rule.cost, rule: index }
   }
 
   // Each round reaches trees that are one rule taller. A cheapest tree never needs a symbol below
   // itself, so only a negative loop can go on improving.
   may_loop = rules.any(rule => rule.cost < 0)
-  var rounds = 0, chosen = List<Step?>.filled(steps.symbol_count, none)
+  var rounds = 0
   loop {
     invariant empties.has_empty_rules(steps, rules)
       and (has_empty_body(rules) or empties.is_blank())
@@ -53,19 +54,20 @@ pub fn empties_of(steps: Steps, rules: [Rule]) -> Empties fails GrammarError {
       empties.has_no_bonus() and (empties.is_idle(steps) or rounds <= empties.final_count(steps))
     }
 
-    (has_improved, too_dear) = empties.take_round(steps, edit chosen)
+    (has_improved, too_dear) = empties.take_round(steps)
     if not has_improved {
       if too_dear is some(head) { fail :empty_cost_overflow(steps.names.key_at(head)) }
+      empties.derive()
       return empties
     }
 
     rounds += 1
-    if may_loop and is_time_to_look(rounds) and find_loop(chosen) is some(head) {
+    if may_loop and is_time_to_look(rounds) and head_on_loop(empties.causes()) is some(head) {
       fail :negative_loop(steps.names.key_at(head))
     }
 
     if rounds > steps.head_count + 1 {
-      head = find_loop(chosen) else panic("only a loop goes on getting cheaper")
+      head = head_on_loop(empties.causes()) else panic("only a loop goes on getting cheaper")
       fail :negative_loop(steps.names.key_at(head))
     }
   }
@@ -73,8 +75,7 @@ pub fn empties_of(steps: Steps, rules: [Rule]) -> Empties fails GrammarError {
 
 // Tries each step once. It returns whether anything got cheaper, and a head whose cost would
 // overflow.
-fn Empties.take_round(edit self, steps: Steps, edit chosen: List<Step?>) -> (Bool, Size?)
-    fails GrammarError {
+fn Empties.take_round(edit self, steps: Steps) -> (Bool, Size?) fails GrammarError {
   spec can_settle = (old self).can_settle(steps)
   claim never fails :no_start_rule(_)
   claim @is_no_dearer_than(old self)
@@ -105,25 +106,23 @@ fn Empties.take_round(edit self, steps: Steps, edit chosen: List<Step?>) -> (Boo
 
     left = @cheapest[step.left] else continue
     var cost = left.cost + step.cost
-    var parts = Parts { rule: step.rule, left: left.derivation, right: none }
     if step.right is some(symbol) {
       right = @cheapest[symbol] else continue
       cost += right.cost
-      parts.right = right.derivation
     }
 
     if @has_way(step.parent, cost) { continue }
+    empty = Empty { cost, rule: step.rule, left: step.left, right: step.right }
     if step.rule is none or Int.of(cost) is not none {
       spec before = self
-      @set(step.parent, cost, parts)
-      chosen[step.parent] = step
+      @cheapest[step.parent] = empty
       has_improved = true
       proof if can_settle { takes_step(old self, before, self, steps, at, cost, lowest) }
       spec lowest = lowest_after(before, steps, lowest, step.parent, cost)
     } else if cost < 0 {
       // A loop that doubles a cost can overflow before the rounds run out.
-      chosen[step.parent] = step
-      if find_loop(chosen) is some(head) { fail :negative_loop(steps.names.key_at(head)) }
+      @cheapest[step.parent] = empty
+      if head_on_loop(@causes()) is some(head) { fail :negative_loop(steps.names.key_at(head)) }
       fail :empty_cost_overflow(steps.names.key_at(step.head))
     } else {
       // This only matters if the symbol ends up with no cheaper way.
@@ -138,24 +137,41 @@ fn Empties.take_round(edit self, steps: Steps, edit chosen: List<Step?>) -> (Boo
   (has_improved, too_dear)
 }
 
-// Given the step that last made each symbol cheaper, returns a head on a negative loop.
-fn find_loop(chosen: [Step?]) -> Size? {
-  causes = Graph.of(chosen, (edit graph, choice) => {
-    step = choice else return
-    graph.add(step.left)
-    if step.right is some(right) { graph.add(right) }
+// Leads from each symbol to those that it's made from.
+fn Empties.causes(self) -> Graph {
+  Graph.of(@cheapest, (edit causes, held) => {
+    empty = held else return
+    if empty.left is some(left) { causes.add(left) }
+    if empty.right is some(right) { causes.add(right) }
   })
+}
 
-  head_on_loop(causes)
+// Gives each empty symbol its derivation. This comes last, since a symbol may get cheaper in every
+// round.
+fn Empties.derive(edit self) {
+  claim @derivations.all.size <= old @derivations.all.size + @cheapest.size
+
+  order = @causes().reverse_toposort() catch _ { panic("costs that have settled have no loop") }
+  @roots = List<DerivationId?>.filled(@cheapest.size, none)
+  for symbol in order {
+    Empty { rule, left, right, .. } = @cheapest[symbol] else continue
+    parts = Parts {
+      rule,
+      left: left.map(each => @root_of(each)),
+      right: right.map(each => @root_of(each)),
+    }
+
+    @roots[symbol] = @derivations.add(:joined(parts))
+  }
+}
+
+pub fn Empties.root_of(self, symbol: Size) -> DerivationId {
+  @roots[symbol] else panic("the symbol can be empty")
 }
 
 // Says whether a symbol is known to match nothing at this cost or less.
 fn Empties.has_way(self, symbol: Size, cost: i128) -> Bool {
   @cheapest[symbol] is some(held) and held.cost <= cost
-}
-
-fn Empties.set(edit self, symbol: Size, cost: i128, parts: Parts) {
-  @cheapest[symbol] = Empty { cost, derivation: @derivations.add(:joined(parts)) }
 }
 
 pub spec fn Empties.cost_of(self, symbol: Size) -> Int? { (try try @cheapest.get(symbol)).cost }

@@ -113,12 +113,12 @@ pub fn tables_of(start: Str, rules: [Rule]) -> Tables fails GrammarError {
 
     pairs[left].push(Pair { parent, head, rule, cost, right })
     if empties.cheapest[left] is some(empty) {
-      sibling = Sibling.empty_left(empty.derivation)
+      sibling = Sibling.empty_left(empties.root_of(left))
       lifts[right].push(Lift { ..lift, cost: lift.cost + empty.cost, sibling })
     }
 
     if empties.cheapest[right] is some(empty) {
-      sibling = Sibling.empty_right(empty.derivation)
+      sibling = Sibling.empty_right(empties.root_of(right))
       lifts[left].push(Lift { ..lift, cost: lift.cost + empty.cost, sibling })
     }
   }
