@@ -59,3 +59,15 @@ test "a rule isn't refused because its first few symbols would overflow when the
     expect trees(balanced, Lattice { start: 0, end: 0, tokens: [] }) == ["{cost} [s [t] [t] [u]]"]
   }
 }
+
+test "an overflow isn't blamed on a symbol whose lowest cost fits" {
+  rules = [
+    Rule("dear", "", Int.max_value()),
+    Rule("bonus", "", -Int.max_value()),
+    Rule("double", "dear dear"),
+    Rule("s", "double bonus bonus"),
+    Rule("s", "dear dear dear"),
+  ]
+
+  expect Grammar("s", rules) fails :empty_cost_overflow("double")
+}
