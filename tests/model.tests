@@ -222,7 +222,8 @@ fn compare_near_overflow(seed: Int) -> Int {
   dear_rules = rules.map(rule => Rule { ..rule, cost: rule.cost * scale })
   empty_costs = settle(rules, []) else panic("a grammar with no negative loop settles")
   if empty_costs.any((_, cost) => cost.checked_mul(scale) is none) {
-    expect Grammar("s", dear_rules) fails :empty_cost_overflow(_)
+    expect refusal_of(dear_rules) is some(:empty_cost_overflow(symbol))
+      and empty_costs[(symbol, 0, 0)].checked_mul(scale) is none
     return 1
   }
 
@@ -251,4 +252,37 @@ test "a cost is refused just when it overflows, on worlds of which many do" {
   set_time_limit(120s)
   refusals = List.filled_by(4000, seed => compare_near_overflow(seed))
   expect 200 < refusals.count(count => count > 0) < 2000
+}
+
+// Every head can be empty, and is made from earlier ones, so there's no loop.
+fn layered_rules(edit rng: random.Rng) -> List<Rule> {
+  layers: List<Text> = ["x", "w", "v", "u", "t", "s"]
+  var rules = List<Rule>()
+  for at, head in layers {
+    for _ in 0..1 + rng.below(2) {
+      size = if at == 0 { 0 } else { rng.below(4) }
+      body = List.filled_by(size, _ => pick(edit rng, layers[..at]))
+      rules.push(Rule { head, body, cost: rng.below(6) - 2 })
+    }
+  }
+
+  rng.shuffle(edit rules)
+  rules
+}
+
+test "a refusal names an empty symbol that overflows, even if bonuses make up for others" {
+  set_time_limit(120s)
+  scale = Int.max_value() / 3
+  for seed in 0..10_000 {
+    var rng = random.new(seed)
+    rules = layered_rules(edit rng)
+    costs = settle(rules, []) else panic("a grammar with no loop settles")
+    refusal = refusal_of(rules.map(rule => Rule { ..rule, cost: rule.cost * scale }))
+    if costs.all((_, cost) => cost.checked_mul(scale) is not none) {
+      expect refusal is none
+    } else {
+      expect refusal is some(:empty_cost_overflow(symbol))
+        and costs[(symbol, 0, 0)].checked_mul(scale) is none
+    }
+  }
 }
