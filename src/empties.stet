@@ -10,8 +10,12 @@ import ./steps { Step, Steps }
 
 part proofs/empties
 
-// A head's cost fits in an Int. A prefix's needn't, since it's never a node of a tree. `left` and
-// `right` are the empty symbols that it's made from.
+// The search follows a head's cost far past 64 bits, since bonuses may bring a symbol that uses it
+// back in range. A rule's body can still add up billions of such costs in an i128.
+const max_head_cost: i128 = 1 << 95
+
+// A head's final cost fits in an Int. A prefix's needn't, since it's never a node of a tree. `left`
+// and `right` are the empty symbols that it's made from.
 pub data Empty { cost: i128, rule: Int?, left: Size? = none, right: Size? = none }
 
 // The lists are indexed by symbol, and have none for a symbol that needs a token.
@@ -56,7 +60,10 @@ pub fn empties_of(steps: Steps, rules: [Rule]) -> Empties fails GrammarError {
 
     (has_improved, too_dear) = empties.take_round(steps)
     if not has_improved {
-      if too_dear is some(head) { fail :empty_cost_overflow(steps.names.key_at(head)) }
+      if (empties.find_overflow(steps.head_count) else too_dear) is some(head) {
+        fail :empty_cost_overflow(steps.names.key_at(head))
+      }
+
       empties.derive()
       return empties
     }
@@ -73,8 +80,8 @@ pub fn empties_of(steps: Steps, rules: [Rule]) -> Empties fails GrammarError {
   }
 }
 
-// Tries each step once. It returns whether anything got cheaper, and a head whose cost would
-// overflow.
+// Tries each step once. It returns whether anything got cheaper, and a head whose cost would pass
+// `max_head_cost`.
 fn Empties.take_round(edit self, steps: Steps) -> (Bool, Size?) fails GrammarError {
   spec can_settle = (old self).can_settle(steps)
   claim never fails :no_start_rule(_)
@@ -113,7 +120,7 @@ fn Empties.take_round(edit self, steps: Steps) -> (Bool, Size?) fails GrammarErr
 
     if @has_way(step.parent, cost) { continue }
     empty = Empty { cost, rule: step.rule, left: step.left, right: step.right }
-    if step.rule is none or Int.of(cost) is not none {
+    if step.rule is none or Int.min_value() <= cost <= max_head_cost {
       spec before = self
       @cheapest[step.parent] = empty
       has_improved = true
@@ -135,6 +142,11 @@ fn Empties.take_round(edit self, steps: Steps) -> (Bool, Size?) fails GrammarErr
   }
 
   (has_improved, too_dear)
+}
+
+// Returns a head whose cost doesn't fit in an Int.
+fn Empties.find_overflow(self, head_count: Size) -> Size? {
+  @cheapest[..head_count].find_where(held => held is some(empty) and Int.of(empty.cost) is none)
 }
 
 // Leads from each symbol to those that it's made from.

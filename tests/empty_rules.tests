@@ -71,3 +71,9 @@ test "an overflow isn't blamed on a symbol whose lowest cost fits" {
 
   expect Grammar("s", rules) fails :empty_cost_overflow("double")
 }
+
+test "a cost that doubles far past 128 bits is refused where it first overflows" {
+  rules = List.filled_by(200, n => Rule("s{n + 1}", "s{n} s{n}"))
+  expect Grammar("s200", rules + [Rule("s0", "", 1)]) fails :empty_cost_overflow("s63")
+  expect Grammar("s200", rules + [Rule("s0", "", -1)]) fails :empty_cost_overflow("s64")
+}

@@ -16,7 +16,7 @@ spec fn Empties.can_settle(self, steps: Steps) -> Bool {
 // Taking the step would make its parent cheaper.
 spec fn Empties.is_due(self, step: Step) -> Bool {
   cost = @cost_by(step) else return false
-  not @is_at_most(step.parent, cost) and (step.rule is none or cost <= Int.max_value())
+  not @is_at_most(step.parent, cost) and (step.rule is none or cost <= max_head_cost)
 }
 
 // The step isn't due, or it can't undercut the symbol.
