@@ -99,3 +99,14 @@ test "a token that doesn't move forward is refused" {
   lattice = Lattice { start: 0, end: 1, tokens: [digit(0, 1, "1"), digit(1, 1, "2")] }
   expect sums().parse(lattice, 1) fails :not_forward(1)
 }
+
+test "asking for all the readings doesn't list the paths that lead nowhere" {
+  // There are 2^40 ways to read the digits, and each runs into "++".
+  var tokens: List<Token> = [digit(0, 42, "4"), word(40, 41, "+"), word(41, 42, "+")]
+  for at in 0..40 {
+    tokens.extend([digit(at, at + 1, "1"), digit(at, at + 1, "7")])
+  }
+
+  expect trees(sums(), Lattice { start: 0, end: 42, tokens }, Int.max_value())
+    == ["0 [sum [number 4]]"]
+}
