@@ -84,6 +84,13 @@ fn compare(rules: [Rule], lattice: Lattice, count: Int) -> Bool {
   expect found.readings.map(reading => (reading.cost, reading.path))
     == best_readings(rules, lattice, count)
   expect_right_disagreements(lattice, found)
+
+  // If those are all there are, any larger count gives them too, however many paths lead nowhere.
+  if found.readings.size < count {
+    expect Grammar("s", rules).parse(lattice, Int.max_value()).readings.map(each => each.path)
+      == found.readings.map(each => each.path)
+  }
+
   found.readings.size == count
 }
 
