@@ -20,6 +20,11 @@ import ./tokens { Columns, Token }
 
 part proofs/chart
 
+// With these, a count under 64 takes one chart, and a larger one spends most of its time on its
+// last.
+const first_capacity = 8
+const growth = 8
+
 // A pair that has its left half, which starts at `origin`. `left` is an index in Chart.lefts.
 type Waiting { pair: Pair, origin: Int, left: Size }
 
@@ -56,7 +61,33 @@ pub data Found { best: List<Candidate>, derivations: Derivations, history: Proof
 // `path` has the indexes of the tokens that the match was ranked by.
 pub data Candidate { cost: i128, path: List<Int>, derivation: DerivationId }
 
+// A phrase that no reading uses may have countless paths, and would fill a shortlist of any size.
+// So for a large count the shortlists start small, and only grow while there are readings to fill
+// them.
 pub fn find_best(
+  tables: Tables,
+  context: Context,
+  tokens: [Token],
+  columns: Columns,
+  count: Int,
+) -> Found {
+  proved require context.is_for(tables)
+  claim has_every_root(result, tables, tokens, columns, count)
+
+  var capacity = first_capacity
+  while capacity <= count / growth {
+    decreases count - capacity
+
+    found = find_up_to(tables, context, tokens, columns, capacity)
+    if found.best.size < capacity { return found }
+    capacity *= growth
+  }
+
+  find_up_to(tables, context, tokens, columns, count)
+}
+
+// Fills in one chart, whose shortlists each hold up to `count` matches.
+fn find_up_to(
   tables: Tables,
   context: Context,
   tokens: [Token],

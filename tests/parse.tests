@@ -110,3 +110,10 @@ test "asking for all the readings doesn't list the paths that lead nowhere" {
   expect trees(sums(), Lattice { start: 0, end: 42, tokens }, Int.max_value())
     == ["0 [sum [number 4]]"]
 }
+
+test "a large count gives the best readings, however many there are" {
+  (size, count) = (each(7, 8, 9, 63, 64, 65, 600), each(63, 64, 511, 512, Int.max_value()))
+  lattice = Lattice { start: 0, end: 1, tokens: List.filled_by(size, n => digit(0, 1, "{n}", -n)) }
+  expect sums().parse(lattice, count).readings.map(reading => reading.path[0])
+    == List.filled_by(min(size, count), rank => size - 1 - rank)
+}
