@@ -9,7 +9,7 @@ import ./src/context { Context }
 import ./src/disagreements
 import ./src/promises {
   are_right_disagreements, fits_grammar, has_bonus, has_empty_body, has_exact_cost, has_exact_nodes,
-  is_returned_or_outranked, is_unbroken, overflows, runs_forward, same_guesses,
+  is_one_tree, is_returned_or_outranked, is_unbroken, overflows, runs_forward, same_guesses,
 }
 import ./src/proofs/best { leaves_nothing_out }
 import ./src/readings
@@ -78,6 +78,7 @@ pub fn Grammar.parse(self, lattice: Lattice, count: Int) -> Parse
     every reading in result.readings {
       is_unbroken(lattice, reading.path)
         and fits_grammar(@start, @rules, lattice.tokens, reading)
+        and is_one_tree(reading.tree)
         and has_exact_cost(@rules, lattice.tokens, reading)
         and has_exact_nodes(@rules, lattice.tokens, reading)
     }

@@ -3,8 +3,9 @@
 
 import ./chart { Candidate }
 import ./promises {
-  fits_grammar, has_exact_cost, has_exact_nodes, has_exact_range, is_unbroken, leaves_of_children,
-  node_cost, node_fits, overflows, rule_costs_of_children, runs_between, same_guesses, token_costs,
+  fits_grammar, has_exact_cost, has_exact_nodes, has_exact_range, is_one_tree, is_unbroken,
+  leaves_of_children, node_cost, node_fits, overflows, rule_costs_of_children, runs_between,
+  same_guesses, times_a_child, token_costs,
 }
 import ./readings { Node, Reading }
 import ./rules { Rule }
@@ -15,7 +16,9 @@ pub type Verdict = sound | overflows | broken
 
 pub fn judge(start: Str, rules: [Rule], lattice: Lattice, reading: Reading) -> Verdict {
   claim if result is not :broken {
-    is_unbroken(lattice, reading.path) and fits_grammar(start, rules, lattice.tokens, reading)
+    is_unbroken(lattice, reading.path)
+      and fits_grammar(start, rules, lattice.tokens, reading)
+      and is_one_tree(reading.tree)
   }
 
   claim if result is :sound {
@@ -36,6 +39,7 @@ pub fn judge(start: Str, rules: [Rule], lattice: Lattice, reading: Reading) -> V
     if not has_sound_shape(rules, lattice.tokens, reading, at) { return :broken }
   }
 
+  if not uses_each_node_once(tree) { return :broken }
   for at, node in tree {
     // The nodes so far have exact costs, so this one's can be added up from its children's.
     invariant every done in 0..at {
@@ -99,6 +103,27 @@ fn has_sound_shape(rules: [Rule], tokens: [Token], reading: Reading, at: Size) -
       end == node.end
     }
   }
+}
+
+fn uses_each_node_once(tree: [Node]) -> Bool {
+  require not tree.is_empty()
+  claim result == is_one_tree(tree)
+
+  var counts = List.filled(tree.size, 0)
+  for at, node in tree {
+    invariant every each, count in counts { count == times_a_child(tree[..at], each) }
+
+    :branch(_, children) = node.source else continue
+    for place, child in children {
+      invariant every each, count in counts {
+        count == times_a_child(tree[..at], each) + children[..place].count(done => done == each)
+      }
+
+      counts[child] += 1
+    }
+  }
+
+  counts[..tree.size - 1].all(count => count == 1)
 }
 
 fn cost_from_children(rules: [Rule], tokens: [Token], tree: [Node], at: Size) -> i128 {

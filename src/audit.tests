@@ -36,6 +36,7 @@ type Damage =
   | other_rule
   | swapped
   | cycle
+  | stray_node
   | no_tree
 
 test "a damaged reading is caught" {
@@ -52,10 +53,22 @@ test "a damaged reading is caught" {
     :other_rule => reading.tree[3].source = :branch(2, [1, 2])
     :swapped => reading.tree[3].source = :branch(0, [2, 1])
     :cycle => reading.tree[1].source = :branch(1, [1])
+    :stray_node => reading.tree.insert(3, reading.tree[1])
     :no_tree => reading.tree.clear()
   }
 
   expect judge("s", sample_rules, lattice(), reading) is :broken
+}
+
+test "an empty node that's used twice is caught" {
+  rules = [Rule("s", "t t"), Rule("t", "", 1)]
+  tree: List<Node> = [
+    Node { symbol: "t", first: 0, end: 0, cost: 1, source: :branch(1, []) },
+    Node { symbol: "s", first: 0, end: 0, cost: 2, source: :branch(0, [0, 0]) },
+  ]
+
+  nothing = Lattice { start: 0, end: 0, tokens: [] }
+  expect judge("s", rules, nothing, Reading { cost: 2, path: [], tree }) is :broken
 }
 
 test "readings that are out of order or look the same are caught" {

@@ -54,6 +54,18 @@ pub spec fn node_fits(rules: [Rule], tokens: [Token], tree: [Node], at: Int) -> 
   }
 }
 
+// Each node before the root is a child just once, so none is stray or shared.
+pub spec fn is_one_tree(tree: [Node]) -> Bool {
+  every at in 0..tree.size - 1 { times_a_child(tree, at) == 1 }
+}
+
+pub spec fn times_a_child(parents: [Node], at: Int) -> Int {
+  parents.sum(parent => match parent.source {
+    :leaf(_) => 0
+    :branch(_, children) => children.count(child => child == at)
+  })
+}
+
 // The tokens under a node, from left to right.
 pub spec fn leaves(tree: [Node], at: Int) -> [Int] {
   decreases (max(at + 1, 0), 0)
