@@ -8,8 +8,9 @@ import ./src/chart
 import ./src/context { Context }
 import ./src/disagreements
 import ./src/promises {
-  are_right_disagreements, fits_grammar, has_bonus, has_empty_body, has_exact_cost, has_exact_nodes,
-  is_one_tree, is_returned_or_outranked, is_unbroken, overflows, runs_forward, same_guesses,
+  are_cheapest, are_right_disagreements, fits_grammar, has_bonus, has_empty_body, has_exact_cost,
+  has_exact_nodes, is_one_tree, is_returned_or_outranked, is_unbroken, overflows, runs_forward,
+  same_guesses,
 }
 import ./src/proofs/best { leaves_nothing_out }
 import ./src/readings
@@ -66,11 +67,11 @@ pub fn Grammar.parse(self, lattice: Lattice, count: Int) -> Parse
     lattice.tokens.get(at) is some(token) and token.to <= token.from
   }
 
+  // A dear path or tree that wouldn't be returned never makes the call fail.
   claim if fails CostOverflow(_) {
-    count > 0 and any reading: Reading {
-      is_unbroken(lattice, reading.path)
-        and fits_grammar(@start, @rules, lattice.tokens, reading)
-        and overflows(@rules, lattice.tokens, reading)
+    any cheapest: List<Reading> {
+      are_cheapest(@start, @rules, lattice, cheapest, count)
+        and any reading in cheapest { overflows(@rules, lattice.tokens, reading) }
     }
   }
 
@@ -112,15 +113,21 @@ pub fn Grammar.parse(self, lattice: Lattice, count: Int) -> Parse
     readings.reading_of(@rules, lattice.tokens, found.derivations, each.derivation, each.cost)
   })
 
-  for reading in best {
-    match audit.judge(@start, @rules, lattice, reading) {
+  var has_overflow = false
+  for at, reading in best {
+    invariant not has_overflow or any done in best { overflows(@rules, lattice.tokens, done) }
+    invariant has_overflow or every done in best[..at] {
+      has_exact_cost(@rules, lattice.tokens, done) and has_exact_nodes(@rules, lattice.tokens, done)
+    }
+
+    match audit.judge(@start, @rules, lattice, reading, found.best[at].cost) {
       :sound => {}
-      :overflows => fail CostOverflow {}
+      :overflows => has_overflow = true
       :broken => panic("the parser made a reading that breaks its promises")
     }
   }
 
-  if best.size > count or not audit.is_ranked(lattice.tokens, best) {
+  if best.size > count or not audit.is_ranked(lattice.tokens, found.best) {
     panic("the parser's readings are too many, repeated or out of order")
   }
 
@@ -136,5 +143,7 @@ pub fn Grammar.parse(self, lattice: Lattice, count: Int) -> Parse
     leaves_nothing_out(@start, @rules, @tables, lattice, columns, count, found, best, rival)
   }
 
+  prove are_cheapest(@start, @rules, lattice, best, count)
+  if has_overflow { fail CostOverflow {} }
   Parse { disagreements: disagreements.disagreements_of(lattice, best), readings: best }
 }

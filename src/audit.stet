@@ -3,7 +3,7 @@
 
 import ./chart { Candidate }
 import ./promises {
-  fits_grammar, has_exact_cost, has_exact_nodes, has_exact_range, is_one_tree, is_unbroken,
+  cost_of, fits_grammar, has_exact_cost, has_exact_nodes, has_exact_range, is_one_tree, is_unbroken,
   leaves_of_children, node_cost, node_fits, overflows, rule_costs_of_children, runs_between,
   same_guesses, times_a_child, token_costs,
 }
@@ -14,11 +14,19 @@ import ./tokens { Lattice, Token }
 // A reading that `overflows` has a sound path and tree, but a cost that an Int can't hold.
 pub type Verdict = sound | overflows | broken
 
-pub fn judge(start: Str, rules: [Rule], lattice: Lattice, reading: Reading) -> Verdict {
+// `total` is the cost that the chart ranked the reading by.
+pub fn judge(
+  start: Str,
+  rules: [Rule],
+  lattice: Lattice,
+  reading: Reading,
+  total: i128,
+) -> Verdict {
   claim if result is not :broken {
     is_unbroken(lattice, reading.path)
       and fits_grammar(start, rules, lattice.tokens, reading)
       and is_one_tree(reading.tree)
+      and cost_of(rules, lattice.tokens, reading) == total
   }
 
   claim if result is :sound {
@@ -40,13 +48,19 @@ pub fn judge(start: Str, rules: [Rule], lattice: Lattice, reading: Reading) -> V
   }
 
   if not uses_each_node_once(tree) { return :broken }
-  for at, node in tree {
-    // The nodes so far have exact costs, so this one's can be added up from its children's.
-    invariant every done in 0..at {
-      tree[done].cost == node_cost(rules, lattice.tokens, tree, done)
-    }
 
-    cost = Int.of(cost_from_children(rules, lattice.tokens, tree, at)) else return :overflows
+  var costs = List<i128>()
+  for at in 0..tree.size {
+    // The costs so far are exact, so this one can be added up from its children's.
+    invariant costs.size == at
+    invariant every done, cost in costs { cost == node_cost(rules, lattice.tokens, tree, done) }
+
+    costs.push(cost_from_children(rules, lattice.tokens, tree, at, costs))
+  }
+
+  if costs.last() != total { return :broken }
+  for at, node in tree {
+    cost = Int.of(costs[at]) else return :overflows
     if cost != node.cost { return :broken }
   }
 
@@ -126,9 +140,16 @@ fn uses_each_node_once(tree: [Node]) -> Bool {
   counts[..tree.size - 1].all(count => count == 1)
 }
 
-fn cost_from_children(rules: [Rule], tokens: [Token], tree: [Node], at: Size) -> i128 {
+fn cost_from_children(
+  rules: [Rule],
+  tokens: [Token],
+  tree: [Node],
+  at: Size,
+  costs: [i128],
+) -> i128 {
   proved require node_fits(rules, tokens, tree, at)
-  proved require every done in 0..at { tree[done].cost == node_cost(rules, tokens, tree, done) }
+  proved require costs.size == at
+  proved require every done, cost in costs { cost == node_cost(rules, tokens, tree, done) }
   claim result == node_cost(rules, tokens, tree, at)
 
   match tree[at].source {
@@ -141,7 +162,7 @@ fn cost_from_children(rules: [Rule], tokens: [Token], tree: [Node], at: Size) ->
             + token_costs(tokens, leaves_of_children(tree, at, children[..place]))
             + rule_costs_of_children(rules, tree, at, children[..place])
 
-        cost += tree[child].cost
+        cost += costs[child]
       }
 
       cost
@@ -149,31 +170,29 @@ fn cost_from_children(rules: [Rule], tokens: [Token], tree: [Node], at: Size) ->
   }
 }
 
-// Checks that each reading has the path and the cost that the chart ranked it by.
+// Checks that each reading has the path that the chart ranked it by.
 pub fn are_as_ranked(readings: [Reading], candidates: [Candidate]) -> Bool {
   require readings.size == candidates.size
-  claim result == every at, reading in readings {
-    reading.path == candidates[at].path and reading.cost == candidates[at].cost
-  }
+  claim result == every at, reading in readings { reading.path == candidates[at].path }
 
   for at, reading in readings {
-    if reading.path != candidates[at].path or reading.cost != candidates[at].cost { return false }
+    if reading.path != candidates[at].path { return false }
   }
 
   true
 }
 
-// Checks that the readings are cheapest first, and that no two have the same path.
-pub fn is_ranked(tokens: [Token], readings: [Reading]) -> Bool {
-  claim result == every later in 0..readings.size {
+// Checks that the candidates are cheapest first, and that no two have the same path.
+pub fn is_ranked(tokens: [Token], candidates: [Candidate]) -> Bool {
+  claim result == every later in 0..candidates.size {
     every earlier in 0..later {
-      readings[earlier].cost <= readings[later].cost
-        and not same_guesses(tokens, readings[earlier].path, readings[later].path)
+      candidates[earlier].cost <= candidates[later].cost
+        and not same_guesses(tokens, candidates[earlier].path, candidates[later].path)
     }
   }
 
-  for at, later in readings {
-    for earlier in readings[..at] {
+  for at, later in candidates {
+    for earlier in candidates[..at] {
       if earlier.cost > later.cost or looks_same(tokens, earlier.path, later.path) { return false }
     }
   }

@@ -23,9 +23,9 @@ fn right_reading() -> Reading {
   Reading { cost: 113, path: [0, 1], tree }
 }
 
-expect judge("s", sample_rules, lattice(), right_reading()) is :sound
-expect judge("u", sample_rules, lattice(), right_reading()) is :broken
-expect judge("s", sample_rules, Lattice { ..lattice(), end: 3 }, right_reading()) is :broken
+expect judge("s", sample_rules, lattice(), right_reading(), 113) is :sound
+expect judge("u", sample_rules, lattice(), right_reading(), 113) is :broken
+expect judge("s", sample_rules, Lattice { ..lattice(), end: 3 }, right_reading(), 113) is :broken
 
 type Damage =
   | total
@@ -57,7 +57,7 @@ test "a damaged reading is caught" {
     :no_tree => reading.tree.clear()
   }
 
-  expect judge("s", sample_rules, lattice(), reading) is :broken
+  expect judge("s", sample_rules, lattice(), reading, 113) is :broken
 }
 
 test "an empty node that's used twice is caught" {
@@ -68,24 +68,27 @@ test "an empty node that's used twice is caught" {
   ]
 
   nothing = Lattice { start: 0, end: 0, tokens: [] }
-  expect judge("s", rules, nothing, Reading { cost: 2, path: [], tree }) is :broken
+  expect judge("s", rules, nothing, Reading { cost: 2, path: [], tree }, 2) is :broken
+}
+
+fn ranked() -> Candidate {
+  Candidate { cost: 113, path: [0, 1], derivation: DerivationId(0) }
 }
 
 test "readings that are out of order or look the same are caught" {
   repeat = Token { from: 1, to: 2, kind: "b", text: "b", cost: 9 }
   tokens = lattice().tokens + [repeat]
-  first = right_reading()
-  expect is_ranked(tokens, [first, Reading { ..first, path: [2] }])
-  expect not is_ranked(tokens, [first, Reading { ..first, path: [2], cost: 0 }])
+  first = ranked()
+  expect is_ranked(tokens, [first, Candidate { ..first, path: [2] }])
+  expect not is_ranked(tokens, [first, Candidate { ..first, path: [2], cost: 0 }])
   expect not is_ranked(tokens, [first, first])
-  expect not is_ranked(tokens, [first, Reading { ..first, path: [0, 3], cost: 120 }])
+  expect not is_ranked(tokens, [first, Candidate { ..first, path: [0, 3], cost: 120 }])
 }
 
 test "a reading with another path or cost than it was ranked by is caught" {
-  ranked = Candidate { cost: 113, path: [0, 1], derivation: DerivationId(0) }
-  expect are_as_ranked([right_reading()], [ranked])
-  expect not are_as_ranked([right_reading()], [Candidate { ..ranked, path: [2] }])
-  expect not are_as_ranked([right_reading()], [Candidate { ..ranked, cost: 112 }])
+  expect are_as_ranked([right_reading()], [ranked()])
+  expect not are_as_ranked([right_reading()], [Candidate { ..ranked(), path: [2] }])
+  expect judge("s", sample_rules, lattice(), right_reading(), 112) is :broken
 }
 
 test "a cost that doesn't fit is an overflow, but only in a tree that's otherwise sound" {
@@ -93,6 +96,8 @@ test "a cost that doesn't fit is an overflow, but only in a tree that's otherwis
   dear.tokens[1].cost = Int.max_value()
   var reading = right_reading()
   reading.tree[2].cost = Int.max_value()
-  expect judge("s", sample_rules, dear, reading) is :overflows
-  expect judge("u", sample_rules, dear, reading) is :broken
+  total = i128(Int.max_value()) + 111
+  expect judge("s", sample_rules, dear, reading, total - 1) is :broken
+  expect judge("s", sample_rules, dear, reading, total) is :overflows
+  expect judge("u", sample_rules, dear, reading, total) is :broken
 }

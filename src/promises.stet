@@ -117,8 +117,34 @@ pub spec fn is_returned_or_outranked(
 ) -> Bool {
   cost = cost_of(rules, tokens, rival)
   (any reading in readings {
-    same_guesses(tokens, reading.path, rival.path) and reading.cost <= cost
-  }) or (readings.size == count and every reading in readings { reading.cost <= cost })
+    same_guesses(tokens, reading.path, rival.path) and cost_of(rules, tokens, reading) <= cost
+  })
+    or (readings.size == count
+      and every reading in readings { cost_of(rules, tokens, reading) <= cost })
+}
+
+// These would be a right answer, if a cost could be of any size.
+pub spec fn are_cheapest(
+  start: Str,
+  rules: [Rule],
+  lattice: Lattice,
+  readings: [Reading],
+  count: Int,
+) -> Bool {
+  readings.size <= count
+    and (every at, reading in readings {
+      is_unbroken(lattice, reading.path)
+        and fits_grammar(start, rules, lattice.tokens, reading)
+        and is_one_tree(reading.tree)
+        and every earlier in readings[..at] {
+          not same_guesses(lattice.tokens, earlier.path, reading.path)
+        }
+    })
+    and every rival: Reading {
+      if is_unbroken(lattice, rival.path) and fits_grammar(start, rules, lattice.tokens, rival) {
+        is_returned_or_outranked(rules, lattice.tokens, readings, count, rival)
+      }
+    }
 }
 
 // Each node names the part of the path that's under it, and has the cost of all that's under it.

@@ -56,7 +56,8 @@ pub proof fn leaves_nothing_out(
   require has_every_root(found, tables, lattice.tokens, columns, count),
     readings.size == found.best.size
   require every at, reading in readings {
-    reading.path == found.best[at].path and reading.cost == found.best[at].cost
+    reading.path == found.best[at].path
+      and cost_of(rules, lattice.tokens, reading) == found.best[at].cost
   }
 
   require is_unbroken(lattice, rival.path), fits_grammar(start, rules, lattice.tokens, rival)
