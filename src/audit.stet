@@ -125,8 +125,6 @@ fn uses_each_node_once(tree: [Node]) -> Bool {
 
   var counts = List.filled(tree.size, 0)
   for at, node in tree {
-    invariant every each, count in counts { count == times_a_child(tree[..at], each) }
-
     :branch(_, children) = node.source else continue
     for place, child in children {
       invariant every each, count in counts {

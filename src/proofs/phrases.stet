@@ -72,7 +72,6 @@ proof fn has_lifted(run: Run, step: Step, child: Phrase, extra: Int) {
   (from, to) = (from_of(run.columns, child.way.edges), to_of(run.columns, child.way.edges))
   prove run.history.columns[from].lookahead.follows_steps(run.tables)
     and run.history.columns[to].lookahead.follows_steps(run.tables)
-  prove run.history.starts(from, step.parent)
 
   // If the context wants the parent, it wanted the child, so the chart has that.
   if run.wants(parent) {
@@ -172,7 +171,6 @@ proof fn has_step_of_two(run: Run, step: Step, left: Phrase, right: Phrase) {
   if right.way.edges.size > 0 and run.tables.empties.cost_of(left.symbol) is some(extra) {
     // An empty left half is a lift of the right, just as an empty right half is of the left.
     has_lifted(run, step, right, extra)
-    has_if_dearer(run, parent_of(step, lifted(right.way, step.cost + extra)), parent.way.cost)
   }
 }
 
