@@ -77,6 +77,9 @@ fn main() {
   run("right recursion", [Rule("s", "a s"), Rule("s", "")], 50_000, 5, _ => "a")
   run("every bracketing", [Rule("s", "s s"), Rule("s", "a")], 200, 5, _ => "a")
 
+  list = [Rule("s", "list"), Rule("s", "list ,"), Rule("list", "list , item"), Rule("list", "item")]
+  run("trailing comma", list, 50_000, 5, at => if at % 2 == 0 { "item" } else { "," })
+
   var lexicon: List<Rule> = [Rule("s", "s word"), Rule("s", "word")]
   for word in 0..50_000 { lexicon.push(Rule("word", "w{word}")) }
   run("large lexicon", lexicon, 5000, 5, at => "w{at * 7}")
