@@ -1,27 +1,32 @@
 # Notes
 
 ## Open questions about the spec
-- **Are two tokens that differ only in cost the same token?** Here they are, and the cheaper one is used. Otherwise two readings could look exactly alike.
-- **Do readings disagree where their tokens match and their trees don't?** Here they don't. A disagreement is about tokens, which are what the recognizer was unsure of.
-- **What kind of number is a cost?** Here it's a whole number, since sums have to be exact. A caller with probabilities scales and rounds their logarithms.
-- **Are the same words at different positions the same token path?** Here they aren't. So a speech lattice that's unsure where a word ends can fill the best few with one sentence. The other choice is to keep the cheapest timing of each.
-- **Does every unambiguous list have to be fast?** Here a right-recursive one can take quadratic time, and README.md says to write it the other way. Mending that needs a new kind of chart entry, and a new proof that nothing is left out.
-- **Should there be a limit on a parse's work, or on a tree's size?** Here there's none, so the inputs under "Speed" in README.md can use all the memory. A limit would add an option and a failure, and matters if grammars or lattices come from strangers.
+- **What's the furthest position of a lattice that `parse` would refuse?** The ticket says that any lattice can be asked, so here that never fails. A token that doesn't move forward is ignored, and a lattice that ends before it starts reaches only its start.
 
 ## Rules that must always hold
-1. Every reading follows one unbroken path, from the lattice's start to its end.
-2. Every reading's nodes form one tree, which fits the grammar and has that path as its leaves.
-3. A reading's cost is exactly the sum of its token and rule costs.
-4. Readings come cheapest first, and no cheaper reading is left out.
-5. The same token path is never returned twice.
-6. The disagreements show every place where the readings take different tokens, and no other.
-7. Each node's `first`, `end` and `cost` are those of what's under it.
-8. A grammar or a lattice is only refused for a reason that README.md lists, and the symbol or token that's named has that fault.
+1. Every reading follows one unbroken path, from the lattice's start to its end. A path includes its skipped tokens, and no repair bridges a gap.
+2. Every reading's nodes form one tree, which fits the grammar. Its leaves are the path, with just the listed repairs made to it.
+3. A reading's cost is exactly the sum of its token costs, rule costs and repair prices.
+4. Readings come cheapest first, and no cheaper reading is left out, repaired or not.
+5. The same token path is never returned twice, however many ways it can be repaired.
+6. The disagreements show every place where the readings take different tokens, skipped or kept, and no other.
+7. Each node's `first` and `end` run from its first kept token to its last. Its `cost` is that of the rules, kept tokens and supplies under it.
+8. A grammar, a price list or a lattice is only refused for a reason that README.md lists, and the symbol, kind or token that's named has that fault.
+9. Each repair is one that the caller priced, at the lowest price listed for it.
+10. A path that costs the same unrepaired comes unrepaired.
+11. A program that asks for no repairs needs no edit, and keeps its answers and its speed. An empty price list gives those answers too.
 
 ## Other rules
-- Tokens that reach outside the lattice's start and end are ignored, but one that doesn't move forward is refused wherever it is.
-- Of tokens that differ only in cost, a path names the first of the cheapest.
-- A token may have the kind of a rule's head, and then stands for that whole symbol, even the start symbol.
+- Tokens that differ only in cost are one token, and a path names the first of the cheapest.
+- Disagreements are about tokens. Readings don't disagree where only their trees or their repairs differ.
+- Costs and prices are whole numbers.
+- The same words at different positions are different paths, so one sentence can fill the best few.
+- A right-recursive list may be slow, and a parse's work and a tree's size have no limit, so long as README.md warns of both.
+- Tokens that reach outside the lattice's start and end are ignored, but `parse` refuses one that doesn't move forward wherever it is.
+- A token may have the kind of a rule's head, and then stands for that whole symbol, even the start symbol. So may a supply.
 - A grammar is refused for a negative loop, or for an empty symbol whose cost overflows, even if the start symbol can't reach those rules.
 - A grammar that has both a negative loop and an empty symbol whose cost overflows may be refused for either, even if it's the loop that makes that cost overflow.
-- Which tree is returned when a path has several at the same lowest cost is not specified, but it's the same on every run.
+- A negative price is refused before a loop is looked for, and even if no rule or token has its kind. If there are several, the first skip is named, or else the price for other skips, or else the first supply.
+- A kind that's listed for a skip has that price, even if the price for other kinds is lower.
+- Which tree and repairs are returned when a path has several at the same lowest cost is not specified, but it's the same on every run.
+- A repaired node with no kept token has its empty stretch just after the kept token before it, or else at 0.
