@@ -31,6 +31,19 @@ pub spec fn runs_between(tokens: [Token], path: [Int], start: Int, end: Int) -> 
     and every at in 1..path.size { tokens[path[at - 1]].to == tokens[path[at]].from }
 }
 
+pub spec data Walk { path: List<Int>, to: Int }
+
+// An unbroken path leads forward from the lattice's start, and never passes its end.
+pub spec fn reaches(lattice: Lattice, walk: Walk) -> Bool {
+  runs_between(lattice.tokens, walk.path, lattice.start, walk.to) and every token in walk.path {
+    start_of(lattice, token) < end_of(lattice, token) <= lattice.end
+  }
+}
+
+pub spec fn is_reached(lattice: Lattice, position: Int) -> Bool {
+  any walk: Walk { reaches(lattice, walk) and walk.to == position }
+}
+
 // The root is the start symbol, every node is a token or follows a rule, and the leaves are the
 // path.
 pub spec fn fits_grammar(start: Str, rules: [Rule], tokens: [Token], reading: Reading) -> Bool {

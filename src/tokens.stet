@@ -1,6 +1,8 @@
 // A recognizer's guesses, as the caller gives them and as the parser walks them.
 
-import ./promises { runs_forward }
+import ./promises { Walk, is_reached, reaches, runs_forward }
+
+part proofs/tokens
 
 // A guess that the input between two positions says `text`. A grammar's rules name its `kind`.
 pub data Token { from: Int, to: Int, kind: Text, text: Text, cost: Int = 0 }
@@ -12,6 +14,39 @@ pub data Lattice { start: Int, end: Int, tokens: List<Token> }
 // Joins the texts of a path's tokens, which are given by their indexes.
 pub fn Lattice.text(self, path: [Int], separator: Str = " ") -> Text {
   path.map(token => @tokens[token].text[..]).join(separator)
+}
+
+// Returns the furthest position that an unbroken path from the start reaches without passing the
+// end. If that's short of the end, there's a gap, which no repair can bridge.
+pub fn Lattice.furthest_position(self) -> Int {
+  claim is_reached(self, result)
+  claim every walk: Walk {
+    if reaches(self, walk) { walk.to <= result }
+  }
+
+  order = List.filled_by(@tokens.size, at => at).sorted_by(at => @tokens[at].from)
+  prove every at in 0..@tokens.size { order.has(at) }
+  var reached = Set.of([@start]), furthest = @start
+  prove reaches(self, Walk { path: [], to: @start })
+  for done, at in order {
+    invariant reached.has(@start) and reached.has(furthest)
+    invariant every position in reached { position <= furthest and is_reached(self, position) }
+    invariant every each in order[..done] { is_followed(self, reached, @tokens[each]) }
+
+    Token { from, to, .. } = @tokens[at]
+    if not (from < to <= @end and reached.has(from)) { continue }
+    proof one_more_token(self, at)
+    reached.add(to)
+    furthest = max(furthest, to)
+  }
+
+  prove every walk: Walk {
+    if reaches(self, walk) { reached.has(walk.to) }
+  } by {
+    has_every_walk(self, reached, walk)
+  }
+
+  furthest
 }
 
 // The number in `not_forward` is an index in the lattice's tokens.
