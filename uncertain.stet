@@ -104,7 +104,7 @@ pub fn Grammar.parse(self, lattice: Lattice, count: Int) -> Parse
   }
 
   claim if succeeds {
-    are_right_disagreements(lattice, result.readings, result.disagreements)
+    are_right_disagreements(lattice, result.readings.map(each => each.path), result.disagreements)
   }
 
   columns = tokens.columns_of(lattice)
@@ -145,5 +145,6 @@ pub fn Grammar.parse(self, lattice: Lattice, count: Int) -> Parse
 
   prove are_cheapest(@start, @rules, lattice, best, count)
   if has_overflow { fail CostOverflow {} }
-  Parse { disagreements: disagreements.disagreements_of(lattice, best), readings: best }
+  places = disagreements.disagreements_of(lattice, best.map(each => each.path))
+  Parse { readings: best, disagreements: places }
 }

@@ -5,7 +5,6 @@ import ./promises {
   runs_forward, start_of, tokens_between, is_contested, lies_in,
 }
 import ./proofs/routes { rises, unbroken_path_rises }
-import ./readings { Reading }
 import ./tokens { Lattice }
 
 part proofs/disagreements
@@ -18,68 +17,67 @@ pub data Disagreement { from: Int, to: Int, choices: List<Choice> }
 // `readings` has the indexes of the readings that take it.
 pub data Choice { path: List<Int>, readings: List<Int> }
 
-pub fn disagreements_of(lattice: Lattice, readings: [Reading]) -> List<Disagreement> {
+// `paths` has each reading's path, best first.
+pub fn disagreements_of(lattice: Lattice, paths: [List<Int>]) -> List<Disagreement> {
   proved require runs_forward(lattice)
-  proved require every reading in readings { is_unbroken(lattice, reading.path) }
-  claim are_right_disagreements(lattice, readings, result)
+  proved require every path in paths { is_unbroken(lattice, path) }
+  claim are_right_disagreements(lattice, paths, result)
 
-  prove all_rise(lattice, readings) by { unbroken_paths_rise(lattice, readings) }
+  prove all_rise(lattice, paths) by { unbroken_paths_rise(lattice, paths) }
   var disagreements = List<Disagreement>(), from = lattice.start
-  best = readings.first() else return []
-  for at, token in best.path {
-    invariant from <= position_before(lattice, best.path, at)
-    invariant every position in from + 1..=position_before(lattice, best.path, at) {
-      not is_shared(lattice, readings, position)
+  best = paths.first() else return []
+  for at, token in best {
+    invariant from <= position_before(lattice, best, at)
+    invariant every position in from + 1..=position_before(lattice, best, at) {
+      not is_shared(lattice, paths, position)
     }
 
-    invariant are_right_up_to(lattice, readings, disagreements, from)
+    invariant are_right_up_to(lattice, paths, disagreements, from)
 
     to = lattice.tokens[token].to
-    proof nothing_shared_inside(lattice, readings, 0, at)
-    if not is_on_all(lattice, readings, to) { continue }
+    proof nothing_shared_inside(lattice, paths, 0, at)
+    if not is_on_all(lattice, paths, to) { continue }
 
-    choices = choices_between(lattice, readings, from, to)
+    choices = choices_between(lattice, paths, from, to)
     if choices.size > 1 {
       place = Disagreement { from, to, choices }
-      proof one_more_place(lattice, readings, disagreements, place)
+      proof one_more_place(lattice, paths, disagreements, place)
       disagreements.push(place)
     }
 
     from = to
   }
 
-  prove is_shared(lattice, readings, lattice.end)
+  prove is_shared(lattice, paths, lattice.end)
   disagreements
 }
 
 // Says whether every reading has a token that ends at a position.
-fn is_on_all(lattice: Lattice, readings: [Reading], position: Int) -> Bool {
-  proved require all_rise(lattice, readings) and position > lattice.start
-  claim result == is_shared(lattice, readings, position)
+fn is_on_all(lattice: Lattice, paths: [List<Int>], position: Int) -> Bool {
+  proved require all_rise(lattice, paths) and position > lattice.start
+  claim result == is_shared(lattice, paths, position)
 
-  readings.all(reading => {
-    before = count_up_to(lattice, reading.path, position)
-    before > 0 and lattice.tokens[reading.path[before - 1]].to == position
+  paths.all(path => {
+    before = count_up_to(lattice, path, position)
+    before > 0 and lattice.tokens[path[before - 1]].to == position
   })
 }
 
-fn choices_between(lattice: Lattice, readings: [Reading], from: Int, to: Int) -> List<Choice> {
-  proved require all_rise(lattice, readings) and from <= to
-  claim has_right_choices(lattice, readings, from, to, result)
+fn choices_between(lattice: Lattice, paths: [List<Int>], from: Int, to: Int) -> List<Choice> {
+  proved require all_rise(lattice, paths) and from <= to
+  claim has_right_choices(lattice, paths, from, to, result)
 
   var takers = Map<List<Int>, List<Int>>()
-  for rank, reading in readings {
-    invariant every path, ranks in takers {
+  for rank, path in paths {
+    invariant every way, ranks in takers {
       ranks.size > 0
         and ranks == range_list(0, rank)
-          .filter(each => tokens_between(lattice, readings[each].path, from, to) == path)
+          .filter(each => tokens_between(lattice, paths[each], from, to) == way)
     }
 
-    invariant every done in 0..rank {
-      takers.has(tokens_between(lattice, readings[done].path, from, to))
-    }
+    invariant every done in 0..rank { takers.has(tokens_between(lattice, paths[done], from, to)) }
 
-    takers.get_or_insert(stretch(lattice, reading.path, from, to), []).push(rank)
+    takers.get_or_insert(stretch(lattice, path, from, to), []).push(rank)
   }
 
   takers.map((path, ranks) => Choice { path, readings: ranks })

@@ -215,25 +215,25 @@ pub spec fn rule_costs_of_children(
 // The places are in order. A reading's token lies in one of them just if another reading lacks it.
 pub spec fn are_right_disagreements(
   lattice: Lattice,
-  readings: [Reading],
+  paths: [List<Int>],
   places: [Disagreement],
 ) -> Bool {
   (every place in places {
-    is_stretch(lattice, readings, place.from, place.to)
+    is_stretch(lattice, paths, place.from, place.to)
       and place.choices.size >= 2
-      and has_right_choices(lattice, readings, place.from, place.to, place.choices)
+      and has_right_choices(lattice, paths, place.from, place.to, place.choices)
   })
     and (every at in 1..places.size { places[at - 1].to <= places[at].from })
-    and every reading in readings {
-      every token in reading.path {
-        is_contested(readings, token)
+    and every path in paths {
+      every token in path {
+        is_contested(paths, token)
           == any place in places { lies_in(lattice, token, place.from, place.to) }
       }
     }
 }
 
-pub spec fn is_contested(readings: [Reading], token: Int) -> Bool {
-  any reading in readings { not reading.path.has(token) }
+pub spec fn is_contested(paths: [List<Int>], token: Int) -> Bool {
+  any path in paths { not path.has(token) }
 }
 
 pub spec fn lies_in(lattice: Lattice, token: Int, from: Int, to: Int) -> Bool {
@@ -241,15 +241,15 @@ pub spec fn lies_in(lattice: Lattice, token: Int, from: Int, to: Int) -> Bool {
 }
 
 // The readings all meet at `from`, and next at `to`.
-pub spec fn is_stretch(lattice: Lattice, readings: [Reading], from: Int, to: Int) -> Bool {
+pub spec fn is_stretch(lattice: Lattice, paths: [List<Int>], from: Int, to: Int) -> Bool {
   from < to
-    and is_shared(lattice, readings, from)
-    and is_shared(lattice, readings, to)
-    and every position in from + 1..to { not is_shared(lattice, readings, position) }
+    and is_shared(lattice, paths, from)
+    and is_shared(lattice, paths, to)
+    and every position in from + 1..to { not is_shared(lattice, paths, position) }
 }
 
-pub spec fn is_shared(lattice: Lattice, readings: [Reading], position: Int) -> Bool {
-  every reading in readings { passes(lattice, reading.path, position) }
+pub spec fn is_shared(lattice: Lattice, paths: [List<Int>], position: Int) -> Bool {
+  every path in paths { passes(lattice, path, position) }
 }
 
 pub spec fn passes(lattice: Lattice, path: [Int], position: Int) -> Bool {
@@ -259,21 +259,19 @@ pub spec fn passes(lattice: Lattice, path: [Int], position: Int) -> Bool {
 // Each way across that a reading takes is listed once, with just the readings that take it.
 pub spec fn has_right_choices(
   lattice: Lattice,
-  readings: [Reading],
+  paths: [List<Int>],
   from: Int,
   to: Int,
   choices: [Choice],
 ) -> Bool {
   choices.all_distinct(choice => choice.path)
-    and (every reading in readings {
-      any choice in choices {
-        choice.path == tokens_between(lattice, reading.path, from, to)
-      }
+    and (every path in paths {
+      any choice in choices { choice.path == tokens_between(lattice, path, from, to) }
     })
     and every choice in choices {
       choice.readings.size > 0
-        and choice.readings == range_list(0, readings.size)
-          .filter(rank => tokens_between(lattice, readings[rank].path, from, to) == choice.path)
+        and choice.readings == range_list(0, paths.size)
+          .filter(rank => tokens_between(lattice, paths[rank], from, to) == choice.path)
     }
 }
 
