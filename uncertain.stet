@@ -7,6 +7,7 @@ import ./src/audit
 import ./src/chart
 import ./src/context { Context }
 import ./src/disagreements
+import ./src/prices { PriceList }
 import ./src/promises {
   are_cheapest, are_right_disagreements, fits_grammar, has_bonus, has_empty_body, has_exact_cost,
   has_exact_nodes, is_one_tree, is_returned_or_outranked, is_unbroken, overflows, runs_forward,
@@ -31,6 +32,10 @@ pub type Source = readings.Source
 pub type Disagreement = disagreements.Disagreement
 pub type Choice = disagreements.Choice
 pub type CostOverflow = readings.CostOverflow
+
+pub type Price = prices.Price
+pub type Prices = prices.Prices
+pub type NegativePrice = prices.NegativePrice
 
 // A set of rules that's ready to parse with. Make it once, and use it for any number of lattices.
 pub type Grammar {
@@ -147,4 +152,22 @@ pub fn Grammar.parse(self, lattice: Lattice, count: Int) -> Parse
   if has_overflow { fail CostOverflow {} }
   places = disagreements.disagreements_of(lattice, best.map(each => each.path))
   Parse { readings: best, disagreements: places }
+}
+
+// A grammar that may repair its input, at a price. Make it once, and use it for any number of
+// lattices.
+pub type Repairer {
+  pub readonly grammar: Grammar,
+  pub readonly prices: Prices,
+  list: PriceList,
+  // This has the grammar's rules, and then an empty one for each supply.
+  with_supplies: Grammar,
+}
+
+// A supply counts as an empty rule at its price, so this fails wherever such a grammar would.
+pub fn Repairer.new(take grammar: Grammar, take all_prices: Prices) -> Repairer
+    fails NegativePrice | GrammarError {
+  list = PriceList(all_prices)
+  with_supplies = Grammar(grammar.start, grammar.rules + list.supply_rules())
+  Repairer { grammar, prices: all_prices, list, with_supplies }
 }

@@ -23,3 +23,12 @@ pub fn trees(grammar: Grammar, lattice: Lattice, count: Int = 9) -> List<Text> {
   grammar.parse(lattice, count).readings
     .map(reading => "{reading.cost} {reading.tree_text(lattice)}")
 }
+
+pub fn bracketed_sums(plus_cost: Int = 2) -> Grammar {
+  Grammar("sum", [
+    Rule("sum", "term"),
+    Rule("sum", "sum plus term", plus_cost),
+    Rule("term", "digit"),
+    Rule("term", "open sum close", 1),
+  ])
+}
