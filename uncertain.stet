@@ -15,6 +15,7 @@ import ./src/promises {
 }
 import ./src/proofs/best { leaves_nothing_out }
 import ./src/readings
+import ./src/repairs { leaf_tokens_of, mending_of, repaired_reading_of }
 import ./src/rules
 import ./src/tables { Tables, tables_of }
 import ./src/tokens
@@ -36,6 +37,12 @@ pub type CostOverflow = readings.CostOverflow
 pub type Price = prices.Price
 pub type Prices = prices.Prices
 pub type NegativePrice = prices.NegativePrice
+
+pub type RepairedReading = repairs.RepairedReading
+pub type RepairedNode = repairs.RepairedNode
+pub type RepairedSource = repairs.RepairedSource
+pub type Repair = repairs.Repair
+pub type Fix = repairs.Fix
 
 // A set of rules that's ready to parse with. Make it once, and use it for any number of lattices.
 pub type Grammar {
@@ -115,7 +122,11 @@ pub fn Grammar.parse(self, lattice: Lattice, count: Int) -> Parse
   columns = tokens.columns_of(lattice)
   found = chart.find_best(@tables, @context, lattice.tokens, columns, count)
   best = found.best.map(each => {
-    readings.reading_of(@rules, lattice.tokens, found.derivations, each.derivation, each.cost)
+    readings.reading_of(
+      @rules,
+      lattice.tokens,
+      readings.visits_of(found.derivations, each.derivation),
+    )
   })
 
   var has_overflow = false
@@ -170,4 +181,33 @@ pub fn Repairer.new(take grammar: Grammar, take all_prices: Prices) -> Repairer
   list = PriceList(all_prices)
   with_supplies = Grammar(grammar.start, grammar.rules + list.supply_rules())
   Repairer { grammar, prices: all_prices, list, with_supplies }
+}
+
+pub data RepairedParse { readings: List<RepairedReading>, disagreements: List<Disagreement> }
+
+// Does what `Grammar.parse` does, with each path repaired in its cheapest way.
+pub fn Repairer.parse(self, lattice: Lattice, count: Int) -> RepairedParse
+    fails LatticeError | CostOverflow {
+  require count >= 0
+
+  Grammar { start, rules: own_rules, .. } = @grammar
+  columns = tokens.columns_of(lattice)
+  leaf_tokens = leaf_tokens_of(lattice, @list)
+  Grammar { tables, context, .. } = @with_supplies
+  found = chart.find_best(tables, context, lattice.tokens, columns, count)
+
+  var best = List<RepairedReading>()
+  for each in found.best {
+    mending = mending_of(
+      own_rules, @list, lattice, leaf_tokens, found.derivations, each.derivation, each.path,
+    )
+    match audit.judge_tree(start, own_rules, leaf_tokens, mending.mended, each.cost) {
+      :sound => best.push(repaired_reading_of(mending, lattice.tokens.size, Int(each.cost)))
+      :overflows => fail CostOverflow {}
+      :broken => panic("the parser made a reading that breaks its promises")
+    }
+  }
+
+  places = disagreements.disagreements_of(lattice, best.map(each => each.path))
+  RepairedParse { readings: best, disagreements: places }
 }

@@ -36,15 +36,38 @@ pub fn judge(
 
   claim if result is :overflows { overflows(rules, lattice.tokens, reading) }
 
+  if not connects(lattice, reading.path) { return :broken }
+  judge_tree(start, rules, lattice.tokens, reading, total)
+}
+
+// This doesn't ask whether the leaves are an unbroken path.
+pub fn judge_tree(
+  start: Str,
+  rules: [Rule],
+  tokens: [Token],
+  reading: Reading,
+  total: i128,
+) -> Verdict {
+  claim if result is not :broken {
+    fits_grammar(start, rules, tokens, reading)
+      and is_one_tree(reading.tree)
+      and cost_of(rules, tokens, reading) == total
+  }
+
+  claim if result is :sound {
+    has_exact_cost(rules, tokens, reading) and has_exact_nodes(rules, tokens, reading)
+  }
+
+  claim if result is :overflows { overflows(rules, tokens, reading) }
+
   Reading { path, tree, .. } = reading
   root = tree.last() else return :broken
   if root.symbol != start or root.first != 0 or root.end != path.size { return :broken }
-  if not connects(lattice, path) { return :broken }
   for at in 0..tree.size {
     // Children come first, so checking one node at a time is an induction over the tree.
-    invariant every done in 0..at { is_in_place(rules, lattice.tokens, reading, done) }
+    invariant every done in 0..at { is_in_place(rules, tokens, reading, done) }
 
-    if not has_sound_shape(rules, lattice.tokens, reading, at) { return :broken }
+    if not has_sound_shape(rules, tokens, reading, at) { return :broken }
   }
 
   if not uses_each_node_once(tree) { return :broken }
@@ -53,9 +76,9 @@ pub fn judge(
   for at in 0..tree.size {
     // The costs so far are exact, so this one can be added up from its children's.
     invariant costs.size == at
-    invariant every done, cost in costs { cost == node_cost(rules, lattice.tokens, tree, done) }
+    invariant every done, cost in costs { cost == node_cost(rules, tokens, tree, done) }
 
-    costs.push(cost_from_children(rules, lattice.tokens, tree, at, costs))
+    costs.push(cost_from_children(rules, tokens, tree, at, costs))
   }
 
   if costs.last() != total { return :broken }

@@ -1,6 +1,7 @@
 // A reading and its tree, as the caller gets them.
 
 import ./derivations { DerivationId, Derivations }
+import ./outline { Outline }
 import ./rules { Rule }
 import ./tokens { Lattice, Token }
 
@@ -23,10 +24,10 @@ CostOverflow is Shown {
   fn text(self) -> Text { "a reading's cost doesn't fit in 64 bits" }
 }
 
-type Visit = token(Int) | rule(Int)
+pub type Visit = token(Int) | rule(Int)
 
 // Lists a derivation's tokens and rules from left to right, with each rule after its body.
-fn visits(derivations: Derivations, root: DerivationId) -> List<Visit> {
+pub fn visits_of(derivations: Derivations, root: DerivationId) -> List<Visit> {
   var backward = List<Visit>(), pending: List<DerivationId> = [root]
   while pending.pop() is some(id) {
     match derivations.all[id] {
@@ -42,15 +43,9 @@ fn visits(derivations: Derivations, root: DerivationId) -> List<Visit> {
   backward.reversed()
 }
 
-pub fn reading_of(
-  rules: [Rule],
-  tokens: [Token],
-  derivations: Derivations,
-  root: DerivationId,
-  total: i128,
-) -> Reading {
+pub fn reading_of(rules: [Rule], tokens: [Token], visits: [Visit]) -> Reading {
   var path = List<Int>(), tree = List<Node>(), parentless = List<Int>()
-  for visit in visits(derivations, root) {
+  for visit in visits {
     match visit {
       :token(index) => {
         Token { kind, cost, .. } = tokens[index]
@@ -71,34 +66,22 @@ pub fn reading_of(
     parentless.push(tree.size - 1)
   }
 
-  Reading { cost: narrowed(total), path, tree }
+  Reading { cost: tree[tree.size - 1].cost, path, tree }
 }
 
 // A cost that doesn't fit never reaches a caller. The audit adds it up again, and `parse` then
 // fails.
 fn narrowed(cost: i128) -> Int { Int.of(cost) else 0 }
 
-type Piece = node(Int) | close
-
 // Writes the tree for people to read, as in "[sum [term 1] + [term 2]]".
 pub fn Reading.tree_text(self, lattice: Lattice) -> Text {
-  var text = "", pending: List<Piece> = [:node(@tree.size - 1)]
-  while pending.pop() is some(piece) {
-    :node(at) = piece else {
-      text.add("]")
-      continue
-    }
-
-    if not text.is_empty() { text.add(" ") }
+  var outline = Outline(@tree.size - 1)
+  while outline.next_node() is some(at) {
     match @tree[at].source {
-      :leaf(token) => text.add(lattice.tokens[token].text)
-      :branch(_, children) => {
-        text.add("[{@tree[at].symbol}")
-        pending.push(:close)
-        for child in reverse children { pending.push(:node(child)) }
-      }
+      :leaf(token) => outline.add_leaf(lattice.tokens[token].text)
+      :branch(_, children) => outline.add_branch(@tree[at].symbol, children)
     }
   }
 
-  text
+  outline.text
 }

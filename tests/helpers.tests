@@ -1,4 +1,4 @@
-import uncertain { Grammar, Lattice, Rule, Token }
+import uncertain { Grammar, Lattice, Prices, Repair, RepairedParse, Repairer, Rule, Token }
 
 // A token whose kind is its text.
 pub fn word(from: Int, to: Int, text: Str, cost: Int = 0) -> Token {
@@ -31,4 +31,45 @@ pub fn bracketed_sums(plus_cost: Int = 2) -> Grammar {
     Rule("term", "digit"),
     Rule("term", "open sum close", 1),
   ])
+}
+
+table kind_of(mark: Str) -> Str {
+  "+"  => "plus"
+  "("  => "open"
+  ")"  => "close"
+  "."  => "smudge"
+  ","  => "comma"
+  else => "digit"
+}
+
+// Each word is a token that costs 1 and is one position wide.
+pub fn marks(text: Str) -> Lattice {
+  var tokens = List<Token>()
+  for at, mark in text.words().list() {
+    tokens.push(Token { from: at, to: at + 1, kind: kind_of(mark), text: mark, cost: 1 })
+  }
+
+  Lattice { start: 0, end: tokens.size, tokens }
+}
+
+pub fn repaired(
+  lattice: Lattice,
+  prices: Prices,
+  grammar: Grammar = bracketed_sums(),
+) -> RepairedParse {
+  Repairer(grammar, prices).parse(lattice, 5)
+}
+
+// Gives each reading as its cost, its tree and its repairs.
+pub fn summaries(
+  lattice: Lattice,
+  prices: Prices,
+  grammar: Grammar = bracketed_sums(),
+) -> List<(Int, Text, List<Repair>)> {
+  repaired(lattice, prices, grammar).readings
+    .map(reading => (reading.cost, reading.tree_text(lattice), reading.repairs))
+}
+
+pub fn supply(kind: Str, position: Int, price: Int) -> Repair {
+  Repair { fix: :supply(kind, position), price }
 }
