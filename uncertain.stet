@@ -15,7 +15,7 @@ import ./src/promises {
 }
 import ./src/proofs/best { leaves_nothing_out }
 import ./src/readings
-import ./src/repairs { leaf_tokens_of, mending_of, repaired_reading_of }
+import ./src/repairs { leaf_tokens_of, mending_of, repaired_reading_of, skipped_cost }
 import ./src/rules
 import ./src/tables { Tables, tables_of }
 import ./src/tokens
@@ -194,15 +194,20 @@ pub fn Repairer.parse(self, lattice: Lattice, count: Int) -> RepairedParse
   columns = tokens.columns_of(lattice)
   leaf_tokens = leaf_tokens_of(lattice, @list)
   Grammar { tables, context, .. } = @with_supplies
-  found = chart.find_best(tables, context, lattice.tokens, columns, count)
+  skip_prices = lattice.tokens.map(token => @list.skip_price(token.kind))
+  found = chart.find_best(tables, context, lattice.tokens, columns, count, skip_prices)
 
   var best = List<RepairedReading>()
   for each in found.best {
     mending = mending_of(
       own_rules, @list, lattice, leaf_tokens, found.derivations, each.derivation, each.path,
     )
-    match audit.judge_tree(start, own_rules, leaf_tokens, mending.mended, each.cost) {
-      :sound => best.push(repaired_reading_of(mending, lattice.tokens.size, Int(each.cost)))
+    tree_cost = each.cost - skipped_cost(lattice, mending.repairs)
+    match audit.judge_tree(start, own_rules, leaf_tokens, mending.mended, tree_cost) {
+      :sound => {
+        cost = Int.of(each.cost) else fail CostOverflow {}
+        best.push(repaired_reading_of(mending, lattice.tokens.size, cost))
+      }
       :overflows => fail CostOverflow {}
       :broken => panic("the parser made a reading that breaks its promises")
     }

@@ -14,6 +14,7 @@ import ./proofs/enough {
 import ./proofs/history { Column, Half, History, completed, has_roots, right_of, token_item }
 import ./proofs/routes { path_of }
 import ./shortlist { Match, Ranking, Way, accounts_for, follows, loses_nothing }
+import ./skips { Input, Skips }
 import ./spans { Item, OpenSpans, Span, is_valid_span, keeps_span, span_holds, spans_hold }
 import ./tables { Lift, Pair, Tables }
 import ./tokens { Columns, Token }
@@ -63,13 +64,14 @@ pub data Candidate { cost: i128, path: List<Int>, derivation: DerivationId }
 
 // A phrase that no reading uses may have countless paths, and would fill a shortlist of any size.
 // So for a large count the shortlists start small, and only grow while there are readings to fill
-// them.
+// them. `skip_prices` has the price of skipping each token, or is empty if none may be.
 pub fn find_best(
   tables: Tables,
   context: Context,
   tokens: [Token],
   columns: Columns,
   count: Int,
+  skip_prices: [Int?] = [],
 ) -> Found {
   proved require context.is_for(tables)
   claim has_every_root(result, tables, tokens, columns, count)
@@ -78,12 +80,12 @@ pub fn find_best(
   while capacity <= count / growth {
     decreases count - capacity
 
-    found = find_up_to(tables, context, tokens, columns, capacity)
+    found = find_up_to(tables, context, tokens, columns, capacity, skip_prices)
     if found.best.size < capacity { return found }
     capacity *= growth
   }
 
-  find_up_to(tables, context, tokens, columns, count)
+  find_up_to(tables, context, tokens, columns, count, skip_prices)
 }
 
 // Fills in one chart, whose shortlists each hold up to `count` matches.
@@ -93,6 +95,7 @@ fn find_up_to(
   tokens: [Token],
   columns: Columns,
   count: Int,
+  skip_prices: [Int?],
 ) -> Found {
   proved require context.is_for(tables)
   claim has_every_root(result, tables, tokens, columns, count)
@@ -108,7 +111,7 @@ fn find_up_to(
   ranking = Ranking { capacity: count, paths, derivations: tables.empties.derivations }
   var chart = Chart { tables, ranking, needed: [tables.start], history: proof_only(history) }
 
-  matches = chart.fill(context, tokens, columns)
+  matches = chart.fill(context, tokens, columns, skip_prices)
   best = candidates_of(chart.ranking, columns, matches)
   Found { best, history: proof_only(chart.history), derivations: take chart.ranking.derivations }
 }
@@ -152,7 +155,13 @@ fn find_empty(tables: Tables) -> Found {
 }
 
 // Goes through all the columns, and returns the start symbol's matches from the first to the last.
-fn Chart.fill(edit self, context: Context, tokens: [Token], columns: Columns) -> List<Match> {
+fn Chart.fill(
+  edit self,
+  context: Context,
+  tokens: [Token],
+  columns: Columns,
+  skip_prices: [Int?],
+) -> List<Match> {
   proved require context.is_for(@tables)
     and @agrees_with(@history)
     and @expected.is_empty()
@@ -162,7 +171,8 @@ fn Chart.fill(edit self, context: Context, tokens: [Token], columns: Columns) ->
     and has_roots(@history, @tables, result, @ranking.capacity)
 
   kinds = tokens.map(token => @tables.names.get(token.kind))
-  var matches = List<Match>()
+  input = Input { tokens, columns, kinds, prices: skip_prices }
+  var matches = List<Match>(), skips = Skips.new()
   for column in 0..columns.arriving.size {
     invariant @agrees_with(@history) and @expected.size == column
     invariant @history.has_tokens(@tables, tokens, columns)
@@ -170,11 +180,14 @@ fn Chart.fill(edit self, context: Context, tokens: [Token], columns: Columns) ->
       or if column == 0 { @needed.has(@tables.start) } else { @history.expects(0, @tables.start) }
     invariant column < columns.arriving.size or @history.ends(column - 1, @tables.start)
 
+    if skips.arrive(column) is some(spans) { @open = spans }
     @scan(tokens, kinds, columns, column)
+    skips.leave(edit @ranking, input, column, @open)
     lookahead = lookahead_at(context, kinds, columns, column)
     matches = @finish_column(context, lookahead)
   }
 
+  skips.add_empty_roots(edit @ranking, @tables, columns.arriving.size - 1, edit matches)
   matches
 }
 
@@ -423,7 +436,7 @@ fn Chart.complete_pairs(
     if not lookahead.may_end(pair.parent) { continue }
     spec before = @open
     edit shortlist = @open.shortlist(waiting.origin, pair.parent)
-    combine(edit @ranking, edit shortlist, pair, @lefts[waiting.left], rights)
+    combine(edit @ranking, edit shortlist, pair.rule, pair.cost, @lefts[waiting.left], rights)
     prove keeps_open(before, @open, capacity, origin)
   }
 }
@@ -469,7 +482,7 @@ fn Chart.add_waiting(edit self, waiting: Waiting) {
 
 // Offers each child, and returns whether the shortlist changed. The children are sorted, so once
 // one is outranked, so are the rest.
-fn apply_lift(
+pub fn apply_lift(
   edit ranking: Ranking,
   edit shortlist: List<Match>,
   lift: Lift,
@@ -500,10 +513,11 @@ fn apply_lift(
 
 // Offers each left match followed by each right one. Both are sorted, so once a combination is
 // outranked, so is every one that's as far down both lists.
-fn combine(
+pub fn combine(
   edit ranking: Ranking,
   edit shortlist: List<Match>,
-  pair: Pair,
+  rule: Int?,
+  rule_cost: Int,
   lefts: [Match],
   rights: [Match],
 ) {
@@ -511,24 +525,26 @@ fn combine(
     and ranking.is_valid(lefts)
     and ranking.is_valid(rights)
   claim improves(old ranking, old shortlist, ranking, shortlist)
-  claim covers_pair(shortlist, ranking.capacity, lefts, rights, pair.cost)
+  claim covers_pair(shortlist, ranking.capacity, lefts, rights, rule_cost)
 
   var usable = rights.size
   for at, left in lefts {
     invariant improves(old ranking, old shortlist, ranking, shortlist)
-    invariant has_combined(shortlist, ranking.capacity, pair, lefts, rights, at, 0, usable)
+    invariant has_combined(shortlist, ranking.capacity, rule_cost, lefts, rights, at, 0, usable)
 
     var rank = 0
     while rank < usable {
       invariant improves(old ranking, old shortlist, ranking, shortlist)
-      invariant has_combined(shortlist, ranking.capacity, pair, lefts, rights, at, rank, usable)
+      invariant has_combined(
+        shortlist, ranking.capacity, rule_cost, lefts, rights, at, rank, usable,
+      )
 
       right = rights[rank]
-      cost = left.cost + right.cost + pair.cost
+      cost = left.cost + right.cost + rule_cost
       if ranking.is_too_dear(shortlist, cost) { break }
 
       path = ranking.paths.join(left.path, right.path)
-      parts = Parts { rule: pair.rule, left: left.derivation, right: right.derivation }
+      parts = Parts { rule, left: left.derivation, right: right.derivation }
       if ranking.offer(edit shortlist, cost, path, :joined(parts)) is :outranked { break }
       rank += 1
     }
@@ -537,5 +553,5 @@ fn combine(
     if usable == 0 { break }
   }
 
-  proof enough_for_pair(shortlist, ranking.capacity, lefts, rights, pair.cost)
+  proof enough_for_pair(shortlist, ranking.capacity, lefts, rights, rule_cost)
 }

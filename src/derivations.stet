@@ -2,8 +2,9 @@
 
 pub type DerivationId = index of Derivations.all
 
-// The number in `token` is an index in the lattice's tokens.
-pub type Derivation = token(Int) | joined(Parts)
+// The number in `token` is an index in the lattice's tokens. A token that's `skipped` adds nothing
+// to a tree.
+pub type Derivation = token(Int) | skipped | joined(Parts)
 
 // With no rule, this is the first few symbols of a longer rule, and will be the left of the rest.
 pub data Parts { rule: Int?, left: DerivationId?, right: DerivationId? }

@@ -42,6 +42,8 @@ fn lowest_by_kind(prices: [Price]) -> Map<Text, Int> fails NegativePrice {
   lowest
 }
 
+pub fn PriceList.skip_price(self, kind: Str) -> Int? { @skips.get(kind) else @other_skips }
+
 // To the chart, a supply is an empty rule.
 pub fn PriceList.supply_rules(self) -> List<Rule> {
   @supplies.map(price => Rule { head: price.kind, body: [], cost: price.amount })

@@ -32,6 +32,7 @@ pub fn visits_of(derivations: Derivations, root: DerivationId) -> List<Visit> {
   while pending.pop() is some(id) {
     match derivations.all[id] {
       :token(token) => backward.push(:token(token))
+      :skipped => {}
       :joined(parts) => {
         if parts.rule is some(rule) { backward.push(:rule(rule)) }
         if parts.left is some(left) { pending.push(left) }

@@ -71,12 +71,13 @@ pub fn mending_of(
   })
 
   mended = reading_of(rules, leaf_tokens, visits)
-  Mending { path, repairs: repairs_of(list, lattice, mended.path), mended }
+  Mending { path, repairs: repairs_of(list, lattice, path, mended.path), mended }
 }
 
-// Lists the repairs that give these leaves.
-fn repairs_of(list: PriceList, lattice: Lattice, leaves: [Int]) -> List<Repair> {
-  var repairs = List<Repair>(), position = lattice.start
+// Lists the repairs that turn a path into these leaves. Each token is only skipped once a later one
+// is known to be kept, which puts it after the supplies.
+fn repairs_of(list: PriceList, lattice: Lattice, path: [Int], leaves: [Int]) -> List<Repair> {
+  var repairs = List<Repair>(), next = 0, position = lattice.start
   for leaf in leaves {
     if leaf >= lattice.tokens.size {
       price = list.supplies[leaf - lattice.tokens.size]
@@ -84,19 +85,36 @@ fn repairs_of(list: PriceList, lattice: Lattice, leaves: [Int]) -> List<Repair> 
       continue
     }
 
+    while path[next] != leaf {
+      repairs.push(skip_of(list, lattice, path[next]))
+      next += 1
+    }
+
+    next += 1
     position = lattice.tokens[leaf].to
   }
+
+  for token in path[next..] { repairs.push(skip_of(list, lattice, token)) }
 
   repairs
 }
 
+fn skip_of(list: PriceList, lattice: Lattice, token: Int) -> Repair {
+  price = list.skip_price(lattice.tokens[token].kind) else panic("a skipped token has a price")
+  Repair { fix: :skip(token), price }
+}
+
+// What the skipped tokens and their prices add to the cost of a reading's tree.
+pub fn skipped_cost(lattice: Lattice, repairs: [Repair]) -> i128 {
+  repairs.sum(repair => match repair.fix {
+    :skip(token) => i128(lattice.tokens[token].cost) + repair.price
+    :supply(_, _) => 0
+  })
+}
+
 pub fn repaired_reading_of(mending: Mending, token_count: Int, cost: Int) -> RepairedReading {
   Mending { path, repairs, mended } = mending
-  var kept_before: List<Int> = [0]
-  for at, leaf in mended.path {
-    kept_before.push(kept_before[at] + if leaf < token_count { 1 } else { 0 })
-  }
-
+  places = places_of(path, mended.path, token_count)
   tree = mended.tree.map(node => {
     source: RepairedSource = match node.source {
       :leaf(leaf) if leaf < token_count => :kept(leaf)
@@ -104,9 +122,35 @@ pub fn repaired_reading_of(mending: Mending, token_count: Int, cost: Int) -> Rep
       :branch(rule, children) => :branch(rule, children)
     }
 
-    (first, end) = (kept_before[node.first], kept_before[node.end])
+    (first, end) = places.stretch_of(node.first, node.end)
     RepairedNode { symbol: node.symbol, first, end, cost: node.cost, source }
   })
 
   RepairedReading { cost, path, repairs, tree }
+}
+
+// `in_path` has each kept token's index in the path. `kept_before` has how many tokens are kept
+// before each leaf, and last how many are kept in all.
+type Places { in_path: List<Int>, kept_before: List<Int> }
+
+fn places_of(path: [Int], leaves: [Int], token_count: Int) -> Places {
+  var in_path = List<Int>(), kept_before: List<Int> = [0], next = 0
+  for leaf in leaves {
+    if leaf < token_count {
+      next += path[next..].find(leaf) else panic("a kept token is on the path")
+      in_path.push(next)
+      next += 1
+    }
+
+    kept_before.push(in_path.size)
+  }
+
+  Places { in_path, kept_before }
+}
+
+// Turns a range of the leaves into the range of the path from its first kept token to its last.
+fn Places.stretch_of(self, first_leaf: Int, end_leaf: Int) -> (Int, Int) {
+  (first, end) = (@kept_before[first_leaf], @kept_before[end_leaf])
+  after_last = if end == 0 { 0 } else { @in_path[end - 1] + 1 }
+  (if first == end { after_last } else { @in_path[first] }, after_last)
 }

@@ -111,8 +111,14 @@ pub fn Columns.leaving(self, column: Int) -> [Edge] {
     if edge.from == column { result.has(edge) }
   }
 
-  first = @edges.partition_point(edge => edge.from < column)
-  @edges[first..@edges.partition_point(edge => edge.from <= column)]
+  @edges[@first_leaving(column)..@first_leaving(column + 1)]
+}
+
+// The index of the first edge that leaves this column or a later one.
+pub fn Columns.first_leaving(self, column: Int) -> Size {
+  claim result <= @edges.size and every at, edge in @edges { (at < result) == (edge.from < column) }
+
+  @edges.partition_point(edge => edge.from < column)
 }
 
 pub fn columns_of(lattice: Lattice) -> Columns fails LatticeError {

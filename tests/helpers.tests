@@ -73,3 +73,5 @@ pub fn summaries(
 pub fn supply(kind: Str, position: Int, price: Int) -> Repair {
   Repair { fix: :supply(kind, position), price }
 }
+
+pub fn skip(token: Int, price: Int) -> Repair { Repair { fix: :skip(token), price } }

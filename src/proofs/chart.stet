@@ -3,7 +3,7 @@
 part of chart
 
 // A shortlist is still valid, and has lost nothing.
-spec fn improves(was: Ranking, before: [Match], ranking: Ranking, after: [Match]) -> Bool {
+pub spec fn improves(was: Ranking, before: [Match], ranking: Ranking, after: [Match]) -> Bool {
   follows(ranking, was)
     and ranking.is_valid(after)
     and loses_nothing(before, after, ranking.capacity)
@@ -14,7 +14,7 @@ spec fn improves(was: Ranking, before: [Match], ranking: Ranking, after: [Match]
 spec fn has_combined(
   shortlist: [Match],
   capacity: Int,
-  pair: Pair,
+  rule_cost: Int,
   lefts: [Match],
   rights: [Match],
   at: Int,
@@ -24,7 +24,7 @@ spec fn has_combined(
   every row, left in lefts {
     every column, right in rights {
       if row < at or (row == at and column < rank) or column >= usable {
-        accounts_for(shortlist, capacity, joined(way_of(left), way_of(right), pair.cost))
+        accounts_for(shortlist, capacity, joined(way_of(left), way_of(right), rule_cost))
       }
     }
   }
