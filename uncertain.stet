@@ -15,7 +15,7 @@ import ./src/promises {
 }
 import ./src/proofs/best { leaves_nothing_out }
 import ./src/readings
-import ./src/repairs { leaf_tokens_of, mending_of, repaired_reading_of, skipped_cost }
+import ./src/repairs { Mender, repaired_reading_of, skipped_cost }
 import ./src/rules
 import ./src/tables { Tables, tables_of }
 import ./src/tokens
@@ -185,27 +185,34 @@ pub fn Repairer.new(take grammar: Grammar, take all_prices: Prices) -> Repairer
 
 pub data RepairedParse { readings: List<RepairedReading>, disagreements: List<Disagreement> }
 
-// Does what `Grammar.parse` does, with each path repaired in its cheapest way.
+// Does what `Grammar.parse` does, with each path repaired in its cheapest way. A path that costs
+// the same unrepaired comes unrepaired.
 pub fn Repairer.parse(self, lattice: Lattice, count: Int) -> RepairedParse
     fails LatticeError | CostOverflow {
   require count >= 0
 
-  Grammar { start, rules: own_rules, .. } = @grammar
   columns = tokens.columns_of(lattice)
-  leaf_tokens = leaf_tokens_of(lattice, @list)
-  Grammar { tables, context, .. } = @with_supplies
   skip_prices = lattice.tokens.map(token => @list.skip_price(token.kind))
+  Grammar { tables, context, .. } = @with_supplies
   found = chart.find_best(tables, context, lattice.tokens, columns, count, skip_prices)
 
+  mender = Mender(@grammar.rules, @list, lattice)
+  var mendings = found.best.map(each => mender.mending_of(found.derivations, each))
+  if mendings.any(each => not each.repairs.is_empty()) {
+    // A path can only rank higher among the unrepaired ones, so any that ties is among their best.
+    plain = chart.find_best(@grammar.tables, @grammar.context, lattice.tokens, columns, count)
+    mender.prefer_unrepaired(edit mendings, found.best, plain)
+  }
+
   var best = List<RepairedReading>()
-  for each in found.best {
-    mending = mending_of(
-      own_rules, @list, lattice, leaf_tokens, found.derivations, each.derivation, each.path,
-    )
-    tree_cost = each.cost - skipped_cost(lattice, mending.repairs)
-    match audit.judge_tree(start, own_rules, leaf_tokens, mending.mended, tree_cost) {
+  for at, mending in mendings {
+    total = found.best[at].cost
+    tree_cost = total - skipped_cost(lattice, mending.repairs)
+    match audit.judge_tree(
+      @grammar.start, @grammar.rules, mender.leaf_tokens, mending.mended, tree_cost,
+    ) {
       :sound => {
-        cost = Int.of(each.cost) else fail CostOverflow {}
+        cost = Int.of(total) else fail CostOverflow {}
         best.push(repaired_reading_of(mending, lattice.tokens.size, cost))
       }
       :overflows => fail CostOverflow {}

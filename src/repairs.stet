@@ -1,7 +1,8 @@
 // A reading that may have repairs, as the caller gets it. It has types of its own, since another
 // field in Reading or case in Source would break the programs that match on those.
 
-import ./derivations { DerivationId, Derivations }
+import ./chart { Candidate, Found }
+import ./derivations { Derivations }
 import ./outline { Outline }
 import ./prices { PriceList }
 import ./readings { Reading, Visit, reading_of, visits_of }
@@ -45,33 +46,57 @@ pub fn RepairedReading.tree_text(self, lattice: Lattice) -> Text {
   outline.text
 }
 
-// A path, some repairs, and a plain reading of what they turn it into. That reading's tokens are
-// the lattice's, followed by one for each supply in the price list.
+// A path, some repairs, and a plain reading of what they turn it into. That reading's tokens are a
+// Mender's `leaf_tokens`.
 pub data Mending { path: List<Int>, repairs: List<Repair>, mended: Reading }
 
-pub fn leaf_tokens_of(lattice: Lattice, list: PriceList) -> List<Token> {
-  lattice.tokens + list.supplies.map(price => {
+// Works out the repairs for the paths of one lattice. `leaf_tokens` has the lattice's tokens, and
+// then one for each supply in the price list.
+pub data Mender {
+  rules: [Rule],
+  list: read PriceList,
+  lattice: read Lattice,
+  leaf_tokens: List<Token>,
+}
+
+pub fn Mender.new(rules: [Rule], list: PriceList, lattice: Lattice) -> Mender {
+  supplies = list.supplies.map(price => {
     Token { from: 0, to: 0, kind: price.kind, text: "", cost: price.amount }
   })
+
+  Mender { rules, list, lattice, leaf_tokens: lattice.tokens + supplies }
 }
 
 // The chart has an empty rule for each supply, after the grammar's own. Here those become leaves.
-pub fn mending_of(
-  rules: [Rule],
-  list: PriceList,
-  lattice: Lattice,
-  leaf_tokens: [Token],
-  derivations: Derivations,
-  root: DerivationId,
-  path: [Int],
-) -> Mending {
-  visits = visits_of(derivations, root).map(visit => match visit {
-    :rule(index) if index >= rules.size => Visit.token(lattice.tokens.size + index - rules.size)
+pub fn Mender.mending_of(self, derivations: Derivations, found: Candidate) -> Mending {
+  visits = visits_of(derivations, found.derivation).map(visit => match visit {
+    :rule(index) if index >= @rules.size => Visit.token(@lattice.tokens.size + index - @rules.size)
     else => visit
   })
 
-  mended = reading_of(rules, leaf_tokens, visits)
-  Mending { path, repairs: repairs_of(list, lattice, path, mended.path), mended }
+  mended = reading_of(@rules, @leaf_tokens, visits)
+  Mending {
+    path: found.path,
+    repairs: repairs_of(@list, @lattice, found.path, mended.path),
+    mended,
+  }
+}
+
+// `mendings` were made from `ranked`. This replaces each whose path a plain search found at the
+// same cost.
+pub fn Mender.prefer_unrepaired(
+  self,
+  edit mendings: List<Mending>,
+  ranked: [Candidate],
+  plain: Found,
+) {
+  var ranks = Map<List<Int>, Int>()
+  for rank, each in ranked { ranks[each.path] = rank }
+
+  for each in plain.best {
+    rank = ranks.get(each.path) else continue
+    if each.cost == ranked[rank].cost { mendings[rank] = @mending_of(plain.derivations, each) }
+  }
 }
 
 // Lists the repairs that turn a path into these leaves. Each token is only skipped once a later one

@@ -1,5 +1,7 @@
-import uncertain { Choice, CostOverflow, Disagreement, Lattice, Price, Prices, RepairedReading }
-import ./helpers { digit, marks, repaired, skip, summaries, supply }
+import uncertain {
+  Choice, CostOverflow, Disagreement, Grammar, Lattice, Price, Prices, RepairedReading, Rule,
+}
+import ./helpers { bracketed_sums, digit, marks, repaired, skip, summaries, supply }
 
 fn smudges(price: Int) -> Prices { Prices { skips: [Price("smudge", price)] } }
 
@@ -98,4 +100,18 @@ test "a lattice is refused as it is with no prices" {
     Lattice { start: 0, end: 1, tokens: [digit(1, 1, "2")] },
     mixed,
   ) fails :not_forward(0)
+}
+
+test "a path that costs the same unrepaired comes unrepaired" {
+  grammar = Grammar("sum", bracketed_sums().rules + [Rule("term", "digit smudge", 10)])
+  expect summaries(marks("1 ."), smudges(10), grammar) == [(12, "[sum [term 1 .]]", [])]
+  expect summaries(marks("1 ."), smudges(9), grammar) == [(11, "[sum [term 1]]", [skip(1, 9)])]
+}
+
+test "an unrepaired path isn't refused because an equally cheap repair would overflow" {
+  grammar = Grammar("s", [Rule("s", "digit", 1), Rule("s", "digit t"), Rule("t", "smudge", 1)])
+
+  var lattice = marks("1 .")
+  (lattice.tokens[0].cost, lattice.tokens[1].cost) = (Int.max_value(), -5)
+  expect summaries(lattice, smudges(0), grammar) == [(Int.max_value() - 4, "[s 1 [t .]]", [])]
 }
