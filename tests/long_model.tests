@@ -3,10 +3,11 @@
 // ids, no context and no early exits, and it's checked against the model that lists every path.
 
 import random
-import uncertain { Grammar, Lattice, Rule, Token }
+import uncertain { Grammar, Lattice, Prices, Repairer, Rule, Token }
 import ./model {
   all_readings, expect_right_disagreements, has_negative_loop, lattice_of_size, random_rules,
 }
+import ./repair_model { expect_sound, random_prices, skip_price, with_supplies }
 
 // Paths with their costs, best first.
 type Ways = List<(Int, List<Int>)>
@@ -56,7 +57,24 @@ fn guess_of(token: Token) -> (Int, Int, Text, Text) {
   (token.from, token.to, token.kind, token.text)
 }
 
-fn best_readings(rules: [Rule], lattice: Lattice, count: Int) -> Ways {
+// Here a skipped token is one more symbol, which any other may take in on either side.
+fn with_repairs(rules: [Rule], prices: Prices) -> List<Rule> {
+  var all = with_supplies(rules, prices)
+  if prices.skips.is_empty() and prices.other_skips is none { return all }
+  for symbol in Set.of(rules.flat_map(rule => rule.body + [rule.head])) {
+    all.extend([Rule(symbol, "{symbol} skipped"), Rule(symbol, "skipped {symbol}")])
+  }
+
+  all
+}
+
+fn best_readings(
+  own_rules: [Rule],
+  lattice: Lattice,
+  count: Int,
+  prices: Prices = Prices {},
+) -> Ways {
+  rules = with_repairs(own_rules, prices)
   var table = Table { count }, seen = Set<(Int, Int, Text, Text)>()
   for index in List
       .filled_by(lattice.tokens.size, at => at)
@@ -64,6 +82,8 @@ fn best_readings(rules: [Rule], lattice: Lattice, count: Int) -> Ways {
     token = lattice.tokens[index]
     if seen.add(guess_of(token)) {
       _ = table.offer([token.kind], token.from, token.to, [(token.cost, [index])])
+      price = skip_price(prices, token.kind) else continue
+      _ = table.offer(["skipped"], token.from, token.to, [(token.cost + price, [index])])
     }
   }
 
@@ -146,4 +166,47 @@ test "the readings are the best, for 41 marks of arithmetic whose kinds are in d
   }
 
   expect full > 12
+}
+
+// Returns whether any reading was repaired.
+fn compare_repairs(rules: [Rule], prices: Prices, lattice: Lattice, count: Int) -> Bool {
+  if has_negative_loop(with_supplies(rules, prices)) { return false }
+  found = Repairer(Grammar("s", rules), prices).parse(lattice, count)
+  expect found.readings.map(reading => (reading.cost, reading.path))
+    == best_readings(rules, lattice, count, prices)
+  expect_sound(rules, prices, lattice, found)
+  found.readings.any(reading => not reading.repairs.is_empty())
+}
+
+test "the repaired readings are the best, for random grammars on 6 to 17 marks" {
+  set_time_limit(120s)
+  var repaired = 0
+  for seed in 0..200 {
+    var rng = random.new(seed)
+    (rules, prices) = (random_rules(edit rng), random_prices(edit rng, ["s", "u", "a", "b", "c"]))
+    lattice = lattice_of_size(edit rng, 6 + seed % 12)
+    if compare_repairs(rules, prices, lattice, 1 + rng.below(5)) { repaired += 1 }
+  }
+
+  expect repaired > 50
+}
+
+test "the repaired readings are the best, for 20 marks of damaged arithmetic" {
+  set_time_limit(120s)
+  kinds: List<Text> = ["digit", "digit", "+", "(", ")", "name", ",", "smudge"]
+  var repaired = 0
+  for seed in 0..100 {
+    var rng = random.new(seed), tokens = List<Token>()
+    for from in 0..20 {
+      for to in [from + 1, from + 1 + rng.below(2)] {
+        kind = kinds[rng.below(kinds.size)]
+        tokens.push(Token { from, to, kind, text: kind, cost: rng.below(4) })
+      }
+    }
+
+    prices = random_prices(edit rng, kinds)
+    if compare_repairs(calls, prices, Lattice { start: 0, end: 20, tokens }, 4) { repaired += 1 }
+  }
+
+  expect repaired > 15
 }

@@ -1,11 +1,11 @@
 // Compares the parser with a slow model that lists every path, and parses each one alone.
 
 import random
-import uncertain { CostOverflow, Grammar, GrammarError, Lattice, Parse, Rule, Token }
+import uncertain { CostOverflow, Disagreement, Grammar, GrammarError, Lattice, Parse, Rule, Token }
 
 fn same_guess(a: Token, b: Token) -> Bool { Token { ..a, cost: 0 } == Token { ..b, cost: 0 } }
 
-fn paths_from(lattice: Lattice, position: Int) -> List<List<Int>> {
+pub fn paths_from(lattice: Lattice, position: Int) -> List<List<Int>> {
   if position == lattice.end { return [[]] }
 
   var paths = List<List<Int>>()
@@ -68,7 +68,7 @@ fn settle(rules: [Rule], tokens: [Token]) -> Known? {
   none
 }
 
-fn path_cost(rules: [Rule], tokens: [Token]) -> Int? {
+pub fn path_cost(rules: [Rule], tokens: [Token]) -> Int? {
   known = settle(rules, tokens) else panic("a grammar with no negative loop settles")
   known.get(("s", 0, tokens.size))
 }
@@ -79,7 +79,7 @@ pub fn has_negative_loop(rules: [Rule]) -> Bool {
 }
 
 // Says whether rules can turn a symbol into a cheaper one of itself, with no other token.
-fn is_on_negative_loop(rules: [Rule], symbol: Str) -> Bool {
+pub fn is_on_negative_loop(rules: [Rule], symbol: Str) -> Bool {
   var known = Known()
   known[(symbol, 0, 1)] = 0
   for _ in 0..25 {
@@ -108,20 +108,21 @@ pub fn all_readings(rules: [Rule], lattice: Lattice) -> List<(Int, List<Int>)> {
 }
 
 pub fn expect_right_disagreements(lattice: Lattice, found: Parse) {
-  paths = found.readings.map(reading => reading.path)
+  expect_right_places(lattice, found.readings.map(reading => reading.path), found.disagreements)
+}
 
+pub fn expect_right_places(lattice: Lattice, paths: [List<Int>], places: [Disagreement]) {
   // The places cover exactly the tokens that some reading lacks.
   for path in paths {
     for index in path {
       token = lattice.tokens[index]
-      covering =
-        found.disagreements.count(place => place.from <= token.from and token.to <= place.to)
+      covering = places.count(place => place.from <= token.from and token.to <= place.to)
       expect covering == if paths.all(other => other.has(index)) { 0 } else { 1 }
     }
   }
 
-  expect found.disagreements.map(place => place.from).is_sorted()
-  for place in found.disagreements {
+  expect places.map(place => place.from).is_sorted()
+  for place in places {
     // No place could be cut in two.
     for position in place.from + 1..place.to {
       expect not paths.all(path => path.any(token => lattice.tokens[token].to == position))
