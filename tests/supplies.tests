@@ -52,3 +52,13 @@ test "a supply that takes a reading's cost past 64 bits is refused" {
     supplies: [Price("close", Int.max_value())],
   }) fails CostOverflow {}
 }
+
+test "a path comes unrepaired even if the chart first finds an equally cheap repair" {
+  // With the repair, t would also overflow if the digit is dear.
+  repaired_way = [Rule("s", "t", -5), Rule("t", "digit unit")]
+  grammar = Grammar("s", repaired_way + [Rule("s", "u"), Rule("u", "v"), Rule("v", "digit", -4)])
+  var lattice = marks("1")
+  lattice.tokens[0].cost = each(1, Int.max_value())
+  expect summaries(lattice, Prices { supplies: [Price("unit", 1)] }, grammar)
+    == [(lattice.tokens[0].cost - 4, "[s [u [v 1]]]", [])]
+}
