@@ -15,7 +15,8 @@ import ./src/promises {
 }
 import ./src/proofs/best { leaves_nothing_out }
 import ./src/readings
-import ./src/repairs { Mender, repaired_reading_of, skipped_cost }
+import ./src/repair_promises { is_allowed, is_negative, shows, total_cost }
+import ./src/repairs { Mender, Mending, repaired_reading_of }
 import ./src/rules
 import ./src/tables { Tables, tables_of }
 import ./src/tokens
@@ -174,10 +175,22 @@ pub type Repairer {
   // This has the grammar's rules, and then an empty one for each supply.
   with_supplies: Grammar,
 }
+  claim @list.is_for(@prices)
 
 // A supply counts as an empty rule at its price, so this fails wherever such a grammar would.
 pub fn Repairer.new(take grammar: Grammar, take all_prices: Prices) -> Repairer
     fails NegativePrice | GrammarError {
+  claim if succeeds {
+    result.grammar.start == old grammar.start
+      and result.grammar.rules == old grammar.rules
+      and result.prices == old all_prices
+  }
+
+  claim if fails NegativePrice(refusal) { is_negative(old all_prices, refusal.kind) }
+  claim every kind: Text? {
+    if is_negative(old all_prices, kind) { fails NegativePrice(_) }
+  }
+
   list = PriceList(all_prices)
   with_supplies = Grammar(grammar.start, grammar.rules + list.supply_rules())
   Repairer { grammar, prices: all_prices, list, with_supplies }
@@ -189,7 +202,38 @@ pub data RepairedParse { readings: List<RepairedReading>, disagreements: List<Di
 // the same unrepaired comes unrepaired.
 pub fn Repairer.parse(self, lattice: Lattice, count: Int) -> RepairedParse
     fails LatticeError | CostOverflow {
+  spec start = @grammar.start
+  spec own_rules = @grammar.rules
   require count >= 0
+  claim (fails :ends_before_start) == (lattice.end < lattice.start)
+  claim (fails LatticeError) == not runs_forward(lattice)
+  claim if fails :not_forward(at) {
+    lattice.tokens.get(at) is some(token) and token.to <= token.from
+  }
+
+  // The listed repairs are the whole story, and the costs are exact.
+  claim if succeeds {
+    every reading in result.readings {
+      any mending: Mending {
+        is_allowed(start, own_rules, @prices, lattice, mending)
+          and is_one_tree(mending.mended.tree)
+          and shows(own_rules, lattice, reading, mending)
+      }
+    }
+  }
+
+  claim if succeeds { result.readings.size <= count }
+  claim if succeeds {
+    every at, later in result.readings {
+      every earlier in result.readings[..at] {
+        earlier.cost <= later.cost and not same_guesses(lattice.tokens, earlier.path, later.path)
+      }
+    }
+  }
+
+  claim if succeeds {
+    are_right_disagreements(lattice, result.readings.map(each => each.path), result.disagreements)
+  }
 
   columns = tokens.columns_of(lattice)
   skip_prices = lattice.tokens.map(token => @list.skip_price(token.kind))
@@ -204,22 +248,31 @@ pub fn Repairer.parse(self, lattice: Lattice, count: Int) -> RepairedParse
     mender.prefer_unrepaired(edit mendings, found.best, plain)
   }
 
-  var best = List<RepairedReading>()
+  if mendings.size > count or not audit.is_ranked(lattice.tokens, found.best) {
+    panic("the parser's readings are too many, repeated or out of order")
+  }
+
+  var best = List<RepairedReading>(), has_overflow = false
   for at, mending in mendings {
+    invariant every done in 0..at {
+      is_allowed(start, own_rules, @prices, lattice, mendings[done])
+        and is_one_tree(mendings[done].mended.tree)
+        and total_cost(own_rules, lattice, mendings[done]) == found.best[done].cost
+    }
+
+    invariant has_overflow
+      or (best.size == at
+        and every done, reading in best { shows(own_rules, lattice, reading, mendings[done]) })
+
     total = found.best[at].cost
-    tree_cost = total - skipped_cost(lattice, mending.repairs)
-    match audit.judge_tree(
-      @grammar.start, @grammar.rules, mender.leaf_tokens, mending.mended, tree_cost,
-    ) {
-      :sound => {
-        cost = Int.of(total) else fail CostOverflow {}
-        best.push(repaired_reading_of(mending, lattice.tokens.size, cost))
-      }
-      :overflows => fail CostOverflow {}
+    match audit.judge_mending(@grammar.start, mender, mending, total) {
+      :sound => best.push(repaired_reading_of(lattice, mending, Int(total)))
+      :overflows => has_overflow = true
       :broken => panic("the parser made a reading that breaks its promises")
     }
   }
 
+  if has_overflow { fail CostOverflow {} }
   places = disagreements.disagreements_of(lattice, best.map(each => each.path))
   RepairedParse { readings: best, disagreements: places }
 }

@@ -7,7 +7,10 @@ import ./promises {
   leaves_of_children, node_cost, node_fits, overflows, rule_costs_of_children, runs_between,
   same_guesses, times_a_child, token_costs,
 }
+import ./proofs/mendings { costs_add_up }
 import ./readings { Node, Reading }
+import ./repair_promises { mending_overflows, total_cost }
+import ./repairs { Mender, Mending, skipped_cost }
 import ./rules { Rule }
 import ./tokens { Lattice, Token }
 
@@ -40,8 +43,33 @@ pub fn judge(
   judge_tree(start, rules, lattice.tokens, reading, total)
 }
 
+// The repairs are known to give the tree's leaves, so this checks the rest.
+pub fn judge_mending(start: Str, mender: Mender, mending: Mending, total: i128) -> Verdict {
+  proved require mender.has_mended(mending.path, mending)
+  claim if result is not :broken {
+    is_unbroken(mender.lattice, mending.path)
+      and fits_grammar(start, mender.rules, mending.tokens, mending.mended)
+      and is_one_tree(mending.mended.tree)
+      and total_cost(mender.rules, mender.lattice, mending) == total
+  }
+
+  claim if result is :sound {
+    has_exact_nodes(mender.rules, mending.tokens, mending.mended)
+      and Int.min_value() <= total <= Int.max_value()
+  }
+
+  claim if result is :overflows { mending_overflows(mender.rules, mender.lattice, mending) }
+
+  Mender { rules, lattice, leaf_tokens, .. } = mender
+  Mending { path, repairs, mended, .. } = mending
+  if not connects(lattice, path) { return :broken }
+  proof costs_add_up(lattice, leaf_tokens, path, repairs, mended.path, true)
+  verdict = judge_tree(start, rules, leaf_tokens, mended, total - skipped_cost(lattice, repairs))
+  if verdict is :sound and Int.of(total) is none { :overflows } else { verdict }
+}
+
 // This doesn't ask whether the leaves are an unbroken path.
-pub fn judge_tree(
+fn judge_tree(
   start: Str,
   rules: [Rule],
   tokens: [Token],

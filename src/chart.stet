@@ -11,10 +11,13 @@ import ./proofs/best { has_every_root, has_path }
 import ./proofs/enough {
   covers_lift, covers_pair, enough_for_lift, enough_for_pair, joined, lifted, way_of,
 }
-import ./proofs/history { Column, Half, History, completed, has_roots, right_of, token_item }
+import ./proofs/history {
+  Column, Half, History, completed, has_empty_roots, has_roots, right_of, token_item,
+}
+import ./proofs/pieces { Scene }
 import ./proofs/routes { path_of }
 import ./shortlist { Match, Ranking, Way, accounts_for, follows, loses_nothing }
-import ./skips { Input, Skips }
+import ./skips { Input, Skips, holds_pieces }
 import ./spans { Item, OpenSpans, Span, is_valid_span, keeps_span, span_holds, spans_hold }
 import ./tables { Lift, Pair, Tables }
 import ./tokens { Columns, Token }
@@ -74,7 +77,7 @@ pub fn find_best(
   skip_prices: [Int?] = [],
 ) -> Found {
   proved require context.is_for(tables)
-  claim has_every_root(result, tables, tokens, columns, count)
+  claim has_every_root(result, Scene { tables, tokens, columns, prices: skip_prices }, count)
 
   var capacity = first_capacity
   while capacity <= count / growth {
@@ -98,7 +101,7 @@ fn find_up_to(
   skip_prices: [Int?],
 ) -> Found {
   proved require context.is_for(tables)
-  claim has_every_root(result, tables, tokens, columns, count)
+  claim has_every_root(result, Scene { tables, tokens, columns, prices: skip_prices }, count)
 
   spec history = History { capacity: count }
   if count <= 0 {
@@ -162,6 +165,7 @@ fn Chart.fill(
   columns: Columns,
   skip_prices: [Int?],
 ) -> List<Match> {
+  spec scene = Scene { tables: old @tables, tokens, columns, prices: skip_prices }
   proved require context.is_for(@tables)
     and @agrees_with(@history)
     and @expected.is_empty()
@@ -169,9 +173,10 @@ fn Chart.fill(
   claim @history.is_complete(@tables, tokens, columns) and @ranking.is_valid(result)
   claim @ranking.capacity == old @ranking.capacity
     and has_roots(@history, @tables, result, @ranking.capacity)
+  claim @history.has_pieces(scene) and has_empty_roots(scene, result, @ranking.capacity)
 
   kinds = tokens.map(token => @tables.names.get(token.kind))
-  input = Input { tokens, columns, kinds, prices: skip_prices }
+  input = Input { tables: @tables, tokens, columns, prices: skip_prices }
   var matches = List<Match>(), skips = Skips.new()
   for column in 0..columns.arriving.size {
     invariant @agrees_with(@history) and @expected.size == column
@@ -179,9 +184,14 @@ fn Chart.fill(
     invariant @tables.start >= @tables.head_count
       or if column == 0 { @needed.has(@tables.start) } else { @history.expects(0, @tables.start) }
     invariant column < columns.arriving.size or @history.ends(column - 1, @tables.start)
+    invariant @ranking.capacity == old @ranking.capacity and @ranking.is_valid(matches)
+    invariant has_roots(@history, @tables, matches, @ranking.capacity)
+    invariant skips.is_valid(@ranking) and skips.has_reached(scene, @ranking.capacity, column)
+    invariant @history.has_pieces(scene)
 
     if skips.arrive(column) is some(spans) { @open = spans }
     @scan(tokens, kinds, columns, column)
+    prove holds_pieces(@open, scene, @ranking.capacity, column)
     skips.leave(edit @ranking, input, column, @open)
     lookahead = lookahead_at(context, kinds, columns, column)
     matches = @finish_column(context, lookahead)
@@ -211,6 +221,7 @@ fn lookahead_at(context: Context, kinds: [Size?], columns: Columns, column: Int)
 fn Chart.scan(edit self, tokens: [Token], kinds: [Size?], columns: Columns, column: Int) {
   proved require are_kinds(kinds, @tables, tokens)
   claim follows(@ranking, old @ranking)
+    and keeps_open(old @open, @open, @ranking.capacity, columns.arriving.size)
   claim every at, edge in columns.edges {
     if edge.to == column and token_item(@tables, tokens, columns, at) is some(item) {
       @open.holds(@ranking.capacity, item)
@@ -219,6 +230,7 @@ fn Chart.scan(edit self, tokens: [Token], kinds: [Size?], columns: Columns, colu
 
   for done, at in columns.arriving[column] {
     invariant follows(@ranking, old @ranking)
+      and keeps_open(old @open, @open, @ranking.capacity, columns.arriving.size)
     invariant every each in columns.arriving[column][..done] {
       if token_item(@tables, tokens, columns, each) is some(item) {
         @open.holds(@ranking.capacity, item)
@@ -241,7 +253,7 @@ fn Chart.finish_column(edit self, context: Context, lookahead: Lookahead) -> Lis
   proved require context.is_for(@tables)
     and lookahead.follows_steps(@tables)
     and @agrees_with(@history)
-  claim @agrees_with(@history) and @history.capacity == old @history.capacity
+  claim @agrees_with(@history) and follows(@ranking, old @ranking)
   claim @history.columns.size == column + 1
     and identical(@history.columns[..column], old @history.columns)
   claim identical(@history.columns[column].lookahead, lookahead)
@@ -269,9 +281,7 @@ fn Chart.finish_column(edit self, context: Context, lookahead: Lookahead) -> Lis
 // Finishes every span that ends at the current column, and returns the start symbol's matches from
 // the first column to that one.
 fn Chart.finish_spans(edit self, lookahead: Lookahead) -> List<Match> {
-  claim @ranking.capacity == old @ranking.capacity
-    and @ranking.is_valid(result)
-    and @open.spans.is_empty()
+  claim follows(@ranking, old @ranking) and @ranking.is_valid(result) and @open.spans.is_empty()
   claim keeps_waiting(old self, self) and @has_used_finished(old self, lookahead)
   claim every way: Way {
     if spans_hold(@finished, @ranking.capacity, Item { origin: 0, symbol: @tables.start, way }) {
@@ -282,7 +292,7 @@ fn Chart.finish_spans(edit self, lookahead: Lookahead) -> List<Match> {
   @finished = proof_only(SpecMap<Int, Span>())
   var from_start = List<Match>()
   loop {
-    invariant @ranking.is_valid(from_start) and @ranking.capacity == old @ranking.capacity
+    invariant @ranking.is_valid(from_start) and follows(@ranking, old @ranking)
     invariant keeps_waiting(old self, self) and @has_used_finished(old self, lookahead)
     invariant every done, _ in @finished {
       every origin, _ in @open.spans { origin < done }

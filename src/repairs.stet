@@ -4,8 +4,11 @@
 import ./chart { Candidate, Found }
 import ./derivations { Derivations }
 import ./outline { Outline }
-import ./prices { PriceList }
+import ./prices { PriceList, Prices }
+import ./promises { has_exact_nodes }
+import ./proofs/mendings { skip_costs }
 import ./readings { Reading, Visit, reading_of, visits_of }
+import ./repair_promises { end_of_path, gives, is_priced, kept_among, runs_over, shows, total_cost }
 import ./rules { Rule }
 import ./tokens { Lattice, Token }
 
@@ -46,17 +49,48 @@ pub fn RepairedReading.tree_text(self, lattice: Lattice) -> Text {
   outline.text
 }
 
-// A path, some repairs, and a plain reading of what they turn it into. That reading's tokens are a
-// Mender's `leaf_tokens`.
-pub data Mending { path: List<Int>, repairs: List<Repair>, mended: Reading }
+// A path, some repairs, and a plain reading of what they turn it into. That reading's `tokens` are
+// the lattice's, followed by some that stand for supplies.
+pub data Mending {
+  path: List<Int>,
+  repairs: List<Repair>,
+  mended: Reading,
+  tokens: ProofOnly<List<Token>>,
+}
 
 // Works out the repairs for the paths of one lattice. `leaf_tokens` has the lattice's tokens, and
 // then one for each supply in the price list.
-pub data Mender {
-  rules: [Rule],
-  list: read PriceList,
-  lattice: read Lattice,
-  leaf_tokens: List<Token>,
+pub type Mender {
+  pub readonly rules: [Rule],
+  pub readonly list: read PriceList,
+  pub readonly lattice: read Lattice,
+  pub readonly leaf_tokens: List<Token>,
+}
+  claim @lattice.tokens.is_prefix_of(@leaf_tokens)
+    and @leaf_tokens.size == @lattice.tokens.size + @list.supplies.size
+  claim every at, price in @list.supplies {
+    @leaf_tokens[@lattice.tokens.size + at].kind == price.kind
+      and @leaf_tokens[@lattice.tokens.size + at].cost == price.amount
+  }
+
+// The mending's repairs are priced, and turn this path into its leaves.
+pub spec fn Mender.has_mended(self, path: [Int], mending: Mending) -> Bool {
+  mending.path == path
+    and mending.tokens == @leaf_tokens
+    and gives(@lattice, @leaf_tokens, path, mending.repairs, mending.mended.path, true)
+    and @are_priced(mending.repairs)
+}
+
+pub spec fn Mender.have_mended(self, ranked: [Candidate], mendings: [Mending]) -> Bool {
+  mendings.size == ranked.size and every at, each in ranked { @has_mended(each.path, mendings[at]) }
+}
+
+spec fn Mender.are_priced(self, repairs: [Repair]) -> Bool {
+  every prices: Prices {
+    if @list.is_for(prices) {
+      every repair in repairs { is_priced(prices, @lattice, repair) }
+    }
+  }
 }
 
 pub fn Mender.new(rules: [Rule], list: PriceList, lattice: Lattice) -> Mender {
@@ -69,6 +103,8 @@ pub fn Mender.new(rules: [Rule], list: PriceList, lattice: Lattice) -> Mender {
 
 // The chart has an empty rule for each supply, after the grammar's own. Here those become leaves.
 pub fn Mender.mending_of(self, derivations: Derivations, found: Candidate) -> Mending {
+  claim @has_mended(found.path, result)
+
   visits = visits_of(derivations, found.derivation).map(visit => match visit {
     :rule(index) if index >= @rules.size => Visit.token(@lattice.tokens.size + index - @rules.size)
     else => visit
@@ -77,8 +113,9 @@ pub fn Mender.mending_of(self, derivations: Derivations, found: Candidate) -> Me
   mended = reading_of(@rules, @leaf_tokens, visits)
   Mending {
     path: found.path,
-    repairs: repairs_of(@list, @lattice, found.path, mended.path),
+    repairs: @repairs_of(found.path, mended.path),
     mended,
+    tokens: proof_only(@leaf_tokens),
   }
 }
 
@@ -90,10 +127,19 @@ pub fn Mender.prefer_unrepaired(
   ranked: [Candidate],
   plain: Found,
 ) {
+  proved require @have_mended(ranked, mendings)
+  claim @have_mended(ranked, mendings)
+
   var ranks = Map<List<Int>, Int>()
-  for rank, each in ranked { ranks[each.path] = rank }
+  for rank, each in ranked {
+    invariant every path, at in ranks { ranked.get(at)?.path == path }
+
+    ranks[each.path] = rank
+  }
 
   for each in plain.best {
+    invariant @have_mended(ranked, mendings)
+
     rank = ranks.get(each.path) else continue
     if each.cost == ranked[rank].cost { mendings[rank] = @mending_of(plain.derivations, each) }
   }
@@ -101,48 +147,78 @@ pub fn Mender.prefer_unrepaired(
 
 // Lists the repairs that turn a path into these leaves. Each token is only skipped once a later one
 // is known to be kept, which puts it after the supplies.
-fn repairs_of(list: PriceList, lattice: Lattice, path: [Int], leaves: [Int]) -> List<Repair> {
-  var repairs = List<Repair>(), next = 0, position = lattice.start
-  for leaf in leaves {
-    if leaf >= lattice.tokens.size {
-      price = list.supplies[leaf - lattice.tokens.size]
+fn Mender.repairs_of(self, path: [Int], leaves: [Int]) -> List<Repair> {
+  claim gives(@lattice, @leaf_tokens, path, result, leaves, true) and @are_priced(result)
+
+  var repairs = List<Repair>(), next = 0, position = @lattice.start
+  for at, leaf in leaves {
+    invariant 0 <= next <= path.size and position == end_of_path(@lattice, path[..next])
+    invariant gives(@lattice, @leaf_tokens, path[..next], repairs, leaves[..at], false)
+    invariant @are_priced(repairs)
+
+    if leaf >= @lattice.tokens.size {
+      price = @list.supplies[leaf - @lattice.tokens.size]
       repairs.push(Repair { fix: :supply(price.kind, position), price: price.amount })
       continue
     }
 
     while path[next] != leaf {
-      repairs.push(skip_of(list, lattice, path[next]))
+      invariant 0 <= next <= path.size
+      invariant gives(@lattice, @leaf_tokens, path[..next], repairs, leaves[..at], true)
+      invariant @are_priced(repairs)
+
+      repairs.push(@skip_of(path[next]))
       next += 1
     }
 
     next += 1
-    position = lattice.tokens[leaf].to
+    position = @lattice.tokens[leaf].to
   }
 
-  for token in path[next..] { repairs.push(skip_of(list, lattice, token)) }
+  for at in next..path.size {
+    invariant gives(@lattice, @leaf_tokens, path[..at], repairs, leaves, true)
+      and @are_priced(repairs)
+
+    repairs.push(@skip_of(path[at]))
+  }
 
   repairs
 }
 
-fn skip_of(list: PriceList, lattice: Lattice, token: Int) -> Repair {
-  price = list.skip_price(lattice.tokens[token].kind) else panic("a skipped token has a price")
+fn Mender.skip_of(self, token: Int) -> Repair {
+  claim result.fix == :skip(token) and @are_priced([result])
+
+  price = @list.skip_price(@lattice.tokens[token].kind) else panic("a skipped token has a price")
   Repair { fix: :skip(token), price }
 }
 
 // What the skipped tokens and their prices add to the cost of a reading's tree.
 pub fn skipped_cost(lattice: Lattice, repairs: [Repair]) -> i128 {
-  repairs.sum(repair => match repair.fix {
-    :skip(token) => i128(lattice.tokens[token].cost) + repair.price
-    :supply(_, _) => 0
-  })
+  claim result == skip_costs(lattice, repairs)
+
+  var cost = i128(0)
+  for at, repair in repairs {
+    invariant cost == skip_costs(lattice, repairs[..at])
+
+    if repair.fix is :skip(token) { cost += i128(lattice.tokens[token].cost) + repair.price }
+  }
+
+  cost
 }
 
-pub fn repaired_reading_of(mending: Mending, token_count: Int, cost: Int) -> RepairedReading {
-  Mending { path, repairs, mended } = mending
-  places = places_of(path, mended.path, token_count)
+pub fn repaired_reading_of(lattice: Lattice, mending: Mending, cost: Int) -> RepairedReading {
+  claim every rules: List<Rule> {
+    if has_exact_nodes(rules, mending.tokens, mending.mended)
+        and cost == total_cost(rules, lattice, mending) {
+      shows(rules, lattice, result, mending)
+    }
+  }
+
+  Mending { path, repairs, mended, .. } = mending
+  places = places_of(lattice, path, mended.path)
   tree = mended.tree.map(node => {
     source: RepairedSource = match node.source {
-      :leaf(leaf) if leaf < token_count => :kept(leaf)
+      :leaf(leaf) if leaf < lattice.tokens.size => :kept(leaf)
       :leaf(_) => :supplied
       :branch(rule, children) => :branch(rule, children)
     }
@@ -158,23 +234,48 @@ pub fn repaired_reading_of(mending: Mending, token_count: Int, cost: Int) -> Rep
 // before each leaf, and last how many are kept in all.
 type Places { in_path: List<Int>, kept_before: List<Int> }
 
-fn places_of(path: [Int], leaves: [Int], token_count: Int) -> Places {
-  var in_path = List<Int>(), kept_before: List<Int> = [0], next = 0
-  for leaf in leaves {
-    if leaf < token_count {
+spec fn Places.is_for(self, lattice: Lattice, path: [Int], leaves: [Int]) -> Bool {
+  kept = kept_among(lattice, leaves)
+  @in_path.size == kept.size
+    and (every at, place in @in_path {
+      path.get(place) == kept[at] and every earlier in 0..at { @in_path[earlier] < place }
+    })
+    and @kept_before.size == leaves.size + 1
+    and every at, count in @kept_before { count == kept_among(lattice, leaves[..at]).size }
+}
+
+fn places_of(lattice: Lattice, path: [Int], leaves: [Int]) -> Places {
+  claim result.is_for(lattice, path, leaves)
+
+  var places = Places { in_path: [], kept_before: [0] }, next = 0
+  for at, leaf in leaves {
+    invariant places.is_for(lattice, path, leaves[..at])
+    invariant every place in places.in_path { place < next }
+
+    if leaf < lattice.tokens.size {
       next += path[next..].find(leaf) else panic("a kept token is on the path")
-      in_path.push(next)
+      places.in_path.push(next)
       next += 1
     }
 
-    kept_before.push(in_path.size)
+    places.kept_before.push(places.in_path.size)
   }
 
-  Places { in_path, kept_before }
+  places
 }
 
 // Turns a range of the leaves into the range of the path from its first kept token to its last.
 fn Places.stretch_of(self, first_leaf: Int, end_leaf: Int) -> (Int, Int) {
+  claim every lattice: Lattice {
+    every path: List<Int> {
+      every leaves: List<Int> {
+        if @is_for(lattice, path, leaves) and 0 <= first_leaf <= end_leaf <= leaves.size {
+          runs_over(path, result.0, result.1, kept_among(lattice, leaves[first_leaf..end_leaf]))
+        }
+      }
+    }
+  }
+
   (first, end) = (@kept_before[first_leaf], @kept_before[end_leaf])
   after_last = if end == 0 { 0 } else { @in_path[end - 1] + 1 }
   (if first == end { after_last } else { @in_path[first] }, after_last)

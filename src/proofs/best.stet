@@ -9,31 +9,32 @@ import ../spans { Item }
 import ../tables { Tables }
 import ../tokens { Columns, Lattice, Token }
 import ./phrases { Phrase, Run, has_every_node }
+import ./pieces { Scene }
 import ./routes { has_route, path_of }
 
-// The candidates account for every way that the start symbol was matched over the whole lattice.
-pub spec fn has_every_root(
-  found: Found,
-  tables: Tables,
-  tokens: [Token],
-  columns: Columns,
-  count: Int,
-) -> Bool {
+// The candidates account for every way that the start symbol was matched over the whole lattice,
+// or can be empty with every token skipped.
+pub spec fn has_every_root(found: Found, scene: Scene, count: Int) -> Bool {
+  Scene { tables, tokens, columns, .. } = scene
   if count <= 0 { return found.best.size == 0 }
   if columns.arriving.size == 1 {
     cost = tables.empties.cost_of(tables.start) else return true
     return has_path(found.best, count, [], cost)
   }
 
-  found.history.is_complete(tables, tokens, columns) and every way: Way {
-    if found.history.holds(columns.arriving.size - 1, Item {
-      origin: 0,
-      symbol: tables.start,
-      way,
-    }) {
-      has_path(found.best, count, path_of(columns, way.edges), way.cost)
+  last = columns.arriving.size - 1
+  found.history.is_complete(tables, tokens, columns)
+    and found.history.has_pieces(scene)
+    and (every way: Way {
+      if found.history.holds(last, Item { origin: 0, symbol: tables.start, way }) {
+        has_path(found.best, count, path_of(columns, way.edges), way.cost)
+      }
+    })
+    and every way: Way {
+      if scene.is_lead(last, way) and tables.empties.cost_of(tables.start) is some(cost) {
+        has_path(found.best, count, path_of(columns, way.edges), way.cost + cost)
+      }
     }
-  }
 }
 
 pub spec fn has_path(best: [Candidate], count: Int, path: [Int], cost: Int) -> Bool {
@@ -53,7 +54,11 @@ pub proof fn leaves_nothing_out(
   rival: Reading,
 ) {
   require tables.is_for(start, rules), runs_forward(lattice), columns.is_for(lattice), count >= 0
-  require has_every_root(found, tables, lattice.tokens, columns, count),
+  require has_every_root(
+    found,
+    Scene { tables, tokens: lattice.tokens, columns, prices: [] },
+    count,
+  ),
     readings.size == found.best.size
   require every at, reading in readings {
     reading.path == found.best[at].path

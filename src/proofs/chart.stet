@@ -3,7 +3,7 @@
 part of chart
 
 // A shortlist is still valid, and has lost nothing.
-pub spec fn improves(was: Ranking, before: [Match], ranking: Ranking, after: [Match]) -> Bool {
+spec fn improves(was: Ranking, before: [Match], ranking: Ranking, after: [Match]) -> Bool {
   follows(ranking, was)
     and ranking.is_valid(after)
     and loses_nothing(before, after, ranking.capacity)

@@ -8,6 +8,7 @@ import ../spans { Item, Span, spans_hold }
 import ../tables { Pair, Tables }
 import ../tokens { Columns, Token }
 import ./enough { joined, lifted }
+import ./pieces { Scene }
 
 // The spans that end at a column, by origin, with what may come next and which rules may start.
 pub spec data Column { spans: SpecMap<Int, Span>, lookahead: Lookahead, heads: BitSet }
@@ -128,6 +129,15 @@ pub spec fn token_item(tables: Tables, tokens: [Token], columns: Columns, at: In
   }
 }
 
+// Each token was also matched with its skips, as far as the history goes.
+pub spec fn History.has_pieces(self, scene: Scene) -> Bool {
+  every to in 0..@columns.size {
+    every item: Item {
+      if scene.is_piece(to, item) { @holds(to, item) }
+    }
+  }
+}
+
 // The chart went through the whole lattice, looking for the start symbol.
 pub spec fn History.is_complete(self, tables: Tables, tokens: [Token], columns: Columns) -> Bool {
   @columns.size == columns.arriving.size
@@ -142,6 +152,16 @@ pub spec fn has_roots(history: History, tables: Tables, roots: [Match], capacity
   every way: Way {
     if history.holds(history.columns.size - 1, Item { origin: 0, symbol: tables.start, way }) {
       accounts_for(roots, capacity, way)
+    }
+  }
+}
+
+// It also accounts for each way to skip every token, if the start symbol can be empty.
+pub spec fn has_empty_roots(scene: Scene, roots: [Match], capacity: Int) -> Bool {
+  cost = scene.tables.empties.cost_of(scene.tables.start) else return true
+  every way: Way {
+    if scene.is_lead(scene.columns.arriving.size - 1, way) {
+      accounts_for(roots, capacity, lifted(way, cost))
     }
   }
 }

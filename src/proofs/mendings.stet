@@ -1,0 +1,43 @@
+// Why a repaired reading's cost is its tree's plus its skips'.
+
+import ../promises { token_costs }
+import ../repair_promises { but_last, gives }
+import ../repairs { Repair }
+import ../tokens { Lattice, Token }
+
+pub spec fn skip_costs(lattice: Lattice, repairs: [Repair]) -> Int {
+  repairs.sum(repair => match repair.fix {
+    :skip(token) => (lattice.tokens.get(token)?.cost else 0) + repair.price
+    :supply(_, _) => 0
+  })
+}
+
+// Each token is paid for as a leaf or as a skip, and so is each repair.
+pub proof fn costs_add_up(
+  lattice: Lattice,
+  tokens: [Token],
+  path: [Int],
+  repairs: [Repair],
+  leaves: [Int],
+  may_end_in_skip: Bool,
+) {
+  require lattice.tokens.is_prefix_of(tokens),
+    every token in path { 0 <= token < lattice.tokens.size }
+  require gives(lattice, tokens, path, repairs, leaves, may_end_in_skip)
+  claim token_costs(lattice.tokens, path) + repairs.sum(repair => repair.price)
+    == token_costs(tokens, leaves) + skip_costs(lattice, repairs)
+  decreases path.size + repairs.size
+
+  if path.last() is some(token)
+      and leaves.last() == token
+      and gives(lattice, tokens, but_last(path), repairs, but_last(leaves), true) {
+    costs_add_up(lattice, tokens, but_last(path), repairs, but_last(leaves), true)
+    return
+  }
+
+  repair = repairs.last() else return
+  match repair.fix {
+    :skip(_) => costs_add_up(lattice, tokens, but_last(path), but_last(repairs), leaves, true)
+    :supply(_, _) => costs_add_up(lattice, tokens, path, but_last(repairs), but_last(leaves), false)
+  }
+}
