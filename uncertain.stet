@@ -13,9 +13,14 @@ import ./src/promises {
   has_exact_nodes, is_one_tree, is_returned_or_outranked, is_unbroken, overflows, runs_forward,
   same_guesses,
 }
-import ./src/proofs/best { leaves_nothing_out }
+import ./src/proofs/best { has_guesses, leaves_nothing_out }
+import ./src/proofs/pieces { Scene }
+import ./src/proofs/rivals { has_supplies, leaves_no_repair_out }
 import ./src/readings
-import ./src/repair_promises { is_allowed, is_negative, shows, total_cost }
+import ./src/repair_promises {
+  are_cheapest_mendings, is_allowed, is_matched_or_outranked, is_negative, mending_overflows, shows,
+  total_cost,
+}
 import ./src/repairs { Mender, Mending, repaired_reading_of }
 import ./src/rules
 import ./src/tables { Tables, tables_of }
@@ -176,6 +181,8 @@ pub type Repairer {
   with_supplies: Grammar,
 }
   claim @list.is_for(@prices)
+  claim @with_supplies.start == @grammar.start
+    and has_supplies(@with_supplies.rules, @grammar.rules, @prices)
 
 // A supply counts as an empty rule at its price, so this fails wherever such a grammar would.
 pub fn Repairer.new(take grammar: Grammar, take all_prices: Prices) -> Repairer
@@ -211,6 +218,13 @@ pub fn Repairer.parse(self, lattice: Lattice, count: Int) -> RepairedParse
     lattice.tokens.get(at) is some(token) and token.to <= token.from
   }
 
+  claim if fails CostOverflow(_) {
+    any cheapest: List<Mending> {
+      are_cheapest_mendings(start, own_rules, @prices, lattice, cheapest, count)
+        and any mending in cheapest { mending_overflows(own_rules, lattice, mending) }
+    }
+  }
+
   // The listed repairs are the whole story, and the costs are exact.
   claim if succeeds {
     every reading in result.readings {
@@ -218,6 +232,21 @@ pub fn Repairer.parse(self, lattice: Lattice, count: Int) -> RepairedParse
         is_allowed(start, own_rules, @prices, lattice, mending)
           and is_one_tree(mending.mended.tree)
           and shows(own_rules, lattice, reading, mending)
+      }
+    }
+  }
+
+  // No cheaper reading is left out. A rival is any path, with any priced repairs or with none.
+  claim if succeeds {
+    every rival: Mending {
+      if is_allowed(start, own_rules, @prices, lattice, rival) {
+        is_matched_or_outranked(
+          lattice,
+          result.readings,
+          count,
+          rival.path,
+          total_cost(own_rules, lattice, rival),
+        )
       }
     }
   }
@@ -260,6 +289,8 @@ pub fn Repairer.parse(self, lattice: Lattice, count: Int) -> RepairedParse
         and total_cost(own_rules, lattice, mendings[done]) == found.best[done].cost
     }
 
+    invariant not has_overflow
+      or any done in mendings { mending_overflows(own_rules, lattice, done) }
     invariant has_overflow
       or (best.size == at
         and every done, reading in best { shows(own_rules, lattice, reading, mendings[done]) })
@@ -272,7 +303,26 @@ pub fn Repairer.parse(self, lattice: Lattice, count: Int) -> RepairedParse
     }
   }
 
+  spec scene = Scene { tables, tokens: lattice.tokens, columns, prices: skip_prices }
+  prove every rival: Mending {
+    if is_allowed(start, own_rules, @prices, lattice, rival) {
+      has_guesses(
+        lattice.tokens,
+        found.best,
+        count,
+        rival.path,
+        total_cost(own_rules, lattice, rival),
+      )
+    }
+  } by {
+    leaves_no_repair_out(
+      start, own_rules, @with_supplies.rules, @prices, lattice, scene, count, found, rival,
+    )
+  }
+
+  prove are_cheapest_mendings(start, own_rules, @prices, lattice, mendings, count)
   if has_overflow { fail CostOverflow {} }
+  prove every at, each in found.best { best[at].path == each.path and best[at].cost == each.cost }
   places = disagreements.disagreements_of(lattice, best.map(each => each.path))
   RepairedParse { readings: best, disagreements: places }
 }

@@ -3,7 +3,8 @@
 
 import ./prices { Price, Prices }
 import ./promises {
-  end_of, fits_grammar, is_unbroken, leaves, node_cost, overflows, rule_costs, token_costs,
+  end_of, fits_grammar, is_one_tree, is_unbroken, leaves, node_cost, overflows, rule_costs,
+  same_guesses, token_costs,
 }
 import ./readings { Source }
 import ./repairs { Mending, Repair, RepairedReading, RepairedSource }
@@ -101,6 +102,50 @@ pub spec fn total_cost(rules: [Rule], lattice: Lattice, mending: Mending) -> Int
   token_costs(lattice.tokens, mending.path)
     + mending.repairs.sum(repair => repair.price)
     + rule_costs(rules, mending.mended.tree, mending.mended.tree.size - 1)
+}
+
+// These would be a right answer, if a cost could be of any size.
+pub spec fn are_cheapest_mendings(
+  start: Str,
+  rules: [Rule],
+  prices: Prices,
+  lattice: Lattice,
+  mendings: [Mending],
+  count: Int,
+) -> Bool {
+  mendings.size <= count
+    and (every at, mending in mendings {
+      is_allowed(start, rules, prices, lattice, mending)
+        and is_one_tree(mending.mended.tree)
+        and every earlier in mendings[..at] {
+          not same_guesses(lattice.tokens, earlier.path, mending.path)
+        }
+    })
+    and every rival: Mending {
+      if is_allowed(start, rules, prices, lattice, rival) {
+        (any each in mendings {
+          same_guesses(lattice.tokens, each.path, rival.path)
+            and total_cost(rules, lattice, each) <= total_cost(rules, lattice, rival)
+        })
+          or (mendings.size == count and every each in mendings {
+            total_cost(rules, lattice, each) <= total_cost(rules, lattice, rival)
+          })
+      }
+    }
+}
+
+// The path is among the readings at this cost or less, or there are `count` of them and none costs
+// more.
+pub spec fn is_matched_or_outranked(
+  lattice: Lattice,
+  readings: [RepairedReading],
+  count: Int,
+  path: [Int],
+  cost: Int,
+) -> Bool {
+  (any reading in readings {
+    same_guesses(lattice.tokens, reading.path, path) and reading.cost <= cost
+  }) or (readings.size == count and every reading in readings { reading.cost <= cost })
 }
 
 // The total doesn't fit in 64 bits, or a node's cost doesn't.

@@ -1,9 +1,7 @@
 // Why a chart whose history is closed has every phrase that a reading could use. It goes up a tree
 // one step at a time. The context may have pruned a phrase, but only if nothing above it is wanted.
 
-import ../promises {
-  leaves, leaves_of_children, node_fits, rule_costs, rule_costs_of_children, token_costs,
-}
+import ../promises { leaves, leaves_of_children, node_fits, rule_costs, rule_costs_of_children }
 import ../readings { Node }
 import ../rules { Rule }
 import ../shortlist { Way }
@@ -13,10 +11,18 @@ import ../tables { Tables, has_lift, has_pair, is_indexed }
 import ../tokens { Columns, Token, stands_for }
 import ./enough { joined, lifted }
 import ./history { Half, History, completed, right_of, token_item }
-import ./routes { edge_for, from_of, is_route, route_of, route_splits, runs_on, to_of }
+import ./routes { edge_for, from_of, is_route, route_splits, runs_on, to_of }
+import ./ways { along, along_both, way_at }
 
-// One call of the parser. A lattice with a single column needs no chart.
-pub spec data Run { tables: Tables, tokens: List<Token>, columns: Columns, history: History }
+// One call of the parser. A lattice with a single column needs no chart. `ways` has the way
+// that each leaf of a rival's tree is matched.
+pub spec data Run {
+  tables: Tables,
+  tokens: List<Token>,
+  columns: Columns,
+  history: History,
+  ways: List<Way>,
+}
 
 pub spec fn Run.is_complete(self) -> Bool {
   @columns.arriving.size == 1 or @history.is_complete(@tables, @tokens, @columns)
@@ -33,7 +39,7 @@ pub spec fn Run.has(self, phrase: Phrase) -> Bool {
   if not is_route(@columns, way.edges) { return true }
 
   (from, to) = (from_of(@columns, way.edges), to_of(@columns, way.edges))
-  @history.starts(from, symbol)
+  (from == 0 or @history.starts(from, symbol))
     and (not @wants(phrase) or @history.holds(to, Item { origin: from, symbol, way }))
 }
 
@@ -107,7 +113,7 @@ proof fn has_joined(run: Run, step: Step, left: Phrase, right: Phrase) {
   prove run.history.columns[from].lookahead.follows_steps(run.tables)
     and run.history.columns[middle].lookahead.follows_steps(run.tables)
     and run.history.columns[to].lookahead.follows_steps(run.tables)
-  prove run.history.starts(from, step.parent)
+  prove from == 0 or run.history.starts(from, step.parent)
   if not run.wants(parent) { return }
 
   // The left half is wanted because the right can start, and the right because the left was found.
@@ -175,7 +181,7 @@ proof fn has_step_of_two(run: Run, step: Step, left: Phrase, right: Phrase) {
 }
 
 spec fn Run.way_along(self, path: [Int], rules_cost: Int) -> Way {
-  Way { cost: token_costs(@tokens, path) + rules_cost, edges: route_of(@columns, @tokens, path) }
+  lifted(along(@ways, path), rules_cost)
 }
 
 pub spec fn Run.way_of_node(self, rules: [Rule], tree: [Node], at: Int) -> Way {
@@ -195,12 +201,23 @@ pub spec fn Run.has_node(self, rules: [Rule], tree: [Node], at: Int) -> Bool {
   @has(Phrase { symbol, head: symbol, way: @way_of_node(rules, tree, at) })
 }
 
-proof fn has_token(run: Run, token: Int, symbol: Size) {
+pub spec fn Run.has_leaf(self, tokens: [Token], leaf: Int) -> Bool {
+  token = tokens.get(leaf) else return true
+  symbol = @tables.names.get(token.kind) else return true
+  @has(Phrase { symbol, head: symbol, way: way_at(@ways, leaf) })
+}
+
+// The way that a token is matched when nothing is skipped.
+pub spec fn token_way(columns: Columns, tokens: [Token], token: Int) -> Way {
+  Way { cost: tokens.get(token)?.cost else 0, edges: [edge_for(columns, tokens, token)] }
+}
+
+pub proof fn has_token(run: Run, token: Int, symbol: Size) {
   require run.is_complete(),
     0 <= token < run.tokens.size,
     run.tables.names.get(run.tokens[token].kind) == symbol
 
-  spec phrase = Phrase { symbol, head: symbol, way: run.way_along([token], 0) }
+  spec phrase = Phrase { symbol, head: symbol, way: token_way(run.columns, run.tokens, token) }
   claim run.has(phrase)
 
   at = edge_for(run.columns, run.tokens, token)
@@ -224,12 +241,19 @@ proof fn one_more_child(
     run.way_of_node(rules, tree, children[count]),
     0,
   )
+
+  along_both(
+    run.ways,
+    leaves_of_children(tree, at, children[..count]),
+    leaves(tree, children[count]),
+  )
 }
 
 // Takes a rule's steps, which begin at `first`, as far as the one that's `done` further on.
 proof fn has_steps(
   run: Run,
   start: Str,
+  all_rules: [Rule],
   rules: [Rule],
   tree: [Node],
   at: Int,
@@ -239,8 +263,8 @@ proof fn has_steps(
   done: Int,
 ) {
   require run.is_complete(),
-    run.tables.is_for(start, rules),
-    rules.has(rule),
+    run.tables.is_for(start, all_rules),
+    all_rules.has(rule),
     run.tables.steps.has_rule_at(rule, first)
   require children.size == rule.body.size, 0 <= done < step_count(rule), at <= tree.size
   require every place, child in children {
@@ -270,7 +294,7 @@ proof fn has_steps(
   }
 
   if done > 0 {
-    has_steps(run, start, rules, tree, at, rule, children, first, done - 1)
+    has_steps(run, start, all_rules, rules, tree, at, rule, children, first, done - 1)
   }
 
   prove run.has(left)
@@ -283,27 +307,55 @@ proof fn has_steps(
   }
 }
 
-pub proof fn has_every_node(run: Run, start: Str, rules: [Rule], tree: [Node], at: Int) {
-  require run.is_complete(), run.tables.is_for(start, rules), 0 <= at < tree.size
-  require every each in 0..tree.size { node_fits(rules, run.tokens, tree, each) }
+// The tables may have more rules than the tree uses.
+pub proof fn has_every_node(
+  run: Run,
+  start: Str,
+  all_rules: [Rule],
+  rules: [Rule],
+  tokens: [Token],
+  tree: [Node],
+  at: Int,
+) {
+  require run.is_complete(),
+    run.tables.is_for(start, all_rules),
+    rules.is_prefix_of(all_rules),
+    0 <= at < tree.size
+  require every leaf in 0..tokens.size { run.has_leaf(tokens, leaf) }
+  require every each in 0..tree.size { node_fits(rules, tokens, tree, each) }
   claim run.has_node(rules, tree, at)
   decreases at
 
   if run.tables.names.get(tree[at].symbol) is some(symbol) {
-    if tree[at].source is :leaf(token) { has_token(run, token, symbol) }
+    if tree[at].source is :leaf(token) {
+      prove run.has_leaf(tokens, token)
+        and run.way_of_node(rules, tree, at) == way_at(run.ways, token)
+    }
+
     if tree[at].source is :branch(index, children) {
       rule = rules[index]
       phrase = Phrase { symbol, head: symbol, way: run.way_of_node(rules, tree, at) }
       if children.size == 0 { return }
 
       prove every child in children { run.has_node(rules, tree, child) } by {
-        has_every_node(run, start, rules, tree, child)
+        has_every_node(run, start, all_rules, rules, tokens, tree, child)
       }
 
       prove every first in 0..run.tables.steps.all.size {
         if run.tables.steps.has_rule_at(rule, first) { run.has(phrase) }
       } by {
-        has_steps(run, start, rules, tree, at, rule, children, first, step_count(rule) - 1)
+        has_steps(
+          run,
+          start,
+          all_rules,
+          rules,
+          tree,
+          at,
+          rule,
+          children,
+          first,
+          step_count(rule) - 1,
+        )
       }
     }
   }
