@@ -1,4 +1,6 @@
 import ./derivations { DerivationId }
+import ./prices { PriceList, Prices }
+import ./repairs { Repair }
 
 const sample_rules: List<Rule> = [Rule("s", "t b", 100), Rule("t", "a", 10), Rule("u", "t b", 100)]
 
@@ -100,4 +102,24 @@ test "a cost that doesn't fit is an overflow, but only in a tree that's otherwis
   expect judge("s", sample_rules, dear, reading, total - 1) is :broken
   expect judge("s", sample_rules, dear, reading, total) is :overflows
   expect judge("u", sample_rules, dear, reading, total) is :broken
+}
+
+test "a repaired reading with a broken path or the wrong total is caught" {
+  // The second b is skipped, for its own cost of 2 and a price of 5.
+  var longer = Lattice { ..lattice(), end: 3 }
+  longer.tokens[2] = Token { from: 2, to: 3, kind: "b", text: "b", cost: 2 }
+  mending = Mending {
+    path: [0, 1, 2],
+    repairs: [Repair { fix: :skip(2), price: 5 }],
+    mended: right_reading(),
+    tokens: proof_only(longer.tokens),
+  }
+
+  list = PriceList(Prices { other_skips: 5 })
+  expect judge_mending("s", Mender(sample_rules, list, longer), mending, 120) is :sound
+  expect judge_mending("s", Mender(sample_rules, list, longer), mending, each(113, 115, 118))
+    is :broken
+
+  longer.tokens[2].from = 1
+  expect judge_mending("s", Mender(sample_rules, list, longer), mending, 120) is :broken
 }
