@@ -64,9 +64,7 @@ fn lowest_by_kind(prices: [Price]) -> Map<Text, Int> fails NegativePrice {
   }
 
   var lowest = Map<Text, Int>()
-  for at, price in prices {
-    invariant has_lowest(lowest, prices[..at])
-
+  for price in prices {
     if price.amount < 0 { fail NegativePrice { kind: price.kind } }
     lowest[price.kind] = min(price.amount, lowest.get(price.kind) else price.amount)
   }

@@ -138,8 +138,6 @@ pub fn Mender.prefer_unrepaired(
   }
 
   for each in plain.best {
-    invariant @have_mended(ranked, mendings)
-
     rank = ranks.get(each.path) else continue
     if each.cost == ranked[rank].cost { mendings[rank] = @mending_of(plain.derivations, each) }
   }
@@ -154,7 +152,6 @@ fn Mender.repairs_of(self, path: [Int], leaves: [Int]) -> List<Repair> {
   for at, leaf in leaves {
     invariant 0 <= next <= path.size and position == end_of_path(@lattice, path[..next])
     invariant gives(@lattice, @leaf_tokens, path[..next], repairs, leaves[..at], false)
-    invariant @are_priced(repairs)
 
     if leaf >= @lattice.tokens.size {
       price = @list.supplies[leaf - @lattice.tokens.size]
@@ -163,9 +160,7 @@ fn Mender.repairs_of(self, path: [Int], leaves: [Int]) -> List<Repair> {
     }
 
     while path[next] != leaf {
-      invariant 0 <= next <= path.size
       invariant gives(@lattice, @leaf_tokens, path[..next], repairs, leaves[..at], true)
-      invariant @are_priced(repairs)
 
       repairs.push(@skip_of(path[next]))
       next += 1
@@ -176,8 +171,8 @@ fn Mender.repairs_of(self, path: [Int], leaves: [Int]) -> List<Repair> {
   }
 
   for at in next..path.size {
+    // The leaves are all accounted for, so the rest of the path is skipped.
     invariant gives(@lattice, @leaf_tokens, path[..at], repairs, leaves, true)
-      and @are_priced(repairs)
 
     repairs.push(@skip_of(path[at]))
   }
@@ -197,9 +192,7 @@ pub fn skipped_cost(lattice: Lattice, repairs: [Repair]) -> i128 {
   claim result == skip_costs(lattice, repairs)
 
   var cost = i128(0)
-  for at, repair in repairs {
-    invariant cost == skip_costs(lattice, repairs[..at])
-
+  for repair in repairs {
     if repair.fix is :skip(token) { cost += i128(lattice.tokens[token].cost) + repair.price }
   }
 
@@ -248,8 +241,7 @@ fn places_of(lattice: Lattice, path: [Int], leaves: [Int]) -> Places {
   claim result.is_for(lattice, path, leaves)
 
   var places = Places { in_path: [], kept_before: [0] }, next = 0
-  for at, leaf in leaves {
-    invariant places.is_for(lattice, path, leaves[..at])
+  for leaf in leaves {
     invariant every place in places.in_path { place < next }
 
     if leaf < lattice.tokens.size {

@@ -25,11 +25,9 @@ pub fn Lattice.furthest_position(self) -> Int {
   }
 
   order = List.filled_by(@tokens.size, at => at).sorted_by(at => @tokens[at].from)
-  prove every at in 0..@tokens.size { order.has(at) }
   var reached = Set.of([@start]), furthest = @start
   prove reaches(self, Walk { path: [], to: @start })
   for done, at in order {
-    invariant reached.has(@start) and reached.has(furthest)
     invariant every position in reached { position <= furthest and is_reached(self, position) }
     invariant every each in order[..done] { is_followed(self, reached, @tokens[each]) }
 

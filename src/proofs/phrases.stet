@@ -168,7 +168,6 @@ proof fn has_step_of_two(run: Run, step: Step, left: Phrase, right: Phrase) {
     return
   }
 
-  unfold run.has(right)
   if left.way.edges.size > 0 and run.tables.empties.cost_of(right.symbol) is some(extra) {
     has_lifted(run, step, left, extra)
     has_if_dearer(run, parent_of(step, lifted(left.way, step.cost + extra)), parent.way.cost)
@@ -283,8 +282,6 @@ proof fn has_steps(
     )
   decreases done
 
-  prove run.tables.steps.is_step_of(rule, first, done)
-
   step = run.tables.steps.all[first + done]
   before = run.way_of_children(rules, tree, at, children[..done + 1])
   left = Phrase {
@@ -297,7 +294,6 @@ proof fn has_steps(
     has_steps(run, start, all_rules, rules, tree, at, rule, children, first, done - 1)
   }
 
-  prove run.has(left)
   if step.right is some(symbol) {
     right = Phrase { symbol, head: symbol, way: run.way_of_node(rules, tree, children[done + 1]) }
     one_more_child(run, rules, tree, at, children, done + 1)
@@ -327,11 +323,6 @@ pub proof fn has_every_node(
   decreases at
 
   if run.tables.names.get(tree[at].symbol) is some(symbol) {
-    if tree[at].source is :leaf(token) {
-      prove run.has_leaf(tokens, token)
-        and run.way_of_node(rules, tree, at) == way_at(run.ways, token)
-    }
-
     if tree[at].source is :branch(index, children) {
       rule = rules[index]
       phrase = Phrase { symbol, head: symbol, way: run.way_of_node(rules, tree, at) }

@@ -139,14 +139,12 @@ proof fn is_a_piece(rival: Rival, at: Int, end: Int, kept: Item) {
 
   decreases end
 
-  prove first == 0 or first == at
   prove without(rival.across(first, end), rival.step(rival.path[end - 1]))
     == rival.across(first, end - 1)
   if end > at + 1 {
     is_a_piece(rival, at, end - 1, kept)
-  } else {
-    prove rival.step(rival.path[at]) == kept.way
-    if first < at { is_a_lead(rival, at) }
+  } else if first < at {
+    is_a_lead(rival, at)
   }
 }
 
@@ -240,18 +238,12 @@ proof fn has_kept_leaf(run: Run, rival: Rival, at: Int, symbol: Size) {
   })
 
   (first, end) = (rival.cut(at), rival.cut(at + 1))
-  prove (first == 0 or first == at) and at < end and end == rival.next_kept(at + 1)
   across_edges(rival, first, end)
   way = rival.across(first, end)
   prove from_of(run.columns, way.edges) == rival.column_at(first)
     and to_of(run.columns, way.edges) == rival.column_at(end)
   if rival.scene.kept(rival.edge_of(rival.path[at])) is some(kept) {
     is_a_piece(rival, at, end, kept)
-    prove run.history.holds(rival.column_at(end), Item {
-      origin: rival.column_at(first),
-      symbol,
-      way,
-    })
   }
 
   unfold run.has(Phrase { symbol, head: symbol, way })
