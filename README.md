@@ -1,6 +1,6 @@
 # uncertain
 
-A Stet package that finds the cheapest grammatical readings through a lattice of alternative tokens, such as the competing guesses of a handwriting, scanning or speech recognizer. It returns the best few, with their trees and the places where they disagree, and never lists all the paths to do so.
+A Stet package that finds the cheapest grammatical readings through a lattice of alternative tokens, such as the competing guesses of a handwriting, scanning or speech recognizer. It returns the best few, with their trees and the places where they disagree, and never lists all the paths to do so. Given a price list, it also repairs damaged input, and points out each repair.
 
 Add it to your project with `stet add DIR local/uncertain`, where DIR is this folder.
 
@@ -61,7 +61,61 @@ demo/main.stet is a longer program, which also walks each tree to work out its v
 
 To get every reading, pass `Int.max_value()`. A negative `count` is the caller's bug, and panics.
 
+## Repairs
+One speck of dirt or one missed bracket can leave no readings at all. To get some anyway, make a `Repairer` from a grammar and a price list, and parse with that.
+
+```stet
+import local/uncertain { Grammar, Lattice, Price, Prices, Repairer, Rule, Token }
+
+fn main() {
+  grammar = Grammar("sum", [Rule("sum", "digit"), Rule("sum", "sum plus digit", cost: 2)])
+  prices = Prices { skips: [Price("smudge", 10)], supplies: [Price("digit", 7)] }
+  repairer = Repairer(grammar, prices)
+
+  // There's a smudge after the 1, and nothing after the plus.
+  tokens: List<Token> = [
+    Token { from: 0, to: 1, kind: "digit", text: "1", cost: 1 },
+    Token { from: 1, to: 2, kind: "smudge", text: ".", cost: 1 },
+    Token { from: 2, to: 3, kind: "plus", text: "+", cost: 1 },
+  ]
+
+  lattice = Lattice { start: 0, end: 3, tokens }
+  for reading in repairer.parse(lattice, 2).readings {
+    Console.print("{reading.cost} {reading.tree_text(lattice)}")
+    for repair in reading.repairs {
+      match repair.fix {
+        :skip(token) => Console.print("skipped {tokens[token].text} for {repair.price}")
+        :supply(kind, at) => Console.print("supplied a {kind} at {at} for {repair.price}")
+      }
+    }
+  }
+}
+```
+```text
+22 [sum [sum 1] + <digit>]
+skipped . for 10
+supplied a digit at 3 for 7
+```
+
+- **A skip** keeps a token on the path but out of the tree. The reading pays the token's own cost and the price. `other_skips` is one price for every kind that `skips` doesn't list.
+- **A supply** puts a kind in the tree with no token for it, anywhere, and pays the price. The kind may be a rule's head.
+- What has no price isn't allowed. A price may be zero, and a kind that's listed twice has its lower price.
+
+`repairer.parse(lattice, count)` ranks and fails as `grammar.parse` does. Each path comes once, repaired in its cheapest way, and unrepaired if that costs the same. Its readings are `RepairedReading`s:
+- **`path`** includes the skipped tokens, and so do the disagreements.
+- **`repairs`** are in order. A supply's position is the end of the kept token before it, or else the lattice's start, so between two kept tokens the supplies come before the skips.
+- **`tree`** has nodes whose `source` is `:kept(token)`, `:supplied` or `:branch(rule, children)`. A node's `cost` counts the rules, kept tokens and supplies under it, and nothing for skips. Its `path[first..end]` runs from its first kept token to its last, and is empty if it has none.
+
+| Failure | From | When |
+|-|-|-|
+| `NegativePrice` | `Repairer` | A price is below zero. It names the kind, unless it's `other_skips`. |
+| `:negative_loop`, `:empty_cost_overflow` | `Repairer` | The grammar would be refused for that, if it had an empty rule for each supply at its price. |
+
+No repair bridges positions that no token joins. To find such a gap, call `lattice.furthest_position()`. It returns the furthest position that an unbroken path from the start reaches without passing the end.
+
 ## Speed
+**Nothing limits a parse's work or a tree's size,** so the slow inputs below can use all the memory. Take care with grammars, prices and lattices that come from strangers.
+
 Time grows about in step with the input only while the guesses leave its structure clear. That's so for the usual grammars of lists and expressions if each mark's `kind` is known, and just its `text` is in doubt, as with a 1 or a 7.
 
 **Write a long list as `list = list , item`.** The other way round, `list = item , list`, is only as fast if the next token always shows whether the list has ended. If any rule lets a comma follow the list, even one that the start symbol can't reach, time and memory grow with the square of its length: 10 s and 1 GB for 2,000 items.
@@ -86,8 +140,34 @@ The grammar's size matters too:
 
 test/large.stet runs all of these but the last two.
 
+### Which price lists are slow
+A repair costs time wherever it could be made, even if the input needs none, and a high price spares none of that work.
+- **The fast repairs** are skipping kinds that are only here and there, such as a smudge, and supplying kinds that can't open a nested phrase, such as a digit or an operator.
+- **Skips that allow long runs** take time and memory that grow at least with the square of a run's length. `other_skips` makes the whole input one run, and so does a skippable guess at every mark. A run of kinds that no rule mentions is cheap, however long it is.
+- **Skipping both brackets** lets an opening one pair with any later closing one, so time grows with the cube of their number.
+- **Supplying an opening bracket** lets a nested phrase start almost anywhere, so time and memory grow at least with the square of the input's length. With both brackets, time grows with the cube.
+- **Supplying a closing bracket** is fast while few are missing. Time grows with the cube of the number that are left open.
+- **A right-recursive list** slows down as above if a supply hides whether it has ended.
+- **Supplying each word of a lexicon** gives each a head of its own. Supply the head that they share instead.
+
+So price only the repairs that you expect. For a long input, try a short price list first, and use a generous one on small pieces.
+
+| Prices for a sum with brackets | Marks | Time |
+|-|-:|-:|
+| Skip a smudge, of which there are 100 | 50,101 | 0.1 s |
+| Supply a digit, a + or a ) | 50,000 | 0.15 s |
+| Skip anything, and supply a digit, a +, a ( or a ) | 100 | 0.02 s |
+| The same | 401 | 1.5 s |
+| The same | 1,201 | 50 s |
+| Skip anything | 2,001 | 0.8 s |
+| Skip anything | 8,001 | 20 s, and 2.5 GB |
+| Supply a ( | 2,001 | 0.35 s, and 200 MB |
+| Supply a ), of which 400 are missing | 1,201 | 1.4 s |
+
+test/large_repairs.stet runs the first three.
+
 ## What's proved, and what's tested
-The claims are on `Grammar.new` and `Grammar.parse` in uncertain.stet, in terms that src/promises.stet defines. They're about calls that return or fail, so they don't rule out a panic or a call that never ends. They assume the claims of std, `graph` and `bitset`.
+The claims are on `Grammar` and `Repairer` in uncertain.stet and on `Lattice.furthest_position` in src/tokens.stet, in terms that src/promises.stet and src/repair_promises.stet define. They're about calls that return or fail, so they don't rule out a panic or a call that never ends. They assume the claims of std, `graph` and `bitset`.
 
 **Proved.**
 - **No cheaper reading is left out.** Take any unbroken path, with any tree that fits the grammar. Either those guesses are among the readings at no greater cost, or there are `count` readings and none costs more. So a reading is found if there is one and `count` isn't 0, and each has its path's cheapest tree. This covers the whole search, including its pruning and early exits. It stops at building the trees, so it relies on the last check below.
@@ -95,21 +175,27 @@ The claims are on `Grammar.new` and `Grammar.parse` in uncertain.stet, in terms 
 - **A lattice is refused** just when it ends before it starts, or has a token that doesn't move forward.
 - **`CostOverflow`** is only reported if one of the `count` cheapest paths has a cheapest tree in which a node's cost doesn't fit in 64 bits. This relies on the checks below.
 - **A grammar is refused** with `:no_start_rule` just when it has none. It's never refused with `:negative_loop` unless a rule has a negative cost, or with `:empty_cost_overflow` unless a rule has an empty body.
+- **With repairs, too, no cheaper reading is left out.** The rival may then have any priced repairs, or none. Disagreements, refused lattices and `CostOverflow` are proved as above, except that a reading's total may overflow when no node's cost does.
+- **A price list is refused** with `NegativePrice` just when it has a negative price, and the kind that's named has one.
+- **The furthest position** is reached by an unbroken path of tokens that move forward and don't pass the end, and no such path reaches further.
 
-**Checked on every call.** `parse` checks its own answer, and panics if the check fails. It's proved that an answer which passes keeps these promises:
+**Checked on every call.** Each `parse` checks its own answer, and panics if the check fails. It's proved that an answer which passes keeps these promises:
 - Every reading follows one unbroken path from the lattice's start to its end.
-- Its tree has the start symbol at the root, follows the rules, and has that path as its leaves. Every other node has just one parent.
-- Its cost is exactly the sum of its token and rule costs. So is each node's, and a node's `first` and `end` give just the tokens under it.
+- Its tree has the start symbol at the root, follows the rules, and has that path, with any repairs made, as its leaves. Every other node has just one parent.
+- With no repairs, its cost is exactly the sum of its token and rule costs. So is each node's, and a node's `first` and `end` give just the tokens under it.
 - There are at most `count` readings, cheapest first, and no two have the same token path, even if a guess was listed twice.
 - Each reading has the path and the cost that the search ranked it by.
+- With repairs, each is one that you priced, at its lowest price, and making just those to the path, in order, gives exactly the tree's leaves. Each supply has the right position. The cost includes the prices, and each node's cost and stretch are as "Repairs" says.
 
 **Only tested.**
 - That those checks always pass, that nothing else panics, and that every call ends.
 - The order of readings that cost the same, which of two equally cheap copies of a guess is named, and the order of a disagreement's choices.
 - Just which grammars with negative costs or empty rules are refused. That includes refusing every negative loop, which could otherwise keep a parse from ending.
+- Just which supplies are refused for a loop or an overflow.
 - Which symbol a refusal names.
+- That a path which costs the same unrepaired comes unrepaired, and that an empty price list gives the same trees and order as a plain parse.
 - `tree_text`, `Lattice.text`, and how `Rule(…)` splits a body.
 
-The tests compare the parser with a model that lists every path, on thousands of small random grammars and lattices, and with a second model on hundreds of lattices of up to 41 marks. The small cases are run again with their costs scaled up to the edge of 64 bits. Large inputs are tested against costs that are known in advance.
+The tests compare the parser with a model that lists every path, on thousands of small random grammars and lattices, and with a second model on hundreds of lattices of up to 41 marks. Repairs are compared with both models, the first of which tries every set of tokens to skip. The small cases are run again with their costs scaled up to the edge of 64 bits. Large inputs are tested against costs that are known in advance.
 
-To follow the main proof, start at src/proofs/best.stet. Beside it, phrases.stet shows that a chart which took every allowed step has every tree, history.stet and chart.stet show that it took them, and enough.stet shows why a few paths for each span are enough.
+To follow the main proof, start at src/proofs/best.stet. Beside it, phrases.stet shows that a chart which took every allowed step has every tree, history.stet and chart.stet show that it took them, and enough.stet shows why a few paths for each span are enough. For repairs, start at src/proofs/rivals.stet.
