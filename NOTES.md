@@ -1,7 +1,7 @@
 # Notes
 
 ## Open questions about the spec
-- **What's the furthest position of a lattice that `parse` would refuse?** The ticket says that any lattice can be asked, so here that never fails. A token that doesn't move forward is ignored, and a lattice that ends before it starts reaches only its start.
+- **Should a clean lattice get the plain answer even if a repaired reading is cheaper?** The ticket says that it gets the plain answer, but doesn't lift rule 4, so here rule 4 wins. With a smudge skipped at 10, `1 + . 2` with a `42` over its last two marks at 20 still gives the repair at 16, and not `1 + 42` at 24, when one reading is asked for. So a clean lattice still waits for the search if a cheaper repair can't be ruled out quickly, as README.md describes. Lifting rule 4 would make every clean lattice quick, and lose those readings.
 
 ## Rules that must always hold
 1. Every reading follows one unbroken path, from the lattice's start to its end. A path includes its skipped tokens, and no repair bridges a gap.
@@ -15,6 +15,8 @@
 9. Each repair is one that the caller priced, at the lowest price listed for it.
 10. A path that costs the same unrepaired comes unrepaired.
 11. A program that asks for no repairs needs no edit, and keeps its answers and its speed. An empty price list gives those answers too.
+12. A lattice is *clean* if a plain parse returns as many readings as were asked for. Unless that would break rule 4, a clean lattice gets the plain parse's answer in full, with no repairs: the same paths, costs, trees, order and disagreements. The quick answer is always that answer.
+13. Any other lattice gets the answer of the full search for repairs.
 
 ## Other rules
 - Tokens that differ only in cost are one token, and a path names the first of the cheapest.
@@ -30,3 +32,6 @@
 - A kind that's listed for a skip has that price, even if the price for other kinds is lower.
 - Which tree and repairs are returned when a path has several at the same lowest cost is not specified, but it's the same on every run.
 - A repaired node with no kept token has its empty stretch just after the kept token before it, or else at 0.
+- On a clean lattice that gets the plain answer, a repaired reading that only ties with the last one is left out, even if its tokens were listed first. It then can't cause a `CostOverflow`.
+- A lattice whose plain parse fails with `CostOverflow` isn't clean.
+- Asking for the furthest position never fails. It ignores a token that doesn't move forward, and a lattice that ends before it starts reaches only its start.
