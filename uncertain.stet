@@ -21,7 +21,7 @@ import ./src/repair_promises {
   are_cheapest_mendings, is_allowed, is_matched_or_outranked, is_negative, mending_overflows, shows,
   total_cost,
 }
-import ./src/repairs { Mender, Mending, repaired_reading_of }
+import ./src/repairs { Mender, Mending, repaired_reading_of, unrepaired }
 import ./src/rules
 import ./src/tables { Tables, tables_of }
 import ./src/tokens
@@ -205,8 +205,16 @@ pub fn Repairer.new(take grammar: Grammar, take all_prices: Prices) -> Repairer
 
 pub data RepairedParse { readings: List<RepairedReading>, disagreements: List<Disagreement> }
 
+// A lattice is clean if a plain parse returns `count` readings. This gives them with no repairs.
+fn Grammar.parse_if_clean(self, lattice: Lattice, count: Int) -> RepairedParse? fails LatticeError {
+  plain = @parse(lattice, count) catch CostOverflow(_) { return none }
+  if plain.readings.size < count { return none }
+  RepairedParse { readings: plain.readings.map(unrepaired), disagreements: plain.disagreements }
+}
+
 // Does what `Grammar.parse` does, with each path repaired in its cheapest way. A path that costs
-// the same unrepaired comes unrepaired.
+// the same unrepaired comes unrepaired. If a plain parse returns `count` readings, and that leaves
+// out no cheaper repaired one, then its answer is this one's.
 pub fn Repairer.parse(self, lattice: Lattice, count: Int) -> RepairedParse
     fails LatticeError | CostOverflow {
   spec start = @grammar.start
@@ -265,9 +273,14 @@ pub fn Repairer.parse(self, lattice: Lattice, count: Int) -> RepairedParse
   }
 
   columns = tokens.columns_of(lattice)
+  clean = @grammar.parse_if_clean(lattice, count)
+
   skip_prices = lattice.tokens.map(token => @list.skip_price(token.kind))
   Grammar { tables, context, .. } = @with_supplies
   found = chart.find_best(tables, context, lattice.tokens, columns, count, skip_prices)
+  if clean is some(answer) and audit.are_unbeaten(lattice, answer.readings, found.best) {
+    return answer
+  }
 
   mender = Mender(@grammar.rules, @list, lattice)
   var mendings = found.best.map(each => mender.mending_of(found.derivations, each))

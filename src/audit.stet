@@ -10,7 +10,7 @@ import ./promises {
 import ./proofs/mendings { costs_add_up }
 import ./readings { Node, Reading }
 import ./repair_promises { mending_overflows, total_cost }
-import ./repairs { Mender, Mending, skipped_cost }
+import ./repairs { Mender, Mending, RepairedReading, skipped_cost }
 import ./rules { Rule }
 import ./tokens { Lattice, Token }
 
@@ -247,6 +247,16 @@ pub fn is_ranked(tokens: [Token], candidates: [Candidate]) -> Bool {
   }
 
   true
+}
+
+// Says whether these readings, which are cheapest first, leave out no candidate that's cheaper.
+pub fn are_unbeaten(lattice: Lattice, readings: [RepairedReading], rivals: [Candidate]) -> Bool {
+  last = readings.last() else return true
+  rivals.all(
+    rival => last.cost <= rival.cost or readings.any(reading => {
+      reading.cost <= rival.cost and looks_same(lattice.tokens, reading.path, rival.path)
+    })
+  )
 }
 
 fn looks_same(tokens: [Token], a: [Int], b: [Int]) -> Bool {

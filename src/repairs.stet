@@ -49,6 +49,19 @@ pub fn RepairedReading.tree_text(self, lattice: Lattice) -> Text {
   outline.text
 }
 
+pub fn unrepaired(reading: Reading) -> RepairedReading {
+  tree = reading.tree.map(node => {
+    source: RepairedSource = match node.source {
+      :leaf(token) => :kept(token)
+      :branch(rule, children) => :branch(rule, children)
+    }
+
+    RepairedNode { symbol: node.symbol, first: node.first, end: node.end, cost: node.cost, source }
+  })
+
+  RepairedReading { cost: reading.cost, path: reading.path, repairs: [], tree }
+}
+
 // A path, some repairs, and a plain reading of what they turn it into. That reading's `tokens` are
 // the lattice's, followed by some that stand for supplies.
 pub data Mending {

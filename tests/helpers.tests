@@ -1,4 +1,7 @@
-import uncertain { Grammar, Lattice, Prices, Repair, RepairedParse, Repairer, Rule, Token }
+import uncertain {
+  Grammar, Lattice, Node, Parse, Prices, Reading, Repair, RepairedParse, Repairer, Rule, Source,
+  Token,
+}
 
 // A token whose kind is its text.
 pub fn word(from: Int, to: Int, text: Str, cost: Int = 0) -> Token {
@@ -75,3 +78,23 @@ pub fn supply(kind: Str, position: Int, price: Int) -> Repair {
 }
 
 pub fn skip(token: Int, price: Int) -> Repair { Repair { fix: :skip(token), price } }
+
+// The answer has no repairs, and is the plain one in every other way.
+pub fn expect_plain(found: RepairedParse, plain: Parse) {
+  expect found.readings.all(reading => reading.repairs.is_empty())
+  readings = found.readings.map(reading => {
+    tree = reading.tree.map(node => {
+      source: Source = match node.source {
+        :kept(token) => :leaf(token)
+        :supplied => panic("nothing was supplied")
+        :branch(rule, children) => :branch(rule, children)
+      }
+
+      Node { symbol: node.symbol, first: node.first, end: node.end, cost: node.cost, source }
+    })
+
+    Reading { cost: reading.cost, path: reading.path, tree }
+  })
+
+  expect readings == plain.readings and found.disagreements == plain.disagreements
+}

@@ -7,10 +7,9 @@ import uncertain { Grammar, Lattice, Prices, Repairer, Rule, Token }
 import ./model {
   all_readings, expect_right_disagreements, has_negative_loop, lattice_of_size, random_rules,
 }
-import ./repair_model { expect_sound, random_prices, skip_price, with_supplies }
-
-// Paths with their costs, best first.
-type Ways = List<(Int, List<Int>)>
+import ./repair_model {
+  Ways, expect_sound, gets_plain_answer, random_prices, skip_price, with_supplies,
+}
 
 // The best ways to match a run of symbols between two positions.
 type Table { count: Int, ways: Map<(List<Text>, Int, Int), Ways> = Map() }
@@ -172,8 +171,10 @@ test "the readings are the best, for 41 marks of arithmetic whose kinds are in d
 fn compare_repairs(rules: [Rule], prices: Prices, lattice: Lattice, count: Int) -> Bool {
   if has_negative_loop(with_supplies(rules, prices)) { return false }
   found = Repairer(Grammar("s", rules), prices).parse(lattice, count)
+  plain = best_readings(rules, lattice, count)
+  repaired = best_readings(rules, lattice, count, prices)
   expect found.readings.map(reading => (reading.cost, reading.path))
-    == best_readings(rules, lattice, count, prices)
+    == if gets_plain_answer(plain, repaired, count) { plain } else { repaired }
   expect_sound(rules, prices, lattice, found)
   found.readings.any(reading => not reading.repairs.is_empty())
 }

@@ -5,9 +5,10 @@ import uncertain {
   CostOverflow, Grammar, GrammarError, Lattice, Price, Prices, RepairedParse, RepairedReading,
   Repairer, Rule, Token,
 }
+import ./helpers { expect_plain }
 import ./model {
-  expect_right_places, has_negative_loop, is_on_negative_loop, lattice_of_size, path_cost,
-  paths_from, random_rules,
+  all_readings, expect_right_places, has_negative_loop, is_on_negative_loop, lattice_of_size,
+  path_cost, paths_from, random_rules,
 }
 
 fn lowest(prices: [Price], kind: Str) -> Int? {
@@ -133,6 +134,15 @@ fn refusal_of(grammar: Grammar, prices: Prices) -> GrammarError? {
   none
 }
 
+// Costs with their paths, best first.
+pub type Ways = List<(Int, List<Int>)>
+
+// A clean lattice gets the plain answer, unless that would leave out a cheaper reading.
+pub fn gets_plain_answer(plain: Ways, repaired: Ways, count: Int) -> Bool {
+  plain.size == count
+    and repaired.all(way => plain.has(way) or plain.all(other => other.0 <= way.0))
+}
+
 // Returns whether there were both repaired and unrepaired readings.
 fn compare_with_model(seed: Int) -> Bool {
   (rules, prices, lattice) = random_world(seed)
@@ -149,12 +159,18 @@ fn compare_with_model(seed: Int) -> Bool {
     .filter_map(path => (try repaired_cost(rules, prices, [], tokens_of(lattice, path)), path))
     .sorted()
   needs_none = expected.map(((cost, path)) => path_cost(rules, tokens_of(lattice, path)) == cost)
+  plain = all_readings(rules, lattice)
   for count in [0, 1, 2, 3, 7, 1000] {
     found = Repairer(grammar, prices).parse(lattice, count)
-    expect found.readings.map(reading => (reading.cost, reading.path))
-      == expected.first_items(count)
-    expect found.readings.map(reading => reading.repairs.is_empty())
-      == needs_none.first_items(count)
+    if gets_plain_answer(plain.first_items(count), expected, count) {
+      expect_plain(found, grammar.parse(lattice, count))
+    } else {
+      expect found.readings.map(reading => (reading.cost, reading.path))
+        == expected.first_items(count)
+      expect found.readings.map(reading => reading.repairs.is_empty())
+        == needs_none.first_items(count)
+    }
+
     expect_sound(rules, prices, lattice, found)
   }
 
@@ -205,7 +221,12 @@ fn compare_near_overflow(seed: Int) -> Bool {
   }
 
   tokens = lattice.tokens.map(token => Token { ..token, cost: token.cost * scale })
-  cheap = Repairer(Grammar("s", rules), prices).parse(lattice, 3).readings
+
+  // The dear lattice isn't clean if its plain parse overflows. Nor is any that's asked for too
+  // many.
+  var count = 3
+  _ = grammar.parse(Lattice { ..lattice, tokens }, 3) catch CostOverflow(_) { count = 1000 }
+  cheap = Repairer(Grammar("s", rules), prices).parse(lattice, count).readings.first_items(3)
   costs = cheap.flat_map(reading => reading.tree.map(node => node.cost) + [reading.cost])
   if costs.any(cost => cost.checked_mul(scale) is none) {
     expect Repairer(grammar, dear_prices)
