@@ -7,6 +7,7 @@ import ./src/audit
 import ./src/chart
 import ./src/context { Context }
 import ./src/disagreements
+import ./src/floors { rules_out_repairs }
 import ./src/prices { PriceList }
 import ./src/promises {
   are_cheapest, are_right_disagreements, fits_grammar, has_bonus, has_empty_body, has_exact_cost,
@@ -23,6 +24,7 @@ import ./src/repair_promises {
 }
 import ./src/repairs { Mender, Mending, repaired_reading_of, unrepaired }
 import ./src/rules
+import ./src/shares { Shares, shares_of }
 import ./src/tables { Tables, tables_of }
 import ./src/tokens
 
@@ -179,6 +181,7 @@ pub type Repairer {
   list: PriceList,
   // This has the grammar's rules, and then an empty one for each supply.
   with_supplies: Grammar,
+  shares: Shares?,
 }
   claim @list.is_for(@prices)
   claim @with_supplies.start == @grammar.start
@@ -200,7 +203,8 @@ pub fn Repairer.new(take grammar: Grammar, take all_prices: Prices) -> Repairer
 
   list = PriceList(all_prices)
   with_supplies = Grammar(grammar.start, grammar.rules + list.supply_rules())
-  Repairer { grammar, prices: all_prices, list, with_supplies }
+  shares = shares_of(grammar.start, grammar.rules, list.supplies)
+  Repairer { grammar, prices: all_prices, list, with_supplies, shares }
 }
 
 pub data RepairedParse { readings: List<RepairedReading>, disagreements: List<Disagreement> }
@@ -209,7 +213,11 @@ pub data RepairedParse { readings: List<RepairedReading>, disagreements: List<Di
 fn Grammar.parse_if_clean(self, lattice: Lattice, count: Int) -> RepairedParse? fails LatticeError {
   plain = @parse(lattice, count) catch CostOverflow(_) { return none }
   if plain.readings.size < count { return none }
-  RepairedParse { readings: plain.readings.map(unrepaired), disagreements: plain.disagreements }
+
+  // Each plain tree is freed once it's converted, so the answer is never in memory twice.
+  var best = List<RepairedReading>()
+  for reading in take plain.readings { best.push(unrepaired(reading)) }
+  RepairedParse { readings: best, disagreements: plain.disagreements }
 }
 
 // Does what `Grammar.parse` does, with each path repaired in its cheapest way. A path that costs
@@ -272,10 +280,15 @@ pub fn Repairer.parse(self, lattice: Lattice, count: Int) -> RepairedParse
     are_right_disagreements(lattice, result.readings.map(each => each.path), result.disagreements)
   }
 
-  columns = tokens.columns_of(lattice)
   clean = @grammar.parse_if_clean(lattice, count)
-
+  columns = tokens.columns_of(lattice)
   skip_prices = lattice.tokens.map(token => @list.skip_price(token.kind))
+  if clean is some(answer)
+      and @shares is some(shares)
+      and rules_out_repairs(shares, lattice.tokens, columns, skip_prices, answer.readings) {
+    return answer
+  }
+
   Grammar { tables, context, .. } = @with_supplies
   found = chart.find_best(tables, context, lattice.tokens, columns, count, skip_prices)
   if clean is some(answer) and audit.are_unbeaten(lattice, answer.readings, found.best) {

@@ -1,0 +1,57 @@
+// Compares just when the quick answer is given with a model that lists every path.
+
+import random
+import ../tests/model { has_negative_loop, lattice_of_size, paths_from, random_rules }
+import ../tests/repair_model { random_prices, skip_price }
+import ../uncertain { Grammar }
+import ./repairs { unrepaired }
+import ./shares { shares_of }
+import ./tokens { columns_of }
+
+// What the path costs in shares, for each set of its tokens to skip, and whether that set has any.
+fn estimates(shares: Shares, tokens: [Token], prices: [Int?], path: [Int]) -> List<(i128, Bool)> {
+  var all: List<(i128, Bool)> = [(shares.root, false)]
+  for at in path {
+    var longer = List<(i128, Bool)>()
+    for (cost, has_skip) in all {
+      if prices[at] is some(price) { longer.push((cost + tokens[at].cost + price, true)) }
+      share = shares.by_symbol.get(tokens[at].kind) else continue
+      longer.push((cost + tokens[at].cost + share, has_skip))
+    }
+
+    all = longer
+  }
+
+  all
+}
+
+// Returns whether the answer is quick, or none if the world isn't clean or has no shares.
+fn compare_with_model(seed: Int) -> Bool? {
+  var rng = random.new(seed)
+  (size, count) = (rng.below(4), 1 + rng.below(3))
+  prices = random_prices(edit rng, ["s", "u", "a", "b", "c"])
+  (rules, lattice) = (random_rules(edit rng), lattice_of_size(edit rng, size))
+  if has_negative_loop(rules) { return none }
+
+  shares = try shares_of("s", rules, prices.supplies)
+  readings = Grammar("s", rules).parse(lattice, count).readings.map(unrepaired)
+  last = try readings.get(count - 1)
+  skip_prices = lattice.tokens.map(token => skip_price(prices, token.kind))
+  is_quick = paths_from(lattice, lattice.start).all(path => {
+    to_beat = readings.first_where(reading => reading.path == path)?.cost else last.cost
+    estimates(shares, lattice.tokens, skip_prices, path)
+      .filter_map(((cost, has_skip)) => if has_skip { cost } else { cost + (try shares.supply) })
+      .all(cost => cost >= to_beat)
+  })
+
+  expect rules_out_repairs(shares, lattice.tokens, columns_of(lattice), skip_prices, readings)
+    == is_quick
+  is_quick
+}
+
+test "repairs are ruled out just when no path's floor beats the answer" {
+  set_time_limit(120s)
+  outcomes = List.filled_by(6000, seed => compare_with_model(seed))
+  expect outcomes.count(is_quick => is_quick == true) > 200
+  expect outcomes.count(is_quick => is_quick == false) > 200
+}

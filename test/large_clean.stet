@@ -1,0 +1,81 @@
+// Parses large clean lattices with prices. A search for repairs would take minutes or more on each.
+
+import tasks
+import uncertain { Grammar, Lattice, Price, Prices, Repairer, Rule, Token }
+
+data WrongReadings { name: Text }
+
+// `places` has where each disagreement starts and ends.
+data Expected { costs: List<Int>, places: List<(Int, Int)> = [], time_limit: Duration = 10s }
+
+fn sums() -> Grammar {
+  Grammar("sum", [
+    Rule("sum", "term"),
+    Rule("sum", "sum plus term", 2),
+    Rule("term", "digit"),
+    Rule("term", "open sum close", 1),
+  ])
+}
+
+fn every_repair(skip: Int, supply: Int) -> Prices {
+  supplies = ["digit", "plus", "open", "close"].map(kind => Price(kind, supply))
+  Prices { other_skips: skip, supplies }
+}
+
+fn guess(at: Int, kind: Str, text: Str, cost: Int) -> Token {
+  Token { from: at, to: at + 1, kind, text, cost }
+}
+
+// Repeats some kinds, and ends with a digit.
+fn formula(kinds: Str, times: Int, added: [Token] = []) -> Lattice {
+  text = "{kinds} ".repeat(times) + "digit"
+  marks = text.words().list()
+  tokens = List.filled_by(marks.size, at => guess(at, marks[at], "1", 1))
+  Lattice { start: 0, end: marks.size, tokens: tokens + added }
+}
+
+fn run(name: Str, repairer: Repairer, lattice: Lattice, expected: Expected) {
+  count = expected.costs.size
+  limits = tasks.Limits { cpu: :total(expected.time_limit) }
+  start = Clock.monotonic()
+  plain = repairer.grammar.parse(lattice, count)
+  middle = Clock.monotonic()
+  found = tasks.isolated(limits: limits, () => repairer.parse(lattice, count))
+  time = Clock.monotonic() - middle
+  Console.print("{name}: {lattice.end} marks in {time}, and {middle - start} with no prices")
+
+  if found.readings.map(each => each.cost) != expected.costs
+      or found.readings.map(each => each.path) != plain.readings.map(each => each.path)
+      or found.readings.any(each => not each.repairs.is_empty())
+      or found.disagreements.map(place => (place.from, place.to)) != expected.places {
+    fail WrongReadings { name }
+  }
+}
+
+fn main() {
+  dear = Repairer(sums(), every_repair(10_000, 7000))
+  sevens = [guess(0, "digit", "7", 4), guess(2, "digit", "7", 6)]
+  places: List<(Int, Int)> = [(0, 1), (2, 3)]
+  run("a sum", dear, formula("digit plus", 3000, sevens), Expected {
+    costs: [12_001, 12_004, 12_006],
+    places,
+    time_limit: 2s,
+  })
+
+  run("brackets", dear, formula("open digit plus digit close plus", 500), Expected {
+    costs: [5501],
+    time_limit: 2s,
+  })
+
+  // A repair costs less than the rules do, and less than the readings differ by.
+  cheap = Repairer(sums(), every_repair(2, 1))
+  run("cheap repairs", cheap, formula("digit plus", 25_000, sevens), Expected {
+    costs: [100_001, 100_004, 100_006],
+    places,
+  })
+
+  smudges = List.filled_by(50_001, at => guess(at, "smudge", ".", 0))
+  run("cheaper smudges", dear, formula("digit plus", 25_000, smudges), Expected {
+    costs: [100_001],
+  })
+}
