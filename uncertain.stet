@@ -24,7 +24,7 @@ import ./src/repair_promises {
 }
 import ./src/repairs { Mender, Mending, repaired_reading_of, unrepaired }
 import ./src/rules
-import ./src/shares { Shares, shares_of }
+import ./src/shares { Shares, ways_to_share }
 import ./src/tables { Tables, tables_of }
 import ./src/tokens
 
@@ -181,7 +181,7 @@ pub type Repairer {
   list: PriceList,
   // This has the grammar's rules, and then an empty one for each supply.
   with_supplies: Grammar,
-  shares: Shares?,
+  shares: List<Shares>,
 }
   claim @list.is_for(@prices)
   claim @with_supplies.start == @grammar.start
@@ -203,7 +203,7 @@ pub fn Repairer.new(take grammar: Grammar, take all_prices: Prices) -> Repairer
 
   list = PriceList(all_prices)
   with_supplies = Grammar(grammar.start, grammar.rules + list.supply_rules())
-  shares = shares_of(grammar.start, grammar.rules, list.supplies)
+  shares = ways_to_share(grammar.start, grammar.rules, list.supplies)
   Repairer { grammar, prices: all_prices, list, with_supplies, shares }
 }
 
@@ -283,10 +283,12 @@ pub fn Repairer.parse(self, lattice: Lattice, count: Int) -> RepairedParse
   clean = @grammar.parse_if_clean(lattice, count)
   columns = tokens.columns_of(lattice)
   skip_prices = lattice.tokens.map(token => @list.skip_price(token.kind))
-  if clean is some(answer)
-      and @shares is some(shares)
-      and rules_out_repairs(shares, lattice.tokens, columns, skip_prices, answer.readings) {
-    return answer
+  if clean is some(answer) {
+    for shares in @shares {
+      if rules_out_repairs(shares, lattice.tokens, columns, skip_prices, answer.readings) {
+        return answer
+      }
+    }
   }
 
   Grammar { tables, context, .. } = @with_supplies

@@ -5,7 +5,7 @@ import ../tests/model { has_negative_loop, lattice_of_size, paths_from, random_r
 import ../tests/repair_model { random_prices, skip_price }
 import ../uncertain { Grammar }
 import ./repairs { unrepaired }
-import ./shares { shares_of }
+import ./shares { ways_to_share }
 import ./tokens { columns_of }
 
 // What the path costs in shares, for each set of its tokens to skip, and whether that set has any.
@@ -33,7 +33,7 @@ fn compare_with_model(seed: Int) -> Bool? {
   (rules, lattice) = (random_rules(edit rng), lattice_of_size(edit rng, size))
   if has_negative_loop(rules) { return none }
 
-  shares = try shares_of("s", rules, prices.supplies)
+  shares = try ways_to_share("s", rules, prices.supplies).last()
   readings = Grammar("s", rules).parse(lattice, count).readings.map(unrepaired)
   last = try readings.get(count - 1)
   skip_prices = lattice.tokens.map(token => skip_price(prices, token.kind))

@@ -8,10 +8,26 @@ import ./rules { Rule }
 // supply's price and share come to, or none if no tree can have one.
 pub data Shares { by_symbol: Map<Text, i128>, root: i128, supply: i128? }
 
+// There are two ways to try, and neither is always closer. Giving the heads no share suits a list
+// of words. Paying ahead for each head's cheapest tree also counts a rule such as `sum = term`.
+pub fn ways_to_share(start: Str, rules: [Rule], supplies: [Price]) -> List<Shares> {
+  unpaid = Map.of(rules, rule => (rule.head, i128(0)))
+  var prepaid = unpaid
+  for head, cost in cheapest_trees(rules) { prepaid[head] = -i128(cost) }
+
+  var ways: List<Map<Text, i128>> = [unpaid]
+  ways.push_unique(prepaid)
+  ways.filter_map(heads => checked_shares(start, rules, supplies, share_out(rules, heads)))
+}
+
 // Returns none if a tree could cost less than its shares, or if more supplies could lower them
-// without end. Only a rule with a negative cost can cause either.
-pub fn shares_of(start: Str, rules: [Rule], supplies: [Price]) -> Shares? {
-  by_symbol = share_out(rules)
+// without end.
+fn checked_shares(
+  start: Str,
+  rules: [Rule],
+  supplies: [Price],
+  take by_symbol: Map<Text, i128>,
+) -> Shares? {
   if rules.any(rule => unshared_cost(by_symbol, rule) < 0) { return none }
 
   supply = supplies.filter_map(price => (try by_symbol.get(price.kind)) + price.amount).min()
@@ -19,13 +35,12 @@ pub fn shares_of(start: Str, rules: [Rule], supplies: [Price]) -> Shares? {
   Shares { root: -by_symbol[start], by_symbol, supply }
 }
 
-// Each rule charges its cost to the first kind in its body that isn't a head. A kind's share is the
-// least that it's charged anywhere.
-fn share_out(rules: [Rule]) -> Map<Text, i128> {
-  heads = Map.of(rules, rule => (rule.head, i128(0)))
+// Given the heads' shares, each rule charges the rest of its cost to the first kind in its body
+// that isn't a head. A kind's share is the least that it's charged anywhere.
+fn share_out(rules: [Rule], heads: Map<Text, i128>) -> Map<Text, i128> {
   var by_symbol = heads
   for rule in rules {
-    var charge = i128(rule.cost)
+    var charge = heads[rule.head] + rule.cost - rule.body.sum(symbol => heads.get(symbol) else 0)
     for symbol in rule.body {
       if heads.has(symbol) { continue }
       edit share = by_symbol.get_or_insert(symbol, charge)
@@ -39,4 +54,34 @@ fn share_out(rules: [Rule]) -> Map<Text, i128> {
 
 fn unshared_cost(by_symbol: Map<Text, i128>, rule: Rule) -> i128 {
   by_symbol[rule.head] + rule.cost - rule.body.sum(symbol => by_symbol[symbol])
+}
+
+// What the rules of each head's cheapest tree cost, by Knuth's form of Dijkstra's method. Negative
+// costs can mislead it, which is safe because the shares are checked.
+fn cheapest_trees(rules: [Rule]) -> Map<Text, Int> {
+  var users = Map.of(rules, rule => (rule.head, List<Int>()))
+  var unsettled = List.filled(rules.size, 0), costs = rules.map(rule => i128(rule.cost))
+  var ready = Heap<(i128, Int)>(), cheapest = Map<Text, Int>()
+  for at, rule in rules {
+    for symbol in rule.body {
+      edit waiting = users.get(symbol) else continue
+      waiting.push(at)
+      unsettled[at] += 1
+    }
+
+    if unsettled[at] == 0 { ready.push((costs[at], at), (a, b) => a < b) }
+  }
+
+  while ready.pop((a, b) => a < b) is some((cost, at)) {
+    head = rules[at].head
+    if cheapest.has(head) { continue }
+    cheapest[head] = Int.of(cost) else continue
+    for user in users[head] {
+      costs[user] += cost
+      unsettled[user] -= 1
+      if unsettled[user] == 0 { ready.push((costs[user], user), (a, b) => a < b) }
+    }
+  }
+
+  cheapest
 }

@@ -5,27 +5,43 @@ const sums: List<Rule> = [
   Rule("term", "open sum close", 1),
 ]
 
-// Gives the shares of a digit, a plus, an open and a close.
-fn shares_of_marks(rules: [Rule]) -> List<i128>? {
-  shares = try shares_of("sum", rules, [])
-  ["digit", "plus", "open", "close"].map(kind => shares.by_symbol[kind])
+// For each way, gives the shares of a digit, a plus, an open and a close.
+fn shares_of_marks(rules: [Rule]) -> List<List<i128>> {
+  ways_to_share("sum", rules, [])
+    .map(shares => ["digit", "plus", "open", "close"].map(kind => shares.by_symbol[kind]))
+}
+
+fn cheapest_supplies(rules: [Rule], supplies: [Price]) -> List<i128?> {
+  ways_to_share("sum", rules, supplies).map(shares => shares.supply)
 }
 
 test "a kind's share is the least that any rule charges it" {
-  expect shares_of_marks(sums) == [0, 2, 1, 0]
-  expect shares_of_marks(sums + [Rule("term", "plus digit", 1)]) == [0, 1, 1, 0]
-  expect shares_of_marks(sums + [Rule("term", "digit plus", 9)]) == [0, 0, 1, 0]
+  expect shares_of_marks(sums) == [[0, 2, 1, 0]]
+  expect shares_of_marks(sums + [Rule("term", "plus digit", 1)]) == [[0, 1, 1, 0]]
+  expect shares_of_marks(sums + [Rule("term", "digit plus", 9)]) == [[0, 0, 1, 0]]
 }
 
 test "a supply pays its kind's share, and isn't counted if no rule mentions that kind" {
-  expect shares_of("sum", sums, [Price("plus", 3), Price("digit", 6), Price("dot", 0)])?.supply == 5
-  expect shares_of("sum", sums, [Price("dot", 0)]) is some(shares) and shares.supply is none
+  expect cheapest_supplies(sums, [Price("plus", 3), Price("digit", 6), Price("dot", 0)]) == [5]
+  expect cheapest_supplies(sums, [Price("dot", 0)]) == [none]
 }
 
 test "a bonus is shared out, unless it has no kind to go to or is more than a supply's price" {
   rules = sums + [Rule("sum", "sum plus term", -8)]
-  expect shares_of_marks(rules) == [0, -8, 1, 0]
-  expect shares_of("sum", rules, [Price("plus", 8)])?.supply == 0
-  expect shares_of("sum", rules, [Price("plus", 7)]) is none
-  expect shares_of_marks(sums + [Rule("sum", "sum term", -1)]) is none
+  expect shares_of_marks(rules) == [[0, -8, 1, 0]]
+  expect cheapest_supplies(rules, [Price("plus", 8)]) == [0]
+  expect cheapest_supplies(rules, [Price("plus", 7)]) == []
+  expect shares_of_marks(sums + [Rule("sum", "sum term", -1)]) == []
+}
+
+test "paying ahead counts a rule that has only heads in its body" {
+  rules = sums[1..] + [Rule("sum", "term", 30)]
+  expect shares_of_marks(rules) == [[0, 2, 1, 0], [0, 2, 31, 0]]
+  expect ways_to_share("sum", rules, []).map(shares => shares.root) == [0, 30]
+  expect shares_of_marks(sums[1..] + [Rule("sum", "term", -30)]) == [[0, 2, -29, 0]]
+}
+
+test "a cheapest tree may cost more than any number can hold" {
+  doubling = List.filled_by(200, at => Rule("h{at + 1}", "h{at} h{at}", Int.max_value()))
+  expect shares_of_marks(sums + doubling) == [[0, 2, 1, 0], [0, 2, 1, 0]]
 }

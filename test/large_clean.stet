@@ -62,10 +62,8 @@ fn main() {
     time_limit: 2s,
   })
 
-  run("brackets", dear, formula("open digit plus digit close plus", 500), Expected {
-    costs: [5501],
-    time_limit: 2s,
-  })
+  brackets = formula("open digit plus digit close plus", 500)
+  run("brackets", dear, brackets, Expected { costs: [5501], time_limit: 2s })
 
   // A repair costs less than the rules do, and less than the readings differ by.
   cheap = Repairer(sums(), every_repair(2, 1))
@@ -78,4 +76,12 @@ fn main() {
   run("cheaper smudges", dear, formula("digit plus", 25_000, smudges), Expected {
     costs: [100_001],
   })
+
+  // The tree uses 3,002 rules.
+  for extra in [700, -700] {
+    grammar = Grammar("sum", sums().rules.map(rule => Rule { ..rule, cost: rule.cost + extra }))
+    run("each rule at {extra} more", Repairer(grammar, dear.prices), brackets, Expected {
+      costs: [5501 + 3002 * extra],
+    })
+  }
 }
