@@ -15,12 +15,17 @@ import ./src/promises {
   same_guesses,
 }
 import ./src/proofs/best { has_guesses, leaves_nothing_out }
+import ./src/proofs/clean {
+  are_best, floors_leave_nothing_out, has_empty_mending, leaves_no_unrepaired_out, needs_no_repair,
+  unbeaten_leave_nothing_out,
+}
+import ./src/proofs/estimates { Estimate }
 import ./src/proofs/pieces { Scene }
-import ./src/proofs/rivals { has_supplies, leaves_no_repair_out }
+import ./src/proofs/rivals { are_skip_prices, has_supplies, leaves_no_repair_out }
 import ./src/readings
 import ./src/repair_promises {
-  are_cheapest_mendings, is_allowed, is_matched_or_outranked, is_negative, mending_overflows, shows,
-  total_cost,
+  are_cheapest_mendings, is_allowed, is_matched_or_outranked, is_negative, is_unrepaired,
+  leaves_out_no_cheaper, mending_overflows, shows, total_cost,
 }
 import ./src/repairs { Mender, Mending, repaired_reading_of, unrepaired }
 import ./src/rules
@@ -114,6 +119,11 @@ pub fn Grammar.parse(self, lattice: Lattice, count: Int) -> Parse
     }
   }
 
+  // The same, in the terms that `Repairer.parse` uses for a rival.
+  claim if succeeds {
+    leaves_out_no_cheaper(@start, @rules, Prices {}, lattice, result.readings, count)
+  }
+
   claim if succeeds { result.readings.size <= count }
   claim if succeeds {
     every at, later in result.readings {
@@ -169,6 +179,7 @@ pub fn Grammar.parse(self, lattice: Lattice, count: Int) -> Parse
 
   prove are_cheapest(@start, @rules, lattice, best, count)
   if has_overflow { fail CostOverflow {} }
+  proof leaves_no_unrepaired_out(@start, @rules, @tables, lattice, columns, count, found, best)
   places = disagreements.disagreements_of(lattice, best.map(each => each.path))
   Parse { readings: best, disagreements: places }
 }
@@ -184,6 +195,7 @@ pub type Repairer {
   shares: List<Shares>,
 }
   claim @list.is_for(@prices)
+  claim every each in @shares { each.are_for(@grammar.start, @grammar.rules, @list.supplies) }
   claim @with_supplies.start == @grammar.start
     and has_supplies(@with_supplies.rules, @grammar.rules, @prices)
 
@@ -209,14 +221,56 @@ pub fn Repairer.new(take grammar: Grammar, take all_prices: Prices) -> Repairer
 
 pub data RepairedParse { readings: List<RepairedReading>, disagreements: List<Disagreement> }
 
+spec fn RepairedParse.is_same_as(self, plain: Parse) -> Bool {
+  @disagreements == plain.disagreements
+    and @readings.size == plain.readings.size
+    and every at, reading in @readings { is_unrepaired(reading, plain.readings[at]) }
+}
+
+// The answer would be right if no repair had a price.
+spec fn Grammar.is_plain_answer(self, lattice: Lattice, answer: RepairedParse) -> Bool {
+  best = answer.readings
+  (every reading in best { needs_no_repair(@start, @rules, lattice, reading) })
+    and are_best(@start, @rules, Prices {}, lattice, best)
+    and (every at, later in best {
+      every earlier in best[..at] {
+        earlier.cost <= later.cost and not same_guesses(lattice.tokens, earlier.path, later.path)
+      }
+    })
+    and are_right_disagreements(lattice, best.map(each => each.path), answer.disagreements)
+}
+
 // A lattice is clean if a plain parse returns `count` readings. This gives them with no repairs.
 fn Grammar.parse_if_clean(self, lattice: Lattice, count: Int) -> RepairedParse? fails LatticeError {
+  proved require runs_forward(lattice)
+  claim succeeds
+    and if result is some(answer) {
+      answer.readings.size == count and @is_plain_answer(lattice, answer)
+    }
+
+  claim if succeeds
+      and (@parse(lattice, count) catch _ { none }) is some(parsed)
+      and parsed.readings.size == count {
+    result is some(answer) and answer.is_same_as(parsed)
+  }
+
   plain = @parse(lattice, count) catch CostOverflow(_) { return none }
   if plain.readings.size < count { return none }
 
   // Each plain tree is freed once it's converted, so the answer is never in memory twice.
   var best = List<RepairedReading>()
-  for reading in take plain.readings { best.push(unrepaired(reading)) }
+  spec all = plain.readings
+  for at, reading in take plain.readings {
+    invariant best.size == at and every done, each in best { is_unrepaired(each, all[done]) }
+
+    best.push(unrepaired(reading))
+  }
+
+  prove every at, reading in best { needs_no_repair(@start, @rules, lattice, reading) } by {
+    has_empty_mending(@start, @rules, lattice, reading, all[at])
+  }
+
+  prove best.map(each => each.path) == all.map(each => each.path)
   RepairedParse { readings: best, disagreements: plain.disagreements }
 }
 
@@ -280,20 +334,46 @@ pub fn Repairer.parse(self, lattice: Lattice, count: Int) -> RepairedParse
     are_right_disagreements(lattice, result.readings.map(each => each.path), result.disagreements)
   }
 
-  clean = @grammar.parse_if_clean(lattice, count)
-  columns = tokens.columns_of(lattice)
-  skip_prices = lattice.tokens.map(token => @list.skip_price(token.kind))
-  if clean is some(answer) {
-    for shares in @shares {
-      if rules_out_repairs(shares, lattice.tokens, columns, skip_prices, answer.readings) {
-        return answer
-      }
+  // A clean lattice gets the plain answer in full, unless that would leave out a cheaper reading.
+  claim if succeeds and (@grammar.parse(lattice, count) catch _ { none }) is some(parsed) {
+    if parsed.readings.size == count
+        and leaves_out_no_cheaper(start, own_rules, @prices, lattice, parsed.readings, count) {
+      result.is_same_as(parsed)
     }
   }
 
+  columns = tokens.columns_of(lattice)
+  clean = @grammar.parse_if_clean(lattice, count)
+  skip_prices = lattice.tokens.map(token => @list.skip_price(token.kind))
+  if clean is some(answer) and @is_sure_of(lattice, columns, skip_prices, answer) { return answer }
+
   Grammar { tables, context, .. } = @with_supplies
   found = chart.find_best(tables, context, lattice.tokens, columns, count, skip_prices)
+  if found.best.size > count or not audit.is_ranked(lattice.tokens, found.best) {
+    panic("the parser's readings are too many, repeated or out of order")
+  }
+
+  spec scene = Scene { tables, tokens: lattice.tokens, columns, prices: skip_prices }
+  prove every rival: Mending {
+    if is_allowed(start, own_rules, @prices, lattice, rival) {
+      has_guesses(
+        lattice.tokens,
+        found.best,
+        count,
+        rival.path,
+        total_cost(own_rules, lattice, rival),
+      )
+    }
+  } by {
+    leaves_no_repair_out(
+      start, own_rules, @with_supplies.rules, @prices, lattice, scene, count, found, rival,
+    )
+  }
+
   if clean is some(answer) and audit.are_unbeaten(lattice, answer.readings, found.best) {
+    proof unbeaten_leave_nothing_out(
+      start, own_rules, @prices, lattice, answer.readings, found.best,
+    )
     return answer
   }
 
@@ -303,10 +383,6 @@ pub fn Repairer.parse(self, lattice: Lattice, count: Int) -> RepairedParse
     // A path can only rank higher among the unrepaired ones, so any that ties is among their best.
     plain = chart.find_best(@grammar.tables, @grammar.context, lattice.tokens, columns, count)
     mender.prefer_unrepaired(edit mendings, found.best, plain)
-  }
-
-  if mendings.size > count or not audit.is_ranked(lattice.tokens, found.best) {
-    panic("the parser's readings are too many, repeated or out of order")
   }
 
   var best = List<RepairedReading>(), has_overflow = false
@@ -331,26 +407,37 @@ pub fn Repairer.parse(self, lattice: Lattice, count: Int) -> RepairedParse
     }
   }
 
-  spec scene = Scene { tables, tokens: lattice.tokens, columns, prices: skip_prices }
-  prove every rival: Mending {
-    if is_allowed(start, own_rules, @prices, lattice, rival) {
-      has_guesses(
-        lattice.tokens,
-        found.best,
-        count,
-        rival.path,
-        total_cost(own_rules, lattice, rival),
-      )
-    }
-  } by {
-    leaves_no_repair_out(
-      start, own_rules, @with_supplies.rules, @prices, lattice, scene, count, found, rival,
-    )
-  }
-
   prove are_cheapest_mendings(start, own_rules, @prices, lattice, mendings, count)
   if has_overflow { fail CostOverflow {} }
   prove every at, each in found.best { best[at].path == each.path and best[at].cost == each.cost }
   places = disagreements.disagreements_of(lattice, best.map(each => each.path))
   RepairedParse { readings: best, disagreements: places }
+}
+
+// Says whether the floors show that no repair beats a plain answer, which spares the search.
+fn Repairer.is_sure_of(
+  self,
+  lattice: Lattice,
+  columns: tokens.Columns,
+  skip_prices: [Int?],
+  answer: RepairedParse,
+) -> Bool {
+  proved require runs_forward(lattice) and columns.is_for(lattice)
+  proved require are_skip_prices(skip_prices, lattice.tokens, @prices)
+  proved require @grammar.is_plain_answer(lattice, answer)
+  claim if result {
+    are_best(@grammar.start, @grammar.rules, @prices, lattice, answer.readings)
+  }
+
+  for shares in @shares {
+    if not rules_out_repairs(shares, lattice, columns, skip_prices, answer.readings) { continue }
+
+    spec estimate = Estimate { shares, lattice, columns, prices: skip_prices }
+    proof floors_leave_nothing_out(
+      @grammar.start, @grammar.rules, @prices, @list, estimate, answer.readings,
+    )
+    return true
+  }
+
+  false
 }

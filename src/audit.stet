@@ -9,7 +9,7 @@ import ./promises {
 }
 import ./proofs/mendings { costs_add_up }
 import ./readings { Node, Reading }
-import ./repair_promises { mending_overflows, total_cost }
+import ./repair_promises { is_matched_or_outranked, mending_overflows, total_cost }
 import ./repairs { Mender, Mending, RepairedReading, skipped_cost }
 import ./rules { Rule }
 import ./tokens { Lattice, Token }
@@ -249,11 +249,15 @@ pub fn is_ranked(tokens: [Token], candidates: [Candidate]) -> Bool {
   true
 }
 
-// Says whether these readings, which are cheapest first, leave out no candidate that's cheaper.
+// Says whether these readings leave out no candidate that's cheaper.
 pub fn are_unbeaten(lattice: Lattice, readings: [RepairedReading], rivals: [Candidate]) -> Bool {
-  last = readings.last() else return true
+  claim result == every rival in rivals {
+    is_matched_or_outranked(lattice, readings, readings.size, rival.path, rival.cost)
+  }
+
+  dearest = readings.map(reading => reading.cost).max() else return true
   rivals.all(
-    rival => last.cost <= rival.cost or readings.any(reading => {
+    rival => dearest <= rival.cost or readings.any(reading => {
       reading.cost <= rival.cost and looks_same(lattice.tokens, reading.path, rival.path)
     })
   )

@@ -44,8 +44,7 @@ fn compare_with_model(seed: Int) -> Bool? {
       .all(cost => cost >= to_beat)
   })
 
-  expect rules_out_repairs(shares, lattice.tokens, columns_of(lattice), skip_prices, readings)
-    == is_quick
+  expect rules_out_repairs(shares, lattice, columns_of(lattice), skip_prices, readings) == is_quick
   is_quick
 }
 

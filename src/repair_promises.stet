@@ -6,8 +6,8 @@ import ./promises {
   end_of, fits_grammar, is_one_tree, is_unbroken, leaves, node_cost, overflows, rule_costs,
   same_guesses, token_costs,
 }
-import ./readings { Source }
-import ./repairs { Mending, Repair, RepairedReading, RepairedSource }
+import ./readings { Node, Reading, Source }
+import ./repairs { Mending, Repair, RepairedNode, RepairedReading, RepairedSource }
 import ./rules { Rule }
 import ./tokens { Lattice, Token }
 
@@ -148,6 +148,25 @@ pub spec fn is_matched_or_outranked(
   }) or (readings.size == count and every reading in readings { reading.cost <= cost })
 }
 
+// No path is cheaper than these plain readings allow, with any priced repairs or with none.
+pub spec fn leaves_out_no_cheaper(
+  start: Str,
+  rules: [Rule],
+  prices: Prices,
+  lattice: Lattice,
+  plain: [Reading],
+  count: Int,
+) -> Bool {
+  every rival: Mending {
+    if is_allowed(start, rules, prices, lattice, rival) {
+      cost = total_cost(rules, lattice, rival)
+      (any each in plain {
+        same_guesses(lattice.tokens, each.path, rival.path) and each.cost <= cost
+      }) or (plain.size == count and every each in plain { each.cost <= cost })
+    }
+  }
+}
+
 // The total doesn't fit in 64 bits, or a node's cost doesn't.
 pub spec fn mending_overflows(rules: [Rule], lattice: Lattice, mending: Mending) -> Bool {
   not Int.min_value() <= total_cost(rules, lattice, mending) <= Int.max_value()
@@ -171,6 +190,24 @@ pub spec fn shows(
         and is_same_source(lattice, node.source, tree[at].source)
         and node.cost == node_cost(rules, mending.tokens, tree, at)
         and runs_over(reading.path, node.first, node.end, kept_among(lattice, leaves(tree, at)))
+    }
+}
+
+// The reading has no repairs, and is the plain one in every other way.
+pub spec fn is_unrepaired(reading: RepairedReading, plain: Reading) -> Bool {
+  reading.repairs.size == 0
+    and reading.cost == plain.cost
+    and reading.path == plain.path
+    and reading.tree.size == plain.tree.size
+    and every at, node in reading.tree { is_same_node(node, plain.tree[at]) }
+}
+
+pub spec fn is_same_node(node: RepairedNode, plain: Node) -> Bool {
+  node.symbol == plain.symbol
+    and (node.first, node.end, node.cost) == (plain.first, plain.end, plain.cost)
+    and match plain.source {
+      :leaf(token) => node.source == :kept(token)
+      :branch(rule, children) => node.source == :branch(rule, children)
     }
 }
 

@@ -8,7 +8,9 @@ import ./prices { PriceList, Prices }
 import ./promises { has_exact_nodes }
 import ./proofs/mendings { skip_costs }
 import ./readings { Reading, Visit, reading_of, visits_of }
-import ./repair_promises { end_of_path, gives, is_priced, kept_among, runs_over, shows, total_cost }
+import ./repair_promises {
+  end_of_path, gives, is_priced, is_unrepaired, kept_among, runs_over, shows, total_cost,
+}
 import ./rules { Rule }
 import ./tokens { Lattice, Token }
 
@@ -50,6 +52,8 @@ pub fn RepairedReading.tree_text(self, lattice: Lattice) -> Text {
 }
 
 pub fn unrepaired(reading: Reading) -> RepairedReading {
+  claim is_unrepaired(result, reading)
+
   tree = reading.tree.map(node => {
     source: RepairedSource = match node.source {
       :leaf(token) => :kept(token)

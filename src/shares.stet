@@ -8,9 +8,33 @@ import ./rules { Rule }
 // supply's price and share come to, or none if no tree can have one.
 pub data Shares { by_symbol: Map<Text, i128>, root: i128, supply: i128? }
 
+pub spec fn Shares.of(self, symbol: Str) -> Int { @by_symbol.get(symbol) else 0 }
+pub spec fn Shares.of_all(self, symbols: [Text]) -> Int { symbols.sum(symbol => @of(symbol)) }
+
+pub spec fn Shares.fit_rules(self, rules: [Rule]) -> Bool {
+  every rule in rules {
+    @of_all(rule.body) <= rule.cost + @of(rule.head)
+      and every symbol in rule.body { @by_symbol.has(symbol) }
+  }
+}
+
+pub spec fn Shares.fit_supplies(self, supplies: [Price]) -> Bool {
+  every price in supplies {
+    if @by_symbol.has(price.kind) {
+      @supply is some(least) and 0 <= least <= price.amount + @of(price.kind)
+    }
+  }
+}
+
+pub spec fn Shares.are_for(self, start: Str, rules: [Rule], supplies: [Price]) -> Bool {
+  @by_symbol.has(start) and @root == -@of(start) and @fit_rules(rules) and @fit_supplies(supplies)
+}
+
 // There are two ways to try, and neither is always closer. Giving the heads no share suits a list
 // of words. Paying ahead for each head's cheapest tree also counts a rule such as `sum = term`.
 pub fn ways_to_share(start: Str, rules: [Rule], supplies: [Price]) -> List<Shares> {
+  claim every shares in result { shares.are_for(start, rules, supplies) }
+
   unpaid = Map.of(rules, rule => (rule.head, i128(0)))
   var prepaid = unpaid
   for head, cost in cheapest_trees(rules) { prepaid[head] = -i128(cost) }
@@ -28,6 +52,8 @@ fn checked_shares(
   supplies: [Price],
   take by_symbol: Map<Text, i128>,
 ) -> Shares? {
+  claim if result is some(shares) { shares.are_for(start, rules, supplies) }
+
   if rules.any(rule => unshared_cost(by_symbol, rule) < 0) { return none }
 
   supply = supplies.filter_map(price => (try by_symbol.get(price.kind)) + price.amount).min()

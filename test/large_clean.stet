@@ -80,8 +80,11 @@ fn main() {
   // The tree uses 3,002 rules.
   for extra in [700, -700] {
     grammar = Grammar("sum", sums().rules.map(rule => Rule { ..rule, cost: rule.cost + extra }))
-    run("each rule at {extra} more", Repairer(grammar, dear.prices), brackets, Expected {
-      costs: [5501 + 3002 * extra],
-    })
+    run(
+      "each rule at {extra} more",
+      Repairer(grammar, every_repair(10_000, 7000)),
+      brackets,
+      Expected { costs: [5501 + 3002 * extra] },
+    )
   }
 }

@@ -150,12 +150,16 @@ proof fn is_a_piece(rival: Rival, at: Int, end: Int, kept: Item) {
 
 // The scene has the prices that the caller listed for skips.
 pub spec fn is_priced_as(scene: Scene, prices: Prices) -> Bool {
-  scene.prices.size == scene.tokens.size
-    and (every at, token in scene.tokens {
-      every amount: Int {
-        (scene.prices[at] == amount) == is_skip_price(prices, token.kind, amount)
-      }
-    })
+  are_skip_prices(scene.prices, scene.tokens, prices)
+}
+
+pub spec fn are_skip_prices(by_token: [Int?], tokens: [Token], prices: Prices) -> Bool {
+  every at, token in tokens {
+    every amount: Int {
+      (by_token.get(at) is some(price) and price == amount)
+        == is_skip_price(prices, token.kind, amount)
+    }
+  }
 }
 
 // What the supplies among some leaves cost.

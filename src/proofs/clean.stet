@@ -1,0 +1,228 @@
+// Why the plain answer keeps the promises about repairs, once the floors or the search have shown
+// that no repair is cheaper.
+
+import ../chart { Candidate, Found }
+import ../floors { covers_route, have_floors }
+import ../prices { PriceList, Prices }
+import ../promises {
+  fits_grammar, has_exact_cost, has_exact_nodes, is_one_tree, is_unbroken, runs_forward,
+  same_guesses,
+}
+import ../readings { Reading }
+import ../repair_promises {
+  is_allowed, is_matched_or_outranked, is_unrepaired, leaves_out_no_cheaper, shows, total_cost,
+}
+import ../repairs { Mending, RepairedReading }
+import ../rules { Rule }
+import ../tables { Tables }
+import ../tokens { Columns, Lattice }
+import ./best { has_every_root, has_guesses }
+import ./estimates { Estimate, node_pays_shares, repairs_pay_floor }
+import ./mendings { no_repairs_give_the_path }
+import ./pieces { Scene }
+import ./rivals { are_skip_prices, leaves_no_repair_out }
+import ./routes { has_route, path_of, route_of }
+
+pub proof fn has_empty_mending(
+  start: Str,
+  rules: [Rule],
+  lattice: Lattice,
+  reading: RepairedReading,
+  plain: Reading,
+) {
+  require is_unrepaired(reading, plain), is_unbroken(lattice, plain.path), is_one_tree(plain.tree)
+  require fits_grammar(start, rules, lattice.tokens, plain)
+  require has_exact_cost(rules, lattice.tokens, plain),
+    has_exact_nodes(rules, lattice.tokens, plain)
+  claim needs_no_repair(start, rules, lattice, reading)
+
+  mending = Mending {
+    path: plain.path,
+    repairs: [],
+    mended: plain,
+    tokens: proof_only(lattice.tokens),
+  }
+
+  no_repairs_give_the_path(lattice, plain.path)
+  prove is_allowed(start, rules, Prices {}, lattice, mending)
+  prove shows(rules, lattice, reading, mending)
+}
+
+pub spec fn needs_no_repair(
+  start: Str,
+  rules: [Rule],
+  lattice: Lattice,
+  reading: RepairedReading,
+) -> Bool {
+  any mending: Mending {
+    mending.repairs.size == 0
+      and is_allowed(start, rules, Prices {}, lattice, mending)
+      and is_one_tree(mending.mended.tree)
+      and shows(rules, lattice, reading, mending)
+  }
+}
+
+// A plain search is a search with an empty price list.
+pub proof fn leaves_no_unrepaired_out(
+  start: Str,
+  rules: [Rule],
+  tables: Tables,
+  lattice: Lattice,
+  columns: Columns,
+  count: Int,
+  found: Found,
+  plain: [Reading],
+) {
+  spec scene = Scene { tables, tokens: lattice.tokens, columns, prices: [] }
+
+  require tables.is_for(start, rules), runs_forward(lattice), columns.is_for(lattice), count >= 0
+  require has_every_root(found, scene, count), plain.size == found.best.size
+  require every at, each in found.best {
+    plain[at].path == each.path and plain[at].cost == each.cost
+  }
+
+  claim leaves_out_no_cheaper(start, rules, Prices {}, lattice, plain, count)
+
+  prove every rival: Mending {
+    if is_allowed(start, rules, Prices {}, lattice, rival) {
+      has_guesses(lattice.tokens, found.best, count, rival.path, total_cost(rules, lattice, rival))
+    }
+  } by {
+    leaves_no_repair_out(start, rules, rules, Prices {}, lattice, scene, count, found, rival)
+  }
+}
+
+// No rival is left out, if just this many readings were asked for.
+pub spec fn are_best(
+  start: Str,
+  rules: [Rule],
+  prices: Prices,
+  lattice: Lattice,
+  readings: [RepairedReading],
+) -> Bool {
+  every rival: Mending {
+    if is_allowed(start, rules, prices, lattice, rival) { answers(rules, lattice, readings, rival) }
+  }
+}
+
+spec fn answers(
+  rules: [Rule],
+  lattice: Lattice,
+  readings: [RepairedReading],
+  rival: Mending,
+) -> Bool {
+  cost = total_cost(rules, lattice, rival)
+  is_matched_or_outranked(lattice, readings, readings.size, rival.path, cost)
+}
+
+pub proof fn floors_leave_nothing_out(
+  start: Str,
+  rules: [Rule],
+  prices: Prices,
+  list: PriceList,
+  estimate: Estimate,
+  readings: [RepairedReading],
+) {
+  spec lattice = estimate.lattice
+
+  require list.is_for(prices), estimate.shares.are_for(start, rules, list.supplies)
+  require runs_forward(lattice), estimate.columns.is_for(lattice)
+  require are_skip_prices(estimate.prices, lattice.tokens, prices), have_floors(estimate, readings)
+  require every reading in readings {
+    is_unbroken(lattice, reading.path) and reading.cost <= readings[readings.size - 1].cost
+  }
+
+  require are_best(start, rules, Prices {}, lattice, readings)
+
+  claim are_best(start, rules, prices, lattice, readings)
+
+  if readings.size == 0 { return }
+  prove every rival: Mending {
+    if is_allowed(start, rules, prices, lattice, rival) and rival.repairs.size > 0 {
+      answers(rules, lattice, readings, rival)
+    }
+  } by {
+    Mending { path, repairs, mended, tokens } = rival
+    route = route_of(estimate.columns, lattice.tokens, path)
+    cheapest = path_of(estimate.columns, route)
+    has_route(lattice, estimate.columns, path)
+    node_pays_shares(estimate.shares, rules, tokens, mended.tree, mended.tree.size - 1)
+    repairs_pay_floor(estimate, prices, tokens, cheapest, path, repairs, mended.path, true)
+    prove cheapest[..path.size] == cheapest
+    covers_route(estimate, readings, route)
+  }
+}
+
+pub proof fn unbeaten_leave_nothing_out(
+  start: Str,
+  rules: [Rule],
+  prices: Prices,
+  lattice: Lattice,
+  readings: [RepairedReading],
+  best: [Candidate],
+) {
+  require are_all_answered(lattice, readings, best)
+  require every rival: Mending {
+    if is_allowed(start, rules, prices, lattice, rival) {
+      has_guesses(
+        lattice.tokens,
+        best,
+        readings.size,
+        rival.path,
+        total_cost(rules, lattice, rival),
+      )
+    }
+  }
+
+  claim are_best(start, rules, prices, lattice, readings)
+
+  prove every rival: Mending {
+    if is_allowed(start, rules, prices, lattice, rival) { answers(rules, lattice, readings, rival) }
+  } by {
+    answers_path(lattice, readings, best, rival.path, total_cost(rules, lattice, rival))
+  }
+}
+
+// The candidates have different paths, and the readings leave out none that's cheaper.
+spec fn are_all_answered(lattice: Lattice, readings: [RepairedReading], best: [Candidate]) -> Bool {
+  every at, each in best {
+    is_matched_or_outranked(lattice, readings, readings.size, each.path, each.cost)
+      and every earlier in 0..at {
+        not same_guesses(lattice.tokens, best[earlier].path, each.path)
+      }
+  }
+}
+
+// If the candidates are all cheaper than the last reading, too few readings are left to match them.
+proof fn answers_path(
+  lattice: Lattice,
+  readings: [RepairedReading],
+  best: [Candidate],
+  path: [Int],
+  cost: Int,
+) {
+  spec count = readings.size
+
+  require are_all_answered(lattice, readings, best)
+  require has_guesses(lattice.tokens, best, count, path, cost)
+
+  claim is_matched_or_outranked(lattice, readings, count, path, cost)
+
+  if every reading in readings { reading.cost <= cost } { return }
+  if best.size == count and every each in best { each.cost <= cost } {
+    ranks = best.map(each => rank_of(lattice, readings, each))
+    prove every at, rank in ranks {
+      0 <= rank < count
+        and readings[rank].cost <= cost
+        and same_guesses(lattice.tokens, readings[rank].path, best[at].path)
+    }
+
+    pigeonhole_in_range(ranks, rank => rank, 0, count)
+  }
+}
+
+spec fn rank_of(lattice: Lattice, readings: [RepairedReading], found: Candidate) -> Int {
+  readings.find_where(
+    reading => same_guesses(lattice.tokens, reading.path, found.path) and reading.cost <= found.cost
+  ) else -1
+}
