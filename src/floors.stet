@@ -73,7 +73,6 @@ pub fn rules_out_repairs(
     if not floors.hold_along(columns, readings, reading) { return false }
   }
 
-  prove floors.hold(estimate, readings)
   true
 }
 

@@ -148,7 +148,6 @@ pub proof fn floors_leave_nothing_out(
     has_route(lattice, estimate.columns, path)
     node_pays_shares(estimate.shares, rules, tokens, mended.tree, mended.tree.size - 1)
     repairs_pay_floor(estimate, prices, tokens, cheapest, path, repairs, mended.path, true)
-    prove cheapest[..path.size] == cheapest
     covers_route(estimate, readings, route)
   }
 }
@@ -211,12 +210,6 @@ proof fn answers_path(
   if every reading in readings { reading.cost <= cost } { return }
   if best.size == count and every each in best { each.cost <= cost } {
     ranks = best.map(each => rank_of(lattice, readings, each))
-    prove every at, rank in ranks {
-      0 <= rank < count
-        and readings[rank].cost <= cost
-        and same_guesses(lattice.tokens, readings[rank].path, best[at].path)
-    }
-
     pigeonhole_in_range(ranks, rank => rank, 0, count)
   }
 }

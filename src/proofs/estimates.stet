@@ -81,8 +81,6 @@ pub proof fn node_pays_shares(
     <= rule_costs(rules, tree, at) + shares.of(tree[at].symbol)
   decreases (at + 1, 0)
 
-  prove node_fits(rules, tokens, tree, at)
-
   if tree[at].source is :branch(rule, children) {
     children_pay_shares(shares, rules, tokens, tree, at, children, rules[rule].body)
   }

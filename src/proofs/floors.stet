@@ -80,10 +80,7 @@ proof fn settles_prefix(floors: Floors, readings: [RepairedReading], route: [Int
 
   decreases route.size
 
-  if route.size == 0 {
-    prove path_of(columns, route).is_prefix_of(readings[0].path)
-    return
-  }
+  if route.size == 0 { return }
 
   edge = columns.edges[route[route.size - 1]]
   prefix = path_of(columns, but_last(route))
@@ -91,10 +88,7 @@ proof fn settles_prefix(floors: Floors, readings: [RepairedReading], route: [Int
   prove path_of(columns, route) == prefix + [edge.token]
   prove to_of(columns, but_last(route)) == edge.from
   prove start_of(lattice, edge.token) == end_of_path(lattice, prefix) < lattice.end
-  if readings.find_where(reading => prefix.is_prefix_of(reading.path)) is some(rank) {
-    prove prefix.size < readings[rank].path.size and readings[rank].path[..prefix.size] == prefix
-    prove floors.settle_turns(readings, prefix)
-  } else {
+  if not any reading in readings { prefix.is_prefix_of(reading.path) } {
     prove has_followed(floors.rest, floors.by_token, edge)
     prove estimate.along(prefix + [edge.token])
       == estimate.along(prefix).then(estimate.across(edge.token))
@@ -121,7 +115,6 @@ pub proof fn covers_route(estimate: Estimate, readings: [RepairedReading], route
   spec path = path_of(columns, route)
   claim is_covered(estimate, readings, path)
 
-  unfold have_floors(estimate, readings)
   prove end_of_path(lattice, path) == lattice.end
   prove every reading in readings {
     if path.is_prefix_of(reading.path) { reading.path == path }
