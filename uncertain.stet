@@ -335,10 +335,10 @@ pub fn Repairer.parse(self, lattice: Lattice, count: Int) -> RepairedParse
   }
 
   // A clean lattice gets the plain answer in full, unless that would leave out a cheaper reading.
-  claim if succeeds and (@grammar.parse(lattice, count) catch _ { none }) is some(parsed) {
+  claim if (@grammar.parse(lattice, count) catch _ { none }) is some(parsed) {
     if parsed.readings.size == count
         and leaves_out_no_cheaper(start, own_rules, @prices, lattice, parsed.readings, count) {
-      result.is_same_as(parsed)
+      succeeds and result.is_same_as(parsed)
     }
   }
 
