@@ -111,6 +111,8 @@ supplied a digit at 3 for 7
 | `NegativePrice` | `Repairer` | A price is below zero. It names the kind, unless it's `other_skips`. |
 | `:negative_loop`, `:empty_cost_overflow` | `Repairer` | The grammar would be refused for that, if it had an empty rule for each supply at its price. |
 
+A lattice is *clean* if `grammar.parse` returns as many readings as you asked for. It then gets that answer in full, with no repairs, **unless that would leave out a cheaper repaired reading.** One that only ties with the last reading is left out, wherever its tokens were listed. "The quick answer", below, says when that takes no search for repairs.
+
 No repair bridges positions that no token joins. To find such a gap, call `lattice.furthest_position()`. It returns the furthest position that an unbroken path from the start reaches without passing the end.
 
 ## Speed
@@ -140,8 +142,30 @@ The grammar's size matters too:
 
 test/large.stet runs all of these but the last two.
 
+### The quick answer
+A parse with prices starts with a plain parse. It returns that answer, in about the plain parse's time and memory, just when both of these hold:
+1. **The lattice is clean.** That depends on `count`: a faultless input with one path is clean if you ask for one reading, but not for two.
+2. **No path's floor is under the cost that it has to beat.** That's its plain cost if it's one of the readings, and otherwise the last reading's.
+
+A path's *floor* is the least that it could cost with one repair or more, if the grammar's kinds could come in any order. In place of the rules' costs, each kept token and each supply pays its kind's *share*. A rule charges its cost to the first kind in its body that isn't a head, and nothing to the others, and a kind's share is the least that it's charged anywhere. If that fails, a second try counts the cost of each head's cheapest tree where the head is used, and takes it off the head's own rules. That takes in a rule such as `sum = term`.
+
+For a sum with brackets, the shares add up to just what the rules cost. So a sum's length alone never loses it the quick answer. But a clean lattice can still wait for the search, even if that finds nothing cheaper, when:
+- **Guesses that don't fit the grammar,** of kinds that it mentions, together save more than a repair's price.
+- **A skip is priced under its kind's share,** such as 1 for a plus whose rule costs 2.
+- **The shares miss more of the rules' costs than a repair's price.** They can miss a cost on `list = list item` or `number = number digit` each time it's used, which adds up in a long input.
+- **A negative cost leaves no floor,** because its rule has only heads in its body, or it takes a supply's price and share below zero, on both tries.
+
+| Clean input, with any skip and four supplies priced | Marks | Readings | Time | With no prices |
+|-|-:|-:|-:|-:|
+| A sum | 6,001 | 3 | 0.025 s | 0.02 s |
+| A sum with 500 pairs of brackets | 3,001 | 1 | 0.005 s | 0.004 s |
+| A sum, with skips at only 2 and supplies at 1 | 50,001 | 3 | 0.3 s | 0.2 s |
+| A sum with a cheaper smudge for each mark | 50,001 | 1 | 0.17 s | 0.13 s |
+
+test/large_clean.stet runs these.
+
 ### Which price lists are slow
-A repair costs time wherever it could be made, even if the input needs none, and a high price spares none of that work.
+Without the quick answer, the plain parse is followed by a search for repairs. There a repair costs time wherever it could be made, and a high price spares none of that work.
 - **The fast repairs** are skipping kinds that are only here and there, such as a smudge, and supplying kinds that can't open a nested phrase, such as a digit or an operator.
 - **Skips that allow long runs** take time and memory that grow at least with the square of a run's length. `other_skips` makes the whole input one run, and so does a skippable guess at every mark. A run of kinds that no rule mentions is cheap, however long it is.
 - **Skipping both brackets** lets an opening one pair with any later closing one, so time grows with the cube of their number.
@@ -154,17 +178,17 @@ So price only the repairs that you expect. For a long input, try a short price l
 
 | Prices for a sum with brackets | Marks | Time |
 |-|-:|-:|
-| Skip a smudge, of which there are 100 | 50,101 | 0.1 s |
-| Supply a digit, a + or a ) | 50,000 | 0.15 s |
+| Skip a smudge, of which there are 100 | 50,101 | 0.15 s |
+| Supply a digit, a + or a ) | 50,000 | 0.2 s |
 | Skip anything, and supply a digit, a +, a ( or a ) | 100 | 0.02 s |
-| The same | 401 | 1.5 s |
-| The same | 1,201 | 50 s |
+| The same | 401 | 2 s |
+| The same | 1,201 | 70 s |
 | Skip anything | 2,001 | 0.8 s |
 | Skip anything | 8,001 | 20 s, and 2.5 GB |
 | Supply a ( | 2,001 | 0.35 s, and 200 MB |
 | Supply a ), of which 400 are missing | 1,201 | 1.4 s |
 
-test/large_repairs.stet runs the first three.
+These times are for lattices that aren't clean. test/large_repairs.stet runs the first three.
 
 ## What's proved, and what's tested
 The claims are on `Grammar` and `Repairer` in uncertain.stet and on `Lattice.furthest_position` in src/tokens.stet, in terms that src/promises.stet and src/repair_promises.stet define. They're about calls that return or fail, so they don't rule out a panic or a call that never ends. They assume the claims of std, `graph` and `bitset`.
@@ -175,7 +199,8 @@ The claims are on `Grammar` and `Repairer` in uncertain.stet and on `Lattice.fur
 - **A lattice is refused** just when it ends before it starts, or has a token that doesn't move forward.
 - **`CostOverflow`** is only reported if one of the `count` cheapest paths has a cheapest tree in which a node's cost doesn't fit in 64 bits. This relies on the checks below.
 - **A grammar is refused** with `:no_start_rule` just when it has none. It's never refused with `:negative_loop` unless a rule has a negative cost, or with `:empty_cost_overflow` unless a rule has an empty body.
-- **With repairs, too, no cheaper reading is left out.** The rival may then have any priced repairs, or none. Disagreements, refused lattices and `CostOverflow` are proved as above, except that a reading's total may overflow when no node's cost does.
+- **With repairs, too, no cheaper reading is left out.** The rival may then have any priced repairs, or none, and this covers the quick answer. Disagreements, refused lattices and `CostOverflow` are proved as above, except that a reading's total may overflow when no node's cost does.
+- **A clean lattice's answer is the plain parse's,** with the same paths, costs, trees, order and disagreements and no repairs, unless that would leave out a cheaper reading. That's so whether or not it's quick.
 - **A price list is refused** with `NegativePrice` just when it has a negative price, and the kind that's named has one.
 - **The furthest position** is reached by an unbroken path of tokens that move forward and don't pass the end, and no such path reaches further.
 
@@ -193,6 +218,7 @@ The claims are on `Grammar` and `Repairer` in uncertain.stet and on `Lattice.fur
 - Just which grammars with negative costs or empty rules are refused. That includes refusing every negative loop, which could otherwise keep a parse from ending.
 - Just which supplies are refused for a loop or an overflow.
 - Which symbol a refusal names.
+- Just when the answer is quick, and that a lattice which isn't clean keeps the usual order of ties.
 - That a path which costs the same unrepaired comes unrepaired, and that an empty price list gives the same trees and order as a plain parse.
 - `tree_text`, `Lattice.text`, and how `Rule(…)` splits a body.
 
