@@ -33,6 +33,7 @@ pub spec fn Shares.are_for(self, start: Str, rules: [Rule], supplies: [Price]) -
 // There are two ways to try, and neither is always closer. Giving the heads no share suits a list
 // of words. Paying ahead for each head's cheapest tree also counts a rule such as `sum = term`.
 pub fn ways_to_share(start: Str, rules: [Rule], supplies: [Price]) -> List<Shares> {
+  require rules.any(rule => rule.head == start)
   claim every shares in result { shares.are_for(start, rules, supplies) }
 
   unpaid = Map.of(rules, rule => (rule.head, i128(0)))
