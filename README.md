@@ -193,33 +193,33 @@ These times are for lattices that aren't clean. test/large_repairs.stet runs the
 ## What's proved, and what's tested
 The claims are on `Grammar` and `Repairer` in uncertain.stet and on `Lattice.furthest_position` in src/tokens.stet, in terms that src/promises.stet and src/repair_promises.stet define. They're about calls that return or fail, so they don't rule out a panic or a call that never ends. They assume the claims of std, `graph` and `bitset`.
 
-**Proved.**
-- **No cheaper reading is left out.** Take any unbroken path, with any tree that fits the grammar. Either those guesses are among the readings at no greater cost, or there are `count` readings and none costs more. So a reading is found if there is one and `count` isn't 0, and each has its path's cheapest tree. This covers the whole search, including its pruning and early exits. It stops at building the trees, so it relies on the last check below.
-- **The disagreements are exact.** A reading's token lies in one just if another reading lacks it. They're in order, and each runs from one position that all the readings pass to the next. Each lists every way across that they take, once, with just the readings that take it.
-- **A lattice is refused** just when it ends before it starts, or has a token that doesn't move forward.
-- **`CostOverflow`** is only reported if one of the `count` cheapest paths has a cheapest tree in which a node's cost doesn't fit in 64 bits. This relies on the checks below.
-- **A grammar is refused** with `:no_start_rule` just when it has none. It's never refused with `:negative_loop` unless a rule has a negative cost, or with `:empty_cost_overflow` unless a rule has an empty body.
-- **With repairs, too, no cheaper reading is left out.** The rival may then have any priced repairs, or none, and this covers the quick answer. Disagreements, refused lattices and `CostOverflow` are proved as above, except that a reading's total may overflow when no node's cost does.
-- **A clean lattice's answer is the plain parse's,** with the same paths, costs, trees, order and disagreements and no repairs, unless that would leave out a cheaper reading. That's so whether or not it's quick.
+**Proved.** The rules about readings and `CostOverflow` rely on the checks in the next list, because building a reading's tree isn't proved.
+- **No cheaper reading is left out.** Take any unbroken path, with any tree that fits the grammar. Either that path is among the readings at no greater cost, or there are `count` readings and none costs more. So a reading is found if there is one and `count` isn't 0, and each has its path's cheapest tree.
+- **With prices, no cheaper repaired reading is left out either.** That holds for the quick answer too.
+- **A clean lattice gets the plain parse's answer,** unless that would leave out a cheaper repaired reading. It has the same paths, costs, trees, order and disagreements, and no repairs. Nothing is proved about how soon it comes.
+- **The disagreements are exact,** with prices or without. A reading's token lies in one just if another reading lacks it. They're in order, and each runs from one position that all the readings pass to the next. Each lists every way across that they take, once, with just the readings that take it.
+- **A lattice is refused** just when it ends before it starts, or has a token that doesn't move forward, with prices or without.
+- **`CostOverflow`** is only reported if one of the `count` cheapest readings has a cost that doesn't fit in 64 bits, either in total or at one of its nodes.
+- **A grammar is refused** with `:no_start_rule` just when no rule has the start symbol as its head. It's never refused with `:negative_loop` unless a rule has a negative cost, or with `:empty_cost_overflow` unless a rule has an empty body.
 - **A price list is refused** with `NegativePrice` just when it has a negative price, and the kind that's named has one.
 - **The furthest position** is reached by an unbroken path of tokens that move forward and don't pass the end, and no such path reaches further.
 
 **Checked on every call.** Each `parse` checks its own answer, and panics if the check fails. It's proved that an answer which passes keeps these promises:
 - Every reading follows one unbroken path from the lattice's start to its end.
-- Its tree has the start symbol at the root, follows the rules, and has that path, with any repairs made, as its leaves. Every other node has just one parent.
-- With no repairs, its cost is exactly the sum of its token and rule costs. So is each node's, and a node's `first` and `end` give just the tokens under it.
-- There are at most `count` readings, cheapest first, and no two have the same token path, even if a guess was listed twice.
-- Each reading has the path and the cost that the search ranked it by.
-- With repairs, each is one that you priced, at its lowest price, and making just those to the path, in order, gives exactly the tree's leaves. Each supply has the right position. The cost includes the prices, and each node's cost and stretch are as "Repairs" says.
+- Its tree has the start symbol at the root and follows the rules, and every other node has just one parent. The leaves are the path's tokens, with just the listed repairs made to them, in order.
+- Its cost is exactly the sum of its token costs, rule costs and repair prices.
+- Each node's `cost`, `first` and `end` are right for what's under it. "Repairs" says how they treat skips and supplies.
+- Each repair is one that you priced, at its lowest price, and each supply has the right position.
+- There are at most `count` readings, cheapest first, and no two have the same token path, even if a guess was listed twice. Two can still spell the same words, if their tokens have different positions or kinds.
 
 **Only tested.**
 - That those checks always pass, that nothing else panics, and that every call ends.
+- Everything about time and memory, including when the answer is quick.
 - The order of readings that cost the same, which of two equally cheap copies of a guess is named, and the order of a disagreement's choices.
 - Just which grammars with negative costs or empty rules are refused. That includes refusing every negative loop, which could otherwise keep a parse from ending.
-- Just which supplies are refused for a loop or an overflow.
+- That a price list with no negative price is accepted, unless its supplies make a negative loop or an overflow.
 - Which symbol a refusal names.
-- Just when the answer is quick, and that a lattice which isn't clean keeps the usual order of ties.
-- That a path which costs the same unrepaired comes unrepaired, and that an empty price list gives the same trees and order as a plain parse.
+- That a path which costs the same unrepaired comes unrepaired, and that an empty price list gives the same trees and order as a plain parse. Both are proved only for a clean lattice that gets the plain answer.
 - `tree_text`, `Lattice.text`, and how `Rule(…)` splits a body.
 
 The tests compare the parser with a model that lists every path, on thousands of small random grammars and lattices, and with a second model on hundreds of lattices of up to 41 marks. Repairs are compared with both models, the first of which tries every set of tokens to skip. The small cases are run again with their costs scaled up to the edge of 64 bits. Large inputs are tested against costs that are known in advance.
