@@ -1,13 +1,13 @@
 # Notes
 
 ## Open questions about the spec
-- **Should a clean lattice get the plain answer even if a repaired reading is cheaper?** The ticket says that it gets the plain answer, but doesn't lift rule 4, so here rule 4 wins. With a smudge skipped at 10, `1 + . 2` with a `42` over its last two marks at 20 still gives the repair at 16, and not `1 + 42` at 24, when one reading is asked for. So a clean lattice still waits for the search if a cheaper repair can't be ruled out quickly, as README.md describes. Lifting rule 4 would make every clean lattice quick, and lose those readings.
+None.
 
 ## Rules that must always hold
 1. Every reading follows one unbroken path, from the lattice's start to its end. A path includes its skipped tokens, and no repair bridges a gap.
 2. Every reading's nodes form one tree, which fits the grammar. Its leaves are the path, with just the listed repairs made to it.
 3. A reading's cost is exactly the sum of its token costs, rule costs and repair prices.
-4. Readings come cheapest first, and no cheaper reading is left out, repaired or not.
+4. Readings come cheapest first, and no cheaper reading is left out, repaired or not, however quickly the answer comes. A repaired reading that's strictly cheaper is never left out, even from a clean lattice.
 5. The same token path is never returned twice, however many ways it can be repaired.
 6. The disagreements show every place where the readings take different tokens, skipped or kept, and no other.
 7. Each node's `first` and `end` run from its first kept token to its last. Its `cost` is that of the rules, kept tokens and supplies under it.
@@ -32,6 +32,6 @@
 - A kind that's listed for a skip has that price, even if the price for other kinds is lower.
 - Which tree and repairs are returned when a path has several at the same lowest cost is not specified, but it's the same on every run.
 - A repaired node with no kept token has its empty stretch just after the kept token before it, or else at 0.
-- On a clean lattice that gets the plain answer, a repaired reading that only ties with the last one is left out, even if its tokens were listed first. It then can't cause a `CostOverflow`.
+- On a clean lattice that gets the plain answer, a repaired reading that only ties with the last one is left out, even if its tokens were listed first. It then can't cause a `CostOverflow`. So a tie between a plain and a repaired reading can go differently with the count.
 - A lattice whose plain parse fails with `CostOverflow` isn't clean.
 - Asking for the furthest position never fails. It ignores a token that doesn't move forward, and a lattice that ends before it starts reaches only its start.
