@@ -26,9 +26,9 @@ fn guess(at: Int, kind: Str, text: Str, cost: Int) -> Token {
   Token { from: at, to: at + 1, kind, text, cost }
 }
 
-// Repeats some kinds, and ends with a digit.
-fn formula(kinds: Str, times: Int, added: [Token] = []) -> Lattice {
-  text = "{kinds} ".repeat(times) + "digit"
+// Repeats some kinds, and ends with others.
+fn formula(kinds: Str, times: Int, added: [Token] = [], last: Str = "digit") -> Lattice {
+  text = "{kinds} ".repeat(times) + last
   marks = text.words().list()
   tokens = List.filled_by(marks.size, at => guess(at, marks[at], "1", 1))
   Lattice { start: 0, end: marks.size, tokens: tokens + added }
@@ -36,7 +36,7 @@ fn formula(kinds: Str, times: Int, added: [Token] = []) -> Lattice {
 
 fn run(name: Str, repairer: Repairer, lattice: Lattice, expected: Expected) {
   count = expected.costs.size
-  limits = tasks.Limits { cpu: :total(expected.time_limit) }
+  limits = tasks.Limits { cpu: :total(expected.time_limit), memory: 300_000_000 }
   start = Clock.monotonic()
   plain = repairer.grammar.parse(lattice, count)
   middle = Clock.monotonic()
@@ -52,7 +52,38 @@ fn run(name: Str, repairer: Repairer, lattice: Lattice, expected: Expected) {
   }
 }
 
+// What a mark adds to the cost depends on its neighbors, or a cheap guess can't stand beside them.
+fn run_where_order_matters() {
+  prices = every_repair(10_000, 7000)
+  numbers = sums().rules.filter(rule => rule.body != ["digit"])
+    + [Rule("term", "number"), Rule("number", "digit"), Rule("number", "number digit", 700)]
+  run(
+    "two digits",
+    Repairer(Grammar("sum", numbers), prices),
+    formula("digit digit plus", 399, last: "digit digit"),
+    Expected { costs: [281_997], time_limit: 2s },
+  )
+
+  signed = sums().rules + [Rule("sum", "sum minus term", 2000), Rule("term", "minus term", 1000)]
+  run(
+    "subtractions",
+    Repairer(Grammar("sum", signed), prices),
+    formula("digit minus", 400),
+    Expected { costs: [800_801], time_limit: 2s },
+  )
+
+  var misread = formula("digit plus", 600)
+  for edit token in misread.tokens { token.cost = 1000 }
+  for at in 0..=80 by 8 { misread.tokens.push(guess(at, "open", "(", 300)) }
+  run("top guesses that don't fit", Repairer(sums(), prices), misread, Expected {
+    costs: [1_202_200],
+    time_limit: 2s,
+  })
+}
+
 fn main() {
+  run_where_order_matters()
+
   dear = Repairer(sums(), every_repair(10_000, 7000))
   sevens = [guess(0, "digit", "7", 4), guess(2, "digit", "7", 6)]
   places: List<(Int, Int)> = [(0, 1), (2, 3)]
