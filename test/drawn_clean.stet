@@ -1,0 +1,116 @@
+// Draws long faultless inputs in ordinary grammars, with a random cost on every rule. Each has to
+// get the plain answer without a search for repairs, which would take far longer than the limit.
+
+import random
+import tasks
+import uncertain { Grammar, Lattice, Price, Prices, Repairer, Rule, Token }
+
+data WrongReadings { seed: Int }
+data TooSlow { seeds: List<Int> }
+
+const limits = tasks.Limits { cpu: :total(2s), memory: 100_000_000 }
+
+// An input is many of the phrases, with the joint between them. The first rule's head is the start.
+data Language { rules: Text, phrases: List<Text>, joint: Text }
+
+const languages: List<Language> = [
+  Language {
+    rules: """
+      sum = product | sum + product | sum - product
+      product = power | product * power
+      power = term | term ^ power
+      term = number | - term | ( sum ) | name | name ( arguments )
+      arguments = sum | arguments , sum
+      number = digit | number digit
+      """,
+    phrases: [
+      "digit digit",
+      "- digit * name",
+      "( digit digit + name ^ digit )",
+      "name ( digit , name )",
+    ],
+    joint: "-",
+  },
+  Language {
+    rules: """
+      values = value | values , value
+      value = string | number | [ ] | [ values ] | < > | < members >
+      members = member | members , member
+      member = string : value
+      number = digit | number digit
+      """,
+    phrases: ["digit digit", "[ string , digit ]", "< string : [ ] , string : digit digit >"],
+    joint: ",",
+  },
+  Language {
+    rules: """
+      text = sentence | text sentence
+      sentence = thing action stop
+      thing = noun | the noun | the adjective noun
+      action = verb | verb thing | action with thing
+      noun = fish | boats | light
+      verb = fish | swim | light
+      adjective = light | old
+      """,
+    phrases: ["fish swim stop", "the old boats fish with light stop", "boats light the fish stop"],
+    joint: "",
+  },
+]
+
+fn Language.draw_rules(self, edit rng: random.Rng) -> List<Rule> {
+  var rules = List<Rule>()
+  for line in @rules.lines() {
+    (head, bodies) = line.cut('=')
+    for body in (bodies else "").split('|') { rules.push(Rule(head.trim(), body, rng.below(700))) }
+  }
+
+  rules
+}
+
+// The recognizer favors one kind, and makes it the top guess for some marks, wherever they stand.
+fn Language.draw_lattice(self, edit rng: random.Rng, favorite: Str) -> Lattice {
+  text = List.filled_by(1000, _ => @phrases[rng.below(@phrases.size)]).join(" {@joint} ")
+  marks = text.words().list()
+  var tokens = List<Token>()
+  for at, kind in marks {
+    mark = Token { from: at, to: at + 1, kind, text: "right", cost: 1000 }
+    tokens.push(mark)
+    if at % 37 == 0 {
+      tokens.push(Token { ..mark, kind: favorite, text: "wrong", cost: rng.below(1000) })
+    }
+  }
+
+  Lattice { start: 0, end: marks.size, tokens }
+}
+
+fn is_quick(seed: Int) -> Bool {
+  var rng = random.new(seed)
+  language = languages[seed % languages.size]
+  rules = language.draw_rules(edit rng)
+  symbols = Set.of(rules.flat_map(rule => rule.body))
+  kinds = symbols.difference(Set.of(rules.map(rule => rule.head))).keys()
+  lattice = language.draw_lattice(edit rng, kinds[seed / languages.size % kinds.size])
+  count = 1 + rng.below(4)
+
+  grammar = Grammar(rules[0].head, rules)
+  plain = grammar.parse(lattice, count).readings.map(each => (each.cost, each.path))
+  prices = Prices { other_skips: 10_000, supplies: kinds.map(kind => Price(kind, 7000)) }
+  repairer = Repairer(grammar, prices)
+  found = tasks.isolated(
+    limits: limits,
+    () => repairer.parse(lattice, count),
+  ) catch tasks.StopReport(_) {
+    return false
+  }
+
+  if plain.is_empty() or found.readings.map(each => (each.cost, each.path)) != plain {
+    fail WrongReadings { seed }
+  }
+
+  true
+}
+
+fn main() {
+  seeds = List.filled_by(60, seed => seed).filter(seed => not is_quick(seed))
+  if not seeds.is_empty() { fail TooSlow { seeds } }
+}
