@@ -143,17 +143,20 @@ The grammar's size matters too:
 test/large.stet runs all of these but the last two.
 
 ### The quick answer
-A parse with prices starts with a plain parse. It returns that answer, in about the plain parse's time and memory, just when both of these hold:
+A parse with prices starts with a plain parse. It returns that answer with no search for repairs just when both of these hold:
 1. **The lattice is clean.** That depends on `count`: a faultless input with one path is clean if you ask for one reading, but not for two.
 2. **No path's floor is under the cost that it has to beat.** That's its plain cost if it's one of the readings, and otherwise the last reading's.
 
-A path's *floor* is the least that it could cost with one repair or more, if the grammar's kinds could come in any order. In place of the rules' costs, each kept token and each supply pays its kind's *share*. A rule charges its cost to the first kind in its body that isn't a head, and nothing to the others, and a kind's share is the least that it's charged anywhere. If that fails, a second try counts the cost of each head's cheapest tree where the head is used, and takes it off the head's own rules. That takes in a rule such as `sum = term`.
+A path's *floor* is the least that it could cost with one repair or more, in a *sketch* of the grammar. A sketch allows all that the grammar does and perhaps more, and is followed in one pass over the lattice and one along each reading. These are tried in turn, until one is enough:
+- **The kinds may come in any order,** and each pays a share of the rules' costs. There are one or two of these, and they add little to a plain parse.
+- **The kinds follow the rules, but nesting is forgotten.** When a phrase that can nest ends, it may go on as any use of its head does, so brackets needn't match. If the only recursion is in lists such as `list = list item`, and no cost is negative, this floor is exact. With many repairs priced, it takes one to three times a plain parse's time.
+- **The same, with a charge for unmatched brackets.** There are four of these if a bracket has a price.
 
-For a sum with brackets, the shares add up to just what the rules cost. So a sum's length alone never loses it the quick answer. But a clean lattice can still wait for the search, even if that finds nothing cheaper, when:
-- **Guesses that don't fit the grammar,** of kinds that it mentions, together save more than a repair's price.
-- **A skip is priced under its kind's share,** such as 1 for a plus whose rule costs 2.
-- **The shares miss more of the rules' costs than a repair's price.** They can miss a cost on `list = list item` or `number = number digit` each time it's used, which adds up in a long input.
-- **A negative cost leaves no floor,** because its rule has only heads in its body, or it takes a supply's price and share below zero, on both tries.
+So a clean lattice can still wait for the search, even if that finds nothing cheaper, when:
+- **Guesses that fit their neighbors, but not the nesting,** together save more than a repair's price. They don't cause a wait if they all leave brackets open, or all close too many, and each saves under half a bracket's price.
+- **The same marks cost less in another nested phrase,** as when a comma is cheaper in a call than in an array, and that adds up to more than a repair's price.
+- **The grammar is too large for its rules to be followed.** That's past some 5,000 symbols in its rules' bodies. A lexicon doesn't count if each word is one token.
+- **A negative cost leaves no floor.** That can happen if its rule has only heads in its body, or if it outweighs the price of supplying a kind in that rule.
 
 | Clean input, with any skip and four supplies priced | Marks | Readings | Time | With no prices |
 |-|-:|-:|-:|-:|

@@ -29,7 +29,7 @@ import ./src/repair_promises {
 }
 import ./src/repairs { Mender, Mending, repaired_reading_of, unrepaired }
 import ./src/rules
-import ./src/shares { Shares, ways_to_share }
+import ./src/sketch { Sketch, sketches_of }
 import ./src/tables { Tables, tables_of }
 import ./src/tokens
 
@@ -192,10 +192,10 @@ pub type Repairer {
   list: PriceList,
   // This has the grammar's rules, and then an empty one for each supply.
   with_supplies: Grammar,
-  shares: List<Shares>,
+  sketches: List<Sketch>,
 }
   claim @list.is_for(@prices)
-  claim every each in @shares { each.are_for(@grammar.start, @grammar.rules, @list.supplies) }
+  claim every each in @sketches { each.is_for(@grammar.start, @grammar.rules, @list.supplies) }
   claim @with_supplies.start == @grammar.start
     and has_supplies(@with_supplies.rules, @grammar.rules, @prices)
 
@@ -215,8 +215,8 @@ pub fn Repairer.new(take grammar: Grammar, take all_prices: Prices) -> Repairer
 
   list = PriceList(all_prices)
   with_supplies = Grammar(grammar.start, grammar.rules + list.supply_rules())
-  shares = ways_to_share(grammar.start, grammar.rules, list.supplies)
-  Repairer { grammar, prices: all_prices, list, with_supplies, shares }
+  sketches = sketches_of(grammar.start, grammar.rules, list)
+  Repairer { grammar, prices: all_prices, list, with_supplies, sketches }
 }
 
 pub data RepairedParse { readings: List<RepairedReading>, disagreements: List<Disagreement> }
@@ -429,12 +429,12 @@ fn Repairer.is_sure_of(
     are_best(@grammar.start, @grammar.rules, @prices, lattice, answer.readings)
   }
 
-  for shares in @shares {
-    if not rules_out_repairs(shares, lattice, columns, skip_prices, answer.readings) { continue }
+  for each in @sketches {
+    if not rules_out_repairs(each, lattice, columns, skip_prices, answer.readings) { continue }
 
-    spec estimate = Estimate { shares, lattice, columns, prices: skip_prices }
+    spec estimate = Estimate { sketch: each, lattice, prices: skip_prices }
     proof floors_leave_nothing_out(
-      @grammar.start, @grammar.rules, @prices, @list, estimate, answer.readings,
+      @grammar.start, @grammar.rules, @prices, @list, estimate, columns, answer.readings,
     )
     return true
   }

@@ -1,145 +1,264 @@
-// Shows that no repair beats a plain answer, without searching for one. It asks what a path would
-// cost if its kinds could come in any order, which is never more than the grammar allows.
+// Shows that no repair beats a plain answer, without searching for one. It asks what each path
+// would cost in a sketch of the grammar, which is never more than the grammar itself allows.
 
-import ./promises { is_unbroken, runs_forward, start_of }
-import ./proofs/estimates { Bound, Estimate, is_at_most }
-import ./proofs/routes { from_of, is_route, path_of, to_of, unbroken_path_rises }
+import ./moves { Floors, Move, Spot, has_floor, is_under, lower, spread }
+import ./prices { Price }
+import ./promises { Walk, is_unbroken }
+import ./proofs/estimates { Estimate, arrives_at_once, arrives_later, arrives_lower }
+import ./proofs/routes { from_of, is_route, path_of, to_of }
 import ./repair_promises { but_last, end_of_path }
 import ./repairs { RepairedReading }
-import ./shares { Shares }
-import ./tokens { Columns, Edge, Lattice, Token }
+import ./sketch { Sketch }
+import ./tokens { Columns, Lattice }
 
 part proofs/floors
 
-// The least that a part of a reading can cost, at all and with a repair in it. Either is none if
-// there's no such way.
-type Floor { least: i128? = none, repaired: i128? = none }
-
-fn Floor.followed_by(self, next: Floor) -> Floor {
-  claim result.bound() == @bound().then(next.bound())
-
-  Floor {
-    least: plus(@least, next.least),
-    repaired: lower(plus(@repaired, next.least), plus(@least, next.repaired)),
-  }
+// `skip_prices` has the price of skipping each token, and `crossings` the moves that each kind of
+// token can make if it's kept.
+type Estimator {
+  sketch: read Sketch,
+  lattice: read Lattice,
+  columns: read Columns,
+  skip_prices: [Int?],
+  crossings: Map<Text, List<Move>>,
 }
-
-fn Floor.lowered_to(self, other: Floor) -> Floor {
-  Floor { least: lower(@least, other.least), repaired: lower(@repaired, other.repaired) }
-}
-
-fn Floor.may_beat(self, cost: Int) -> Bool { @repaired is some(floor) and floor < cost }
-
-fn plus(a: i128?, b: i128?) -> i128? { (try a) + (try b) }
-fn lower(a: i128?, b: i128?) -> i128? { min(a else return b, b else return a) }
-
-// `first` is for what a reading pays apart from its tokens, and so includes any supply. `rest` is
-// for all the paths from each column to the last.
-type Floors {
-  first: Floor,
-  by_token: List<Floor>,
-  rest: List<Floor>,
-  estimate: ProofOnly<Estimate>,
-}
-  claim @first.bound() == @estimate.along([]) and are_token_floors(@estimate, @by_token)
-  claim are_floors_to_end(@rest, @estimate.columns, @by_token)
+  claim @columns.is_for(@lattice)
+  claim every kind, moves in @crossings { @sketch.are_crossings(moves, kind, 0) }
 
 // Says whether it's sure that these readings, which are cheapest first, leave out no repaired one
 // that's cheaper.
 pub fn rules_out_repairs(
-  shares: Shares,
+  sketch: Sketch,
   lattice: Lattice,
   columns: Columns,
   skip_prices: [Int?],
   readings: [RepairedReading],
 ) -> Bool {
-  spec estimate = Estimate { shares, lattice, columns, prices: skip_prices }
+  spec estimate = Estimate { sketch, lattice, prices: skip_prices }
   proved require columns.is_for(lattice)
-  claim if result { have_floors(estimate, readings) }
+    and every reading in readings { is_unbroken(lattice, reading.path) }
+  claim if result { have_floors(estimate, columns, readings) }
 
-  tokens = lattice.tokens
-  first = Floor { least: shares.root, repaired: plus(shares.root, shares.supply) }
-  by_token = List.filled_by(tokens.size, at => token_floor(shares, tokens[at], skip_prices[at]))
-  floors = Floors {
-    first,
-    rest: floors_to_end(columns, by_token),
-    by_token,
-    estimate: proof_only(estimate),
+  last = readings.last() else return true
+  var crossings = Map<Text, List<Move>>()
+  for token in lattice.tokens {
+    invariant every kind, moves in crossings { sketch.are_crossings(moves, kind, 0) }
+
+    if crossings.has(token.kind) { continue }
+    crossings[token.kind] = sketch.crossings_of([Price(token.kind, 0)])
   }
 
+  estimator = Estimator { sketch, lattice, columns, skip_prices, crossings }
+
+  // For each column, the floors of the paths to it that no reading takes.
+  var others = List.filled(columns.arriving.size, Floors())
   for at, reading in readings {
-    invariant every done in readings[..at] { floors.hold_for(readings, done) }
-
-    if not floors.hold_along(columns, readings, reading) { return false }
-  }
-
-  true
-}
-
-// A kind that no rule mentions has no share, and can only be skipped.
-fn token_floor(shares: Shares, token: Token, skip_price: Int?) -> Floor {
-  kept = shares.by_symbol.get(token.kind).map(share => share + token.cost)
-  skipped = skip_price.map(price => i128(price) + token.cost)
-  Floor { least: lower(kept, skipped), repaired: skipped }
-}
-
-fn floors_to_end(columns: Columns, by_token: [Floor]) -> List<Floor> {
-  claim are_floors_to_end(result, columns, by_token)
-
-  var rest = List.filled(columns.arriving.size, Floor {})
-  rest[rest.size - 1].least = 0
-  for at, edge in reverse columns.edges {
-    invariant rest.size == columns.arriving.size and rest[rest.size - 1].least == 0
-    invariant every done in at..columns.edges.size {
-      has_followed(rest, by_token, columns.edges[done])
+    invariant others.size == columns.arriving.size
+    invariant every done in readings[..at] { costs_at_least(estimate, done.path, done.cost) }
+    invariant every walk: Walk {
+      if is_walk(columns, walk) and is_read(readings[..at], walk.path) {
+        estimator.settles_turns(readings, others, walk, 0)
+      }
     }
 
-    rest[edge.from] = rest[edge.from].lowered_to(by_token[edge.token].followed_by(rest[edge.to]))
+    spec before = others
+    floors = estimator.follow_reading(readings, reading.path, edit others)
+    proof stays_settled(estimator, readings, before, others, 0, 0)
+    if estimator.may_beat(floors, reading.cost) { return false }
   }
 
-  rest
+  not estimator.may_beat(estimator.follow_others(proof_only(readings), others), last.cost)
 }
 
-// Checks that no repair makes this reading's path cheaper, and that none beats the last reading on
-// a path that turns off it. Where another reading takes the same turn, it's left to that one.
-fn Floors.hold_along(
+fn Estimator.may_beat(self, floors: Floors, cost: Int) -> Bool {
+  floors.get(Spot { node: @sketch.network.last, is_repaired: true }) is some(floor) and floor < cost
+}
+
+// Returns the floors at the end of a reading's path. Each path that turns off it joins the others,
+// unless another reading takes the same turn.
+fn Estimator.follow_reading(
   self,
-  columns: Columns,
   readings: [RepairedReading],
-  reading: RepairedReading,
-) -> Bool {
-  spec lattice = @estimate.lattice
-  proved require identical(columns, @estimate.columns) and columns.is_for(lattice)
-  proved require any each in readings { each.path == reading.path }
-  claim if result { @hold_for(readings, reading) }
+  path: [Int],
+  edit others: List<Floors>,
+) -> Floors {
+  proved require is_unbroken(@lattice, path) and is_read(readings, path)
+  claim @estimate().arrives(path, result)
+    and @estimate().is_spread(result)
+    and @keeps(old others, others, 0)
+  claim every walk: Walk {
+    if is_walk(@columns, walk) and walk.path.is_prefix_of(path) {
+      @settles_turns(readings, others, walk, 0)
+    }
+  }
 
-  dearest = readings[readings.size - 1].cost
-  turns = turns_off(reading.path, readings)
-  var so_far = @first, column = 0
-  for at, token in reading.path {
-    invariant so_far.bound() == @estimate.along(reading.path[..at])
-    invariant columns.positions.get(column) == end_of_path(lattice, reading.path[..at])
-    invariant every done in 0..at { @settle_turns(readings, reading.path[..done]) }
+  prove every walk: Walk {
+    if is_walk(@columns, walk) {
+      @columns.positions.get(walk.to) == end_of_path(@lattice, walk.path)
+    }
+  } by {
+    walk_ends(@lattice, @columns, walk)
+  }
 
-    edges = columns.leaving(column)
-    for place, edge in edges {
-      invariant every done in edges[..place] {
-        @settle(readings, dearest, reading.path[..at] + [done.token], done.to)
-      }
-
-      if edge.token == token { continue }
-      onward = @by_token[edge.token].followed_by(@rest[edge.to])
-      if so_far.followed_by(onward).may_beat(dearest) and not turns.has((at, edge.token)) {
-        return false
+  turns = turns_off(path, readings)
+  var floors = Floors(), column = 0
+  floors[Spot { node: 0 }] = @sketch.shares.root
+  spread(edit floors, @sketch.network.moves)
+  proof arrives_at_once(@estimate(), floors)
+  for at, token in path {
+    invariant @estimate().arrives(path[..at], floors) and @estimate().is_spread(floors)
+    invariant @columns.positions.get(column) == end_of_path(@lattice, path[..at])
+    invariant @keeps(old others, others, 0)
+    invariant every walk: Walk {
+      if is_walk(@columns, walk) and walk.path.size < at and walk.path.is_prefix_of(path) {
+        @settles_turns(readings, others, walk, 0)
       }
     }
 
+    spec before = others
+    prove path[..at] + [token] == path[..at + 1]
+    edges = @columns.leaving(column)
+    for place, edge in edges {
+      invariant @keeps(before, others, 0)
+      invariant every done in edges[..place] {
+        @settles(readings, others, path[..at] + [done.token], done.to)
+      }
+
+      if edge.token == token or turns.has((at, edge.token)) { continue }
+      @cross(floors, edge.token, edit others[edge.to])
+    }
+
+    proof stays_settled(self, readings, before, others, 0, 0)
+    prove @settles_turns(readings, others, Walk { path: path[..at], to: column }, 0)
+    var onward = Floors()
+    @cross(floors, token, edit onward)
+    spec crossed = onward
+    spread(edit onward, @sketch.network.moves)
+    proof arrives_lower(@estimate(), path[..at + 1], crossed, onward)
+    floors = onward
     taken = edges.first_where(edge => edge.token == token) else panic("a path follows the edges")
     column = taken.to
-    so_far = so_far.followed_by(@by_token[token])
   }
 
-  not so_far.may_beat(reading.cost)
+  floors
+}
+
+// Returns the floors at the end of all the other paths.
+fn Estimator.follow_others(
+  self,
+  readings: ProofOnly<List<RepairedReading>>,
+  take others: List<Floors>,
+) -> Floors {
+  proved require others.size == @columns.arriving.size and @settles(readings, others, [], 0)
+  proved require every walk: Walk {
+    if is_walk(@columns, walk) and is_read(readings, walk.path) {
+      @settles_turns(readings, others, walk, 0)
+    }
+  }
+
+  claim @has_others(readings, result, @columns.arriving.size - 1)
+
+  var floors = Floors()
+  for column in 0..@columns.arriving.size {
+    invariant others.size == @columns.arriving.size
+    invariant if column == 0 {
+      @settles(readings, others, [], 0)
+    } else {
+      @has_others(readings, floors, column - 1)
+    }
+
+    invariant every walk: Walk {
+      if is_walk(@columns, walk) and (walk.to < column or is_read(readings, walk.path)) {
+        @settles_turns(readings, others, walk, column)
+      }
+    }
+
+    spec before = others
+    prove every walk: Walk {
+      if is_walk(@columns, walk) and walk.to == column {
+        @settles(readings, others, walk.path, column)
+      }
+    } by {
+      last_turn_is_settled(self, readings, others, walk)
+    }
+
+    floors = replace(edit others[column], Floors())
+    spread(edit floors, @sketch.network.moves)
+    prove every tokens: Tokens {
+      if @estimate().arrives(tokens.path, before[column]) {
+        @estimate().arrives(tokens.path, floors)
+      }
+    } by {
+      arrives_lower(@estimate(), tokens.path, before[column], floors)
+    }
+
+    edges = @columns.leaving(column)
+    for place, edge in edges {
+      invariant @keeps(before, others, column + 1)
+      invariant every done in edges[..place] {
+        every tokens: Tokens {
+          if @estimate().arrives(tokens.path, floors) {
+            @settles(readings, others, tokens.path + [done.token], done.to)
+          }
+        }
+      }
+
+      @cross(floors, edge.token, edit others[edge.to])
+    }
+
+    proof stays_settled(self, readings, before, others, column, column + 1)
+  }
+
+  floors
+}
+
+// Lowers the floors at a token's end, given those at its start.
+fn Estimator.cross(self, floors: Floors, at: Int, edit onward: Floors) {
+  spec estimate = @estimate()
+  proved require estimate.is_spread(floors)
+  claim every tokens: Tokens {
+    if estimate.arrives(tokens.path, floors) { estimate.arrives(tokens.path + [at], onward) }
+  }
+
+  claim every tokens: Tokens {
+    if estimate.arrives(tokens.path, old onward) { estimate.arrives(tokens.path, onward) }
+  } by {
+    arrives_lower(estimate, tokens.path, old onward, onward)
+  }
+
+  token = @lattice.tokens[at]
+  take_moves(floors, @crossings[token.kind], token.cost, edit onward)
+  if @skip_prices[at] is some(price) { stay(floors, i128(token.cost) + price, edit onward) }
+  prove estimate.crosses(floors, at, onward)
+}
+
+// A kept token takes any one of its moves.
+fn take_moves(floors: Floors, moves: [Move], cost: Int, edit onward: Floors) {
+  claim is_under(onward, old onward)
+    and every move in moves { has_taken(floors, move, cost, onward) }
+
+  for at, move in moves {
+    invariant is_under(onward, old onward)
+      and every done in moves[..at] { has_taken(floors, done, cost, onward) }
+
+    for is_repaired in [false, true] {
+      spot = Spot { node: move.from, is_repaired }
+      floor = floors.get(spot) else continue
+      _ = lower(edit onward, spot.after(move), floor + cost + move.cost)
+    }
+  }
+}
+
+// A skipped token leaves each spot where it is, but repaired.
+fn stay(floors: Floors, cost: i128, edit onward: Floors) {
+  claim is_under(onward, old onward)
+  claim every spot, floor in floors {
+    has_floor(onward, Spot { ..spot, is_repaired: true }, floor + cost)
+  }
+
+  for spot, floor in floors {
+    _ = lower(edit onward, Spot { ..spot, is_repaired: true }, floor + cost)
+  }
 }
 
 // For each reading that leaves this path, the index where it first does, and the token it takes.

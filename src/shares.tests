@@ -1,3 +1,5 @@
+import ./prices { Prices }
+
 const sums: List<Rule> = [
   Rule("sum", "term"),
   Rule("sum", "sum plus term", 2),
@@ -11,8 +13,8 @@ fn shares_of_marks(rules: [Rule]) -> List<List<i128>> {
     .map(shares => ["digit", "plus", "open", "close"].map(kind => shares.by_symbol[kind]))
 }
 
-fn cheapest_supplies(rules: [Rule], supplies: [Price]) -> List<i128?> {
-  ways_to_share("sum", rules, supplies).map(shares => shares.supply)
+fn has_shares(rules: [Rule], supplies: [Price]) -> Bool {
+  not ways_to_share("sum", rules, supplies).is_empty()
 }
 
 test "a kind's share is the least that any rule charges it" {
@@ -22,15 +24,16 @@ test "a kind's share is the least that any rule charges it" {
 }
 
 test "a supply pays its kind's share, and isn't counted if no rule mentions that kind" {
-  expect cheapest_supplies(sums, [Price("plus", 3), Price("digit", 6), Price("dot", 0)]) == [5]
-  expect cheapest_supplies(sums, [Price("dot", 0)]) == [none]
+  rules = sums + [Rule("sum", "sum plus term", -8)]
+  expect has_shares(rules, [Price("plus", 8), Price("digit", 6), Price("dot", 0)])
+  expect not has_shares(rules, [Price("plus", 3), Price("digit", 6), Price("dot", 0)])
 }
 
 test "a bonus is shared out, unless it has no kind to go to or is more than a supply's price" {
   rules = sums + [Rule("sum", "sum plus term", -8)]
   expect shares_of_marks(rules) == [[0, -8, 1, 0]]
-  expect cheapest_supplies(rules, [Price("plus", 8)]) == [0]
-  expect cheapest_supplies(rules, [Price("plus", 7)]) == []
+  expect has_shares(rules, [Price("plus", 8)])
+  expect not has_shares(rules, [Price("plus", 7)])
   expect shares_of_marks(sums + [Rule("sum", "sum term", -1)]) == []
 }
 
@@ -44,4 +47,17 @@ test "paying ahead counts a rule that has only heads in its body" {
 test "a cheapest tree may cost more than any number can hold" {
   doubling = List.filled_by(200, at => Rule("h{at + 1}", "h{at} h{at}", Int.max_value()))
   expect shares_of_marks(sums + doubling) == [[0, 2, 1, 0], [0, 2, 1, 0]]
+}
+
+// For each way, gives the shares of an open and a close.
+fn tilts(rules: [Rule], prices: Prices) -> List<(i128, i128)> {
+  ways_to_tilt("sum", rules, PriceList(prices), ways_to_share("sum", rules, [])[0])
+    .map(shares => (shares.by_symbol["open"], shares.by_symbol["close"]))
+}
+
+test "shares only move between brackets that always pair up, and that have a price" {
+  prices = Prices { other_skips: 900, supplies: [Price("close", 80), Price("digit", 8)] }
+  expect tilts(sums, prices) == [(11, -10), (-9, 10), (41, -40), (-39, 40)]
+  expect tilts(sums, Prices { supplies: [Price("digit", 8)] }) == []
+  expect tilts(sums + [Rule("term", "digit close")], prices) == []
 }

@@ -75,7 +75,11 @@ fn Language.draw_lattice(self, edit rng: random.Rng, favorite: Str) -> Lattice {
   for at, kind in marks {
     mark = Token { from: at, to: at + 1, kind, text: "right", cost: 1000 }
     tokens.push(mark)
-    if at % 37 == 0 {
+    if at % 500 == 0 {
+      tokens.push(Token { ..mark, text: "second", cost: 1000 + rng.below(1000) })
+    }
+
+    if at % 199 == 0 {
       tokens.push(Token { ..mark, kind: favorite, text: "wrong", cost: rng.below(1000) })
     }
   }

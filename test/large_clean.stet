@@ -64,6 +64,15 @@ fn run_where_order_matters() {
     Expected { costs: [281_997], time_limit: 2s },
   )
 
+  // Each guess fits its neighbors, and nothing closes it.
+  opens = List.filled_by(400, at => guess(3 * at, "open", "(", 0))
+  run(
+    "unclosed guesses",
+    Repairer(Grammar("sum", numbers), prices),
+    formula("digit digit plus", 399, opens, "digit digit"),
+    Expected { costs: [281_997], time_limit: 2s },
+  )
+
   signed = sums().rules + [Rule("sum", "sum minus term", 2000), Rule("term", "minus term", 1000)]
   run(
     "subtractions",

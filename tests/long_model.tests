@@ -67,7 +67,7 @@ fn with_repairs(rules: [Rule], prices: Prices) -> List<Rule> {
   all
 }
 
-fn best_readings(
+pub fn best_readings(
   own_rules: [Rule],
   lattice: Lattice,
   count: Int,

@@ -2,26 +2,28 @@
 // that no repair is cheaper.
 
 import ../chart { Candidate, Found }
-import ../floors { covers_route, have_floors }
+import ../floors { costs_at_least, have_floors, route_is_walk }
+import ../moves { Floors }
 import ../prices { PriceList, Prices }
 import ../promises {
-  fits_grammar, has_exact_cost, has_exact_nodes, is_one_tree, is_unbroken, runs_forward,
+  fits_grammar, has_exact_cost, has_exact_nodes, is_one_tree, is_unbroken, rule_costs, runs_forward,
   same_guesses,
 }
 import ../readings { Reading }
 import ../repair_promises {
-  is_allowed, is_matched_or_outranked, is_unrepaired, leaves_out_no_cheaper, shows, total_cost,
+  end_of_path, is_allowed, is_matched_or_outranked, is_unrepaired, leaves_out_no_cheaper, shows,
+  total_cost,
 }
 import ../repairs { Mending, RepairedReading }
 import ../rules { Rule }
 import ../tables { Tables }
-import ../tokens { Columns, Lattice }
+import ../tokens { Columns, Lattice, stands_for }
 import ./best { has_every_root, has_guesses }
-import ./estimates { Estimate, node_pays_shares, repairs_pay_floor }
+import ./estimates { Estimate, Patch, Tracer, repairs_pay_floor, tree_gets_through }
 import ./mendings { no_repairs_give_the_path }
 import ./pieces { Scene }
 import ./rivals { are_skip_prices, leaves_no_repair_out }
-import ./routes { has_route, path_of, route_of }
+import ./routes { has_route, path_of, route_of, unbroken_path_rises }
 
 pub proof fn has_empty_mending(
   start: Str,
@@ -121,13 +123,15 @@ pub proof fn floors_leave_nothing_out(
   prices: Prices,
   list: PriceList,
   estimate: Estimate,
+  columns: Columns,
   readings: [RepairedReading],
 ) {
   spec lattice = estimate.lattice
 
-  require list.is_for(prices), estimate.shares.are_for(start, rules, list.supplies)
-  require runs_forward(lattice), estimate.columns.is_for(lattice)
-  require are_skip_prices(estimate.prices, lattice.tokens, prices), have_floors(estimate, readings)
+  require list.is_for(prices), estimate.sketch.is_for(start, rules, list.supplies)
+  require runs_forward(lattice), columns.is_for(lattice)
+  require are_skip_prices(estimate.prices, lattice.tokens, prices),
+    have_floors(estimate, columns, readings)
   require every reading in readings {
     is_unbroken(lattice, reading.path) and reading.cost <= readings[readings.size - 1].cost
   }
@@ -137,18 +141,71 @@ pub proof fn floors_leave_nothing_out(
   claim are_best(start, rules, prices, lattice, readings)
 
   if readings.size == 0 { return }
+  sketch = estimate.sketch
+  unfold sketch.is_for(start, rules, list.supplies)
+  unfold have_floors(estimate, columns, readings)
+  prove sketch.has_supplies(prices.supplies)
   prove every rival: Mending {
     if is_allowed(start, rules, prices, lattice, rival) and rival.repairs.size > 0 {
       answers(rules, lattice, readings, rival)
     }
   } by {
-    Mending { path, repairs, mended, tokens } = rival
-    route = route_of(estimate.columns, lattice.tokens, path)
-    cheapest = path_of(estimate.columns, route)
-    has_route(lattice, estimate.columns, path)
-    node_pays_shares(estimate.shares, rules, tokens, mended.tree, mended.tree.size - 1)
-    repairs_pay_floor(estimate, prices, tokens, cheapest, path, repairs, mended.path, true)
-    covers_route(estimate, readings, route)
+    path = rival.path
+    route = route_of(columns, lattice.tokens, path)
+    cheapest = path_of(columns, route)
+    has_route(lattice, columns, path)
+    route_is_walk(columns, route)
+    prove end_of_path(lattice, cheapest) == lattice.end
+    prove every reading in readings {
+      if cheapest.is_prefix_of(reading.path) { reading.path == cheapest }
+    } by {
+      unbroken_path_rises(lattice, reading.path)
+    }
+
+    prove every cost: Int {
+      if costs_at_least(estimate, cheapest, cost) { cost <= total_cost(rules, lattice, rival) }
+    } by {
+      rival_pays_floor(start, rules, prices, estimate, rival, cheapest, cost)
+    }
+  }
+}
+
+proof fn rival_pays_floor(
+  start: Str,
+  rules: [Rule],
+  prices: Prices,
+  estimate: Estimate,
+  rival: Mending,
+  cheapest: [Int],
+  floor: Int,
+) {
+  spec lattice = estimate.lattice
+  spec sketch = estimate.sketch
+
+  require sketch.has_rules(start, rules), sketch.has_supplies(prices.supplies)
+  require are_skip_prices(estimate.prices, lattice.tokens, prices)
+  require is_allowed(start, rules, prices, lattice, rival), rival.repairs.size > 0
+  require rival.path.size == cheapest.size,
+    every at, token in rival.path {
+      stands_for(lattice.tokens, cheapest[at], lattice.tokens[token])
+    }
+
+  require costs_at_least(estimate, cheapest, floor)
+
+  claim floor <= total_cost(rules, lattice, rival)
+
+  tree = rival.mended.tree
+  tracer = Tracer { sketch, tokens: rival.tokens }
+  patch = Patch { path: rival.path, repairs: rival.repairs, leaves: rival.mended.path }
+  cost = rule_costs(rules, tree, tree.size - 1) - sketch.shares.root
+  tree_gets_through(tracer, start, rules, tree)
+  unfold costs_at_least(estimate, cheapest, floor)
+  prove every floors: Floors {
+    if estimate.arrives(cheapest, floors) and estimate.is_spread(floors) {
+      estimate.allows_for(floors, patch, sketch.network.last, cost)
+    }
+  } by {
+    repairs_pay_floor(estimate, prices, tracer, cheapest, patch, floors, sketch.network.last, cost)
   }
 }
 

@@ -1,7 +1,12 @@
-// Why a path's floor is never more than a repaired reading of it costs. A tree's rules cost at
-// least its leaves' shares, and each leaf is a kept token or a supply.
+// Why a path's floor is never more than a repaired reading of it costs. A tree's leaves can be
+// followed through the sketch for no more than its rules cost, and each is a kept token or a
+// supply.
 
-import ../prices { Price, Prices }
+import ../moves {
+  Floors, Move, Spot, has_floor, is_spread, is_under, leads_in_one, leads_nowhere, leads_on,
+}
+import ../network { Chain, Gates }
+import ../prices { Prices }
 import ../promises {
   leaves, leaves_of_children, node_fits, rule_costs, rule_costs_of_children, token_costs,
 }
@@ -9,162 +14,644 @@ import ../readings { Node }
 import ../repair_promises { but_last, gives, is_priced }
 import ../repairs { Repair }
 import ../rules { Rule }
-import ../shares { Shares }
-import ../tokens { Columns, Lattice, Token, stands_for }
+import ../sketch { Hop, Sketch, promotes_further }
+import ../tokens { Lattice, Token, stands_for }
 import ./rivals { are_skip_prices }
 
-// A Floor whose numbers may be of any size.
-pub spec data Bound { least: Int?, repaired: Int? }
+// A sketch, and the tokens that a tree's leaves refer to.
+pub spec data Tracer { sketch: Sketch, tokens: List<Token> }
 
-pub spec fn Bound.then(self, next: Bound) -> Bound {
-  Bound {
-    least: total(@least, next.least),
-    repaired: lesser(total(@repaired, next.least), total(@least, next.repaired)),
+// Some leaves, and what following them costs.
+spec data Trail { leaves: List<Int>, cost: Int }
+
+// A trail's last hop, and its cost before that.
+spec data Leg { hop: Hop, before: Int }
+
+spec fn Tracer.kind(self, leaf: Int) -> Str {
+  if @tokens.get(leaf) is some(token) { token.kind } else { "" }
+}
+
+spec fn Tracer.leads(self, from: Int, to: Int, cost: Int) -> Bool {
+  @sketch.network.moves.lead(from, to, cost)
+}
+
+spec fn Tracer.ends_with(self, leg: Leg, leaf: Int, node: Int, cost: Int) -> Bool {
+  @sketch.may_hop(@kind(leaf), leg.hop)
+    and @leads(leg.hop.across.to, node, cost - leg.before - leg.hop.cost)
+}
+
+spec data Trip { legs: List<Leg> }
+
+spec fn Tracer.is_trip(self, trip: Trip, some_leaves: [Int], node: Int, cost: Int) -> Bool {
+  decreases some_leaves.size
+
+  leaf = some_leaves.last() else return @leads(0, node, cost)
+  leg = trip.legs.last() else return false
+  @ends_with(leg, leaf, node, cost)
+    and @is_trip(
+      Trip { legs: but_last(trip.legs) },
+      but_last(some_leaves),
+      leg.hop.across.from,
+      leg.before,
+    )
+}
+
+// These leaves lead from the first node to this one, at this cost or less.
+pub spec fn Tracer.gets_to(self, some_leaves: [Int], node: Int, cost: Int) -> Bool {
+  opaque
+
+  any trip: Trip { @is_trip(trip, some_leaves, node, cost) }
+}
+
+spec fn Tracer.gets_by(self, leg: Leg, some_leaves: [Int], node: Int, cost: Int) -> Bool {
+  some_leaves.last() is some(leaf)
+    and @ends_with(leg, leaf, node, cost)
+    and @gets_to(but_last(some_leaves), leg.hop.across.from, leg.before)
+}
+
+proof fn last_leg(tracer: Tracer, some_leaves: [Int], node: Int, cost: Int) {
+  require tracer.gets_to(some_leaves, node, cost)
+  claim if some_leaves.size == 0 {
+    tracer.leads(0, node, cost)
+  } else {
+    any leg: Leg { tracer.gets_by(leg, some_leaves, node, cost) }
+  }
+
+  unfold tracer.gets_to(some_leaves, node, cost)
+  prove every trip: Trip {
+    if some_leaves.size > 0 and tracer.is_trip(trip, some_leaves, node, cost) {
+      trip.legs.last() is some(leg) and tracer.gets_by(leg, some_leaves, node, cost)
+    }
   }
 }
 
-pub spec fn Bound.is_under(self, other: Bound) -> Bool {
-  is_at_most(@least, other.least) and is_at_most(@repaired, other.repaired)
+proof fn no_legs(tracer: Tracer, node: Int, cost: Int) {
+  require tracer.leads(0, node, cost)
+  claim tracer.gets_to([], node, cost)
+
+  prove tracer.is_trip(Trip { legs: [] }, [], node, cost)
 }
 
-// None counts as more than any number.
-pub spec fn is_at_most(a: Int?, b: Int?) -> Bool {
-  limit = b else return true
-  a is some(cost) and cost <= limit
-}
+proof fn one_more_leg(tracer: Tracer, leg: Leg, some_leaves: [Int], node: Int, cost: Int) {
+  require tracer.gets_by(leg, some_leaves, node, cost)
+  claim tracer.gets_to(some_leaves, node, cost)
 
-spec fn total(a: Int?, b: Int?) -> Int? { (try a) + (try b) }
-
-spec fn lesser(a: Int?, b: Int?) -> Int? {
-  if is_at_most(a, b) { a } else { b }
-}
-
-// `prices` has the price of skipping each token.
-pub spec data Estimate { shares: Shares, lattice: Lattice, columns: Columns, prices: List<Int?> }
-
-pub spec fn Estimate.across(self, at: Int) -> Bound {
-  token = @lattice.tokens.get(at) else return Bound { least: none, repaired: none }
-  skipped = total(token.cost, @prices.get(at) else none)
-  if not @shares.by_symbol.has(token.kind) { return Bound { least: skipped, repaired: skipped } }
-  Bound { least: lesser(token.cost + @shares.of(token.kind), skipped), repaired: skipped }
-}
-
-pub spec fn Estimate.along(self, path: [Int]) -> Bound {
-  decreases path.size
-
-  if path.last() is some(token) { return @along(but_last(path)).then(@across(token)) }
-  supply = @shares.supply else return Bound { least: @shares.root, repaired: none }
-  Bound { least: @shares.root, repaired: @shares.root + supply }
-}
-
-pub spec fn leaf_shares(shares: Shares, tokens: [Token], some_leaves: [Int]) -> Int {
-  some_leaves.sum(leaf => if tokens.get(leaf) is some(token) { shares.of(token.kind) } else { 0 })
-}
-
-pub spec fn have_shares(shares: Shares, tokens: [Token], some_leaves: [Int]) -> Bool {
-  every leaf in some_leaves {
-    tokens.get(leaf) is some(token) and shares.by_symbol.has(token.kind)
+  unfold tracer.gets_to(but_last(some_leaves), leg.hop.across.from, leg.before)
+  prove every trip: Trip {
+    if tracer.is_trip(trip, but_last(some_leaves), leg.hop.across.from, leg.before) {
+      tracer.gets_to(some_leaves, node, cost)
+    }
+  } by {
+    prove but_last(trip.legs + [leg]) == trip.legs
+    prove tracer.is_trip(Trip { legs: trip.legs + [leg] }, some_leaves, node, cost)
   }
 }
 
-pub proof fn node_pays_shares(
-  shares: Shares,
+// They lead from one node to the other, whatever came before.
+spec fn Tracer.spans(self, from: Int, trail: Trail, to: Int) -> Bool {
+  opaque
+
+  every before: Trail {
+    if @gets_to(before.leaves, from, before.cost) {
+      @gets_to(before.leaves + trail.leaves, to, before.cost + trail.cost)
+    }
+  }
+}
+
+proof fn spans_nothing(tracer: Tracer, from: Int, to: Int, cost: Int) {
+  require tracer.leads(from, to, cost)
+  claim tracer.spans(from, Trail { leaves: [], cost }, to)
+
+  moves = tracer.sketch.network.moves
+  prove every before: Trail {
+    if tracer.gets_to(before.leaves, from, before.cost) {
+      tracer.gets_to(before.leaves, to, before.cost + cost)
+    }
+  } by {
+    last_leg(tracer, before.leaves, from, before.cost)
+    if before.leaves.size > 0 {
+      prove every leg: Leg {
+        if tracer.gets_by(leg, before.leaves, from, before.cost) {
+          tracer.gets_to(before.leaves, to, before.cost + cost)
+        }
+      } by {
+        leads_on(moves, leg.hop.across.to, from, to, before.cost - leg.before - leg.hop.cost, cost)
+        one_more_leg(tracer, leg, before.leaves, to, before.cost + cost)
+      }
+    } else {
+      leads_on(moves, 0, from, to, before.cost, cost)
+      no_legs(tracer, to, before.cost + cost)
+    }
+  }
+}
+
+proof fn spans_step(tracer: Tracer, from: Int, to: Int, cost: Int) {
+  require tracer.sketch.network.moves.has_step(from, to, cost) or (from == to and cost >= 0)
+  claim tracer.spans(from, Trail { leaves: [], cost }, to)
+
+  moves = tracer.sketch.network.moves
+  if moves.has_step(from, to, cost) {
+    leads_in_one(moves, from, to, cost)
+  } else {
+    leads_nowhere(moves, from, cost)
+  }
+
+  spans_nothing(tracer, from, to, cost)
+}
+
+proof fn spans_leaf(tracer: Tracer, leaf: Int, hop: Hop) {
+  require tracer.sketch.may_hop(tracer.kind(leaf), hop)
+  claim tracer.spans(hop.across.from, Trail { leaves: [leaf], cost: hop.cost }, hop.across.to)
+
+  leads_nowhere(tracer.sketch.network.moves, hop.across.to, 0)
+  prove every before: Trail {
+    if tracer.gets_to(before.leaves, hop.across.from, before.cost) {
+      tracer.gets_to(before.leaves + [leaf], hop.across.to, before.cost + hop.cost)
+    }
+  } by {
+    prove but_last(before.leaves + [leaf]) == before.leaves
+    one_more_leg(
+      tracer,
+      Leg { hop, before: before.cost },
+      before.leaves + [leaf],
+      hop.across.to,
+      before.cost + hop.cost,
+    )
+  }
+}
+
+spec fn Trail.then(self, next: Trail) -> Trail {
+  Trail { leaves: @leaves + next.leaves, cost: @cost + next.cost }
+}
+
+spec fn Trail.plus(self, cost: Int) -> Trail { Trail { leaves: @leaves, cost: @cost + cost } }
+
+proof fn spans_both(tracer: Tracer, from: Int, first: Trail, middle: Int, second: Trail, to: Int) {
+  require tracer.spans(from, first, middle), tracer.spans(middle, second, to)
+  claim tracer.spans(from, first.then(second), to)
+
+  prove every before: Trail {
+    if tracer.gets_to(before.leaves, from, before.cost) {
+      tracer.gets_to(
+        before.leaves + first.then(second).leaves,
+        to,
+        before.cost + first.then(second).cost,
+      )
+    }
+  } by {
+    follows_on(tracer, before, from, first, middle)
+    follows_on(tracer, before.then(first), middle, second, to)
+  }
+}
+
+proof fn follows_on(tracer: Tracer, before: Trail, from: Int, trail: Trail, to: Int) {
+  require tracer.gets_to(before.leaves, from, before.cost), tracer.spans(from, trail, to)
+  claim tracer.gets_to(before.leaves + trail.leaves, to, before.cost + trail.cost)
+}
+
+// The trail is one leaf that's promoted to the symbol, or it spans each copy of the symbol's rules.
+spec fn Tracer.is_phrase(self, symbol: Size, trail: Trail) -> Bool {
+  opaque
+
+  network = @sketch.network
+  (trail.leaves.size == 1 and @sketch.promotes(@kind(trail.leaves[0]), symbol, trail.cost))
+    or (network.heads.has(symbol) and every gates: Gates {
+      if network.has_gates(symbol, gates) { @spans(gates.entry, trail, gates.exit) }
+    })
+}
+
+proof fn spans_use(tracer: Tracer, symbol: Size, trail: Trail, across: Move) {
+  spec network = tracer.sketch.network
+
+  require tracer.is_phrase(symbol, trail), network.has_use(symbol, across)
+
+  claim tracer.spans(across.from, trail.plus(across.cost), across.to)
+
+  unfold network.has_use(symbol, across)
+  unfold tracer.is_phrase(symbol, trail)
+  if trail.leaves.size == 1
+      and tracer.sketch.promotes(tracer.kind(trail.leaves[0]), symbol, trail.cost) {
+    spans_leaf(tracer, trail.leaves[0], Hop { symbol, across, cost: trail.cost + across.cost })
+    prove [trail.leaves[0]] == trail.leaves
+    return
+  }
+
+  prove every gates: Gates {
+    if network.has_gates(symbol, gates) and network.has_links(across, gates) {
+      tracer.spans(across.from, trail.plus(across.cost), across.to)
+    }
+  } by {
+    spans_step(tracer, across.from, gates.entry, across.cost)
+    spans_step(tracer, gates.exit, across.to, 0)
+    spans_both(
+      tracer,
+      across.from,
+      Trail { leaves: [], cost: across.cost },
+      gates.entry,
+      trail,
+      gates.exit,
+    )
+    spans_both(
+      tracer,
+      across.from,
+      trail.plus(across.cost),
+      gates.exit,
+      Trail { leaves: [], cost: 0 },
+      across.to,
+    )
+  }
+}
+
+spec fn Tracer.has_tree(self, rules: [Rule], tree: [Node]) -> Bool {
+  @sketch.shares.fit_rules(rules)
+    and (every rule in rules { @sketch.has_rule(rule) })
+    and every each in 0..tree.size { node_fits(rules, @tokens, tree, each) }
+}
+
+spec fn Tracer.trail_of(self, rules: [Rule], tree: [Node], at: Int) -> Trail {
+  share = if tree.get(at) is some(node) { @sketch.shares.of(node.symbol) } else { 0 }
+  Trail { leaves: leaves(tree, at), cost: rule_costs(rules, tree, at) + share }
+}
+
+spec fn Tracer.trail_under(
+  self,
   rules: [Rule],
-  tokens: [Token],
-  tree: [Node],
-  at: Int,
-) {
-  require shares.fit_rules(rules), 0 <= at < tree.size, shares.by_symbol.has(tree[at].symbol)
-  require every each in 0..tree.size { node_fits(rules, tokens, tree, each) }
-  claim have_shares(shares, tokens, leaves(tree, at))
-  claim leaf_shares(shares, tokens, leaves(tree, at))
-    <= rule_costs(rules, tree, at) + shares.of(tree[at].symbol)
-  decreases (at + 1, 0)
-
-  if tree[at].source is :branch(rule, children) {
-    children_pay_shares(shares, rules, tokens, tree, at, children, rules[rule].body)
-  }
-}
-
-proof fn children_pay_shares(
-  shares: Shares,
-  rules: [Rule],
-  tokens: [Token],
   tree: [Node],
   parent: Int,
   children: [Int],
   body: [Text],
+) -> Trail {
+  Trail {
+    leaves: leaves_of_children(tree, parent, children),
+    cost: rule_costs_of_children(rules, tree, parent, children) + @sketch.shares.of_all(body),
+  }
+}
+
+proof fn node_is_phrase(tracer: Tracer, rules: [Rule], tree: [Node], at: Int) {
+  spec sketch = tracer.sketch
+
+  require tracer.has_tree(rules, tree),
+    0 <= at < tree.size,
+    sketch.shares.by_symbol.has(tree[at].symbol)
+
+  claim tracer.is_phrase(sketch.number(tree[at].symbol), tracer.trail_of(rules, tree, at))
+
+  decreases (at + 1, 0)
+
+  trail = tracer.trail_of(rules, tree, at)
+  head = sketch.number(tree[at].symbol)
+  prove node_fits(rules, tracer.tokens, tree, at)
+  unfold tracer.is_phrase(head, trail)
+  if tree[at].source is :branch(index, children) {
+    rule = rules[index]
+    (body, rest) = (sketch.numbers(rule.body), sketch.shares.left_of(rule))
+    under = tracer.trail_under(rules, tree, at, children, rule.body)
+    prove trail == under.plus(rest)
+    unfold sketch.has_rule(rule)
+    if children.size == 1 and not sketch.network.heads.has(body[0]) {
+      node_is_phrase(tracer, rules, tree, children[0])
+      prove under == tracer.trail_of(rules, tree, children[0])
+      unfold tracer.is_phrase(sketch.number(rule.body[0]), under)
+      promotes_further(sketch, tracer.kind(under.leaves[0]), rule, under.cost)
+      return
+    }
+
+    prove every gates: Gates {
+      if sketch.network.has_line(gates, body, rest) { tracer.spans(gates.entry, trail, gates.exit) }
+    } by {
+      unfold sketch.network.has_line(gates, body, rest)
+      if body.size == 0 and sketch.network.moves.has_step(gates.entry, gates.exit, rest) {
+        spans_step(tracer, gates.entry, gates.exit, rest)
+      }
+
+      prove every chain: Chain {
+        if sketch.network.is_chain(chain, gates.entry, body, gates.exit) and chain.cost() <= rest {
+          tracer.spans(gates.entry, trail, gates.exit)
+        }
+      } by {
+        spare = Trail { leaves: [], cost: rest - chain.cost() }
+        children_span(tracer, rules, tree, at, children, rule.body, chain, gates.entry, gates.exit)
+        spans_step(tracer, gates.exit, gates.exit, spare.cost)
+        spans_both(tracer, gates.entry, under.plus(chain.cost()), gates.exit, spare, gates.exit)
+      }
+    }
+  }
+}
+
+proof fn children_span(
+  tracer: Tracer,
+  rules: [Rule],
+  tree: [Node],
+  parent: Int,
+  children: [Int],
+  body: [Text],
+  chain: Chain,
+  from: Int,
+  to: Int,
 ) {
-  require shares.fit_rules(rules), 0 <= parent < tree.size, body.size == children.size
-  require every each in 0..tree.size { node_fits(rules, tokens, tree, each) }
+  spec sketch = tracer.sketch
+
+  require tracer.has_tree(rules, tree), 0 <= parent < tree.size, body.size == children.size
   require every place, child in children {
-    0 <= child < parent and tree[child].symbol == body[place] and shares.by_symbol.has(body[place])
+    0 <= child < parent
+      and tree[child].symbol == body[place]
+      and sketch.shares.by_symbol.has(body[place])
   }
 
-  spec under = leaves_of_children(tree, parent, children)
-  claim have_shares(shares, tokens, under)
-  claim leaf_shares(shares, tokens, under)
-    <= rule_costs_of_children(rules, tree, parent, children) + shares.of_all(body)
+  require sketch.network.is_chain(chain, from, sketch.numbers(body), to)
+
+  claim tracer.spans(
+    from,
+    tracer.trail_under(rules, tree, parent, children, body).plus(chain.cost()),
+    to,
+  )
 
   decreases (parent, children.size)
 
-  last = children.last() else return
-  children_pay_shares(shares, rules, tokens, tree, parent, but_last(children), but_last(body))
-  node_pays_shares(shares, rules, tokens, tree, last)
+  if children.size == 0 {
+    spans_step(tracer, from, to, 0)
+    return
+  }
+
+  (last, across) = (children[children.size - 1], chain.moves[children.size - 1])
+  shorter = Chain { moves: but_last(chain.moves) }
+  first =
+    tracer.trail_under(rules, tree, parent, but_last(children), but_last(body)).plus(shorter.cost())
+  second = tracer.trail_of(rules, tree, last)
+  children_span(
+    tracer,
+    rules,
+    tree,
+    parent,
+    but_last(children),
+    but_last(body),
+    shorter,
+    from,
+    across.from,
+  )
+  node_is_phrase(tracer, rules, tree, last)
+  spans_use(tracer, sketch.number(tree[last].symbol), second, across)
+  spans_both(tracer, from, first, across.from, second.plus(across.cost), to)
+  prove first.then(second.plus(across.cost))
+    == tracer.trail_under(rules, tree, parent, children, body).plus(chain.cost())
+}
+
+pub proof fn tree_gets_through(tracer: Tracer, start: Str, rules: [Rule], tree: [Node]) {
+  spec sketch = tracer.sketch
+  spec root = tree.size - 1
+
+  require sketch.has_rules(start, rules), tree.size > 0, tree[root].symbol == start
+  require every each in 0..tree.size { node_fits(rules, tracer.tokens, tree, each) }
+
+  claim tracer.gets_to(
+    leaves(tree, root),
+    sketch.network.last,
+    rule_costs(rules, tree, root) - sketch.shares.root,
+  )
+
+  trail = tracer.trail_of(rules, tree, root)
+  node_is_phrase(tracer, rules, tree, root)
+  spans_use(tracer, sketch.number(start), trail, Move { from: 0, to: sketch.network.last })
+  leads_nowhere(sketch.network.moves, 0, 0)
+  no_legs(tracer, 0, 0)
+  follows_on(tracer, Trail { leaves: [], cost: 0 }, 0, trail, sketch.network.last)
+}
+
+// `prices` has the price of skipping each token.
+pub spec data Estimate { sketch: Sketch, lattice: Lattice, prices: List<Int?> }
+
+// The later floors allow for keeping the token and for skipping it.
+pub spec fn Estimate.crosses(self, before: Floors, at: Int, after: Floors) -> Bool {
+  opaque
+
+  token = @lattice.tokens.get(at) else return false
+  every spot, floor in before {
+    (every hop: Hop {
+      if @sketch.may_hop(token.kind, hop) and hop.across.from == spot.node {
+        has_floor(after, Spot { ..spot, node: hop.across.to }, floor + token.cost + hop.cost)
+      }
+    })
+      and if @prices.get(at) is some(some(price)) {
+        has_floor(after, Spot { ..spot, is_repaired: true }, floor + token.cost + price)
+      } else {
+        true
+      }
+  }
+}
+
+// The floors before each token of a path.
+spec data Stages { floors: List<Floors> }
+
+spec fn Estimate.are_stages(self, stages: Stages, path: [Int], floors: Floors) -> Bool {
+  decreases path.size
+
+  token = path.last() else return @starts(floors)
+  before = stages.floors.last() else return false
+  @crosses(before, token, floors)
+    and @is_spread(before)
+    and @are_stages(Stages { floors: but_last(stages.floors) }, but_last(path), before)
+}
+
+pub spec fn Estimate.starts(self, floors: Floors) -> Bool {
+  has_floor(floors, Spot { node: 0 }, @sketch.shares.root)
+}
+
+// Once they're spread, these are floors for the end of the path.
+pub spec fn Estimate.arrives(self, path: [Int], floors: Floors) -> Bool {
+  opaque
+
+  any stages: Stages { @are_stages(stages, path, floors) }
+}
+
+pub spec fn Estimate.arrives_from(self, before: Floors, path: [Int], floors: Floors) -> Bool {
+  path.last() is some(token)
+    and @crosses(before, token, floors)
+    and @is_spread(before)
+    and @arrives(but_last(path), before)
+}
+
+proof fn last_token(estimate: Estimate, path: [Int], floors: Floors) {
+  require estimate.arrives(path, floors)
+  claim if path.size == 0 {
+    estimate.starts(floors)
+  } else {
+    any before: Floors { estimate.arrives_from(before, path, floors) }
+  }
+
+  unfold estimate.arrives(path, floors)
+  prove every stages: Stages {
+    if path.size > 0 and estimate.are_stages(stages, path, floors) {
+      stages.floors.last() is some(before) and estimate.arrives_from(before, path, floors)
+    }
+  }
+}
+
+pub proof fn arrives_at_once(estimate: Estimate, floors: Floors) {
+  require estimate.starts(floors)
+  claim estimate.arrives([], floors)
+
+  prove estimate.are_stages(Stages { floors: [] }, [], floors)
+}
+
+pub proof fn arrives_later(
+  estimate: Estimate,
+  path: [Int],
+  before: Floors,
+  token: Int,
+  floors: Floors,
+) {
+  require estimate.arrives(path, before),
+    estimate.is_spread(before),
+    estimate.crosses(before, token, floors)
+  claim estimate.arrives(path + [token], floors)
+
+  unfold estimate.arrives(path, before)
+  prove but_last(path + [token]) == path
+  prove every stages: Stages {
+    if estimate.are_stages(stages, path, before) { estimate.arrives(path + [token], floors) }
+  } by {
+    prove identical(but_last(stages.floors + [before]), stages.floors[..])
+    prove estimate.are_stages(Stages { floors: stages.floors + [before] }, path + [token], floors)
+  }
+}
+
+pub proof fn arrives_lower(estimate: Estimate, path: [Int], floors: Floors, lowered: Floors) {
+  require estimate.arrives(path, floors), is_under(lowered, floors)
+  claim estimate.arrives(path, lowered)
+
+  last_token(estimate, path, floors)
+  if path.size == 0 { arrives_at_once(estimate, lowered) }
+  token = path.last() else return
+  prove but_last(path) + [token] == path
+  prove every before: Floors {
+    if estimate.arrives_from(before, path, floors) { estimate.arrives(path, lowered) }
+  } by {
+    unfold estimate.crosses(before, token, floors)
+    unfold estimate.crosses(before, token, lowered)
+    arrives_later(estimate, but_last(path), before, token, lowered)
+  }
+}
+
+pub spec fn Estimate.is_spread(self, floors: Floors) -> Bool {
+  is_spread(floors, @sketch.network.moves)
+}
+
+// A path, and the leaves that some repairs make of it.
+pub spec data Patch {
+  path: List<Int>,
+  repairs: List<Repair>,
+  leaves: List<Int>,
+  may_end_in_skip: Bool = true,
+}
+
+spec fn Patch.is_right(self, lattice: Lattice, tokens: [Token]) -> Bool {
+  gives(lattice, tokens, @path, @repairs, @leaves, @may_end_in_skip)
+}
+
+pub spec fn Estimate.allows_for(self, floors: Floors, patch: Patch, node: Int, cost: Int) -> Bool {
+  paid = token_costs(@lattice.tokens, patch.path) + patch.repairs.sum(repair => repair.price)
+  has_floor(
+    floors,
+    Spot { node, is_repaired: patch.repairs.size > 0 },
+    @sketch.shares.root + paid + cost,
+  )
 }
 
 // `cheapest` is the path with the cheapest copy of each of its guesses.
 pub proof fn repairs_pay_floor(
   estimate: Estimate,
   prices: Prices,
-  tokens: [Token],
+  tracer: Tracer,
   cheapest: [Int],
-  path: [Int],
-  repairs: [Repair],
-  all_leaves: [Int],
-  may_end_in_skip: Bool,
+  patch: Patch,
+  floors: Floors,
+  node: Int,
+  cost: Int,
 ) {
-  spec shares = estimate.shares
   spec lattice = estimate.lattice
 
-  require lattice.tokens.is_prefix_of(tokens)
+  require identical(tracer.sketch, estimate.sketch), lattice.tokens.is_prefix_of(tracer.tokens)
   require are_skip_prices(estimate.prices, lattice.tokens, prices),
-    shares.fit_supplies(prices.supplies)
-  require path.size <= cheapest.size,
-    every at, token in path {
+    estimate.sketch.has_supplies(prices.supplies)
+  require patch.path.size == cheapest.size,
+    every at, token in patch.path {
       0 <= token < lattice.tokens.size
         and stands_for(lattice.tokens, cheapest[at], lattice.tokens[token])
     }
 
-  require gives(lattice, tokens, path, repairs, all_leaves, may_end_in_skip)
-  require have_shares(shares, tokens, all_leaves)
-  require every repair in repairs { is_priced(prices, lattice, repair) }
+  require patch.is_right(lattice, tracer.tokens),
+    every repair in patch.repairs { is_priced(prices, lattice, repair) }
+  require estimate.arrives(cheapest, floors),
+    estimate.is_spread(floors),
+    tracer.gets_to(patch.leaves, node, cost)
 
-  spec floor = estimate.along(cheapest[..path.size])
-  spec cost = shares.root
-    + leaf_shares(shares, tokens, all_leaves)
-    + token_costs(lattice.tokens, path)
-    + repairs.sum(repair => repair.price)
-  claim is_at_most(floor.least, cost)
-  claim repairs.size == 0 or is_at_most(floor.repaired, cost)
-  claim if shares.supply is some(supply) { is_at_most(floor.repaired, cost + supply) }
+  claim estimate.allows_for(floors, patch, node, cost)
 
-  decreases path.size + repairs.size
+  decreases patch.path.size + patch.repairs.size
 
-  (shorter, earlier, fewer) = (but_last(path), but_last(repairs), but_last(all_leaves))
-  prove but_last(cheapest[..path.size]) == cheapest[..shorter.size]
-  if path.last() is some(token)
-      and all_leaves.last() == token
-      and gives(lattice, tokens, shorter, repairs, fewer, true) {
-    repairs_pay_floor(estimate, prices, tokens, cheapest, shorter, repairs, fewer, true)
+  (shorter, earlier, fewer) =
+    (but_last(patch.path), but_last(patch.repairs), but_last(patch.leaves))
+  last = cheapest.last() else -1
+  last_leg(tracer, patch.leaves, node, cost)
+  last_token(estimate, cheapest, floors)
+  unkept = Patch { path: shorter, repairs: patch.repairs, leaves: fewer }
+  if patch.path.last() is some(token)
+      and patch.leaves.last() == token
+      and unkept.is_right(lattice, tracer.tokens) {
+    prove every before: Floors {
+      every leg: Leg {
+        if estimate.arrives_from(before, cheapest, floors)
+            and tracer.gets_by(leg, patch.leaves, node, cost) {
+          estimate.allows_for(floors, patch, node, cost)
+        }
+      }
+    } by {
+      repairs_pay_floor(
+        estimate,
+        prices,
+        tracer,
+        but_last(cheapest),
+        unkept,
+        before,
+        leg.hop.across.from,
+        leg.before,
+      )
+      unfold estimate.crosses(before, last, floors)
+      prove estimate.allows_for(floors, patch, leg.hop.across.to, leg.before + leg.hop.cost)
+    }
+
     return
   }
 
-  repair = repairs.last() else return
-  match repair.fix {
-    :skip(_) =>
-      repairs_pay_floor(estimate, prices, tokens, cheapest, shorter, earlier, all_leaves, true)
-    :supply(_, _) =>
-      repairs_pay_floor(estimate, prices, tokens, cheapest, path, earlier, fewer, false)
+  repair = patch.repairs.last() else return
+  if repair.fix is :skip(_) {
+    unskipped = Patch { path: shorter, repairs: earlier, leaves: patch.leaves }
+    prove estimate.prices.get(last) is some(some(price)) and price == repair.price
+    prove every before: Floors {
+      if estimate.arrives_from(before, cheapest, floors) {
+        estimate.allows_for(floors, patch, node, cost)
+      }
+    } by {
+      repairs_pay_floor(estimate, prices, tracer, but_last(cheapest), unskipped, before, node, cost)
+      unfold estimate.crosses(before, last, floors)
+    }
+
+    return
+  }
+
+  unsupplied = Patch { path: patch.path, repairs: earlier, leaves: fewer, may_end_in_skip: false }
+  prove every leg: Leg {
+    if tracer.gets_by(leg, patch.leaves, node, cost) {
+      estimate.allows_for(floors, patch, node, cost)
+    }
+  } by {
+    repairs_pay_floor(
+      estimate, prices, tracer, cheapest, unsupplied, floors, leg.hop.across.from, leg.before,
+    )
+    prove any move: Move {
+      estimate.sketch.network.has_move(move) and leg.hop.is_made_by(move, repair.price, true)
+    }
+
+    prove estimate.allows_for(floors, patch, leg.hop.across.to, leg.before + leg.hop.cost)
   }
 }

@@ -1,130 +1,167 @@
-// Why checking along each reading covers every path. A path is either a reading's, or has a first
-// token at which it leaves them all, and the floor was checked there.
+// Why following each reading, and then the others, covers every path. A path is either a reading's,
+// or has a first token at which it leaves them all and joins the others.
 
 part of floors
 
-spec fn Floor.bound(self) -> Bound { Bound { least: exact(@least), repaired: exact(@repaired) } }
-
-spec fn exact(cost: i128?) -> Int? {
-  if cost is some(number) { number } else { none }
+spec fn Estimator.estimate(self) -> Estimate {
+  Estimate { sketch: @sketch, lattice: @lattice, prices: @skip_prices }
 }
 
-spec fn are_token_floors(estimate: Estimate, by_token: [Floor]) -> Bool {
-  by_token.size == estimate.lattice.tokens.size
-    and every at, floor in by_token { floor.bound() == estimate.across(at) }
+// The walk's tokens are those of edges that lead from the first column to column `to`.
+pub spec fn is_walk(columns: Columns, walk: Walk) -> Bool {
+  decreases walk.path.size
+
+  token = walk.path.last() else return walk.to == 0
+  any edge in columns.edges {
+    edge.token == token
+      and edge.to == walk.to
+      and is_walk(columns, Walk { path: but_last(walk.path), to: edge.from })
+  }
 }
 
-// No way to the end that starts with this edge is under its column's floor.
-spec fn has_followed(rest: [Floor], by_token: [Floor], edge: Edge) -> Bool {
-  rest.get(edge.from) is some(from)
-    and by_token.get(edge.token) is some(across)
-    and rest.get(edge.to) is some(to)
-    and from.bound().is_under(across.bound().then(to.bound()))
+pub proof fn route_is_walk(columns: Columns, route: [Int]) {
+  require is_route(columns, route), from_of(columns, route) == 0
+  claim is_walk(columns, Walk { path: path_of(columns, route), to: to_of(columns, route) })
+  decreases route.size
+
+  if route.size == 0 { return }
+  route_is_walk(columns, but_last(route))
+  prove but_last(path_of(columns, route)) == path_of(columns, but_last(route))
+  prove to_of(columns, but_last(route)) == columns.edges[route[route.size - 1]].from
 }
 
-spec fn are_floors_to_end(rest: [Floor], columns: Columns, by_token: [Floor]) -> Bool {
-  rest.size == columns.arriving.size
-    and rest[rest.size - 1].least == 0
-    and every edge in columns.edges { has_followed(rest, by_token, edge) }
+proof fn walk_ends(lattice: Lattice, columns: Columns, walk: Walk) {
+  require columns.is_for(lattice), is_walk(columns, walk)
+  claim columns.positions.get(walk.to) == end_of_path(lattice, walk.path)
 }
 
-// A reading starts with these tokens, or no repaired path that does can cost less than `dearest`.
-spec fn Floors.settle(
+spec fn is_read(readings: [RepairedReading], path: [Int]) -> Bool {
+  any reading in readings { path.is_prefix_of(reading.path) }
+}
+
+// A reading starts with these tokens, or the others' floors allow for them.
+spec fn Estimator.settles(
   self,
   readings: [RepairedReading],
-  dearest: Int,
-  prefix: [Int],
+  others: [Floors],
+  path: [Int],
   column: Int,
 ) -> Bool {
-  (any reading in readings { prefix.is_prefix_of(reading.path) })
-    or (@rest.get(column) is some(rest)
-      and is_at_most(dearest, @estimate.along(prefix).then(rest.bound()).repaired))
+  is_read(readings, path)
+    or (others.get(column) is some(floors) and @estimate().arrives(path, floors))
 }
 
-spec fn Floors.settle_turns(self, readings: [RepairedReading], prefix: [Int]) -> Bool {
-  Estimate { lattice, columns, .. } = @estimate
-  every edge in columns.edges {
-    if start_of(lattice, edge.token) == end_of_path(lattice, prefix) {
-      @settle(readings, last_cost(readings), prefix + [edge.token], edge.to)
+// The same for each way to go on from a walk, if that leads to `first` or a later column.
+spec fn Estimator.settles_turns(
+  self,
+  readings: [RepairedReading],
+  others: [Floors],
+  walk: Walk,
+  first: Int,
+) -> Bool {
+  opaque
+
+  every edge in @columns.edges {
+    if edge.from == walk.to and edge.to >= first {
+      @settles(readings, others, walk.path + [edge.token], edge.to)
     }
   }
 }
 
-spec fn last_cost(readings: [RepairedReading]) -> Int { readings.last()?.cost else 0 }
+spec data Tokens { path: List<Int> }
 
-spec fn Floors.hold_for(self, readings: [RepairedReading], reading: RepairedReading) -> Bool {
-  is_at_most(reading.cost, @estimate.along(reading.path).repaired)
-    and every at in 0..reading.path.size { @settle_turns(readings, reading.path[..at]) }
+// From column `first` on, the floors allow for every path that they did.
+spec fn Estimator.keeps(self, before: [Floors], after: [Floors], first: Int) -> Bool {
+  before.size == after.size and every column, floors in before {
+    every tokens: Tokens {
+      if column >= first and @estimate().arrives(tokens.path, floors) {
+        @estimate().arrives(tokens.path, after[column])
+      }
+    }
+  }
 }
 
-spec fn Floors.hold(self, estimate: Estimate, readings: [RepairedReading]) -> Bool {
-  identical(@estimate, estimate) and every reading in readings { @hold_for(readings, reading) }
+proof fn stays_settled(
+  estimator: Estimator,
+  readings: [RepairedReading],
+  before: [Floors],
+  after: [Floors],
+  was: Int,
+  first: Int,
+) {
+  require estimator.keeps(before, after, first), was <= first
+  claim every walk: Walk {
+    if estimator.settles_turns(readings, before, walk, was) {
+      estimator.settles_turns(readings, after, walk, first)
+    }
+  }
 }
 
-pub spec fn have_floors(estimate: Estimate, readings: [RepairedReading]) -> Bool {
+// No repair of this path costs less than this.
+pub spec fn costs_at_least(estimate: Estimate, path: [Int], cost: Int) -> Bool {
   opaque
 
-  any floors: Floors { floors.hold(estimate, readings) }
-}
-
-proof fn settles_prefix(floors: Floors, readings: [RepairedReading], route: [Int]) {
-  spec estimate = floors.estimate
-  spec lattice = estimate.lattice
-  spec columns = estimate.columns
-
-  require columns.is_for(lattice), floors.hold(estimate, readings)
-  require readings.size > 0, every reading in readings { is_unbroken(lattice, reading.path) }
-  require is_route(columns, route), from_of(columns, route) == 0
-
-  claim floors.settle(readings, last_cost(readings), path_of(columns, route), to_of(columns, route))
-
-  decreases route.size
-
-  if route.size == 0 { return }
-
-  edge = columns.edges[route[route.size - 1]]
-  prefix = path_of(columns, but_last(route))
-  settles_prefix(floors, readings, but_last(route))
-  prove path_of(columns, route) == prefix + [edge.token]
-  prove to_of(columns, but_last(route)) == edge.from
-  prove start_of(lattice, edge.token) == end_of_path(lattice, prefix) < lattice.end
-  if not any reading in readings { prefix.is_prefix_of(reading.path) } {
-    prove has_followed(floors.rest, floors.by_token, edge)
-    prove estimate.along(prefix + [edge.token])
-      == estimate.along(prefix).then(estimate.across(edge.token))
+  any floors: Floors {
+    estimate.arrives(path, floors)
+      and estimate.is_spread(floors)
+      and not has_floor(
+        floors,
+        Spot { node: estimate.sketch.network.last, is_repaired: true },
+        cost - 1,
+      )
   }
 }
 
-// No repair of this path can beat the last reading, or else the reading that has the path.
-pub spec fn is_covered(estimate: Estimate, readings: [RepairedReading], path: [Int]) -> Bool {
-  floor = estimate.along(path).repaired
-  is_at_most(last_cost(readings), floor)
-    or any reading in readings { reading.path == path and is_at_most(reading.cost, floor) }
+// No repair of any path can beat the reading that has that path, or else the last one.
+pub spec fn have_floors(estimate: Estimate, columns: Columns, readings: [RepairedReading]) -> Bool {
+  opaque
+
+  last = readings.last() else return true
+  (every reading in readings { costs_at_least(estimate, reading.path, reading.cost) })
+    and every walk: Walk {
+      if is_walk(columns, walk) and walk.to == columns.arriving.size - 1 {
+        is_read(readings, walk.path) or costs_at_least(estimate, walk.path, last.cost)
+      }
+    }
 }
 
-pub proof fn covers_route(estimate: Estimate, readings: [RepairedReading], route: [Int]) {
-  spec lattice = estimate.lattice
-  spec columns = estimate.columns
+// The floors allow for each path to a column that no reading takes.
+spec fn Estimator.has_others(
+  self,
+  readings: [RepairedReading],
+  floors: Floors,
+  column: Int,
+) -> Bool {
+  @estimate().is_spread(floors) and every walk: Walk {
+    if is_walk(@columns, walk) and walk.to == column {
+      is_read(readings, walk.path) or @estimate().arrives(walk.path, floors)
+    }
+  }
+}
 
-  require runs_forward(lattice), columns.is_for(lattice), have_floors(estimate, readings)
-  require readings.size > 0, every reading in readings { is_unbroken(lattice, reading.path) }
-  require is_route(columns, route),
-    from_of(columns, route) == 0,
-    to_of(columns, route) == columns.arriving.size - 1
+proof fn last_turn_is_settled(
+  estimator: Estimator,
+  readings: [RepairedReading],
+  others: [Floors],
+  walk: Walk,
+) {
+  spec columns = estimator.columns
 
-  spec path = path_of(columns, route)
-  claim is_covered(estimate, readings, path)
-
-  prove end_of_path(lattice, path) == lattice.end
-  prove every reading in readings {
-    if path.is_prefix_of(reading.path) { reading.path == path }
-  } by {
-    unbroken_path_rises(lattice, reading.path)
+  require is_walk(columns, walk), walk.to > 0 or estimator.settles(readings, others, [], 0)
+  require every shorter: Walk {
+    if is_walk(columns, shorter) and shorter.to < walk.to {
+      estimator.settles_turns(readings, others, shorter, walk.to)
+    }
   }
 
-  prove every floors: Floors {
-    if floors.hold(estimate, readings) { is_covered(estimate, readings, path) }
-  } by {
-    settles_prefix(floors, readings, route)
+  claim estimator.settles(readings, others, walk.path, walk.to)
+
+  token = walk.path.last() else return
+  prove but_last(walk.path) + [token] == walk.path
+}
+
+spec fn has_taken(floors: Floors, move: Move, cost: Int, onward: Floors) -> Bool {
+  every spot, floor in floors {
+    spot.node != move.from or has_floor(onward, spot.after(move), floor + cost + move.cost)
   }
 }
