@@ -1,6 +1,7 @@
 // Repairs large inputs, and checks the costs and the times against what they have to be.
 
-import uncertain { Grammar, Lattice, Price, Prices, Repair, Repairer, Rule, Token }
+import tasks
+import uncertain { Fix, Grammar, Lattice, Price, Prices, Repair, Repairer, Rule, Token }
 
 data WrongReadings { name: Text }
 data TooSlow { name: Text, time: Duration }
@@ -68,7 +69,37 @@ fn run_unfinished(name: Str, prices: Prices, size: Int) {
   run(name, sums(), prices, formula(size), 2 * size + 7, [last])
 }
 
+fn prose() -> Grammar {
+  Grammar("text", [
+    Rule("text", "sentence"),
+    Rule("text", "text sentence"),
+    Rule("sentence", "words stop"),
+    Rule("words", "word"),
+    Rule("words", "words word"),
+  ])
+}
+
+// The best reading has to come soon, with this cost and just one of these fixes.
+fn run_one_fault(name: Str, repairer: Repairer, kinds: Str, cost: Int, fixes: [Fix]) {
+  lattice = lattice_of(kinds.words().map(kind => copy kind))
+  limits = tasks.Limits { cpu: :total(2s), memory: 300_000_000 }
+  start = Clock.monotonic()
+  found = tasks.isolated(limits: limits, () => repairer.parse(lattice, 1))
+  Console.print("{name}: {lattice.end} marks in {Clock.monotonic() - start}")
+
+  [reading] = found.readings else fail WrongReadings { name }
+  [repair] = reading.repairs else fail WrongReadings { name }
+  if reading.cost != cost or not fixes.has(repair.fix) { fail WrongReadings { name } }
+}
+
+fn run_stray_stop() {
+  repairer = Repairer(prose(), Prices { skips: [Price("stop", 10_000)] })
+  text = ("word ".repeat(19) + "stop ").repeat(2000) + "stop"
+  run_one_fault("a stray stop", repairer, text, 50_001, [:skip(39_999), :skip(40_000)])
+}
+
 fn main() {
+  run_stray_stop()
   run_smudged("a few smudges", sums(), with_smudges(formula(50_001), 500), 101_101)
 
   blot = List<Text>.filled(20_000, "smudge")
