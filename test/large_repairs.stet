@@ -98,7 +98,27 @@ fn run_stray_stop() {
   run_one_fault("a stray stop", repairer, text, 50_001, [:skip(39_999), :skip(40_000)])
 }
 
+fn run_missing_marks() {
+  products = Grammar("sum", [
+    Rule("sum", "product"),
+    Rule("sum", "sum plus product", 2),
+    Rule("product", "term"),
+    Rule("product", "product times term", 2),
+    Rule("term", "digit"),
+    Rule("term", "open sum close", 1),
+  ])
+
+  digits = Repairer(products, Prices { supplies: [Price("digit", 7000), Price("plus", 7000)] })
+  run_one_fault("a missing digit", digits, "digit times ".repeat(2000), 15_000, [
+    :supply("digit", 4000),
+  ])
+
+  stops = Repairer(prose(), Prices { supplies: [Price("stop", 7000)] })
+  run_one_fault("a missing stop", stops, "word ".repeat(4000), 11_000, [:supply("stop", 4000)])
+}
+
 fn main() {
+  run_missing_marks()
   run_stray_stop()
   run_smudged("a few smudges", sums(), with_smudges(formula(50_001), 500), 101_101)
 
