@@ -30,7 +30,7 @@ None.
 - A grammar that has both a negative loop and an empty symbol whose cost overflows may be refused for either, even if it's the loop that makes that cost overflow.
 - A negative price is refused before a loop is looked for, and even if no rule or token has its kind. If there are several, the first skip is named, or else the price for other skips, or else the first supply.
 - A kind that's listed for a skip has that price, even if the price for other kinds is lower.
-- Which tree and repairs are returned when a path has several at the same lowest cost is not specified, but it's the same on every run.
+- Which tree and repairs are returned when a path has several at the same lowest cost is not specified, but it's the same on every run. In a parse with prices, it may differ with the count.
 - A repaired node with no kept token has its empty stretch just after the kept token before it, or else at 0.
 - On a clean lattice that gets the plain answer, a repaired reading that only ties with the last one is left out, even if its tokens were listed first. It then can't cause a `CostOverflow`. So a tie between a plain and a repaired reading can go differently with the count.
 - A lattice whose plain parse fails with `CostOverflow` isn't clean.

@@ -169,12 +169,13 @@ test/large_clean.stet runs these.
 
 ### Which price lists are slow
 Without the quick answer, the plain parse is followed by a search for repairs. There a repair costs time wherever it could be made, and a high price spares none of that work.
-- **The fast repairs** are skipping kinds that are only here and there, such as a smudge, and supplying kinds that can't open a nested phrase, such as a digit or an operator.
+- **The fast repairs** are skipping kinds that are only here and there, such as a smudge or a full stop, and supplying kinds such as a digit, an operator or a stop. They take time and memory in step with the input's length, whatever the count. Brackets aren't among them.
+- **Each level of lists that a repair can start** makes each mark take two to four times as long, as when the operators of many precedences can all be supplied.
 - **Skips that allow long runs** take time and memory that grow at least with the square of a run's length. `other_skips` makes the whole input one run, and so does a skippable guess at every mark. A run of kinds that no rule mentions is cheap, however long it is.
-- **Skipping both brackets** lets an opening one pair with any later closing one, so time grows with the cube of their number.
+- **Skipping a closing bracket** lets each pair stay open to the end. So time and memory grow with the number of pairs times the input's length, even for one stray bracket. If both brackets can be skipped, time grows with the cube of their number.
 - **Supplying an opening bracket** lets a nested phrase start almost anywhere, so time and memory grow at least with the square of the input's length. With both brackets, time grows with the cube.
-- **Supplying a closing bracket** is fast while few are missing. Time grows with the cube of the number that are left open.
-- **A right-recursive list** slows down as above if a supply hides whether it has ended.
+- **Supplying a closing bracket** is only fast while few are open at once. Time grows with the cube of the depth, even if just one is missing.
+- **A right-recursive list** slows down as above if a skip or a supply hides whether it has ended. One that recurs through a second head, as `list = item rest` and `rest = , list` do, is also slow if a repair hides where its items end.
 - **Supplying each word of a lexicon** gives each a head of its own. Supply the head that they share instead.
 
 So price only the repairs that you expect. For a long input, try a short price list first, and use a generous one on small pieces.

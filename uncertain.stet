@@ -348,7 +348,8 @@ pub fn Repairer.parse(self, lattice: Lattice, count: Int) -> RepairedParse
   if clean is some(answer) and @is_sure_of(lattice, columns, skip_prices, answer) { return answer }
 
   Grammar { tables, context, .. } = @with_supplies
-  found = chart.find_best(tables, context, lattice.tokens, columns, count, skip_prices)
+  may_thin = @prices != Prices {}
+  found = chart.find_best(tables, context, lattice.tokens, columns, count, skip_prices, may_thin)
   if found.best.size > count or not audit.is_ranked(lattice.tokens, found.best) {
     panic("the parser's readings are too many, repeated or out of order")
   }

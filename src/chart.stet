@@ -8,19 +8,22 @@ import ./context { Context, Lookahead, expects_first_heads }
 import ./derivations { DerivationId, Derivations, Parts }
 import ./paths { Paths }
 import ./proofs/best { has_every_root, has_path }
+import ./proofs/chains { Goal, Half, Waits, meets_alike, still_covers, thinner_covers }
 import ./proofs/enough {
   covers_lift, covers_pair, enough_for_lift, enough_for_pair, joined, lifted, way_of,
 }
 import ./proofs/history {
-  Column, Half, History, completed, has_empty_roots, has_roots, right_of, token_item,
+  Column, History, completed, has_empty_roots, has_roots, right_of, token_item,
 }
 import ./proofs/pieces { Scene }
 import ./proofs/routes { path_of }
-import ./shortlist { Match, Ranking, Way, accounts_for, follows, loses_nothing }
+import ./shortlist { Match, Ranking, Way, accounts_for, follows, has_way, loses_nothing }
 import ./skips { Input, Skips, holds_pieces }
 import ./spans { Item, OpenSpans, Span, is_valid_span, keeps_span, span_holds, spans_hold }
 import ./tables { Lift, Pair, Tables }
+import ./thinning { Past, meets_by_halves, thinned }
 import ./tokens { Columns, Token }
+import ./waiting { Waiting, WaitingPairs, is_filed, is_waiting, stands_in }
 
 part proofs/chart
 
@@ -29,11 +32,9 @@ part proofs/chart
 const first_capacity = 8
 const growth = 8
 
-// A pair that has its left half, which starts at `origin`. `left` is an index in Chart.lefts.
-type Waiting { pair: Pair, origin: Int, left: Size }
-
-// The pairs that need a symbol to start at a column, by that column and symbol.
-type WaitingPairs = Map<(Int, Size), List<Waiting>>
+// The pairs that need a symbol are thinned once there are this many more than twice what the last
+// thinning left. So little time goes on it, even where it drops nothing.
+const thinning_margin = 4
 
 type Chart {
   tables: read Tables,
@@ -49,13 +50,16 @@ type Chart {
   // For each finished column, the heads whose rules may start there. So its size is the current
   // column.
   expected: List<BitSet> = [],
+  // For each symbol, how many pairs were left waiting for it when they were last thinned.
+  survivors: Map<Size, Int> = Map(),
+  may_thin: Bool,
 }
   claim every _, span in @open.spans { is_valid_span(@ranking, span) }
   claim every shortlist in @lefts { @ranking.is_valid(shortlist) }
-  claim @ranking.capacity > 0
+  claim @ranking.capacity > 0 and is_filed(@waiting)
   claim every (column, symbol), others in @waiting {
     column <= @expected.size
-      and (every each in others { each.origin < column })
+      and (every each in others { each.left < @lefts.size })
       and (column < @expected.size or others.is_empty() or @needed.has(symbol))
   }
 
@@ -67,7 +71,8 @@ pub data Candidate { cost: i128, path: List<Int>, derivation: DerivationId }
 
 // A phrase that no reading uses may have countless paths, and would fill a shortlist of any size.
 // So for a large count the shortlists start small, and only grow while there are readings to fill
-// them. `skip_prices` has the price of skipping each token, or is empty if none may be.
+// them. `skip_prices` has the price of skipping each token, or is empty if none may be. Thinning
+// changes no path or cost, but may change which of a path's equally cheap trees is found.
 pub fn find_best(
   tables: Tables,
   context: Context,
@@ -75,6 +80,7 @@ pub fn find_best(
   columns: Columns,
   count: Int,
   skip_prices: [Int?] = [],
+  may_thin: Bool = false,
 ) -> Found {
   proved require context.is_for(tables)
   claim has_every_root(result, Scene { tables, tokens, columns, prices: skip_prices }, count)
@@ -83,12 +89,12 @@ pub fn find_best(
   while capacity <= count / growth {
     decreases count - capacity
 
-    found = find_up_to(tables, context, tokens, columns, capacity, skip_prices)
+    found = find_up_to(tables, context, tokens, columns, capacity, skip_prices, may_thin)
     if found.best.size < capacity { return found }
     capacity *= growth
   }
 
-  find_up_to(tables, context, tokens, columns, count, skip_prices)
+  find_up_to(tables, context, tokens, columns, count, skip_prices, may_thin)
 }
 
 // Fills in one chart, whose shortlists each hold up to `count` matches.
@@ -99,11 +105,12 @@ fn find_up_to(
   columns: Columns,
   count: Int,
   skip_prices: [Int?],
+  may_thin: Bool,
 ) -> Found {
   proved require context.is_for(tables)
   claim has_every_root(result, Scene { tables, tokens, columns, prices: skip_prices }, count)
 
-  spec history = History { capacity: count }
+  spec history = History.new(tables, count)
   if count <= 0 {
     return Found { best: [], derivations: Derivations.new(), history: proof_only(history) }
   }
@@ -112,7 +119,13 @@ fn find_up_to(
 
   paths = Paths.new(columns.edges.size)
   ranking = Ranking { capacity: count, paths, derivations: tables.empties.derivations }
-  var chart = Chart { tables, ranking, needed: [tables.start], history: proof_only(history) }
+  var chart = Chart {
+    tables,
+    ranking,
+    needed: [tables.start],
+    may_thin,
+    history: proof_only(history),
+  }
 
   matches = chart.fill(context, tokens, columns, skip_prices)
   best = candidates_of(chart.ranking, columns, matches)
@@ -153,7 +166,7 @@ fn find_empty(tables: Tables) -> Found {
   Found {
     best,
     derivations: tables.empties.derivations,
-    history: proof_only(History { capacity: 1 }),
+    history: proof_only(History.new(tables, 1)),
   }
 }
 
@@ -171,7 +184,7 @@ fn Chart.fill(
     and @expected.is_empty()
     and @needed.has(@tables.start)
   claim @history.is_complete(@tables, tokens, columns) and @ranking.is_valid(result)
-  claim @ranking.capacity == old @ranking.capacity
+  claim @history.waits.capacity == @ranking.capacity == old @ranking.capacity
     and has_roots(@history, @tables, result, @ranking.capacity)
   claim @history.has_pieces(scene) and has_empty_roots(scene, result, @ranking.capacity)
 
@@ -258,7 +271,7 @@ fn Chart.finish_column(edit self, context: Context, lookahead: Lookahead) -> Lis
     and identical(@history.columns[..column], old @history.columns)
   claim identical(@history.columns[column].lookahead, lookahead)
   claim every item: Item {
-    if (old @open).holds(@history.capacity, item) { @history.holds(column, item) }
+    if (old @open).holds(@ranking.capacity, item) { @history.holds(column, item) }
   }
 
   claim every symbol in old @needed {
@@ -268,14 +281,52 @@ fn Chart.finish_column(edit self, context: Context, lookahead: Lookahead) -> Lis
   claim @ranking.is_valid(result) and has_roots(@history, @tables, result, @ranking.capacity)
 
   matches = @finish_spans(lookahead)
+  spec unthinned = self
+  if @may_thin { @thin_all(context) }
   heads = context.expected_heads(@needed)
   spec finished = Column { spans: @finished, lookahead, heads }
-  proof closes_column(@history, old self, self, finished)
-  @history = proof_only(@history.with_column(finished))
+  proof closes_column(@history, old self, unthinned, @waits(), finished)
+  @history = proof_only(@history.with_column(finished, @waits()))
   @expected.push(heads)
   @needed.clear()
 
   matches
+}
+
+fn Chart.thin_all(edit self, context: Context) {
+  proved require context.is_for(@tables) and @expects_rights()
+  claim follows(@ranking, old @ranking) and @waits().is_thinner((old self).waits(), @expected.size)
+
+  for at in 0..@needed.size {
+    invariant follows(@ranking, old @ranking)
+      and @waits().is_thinner((old self).waits(), @expected.size)
+
+    @thin(context, @needed[at])
+  }
+}
+
+// Thins the pairs that need a symbol at the current column, if enough have built up.
+fn Chart.thin(edit self, context: Context, symbol: Size) {
+  proved require context.is_for(@tables) and @expects_rights()
+  claim follows(@ranking, old @ranking) and @waits().is_thinner((old self).waits(), @expected.size)
+
+  key = (Int(@expected.size), symbol)
+  rivals = @waiting.get(key) else return
+  if rivals.size < 2 * (@survivors.get(symbol) else 0) + thinning_margin { return }
+
+  past = Past {
+    context,
+    expected: @expected,
+    waiting: @waiting,
+    lefts: @lefts,
+    waits: proof_only(@waits()),
+  }
+
+  kept = thinned(edit @ranking, past, rivals)
+  spec before = past
+  @survivors[symbol] = kept.size
+  @waiting[key] = kept
+  proof thins_one(before, @waits(), key.0, symbol)
 }
 
 // Finishes every span that ends at the current column, and returns the start symbol's matches from
@@ -477,7 +528,7 @@ fn Chart.begin_pairs(
 }
 
 fn Chart.add_waiting(edit self, waiting: Waiting) {
-  proved require waiting.origin < @expected.size
+  proved require waiting.origin < @expected.size and waiting.left < @lefts.size
   claim keeps_waiting(old self, self)
   claim every half: Half {
     if half.column == @expected.size and stands_in(waiting, @lefts, @ranking.capacity, half) {
@@ -502,9 +553,11 @@ pub fn apply_lift(
   claim improves(old ranking, old shortlist, ranking, shortlist)
   claim covers_lift(shortlist, ranking.capacity, children, lift.cost)
   claim result or identical(shortlist, old shortlist)
+  claim adds_only_lifts(old shortlist, shortlist, children, lift.cost)
 
   var has_changed = false
   for at, child in children {
+    invariant adds_only_lifts(old shortlist, shortlist, children, lift.cost)
     invariant every done in 0..at {
       accounts_for(shortlist, ranking.capacity, lifted(way_of(children[done]), lift.cost))
     }
@@ -536,14 +589,17 @@ pub fn combine(
     and ranking.is_valid(rights)
   claim improves(old ranking, old shortlist, ranking, shortlist)
   claim covers_pair(shortlist, ranking.capacity, lefts, rights, rule_cost)
+  claim adds_only_pairs(old shortlist, shortlist, lefts, rights, rule_cost)
 
   var usable = rights.size
   for at, left in lefts {
+    invariant adds_only_pairs(old shortlist, shortlist, lefts, rights, rule_cost)
     invariant improves(old ranking, old shortlist, ranking, shortlist)
     invariant has_combined(shortlist, ranking.capacity, rule_cost, lefts, rights, at, 0, usable)
 
     var rank = 0
     while rank < usable {
+      invariant adds_only_pairs(old shortlist, shortlist, lefts, rights, rule_cost)
       invariant improves(old ranking, old shortlist, ranking, shortlist)
       invariant has_combined(
         shortlist, ranking.capacity, rule_cost, lefts, rights, at, rank, usable,

@@ -43,6 +43,12 @@ pub fn Ranking.offer(
 
   claim if was_valid { loses_nothing(old shortlist, shortlist, @capacity) }
 
+  claim every way: Way {
+    if has_way(shortlist, way) {
+      has_way(old shortlist, way) or way == Way { cost, edges: @paths.edges(path) }
+    }
+  }
+
   claim if was_valid and result is not :added { identical(shortlist, old shortlist) }
   claim if was_valid and result is :outranked { is_full(shortlist, @capacity, cost) }
 
@@ -96,6 +102,12 @@ pub spec fn has_true_ids(shortlist: [Match], paths: Paths) -> Bool {
 
 // A path that a symbol could match, and what that would cost.
 pub spec data Way { cost: Int, edges: List<Int> }
+
+pub spec fn has_way(shortlist: [Match], way: Way) -> Bool {
+  opaque
+
+  any held in shortlist { held.cost == way.cost and held.edges == way.edges }
+}
 
 // The path is there at no greater cost, or the shortlist is full of paths that cost no more.
 pub spec fn accounts_for(shortlist: [Match], capacity: Int, way: Way) -> Bool {

@@ -7,7 +7,7 @@ import ./derivations { Derivation }
 import ./proofs/enough { joined, lifted }
 import ./proofs/pieces { Scene, last_edge, without }
 import ./shortlist { Match, Ranking, Way, accounts_for, follows, loses_nothing }
-import ./spans { Item, OpenSpans, is_valid_span, span_holds }
+import ./spans { Item, OpenSpans, are_valid_spans, span_holds }
 import ./tables { Lift, Tables }
 import ./tokens { Columns, Token }
 

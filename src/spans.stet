@@ -1,6 +1,6 @@
 // The unfinished spans that end at the current column.
 
-import ./shortlist { Match, Ranking, Way, accounts_for }
+import ./shortlist { Match, Ranking, Way, accounts_for, has_way }
 
 // The shortlist of each symbol that matches one span.
 pub type Span = Map<Size, List<Match>>
@@ -40,6 +40,10 @@ pub spec fn is_valid_span(ranking: Ranking, span: Span) -> Bool {
   every _, shortlist in span { ranking.is_valid(shortlist) }
 }
 
+pub spec fn are_valid_spans(ranking: Ranking, open: OpenSpans) -> Bool {
+  every _, span in open.spans { is_valid_span(ranking, span) }
+}
+
 pub spec fn span_holds(span: Span, capacity: Int, symbol: Size, way: Way) -> Bool {
   span.get(symbol) is some(shortlist) and accounts_for(shortlist, capacity, way)
 }
@@ -57,6 +61,13 @@ pub spec data Item { origin: Int, symbol: Size, way: Way }
 
 pub spec fn OpenSpans.holds(self, capacity: Int, item: Item) -> Bool {
   @spans.get(item.origin) is some(span) and span_holds(span, capacity, item.symbol, item.way)
+}
+
+// The item itself is in its shortlist.
+pub spec fn OpenSpans.lists(self, item: Item) -> Bool {
+  @spans.get(item.origin) is some(span)
+    and span.get(item.symbol) is some(shortlist)
+    and has_way(shortlist, item.way)
 }
 
 pub spec fn spans_hold(spans: SpecMap<Int, Span>, capacity: Int, item: Item) -> Bool {

@@ -26,6 +26,9 @@ pub fn Lift.parts(self, child: DerivationId) -> Parts {
 // Makes a match of `parent` from a match of one symbol that's followed by a match of `right`.
 pub data Pair { parent: Size, head: Size, rule: Int?, cost: Int, right: Size }
 
+// Says whether it's the last step of a rule such as `list = item list`.
+pub fn Pair.ends_with_head(self) -> Bool { @right == @head and @parent == @head }
+
 // `lifts` is indexed by the symbol that's lifted, and `pairs` by the symbol on the left.
 pub data Tables {
   names: Map<Text, Size>,

@@ -211,3 +211,38 @@ test "the repaired readings are the best, for 20 marks of damaged arithmetic" {
 
   expect repaired > 15
 }
+
+// A repair lets an inner list start almost anywhere, so the chart thins its pairs. Costs are low,
+// so that the rivals often tie.
+test "the repaired readings are the best, for lists within lists" {
+  set_time_limit(120s)
+  var repaired = 0
+  for seed in 0..150 {
+    var rng = random.new(seed), tokens = List<Token>()
+    outer = ["s item", "item s", "s c item", "item c s"][seed % 4]
+    item = ["words b", "a words b", "words"][seed % 3]
+    rules = [
+      ("s", "item"),
+      ("s", outer),
+      ("item", item),
+      ("words", "a"),
+      ("words", "words a"),
+      ("words", "c s b"),
+    ].map(((head, body)) => Rule(head, body, rng.below(3)))
+    for from in 0..18 {
+      for text in 0..1 + rng.below(2) {
+        (kind, to) =
+          (["a", "a", "a", "a", "a", "a", "b", "c"][rng.below(8)], from + 1 + rng.below(1 + text))
+        tokens.push(Token { from, to, kind, text: "{text}", cost: rng.below(3) })
+      }
+    }
+
+    rng.shuffle(edit tokens)
+    prices = random_prices(edit rng, ["a", "b", "b", "c"])
+    if compare_repairs(rules, prices, Lattice { start: 0, end: 18, tokens }, 1 + rng.below(4)) {
+      repaired += 1
+    }
+  }
+
+  expect repaired > 50
+}

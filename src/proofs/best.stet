@@ -8,10 +8,9 @@ import ../promises {
 import ../readings { Reading }
 import ../rules { Rule }
 import ../shortlist { Way }
-import ../spans { Item }
 import ../tables { Tables }
 import ../tokens { Columns, Lattice, Token }
-import ./phrases { Phrase, Run, has_every_node, has_token, token_way }
+import ./phrases { Phrase, Run, has_every_node, has_token, token_way, yields_root }
 import ./pieces { Scene }
 import ./routes { has_route, path_of, route_of }
 import ./ways { along }
@@ -30,7 +29,7 @@ pub spec fn has_every_root(found: Found, scene: Scene, count: Int) -> Bool {
   found.history.is_complete(tables, tokens, columns)
     and found.history.has_pieces(scene)
     and (every way: Way {
-      if found.history.holds(last, Item { origin: 0, symbol: tables.start, way }) {
+      if found.history.yields(tables, way) {
         has_path(found.best, count, path_of(columns, way.edges), way.cost)
       }
     })
@@ -109,6 +108,6 @@ pub proof fn leaves_nothing_out(
 
   has_every_node(run, start, rules, rules, lattice.tokens, rival.tree, rival.tree.size - 1)
   has_route(lattice, columns, rival.path)
-  unfold run.has(root)
+  yields_root(run, root)
   prove has_path(found.best, count, path_of(columns, root.way.edges), root.way.cost)
 }

@@ -9,6 +9,30 @@ spec fn improves(was: Ranking, before: [Match], ranking: Ranking, after: [Match]
     and loses_nothing(before, after, ranking.capacity)
 }
 
+spec fn adds_only_lifts(before: [Match], after: [Match], children: [Match], cost: Int) -> Bool {
+  every way: Way {
+    if has_way(after, way) {
+      has_way(before, way) or any child in children { way == lifted(way_of(child), cost) }
+    }
+  }
+}
+
+spec fn adds_only_pairs(
+  before: [Match],
+  after: [Match],
+  lefts: [Match],
+  rights: [Match],
+  cost: Int,
+) -> Bool {
+  every way: Way {
+    if has_way(after, way) {
+      has_way(before, way) or any left in lefts {
+        any right in rights { way == joined(way_of(left), way_of(right), cost) }
+      }
+    }
+  }
+}
+
 // The shortlist accounts for each combination before `lefts[at]` with `rights[rank]`, and for each
 // with a right that's no longer usable.
 spec fn has_combined(
@@ -64,18 +88,8 @@ spec fn is_all_lifted(
   every symbol: Size { is_lifted(tables, capacity, span, symbol, heads, lookahead) }
 }
 
-spec fn is_waiting(waiting: WaitingPairs, lefts: [List<Match>], capacity: Int, half: Half) -> Bool {
-  opaque
-
-  waiting.get((half.column, half.pair.right)) is some(others)
-    and any each in others { stands_in(each, lefts, capacity, half) }
-}
-
-spec fn stands_in(waiting: Waiting, lefts: [List<Match>], capacity: Int, half: Half) -> Bool {
-  waiting.pair == half.pair
-    and waiting.origin == half.left.origin
-    and lefts.get(waiting.left) is some(shortlist)
-    and accounts_for(shortlist, capacity, half.left.way)
+spec fn Chart.waits(self) -> Waits {
+  Waits { tables: @tables, capacity: @ranking.capacity, waiting: @waiting, lefts: @lefts }
 }
 
 spec fn Chart.awaits(self, half: Half) -> Bool {
@@ -84,7 +98,9 @@ spec fn Chart.awaits(self, half: Half) -> Bool {
 
 spec fn keeps_waiting(before: Chart, after: Chart) -> Bool {
   (every half: Half {
-    if before.awaits(half) { after.awaits(half) }
+    if before.awaits(half) or half.column < before.expected.size {
+      after.awaits(half) == before.awaits(half)
+    }
   }) and every symbol in before.needed { after.needed.has(symbol) }
 }
 
@@ -177,22 +193,83 @@ spec fn Chart.has_matched(self, item: Item) -> Bool {
   spans_hold(@finished, @ranking.capacity, item) or @open.holds(@ranking.capacity, item)
 }
 
-// Between columns, the history is closed, and each pair that it begins is waiting.
+// Between columns, the history is closed, and has the pairs that are waiting.
 spec fn Chart.agrees_with(self, history: History) -> Bool {
-  history.capacity == @ranking.capacity
+  identical(history.waits, @waits())
     and history.columns.size == @expected.size
     and (every at, heads in @expected { identical(history.columns[at].heads, heads) })
     and history.is_closed(@tables)
-    and every half: Half {
-      if history.begins(@tables, half) { @awaits(half) }
-    }
 }
 
-// A column whose spans have all been used keeps the history closed.
-proof fn closes_column(history: History, was: Chart, now: Chart, column: Column) {
+// Each finished column expects the heads that its pairs wait for.
+spec fn Chart.expects_rights(self) -> Bool {
+  every half: Half {
+    if @awaits(half)
+        and half.pair.right < @tables.head_count
+        and @expected.get(half.column) is some(heads) {
+      heads.has(half.pair.right)
+    }
+  }
+}
+
+// The pairs that wait for one symbol have been thinned.
+proof fn thins_one(past: Past, waits: Waits, column: Int, symbol: Size) {
+  spec key = (column, symbol)
+
+  require past.is_whole(), identical(waits, Waits { ..past.waits, waiting: waits.waiting })
+  require past.waiting.has(key), waits.waiting.has(key)
+  require every other: (Int, Size) {
+    other == key or waits.waiting.get(other) == past.waiting.get(other)
+  }
+
+  require every rival in waits.waiting[key] { past.waiting[key].has(rival) }
+  require every goal: Goal {
+    if past.waits.allows(goal) and past.all_meet(goal, waits.waiting[key]) {
+      past.all_meet(goal, past.waiting[key])
+    }
+  }
+
+  claim waits.is_thinner(past.waits, column)
+
+  prove every half: Half {
+    if waits.has(half) or half.column != column or half.pair.right != symbol {
+      waits.has(half) == past.waits.has(half)
+    }
+  }
+
+  prove every goal: Goal {
+    if waits.allows(goal) and waits.all_meet(goal, column) { past.waits.all_meet(goal, column) }
+  } by {
+    prove every half: Half {
+      if half.left.origin < half.column == column and waits.has(half) {
+        past.waits.meets(goal, half.thread())
+      }
+    } by {
+      meets_alike(waits, past.waits, column, goal, half.thread())
+    }
+
+    prove every rival in waits.waiting[key] { past.meets(goal, rival) } by {
+      meets_by_halves(past, goal, rival, column)
+    }
+
+    prove every half: Half {
+      every rival in past.waiting[key] {
+        if half.column == column and stands_in(rival, past.lefts, waits.capacity, half) {
+          past.waits.meets(goal, half.thread())
+        }
+      }
+    } by {
+      meets_by_halves(past, goal, rival, column)
+    }
+  }
+}
+
+// A column whose spans have all been used keeps the history closed, even if it's then thinned.
+proof fn closes_column(history: History, was: Chart, now: Chart, waits: Waits, column: Column) {
   require was.agrees_with(history),
     keeps_waiting(was, now),
     now.has_used_finished(was, column.lookahead)
+  require waits.is_thinner(now.waits(), was.expected.size)
   require now.open.spans.is_empty(), identical(column.spans, now.finished)
   require identical(now.tables, was.tables),
     identical(now.expected, was.expected),
@@ -202,26 +279,33 @@ proof fn closes_column(history: History, was: Chart, now: Chart, column: Column)
     if symbol < now.tables.head_count { column.heads.has(symbol) }
   }
 
-  spec next = history.with_column(column)
+  spec next = history.with_column(column, waits)
   claim next.is_closed(now.tables)
-  claim every half: Half {
-    if next.begins(now.tables, half) { now.awaits(half) }
-  }
 
   last = history.columns.size
   prove every at: Int {
     every item: Item {
       next.holds(at, item)
         == if at == last {
-          spans_hold(now.finished, history.capacity, item)
+          spans_hold(now.finished, waits.capacity, item)
         } else {
           history.holds(at, item)
         }
     }
   }
 
+  prove every half: Half {
+    if next.begins(now.tables, half) { waits.covers(half) }
+  } by {
+    if half.column == last {
+      thinner_covers(waits, now.waits(), half)
+    } else {
+      still_covers(waits, history.waits, last, half)
+    }
+  }
+
   prove next.has_lifts(now.tables)
-  prove next.has_pairs(now.tables)
+  prove next.has_pairs()
   prove every half: Half {
     if now.awaits(half) and half.column == last { now.needed.has(half.pair.right) }
   }

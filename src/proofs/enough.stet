@@ -134,6 +134,29 @@ proof fn enough_lefts(
   }
 }
 
+pub proof fn enough_between(
+  parent: [Match],
+  capacity: Int,
+  before: Way,
+  middles: [Match],
+  middle: Way,
+  after: Way,
+) {
+  require is_ranked(middles, capacity),
+    parent.size <= capacity,
+    accounts_for(middles, capacity, middle)
+  require every held in middles {
+    accounts_for(parent, capacity, joined(joined(before, way_of(held), 0), after, 0))
+  }
+
+  claim accounts_for(parent, capacity, joined(joined(before, middle, 0), after, 0))
+
+  if is_full(middles, capacity, middle.cost) {
+    ways = middles.map(held => joined(joined(before, way_of(held), 0), after, 0))
+    fills_up(parent, capacity, ways, before.cost + middle.cost + after.cost)
+  }
+}
+
 // A shortlist that accounts for as many different paths as it can hold has no room for a dearer
 // one.
 proof fn fills_up(shortlist: [Match], capacity: Int, ways: [Way], cost: Int) {

@@ -7,20 +7,25 @@ import ../shortlist { Match, Way, accounts_for }
 import ../spans { Item, Span, spans_hold }
 import ../tables { Pair, Tables }
 import ../tokens { Columns, Token }
+import ./chains { Half, Waits }
 import ./enough { joined, lifted }
 import ./pieces { Scene }
 
 // The spans that end at a column, by origin, with what may come next and which rules may start.
 pub spec data Column { spans: SpecMap<Int, Span>, lookahead: Lookahead, heads: BitSet }
 
-pub spec data History { capacity: Int, columns: List<Column> = [] }
+pub spec data History { waits: Waits, columns: List<Column> = [] }
 
-pub spec fn History.with_column(self, column: Column) -> History {
-  History { capacity: @capacity, columns: @columns + [column] }
+pub spec fn History.new(tables: Tables, capacity: Int) -> History {
+  History { waits: Waits { tables, capacity, waiting: Map(), lefts: [] } }
+}
+
+pub spec fn History.with_column(self, column: Column, waits: Waits) -> History {
+  History { waits, columns: @columns + [column] }
 }
 
 pub spec fn History.holds(self, to: Int, item: Item) -> Bool {
-  @columns.get(to) is some(column) and spans_hold(column.spans, @capacity, item)
+  @columns.get(to) is some(column) and spans_hold(column.spans, @waits.capacity, item)
 }
 
 pub spec fn History.expects(self, at: Int, head: Int) -> Bool {
@@ -34,9 +39,6 @@ pub spec fn History.starts(self, at: Int, symbol: Int) -> Bool {
 pub spec fn History.ends(self, at: Int, symbol: Int) -> Bool {
   @columns.get(at) is some(column) and column.lookahead.ends(symbol)
 }
-
-// One way for a pair to have its left half, which ends at `column`.
-pub spec data Half { left: Item, column: Int, pair: Pair }
 
 pub spec fn completed(half: Half, right: Way) -> Item {
   Item {
@@ -63,8 +65,10 @@ pub spec fn History.is_closed(self, tables: Tables) -> Bool {
   (every column in @columns {
     column.lookahead.follows_steps(tables) and expects_first_heads(tables, column.heads)
   })
+    and identical(@waits.tables, tables)
     and @has_lifts(tables)
-    and @has_pairs(tables)
+    and @has_halves(tables)
+    and @has_pairs()
     and @expects_right_halves(tables)
 }
 
@@ -86,13 +90,17 @@ pub spec fn History.has_lifts(self, tables: Tables) -> Bool {
   }
 }
 
-pub spec fn History.has_pairs(self, tables: Tables) -> Bool {
+pub spec fn History.has_halves(self, tables: Tables) -> Bool {
+  every half: Half {
+    if @begins(tables, half) { @waits.covers(half) }
+  }
+}
+
+pub spec fn History.has_pairs(self) -> Bool {
   every half: Half {
     every to in half.column + 1..@columns.size {
       every right: Way {
-        if @begins(tables, half)
-            and @holds(to, right_of(half, right))
-            and @ends(to, half.pair.parent) {
+        if @waits.has(half) and @holds(to, right_of(half, right)) and @ends(to, half.pair.parent) {
           @holds(to, completed(half, right))
         }
       }
@@ -102,7 +110,9 @@ pub spec fn History.has_pairs(self, tables: Tables) -> Bool {
 
 pub spec fn History.expects_right_halves(self, tables: Tables) -> Bool {
   every half: Half {
-    if @begins(tables, half) and half.pair.right < tables.head_count {
+    if @waits.has(half)
+        and 0 <= half.column < @columns.size
+        and half.pair.right < tables.head_count {
       @expects(half.column, half.pair.right)
     }
   }
@@ -156,7 +166,18 @@ pub spec fn has_roots(history: History, tables: Tables, roots: [Match], capacity
   }
 }
 
-// It also accounts for each way to skip every token, if the start symbol can be empty.
+// Any such shortlist accounts for this way.
+pub spec fn History.yields(self, tables: Tables, way: Way) -> Bool {
+  opaque
+
+  every roots: List<Match> {
+    if roots.size <= @waits.capacity and has_roots(self, tables, roots, @waits.capacity) {
+      accounts_for(roots, @waits.capacity, way)
+    }
+  }
+}
+
+// A shortlist accounts for each way to skip every token, if the start symbol can be empty.
 pub spec fn has_empty_roots(scene: Scene, roots: [Match], capacity: Int) -> Bool {
   cost = scene.tables.empties.cost_of(scene.tables.start) else return true
   every way: Way {

@@ -1,16 +1,18 @@
 // Why a chart whose history is closed has every phrase that a reading could use. It goes up a tree
 // one step at a time. The context may have pruned a phrase, but only if nothing above it is wanted.
+// And thinning may have dropped one, so what's shown is that the chart loses no goal by that.
 
 import ../promises { leaves, leaves_of_children, node_fits, rule_costs, rule_costs_of_children }
 import ../readings { Node }
 import ../rules { Rule }
-import ../shortlist { Way }
+import ../shortlist { Match, Way, accounts_for }
 import ../spans { Item }
 import ../steps { Step, step_count }
-import ../tables { Tables, has_lift, has_pair, is_indexed }
+import ../tables { Pair, Tables, has_lift, has_pair, is_indexed }
 import ../tokens { Columns, Token, stands_for }
+import ./chains { Chain, Goal, Half, covered_meets, needed_by, opens, stays_nested, wrapped }
 import ./enough { joined, lifted }
-import ./history { Half, History, completed, right_of, token_item }
+import ./history { History, completed, has_roots, right_of, token_item }
 import ./routes { edge_for, from_of, is_route, route_splits, runs_on, to_of }
 import ./ways { along, along_both, way_at }
 
@@ -24,9 +26,9 @@ pub spec data Run {
   ways: List<Way>,
 }
 
-pub spec fn Run.is_complete(self) -> Bool {
-  @columns.arriving.size == 1 or @history.is_complete(@tables, @tokens, @columns)
-}
+pub spec fn Run.is_complete(self) -> Bool { @columns.arriving.size == 1 or @is_charted() }
+
+spec fn Run.is_charted(self) -> Bool { @history.is_complete(@tables, @tokens, @columns) }
 
 // A way to match a symbol. If that's a prefix, `head` is its rule's, and otherwise it's the symbol.
 pub spec data Phrase { symbol: Size, head: Size, way: Way }
@@ -39,14 +41,126 @@ pub spec fn Run.has(self, phrase: Phrase) -> Bool {
   if not is_route(@columns, way.edges) { return true }
 
   (from, to) = (from_of(@columns, way.edges), to_of(@columns, way.edges))
-  (from == 0 or @history.starts(from, symbol))
-    and (not @wants(phrase) or @history.holds(to, Item { origin: from, symbol, way }))
+  (from == 0 or @history.starts(from, symbol)) and every goal: Goal {
+    if @wants(phrase, goal) and @meets_after(goal, to, symbol) {
+      @meets_at(ahead_of(way, goal), from)
+    }
+  }
 }
 
-pub spec fn Run.wants(self, phrase: Phrase) -> Bool {
-  not @tables.is_built(phrase.symbol)
-    or (@history.expects(from_of(@columns, phrase.way.edges), phrase.head)
-      and @history.ends(to_of(@columns, phrase.way.edges), phrase.symbol))
+spec fn Run.wants(self, phrase: Phrase, goal: Goal) -> Bool {
+  @history.waits.allows(goal)
+    and (not @tables.is_built(phrase.symbol)
+      or (opens(@tables, needed_by(@tables, goal.stack), phrase.head)
+        and @history.ends(to_of(@columns, phrase.way.edges), phrase.symbol)))
+}
+
+// The goal for the chains that this way goes on from.
+spec fn ahead_of(way: Way, goal: Goal) -> Goal { Goal { ..goal, rest: joined(way, goal.rest, 0) } }
+
+spec fn costlier(goal: Goal, cost: Int) -> Goal { Goal { ..goal, rest: lifted(goal.rest, cost) } }
+
+spec fn Run.has_chain(self, chain: Chain, goal: Goal, to: Int) -> Bool {
+  @history.waits.is_chain(chain, to) and chain.stack() == goal.stack
+}
+
+// The chains to a column meet the goal.
+spec fn Run.meets_at(self, goal: Goal, column: Int) -> Bool {
+  opaque
+
+  every chain: Chain {
+    if @has_chain(chain, goal, column) { @history.waits.is_met(goal, chain.way()) }
+  }
+}
+
+// So do those that get there by a match of this symbol.
+spec fn Run.meets_after(self, goal: Goal, column: Int, symbol: Size) -> Bool {
+  opaque
+
+  every chain: Chain {
+    every item: Item {
+      if @goes_on(chain, goal, item, column) and item.symbol == symbol {
+        @history.waits.is_met(goal, joined(chain.way(), item.way, 0))
+      }
+    }
+  }
+}
+
+spec fn Run.goes_on(self, chain: Chain, goal: Goal, item: Item, column: Int) -> Bool {
+  @has_chain(chain, goal, item.origin) and item.origin < column and @history.holds(column, item)
+}
+
+proof fn chain_expects(run: Run, chain: Chain, to: Int, head: Size) {
+  require run.is_charted(), run.history.waits.is_chain(chain, to), to < run.history.columns.size
+  require opens(run.tables, needed_by(run.tables, chain.stack()), head)
+  claim run.history.expects(to, head)
+
+  unfold opens(run.tables, needed_by(run.tables, chain.stack()), head)
+  prove run.history.expects(to, needed_by(run.tables, chain.stack()))
+}
+
+pub proof fn has_held(run: Run, phrase: Phrase) {
+  spec from = from_of(run.columns, phrase.way.edges)
+  spec to = to_of(run.columns, phrase.way.edges)
+  spec item = Item { origin: from, symbol: phrase.symbol, way: phrase.way }
+
+  require phrase.way.edges.size > 0,
+    from == 0 or run.history.starts(from, phrase.symbol),
+    run.history.holds(to, item)
+
+  claim run.has(phrase)
+
+  unfold run.has(phrase)
+  if not is_route(run.columns, phrase.way.edges) { return }
+  runs_on(run.columns, phrase.way.edges)
+  prove every goal: Goal {
+    every chain: Chain {
+      if run.meets_after(goal, to, phrase.symbol) and run.has_chain(chain, goal, from) {
+        run.history.waits.is_met(ahead_of(phrase.way, goal), chain.way())
+      }
+    }
+  } by {
+    meets_by(run, goal, chain, item, to)
+    prove joined(joined(chain.way(), phrase.way, 0), goal.rest, 0)
+      == joined(chain.way(), joined(phrase.way, goal.rest, 0), 0)
+  }
+}
+
+proof fn meets_by(run: Run, goal: Goal, chain: Chain, item: Item, to: Int) {
+  require run.meets_after(goal, to, item.symbol), run.goes_on(chain, goal, item, to)
+  claim run.history.waits.is_met(goal, joined(chain.way(), item.way, 0))
+}
+
+pub proof fn yields_root(run: Run, root: Phrase) {
+  spec edges = root.way.edges
+
+  require run.is_complete(),
+    run.has(root),
+    root.symbol == root.head == run.tables.start,
+    root.head < run.tables.head_count
+
+  claim edges.size > 0 or run.tables.empties.is_at_most(root.symbol, root.way.cost)
+  claim if edges.size > 0
+      and is_route(run.columns, edges)
+      and from_of(run.columns, edges) == 0
+      and to_of(run.columns, edges) == run.columns.arriving.size - 1 {
+    run.history.yields(run.tables, root.way)
+  } by {
+    runs_on(run.columns, edges)
+    unfold run.has(root)
+    capacity = run.history.waits.capacity
+    prove every roots: List<Match> {
+      if roots.size <= capacity and has_roots(run.history, run.tables, roots, capacity) {
+        accounts_for(roots, capacity, root.way)
+      }
+    } by {
+      goal = Goal { stack: [], rest: Way { cost: 0, edges: [] }, roots }
+      prove run.wants(root, goal)
+      prove run.meets_after(goal, run.columns.arriving.size - 1, root.symbol)
+      prove run.meets_at(ahead_of(root.way, goal), 0)
+      prove run.has_chain(Chain { halves: [] }, ahead_of(root.way, goal), 0)
+    }
+  }
 }
 
 spec fn Run.is_named(self, phrase: Phrase) -> Bool {
@@ -62,6 +176,15 @@ proof fn has_if_dearer(run: Run, phrase: Phrase, cost: Int) {
 
   spec dearer = Phrase { ..phrase, way: Way { cost, edges: phrase.way.edges } }
   claim run.has(dearer)
+
+  unfold run.has(phrase)
+  unfold run.has(dearer)
+  from = from_of(run.columns, phrase.way.edges)
+  prove every goal: Goal {
+    if run.meets_at(ahead_of(phrase.way, goal), from) {
+      run.meets_at(ahead_of(dearer.way, goal), from)
+    }
+  }
 }
 
 proof fn has_lifted(run: Run, step: Step, child: Phrase, extra: Int) {
@@ -79,10 +202,104 @@ proof fn has_lifted(run: Run, step: Step, child: Phrase, extra: Int) {
   prove run.history.columns[from].lookahead.follows_steps(run.tables)
     and run.history.columns[to].lookahead.follows_steps(run.tables)
 
-  // If the context wants the parent, it wanted the child, so the chart has that.
-  if run.wants(parent) {
-    prove run.wants(child)
-    prove run.history.holds(to, Item { origin: from, symbol: child.symbol, way: child.way })
+  // If the context wants the parent, it wanted the child, and lifted each of the child's matches.
+  unfold run.has(child)
+  unfold run.has(parent)
+  prove every goal: Goal {
+    if run.wants(parent, goal) and run.meets_after(goal, to, parent.symbol) {
+      run.meets_at(ahead_of(parent.way, goal), from)
+    }
+  } by {
+    inner = costlier(goal, step.cost + extra)
+    prove run.wants(child, inner)
+    meets_before_lift(run, step, child.symbol, extra, goal, to)
+    prove identical(ahead_of(child.way, inner), ahead_of(parent.way, goal))
+  }
+}
+
+proof fn meets_before_lift(run: Run, step: Step, child: Size, extra: Int, goal: Goal, to: Int) {
+  spec inner = costlier(goal, step.cost + extra)
+
+  require run.is_charted(),
+    has_lift(run.tables.lifts, child, step, extra),
+    run.meets_after(goal, to, step.parent)
+  require opens(run.tables, needed_by(run.tables, goal.stack), step.head),
+    run.history.ends(to, step.parent)
+
+  claim run.meets_after(inner, to, child)
+
+  prove every chain: Chain {
+    every item: Item {
+      if run.goes_on(chain, goal, item, to) and item.symbol == child {
+        run.history.waits.is_met(inner, joined(chain.way(), item.way, 0))
+      }
+    }
+  } by {
+    chain_expects(run, chain, item.origin, step.head)
+    meets_by(
+      run,
+      goal,
+      chain,
+      Item { ..item, symbol: step.parent, way: lifted(item.way, step.cost + extra) },
+      to,
+    )
+  }
+}
+
+spec fn inside(goal: Goal, pair: Pair) -> Goal { Goal { ..goal, stack: wrapped(goal.stack, pair) } }
+
+// A match of a pair's right half completes the pair, as many times as the chain ends with it.
+proof fn completes_chain(run: Run, pair: Pair, goal: Goal, chain: Chain, item: Item, to: Int) {
+  require run.is_charted(),
+    run.meets_after(goal, to, pair.parent),
+    run.history.ends(to, pair.parent)
+  require run.goes_on(chain, inside(goal, pair), item, to), item.symbol == pair.right
+  claim run.history.waits.is_met(goal, joined(chain.way(), item.way, 0))
+  decreases chain.halves.size
+
+  if goal.stack.last() == pair and pair.ends_with_head() {
+    meets_by(run, goal, chain, item, to)
+    return
+  }
+
+  (half, shorter) = (chain.halves[chain.halves.size - 1], chain.shorter())
+  parent = completed(half, item.way)
+  prove half.pair == pair and right_of(half, item.way) == item
+  prove run.history.holds(to, parent)
+  prove joined(chain.way(), item.way, 0) == joined(shorter.way(), parent.way, 0)
+  if shorter.stack() == goal.stack {
+    meets_by(run, goal, shorter, parent, to)
+  } else {
+    completes_chain(run, pair, goal, shorter, parent, to)
+  }
+}
+
+// A match of a pair's left half begins the pair, or is covered by those that do.
+proof fn meets_before_pair(run: Run, left: Size, pair: Pair, goal: Goal, column: Int) {
+  spec outer = costlier(goal, pair.cost)
+  spec waits = run.history.waits
+
+  require run.is_charted(),
+    run.tables.pairs_of(left).has(pair),
+    run.history.starts(column, pair.right)
+  require waits.allows(inside(goal, pair)),
+    opens(run.tables, needed_by(run.tables, goal.stack), pair.head)
+  require run.meets_at(inside(goal, pair), column)
+
+  claim run.meets_after(outer, column, left)
+
+  unfold run.meets_at(inside(goal, pair), column)
+  prove every chain: Chain {
+    every item: Item {
+      if run.goes_on(chain, goal, item, column) and item.symbol == left {
+        waits.is_met(outer, joined(chain.way(), item.way, 0))
+      }
+    }
+  } by {
+    half = Half { left: item, column, pair }
+    chain_expects(run, chain, item.origin, pair.head)
+    prove run.history.begins(run.tables, half)
+    covered_meets(waits, inside(goal, pair), chain, half)
   }
 }
 
@@ -114,26 +331,38 @@ proof fn has_joined(run: Run, step: Step, left: Phrase, right: Phrase) {
     and run.history.columns[middle].lookahead.follows_steps(run.tables)
     and run.history.columns[to].lookahead.follows_steps(run.tables)
   prove from == 0 or run.history.starts(from, step.parent)
-  if not run.wants(parent) { return }
 
-  // The left half is wanted because the right can start, and the right because the left was found.
-  prove run.wants(left)
+  // The right half is wanted because the pair is, and the left because the right can start.
   if run.tables.pairs_of(step.left).first_where(
     pair => pair.parent == step.parent
       and pair.head == step.head
       and pair.cost == step.cost
       and pair.right == right.symbol
   ) is some(pair) {
-    half = Half {
-      left: Item { origin: from, symbol: left.symbol, way: left.way },
-      column: middle,
-      pair,
-    }
+    prove every goal: Goal {
+      if run.wants(parent, goal) and run.meets_after(goal, to, parent.symbol) {
+        run.meets_at(ahead_of(parent.way, goal), from)
+      }
+    } by {
+      (inner, outer) = (inside(goal, pair), costlier(ahead_of(right.way, goal), pair.cost))
+      stays_nested(run.tables, goal.stack, pair)
+      prove run.wants(right, inner)
+      prove every chain: Chain {
+        every item: Item {
+          if run.goes_on(chain, inner, item, to) and item.symbol == pair.right {
+            run.history.waits.is_met(inner, joined(chain.way(), item.way, 0))
+          }
+        }
+      } by {
+        completes_chain(run, pair, goal, chain, item, to)
+      }
 
-    prove run.history.begins(run.tables, half)
-    prove run.wants(right)
-    prove run.history.holds(to, right_of(half, right.way))
-    prove run.history.holds(to, completed(half, right.way))
+      prove run.meets_after(inner, to, right.symbol)
+      prove identical(ahead_of(right.way, inner), inside(ahead_of(right.way, goal), pair))
+      meets_before_pair(run, left.symbol, pair, ahead_of(right.way, goal), middle)
+      prove run.wants(left, outer)
+      prove identical(ahead_of(left.way, outer), ahead_of(parent.way, goal))
+    }
   }
 }
 
@@ -222,6 +451,7 @@ pub proof fn has_token(run: Run, token: Int, symbol: Size) {
   at = edge_for(run.columns, run.tokens, token)
   if token_item(run.tables, run.tokens, run.columns, at) is some(item) {
     kept = Phrase { symbol, head: symbol, way: item.way }
+    has_held(run, kept)
     has_if_dearer(run, kept, phrase.way.cost)
   }
 }

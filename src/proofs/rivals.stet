@@ -16,7 +16,7 @@ import ../tokens { Lattice, Token, stands_for }
 import ./best { has_every_root, has_guesses, has_path }
 import ./enough { joined, lifted }
 import ./mendings { leaves_are_on_path }
-import ./phrases { Phrase, Run, has_every_node }
+import ./phrases { Phrase, Run, has_every_node, has_held, yields_root }
 import ./pieces { Scene, without }
 import ./routes {
   edge_for, from_of, has_route, is_route, path_of, route_of, to_of, unbroken_path_rises,
@@ -250,7 +250,7 @@ proof fn has_kept_leaf(run: Run, rival: Rival, at: Int, symbol: Size) {
     is_a_piece(rival, at, end, kept)
   }
 
-  unfold run.has(Phrase { symbol, head: symbol, way })
+  has_held(run, Phrase { symbol, head: symbol, way })
 }
 
 // The tables have the grammar's rules, and an empty one for each supply.
@@ -325,7 +325,7 @@ pub proof fn leaves_no_repair_out(
   whole = rival.across(0, path.size)
   rest = rival.supply_costs(leaves) + rule_costs(rules, tree, tree.size - 1)
   across_edges(rival, 0, path.size)
-  unfold run.has(root)
+  yields_root(run, root)
 
   // If every token is skipped, the root is empty and the whole path is a lead.
   if path.size > 0 and rival.next_kept(0) == path.size { is_a_lead(rival, path.size) }

@@ -12,10 +12,6 @@ pub spec fn Skips.is_valid(self, ranking: Ranking) -> Bool {
     and every _, open in @ahead { are_valid_spans(ranking, open) }
 }
 
-pub spec fn are_valid_spans(ranking: Ranking, open: OpenSpans) -> Bool {
-  every _, span in open.spans { is_valid_span(ranking, span) }
-}
-
 // The spans are still valid, and have lost nothing.
 spec fn grows(was: Ranking, before: OpenSpans, ranking: Ranking, after: OpenSpans) -> Bool {
   follows(ranking, was) and are_valid_spans(ranking, after) and every item: Item {

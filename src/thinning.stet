@@ -1,0 +1,301 @@
+// Drops waiting pairs that can't be part of the best readings.
+//
+// A repair can let a phrase start almost anywhere, as a supplied stop does for a sentence. The
+// chart would then carry on a match from each of those columns to the end. But two matches that
+// have the same stack of unfinished pairs around them, back to the same column, can go on in just
+// the same ways. So they compete for one shortlist, and a pair that wins no place in any isn't
+// needed.
+
+import bitset { BitSet }
+import ./chart { apply_lift, combine }
+import ./context { Context, expects_first_heads }
+import ./derivations { DerivationId, Derivations }
+import ./proofs/chains {
+  Goal, Half, Thread, Waits, meets_all_outside, meets_any_outside, meets_enough, opens, wrapped,
+}
+import ./proofs/enough { joined, lifted, way_of }
+import ./shortlist { Match, Ranking, Way, accounts_for, follows, has_way }
+import ./spans { Item, OpenSpans, Span, are_valid_spans, is_valid_span }
+import ./stacks { Stacks }
+import ./tables { Lift, Pair, Tables }
+import ./waiting { Waiting, WaitingPairs, is_filed, is_waiting, stands_in }
+
+part proofs/thinning
+
+// What the chart has found before the current column.
+pub data Past {
+  context: read Context,
+  expected: [BitSet],
+  waiting: read WaitingPairs,
+  lefts: [List<Match>],
+  waits: ProofOnly<Waits>,
+}
+
+// Follows some pairs back through the pairs around them.
+type Sweep {
+  past: read Past,
+  stacks: Stacks = Stacks(),
+  // A shortlist for each stack, from the column where its outermost pair starts to the current one.
+  threads: OpenSpans = OpenSpans(),
+  // The heads that each head's rules can begin with, as far as they've been needed.
+  first_heads: Map<Size, BitSet> = Map(),
+  work: Int = 0,
+}
+
+// Returns those of the rivals that are needed. They all wait at the current column.
+pub fn thinned(edit ranking: Ranking, past: Past, rivals: [Waiting]) -> List<Waiting> {
+  proved require past.is_valid(ranking)
+  claim follows(ranking, old ranking) and every rival in result { rivals.has(rival) }
+  claim every goal: Goal {
+    if past.waits.allows(goal) and past.all_meet(goal, result) { past.all_meet(goal, rivals) }
+  }
+
+  // A sweep's derivations only serve to find its winners.
+  derivations = replace(edit ranking.derivations, Derivations())
+  var sweep = Sweep { past }
+  sweep.begin(edit ranking, rivals)
+
+  // Where phrases nest, the stacks may be countless. So this stops at about the work that the chart
+  // has put into the rivals, as they built up one by one.
+  while sweep.threads.spans.size > 1 and sweep.work < rivals.size * (16 + rivals.size / 2) {
+    invariant follows(ranking, old ranking) and sweep.is_valid(ranking) and sweep.stands_for(rivals)
+
+    sweep.step(edit ranking)
+  }
+
+  winners = winners_of(ranking.derivations, sweep.threads)
+  kept = rivals.filter(rival => past.lefts[rival.left].any(each => winners.has(each.derivation)))
+  if kept.size < rivals.size and not sweep.only_needs(edit ranking, kept) {
+    panic("a pair that was needed has been dropped")
+  }
+
+  ranking.derivations = derivations
+  kept
+}
+
+// Returns the derivations of the rivals' matches that the threads were made from.
+fn winners_of(derivations: Derivations, threads: OpenSpans) -> Set<DerivationId> {
+  var winners = Set<DerivationId>(), seen = Set<DerivationId>()
+  for each in threads.spans.values()
+      .flat_map(span => span.values().flat_map(shortlist => shortlist)) {
+    var id = each.derivation
+    while seen.add(id) and derivations.all[id] is :joined(parts) {
+      if parts.right is some(inner) {
+        id = inner
+      } else if parts.left is some(own) {
+        winners.add(own)
+      }
+    }
+  }
+
+  winners
+}
+
+// Checks that these pairs alone give the same threads.
+fn Sweep.only_needs(self, edit ranking: Ranking, kept: [Waiting]) -> Bool {
+  proved require @is_valid(ranking)
+  claim follows(ranking, old ranking)
+  claim every goal: Goal {
+    if result and @past.waits.allows(goal) and @past.all_meet(goal, kept) { @meets(goal) }
+  }
+
+  var again = Sweep { past: @past, stacks: @stacks }
+  again.begin(edit ranking, kept)
+  while again.threads.spans.any((origin, _) => not @threads.spans.has(origin)) {
+    invariant follows(ranking, old ranking) and again.is_valid(ranking) and again.stands_for(kept)
+    invariant again.stacks.extends(@stacks)
+
+    again.step(edit ranking)
+  }
+
+  is_part_of(@threads, again.threads)
+}
+
+fn is_part_of(few: OpenSpans, whole: OpenSpans) -> Bool {
+  claim every ranking: Ranking {
+    every item: Item {
+      if result
+          and are_valid_spans(ranking, few)
+          and are_valid_spans(ranking, whole)
+          and few.lists(item) {
+        whole.lists(item)
+      }
+    }
+  }
+
+  few.spans.all((origin, span) => span.all((stack, shortlist) => {
+    whole.spans.get(origin) is some(other)
+      and other.get(stack) is some(same)
+      and are_same(shortlist, same)
+  }))
+}
+
+fn are_same(a: [Match], b: [Match]) -> Bool {
+  claim if result {
+    a.size == b.size and every at, each in a { each.cost == b[at].cost and each.path == b[at].path }
+  }
+
+  a.map(each => (each.cost, each.path)) == b.map(each => (each.cost, each.path))
+}
+
+fn Sweep.begin(edit self, edit ranking: Ranking, rivals: [Waiting]) {
+  proved require @is_valid(ranking) and @threads.spans.is_empty()
+  claim @follows(ranking, old self, old ranking) and @stands_for(rivals)
+
+  for at, rival in rivals {
+    invariant @follows(ranking, old self, old ranking) and @stands_for(rivals[..at])
+
+    @add_rival(edit ranking, rival)
+  }
+}
+
+fn Sweep.add_rival(edit self, edit ranking: Ranking, rival: Waiting) {
+  proved require @is_valid(ranking)
+  claim @follows(ranking, old self, old ranking)
+  claim every goal: Goal {
+    if @past.waits.allows(goal) {
+      @meets(goal) == ((old self).meets(goal) and @past.meets(goal, rival))
+    }
+  }
+
+  Pair { parent, head, cost, .. } = rival.pair
+  stack = @stacks.wrap(none, rival.pair)
+  lift = Lift { parent, head, rule: none, cost, sibling: :absent }
+  _ = apply_lift(
+    edit ranking,
+    edit @threads.shortlist(rival.origin, stack),
+    lift,
+    @past.lefts[rival.left],
+  )
+  proof meets_with_more(old self, self, ranking, rival.origin, stack, rival.left, cost, [
+    Way { cost: 0, edges: [] },
+  ])
+}
+
+// Replaces the shortest threads by longer ones.
+fn Sweep.step(edit self, edit ranking: Ranking) {
+  proved require @is_valid(ranking)
+  claim @follows(ranking, old self, old ranking)
+  claim every goal: Goal {
+    if @past.waits.allows(goal) { @meets(goal) == (old self).meets(goal) }
+  }
+
+  (origin, span) = @threads.pop() else panic("a sweep only goes on while it has threads")
+  spec rest = self
+  proof meets_in_parts(old self, rest, origin, span)
+  prove is_valid_span(ranking, span) and every stack, _ in span { @stacks.has(stack) }
+  for stack, shortlist in span {
+    invariant @follows(ranking, rest, old ranking) and is_valid_span(ranking, span)
+    invariant every goal: Goal {
+      if @past.waits.allows(goal) {
+        @meets(goal)
+          == (rest.meets(goal) and every done, matches in span {
+            _rest.has(done) or rest.shortlist_meets(goal, origin, done, matches)
+          })
+      }
+    }
+
+    @lengthen(edit ranking, origin, stack, shortlist)
+  }
+}
+
+// Adds a shortlist's threads inside each pair that waits for them.
+fn Sweep.lengthen(edit self, edit ranking: Ranking, origin: Int, stack: Size, shortlist: [Match]) {
+  proved require @is_valid(ranking) and ranking.is_valid(shortlist)
+  require 0 < origin < @past.expected.size
+  claim @follows(ranking, old self, old ranking)
+  claim every goal: Goal {
+    if @past.waits.allows(goal) {
+      @meets(goal)
+        == ((old self).meets(goal) and (old self).shortlist_meets(goal, origin, stack, shortlist))
+    }
+  }
+
+  spec pairs = @stacks.pairs(stack)
+  around = @past.pairs_around(edit @first_heads, origin, @stacks.outermost(stack).head)
+  for at, outer in around {
+    invariant @follows(ranking, old self, old ranking)
+    invariant every goal: Goal {
+      if @past.waits.allows(goal) {
+        @meets(goal)
+          == ((old self).meets(goal)
+            and every done in around[..at] { @past.meets_inside(goal, done, pairs, shortlist) })
+      }
+    }
+
+    @add_inside(edit ranking, outer, stack, shortlist)
+  }
+
+  proof meets_around(@past, origin, pairs, shortlist, around)
+}
+
+fn Sweep.add_inside(edit self, edit ranking: Ranking, outer: Waiting, stack: Size, inner: [Match]) {
+  proved require @is_valid(ranking) and ranking.is_valid(inner)
+  claim @follows(ranking, old self, old ranking)
+  claim every goal: Goal {
+    if @past.waits.allows(goal) {
+      @meets(goal)
+        == ((old self).meets(goal)
+          and @past.meets_inside(goal, outer, (old @stacks).pairs(stack), inner))
+    }
+  }
+
+  longer = @stacks.wrap(stack, outer.pair)
+  edit shortlist = @threads.shortlist(outer.origin, longer)
+  combine(edit ranking, edit shortlist, none, outer.pair.cost, @past.lefts[outer.left], inner)
+  @work += 1
+  proof meets_with_more(
+    old self,
+    self,
+    ranking,
+    outer.origin,
+    longer,
+    outer.left,
+    outer.pair.cost,
+    inner.map(way_of),
+  )
+}
+
+// Returns the pairs at a column whose right halves can begin with this head.
+fn Past.pairs_around(
+  self,
+  edit first_heads: Map<Size, BitSet>,
+  column: Int,
+  head: Size,
+) -> List<Waiting> {
+  proved require @is_whole() and are_first_heads(first_heads, @waits.tables)
+  require 0 <= column < @expected.size
+  claim are_first_heads(first_heads, @waits.tables) and @are_around(result, column, head)
+
+  rights = @expected[column].list().filter(right => @waiting.has((column, right)))
+  for right in rights {
+    invariant are_first_heads(first_heads, @waits.tables)
+
+    if not first_heads.has(right) { first_heads[right] = @context.expected_heads([right]) }
+  }
+
+  var around = List<Waiting>()
+  for at, right in rights {
+    invariant every each in around { @has_at(column, each) }
+    invariant every done in rights[..at] {
+      not opens(@waits.tables, done, head)
+        or every each in @waiting[(column, done)] { around.has(each) }
+    }
+
+    if first_heads[right].has(head) { around.extend(@waiting[(column, right)]) }
+  }
+
+  prove every each: Waiting {
+    every way: Way {
+      if @has_at(column, each)
+          and opens(@waits.tables, each.pair.right, head)
+          and @has_left(each.left, way) {
+        rights.has(each.pair.right)
+      }
+    }
+  } by {
+    prove @waits.has(half_of(each, column, way))
+  }
+
+  around
+}
