@@ -5,8 +5,14 @@ import uncertain { Grammar, Lattice, Price, Prices, Repairer, Rule, Token }
 
 data WrongReadings { name: Text }
 
-// `places` has where each disagreement starts and ends.
-data Expected { costs: List<Int>, places: List<(Int, Int)> = [], time_limit: Duration = 10s }
+// `places` has where each disagreement starts and ends. `lacking` is how many more readings are
+// asked for than there are.
+data Expected {
+  costs: List<Int>,
+  places: List<(Int, Int)> = [],
+  lacking: Int = 0,
+  time_limit: Duration = 10s,
+}
 
 fn sums() -> Grammar {
   Grammar("sum", [
@@ -35,7 +41,7 @@ fn formula(kinds: Str, times: Int, added: [Token] = [], last: Str = "digit") -> 
 }
 
 fn run(name: Str, repairer: Repairer, lattice: Lattice, expected: Expected) {
-  count = expected.costs.size
+  count = expected.costs.size + expected.lacking
   limits = tasks.Limits { cpu: :total(expected.time_limit), memory: 300_000_000 }
   start = Clock.monotonic()
   plain = repairer.grammar.parse(lattice, count)
@@ -90,7 +96,21 @@ fn run_where_order_matters() {
   })
 }
 
+fn run_with_no_more_paths() {
+  repairer = Repairer(sums(), every_repair(10_000, 7000))
+  run("one path", repairer, formula("digit plus", 400), Expected {
+    costs: [1601],
+    lacking: 1,
+    time_limit: 2s,
+  })
+
+  var broken = formula("digit plus", 600)
+  broken.tokens.retain(token => token.from != 1199)
+  run("a gap", repairer, broken, Expected { costs: [], lacking: 2, time_limit: 2s })
+}
+
 fn main() {
+  run_with_no_more_paths()
   run_where_order_matters()
 
   dear = Repairer(sums(), every_repair(10_000, 7000))
