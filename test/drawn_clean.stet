@@ -10,6 +10,9 @@ data TooSlow { seeds: List<Int> }
 
 const limits = tasks.Limits { cpu: :total(2s), memory: 100_000_000 }
 
+// Later seeds ask for more readings than there are paths.
+const clean_seeds = 60
+
 // An input is many of the phrases, with the joint between them. The first rule's head is the start.
 data Language { rules: Text, phrases: List<Text>, joint: Text }
 
@@ -87,14 +90,34 @@ fn Language.draw_lattice(self, edit rng: random.Rng, favorite: Str) -> Lattice {
   Lattice { start: 0, end: marks.size, tokens }
 }
 
+// Leaves at most four paths, or none, and adds guesses that lead nowhere or come from nowhere.
+fn with_few_paths(edit rng: random.Rng, lattice: Lattice) -> Lattice {
+  (doubts, gap) = (500 * rng.below(3), rng.below(4 * lattice.end))
+  var tokens = List<Token>()
+  for token in lattice.tokens {
+    wide = Token { ..token, from: 3 * token.from, to: 3 * token.to }
+    if token.text == "wrong" {
+      tokens.extend([Token { ..wide, to: wide.from + 1 }, Token { ..wide, from: wide.to - 1 }])
+    } else if token.from != gap and (token.text == "right" or token.from < doubts) {
+      tokens.push(wide)
+    }
+  }
+
+  Lattice { start: 0, end: 3 * lattice.end, tokens }
+}
+
 fn is_quick(seed: Int) -> Bool {
   var rng = random.new(seed)
   language = languages[seed % languages.size]
   rules = language.draw_rules(edit rng)
   symbols = Set.of(rules.flat_map(rule => rule.body))
   kinds = symbols.difference(Set.of(rules.map(rule => rule.head))).keys()
-  lattice = language.draw_lattice(edit rng, kinds[seed / languages.size % kinds.size])
-  count = 1 + rng.below(4)
+  var lattice = language.draw_lattice(edit rng, kinds[seed / languages.size % kinds.size])
+  var count = 1 + rng.below(4)
+  if seed >= clean_seeds {
+    lattice = with_few_paths(edit rng, lattice)
+    count = [5, 100, Int.max_value()][rng.below(3)]
+  }
 
   grammar = Grammar(rules[0].head, rules)
   plain = grammar.parse(lattice, count).readings.map(each => (each.cost, each.path))
@@ -107,7 +130,8 @@ fn is_quick(seed: Int) -> Bool {
     return false
   }
 
-  if plain.is_empty() or found.readings.map(each => (each.cost, each.path)) != plain {
+  if plain.is_empty() == (lattice.furthest_position() == lattice.end)
+      or found.readings.map(each => (each.cost, each.path)) != plain {
     fail WrongReadings { seed }
   }
 
@@ -115,6 +139,6 @@ fn is_quick(seed: Int) -> Bool {
 }
 
 fn main() {
-  seeds = List.filled_by(60, seed => seed).filter(seed => not is_quick(seed))
+  seeds = List.filled_by(clean_seeds + 30, seed => seed).filter(seed => not is_quick(seed))
   if not seeds.is_empty() { fail TooSlow { seeds } }
 }
