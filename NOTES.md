@@ -16,7 +16,7 @@ None.
 10. A path that costs the same unrepaired comes unrepaired.
 11. A program that asks for no repairs needs no edit, and keeps its answers and its speed. An empty price list gives those answers too.
 12. A lattice is *clean* if a plain parse returns as many readings as were asked for. Unless that would break rule 4, a clean lattice gets the plain parse's answer in full, with no repairs: the same paths, costs, trees, order and disagreements. The quick answer is always that answer.
-13. Any other lattice gets the answer of the full search for repairs.
+13. Any other lattice gets the paths, costs, order and disagreements of a full search for repairs. Where the plain readings take every unbroken path, asking for more adds no wait.
 
 ## Other rules
 - Tokens that differ only in cost are one token, and a path names the first of the cheapest.

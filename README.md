@@ -144,7 +144,7 @@ test/large.stet runs all of these but the last two.
 
 ### The quick answer
 A parse with prices starts with a plain parse. It returns that answer with no search for repairs just when both of these hold:
-1. **The lattice is clean.** That depends on `count`: a faultless input with one path is clean if you ask for one reading, but not for two.
+1. **The lattice is clean, or the plain readings take every unbroken path.** So asking for too many adds no wait if the recognizer was sure, or if there's a gap. But if too few paths fit the grammar and another doesn't, the search has to try repairing that one.
 2. **No path's floor is under the cost that it has to beat.** That's its plain cost if it's one of the readings, and otherwise the last reading's.
 
 A path's *floor* is the least that it could cost with one repair or more, in a *sketch* of the grammar. A sketch allows all that the grammar does and perhaps more, and is followed in one pass over the lattice and one along each reading. These are tried in turn, until one is enough:

@@ -4,6 +4,7 @@
 pub module
 
 import ./src/audit
+import ./src/census { Census, has_more_paths }
 import ./src/chart
 import ./src/context { Context }
 import ./src/disagreements
@@ -17,7 +18,7 @@ import ./src/promises {
 import ./src/proofs/best { has_guesses, leaves_nothing_out }
 import ./src/proofs/clean {
   are_best, floors_leave_nothing_out, has_empty_mending, leaves_no_unrepaired_out, needs_no_repair,
-  unbeaten_leave_nothing_out,
+  no_path_is_left, take_every_path, unbeaten_leave_nothing_out,
 }
 import ./src/proofs/estimates { Estimate }
 import ./src/proofs/pieces { Scene }
@@ -240,12 +241,20 @@ spec fn Grammar.is_plain_answer(self, lattice: Lattice, answer: RepairedParse) -
     and are_right_disagreements(lattice, best.map(each => each.path), answer.disagreements)
 }
 
-// A lattice is clean if a plain parse returns `count` readings. This gives them with no repairs.
-fn Grammar.parse_if_clean(self, lattice: Lattice, count: Int) -> RepairedParse? fails LatticeError {
-  proved require runs_forward(lattice)
+// Gives the plain answer with no repairs, if repairs could add no readings to it. That's so if it
+// has `count` already, which makes the lattice clean, or if it takes every path.
+fn Grammar.parse_if_full(
+  self,
+  lattice: Lattice,
+  columns: tokens.Columns,
+  count: Int,
+) -> RepairedParse? fails LatticeError {
+  proved require runs_forward(lattice) and columns.is_for(lattice)
   claim succeeds
     and if result is some(answer) {
-      answer.readings.size == count and @is_plain_answer(lattice, answer)
+      answer.readings.size <= count
+        and @is_plain_answer(lattice, answer)
+        and (answer.readings.size == count or take_every_path(lattice, answer.readings))
     }
 
   claim if succeeds
@@ -255,7 +264,7 @@ fn Grammar.parse_if_clean(self, lattice: Lattice, count: Int) -> RepairedParse? 
   }
 
   plain = @parse(lattice, count) catch CostOverflow(_) { return none }
-  if plain.readings.size < count { return none }
+  if plain.readings.size < count and has_more_paths(columns, plain.readings.size) { return none }
 
   // Each plain tree is freed once it's converted, so the answer is never in memory twice.
   var best = List<RepairedReading>()
@@ -270,13 +279,21 @@ fn Grammar.parse_if_clean(self, lattice: Lattice, count: Int) -> RepairedParse? 
     has_empty_mending(@start, @rules, lattice, reading, all[at])
   }
 
+  prove every census: Census {
+    if census.is_whole(columns) and census.paths.size <= best.size {
+      take_every_path(lattice, best)
+    }
+  } by {
+    no_path_is_left(lattice, columns, census, best)
+  }
+
   prove best.map(each => each.path) == all.map(each => each.path)
   RepairedParse { readings: best, disagreements: plain.disagreements }
 }
 
 // Does what `Grammar.parse` does, with each path repaired in its cheapest way. A path that costs
-// the same unrepaired comes unrepaired. If a plain parse returns `count` readings, and that leaves
-// out no cheaper repaired one, then its answer is this one's.
+// the same unrepaired comes unrepaired. If a plain parse returns `count` readings or takes every
+// path, and that leaves out no cheaper repaired one, then its answer is this one's.
 pub fn Repairer.parse(self, lattice: Lattice, count: Int) -> RepairedParse
     fails LatticeError | CostOverflow {
   spec start = @grammar.start
@@ -343,9 +360,9 @@ pub fn Repairer.parse(self, lattice: Lattice, count: Int) -> RepairedParse
   }
 
   columns = tokens.columns_of(lattice)
-  clean = @grammar.parse_if_clean(lattice, count)
+  full = @grammar.parse_if_full(lattice, columns, count)
   skip_prices = lattice.tokens.map(token => @list.skip_price(token.kind))
-  if clean is some(answer) and @is_sure_of(lattice, columns, skip_prices, answer) { return answer }
+  if full is some(answer) and @is_sure_of(lattice, columns, skip_prices, answer) { return answer }
 
   Grammar { tables, context, .. } = @with_supplies
   may_thin = @prices != Prices {}
@@ -371,7 +388,9 @@ pub fn Repairer.parse(self, lattice: Lattice, count: Int) -> RepairedParse
     )
   }
 
-  if clean is some(answer) and audit.are_unbeaten(lattice, answer.readings, found.best) {
+  if full is some(answer)
+      and answer.readings.size == count
+      and audit.are_unbeaten(lattice, answer.readings, found.best) {
     proof unbeaten_leave_nothing_out(
       start, own_rules, @prices, lattice, answer.readings, found.best,
     )
@@ -408,6 +427,25 @@ pub fn Repairer.parse(self, lattice: Lattice, count: Int) -> RepairedParse
     }
   }
 
+  // A clean lattice only gets here if one of these mendings beats its plain answer.
+  prove if full is some(answer) and answer.readings.size == count {
+    any rival in mendings {
+      not is_matched_or_outranked(
+        lattice,
+        answer.readings,
+        count,
+        rival.path,
+        total_cost(own_rules, lattice, rival),
+      )
+    }
+  }
+
+  prove every parsed: Parse {
+    if full is some(answer) and answer.is_same_as(parsed) and parsed.readings.size == count {
+      not leaves_out_no_cheaper(start, own_rules, @prices, lattice, parsed.readings, count)
+    }
+  }
+
   prove are_cheapest_mendings(start, own_rules, @prices, lattice, mendings, count)
   if has_overflow { fail CostOverflow {} }
   prove every at, each in found.best { best[at].path == each.path and best[at].cost == each.cost }
@@ -430,6 +468,7 @@ fn Repairer.is_sure_of(
     are_best(@grammar.start, @grammar.rules, @prices, lattice, answer.readings)
   }
 
+  if answer.readings.is_empty() { return true }
   for each in @sketches {
     if not rules_out_repairs(each, lattice, columns, skip_prices, answer.readings) { continue }
 

@@ -5,7 +5,7 @@ import ./moves { Floors, Move, Spot, has_floor, is_under, lower, spread }
 import ./prices { Price }
 import ./promises { Walk, is_unbroken }
 import ./proofs/estimates { Estimate, arrives_at_once, arrives_later, arrives_lower }
-import ./proofs/routes { from_of, is_route, path_of, to_of }
+import ./proofs/routes { is_walk }
 import ./repair_promises { but_last, end_of_path }
 import ./repairs { RepairedReading }
 import ./sketch { Sketch }

@@ -54,6 +54,8 @@ test "a lattice is refused even if no readings are asked for" {
 test "a clean lattice gets another path's repair if it's cheaper, but not if it only ties" {
   var lattice = marks("1 + . 2")
   lattice.tokens.push(digit(2, 4, "42", 20))
+  expect best(lattice, 1, Prices { skips: [Price("smudge", 10)] })
+    == [(16, "1 + . 2", [skip(2, 10)])]
   expect best(lattice, 1, Prices { other_skips: 17 }) == [(23, "1 + . 2", [skip(2, 17)])]
   expect best(lattice, 1, Prices { other_skips: 18 }) == [(24, "1 + 42", [])]
 
@@ -81,4 +83,15 @@ test "a lattice isn't clean if its plain parse overflows" {
 
   expect grammar.parse(lattice, 1) fails CostOverflow {}
   expect best(lattice, 1, generous, grammar) == [(dearest, "b", [supply("close", 1, 7000)])]
+}
+
+test "a path's cheaper repair wins, even if there's no other path for the readings that are asked for" {
+  sums = bracketed_sums().rules.filter(rule => rule.body != ["digit"])
+    + [Rule("term", "number"), Rule("number", "digit")]
+  count = each(1, 2)
+  dearer = Grammar("sum", sums + [Rule("number", "number digit", 7003)])
+  expect best(marks("1 2"), count, generous, dearer) == [(7004, "1 2", [supply("plus", 1, 7000)])]
+
+  tied = Grammar("sum", sums + [Rule("number", "number digit", 7002)])
+  expect best(marks("1 2"), count, generous, tied) == [(7004, "1 2", [])]
 }

@@ -1,8 +1,9 @@
 // Why the plain answer keeps the promises about repairs, once the floors or the search have shown
 // that no repair is cheaper.
 
+import ../census { Census }
 import ../chart { Candidate, Found }
-import ../floors { costs_at_least, have_floors, route_is_walk }
+import ../floors { costs_at_least, have_floors }
 import ../moves { Floors }
 import ../prices { PriceList, Prices }
 import ../promises {
@@ -23,7 +24,7 @@ import ./estimates { Estimate, Patch, Tracer, repairs_pay_floor, tree_gets_throu
 import ./mendings { no_repairs_give_the_path }
 import ./pieces { Scene }
 import ./rivals { are_skip_prices, leaves_no_repair_out }
-import ./routes { has_route, path_of, route_of, unbroken_path_rises }
+import ./routes { has_route, path_of, route_is_walk, route_of, unbroken_path_rises }
 
 pub proof fn has_empty_mending(
   start: Str,
@@ -115,6 +116,51 @@ spec fn answers(
 ) -> Bool {
   cost = total_cost(rules, lattice, rival)
   is_matched_or_outranked(lattice, readings, readings.size, rival.path, cost)
+}
+
+pub spec fn take_every_path(lattice: Lattice, readings: [RepairedReading]) -> Bool {
+  every rival: Mending {
+    if is_unbroken(lattice, rival.path) {
+      any reading in readings { same_guesses(lattice.tokens, reading.path, rival.path) }
+    }
+  }
+}
+
+// A path that none of the readings took would be one more than there are.
+pub proof fn no_path_is_left(
+  lattice: Lattice,
+  columns: Columns,
+  census: Census,
+  readings: [RepairedReading],
+) {
+  require runs_forward(lattice),
+    columns.is_for(lattice),
+    census.is_whole(columns),
+    census.paths.size <= readings.size
+  require every at, reading in readings {
+    is_unbroken(lattice, reading.path) and every earlier in 0..at {
+      not same_guesses(lattice.tokens, readings[earlier].path, reading.path)
+    }
+  }
+
+  claim take_every_path(lattice, readings)
+
+  prove every rival: Mending {
+    if is_unbroken(lattice, rival.path) {
+      any reading in readings { same_guesses(lattice.tokens, reading.path, rival.path) }
+    }
+  } by {
+    paths = readings.map(reading => reading.path) + [rival.path]
+    cheapest = paths.map(path => path_of(columns, route_of(columns, lattice.tokens, path)))
+    prove every at, path in paths {
+      census.paths.has(cheapest[at]) and same_guesses(lattice.tokens, cheapest[at], path)
+    } by {
+      has_route(lattice, columns, path)
+      route_is_walk(columns, route_of(columns, lattice.tokens, path))
+    }
+
+    if cheapest.all_distinct(path => path) { pigeonhole(cheapest, path => path, census.paths) }
+  }
 }
 
 pub proof fn floors_leave_nothing_out(

@@ -7,29 +7,6 @@ spec fn Estimator.estimate(self) -> Estimate {
   Estimate { sketch: @sketch, lattice: @lattice, prices: @skip_prices }
 }
 
-// The walk's tokens are those of edges that lead from the first column to column `to`.
-pub spec fn is_walk(columns: Columns, walk: Walk) -> Bool {
-  decreases walk.path.size
-
-  token = walk.path.last() else return walk.to == 0
-  any edge in columns.edges {
-    edge.token == token
-      and edge.to == walk.to
-      and is_walk(columns, Walk { path: but_last(walk.path), to: edge.from })
-  }
-}
-
-pub proof fn route_is_walk(columns: Columns, route: [Int]) {
-  require is_route(columns, route), from_of(columns, route) == 0
-  claim is_walk(columns, Walk { path: path_of(columns, route), to: to_of(columns, route) })
-  decreases route.size
-
-  if route.size == 0 { return }
-  route_is_walk(columns, but_last(route))
-  prove but_last(path_of(columns, route)) == path_of(columns, but_last(route))
-  prove to_of(columns, but_last(route)) == columns.edges[route[route.size - 1]].from
-}
-
 proof fn walk_ends(lattice: Lattice, columns: Columns, walk: Walk) {
   require columns.is_for(lattice), is_walk(columns, walk)
   claim columns.positions.get(walk.to) == end_of_path(lattice, walk.path)

@@ -1,6 +1,7 @@
 // A route is a path as the chart sees it, made of edges and not tokens.
 
-import ../promises { end_of, is_unbroken, runs_forward, same_guesses, start_of }
+import ../promises { Walk, end_of, is_unbroken, runs_forward, same_guesses, start_of }
+import ../repair_promises { but_last }
 import ../tokens { Columns, Lattice, Token, stands_for }
 
 // The edge that stands for a token, or -1 if there's none.
@@ -84,4 +85,27 @@ pub spec fn rises(lattice: Lattice, path: [Int]) -> Bool {
 pub proof fn unbroken_path_rises(lattice: Lattice, path: [Int]) {
   require runs_forward(lattice), is_unbroken(lattice, path)
   claim rises(lattice, path)
+}
+
+// The walk's tokens are those of edges that lead from the first column to column `to`.
+pub spec fn is_walk(columns: Columns, walk: Walk) -> Bool {
+  decreases walk.path.size
+
+  token = walk.path.last() else return walk.to == 0
+  any edge in columns.edges {
+    edge.token == token
+      and edge.to == walk.to
+      and is_walk(columns, Walk { path: but_last(walk.path), to: edge.from })
+  }
+}
+
+pub proof fn route_is_walk(columns: Columns, route: [Int]) {
+  require is_route(columns, route), from_of(columns, route) == 0
+  claim is_walk(columns, Walk { path: path_of(columns, route), to: to_of(columns, route) })
+  decreases route.size
+
+  if route.size == 0 { return }
+  route_is_walk(columns, but_last(route))
+  prove but_last(path_of(columns, route)) == path_of(columns, but_last(route))
+  prove to_of(columns, but_last(route)) == columns.edges[route[route.size - 1]].from
 }
