@@ -1,3 +1,5 @@
+import random
+import ../tests/model { has_negative_loop, lattice_of_size, random_rules }
 import ./rules { Rule }
 import ./tables { tables_of }
 import ./tokens { Lattice, columns_of }
@@ -55,4 +57,30 @@ test "a list that grows on the right takes work in step with its length" {
 test "a list that grows on the left takes work in step with its length" {
   expect work_for_list([Rule("s", "a s"), Rule("s", "a")], 300) <= 2 * 300
   expect work_for_list([Rule("s", "a s"), Rule("s", "")], 300) <= 2 * 300 + 1
+}
+
+test "any count above the number of readings takes about the same work" {
+  set_time_limit(120s)
+
+  // This list matches every path, and no reading can use it.
+  junk = [Rule("s", "junk missing"), Rule("junk", "")]
+    + ["a", "b", "c", "x"].map(kind => Rule("junk", "junk {kind}"))
+  var compared = 0
+  for seed in 0..300 {
+    var rng = random.new(seed), lattice = lattice_of_size(edit rng, 3 + seed % 3)
+    for at in 0..lattice.end by 10 {
+      tokens = List.filled_by(3, text => Token { ..mark(at, at + 10, "x", 0), text: "{text}" })
+      lattice.tokens.extend(tokens)
+    }
+
+    rules = random_rules(edit rng) + junk
+    if has_negative_loop(rules) { continue }
+    (tables, columns) = (tables_of("s", rules), columns_of(lattice))
+    all = find_best(tables, Context(tables), lattice.tokens, columns, Int.max_value())
+    enough = find_best(tables, Context(tables), lattice.tokens, columns, all.best.size + 1)
+    expect all.derivations.all.size <= 2 * enough.derivations.all.size
+    if all.best.size > 8 { compared += 1 }
+  }
+
+  expect compared > 30
 }
