@@ -59,7 +59,7 @@ demo/main.stet is a longer program, which also walks each tree to work out its v
 | `:not_forward` | `parse` | A token doesn't end after it starts. |
 | `CostOverflow` | `parse` | The cost of a reading that would be returned, or of one of its nodes, doesn't fit in 64 bits. |
 
-To get every reading, pass `Int.max_value()`. A negative `count` is the caller's bug, and panics.
+To get every reading, pass `Int.max_value()`, which takes about the time and memory of asking for just enough. A negative `count` is the caller's bug, and panics.
 
 ## Repairs
 One speck of dirt or one missed bracket can leave no readings at all. To get some anyway, make a `Repairer` from a grammar and a price list, and parse with that.
@@ -177,6 +177,7 @@ Without the quick answer, the plain parse is followed by a search for repairs. T
 - **Supplying a closing bracket** is only fast while few are open at once. Time grows with the cube of the depth, even if just one is missing.
 - **A right-recursive list** slows down as above if a skip or a supply hides whether it has ended. One that recurs through a second head, as `list = item rest` and `rest = , list` do, is also slow if a repair hides where its items end.
 - **Supplying each word of a lexicon** gives each a head of its own. Supply the head that they share instead.
+- **A count far above the number of readings** can still be slow where a phrase that no reading uses has countless paths, if those paths come from skips, or if a repair lets a list start almost anywhere.
 
 So price only the repairs that you expect. For a long input, try a short price list first, and use a generous one on small pieces.
 

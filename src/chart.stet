@@ -4,8 +4,10 @@
 // shortest to the longest. So both halves of a pair are final before they're combined.
 
 import bitset { BitSet }
+import ./census { has_more_paths }
 import ./context { Context, Lookahead, expects_first_heads }
 import ./derivations { DerivationId, Derivations, Parts }
+import ./idle { Cell, Finished, idle_cells }
 import ./paths { Paths }
 import ./proofs/best { has_every_root, has_path }
 import ./proofs/chains { Goal, Half, Waits, meets_alike, still_covers, thinner_covers }
@@ -17,7 +19,9 @@ import ./proofs/history {
 }
 import ./proofs/pieces { Scene }
 import ./proofs/routes { path_of }
-import ./shortlist { Match, Ranking, Way, accounts_for, follows, has_way, loses_nothing }
+import ./shortlist {
+  Match, Ranking, Way, accounts_for, follows, has_dummy, has_way, is_blank, loses_nothing,
+}
 import ./skips { Input, Skips, holds_pieces }
 import ./spans { Item, OpenSpans, Span, is_valid_span, keeps_span, span_holds, spans_hold }
 import ./tables { Lift, Pair, Tables }
@@ -27,14 +31,17 @@ import ./waiting { Waiting, WaitingPairs, is_filed, is_waiting, stands_in }
 
 part proofs/chart
 
-// With these, a count under 64 takes one chart, and a larger one spends most of its time on its
-// last.
-const first_capacity = 8
+// A count up to this takes one chart. A larger one starts with a survey.
+const small_count = 5
 const growth = 8
 
 // The pairs that need a symbol are thinned once there are this many more than twice what the last
 // thinning left. So little time goes on it, even where it drops nothing.
 const thinning_margin = 4
+
+// What one chart is to do. A survey finds the cells that no reading uses, and a later chart leaves
+// those `idle` ones blank.
+type Plan { capacity: Int, may_thin: Bool, is_survey: Bool = false, idle: Set<Cell> = Set() }
 
 type Chart {
   tables: read Tables,
@@ -52,7 +59,10 @@ type Chart {
   expected: List<BitSet> = [],
   // For each symbol, how many pairs were left waiting for it when they were last thinned.
   survivors: Map<Size, Int> = Map(),
-  may_thin: Bool,
+  plan: read Plan,
+  has_dropped: Bool = false,
+  // This is only kept in a survey.
+  cells: List<Finished> = [],
 }
   claim every _, span in @open.spans { is_valid_span(@ranking, span) }
   claim every shortlist in @lefts { @ranking.is_valid(shortlist) }
@@ -63,16 +73,23 @@ type Chart {
       and (column < @expected.size or others.is_empty() or @needed.has(symbol))
   }
 
-// The start symbol's best matches over the whole lattice, and what they refer to.
-pub data Found { best: List<Candidate>, derivations: Derivations, history: ProofOnly<History> }
+// The start symbol's best matches over the whole lattice, and what they refer to. Only a full
+// survey has `idle` cells, and not if it was thinned, since a larger count may need what it
+// dropped.
+pub data Found {
+  best: List<Candidate>,
+  derivations: Derivations,
+  idle: Set<Cell>? = none,
+  history: ProofOnly<History>,
+}
 
 // `path` has the indexes of the tokens that the match was ranked by.
 pub data Candidate { cost: i128, path: List<Int>, derivation: DerivationId }
 
 // A phrase that no reading uses may have countless paths, and would fill a shortlist of any size.
-// So for a large count the shortlists start small, and only grow while there are readings to fill
-// them. `skip_prices` has the price of skipping each token, or is empty if none may be. Thinning
-// changes no path or cost, but may change which of a path's equally cheap trees is found.
+// So a large count starts with a small chart, which shows where those phrases are. `skip_prices`
+// has the price of skipping each token, or is empty if none may be. Thinning changes no path or
+// cost, but may change which of a path's equally cheap trees is found.
 pub fn find_best(
   tables: Tables,
   context: Context,
@@ -85,55 +102,78 @@ pub fn find_best(
   proved require context.is_for(tables)
   claim has_every_root(result, Scene { tables, tokens, columns, prices: skip_prices }, count)
 
-  var capacity = first_capacity
-  while capacity <= count / growth {
-    decreases count - capacity
-
-    found = find_up_to(tables, context, tokens, columns, capacity, skip_prices, may_thin)
-    if found.best.size < capacity { return found }
-    capacity *= growth
+  var plan = Plan { capacity: count, may_thin }
+  if count > small_count {
+    // If the paths are few, the survey can find them all. Otherwise it's as small as it can be, and
+    // still show that there's only one reading.
+    capacity = if has_more_paths(columns, small_count) { 2 } else { small_count + 1 }
+    plan = Plan { capacity, may_thin, is_survey: true }
   }
 
-  find_up_to(tables, context, tokens, columns, count, skip_prices, may_thin)
+  loop {
+    invariant plan.capacity == count or 0 < plan.capacity < count
+    decreases count - plan.capacity
+
+    var found = find_up_to(tables, context, tokens, columns, plan, skip_prices)
+    if plan.capacity == count or found.best.size < plan.capacity { return found }
+
+    // Runs of skips are never left blank, and nor is anything after a survey that was thinned. Then
+    // the shortlists only grow while there are readings to fill them.
+    is_bounded = found.idle is not none and skip_prices.all(price => price is none)
+    is_last = is_bounded or plan.capacity > count / growth / growth
+    plan.capacity = if is_last { count } else { plan.capacity * growth }
+    plan.is_survey = false
+    if found.idle.take() is some(idle) { plan = Plan { ..plan, may_thin: false, idle } }
+  }
 }
 
-// Fills in one chart, whose shortlists each hold up to `count` matches.
+// Fills in one chart.
 fn find_up_to(
   tables: Tables,
   context: Context,
   tokens: [Token],
   columns: Columns,
-  count: Int,
+  plan: Plan,
   skip_prices: [Int?],
-  may_thin: Bool,
 ) -> Found {
   proved require context.is_for(tables)
-  claim has_every_root(result, Scene { tables, tokens, columns, prices: skip_prices }, count)
+  claim has_every_root(
+    result,
+    Scene { tables, tokens, columns, prices: skip_prices },
+    plan.capacity,
+  )
 
-  spec history = History.new(tables, count)
-  if count <= 0 {
+  capacity = plan.capacity
+  spec history = History.new(tables, capacity)
+  if capacity <= 0 {
     return Found { best: [], derivations: Derivations.new(), history: proof_only(history) }
   }
 
   if columns.arriving.size == 1 { return find_empty(tables) }
 
   paths = Paths.new(columns.edges.size)
-  ranking = Ranking { capacity: count, paths, derivations: tables.empties.derivations }
-  var chart = Chart {
-    tables,
-    ranking,
-    needed: [tables.start],
-    may_thin,
-    history: proof_only(history),
-  }
+  ranking = Ranking { capacity, paths, derivations: tables.empties.derivations }
+  var chart = Chart { tables, ranking, needed: [tables.start], plan, history: proof_only(history) }
 
   matches = chart.fill(context, tokens, columns, skip_prices)
   best = candidates_of(chart.ranking, columns, matches)
-  Found { best, history: proof_only(chart.history), derivations: take chart.ranking.derivations }
+  var idle: Set<Cell>? = none
+  if plan.is_survey and best.size == capacity and not chart.has_dropped {
+    root = Cell { origin: 0, column: columns.arriving.size - 1, symbol: tables.start }
+    idle = idle_cells(tables, chart.waiting, chart.cells, root)
+  }
+
+  Found {
+    best,
+    idle,
+    history: proof_only(chart.history),
+    derivations: take chart.ranking.derivations,
+  }
 }
 
 fn candidates_of(ranking: Ranking, columns: Columns, matches: [Match]) -> List<Candidate> {
   proved require ranking.is_valid(matches)
+  require not is_blank(matches)
   claim every way: Way {
     if accounts_for(matches, ranking.capacity, way) {
       has_path(result, ranking.capacity, path_of(columns, way.edges), way.cost)
@@ -282,7 +322,7 @@ fn Chart.finish_column(edit self, context: Context, lookahead: Lookahead) -> Lis
 
   matches = @finish_spans(lookahead)
   spec unthinned = self
-  if @may_thin { @thin_all(context) }
+  if @plan.may_thin { @thin_all(context) }
   heads = context.expected_heads(@needed)
   spec finished = Column { spans: @finished, lookahead, heads }
   proof closes_column(@history, old self, unthinned, @waits(), finished)
@@ -325,6 +365,7 @@ fn Chart.thin(edit self, context: Context, symbol: Size) {
   kept = thinned(edit @ranking, past, rivals)
   spec before = past
   @survivors[symbol] = kept.size
+  if kept.size < rivals.size { @has_dropped = true }
   @waiting[key] = kept
   proof thins_one(before, @waits(), key.0, symbol)
 }
@@ -392,7 +433,12 @@ fn Chart.use_span(edit self, origin: Int, span: Span, lookahead: Lookahead) {
     }
 
     @complete_pairs(symbol, origin, shortlist, lookahead)
+    left = @lefts.size
     @begin_pairs(symbol, origin, shortlist, lookahead)
+    if @plan.is_survey {
+      cell = Cell { origin, column: @expected.size, symbol }
+      @cells.push(Finished { cell, left: if @lefts.size > left { left } else { none } })
+    }
   }
 }
 
@@ -449,8 +495,14 @@ fn Chart.lift_all(edit self, origin: Int, edit span: Span, lookahead: Lookahead)
 
       if not (@expected[origin].has(lift.head) and lookahead.may_end(lift.parent)) { continue }
       spec before = span
-      has_changed =
-        apply_lift(edit @ranking, edit span.get_or_insert(lift.parent, []), lift, children)
+      is_idle = @is_idle(origin, lift.parent)
+      edit parents = span.get_or_insert(lift.parent, [])
+      has_changed = if is_idle {
+        @ranking.leave_blank(edit parents, children)
+      } else {
+        apply_lift(edit @ranking, edit parents, lift, children)
+      }
+
       prove keeps_span(before, span, capacity)
       prove every each: Size {
         every way: Way {
@@ -496,10 +548,21 @@ fn Chart.complete_pairs(
     pair = waiting.pair
     if not lookahead.may_end(pair.parent) { continue }
     spec before = @open
+    is_idle = @is_idle(waiting.origin, pair.parent)
     edit shortlist = @open.shortlist(waiting.origin, pair.parent)
-    combine(edit @ranking, edit shortlist, pair.rule, pair.cost, @lefts[waiting.left], rights)
+    if is_idle {
+      _ = @ranking.leave_blank(edit shortlist, rights)
+    } else {
+      combine(edit @ranking, edit shortlist, pair.rule, pair.cost, @lefts[waiting.left], rights)
+    }
+
     prove keeps_open(before, @open, capacity, origin)
   }
+}
+
+// Says whether a survey found that no reading has this symbol from `origin` to the current column.
+fn Chart.is_idle(self, origin: Int, symbol: Size) -> Bool {
+  @plan.idle.has(Cell { origin, column: @expected.size, symbol })
 }
 
 // Uses a finished shortlist as the left half of each pair that starts with its symbol.
@@ -550,6 +613,7 @@ pub fn apply_lift(
   children: [Match],
 ) -> Bool {
   proved require ranking.is_valid(shortlist) and ranking.is_valid(children)
+  require not is_blank(children)
   claim improves(old ranking, old shortlist, ranking, shortlist)
   claim covers_lift(shortlist, ranking.capacity, children, lift.cost)
   claim result or identical(shortlist, old shortlist)
@@ -587,6 +651,7 @@ pub fn combine(
   proved require ranking.is_valid(shortlist)
     and ranking.is_valid(lefts)
     and ranking.is_valid(rights)
+  require not is_blank(lefts) and not is_blank(rights)
   claim improves(old ranking, old shortlist, ranking, shortlist)
   claim covers_pair(shortlist, ranking.capacity, lefts, rights, rule_cost)
   claim adds_only_pairs(old shortlist, shortlist, lefts, rights, rule_cost)

@@ -66,7 +66,7 @@ test "any count above the number of readings takes about the same work" {
   junk = [Rule("s", "junk missing"), Rule("junk", "")]
     + ["a", "b", "c", "x"].map(kind => Rule("junk", "junk {kind}"))
   var compared = 0
-  for seed in 0..300 {
+  for seed in 0..800 {
     var rng = random.new(seed), lattice = lattice_of_size(edit rng, 3 + seed % 3)
     for at in 0..lattice.end by 10 {
       tokens = List.filled_by(3, text => Token { ..mark(at, at + 10, "x", 0), text: "{text}" })

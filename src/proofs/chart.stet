@@ -6,6 +6,7 @@ part of chart
 spec fn improves(was: Ranking, before: [Match], ranking: Ranking, after: [Match]) -> Bool {
   follows(ranking, was)
     and ranking.is_valid(after)
+    and has_dummy(after) == has_dummy(before)
     and loses_nothing(before, after, ranking.capacity)
 }
 
