@@ -149,12 +149,13 @@ A parse with prices starts with a plain parse. It returns that answer with no se
 
 A path's *floor* is the least that it could cost with one repair or more, in a *sketch* of the grammar. A sketch allows all that the grammar does and perhaps more, and is followed in one pass over the lattice and one along each reading. These are tried in turn, until one is enough:
 - **The kinds may come in any order,** and each pays a share of the rules' costs. There are one or two of these, and they add little to a plain parse.
-- **The kinds follow the rules, but nesting is forgotten.** When a phrase that can nest ends, it may go on as any use of its head does, so brackets needn't match. If the only recursion is in lists such as `list = list item`, and no cost is negative, this floor is exact. With many repairs priced, it takes one to three times a plain parse's time.
-- **The same, with a charge for unmatched brackets.** There are four of these if a bracket has a price.
+- **The kinds follow the rules, but nesting is forgotten.** When a phrase that can nest ends, it may go on as any use of its head does, so brackets needn't match. For arithmetic with every repair priced, this adds about twice a plain parse's time, and a larger grammar adds more.
+- **Nesting is only forgotten at a repair,** or past 64 levels of the tree, or where guesses nest in thousands of ways. This is for a grammar where the same marks cost more in one nested phrase than in another, such as a call and an array. It can take 10 to 50 times a plain parse's time. So it's only tried if a price lets some rule's first symbol be supplied, or its last be skipped.
+- **The last two, with a charge for unmatched brackets.** There are four such charges, if an opening bracket can be supplied or a closing one skipped.
 
 So a clean lattice can still wait for the search, even if that finds nothing cheaper, when:
-- **Guesses that fit their neighbors, but not the nesting,** together save more than a repair's price. They don't cause a wait if they all leave brackets open, or all close too many, and each saves under half a bracket's price.
-- **The same marks cost less in another nested phrase,** as when a comma is cheaper in a call than in an array, and that adds up to more than a repair's price.
+- **Dozens of guesses fit their neighbors, but not the nesting,** and together save more than two or three repairs cost. That seldom causes a wait if they all leave brackets open, or all close too many.
+- **A long stretch would cost less inside some other phrase,** by more than a repair's price.
 - **The grammar is too large for its rules to be followed.** That's past some 5,000 symbols in its rules' bodies. A lexicon doesn't count if each word is one token.
 - **A negative cost leaves no floor.** That can happen if its rule has only heads in its body, or if it outweighs the price of supplying a kind in that rule.
 

@@ -1,7 +1,7 @@
 // Shows that no repair beats a plain answer, without searching for one. It asks what each path
 // would cost in a sketch of the grammar, which is never more than the grammar itself allows.
 
-import ./moves { Floors, Move, Spot, has_floor, is_under, lower, spread }
+import ./moves { Floors, Move, Place, Spot, State, covers, has_floor, is_under, lower, spread }
 import ./prices { Price }
 import ./promises { Walk, is_unbroken }
 import ./proofs/estimates { Estimate, arrives_at_once, arrives_later, arrives_lower }
@@ -17,10 +17,11 @@ part proofs/floors
 // token can make if it's kept.
 type Estimator {
   sketch: read Sketch,
+  depth: Size,
   lattice: read Lattice,
   columns: read Columns,
   skip_prices: [Int?],
-  crossings: Map<Text, List<Move>>,
+  crossings: read Map<Text, List<Move>>,
 }
   claim @columns.is_for(@lattice)
   claim every kind, moves in @crossings { @sketch.are_crossings(moves, kind, 0) }
@@ -39,7 +40,7 @@ pub fn rules_out_repairs(
     and every reading in readings { is_unbroken(lattice, reading.path) }
   claim if result { have_floors(estimate, columns, readings) }
 
-  last = readings.last() else return true
+  if readings.is_empty() { return true }
   var crossings = Map<Text, List<Move>>()
   for token in lattice.tokens {
     invariant every kind, moves in crossings { sketch.are_crossings(moves, kind, 0) }
@@ -48,26 +49,36 @@ pub fn rules_out_repairs(
     crossings[token.kind] = sketch.crossings_of([Price(token.kind, 0)])
   }
 
-  estimator = Estimator { sketch, lattice, columns, skip_prices, crossings }
+  sketch.depths.any(
+    depth => Estimator { sketch, depth, lattice, columns, skip_prices, crossings }.rules_out(
+      readings
+    )
+  )
+}
+
+fn Estimator.rules_out(self, readings: [RepairedReading]) -> Bool {
+  proved require readings.size > 0
+    and every reading in readings { is_unbroken(@lattice, reading.path) }
+  claim if result { have_floors(@estimate(), @columns, readings) }
 
   // For each column, the floors of the paths to it that no reading takes.
-  var others = List.filled(columns.arriving.size, Floors())
+  var others = List.filled(@columns.arriving.size, Floors())
   for at, reading in readings {
-    invariant others.size == columns.arriving.size
-    invariant every done in readings[..at] { costs_at_least(estimate, done.path, done.cost) }
+    invariant others.size == @columns.arriving.size
+    invariant every done in readings[..at] { costs_at_least(@estimate(), done.path, done.cost) }
     invariant every walk: Walk {
-      if is_walk(columns, walk) and is_read(readings[..at], walk.path) {
-        estimator.settles_turns(readings, others, walk, 0)
+      if is_walk(@columns, walk) and is_read(readings[..at], walk.path) {
+        @settles_turns(readings, others, walk, 0)
       }
     }
 
     spec before = others
-    floors = estimator.follow_reading(readings, reading.path, edit others)
-    proof stays_settled(estimator, readings, before, others, 0, 0)
-    if estimator.may_beat(floors, reading.cost) { return false }
+    floors = @follow_reading(readings, reading.path, edit others)
+    proof stays_settled(self, readings, before, others, 0, 0)
+    if @may_beat(floors, reading.cost) { return false }
   }
 
-  not estimator.may_beat(estimator.follow_others(proof_only(readings), others), last.cost)
+  not @may_beat(@follow_others(proof_only(readings), others), readings[readings.size - 1].cost)
 }
 
 fn Estimator.may_beat(self, floors: Floors, cost: Int) -> Bool {
@@ -103,7 +114,7 @@ fn Estimator.follow_reading(
   turns = turns_off(path, readings)
   var floors = Floors(), column = 0
   floors[Spot { node: 0 }] = @sketch.shares.root
-  spread(edit floors, @sketch.network.moves)
+  spread(edit floors, @sketch.network.moves, @depth)
   proof arrives_at_once(@estimate(), floors)
   for at, token in path {
     invariant @estimate().arrives(path[..at], floors) and @estimate().is_spread(floors)
@@ -133,7 +144,7 @@ fn Estimator.follow_reading(
     var onward = Floors()
     @cross(floors, token, edit onward)
     spec crossed = onward
-    spread(edit onward, @sketch.network.moves)
+    spread(edit onward, @sketch.network.moves, @depth)
     proof arrives_lower(@estimate(), path[..at + 1], crossed, onward)
     floors = onward
     taken = edges.first_where(edge => edge.token == token) else panic("a path follows the edges")
@@ -183,7 +194,7 @@ fn Estimator.follow_others(
     }
 
     floors = replace(edit others[column], Floors())
-    spread(edit floors, @sketch.network.moves)
+    spread(edit floors, @sketch.network.moves, @depth)
     prove every tokens: Tokens {
       if @estimate().arrives(tokens.path, before[column]) {
         @estimate().arrives(tokens.path, floors)
@@ -227,38 +238,34 @@ fn Estimator.cross(self, floors: Floors, at: Int, edit onward: Floors) {
   }
 
   token = @lattice.tokens[at]
-  take_moves(floors, @crossings[token.kind], token.cost, edit onward)
-  if @skip_prices[at] is some(price) { stay(floors, i128(token.cost) + price, edit onward) }
+  moves = @crossings[token.kind]
+  for spot, floor in floors {
+    invariant is_under(onward, old onward)
+    invariant every done, least in floors {
+      _rest.has(done)
+        or has_crossed(onward, done, least + token.cost, moves, @skip_prices.get(at) else none)
+    }
+
+    cross_from(spot, floor + token.cost, moves, @skip_prices[at], edit onward)
+  }
+
   prove estimate.crosses(floors, at, onward)
 }
 
-// A kept token takes any one of its moves.
-fn take_moves(floors: Floors, moves: [Move], cost: Int, edit onward: Floors) {
-  claim is_under(onward, old onward)
-    and every move in moves { has_taken(floors, move, cost, onward) }
+// A kept token takes any one of its moves. A skipped one stays at its node.
+fn cross_from(spot: Spot, cost: i128, moves: [Move], skip_price: Int?, edit onward: Floors) {
+  claim is_under(onward, old onward) and has_crossed(onward, spot, cost, moves, skip_price)
 
   for at, move in moves {
-    invariant is_under(onward, old onward)
-      and every done in moves[..at] { has_taken(floors, done, cost, onward) }
+    invariant is_under(onward, old onward) and has_crossed(onward, spot, cost, moves[..at], none)
 
-    for is_repaired in [false, true] {
-      spot = Spot { node: move.from, is_repaired }
-      floor = floors.get(spot) else continue
-      _ = lower(edit onward, spot.after(move), floor + cost + move.cost)
+    if move.from == spot.node {
+      _ = lower(edit onward, Spot { ..copy spot, node: move.to }, cost + move.cost)
     }
   }
-}
 
-// A skipped token leaves each spot where it is, but repaired.
-fn stay(floors: Floors, cost: i128, edit onward: Floors) {
-  claim is_under(onward, old onward)
-  claim every spot, floor in floors {
-    has_floor(onward, Spot { ..spot, is_repaired: true }, floor + cost)
-  }
-
-  for spot, floor in floors {
-    _ = lower(edit onward, Spot { ..spot, is_repaired: true }, floor + cost)
-  }
+  price = skip_price else return
+  _ = lower(edit onward, Spot { node: spot.node, is_repaired: true }, cost + price)
 }
 
 // For each reading that leaves this path, the index where it first does, and the token it takes.

@@ -1,9 +1,9 @@
 // Lays rules out as a graph, with a node between each two symbols of a body. Each use of a head
-// gets its own copy of the head's rules, unless they nest. Then the uses share a copy, and the
-// graph forgets which of them a phrase came from.
+// gets its own copy of the head's rules, unless they nest. Then the uses share a copy, and only a
+// spot's returns can say which of them a phrase came from.
 
 import graph { Graph }
-import ./moves { Move, Moves }
+import ./moves { Call, Move, Moves }
 
 part proofs/network
 
@@ -38,22 +38,35 @@ const most_nodes = 5000
 pub fn network_of(start: Int, lines: Map<Int, List<Line>>, symbol_count: Size) -> Network? {
   claim if result is some(network) { network.is_for(start, lines) }
 
-  nests = Graph
+  nests = cycles_of(lines, symbol_count, body => copy body)
+  lefts = cycles_of(lines, symbol_count, body => copy body.first_items(1))
+  lay_out(start, lines, Cycles { nests, lefts }, most_with_copies) else lay_out(
+    start,
+    lines,
+    Cycles { nests: List.filled(symbol_count, u32(0)), lefts },
+    most_nodes,
+  )
+}
+
+// Symbols are copied together if they have the same number in `nests`. They have the same in
+// `lefts` if each can begin with the other.
+data Cycles { nests: List<u32>, lefts: List<u32> }
+
+fn cycles_of(
+  lines: Map<Int, List<Line>>,
+  symbol_count: Size,
+  symbols_of: fn([Int]) -> List<Int>,
+) -> List<u32> {
+  cycles = Graph
     .filled_by(symbol_count, (edit used, head) => {
-      for line in lines.get(head) else [] { used.add_all(line.body) }
+      for line in lines.get(head) else [] { used.add_all(symbols_of(line.body)) }
     })
     .strongly_connected_components()
 
-  lay_out(
-    start,
-    lines,
-    List.filled_by(symbol_count, symbol => nests.root_of(symbol)),
-    most_with_copies,
-  ) else lay_out(start, lines, List.filled(symbol_count, u32(0)), most_nodes)
+  List.filled_by(symbol_count, symbol => cycles.root_of(symbol))
 }
 
-// Symbols are copied together if they have the same number in `nests`.
-fn lay_out(start: Int, lines: Map<Int, List<Line>>, nests: [u32], most: Int) -> Network? {
+fn lay_out(start: Int, lines: Map<Int, List<Line>>, cycles: Cycles, most: Int) -> Network? {
   claim if result is some(network) { network.is_for(start, lines) }
 
   var network = Network { last: 1, heads: Set.of(lines.keys()), node_count: 2 }, next = 0
@@ -72,7 +85,7 @@ fn lay_out(start: Int, lines: Map<Int, List<Line>>, nests: [u32], most: Int) -> 
       }
 
       spec was = network
-      network.add_line(line, own.group, gates, nests)
+      network.add_line(line, own.group, gates, cycles)
       proof keeps_lines(network, was)
       if network.node_count > most { return none }
     }
@@ -97,7 +110,7 @@ pub fn Network.single() -> Network {
 
 // A rule's cost is charged at its second symbol, if it has one. Rules often share their first, and
 // a phrase could start as the cheapest of them and go on as another.
-fn Network.add_line(edit self, line: Line, group: Int, gates: Gates, nests: [u32]) {
+fn Network.add_line(edit self, line: Line, group: Int, gates: Gates, cycles: Cycles) {
   claim @extends(old self) and @has_line(gates, line.body, line.cost)
 
   Line { head, body, cost } = line
@@ -117,18 +130,22 @@ fn Network.add_line(edit self, line: Line, group: Int, gates: Gates, nests: [u32
     to = if at == body.size - 1 { gates.exit } else { @add_node() }
     used = Replica {
       head: symbol,
-      group: if nests[symbol] == nests[head] { group } else { @gates.size },
+      group: if cycles.nests[symbol] == cycles.nests[head] { group } else { @gates.size },
     }
 
     across = Move { from, to, cost: if at == charged { cost } else { 0 } }
-    @add_use(used, across)
+
+    // A list may recur any number of times at either end, and goes on in the same way after each.
+    recurs = (at == 0 and cycles.lefts[symbol] == cycles.lefts[head])
+      or (at == body.size - 1 and symbol == head)
+    @add_use(used, across, is_call: not recurs)
     proof keeps_uses(self, was)
     spec chain = Chain { moves: chain.moves + [across] }
     from = to
   }
 }
 
-fn Network.add_use(edit self, used: Replica, across: Move) {
+fn Network.add_use(edit self, used: Replica, across: Move, is_call: Bool = false) {
   proved require not across.is_repair
   claim @extends(old self) and @has_use(used.head, across)
 
@@ -142,8 +159,8 @@ fn Network.add_use(edit self, used: Replica, across: Move) {
   }
 
   Gates { entry, exit } = @gates[used]
-  @add_move(Move { ..across, to: entry })
-  @add_move(Move { from: exit, to: across.to })
+  @add_move(Move { ..across, to: entry, call: if is_call { :enters(across.to) } else { :neither } })
+  @add_move(Move { from: exit, to: across.to, call: if is_call { :returns } else { :neither } })
   prove @has_gates(used.head, Gates { entry, exit })
 }
 

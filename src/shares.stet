@@ -67,7 +67,8 @@ pub fn ways_to_tilt(start: Str, rules: [Rule], list: PriceList, shares: Shares) 
   })
 }
 
-// Two kinds that are in just the same rules, and the lowest price of skipping or supplying either.
+// Two kinds that are in just the same rules, and the lower price of supplying the first or
+// skipping the second. Those are the repairs that make a search slow.
 data Brackets { open: Text, close: Text, price: Int }
 
 fn priced_brackets(rules: [Rule], list: PriceList) -> List<Brackets> {

@@ -56,7 +56,7 @@ fn tilts(rules: [Rule], prices: Prices) -> List<(i128, i128)> {
 }
 
 test "shares only move between brackets that always pair up, and that have a price" {
-  prices = Prices { other_skips: 900, supplies: [Price("close", 80), Price("digit", 8)] }
+  prices = Prices { other_skips: 900, supplies: [Price("open", 80), Price("digit", 8)] }
   expect tilts(sums, prices) == [(11, -10), (-9, 10), (41, -40), (-39, 40)]
   expect tilts(sums, Prices { supplies: [Price("digit", 8)] }) == []
   expect tilts(sums + [Rule("term", "digit close")], prices) == []

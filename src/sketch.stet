@@ -2,8 +2,8 @@
 // allows every tree that the grammar does, and charges none of them more.
 
 import ./moves {
-  Floors, Move, Moves, Spot, has_floor, is_under, leads_in_one, leads_nowhere, leads_on, lower,
-  spread,
+  Floors, Move, Moves, Place, Spot, State, covers, follows_lead, takes_move, has_floor, is_under,
+  leads_in_one, leads_nowhere, leads_on, lower, spread,
 }
 import ./network { Line, Network, keeps_lines, network_of, single_has_rule }
 import ./prices { Price, PriceList }
@@ -12,10 +12,15 @@ import ./shares { Shares, ways_to_share, ways_to_tilt }
 
 part proofs/sketch
 
+// Each phrase that's remembered can add to the spots at a column.
+const most_returns = 64
+
 // Each leaf pays its kind's share, and the moves charge what the shares leave of the rules' costs.
 pub type Sketch {
   pub readonly shares: Shares,
   pub readonly network: Network,
+  // How many returns to remember, on each try.
+  pub readonly depths: List<Size> = [0],
   symbols: Map<Text, Size> = Map(),
   // For each rule with one symbol in its body, a move from that symbol to the head. So a phrase of
   // one token crosses the network in one move, and a lexicon adds no nodes to it.
@@ -30,8 +35,18 @@ pub fn sketches_of(start: Str, rules: [Rule], list: PriceList) -> List<Sketch> {
   ways = ways_to_share(start, rules, list.supplies)
   closer =
     ways.last_items(1).flat_map(shares => [shares] + ways_to_tilt(start, rules, list, shares))
+  depths: List<Size> = if may_lengthen_phrases(rules, list) { [0, most_returns] } else { [0] }
   ways.map(shares => Sketch.in_any_order(shares, list.supplies))
-    + closer.filter_map(shares => Sketch.in_order(start, rules, shares, list.supplies))
+    + closer.filter_map(shares => Sketch.in_order(start, rules, shares, list.supplies, depths))
+}
+
+// Without such repairs, a search is usually quicker than a sketch that remembers returns.
+fn may_lengthen_phrases(rules: [Rule], list: PriceList) -> Bool {
+  supplied = Set.of(list.supplies.map(price => price.kind))
+  rules.any(
+    rule => rule.body is [first, .., last]
+      and (supplied.has(first) or list.skip_price(last) is not none)
+  )
 }
 
 // This treats all symbols as one, so it's small however large the grammar is.
@@ -46,7 +61,7 @@ fn Sketch.in_any_order(take shares: Shares, supplies: [Price]) -> Sketch {
   prove every rule: Rule {
     if sketch.shares.left_of(rule) >= 0 { sketch.has_rule(rule) }
   } by {
-    leads_nowhere(sketch.promotions, 0, sketch.shares.left_of(rule))
+    leads_nowhere(sketch.promotions, Place { node: 0 }, sketch.shares.left_of(rule))
     single_has_rule(sketch.network, sketch.numbers(rule.body), sketch.shares.left_of(rule))
   }
 
@@ -55,12 +70,18 @@ fn Sketch.in_any_order(take shares: Shares, supplies: [Price]) -> Sketch {
 }
 
 // Returns none if the grammar is too large.
-fn Sketch.in_order(start: Str, rules: [Rule], take shares: Shares, supplies: [Price]) -> Sketch? {
+fn Sketch.in_order(
+  start: Str,
+  rules: [Rule],
+  take shares: Shares,
+  supplies: [Price],
+  depths: [Size],
+) -> Sketch? {
   claim if (old shares).are_for(start, rules) and result is some(sketch) {
     sketch.is_for(start, rules, supplies)
   }
 
-  var sketch = Sketch { shares, network: Network.single() }
+  var sketch = Sketch { shares, network: Network.single(), depths }
   for name, _ in sketch.shares.by_symbol { sketch.symbols[name] = sketch.symbols.size }
 
   lines = rules.map(rule => sketch.line_of(rule))
@@ -73,7 +94,7 @@ fn Sketch.in_order(start: Str, rules: [Rule], take shares: Shares, supplies: [Pr
       and line.body == sketch.numbers(rule.body)
       and line.cost == sketch.shares.left_of(rule)
     if line.body.size == 1 {
-      leads_in_one(sketch.promotions, line.body[0], line.head, line.cost)
+      leads_in_one(sketch.promotions, Place { node: line.body[0] }, line.head, line.cost)
     }
 
     unfold sketch.has_rule(rule)
@@ -131,6 +152,19 @@ fn long_lines(lines: [Line], promotions: Moves) -> Map<Int, List<Line>> {
     if line.body.size != 1 or heads.has(Spot { node: line.body[0] }) {
       heads.has(Spot { node: line.head })
     }
+  } by {
+    if line.body.size == 1 {
+      from = Place { node: line.body[0] }
+      leads_in_one(promotions, from, line.head, line.cost)
+      follows_lead(
+        heads,
+        promotions,
+        State { place: from },
+        heads[Spot { node: line.body[0] }],
+        Place { node: line.head },
+        line.cost,
+      )
+    }
   }
 
   lines
@@ -168,11 +202,7 @@ pub fn Sketch.crossings_of(self, leaves: [Price]) -> List<Move> {
   for at, leaf in leaves {
     invariant every done in leaves[..at] {
       not @shares.by_symbol.has(done.kind)
-        or has_floor(
-          by_symbol,
-          Spot { node: @number(done.kind) },
-          @shares.of(done.kind) + done.amount,
-        )
+        or covers(by_symbol, Spot { node: @number(done.kind) }, @shares.of(done.kind) + done.amount)
     }
 
     share = @shares.by_symbol.get(leaf.kind) else continue
@@ -187,15 +217,29 @@ pub fn Sketch.crossings_of(self, leaves: [Price]) -> List<Move> {
     }
 
     crossings += @network.uses.under(symbol.node)
-      .map(across => Move { ..across, cost: floor + across.cost })
+      .map(across => Move { from: across.from, to: across.to, cost: floor + across.cost })
   }
 
   prove every leaf in leaves {
     every hop: Hop {
       if @may_hop(leaf.kind, hop) {
-        has_floor(by_symbol, Spot { node: hop.symbol }, leaf.amount + hop.cost - hop.across.cost)
+        has_floor(
+          by_symbol,
+          State { place: Place { node: hop.symbol } },
+          leaf.amount + hop.cost - hop.across.cost,
+        )
       }
     }
+  } by {
+    (own, share) = (State { place: Place { node: @number(leaf.kind) } }, @shares.of(leaf.kind))
+    follows_lead(
+      by_symbol,
+      @promotions,
+      own,
+      share + leaf.amount,
+      Place { node: hop.symbol },
+      hop.cost - hop.across.cost - share,
+    )
   }
 
   crossings

@@ -8,10 +8,10 @@ import uncertain { Grammar, Lattice, Price, Prices, Repairer, Rule, Token }
 data WrongReadings { seed: Int }
 data TooSlow { seeds: List<Int> }
 
-const limits = tasks.Limits { cpu: :total(2s), memory: 100_000_000 }
+const limits = tasks.Limits { cpu: :total(8s), memory: 100_000_000 }
 
 // Later seeds ask for more readings than there are paths.
-const clean_seeds = 60
+const clean_seeds = 100
 
 // An input is many of the phrases, with the joint between them. The first rule's head is the start.
 data Language { rules: Text, phrases: List<Text>, joint: Text }
@@ -56,6 +56,25 @@ const languages: List<Language> = [
       adjective = light | old
       """,
     phrases: ["fish swim stop", "the old boats fish with light stop", "boats light the fish stop"],
+    joint: "",
+  },
+  Language {
+    rules: """
+      sum = term | sum + term
+      term = digit | name | name ( arguments ) | [ items ] | ( sum ) | ( sum , sum )
+      arguments = sum | arguments , sum
+      items = sum | items , sum
+      """,
+    phrases: ["name ( digit , name )", "[ digit , digit + name ]", "( digit )", "( name , digit )"],
+    joint: "+",
+  },
+  Language {
+    rules: """
+      steps = step | steps step
+      step = name ; | name is sum ; | if sum step | if sum step else step | < steps >
+      sum = digit | sum + digit
+      """,
+    phrases: ["name is digit + digit ;", "if digit < name ; >", "if digit name ; else name ;"],
     joint: "",
   },
 ]

@@ -4,7 +4,7 @@
 import ../census { Census }
 import ../chart { Candidate, Found }
 import ../floors { costs_at_least, have_floors }
-import ../moves { Floors }
+import ../moves { Floors, Place }
 import ../prices { PriceList, Prices }
 import ../promises {
   fits_grammar, has_exact_cost, has_exact_nodes, is_one_tree, is_unbroken, rule_costs, runs_forward,
@@ -248,10 +248,19 @@ proof fn rival_pays_floor(
   unfold costs_at_least(estimate, cheapest, floor)
   prove every floors: Floors {
     if estimate.arrives(cheapest, floors) and estimate.is_spread(floors) {
-      estimate.allows_for(floors, patch, sketch.network.last, cost)
+      estimate.allows_for(floors, patch, Place { node: sketch.network.last }, cost)
     }
   } by {
-    repairs_pay_floor(estimate, prices, tracer, cheapest, patch, floors, sketch.network.last, cost)
+    repairs_pay_floor(
+      estimate,
+      prices,
+      tracer,
+      cheapest,
+      patch,
+      floors,
+      Place { node: sketch.network.last },
+      cost,
+    )
   }
 }
 

@@ -3,7 +3,8 @@
 // supply.
 
 import ../moves {
-  Floors, Move, Spot, has_floor, is_spread, is_under, leads_in_one, leads_nowhere, leads_on,
+  Floors, Move, Place, Spot, State, covers, follows_lead, leads_by, takes_move, has_floor,
+  is_spread, is_under, leads_in_one, leads_nowhere, leads_on,
 }
 import ../network { Chain, Gates }
 import ../prices { Prices }
@@ -11,7 +12,7 @@ import ../promises {
   leaves, leaves_of_children, node_fits, rule_costs, rule_costs_of_children, token_costs,
 }
 import ../readings { Node }
-import ../repair_promises { but_last, gives, is_priced }
+import ../repair_promises { but_last, gives, is_lowest, is_priced }
 import ../repairs { Repair }
 import ../rules { Rule }
 import ../sketch { Hop, Sketch, promotes_further }
@@ -25,123 +26,121 @@ pub spec data Tracer { sketch: Sketch, tokens: List<Token> }
 spec data Trail { leaves: List<Int>, cost: Int }
 
 // A trail's last hop, and its cost before that.
-spec data Leg { hop: Hop, before: Int }
+spec data Leg { hop: Hop, returns: List<Int>, before: Int }
+
+spec fn Leg.from(self) -> Place { Place { node: @hop.across.from, returns: @returns } }
+spec fn Leg.to(self) -> Place { Place { node: @hop.across.to, returns: @returns } }
 
 spec fn Tracer.kind(self, leaf: Int) -> Str {
   if @tokens.get(leaf) is some(token) { token.kind } else { "" }
 }
 
-spec fn Tracer.leads(self, from: Int, to: Int, cost: Int) -> Bool {
+spec fn Tracer.leads(self, from: Place, to: Place, cost: Int) -> Bool {
   @sketch.network.moves.lead(from, to, cost)
 }
 
-spec fn Tracer.ends_with(self, leg: Leg, leaf: Int, node: Int, cost: Int) -> Bool {
+spec fn Tracer.ends_with(self, leg: Leg, leaf: Int, place: Place, cost: Int) -> Bool {
   @sketch.may_hop(@kind(leaf), leg.hop)
-    and @leads(leg.hop.across.to, node, cost - leg.before - leg.hop.cost)
+    and @leads(leg.to(), place, cost - leg.before - leg.hop.cost)
 }
 
 spec data Trip { legs: List<Leg> }
 
-spec fn Tracer.is_trip(self, trip: Trip, some_leaves: [Int], node: Int, cost: Int) -> Bool {
+spec fn Tracer.is_trip(self, trip: Trip, some_leaves: [Int], place: Place, cost: Int) -> Bool {
   decreases some_leaves.size
 
-  leaf = some_leaves.last() else return @leads(0, node, cost)
+  leaf = some_leaves.last() else return @leads(Place { node: 0 }, place, cost)
   leg = trip.legs.last() else return false
-  @ends_with(leg, leaf, node, cost)
-    and @is_trip(
-      Trip { legs: but_last(trip.legs) },
-      but_last(some_leaves),
-      leg.hop.across.from,
-      leg.before,
-    )
+  @ends_with(leg, leaf, place, cost)
+    and @is_trip(Trip { legs: but_last(trip.legs) }, but_last(some_leaves), leg.from(), leg.before)
 }
 
 // These leaves lead from the first node to this one, at this cost or less.
-pub spec fn Tracer.gets_to(self, some_leaves: [Int], node: Int, cost: Int) -> Bool {
+pub spec fn Tracer.gets_to(self, some_leaves: [Int], place: Place, cost: Int) -> Bool {
   opaque
 
-  any trip: Trip { @is_trip(trip, some_leaves, node, cost) }
+  any trip: Trip { @is_trip(trip, some_leaves, place, cost) }
 }
 
-spec fn Tracer.gets_by(self, leg: Leg, some_leaves: [Int], node: Int, cost: Int) -> Bool {
+spec fn Tracer.gets_by(self, leg: Leg, some_leaves: [Int], place: Place, cost: Int) -> Bool {
   some_leaves.last() is some(leaf)
-    and @ends_with(leg, leaf, node, cost)
-    and @gets_to(but_last(some_leaves), leg.hop.across.from, leg.before)
+    and @ends_with(leg, leaf, place, cost)
+    and @gets_to(but_last(some_leaves), leg.from(), leg.before)
 }
 
-proof fn last_leg(tracer: Tracer, some_leaves: [Int], node: Int, cost: Int) {
-  require tracer.gets_to(some_leaves, node, cost)
+proof fn last_leg(tracer: Tracer, some_leaves: [Int], place: Place, cost: Int) {
+  require tracer.gets_to(some_leaves, place, cost)
   claim if some_leaves.size == 0 {
-    tracer.leads(0, node, cost)
+    tracer.leads(Place { node: 0 }, place, cost)
   } else {
-    any leg: Leg { tracer.gets_by(leg, some_leaves, node, cost) }
+    any leg: Leg { tracer.gets_by(leg, some_leaves, place, cost) }
   }
 
-  unfold tracer.gets_to(some_leaves, node, cost)
+  unfold tracer.gets_to(some_leaves, place, cost)
   prove every trip: Trip {
-    if some_leaves.size > 0 and tracer.is_trip(trip, some_leaves, node, cost) {
-      trip.legs.last() is some(leg) and tracer.gets_by(leg, some_leaves, node, cost)
+    if some_leaves.size > 0 and tracer.is_trip(trip, some_leaves, place, cost) {
+      trip.legs.last() is some(leg) and tracer.gets_by(leg, some_leaves, place, cost)
     }
   }
 }
 
-proof fn no_legs(tracer: Tracer, node: Int, cost: Int) {
-  require tracer.leads(0, node, cost)
-  claim tracer.gets_to([], node, cost)
+proof fn no_legs(tracer: Tracer, place: Place, cost: Int) {
+  require tracer.leads(Place { node: 0 }, place, cost)
+  claim tracer.gets_to([], place, cost)
 
-  prove tracer.is_trip(Trip { legs: [] }, [], node, cost)
+  prove tracer.is_trip(Trip { legs: [] }, [], place, cost)
 }
 
-proof fn one_more_leg(tracer: Tracer, leg: Leg, some_leaves: [Int], node: Int, cost: Int) {
-  require tracer.gets_by(leg, some_leaves, node, cost)
-  claim tracer.gets_to(some_leaves, node, cost)
+proof fn one_more_leg(tracer: Tracer, leg: Leg, some_leaves: [Int], place: Place, cost: Int) {
+  require tracer.gets_by(leg, some_leaves, place, cost)
+  claim tracer.gets_to(some_leaves, place, cost)
 
-  unfold tracer.gets_to(but_last(some_leaves), leg.hop.across.from, leg.before)
+  unfold tracer.gets_to(but_last(some_leaves), leg.from(), leg.before)
   prove every trip: Trip {
-    if tracer.is_trip(trip, but_last(some_leaves), leg.hop.across.from, leg.before) {
-      tracer.gets_to(some_leaves, node, cost)
+    if tracer.is_trip(trip, but_last(some_leaves), leg.from(), leg.before) {
+      tracer.gets_to(some_leaves, place, cost)
     }
   } by {
     prove but_last(trip.legs + [leg]) == trip.legs
-    prove tracer.is_trip(Trip { legs: trip.legs + [leg] }, some_leaves, node, cost)
+    prove tracer.is_trip(Trip { legs: trip.legs + [leg] }, some_leaves, place, cost)
   }
 }
 
-// They lead from one node to the other, whatever came before.
+spec fn Tracer.reaches(self, trail: Trail, place: Place) -> Bool {
+  @gets_to(trail.leaves, place, trail.cost)
+}
+
+// They lead from one node to the other, whatever came before, and leave the returns as they were.
 spec fn Tracer.spans(self, from: Int, trail: Trail, to: Int) -> Bool {
   opaque
 
   every before: Trail {
-    if @gets_to(before.leaves, from, before.cost) {
-      @gets_to(before.leaves + trail.leaves, to, before.cost + trail.cost)
-    }
+    every place: Place { place.node != from or @goes_on(before, place, trail, to) }
   }
 }
 
-proof fn spans_nothing(tracer: Tracer, from: Int, to: Int, cost: Int) {
-  require tracer.leads(from, to, cost)
-  claim tracer.spans(from, Trail { leaves: [], cost }, to)
+spec fn Tracer.goes_on(self, before: Trail, place: Place, trail: Trail, to: Int) -> Bool {
+  not @reaches(before, place) or @reaches(before.then(trail), Place { ..place, node: to })
+}
+
+proof fn reaches_on(tracer: Tracer, before: Trail, from: Place, to: Place, cost: Int) {
+  require tracer.reaches(before, from), tracer.leads(from, to, cost)
+  claim tracer.reaches(before.plus(cost), to)
 
   moves = tracer.sketch.network.moves
-  prove every before: Trail {
-    if tracer.gets_to(before.leaves, from, before.cost) {
-      tracer.gets_to(before.leaves, to, before.cost + cost)
-    }
-  } by {
-    last_leg(tracer, before.leaves, from, before.cost)
-    if before.leaves.size > 0 {
-      prove every leg: Leg {
-        if tracer.gets_by(leg, before.leaves, from, before.cost) {
-          tracer.gets_to(before.leaves, to, before.cost + cost)
-        }
-      } by {
-        leads_on(moves, leg.hop.across.to, from, to, before.cost - leg.before - leg.hop.cost, cost)
-        one_more_leg(tracer, leg, before.leaves, to, before.cost + cost)
+  last_leg(tracer, before.leaves, from, before.cost)
+  if before.leaves.size > 0 {
+    prove every leg: Leg {
+      if tracer.gets_by(leg, before.leaves, from, before.cost) {
+        tracer.reaches(before.plus(cost), to)
       }
-    } else {
-      leads_on(moves, 0, from, to, before.cost, cost)
-      no_legs(tracer, to, before.cost + cost)
+    } by {
+      leads_on(moves, leg.to(), from, to, before.cost - leg.before - leg.hop.cost, cost)
+      one_more_leg(tracer, leg, before.leaves, to, before.cost + cost)
     }
+  } else {
+    leads_on(moves, Place { node: 0 }, from, to, before.cost, cost)
+    no_legs(tracer, to, before.cost + cost)
   }
 }
 
@@ -150,33 +149,37 @@ proof fn spans_step(tracer: Tracer, from: Int, to: Int, cost: Int) {
   claim tracer.spans(from, Trail { leaves: [], cost }, to)
 
   moves = tracer.sketch.network.moves
-  if moves.has_step(from, to, cost) {
-    leads_in_one(moves, from, to, cost)
-  } else {
-    leads_nowhere(moves, from, cost)
-  }
+  prove every before: Trail {
+    every place: Place {
+      place.node != from or tracer.goes_on(before, place, Trail { leaves: [], cost }, to)
+    }
+  } by {
+    if moves.has_step(from, to, cost) {
+      leads_in_one(moves, place, to, cost)
+    } else {
+      leads_nowhere(moves, place, cost)
+    }
 
-  spans_nothing(tracer, from, to, cost)
+    reaches_on(tracer, before, place, Place { ..place, node: to }, cost)
+  }
 }
 
 proof fn spans_leaf(tracer: Tracer, leaf: Int, hop: Hop) {
-  require tracer.sketch.may_hop(tracer.kind(leaf), hop)
-  claim tracer.spans(hop.across.from, Trail { leaves: [leaf], cost: hop.cost }, hop.across.to)
+  spec trail = Trail { leaves: [leaf], cost: hop.cost }
 
-  leads_nowhere(tracer.sketch.network.moves, hop.across.to, 0)
+  require tracer.sketch.may_hop(tracer.kind(leaf), hop)
+
+  claim tracer.spans(hop.across.from, trail, hop.across.to)
+
   prove every before: Trail {
-    if tracer.gets_to(before.leaves, hop.across.from, before.cost) {
-      tracer.gets_to(before.leaves + [leaf], hop.across.to, before.cost + hop.cost)
+    every place: Place {
+      place.node != hop.across.from or tracer.goes_on(before, place, trail, hop.across.to)
     }
   } by {
+    leg = Leg { hop, returns: place.returns, before: before.cost }
+    leads_nowhere(tracer.sketch.network.moves, leg.to(), 0)
     prove but_last(before.leaves + [leaf]) == before.leaves
-    one_more_leg(
-      tracer,
-      Leg { hop, before: before.cost },
-      before.leaves + [leaf],
-      hop.across.to,
-      before.cost + hop.cost,
-    )
+    one_more_leg(tracer, leg, before.leaves + [leaf], leg.to(), before.cost + hop.cost)
   }
 }
 
@@ -191,22 +194,18 @@ proof fn spans_both(tracer: Tracer, from: Int, first: Trail, middle: Int, second
   claim tracer.spans(from, first.then(second), to)
 
   prove every before: Trail {
-    if tracer.gets_to(before.leaves, from, before.cost) {
-      tracer.gets_to(
-        before.leaves + first.then(second).leaves,
-        to,
-        before.cost + first.then(second).cost,
-      )
+    every place: Place {
+      place.node != from or tracer.goes_on(before, place, first.then(second), to)
     }
   } by {
-    follows_on(tracer, before, from, first, middle)
-    follows_on(tracer, before.then(first), middle, second, to)
+    follows_on(tracer, before, place, first, middle)
+    follows_on(tracer, before.then(first), Place { ..place, node: middle }, second, to)
   }
 }
 
-proof fn follows_on(tracer: Tracer, before: Trail, from: Int, trail: Trail, to: Int) {
-  require tracer.gets_to(before.leaves, from, before.cost), tracer.spans(from, trail, to)
-  claim tracer.gets_to(before.leaves + trail.leaves, to, before.cost + trail.cost)
+proof fn follows_on(tracer: Tracer, before: Trail, from: Place, trail: Trail, to: Int) {
+  require tracer.reaches(before, from), tracer.spans(from.node, trail, to)
+  claim tracer.reaches(before.then(trail), Place { ..from, node: to })
 }
 
 // The trail is one leaf that's promoted to the symbol, or it spans each copy of the symbol's rules.
@@ -241,25 +240,58 @@ proof fn spans_use(tracer: Tracer, symbol: Size, trail: Trail, across: Move) {
       tracer.spans(across.from, trail.plus(across.cost), across.to)
     }
   } by {
-    spans_step(tracer, across.from, gates.entry, across.cost)
-    spans_step(tracer, gates.exit, across.to, 0)
-    spans_both(
-      tracer,
-      across.from,
-      Trail { leaves: [], cost: across.cost },
-      gates.entry,
-      trail,
-      gates.exit,
-    )
-    spans_both(
-      tracer,
-      across.from,
-      trail.plus(across.cost),
-      gates.exit,
-      Trail { leaves: [], cost: 0 },
-      across.to,
-    )
+    prove every before: Trail {
+      every place: Place {
+        place.node != across.from
+          or tracer.goes_on(before, place, trail.plus(across.cost), across.to)
+      }
+    } by {
+      (into, out) = (
+        Move { ..across, to: gates.entry, call: :neither },
+        Move { from: gates.exit, to: across.to },
+      )
+      if network.has_calls(across, gates, :neither, :neither) {
+        goes_through(tracer, before, place, into, trail, out)
+      } else {
+        goes_through(tracer, before, place, Move { ..into, call: :enters(across.to) }, trail, Move {
+          ..out,
+          call: :returns,
+        })
+      }
+    }
   }
+}
+
+proof fn goes_through(
+  tracer: Tracer,
+  before: Trail,
+  place: Place,
+  into: Move,
+  trail: Trail,
+  out: Move,
+) {
+  spec network = tracer.sketch.network
+
+  require tracer.reaches(before, place),
+    place.node == into.from,
+    tracer.spans(into.to, trail, out.from)
+  require network.has_move(into),
+    network.has_move(out),
+    not into.is_repair,
+    not out.is_repair,
+    out.cost == 0
+  require (into.call == :neither and out.call == :neither)
+    or (into.call == :enters(out.to) and out.call == :returns)
+
+  claim tracer.goes_on(before, place, trail.plus(into.cost), out.to)
+
+  entry = place.after(into) else place
+  (exit, end) = (Place { ..entry, node: out.from }, Place { ..place, node: out.to })
+  leads_by(network.moves, place, into, entry, into.cost)
+  reaches_on(tracer, before, place, entry, into.cost)
+  follows_on(tracer, before.plus(into.cost), entry, trail, out.from)
+  leads_by(network.moves, exit, out, end, 0)
+  reaches_on(tracer, before.plus(into.cost).then(trail), exit, end, 0)
 }
 
 spec fn Tracer.has_tree(self, rules: [Rule], tree: [Node]) -> Bool {
@@ -405,16 +437,16 @@ pub proof fn tree_gets_through(tracer: Tracer, start: Str, rules: [Rule], tree: 
 
   claim tracer.gets_to(
     leaves(tree, root),
-    sketch.network.last,
+    Place { node: sketch.network.last },
     rule_costs(rules, tree, root) - sketch.shares.root,
   )
 
   trail = tracer.trail_of(rules, tree, root)
   node_is_phrase(tracer, rules, tree, root)
   spans_use(tracer, sketch.number(start), trail, Move { from: 0, to: sketch.network.last })
-  leads_nowhere(sketch.network.moves, 0, 0)
-  no_legs(tracer, 0, 0)
-  follows_on(tracer, Trail { leaves: [], cost: 0 }, 0, trail, sketch.network.last)
+  leads_nowhere(sketch.network.moves, Place { node: 0 }, 0)
+  no_legs(tracer, Place { node: 0 }, 0)
+  follows_on(tracer, Trail { leaves: [], cost: 0 }, Place { node: 0 }, trail, sketch.network.last)
 }
 
 // `prices` has the price of skipping each token.
@@ -428,11 +460,11 @@ pub spec fn Estimate.crosses(self, before: Floors, at: Int, after: Floors) -> Bo
   every spot, floor in before {
     (every hop: Hop {
       if @sketch.may_hop(token.kind, hop) and hop.across.from == spot.node {
-        has_floor(after, Spot { ..spot, node: hop.across.to }, floor + token.cost + hop.cost)
+        covers(after, Spot { ..spot, node: hop.across.to }, floor + token.cost + hop.cost)
       }
     })
       and if @prices.get(at) is some(some(price)) {
-        has_floor(after, Spot { ..spot, is_repaired: true }, floor + token.cost + price)
+        covers(after, Spot { node: spot.node, is_repaired: true }, floor + token.cost + price)
       } else {
         true
       }
@@ -453,7 +485,7 @@ spec fn Estimate.are_stages(self, stages: Stages, path: [Int], floors: Floors) -
 }
 
 pub spec fn Estimate.starts(self, floors: Floors) -> Bool {
-  has_floor(floors, Spot { node: 0 }, @sketch.shares.root)
+  covers(floors, Spot { node: 0 }, @sketch.shares.root)
 }
 
 // Once they're spread, these are floors for the end of the path.
@@ -548,13 +580,78 @@ spec fn Patch.is_right(self, lattice: Lattice, tokens: [Token]) -> Bool {
   gives(lattice, tokens, @path, @repairs, @leaves, @may_end_in_skip)
 }
 
-pub spec fn Estimate.allows_for(self, floors: Floors, patch: Patch, node: Int, cost: Int) -> Bool {
-  paid = token_costs(@lattice.tokens, patch.path) + patch.repairs.sum(repair => repair.price)
-  has_floor(
+spec fn Patch.state(self, place: Place) -> State { State { place, is_repaired: @repairs.size > 0 } }
+
+spec fn Estimate.paid(self, patch: Patch) -> Int {
+  @sketch.shares.root
+    + token_costs(@lattice.tokens, patch.path)
+    + patch.repairs.sum(repair => repair.price)
+}
+
+pub spec fn Estimate.allows_for(
+  self,
+  floors: Floors,
+  patch: Patch,
+  place: Place,
+  cost: Int,
+) -> Bool {
+  has_floor(floors, patch.state(place), @paid(patch) + cost)
+}
+
+proof fn ends_leg(
+  estimate: Estimate,
+  tracer: Tracer,
+  floors: Floors,
+  patch: Patch,
+  leg: Leg,
+  place: Place,
+  cost: Int,
+) {
+  spec so_far = leg.before + leg.hop.cost
+
+  require identical(tracer.sketch, estimate.sketch), estimate.is_spread(floors)
+  require estimate.allows_for(floors, patch, leg.to(), so_far),
+    tracer.leads(leg.to(), place, cost - so_far)
+
+  claim estimate.allows_for(floors, patch, place, cost)
+
+  follows_lead(
     floors,
-    Spot { node, is_repaired: patch.repairs.size > 0 },
-    @sketch.shares.root + paid + cost,
+    estimate.sketch.network.moves,
+    patch.state(leg.to()),
+    estimate.paid(patch) + so_far,
+    place,
+    cost - so_far,
   )
+}
+
+proof fn supply_takes_leg(
+  estimate: Estimate,
+  prices: Prices,
+  floors: Floors,
+  state: State,
+  before: Int,
+  leg: Leg,
+  kind: Str,
+  price: Int,
+) {
+  spec sketch = estimate.sketch
+  spec after = State { place: leg.to(), is_repaired: true }
+
+  require estimate.is_spread(floors), has_floor(floors, state, before), state.place == leg.from()
+  require sketch.has_supplies(prices.supplies),
+    is_lowest(prices.supplies, kind, price),
+    sketch.may_hop(kind, leg.hop)
+
+  claim has_floor(floors, after, before + price + leg.hop.cost)
+
+  prove every move: Move {
+    if sketch.network.has_move(move) and leg.hop.is_made_by(move, price, true) {
+      has_floor(floors, after, before + price + leg.hop.cost)
+    }
+  } by {
+    takes_move(floors, sketch.network.moves, state, before, move)
+  }
 }
 
 // `cheapest` is the path with the cheapest copy of each of its guesses.
@@ -565,7 +662,7 @@ pub proof fn repairs_pay_floor(
   cheapest: [Int],
   patch: Patch,
   floors: Floors,
-  node: Int,
+  place: Place,
   cost: Int,
 ) {
   spec lattice = estimate.lattice
@@ -583,16 +680,16 @@ pub proof fn repairs_pay_floor(
     every repair in patch.repairs { is_priced(prices, lattice, repair) }
   require estimate.arrives(cheapest, floors),
     estimate.is_spread(floors),
-    tracer.gets_to(patch.leaves, node, cost)
+    tracer.gets_to(patch.leaves, place, cost)
 
-  claim estimate.allows_for(floors, patch, node, cost)
+  claim estimate.allows_for(floors, patch, place, cost)
 
   decreases patch.path.size + patch.repairs.size
 
   (shorter, earlier, fewer) =
     (but_last(patch.path), but_last(patch.repairs), but_last(patch.leaves))
   last = cheapest.last() else -1
-  last_leg(tracer, patch.leaves, node, cost)
+  last_leg(tracer, patch.leaves, place, cost)
   last_token(estimate, cheapest, floors)
   unkept = Patch { path: shorter, repairs: patch.repairs, leaves: fewer }
   if patch.path.last() is some(token)
@@ -601,8 +698,8 @@ pub proof fn repairs_pay_floor(
     prove every before: Floors {
       every leg: Leg {
         if estimate.arrives_from(before, cheapest, floors)
-            and tracer.gets_by(leg, patch.leaves, node, cost) {
-          estimate.allows_for(floors, patch, node, cost)
+            and tracer.gets_by(leg, patch.leaves, place, cost) {
+          estimate.allows_for(floors, patch, place, cost)
         }
       }
     } by {
@@ -613,14 +710,21 @@ pub proof fn repairs_pay_floor(
         but_last(cheapest),
         unkept,
         before,
-        leg.hop.across.from,
+        leg.from(),
         leg.before,
       )
       unfold estimate.crosses(before, last, floors)
-      prove estimate.allows_for(floors, patch, leg.hop.across.to, leg.before + leg.hop.cost)
+      ends_leg(estimate, tracer, floors, patch, leg, place, cost)
     }
 
     return
+  }
+
+  if patch.repairs.size == 0 {
+    first = State { place: Place { node: 0 } }
+    follows_lead(
+      floors, estimate.sketch.network.moves, first, estimate.sketch.shares.root, place, cost,
+    )
   }
 
   repair = patch.repairs.last() else return
@@ -629,10 +733,19 @@ pub proof fn repairs_pay_floor(
     prove estimate.prices.get(last) is some(some(price)) and price == repair.price
     prove every before: Floors {
       if estimate.arrives_from(before, cheapest, floors) {
-        estimate.allows_for(floors, patch, node, cost)
+        estimate.allows_for(floors, patch, place, cost)
       }
     } by {
-      repairs_pay_floor(estimate, prices, tracer, but_last(cheapest), unskipped, before, node, cost)
+      repairs_pay_floor(
+        estimate,
+        prices,
+        tracer,
+        but_last(cheapest),
+        unskipped,
+        before,
+        place,
+        cost,
+      )
       unfold estimate.crosses(before, last, floors)
     }
 
@@ -641,17 +754,31 @@ pub proof fn repairs_pay_floor(
 
   unsupplied = Patch { path: patch.path, repairs: earlier, leaves: fewer, may_end_in_skip: false }
   prove every leg: Leg {
-    if tracer.gets_by(leg, patch.leaves, node, cost) {
-      estimate.allows_for(floors, patch, node, cost)
+    if tracer.gets_by(leg, patch.leaves, place, cost) {
+      estimate.allows_for(floors, patch, place, cost)
     }
   } by {
     repairs_pay_floor(
-      estimate, prices, tracer, cheapest, unsupplied, floors, leg.hop.across.from, leg.before,
+      estimate,
+      prices,
+      tracer,
+      cheapest,
+      unsupplied,
+      floors,
+      leg.from(),
+      leg.before,
     )
-    prove any move: Move {
-      estimate.sketch.network.has_move(move) and leg.hop.is_made_by(move, repair.price, true)
-    }
-
-    prove estimate.allows_for(floors, patch, leg.hop.across.to, leg.before + leg.hop.cost)
+    prove estimate.paid(patch) == estimate.paid(unsupplied) + repair.price
+    supply_takes_leg(
+      estimate,
+      prices,
+      floors,
+      unsupplied.state(leg.from()),
+      estimate.paid(unsupplied) + leg.before,
+      leg,
+      tracer.kind(patch.leaves[fewer.size]),
+      repair.price,
+    )
+    ends_leg(estimate, tracer, floors, patch, leg, place, cost)
   }
 }

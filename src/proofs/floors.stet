@@ -83,7 +83,7 @@ pub spec fn costs_at_least(estimate: Estimate, path: [Int], cost: Int) -> Bool {
       and estimate.is_spread(floors)
       and not has_floor(
         floors,
-        Spot { node: estimate.sketch.network.last, is_repaired: true },
+        State { place: Place { node: estimate.sketch.network.last }, is_repaired: true },
         cost - 1,
       )
   }
@@ -137,8 +137,19 @@ proof fn last_turn_is_settled(
   prove but_last(walk.path) + [token] == walk.path
 }
 
-spec fn has_taken(floors: Floors, move: Move, cost: Int, onward: Floors) -> Bool {
-  every spot, floor in floors {
-    spot.node != move.from or has_floor(onward, spot.after(move), floor + cost + move.cost)
-  }
+spec fn has_crossed(
+  onward: Floors,
+  spot: Spot,
+  cost: Int,
+  moves: [Move],
+  skip_price: Int?,
+) -> Bool {
+  (every move in moves {
+    move.from != spot.node or covers(onward, Spot { ..spot, node: move.to }, cost + move.cost)
+  })
+    and if skip_price is some(price) {
+      covers(onward, Spot { node: spot.node, is_repaired: true }, cost + price)
+    } else {
+      true
+    }
 }

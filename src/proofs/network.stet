@@ -23,8 +23,13 @@ pub spec fn Network.has_use(self, symbol: Int, across: Move) -> Bool {
 }
 
 pub spec fn Network.has_links(self, across: Move, gates: Gates) -> Bool {
-  @has_move(Move { ..across, to: gates.entry })
-    and @has_move(Move { from: gates.exit, to: across.to })
+  @has_calls(across, gates, :neither, :neither)
+    or @has_calls(across, gates, :enters(across.to), :returns)
+}
+
+pub spec fn Network.has_calls(self, across: Move, gates: Gates, into: Call, out: Call) -> Bool {
+  @has_move(Move { ..across, to: gates.entry, call: into })
+    and @has_move(Move { from: gates.exit, to: across.to, call: out })
 }
 
 pub spec data Chain { moves: List<Move> }

@@ -7,8 +7,11 @@ pub spec data Hop { symbol: Size, across: Move, cost: Int }
 
 pub spec fn Sketch.number(self, name: Str) -> Size { @symbols.get(name) else 0 }
 
+spec fn Sketch.place(self, name: Str) -> Place { Place { node: @number(name) } }
+
 pub spec fn Sketch.promotes(self, kind: Str, symbol: Size, cost: Int) -> Bool {
-  @shares.by_symbol.has(kind) and @promotions.lead(@number(kind), symbol, cost - @shares.of(kind))
+  @shares.by_symbol.has(kind)
+    and @promotions.lead(@place(kind), Place { node: symbol }, cost - @shares.of(kind))
 }
 
 pub spec fn Sketch.may_hop(self, kind: Str, hop: Hop) -> Bool {
@@ -22,6 +25,7 @@ pub spec fn Hop.is_made_by(self, move: Move, price: Int, is_repair: Bool) -> Boo
     and move.to == @across.to
     and move.cost <= @cost + price
     and move.is_repair == is_repair
+    and move.call is :neither
 }
 
 pub spec fn Sketch.are_crossings(self, crossings: [Move], kind: Str, price: Int) -> Bool {
@@ -51,7 +55,7 @@ pub spec fn Sketch.has_rule(self, rule: Rule) -> Bool {
   opaque
 
   (head, body, cost) = (@number(rule.head), @numbers(rule.body), @shares.left_of(rule))
-  (body.size != 1 or @promotions.lead(@number(rule.body[0]), head, cost))
+  (body.size != 1 or @promotions.lead(@place(rule.body[0]), @place(rule.head), cost))
     and ((body.size == 1 and not @network.heads.has(body[0]))
       or @network.has_rule(head, body, cost))
 }
@@ -76,9 +80,9 @@ pub proof fn promotes_further(sketch: Sketch, kind: Str, rule: Rule, cost: Int) 
 
   leads_on(
     sketch.promotions,
-    sketch.number(kind),
-    sketch.number(rule.body[0]),
-    sketch.number(rule.head),
+    sketch.place(kind),
+    sketch.place(rule.body[0]),
+    sketch.place(rule.head),
     cost - sketch.shares.of(kind),
     sketch.shares.left_of(rule),
   )
@@ -92,7 +96,8 @@ spec fn Sketch.has_uses(self, crossings: [Move], symbol: Int, extra: Int) -> Boo
   every across: Move {
     if @network.uses.has(symbol, across) {
       any move in crossings {
-        Move { ..move, cost: across.cost } == across and move.cost == across.cost + extra
+        Move { from: across.from, to: across.to, cost: move.cost } == move
+          and move.cost == across.cost + extra
       }
     }
   }
