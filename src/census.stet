@@ -15,7 +15,8 @@ pub fn has_more_paths(columns: Columns, limit: Size) -> Bool {
   spec var all =
     range_list(0, counts.size).map(column => Census { paths: if column == 0 { [[]] } else { [] } })
   for at, edge in columns.edges {
-    invariant all.size == counts.size == columns.arriving.size and has_followed(columns, all, at)
+    // The edges are in order, so a column's count is final before any edge leaves it.
+    invariant has_followed(columns, all, at)
     invariant every column, count in counts { count == min(all[column].paths.size, limit + 1) }
 
     counts[edge.to] = min(counts[edge.to] + counts[edge.from], limit + 1)
@@ -35,7 +36,6 @@ pub fn has_more_paths(columns: Columns, limit: Size) -> Bool {
     has_walk(columns, all, walk)
   }
 
-  prove all[all.size - 1].is_whole(columns)
   counts[counts.size - 1] > limit
 }
 
@@ -61,8 +61,6 @@ proof fn has_walk(columns: Columns, all: [Census], walk: Walk) {
   claim all.get(walk.to) is some(census) and census.paths.has(walk.path)
   decreases walk.path.size
 
-  token = walk.path.last() else return
-  prove but_last(walk.path) + [token] == walk.path
   prove every edge in columns.edges {
     if is_walk(columns, Walk { path: but_last(walk.path), to: edge.from }) {
       all[edge.from].paths.has(but_last(walk.path))

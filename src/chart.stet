@@ -337,12 +337,7 @@ fn Chart.thin_all(edit self, context: Context) {
   proved require context.is_for(@tables) and @expects_rights()
   claim follows(@ranking, old @ranking) and @waits().is_thinner((old self).waits(), @expected.size)
 
-  for at in 0..@needed.size {
-    invariant follows(@ranking, old @ranking)
-      and @waits().is_thinner((old self).waits(), @expected.size)
-
-    @thin(context, @needed[at])
-  }
+  for at in 0..@needed.size { @thin(context, @needed[at]) }
 }
 
 // Thins the pairs that need a symbol at the current column, if enough have built up.
@@ -423,11 +418,6 @@ fn Chart.use_span(edit self, origin: Int, span: Span, lookahead: Lookahead) {
   }
 
   for symbol, shortlist in span {
-    invariant keeps_waiting(old self, self)
-    invariant every each, matches in span {
-      _rest.has(each) or has_completed(old self, @open, each, origin, matches, lookahead)
-    }
-
     invariant every each, matches in span {
       _rest.has(each) or @has_begun(@tables.pairs_of(each), each, origin, matches, lookahead)
     }
@@ -621,7 +611,6 @@ pub fn apply_lift(
 
   var has_changed = false
   for at, child in children {
-    invariant adds_only_lifts(old shortlist, shortlist, children, lift.cost)
     invariant every done in 0..at {
       accounts_for(shortlist, ranking.capacity, lifted(way_of(children[done]), lift.cost))
     }

@@ -4,9 +4,9 @@
 import ./moves { Floors, Move, Place, Spot, State, covers, has_floor, is_under, lower, spread }
 import ./prices { Price }
 import ./promises { Walk, is_unbroken }
-import ./proofs/estimates { Estimate, arrives_at_once, arrives_later, arrives_lower }
+import ./proofs/estimates { Estimate, arrives_at_once, arrives_lower }
 import ./proofs/routes { is_walk }
-import ./repair_promises { but_last, end_of_path }
+import ./repair_promises { end_of_path }
 import ./repairs { RepairedReading }
 import ./sketch { Sketch }
 import ./tokens { Columns, Lattice }
@@ -43,8 +43,6 @@ pub fn rules_out_repairs(
   if readings.is_empty() { return true }
   var crossings = Map<Text, List<Move>>()
   for token in lattice.tokens {
-    invariant every kind, moves in crossings { sketch.are_crossings(moves, kind, 0) }
-
     if crossings.has(token.kind) { continue }
     crossings[token.kind] = sketch.crossings_of([Price(token.kind, 0)])
   }
@@ -171,7 +169,6 @@ fn Estimator.follow_others(
 
   var floors = Floors()
   for column in 0..@columns.arriving.size {
-    invariant others.size == @columns.arriving.size
     invariant if column == 0 {
       @settles(readings, others, [], 0)
     } else {
@@ -205,7 +202,6 @@ fn Estimator.follow_others(
 
     edges = @columns.leaving(column)
     for place, edge in edges {
-      invariant @keeps(before, others, column + 1)
       invariant every done in edges[..place] {
         every tokens: Tokens {
           if @estimate().arrives(tokens.path, floors) {
@@ -240,7 +236,6 @@ fn Estimator.cross(self, floors: Floors, at: Int, edit onward: Floors) {
   token = @lattice.tokens[at]
   moves = @crossings[token.kind]
   for spot, floor in floors {
-    invariant is_under(onward, old onward)
     invariant every done, least in floors {
       _rest.has(done)
         or has_crossed(onward, done, least + token.cost, moves, @skip_prices.get(at) else none)

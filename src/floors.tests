@@ -4,7 +4,7 @@ import random
 import ../tests/long_model { best_readings }
 import ../tests/model { has_negative_loop, lattice_of_size, paths_from, random_rules }
 import ../tests/repair_model { random_prices, skip_price }
-import ../uncertain { Grammar, Repairer }
+import ../uncertain { Grammar }
 import ./prices { PriceList }
 import ./repairs { unrepaired }
 import ./shares { Shares }

@@ -54,7 +54,7 @@ pub fn spread(edit floors: Floors, moves: Moves, depth: Size = 0) {
 
   var due = floors.keys(), next = 0
   while next < due.size {
-    invariant is_under(floors, old floors) and 0 <= next <= due.size
+    // Only a spot that's due can have a move that lowers a floor.
     invariant every each: Spot { due[next..].has(each) or has_left(floors, moves, each) }
 
     spot = copy due[next]
@@ -62,7 +62,6 @@ pub fn spread(edit floors: Floors, moves: Moves, depth: Size = 0) {
     floor = floors[spot]
     onward = moves.under(spot.node)
     for at, move in onward {
-      invariant is_under(floors, old floors) and next <= due.size
       invariant every each: Spot {
         each == spot or due[next..].has(each) or has_left(floors, moves, each)
       }
@@ -174,13 +173,6 @@ spec fn has_moved(floors: Floors, spot: Spot, move: Move, cost: Int) -> Bool {
   }
 }
 
-pub proof fn takes_move(floors: Floors, moves: Moves, state: State, cost: Int, move: Move) {
-  require is_spread(floors, moves),
-    has_floor(floors, state, cost),
-    moves.has(state.place.node, move)
-  claim if state.after(move) is some(next) { has_floor(floors, next, cost + move.cost) }
-}
-
 // A plain move leads from one node to the other, at this cost or less.
 pub spec fn Moves.has_step(self, from: Int, to: Int, cost: Int) -> Bool {
   any move: Move {
@@ -224,8 +216,6 @@ pub proof fn follows_lead(
     has_floor(floors, state, before),
     moves.lead(state.place, to, cost)
   claim has_floor(floors, State { ..state, place: to }, before + cost)
-
-  prove has_floor(floors, state, Amount { cost: before }.cost)
 }
 
 pub proof fn leads_nowhere(moves: Moves, place: Place, cost: Int) {
@@ -236,62 +226,9 @@ pub proof fn leads_nowhere(moves: Moves, place: Place, cost: Int) {
 pub proof fn leads_by(moves: Moves, from: Place, move: Move, to: Place, cost: Int) {
   require moves.has(from.node, move), from.after(move) == to, move.cost <= cost, not move.is_repair
   claim moves.lead(from, to, cost)
-
-  prove every floors: Floors {
-    every state: State {
-      every before: Amount {
-        if is_spread(floors, moves)
-            and state.place == from
-            and has_floor(floors, state, before.cost) {
-          has_floor(floors, State { ..state, place: to }, before.cost + cost)
-        }
-      }
-    }
-  } by {
-    takes_move(floors, moves, state, before.cost, move)
-  }
 }
 
 pub proof fn leads_in_one(moves: Moves, from: Place, to: Int, cost: Int) {
   require moves.has_step(from.node, to, cost)
   claim moves.lead(from, Place { ..from, node: to }, cost)
-
-  prove every move: Move {
-    if moves.has(from.node, move)
-        and move.to == to
-        and move.cost <= cost
-        and not move.is_repair
-        and move.call is :neither {
-      moves.lead(from, Place { ..from, node: to }, cost)
-    }
-  } by {
-    leads_by(moves, from, move, Place { ..from, node: to }, cost)
-  }
-}
-
-pub proof fn leads_on(
-  moves: Moves,
-  from: Place,
-  middle: Place,
-  to: Place,
-  first: Int,
-  second: Int,
-) {
-  require moves.lead(from, middle, first), moves.lead(middle, to, second)
-  claim moves.lead(from, to, first + second)
-
-  prove every floors: Floors {
-    every state: State {
-      every before: Amount {
-        if is_spread(floors, moves)
-            and state.place == from
-            and has_floor(floors, state, before.cost) {
-          has_floor(floors, State { ..state, place: to }, before.cost + first + second)
-        }
-      }
-    }
-  } by {
-    follows_lead(floors, moves, state, before.cost, middle, first)
-    follows_lead(floors, moves, State { ..state, place: middle }, before.cost + first, to, second)
-  }
 }

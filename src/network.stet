@@ -79,7 +79,6 @@ fn lay_out(start: Int, lines: Map<Int, List<Line>>, cycles: Cycles, most: Int) -
     spec before = network
     (own, gates) = (copy network.gates.key_at(next), copy network.gates.value_at(next))
     for at, line in lines[own.head] {
-      invariant network.extends(before)
       invariant every done in lines[own.head][..at] {
         network.has_line(gates, done.body, done.cost)
       }
@@ -161,7 +160,6 @@ fn Network.add_use(edit self, used: Replica, across: Move, is_call: Bool = false
   Gates { entry, exit } = @gates[used]
   @add_move(Move { ..across, to: entry, call: if is_call { :enters(across.to) } else { :neither } })
   @add_move(Move { from: exit, to: across.to, call: if is_call { :returns } else { :neither } })
-  prove @has_gates(used.head, Gates { entry, exit })
 }
 
 pub fn Network.add_move(edit self, move: Move) {

@@ -2,8 +2,8 @@
 // allows every tree that the grammar does, and charges none of them more.
 
 import ./moves {
-  Floors, Move, Moves, Place, Spot, State, covers, follows_lead, takes_move, has_floor, is_under,
-  leads_in_one, leads_nowhere, leads_on, lower, spread,
+  Floors, Move, Moves, Place, Spot, State, covers, follows_lead, has_floor, leads_in_one,
+  leads_nowhere, lower, spread,
 }
 import ./network { Line, Network, keeps_lines, network_of, single_has_rule }
 import ./prices { Price, PriceList }
@@ -119,9 +119,7 @@ fn promotions_of(lines: [Line]) -> Moves {
   claim every line in lines { is_promoted(result, line) }
 
   var promotions = Moves()
-  for at, line in lines {
-    invariant every done in lines[..at] { is_promoted(promotions, done) }
-
+  for line in lines {
     [from] = line.body else continue
     promotions.add(from, Move { from, to: line.head, cost: line.cost })
   }

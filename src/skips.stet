@@ -5,9 +5,9 @@
 import ./chart { apply_lift, combine }
 import ./derivations { Derivation }
 import ./proofs/enough { joined, lifted }
-import ./proofs/pieces { Scene, last_edge, without }
+import ./proofs/pieces { Scene, last_edge }
 import ./shortlist { Match, Ranking, Way, accounts_for, follows, loses_nothing }
-import ./spans { Item, OpenSpans, are_valid_spans, span_holds }
+import ./spans { Item, OpenSpans, are_valid_spans }
 import ./tables { Lift, Tables }
 import ./tokens { Columns, Token }
 

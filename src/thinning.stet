@@ -13,12 +13,12 @@ import ./derivations { DerivationId, Derivations }
 import ./proofs/chains {
   Goal, Half, Thread, Waits, meets_all_outside, meets_any_outside, meets_enough, opens, wrapped,
 }
-import ./proofs/enough { joined, lifted, way_of }
-import ./shortlist { Match, Ranking, Way, accounts_for, follows, has_dummy, has_way }
+import ./proofs/enough { joined, way_of }
+import ./shortlist { Match, Ranking, Way, accounts_for, follows, has_dummy }
 import ./spans { Item, OpenSpans, Span, are_valid_spans, is_valid_span }
 import ./stacks { Stacks }
 import ./tables { Lift, Pair, Tables }
-import ./waiting { Waiting, WaitingPairs, is_filed, is_waiting, stands_in }
+import ./waiting { Waiting, WaitingPairs, is_filed, stands_in }
 
 part proofs/thinning
 
@@ -58,8 +58,6 @@ pub fn thinned(edit ranking: Ranking, past: Past, rivals: [Waiting]) -> List<Wai
   // Where phrases nest, the stacks may be countless. So this stops at about the work that the chart
   // has put into the rivals, as they built up one by one.
   while sweep.threads.spans.size > 1 and sweep.work < rivals.size * (16 + rivals.size / 2) {
-    invariant follows(ranking, old ranking) and sweep.is_valid(ranking) and sweep.stands_for(rivals)
-
     sweep.step(edit ranking)
   }
 
@@ -142,11 +140,7 @@ fn Sweep.begin(edit self, edit ranking: Ranking, rivals: [Waiting]) {
   proved require @is_valid(ranking) and @threads.spans.is_empty()
   claim @follows(ranking, old self, old ranking) and @stands_for(rivals)
 
-  for at, rival in rivals {
-    invariant @follows(ranking, old self, old ranking) and @stands_for(rivals[..at])
-
-    @add_rival(edit ranking, rival)
-  }
+  for rival in rivals { @add_rival(edit ranking, rival) }
 }
 
 fn Sweep.add_rival(edit self, edit ranking: Ranking, rival: Waiting) {
@@ -214,7 +208,6 @@ fn Sweep.lengthen(edit self, edit ranking: Ranking, origin: Int, stack: Size, sh
   spec pairs = @stacks.pairs(stack)
   around = @past.pairs_around(edit @first_heads, origin, @stacks.outermost(stack).head)
   for at, outer in around {
-    invariant @follows(ranking, old self, old ranking)
     invariant every goal: Goal {
       if @past.waits.allows(goal) {
         @meets(goal)
@@ -276,7 +269,6 @@ fn Past.pairs_around(
 
   var around = List<Waiting>()
   for at, right in rights {
-    invariant every each in around { @has_at(column, each) }
     invariant every done in rights[..at] {
       not opens(@waits.tables, done, head)
         or every each in @waiting[(column, done)] { around.has(each) }

@@ -59,19 +59,6 @@ pub spec fn wrapped(pairs: [Pair], pair: Pair) -> [Pair] {
   if pairs.last() == pair and pair.ends_with_head() { pairs } else { pairs + [pair] }
 }
 
-pub proof fn one_more_half(waits: Waits, chain: Chain, half: Half) {
-  spec longer = chain.with_half(half)
-  claim longer.stack() == wrapped(chain.stack(), half.pair)
-  claim longer.way() == joined(chain.way(), half.left.way, half.pair.cost)
-  claim if half.left.origin < half.column
-      and waits.has(half)
-      and waits.is_chain(chain, half.left.origin) {
-    waits.is_chain(longer, half.column)
-  }
-
-  prove longer.shorter() == chain
-}
-
 // They have the same pairs at the columns before `end`.
 pub spec fn Waits.agrees_with(self, other: Waits, end: Int) -> Bool {
   identical(@tables, other.tables) and @capacity == other.capacity and every half: Half {
@@ -180,18 +167,8 @@ pub proof fn meets_enough(waits: Waits, goal: Goal, shortlist: [Match], thread: 
       waits.is_met(goal, joined(chain.way(), thread.way, 0))
     }
   } by {
-    prove every held in shortlist { waits.is_met(goal, joined(chain.way(), way_of(held), 0)) } by {
-      unfold waits.meets(goal, Thread { ..thread, way: way_of(held) })
-    }
-
     enough_between(goal.roots, waits.capacity, chain.way(), shortlist, thread.way, goal.rest)
   }
-}
-
-proof fn stacks_alike(outer: [Pair], pair: Pair, inner: [Pair]) {
-  claim stacked(outer, wrapped(inner, pair)) == stacked(wrapped(outer, pair), inner)
-
-  prove (inner + [pair])[..inner.size] == inner
 }
 
 // A thread that meets a goal still does inside any pair that waits for it.
@@ -202,14 +179,11 @@ pub proof fn meets_any_outside(waits: Waits, goal: Goal, thread: Thread, half: H
   claim waits.meets(goal, thread.inside(half))
 
   longer = thread.inside(half)
-  unfold waits.meets(goal, thread)
   prove every chain: Chain {
     if waits.is_chain(chain, longer.origin) and stacked(chain.stack(), longer.pairs) == goal.stack {
       waits.is_met(goal, joined(chain.way(), longer.way, 0))
     }
   } by {
-    one_more_half(waits, chain, half)
-    stacks_alike(chain.stack(), half.pair, thread.pairs)
     prove joined(chain.way(), longer.way, 0) == joined(chain.with_half(half).way(), thread.way, 0)
   }
 }
@@ -222,7 +196,6 @@ proof fn outer_is_nested(tables: Tables, outer: [Pair], inner: [Pair]) {
 
   pair = inner.last() else return
   outer_is_nested(tables, wrapped(outer, pair), inner[..inner.size - 1])
-  prove (outer + [pair])[..outer.size] == outer
 }
 
 // The half waits where the thread starts, for a symbol that can begin with it.
@@ -252,9 +225,6 @@ pub proof fn meets_all_outside(waits: Waits, goal: Goal, thread: Thread) {
   } by {
     half = chain.halves[chain.halves.size - 1]
     outer_is_nested(waits.tables, chain.stack(), thread.pairs)
-    stacks_alike(chain.shorter().stack(), half.pair, thread.pairs)
-    prove waits.is_around(half, thread)
-    unfold waits.meets(goal, thread.inside(half))
     prove joined(chain.way(), thread.way, 0)
       == joined(chain.shorter().way(), thread.inside(half).way, 0)
   }
@@ -312,17 +282,11 @@ pub proof fn still_covers(waits: Waits, earlier: Waits, end: Int, half: Half) {
   } by {
     meets_alike(waits, earlier, end, goal, thread)
   }
-
-  prove every goal: Goal {
-    if waits.all_meet(goal, half.column) { earlier.all_meet(goal, half.column) }
-  }
 }
 
 pub proof fn stays_nested(tables: Tables, stack: [Pair], pair: Pair) {
   require is_nested(tables, stack), opens(tables, needed_by(tables, stack), pair.head)
   claim is_nested(tables, wrapped(stack, pair))
-
-  prove (stack + [pair])[..stack.size] == stack
 }
 
 // If all the chains to a column meet a goal, so would one that ended with a half that they cover.
@@ -338,7 +302,6 @@ pub proof fn covered_meets(waits: Waits, goal: Goal, chain: Chain, half: Half) {
   claim waits.is_met(goal, joined(chain.way(), half.left.way, half.pair.cost))
 
   bare = Thread { origin: half.column, pairs: [], way: Way { cost: 0, edges: [] } }
-  prove waits.meets(goal, bare)
   prove every other: Half {
     if other.left.origin < other.column == half.column and waits.has(other) {
       waits.meets(goal, other.thread())
@@ -346,8 +309,4 @@ pub proof fn covered_meets(waits: Waits, goal: Goal, chain: Chain, half: Half) {
   } by {
     meets_any_outside(waits, goal, bare, other)
   }
-
-  prove waits.all_meet(goal, half.column)
-  prove waits.meets(goal, half.thread())
-  prove stacked(chain.stack(), [half.pair]) == goal.stack
 }

@@ -232,12 +232,6 @@ proof fn thins_one(past: Past, waits: Waits, column: Int, symbol: Size) {
 
   claim waits.is_thinner(past.waits, column)
 
-  prove every half: Half {
-    if waits.has(half) or half.column != column or half.pair.right != symbol {
-      waits.has(half) == past.waits.has(half)
-    }
-  }
-
   prove every goal: Goal {
     if waits.allows(goal) and waits.all_meet(goal, column) { past.waits.all_meet(goal, column) }
   } by {

@@ -187,10 +187,7 @@ pub proof fn floors_leave_nothing_out(
   claim are_best(start, rules, prices, lattice, readings)
 
   if readings.size == 0 { return }
-  sketch = estimate.sketch
-  unfold sketch.is_for(start, rules, list.supplies)
   unfold have_floors(estimate, columns, readings)
-  prove sketch.has_supplies(prices.supplies)
   prove every rival: Mending {
     if is_allowed(start, rules, prices, lattice, rival) and rival.repairs.size > 0 {
       answers(rules, lattice, readings, rival)
@@ -245,7 +242,6 @@ proof fn rival_pays_floor(
   patch = Patch { path: rival.path, repairs: rival.repairs, leaves: rival.mended.path }
   cost = rule_costs(rules, tree, tree.size - 1) - sketch.shares.root
   tree_gets_through(tracer, start, rules, tree)
-  unfold costs_at_least(estimate, cheapest, floor)
   prove every floors: Floors {
     if estimate.arrives(cheapest, floors) and estimate.is_spread(floors) {
       estimate.allows_for(floors, patch, Place { node: sketch.network.last }, cost)

@@ -3,8 +3,8 @@
 // supply.
 
 import ../moves {
-  Floors, Move, Place, Spot, State, covers, follows_lead, leads_by, takes_move, has_floor,
-  is_spread, is_under, leads_in_one, leads_nowhere, leads_on,
+  Floors, Move, Place, Spot, State, covers, follows_lead, leads_by, has_floor, is_spread, is_under,
+  leads_in_one,
 }
 import ../network { Chain, Gates }
 import ../prices { Prices }
@@ -75,13 +75,6 @@ proof fn last_leg(tracer: Tracer, some_leaves: [Int], place: Place, cost: Int) {
   } else {
     any leg: Leg { tracer.gets_by(leg, some_leaves, place, cost) }
   }
-
-  unfold tracer.gets_to(some_leaves, place, cost)
-  prove every trip: Trip {
-    if some_leaves.size > 0 and tracer.is_trip(trip, some_leaves, place, cost) {
-      trip.legs.last() is some(leg) and tracer.gets_by(leg, some_leaves, place, cost)
-    }
-  }
 }
 
 proof fn no_legs(tracer: Tracer, place: Place, cost: Int) {
@@ -95,13 +88,11 @@ proof fn one_more_leg(tracer: Tracer, leg: Leg, some_leaves: [Int], place: Place
   require tracer.gets_by(leg, some_leaves, place, cost)
   claim tracer.gets_to(some_leaves, place, cost)
 
-  unfold tracer.gets_to(but_last(some_leaves), leg.from(), leg.before)
   prove every trip: Trip {
     if tracer.is_trip(trip, but_last(some_leaves), leg.from(), leg.before) {
       tracer.gets_to(some_leaves, place, cost)
     }
   } by {
-    prove but_last(trip.legs + [leg]) == trip.legs
     prove tracer.is_trip(Trip { legs: trip.legs + [leg] }, some_leaves, place, cost)
   }
 }
@@ -126,22 +117,6 @@ spec fn Tracer.goes_on(self, before: Trail, place: Place, trail: Trail, to: Int)
 proof fn reaches_on(tracer: Tracer, before: Trail, from: Place, to: Place, cost: Int) {
   require tracer.reaches(before, from), tracer.leads(from, to, cost)
   claim tracer.reaches(before.plus(cost), to)
-
-  moves = tracer.sketch.network.moves
-  last_leg(tracer, before.leaves, from, before.cost)
-  if before.leaves.size > 0 {
-    prove every leg: Leg {
-      if tracer.gets_by(leg, before.leaves, from, before.cost) {
-        tracer.reaches(before.plus(cost), to)
-      }
-    } by {
-      leads_on(moves, leg.to(), from, to, before.cost - leg.before - leg.hop.cost, cost)
-      one_more_leg(tracer, leg, before.leaves, to, before.cost + cost)
-    }
-  } else {
-    leads_on(moves, Place { node: 0 }, from, to, before.cost, cost)
-    no_legs(tracer, to, before.cost + cost)
-  }
 }
 
 proof fn spans_step(tracer: Tracer, from: Int, to: Int, cost: Int) {
@@ -154,13 +129,7 @@ proof fn spans_step(tracer: Tracer, from: Int, to: Int, cost: Int) {
       place.node != from or tracer.goes_on(before, place, Trail { leaves: [], cost }, to)
     }
   } by {
-    if moves.has_step(from, to, cost) {
-      leads_in_one(moves, place, to, cost)
-    } else {
-      leads_nowhere(moves, place, cost)
-    }
-
-    reaches_on(tracer, before, place, Place { ..place, node: to }, cost)
+    if moves.has_step(from, to, cost) { leads_in_one(moves, place, to, cost) }
   }
 }
 
@@ -177,8 +146,6 @@ proof fn spans_leaf(tracer: Tracer, leaf: Int, hop: Hop) {
     }
   } by {
     leg = Leg { hop, returns: place.returns, before: before.cost }
-    leads_nowhere(tracer.sketch.network.moves, leg.to(), 0)
-    prove but_last(before.leaves + [leaf]) == before.leaves
     one_more_leg(tracer, leg, before.leaves + [leaf], leg.to(), before.cost + hop.cost)
   }
 }
@@ -192,20 +159,6 @@ spec fn Trail.plus(self, cost: Int) -> Trail { Trail { leaves: @leaves, cost: @c
 proof fn spans_both(tracer: Tracer, from: Int, first: Trail, middle: Int, second: Trail, to: Int) {
   require tracer.spans(from, first, middle), tracer.spans(middle, second, to)
   claim tracer.spans(from, first.then(second), to)
-
-  prove every before: Trail {
-    every place: Place {
-      place.node != from or tracer.goes_on(before, place, first.then(second), to)
-    }
-  } by {
-    follows_on(tracer, before, place, first, middle)
-    follows_on(tracer, before.then(first), Place { ..place, node: middle }, second, to)
-  }
-}
-
-proof fn follows_on(tracer: Tracer, before: Trail, from: Place, trail: Trail, to: Int) {
-  require tracer.reaches(before, from), tracer.spans(from.node, trail, to)
-  claim tracer.reaches(before.then(trail), Place { ..from, node: to })
 }
 
 // The trail is one leaf that's promoted to the symbol, or it spans each copy of the symbol's rules.
@@ -226,12 +179,9 @@ proof fn spans_use(tracer: Tracer, symbol: Size, trail: Trail, across: Move) {
 
   claim tracer.spans(across.from, trail.plus(across.cost), across.to)
 
-  unfold network.has_use(symbol, across)
-  unfold tracer.is_phrase(symbol, trail)
   if trail.leaves.size == 1
       and tracer.sketch.promotes(tracer.kind(trail.leaves[0]), symbol, trail.cost) {
     spans_leaf(tracer, trail.leaves[0], Hop { symbol, across, cost: trail.cost + across.cost })
-    prove [trail.leaves[0]] == trail.leaves
     return
   }
 
@@ -288,8 +238,6 @@ proof fn goes_through(
   entry = place.after(into) else place
   (exit, end) = (Place { ..entry, node: out.from }, Place { ..place, node: out.to })
   leads_by(network.moves, place, into, entry, into.cost)
-  reaches_on(tracer, before, place, entry, into.cost)
-  follows_on(tracer, before.plus(into.cost), entry, trail, out.from)
   leads_by(network.moves, exit, out, end, 0)
   reaches_on(tracer, before.plus(into.cost).then(trail), exit, end, 0)
 }
@@ -331,19 +279,14 @@ proof fn node_is_phrase(tracer: Tracer, rules: [Rule], tree: [Node], at: Int) {
   decreases (at + 1, 0)
 
   trail = tracer.trail_of(rules, tree, at)
-  head = sketch.number(tree[at].symbol)
   prove node_fits(rules, tracer.tokens, tree, at)
-  unfold tracer.is_phrase(head, trail)
   if tree[at].source is :branch(index, children) {
     rule = rules[index]
     (body, rest) = (sketch.numbers(rule.body), sketch.shares.left_of(rule))
     under = tracer.trail_under(rules, tree, at, children, rule.body)
-    prove trail == under.plus(rest)
-    unfold sketch.has_rule(rule)
     if children.size == 1 and not sketch.network.heads.has(body[0]) {
       node_is_phrase(tracer, rules, tree, children[0])
       prove under == tracer.trail_of(rules, tree, children[0])
-      unfold tracer.is_phrase(sketch.number(rule.body[0]), under)
       promotes_further(sketch, tracer.kind(under.leaves[0]), rule, under.cost)
       return
     }
@@ -351,7 +294,6 @@ proof fn node_is_phrase(tracer: Tracer, rules: [Rule], tree: [Node], at: Int) {
     prove every gates: Gates {
       if sketch.network.has_line(gates, body, rest) { tracer.spans(gates.entry, trail, gates.exit) }
     } by {
-      unfold sketch.network.has_line(gates, body, rest)
       if body.size == 0 and sketch.network.moves.has_step(gates.entry, gates.exit, rest) {
         spans_step(tracer, gates.entry, gates.exit, rest)
       }
@@ -363,7 +305,6 @@ proof fn node_is_phrase(tracer: Tracer, rules: [Rule], tree: [Node], at: Int) {
       } by {
         spare = Trail { leaves: [], cost: rest - chain.cost() }
         children_span(tracer, rules, tree, at, children, rule.body, chain, gates.entry, gates.exit)
-        spans_step(tracer, gates.exit, gates.exit, spare.cost)
         spans_both(tracer, gates.entry, under.plus(chain.cost()), gates.exit, spare, gates.exit)
       }
     }
@@ -400,10 +341,7 @@ proof fn children_span(
 
   decreases (parent, children.size)
 
-  if children.size == 0 {
-    spans_step(tracer, from, to, 0)
-    return
-  }
+  if children.size == 0 { return }
 
   (last, across) = (children[children.size - 1], chain.moves[children.size - 1])
   shorter = Chain { moves: but_last(chain.moves) }
@@ -424,8 +362,6 @@ proof fn children_span(
   node_is_phrase(tracer, rules, tree, last)
   spans_use(tracer, sketch.number(tree[last].symbol), second, across)
   spans_both(tracer, from, first, across.from, second.plus(across.cost), to)
-  prove first.then(second.plus(across.cost))
-    == tracer.trail_under(rules, tree, parent, children, body).plus(chain.cost())
 }
 
 pub proof fn tree_gets_through(tracer: Tracer, start: Str, rules: [Rule], tree: [Node]) {
@@ -444,9 +380,7 @@ pub proof fn tree_gets_through(tracer: Tracer, start: Str, rules: [Rule], tree: 
   trail = tracer.trail_of(rules, tree, root)
   node_is_phrase(tracer, rules, tree, root)
   spans_use(tracer, sketch.number(start), trail, Move { from: 0, to: sketch.network.last })
-  leads_nowhere(sketch.network.moves, Place { node: 0 }, 0)
   no_legs(tracer, Place { node: 0 }, 0)
-  follows_on(tracer, Trail { leaves: [], cost: 0 }, Place { node: 0 }, trail, sketch.network.last)
 }
 
 // `prices` has the price of skipping each token.
@@ -509,13 +443,6 @@ proof fn last_token(estimate: Estimate, path: [Int], floors: Floors) {
   } else {
     any before: Floors { estimate.arrives_from(before, path, floors) }
   }
-
-  unfold estimate.arrives(path, floors)
-  prove every stages: Stages {
-    if path.size > 0 and estimate.are_stages(stages, path, floors) {
-      stages.floors.last() is some(before) and estimate.arrives_from(before, path, floors)
-    }
-  }
 }
 
 pub proof fn arrives_at_once(estimate: Estimate, floors: Floors) {
@@ -537,12 +464,9 @@ pub proof fn arrives_later(
     estimate.crosses(before, token, floors)
   claim estimate.arrives(path + [token], floors)
 
-  unfold estimate.arrives(path, before)
-  prove but_last(path + [token]) == path
   prove every stages: Stages {
     if estimate.are_stages(stages, path, before) { estimate.arrives(path + [token], floors) }
   } by {
-    prove identical(but_last(stages.floors + [before]), stages.floors[..])
     prove estimate.are_stages(Stages { floors: stages.floors + [before] }, path + [token], floors)
   }
 }
@@ -552,14 +476,11 @@ pub proof fn arrives_lower(estimate: Estimate, path: [Int], floors: Floors, lowe
   claim estimate.arrives(path, lowered)
 
   last_token(estimate, path, floors)
-  if path.size == 0 { arrives_at_once(estimate, lowered) }
   token = path.last() else return
-  prove but_last(path) + [token] == path
   prove every before: Floors {
     if estimate.arrives_from(before, path, floors) { estimate.arrives(path, lowered) }
   } by {
     unfold estimate.crosses(before, token, floors)
-    unfold estimate.crosses(before, token, lowered)
     arrives_later(estimate, but_last(path), before, token, lowered)
   }
 }
@@ -614,15 +535,6 @@ proof fn ends_leg(
     tracer.leads(leg.to(), place, cost - so_far)
 
   claim estimate.allows_for(floors, patch, place, cost)
-
-  follows_lead(
-    floors,
-    estimate.sketch.network.moves,
-    patch.state(leg.to()),
-    estimate.paid(patch) + so_far,
-    place,
-    cost - so_far,
-  )
 }
 
 proof fn supply_takes_leg(
@@ -649,8 +561,6 @@ proof fn supply_takes_leg(
     if sketch.network.has_move(move) and leg.hop.is_made_by(move, price, true) {
       has_floor(floors, after, before + price + leg.hop.cost)
     }
-  } by {
-    takes_move(floors, sketch.network.moves, state, before, move)
   }
 }
 

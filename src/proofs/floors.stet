@@ -132,9 +132,6 @@ proof fn last_turn_is_settled(
   }
 
   claim estimator.settles(readings, others, walk.path, walk.to)
-
-  token = walk.path.last() else return
-  prove but_last(walk.path) + [token] == walk.path
 }
 
 spec fn has_crossed(

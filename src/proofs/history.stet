@@ -5,7 +5,7 @@ import bitset { BitSet }
 import ../context { Lookahead, expects_first_heads }
 import ../shortlist { Match, Way, accounts_for }
 import ../spans { Item, Span, spans_hold }
-import ../tables { Pair, Tables }
+import ../tables { Tables }
 import ../tokens { Columns, Token }
 import ./chains { Half, Waits }
 import ./enough { joined, lifted }

@@ -110,12 +110,6 @@ spec fn Network.keeps(self, earlier: Network) -> Bool {
 proof fn keeps_uses(network: Network, earlier: Network) {
   require network.extends(earlier)
   claim network.keeps(earlier)
-
-  prove every head: Int {
-    every gates: Gates {
-      if earlier.has_gates(head, gates) { network.has_gates(head, gates) }
-    }
-  }
 }
 
 spec data Body { symbols: List<Int>, cost: Int }

@@ -9,7 +9,7 @@ import ../shortlist { Match, Way, accounts_for }
 import ../spans { Item }
 import ../steps { Step, step_count }
 import ../tables { Pair, Tables, has_lift, has_pair, is_indexed }
-import ../tokens { Columns, Token, stands_for }
+import ../tokens { Columns, Token }
 import ./chains { Chain, Goal, Half, covered_meets, needed_by, opens, stays_nested, wrapped }
 import ./enough { joined, lifted }
 import ./history { History, completed, has_roots, right_of, token_item }
@@ -94,9 +94,6 @@ proof fn chain_expects(run: Run, chain: Chain, to: Int, head: Size) {
   require run.is_charted(), run.history.waits.is_chain(chain, to), to < run.history.columns.size
   require opens(run.tables, needed_by(run.tables, chain.stack()), head)
   claim run.history.expects(to, head)
-
-  unfold opens(run.tables, needed_by(run.tables, chain.stack()), head)
-  prove run.history.expects(to, needed_by(run.tables, chain.stack()))
 }
 
 pub proof fn has_held(run: Run, phrase: Phrase) {
@@ -110,20 +107,7 @@ pub proof fn has_held(run: Run, phrase: Phrase) {
 
   claim run.has(phrase)
 
-  unfold run.has(phrase)
   if not is_route(run.columns, phrase.way.edges) { return }
-  runs_on(run.columns, phrase.way.edges)
-  prove every goal: Goal {
-    every chain: Chain {
-      if run.meets_after(goal, to, phrase.symbol) and run.has_chain(chain, goal, from) {
-        run.history.waits.is_met(ahead_of(phrase.way, goal), chain.way())
-      }
-    }
-  } by {
-    meets_by(run, goal, chain, item, to)
-    prove joined(joined(chain.way(), phrase.way, 0), goal.rest, 0)
-      == joined(chain.way(), joined(phrase.way, goal.rest, 0), 0)
-  }
 }
 
 proof fn meets_by(run: Run, goal: Goal, chain: Chain, item: Item, to: Int) {
@@ -146,8 +130,6 @@ pub proof fn yields_root(run: Run, root: Phrase) {
       and to_of(run.columns, edges) == run.columns.arriving.size - 1 {
     run.history.yields(run.tables, root.way)
   } by {
-    runs_on(run.columns, edges)
-    unfold run.has(root)
     capacity = run.history.waits.capacity
     prove every roots: List<Match> {
       if roots.size <= capacity and has_roots(run.history, run.tables, roots, capacity) {
@@ -156,8 +138,6 @@ pub proof fn yields_root(run: Run, root: Phrase) {
     } by {
       goal = Goal { stack: [], rest: Way { cost: 0, edges: [] }, roots }
       prove run.wants(root, goal)
-      prove run.meets_after(goal, run.columns.arriving.size - 1, root.symbol)
-      prove run.meets_at(ahead_of(root.way, goal), 0)
       prove run.has_chain(Chain { halves: [] }, ahead_of(root.way, goal), 0)
     }
   }
@@ -176,15 +156,6 @@ proof fn has_if_dearer(run: Run, phrase: Phrase, cost: Int) {
 
   spec dearer = Phrase { ..phrase, way: Way { cost, edges: phrase.way.edges } }
   claim run.has(dearer)
-
-  unfold run.has(phrase)
-  unfold run.has(dearer)
-  from = from_of(run.columns, phrase.way.edges)
-  prove every goal: Goal {
-    if run.meets_at(ahead_of(phrase.way, goal), from) {
-      run.meets_at(ahead_of(dearer.way, goal), from)
-    }
-  }
 }
 
 proof fn has_lifted(run: Run, step: Step, child: Phrase, extra: Int) {
@@ -197,21 +168,18 @@ proof fn has_lifted(run: Run, step: Step, child: Phrase, extra: Int) {
   claim run.has(parent)
 
   if not is_route(run.columns, child.way.edges) { return }
-  runs_on(run.columns, child.way.edges)
   (from, to) = (from_of(run.columns, child.way.edges), to_of(run.columns, child.way.edges))
   prove run.history.columns[from].lookahead.follows_steps(run.tables)
     and run.history.columns[to].lookahead.follows_steps(run.tables)
 
   // If the context wants the parent, it wanted the child, and lifted each of the child's matches.
   unfold run.has(child)
-  unfold run.has(parent)
   prove every goal: Goal {
     if run.wants(parent, goal) and run.meets_after(goal, to, parent.symbol) {
       run.meets_at(ahead_of(parent.way, goal), from)
     }
   } by {
     inner = costlier(goal, step.cost + extra)
-    prove run.wants(child, inner)
     meets_before_lift(run, step, child.symbol, extra, goal, to)
     prove identical(ahead_of(child.way, inner), ahead_of(parent.way, goal))
   }
@@ -257,21 +225,13 @@ proof fn completes_chain(run: Run, pair: Pair, goal: Goal, chain: Chain, item: I
   claim run.history.waits.is_met(goal, joined(chain.way(), item.way, 0))
   decreases chain.halves.size
 
-  if goal.stack.last() == pair and pair.ends_with_head() {
-    meets_by(run, goal, chain, item, to)
-    return
-  }
+  if goal.stack.last() == pair and pair.ends_with_head() { return }
 
   (half, shorter) = (chain.halves[chain.halves.size - 1], chain.shorter())
   parent = completed(half, item.way)
   prove half.pair == pair and right_of(half, item.way) == item
-  prove run.history.holds(to, parent)
   prove joined(chain.way(), item.way, 0) == joined(shorter.way(), parent.way, 0)
-  if shorter.stack() == goal.stack {
-    meets_by(run, goal, shorter, parent, to)
-  } else {
-    completes_chain(run, pair, goal, shorter, parent, to)
-  }
+  if shorter.stack() != goal.stack { completes_chain(run, pair, goal, shorter, parent, to) }
 }
 
 // A match of a pair's left half begins the pair, or is covered by those that do.
@@ -288,7 +248,6 @@ proof fn meets_before_pair(run: Run, left: Size, pair: Pair, goal: Goal, column:
 
   claim run.meets_after(outer, column, left)
 
-  unfold run.meets_at(inside(goal, pair), column)
   prove every chain: Chain {
     every item: Item {
       if run.goes_on(chain, goal, item, column) and item.symbol == left {
@@ -298,7 +257,6 @@ proof fn meets_before_pair(run: Run, left: Size, pair: Pair, goal: Goal, column:
   } by {
     half = Half { left: item, column, pair }
     chain_expects(run, chain, item.origin, pair.head)
-    prove run.history.begins(run.tables, half)
     covered_meets(waits, inside(goal, pair), chain, half)
   }
 }

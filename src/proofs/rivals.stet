@@ -4,10 +4,8 @@
 
 import ../chart { Found }
 import ../prices { Prices }
-import ../promises { is_unbroken, rule_costs, runs_forward, same_guesses, token_costs }
-import ../repair_promises {
-  but_last, gives, is_allowed, is_lowest, is_priced, is_skip_price, total_cost,
-}
+import ../promises { rule_costs, runs_forward, token_costs }
+import ../repair_promises { but_last, gives, is_allowed, is_priced, is_skip_price, total_cost }
 import ../repairs { Mending, Repair }
 import ../rules { Rule }
 import ../shortlist { Way }
@@ -18,10 +16,8 @@ import ./enough { joined, lifted }
 import ./mendings { leaves_are_on_path }
 import ./phrases { Phrase, Run, has_every_node, has_held, yields_root }
 import ./pieces { Scene, without }
-import ./routes {
-  edge_for, from_of, has_route, is_route, path_of, route_of, to_of, unbroken_path_rises,
-}
-import ./ways { along, along_both, no_way, way_at }
+import ./routes { edge_for, from_of, has_route, path_of, route_of, to_of, unbroken_path_rises }
+import ./ways { along, no_way, way_at }
 
 // A path, and the leaves that it's repaired into. `tokens` has the scene's, and then the supplies'.
 spec data Rival { scene: Scene, tokens: List<Token>, path: List<Int>, leaves: List<Int> }
@@ -296,7 +292,6 @@ pub proof fn leaves_no_repair_out(
   rival = Rival { scene, tokens: mending.tokens, path, leaves }
   has_route(lattice, columns, path)
   unbroken_path_rises(lattice, path)
-  prove rival.is_routed()
   prove path.all_distinct(token => token)
   pieces_join_up(rival, prices, lattice, path.size, mending.repairs, leaves, true)
   leaves_are_on_path(lattice, mending.tokens, path, mending.repairs, leaves, true)
@@ -304,14 +299,11 @@ pub proof fn leaves_no_repair_out(
   run = Run { tables, tokens: lattice.tokens, columns, history: found.history, ways: rival.ways() }
   prove every leaf in 0..mending.tokens.size { run.has_leaf(mending.tokens, leaf) } by {
     if tables.names.get(mending.tokens[leaf].kind) is some(symbol) {
-      phrase = Phrase { symbol, head: symbol, way: rival.leaf_way(leaf) }
       if leaves.has(leaf) and path.find(leaf) is some(at) {
         has_kept_leaf(run, rival, at, symbol)
       } else if leaves.has(leaf) {
         prove tables.empties.is_at_most(symbol, mending.tokens[leaf].cost)
       }
-
-      prove run.has(phrase)
     }
   }
 

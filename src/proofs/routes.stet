@@ -106,6 +106,4 @@ pub proof fn route_is_walk(columns: Columns, route: [Int]) {
 
   if route.size == 0 { return }
   route_is_walk(columns, but_last(route))
-  prove but_last(path_of(columns, route)) == path_of(columns, but_last(route))
-  prove to_of(columns, but_last(route)) == columns.edges[route[route.size - 1]].from
 }

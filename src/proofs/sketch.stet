@@ -77,15 +77,6 @@ pub proof fn promotes_further(sketch: Sketch, kind: Str, rule: Rule, cost: Int) 
     rule.body.size == 1,
     sketch.promotes(kind, sketch.number(rule.body[0]), cost)
   claim sketch.promotes(kind, sketch.number(rule.head), cost + sketch.shares.left_of(rule))
-
-  leads_on(
-    sketch.promotions,
-    sketch.place(kind),
-    sketch.place(rule.body[0]),
-    sketch.place(rule.head),
-    cost - sketch.shares.of(kind),
-    sketch.shares.left_of(rule),
-  )
 }
 
 spec fn is_promoted(promotions: Moves, line: Line) -> Bool {

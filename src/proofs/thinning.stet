@@ -108,7 +108,6 @@ pub proof fn meets_by_halves(past: Past, goal: Goal, rival: Waiting, column: Int
   }
 
   nothing = Way { cost: 0, edges: [] }
-  unfold past.joins_meet(goal, rival.origin, [rival.pair], rival.left, rival.pair.cost, [nothing])
   prove every way: Way {
     half_of(rival, column, way).thread() == Thread {
       origin: rival.origin,
@@ -172,9 +171,6 @@ proof fn meets_in_parts(whole: Sweep, rest: Sweep, origin: Int, span: Span) {
     whole.meets(goal)
       == (rest.meets(goal)
         and every stack, shortlist in span { rest.shortlist_meets(goal, origin, stack, shortlist) })
-  } by {
-    unfold whole.meets(goal)
-    unfold rest.meets(goal)
   }
 
   prove every stack, shortlist in span {
@@ -232,17 +228,12 @@ proof fn meets_with_more(
           and past.joins_meet(goal, origin, now.stacks.pairs(stack), left, cost, rights))
     }
   } by {
-    unfold was.meets(goal)
     unfold past.joins_meet(goal, origin, now.stacks.pairs(stack), left, cost, rights)
     if now.meets(goal) { meets_all_held(now, ranking, goal) }
     prove every item: Item {
       if was.threads.lists(item) {
         was.threads.holds(capacity, item) and was.thread_of(item) == now.thread_of(item)
       }
-    }
-
-    prove if past.lefts.get(left) is some(lefts) {
-      every held in lefts { past.has_left(left, way_of(held)) }
     }
   }
 }
@@ -294,7 +285,6 @@ proof fn meets_around(
         == every outer in around { past.meets_inside(goal, outer, pairs, shortlist) }
     }
   } by {
-    unfold past.matches_meet(goal, origin, pairs, shortlist)
     if past.matches_meet(goal, origin, pairs, shortlist) {
       prove every outer in around { past.meets_inside(goal, outer, pairs, shortlist) } by {
         prove every way: Way {
