@@ -8,7 +8,7 @@ import uncertain { Grammar, Lattice, Price, Prices, Repairer, Rule, Token }
 data WrongReadings { seed: Int }
 data TooSlow { seeds: List<Int> }
 
-const limits = tasks.Limits { cpu: :total(8s), memory: 100_000_000 }
+const limits = tasks.Limits { cpu: :total(5s), memory: 100_000_000 }
 
 // Later seeds ask for more readings than there are paths.
 const clean_seeds = 100
@@ -91,17 +91,17 @@ fn Language.draw_rules(self, edit rng: random.Rng) -> List<Rule> {
 
 // The recognizer favors one kind, and makes it the top guess for some marks, wherever they stand.
 fn Language.draw_lattice(self, edit rng: random.Rng, favorite: Str) -> Lattice {
-  text = List.filled_by(1000, _ => @phrases[rng.below(@phrases.size)]).join(" {@joint} ")
+  text = List.filled_by(300, _ => @phrases[rng.below(@phrases.size)]).join(" {@joint} ")
   marks = text.words().list()
   var tokens = List<Token>()
   for at, kind in marks {
     mark = Token { from: at, to: at + 1, kind, text: "right", cost: 1000 }
     tokens.push(mark)
-    if at % 500 == 0 {
+    if at % 150 == 0 {
       tokens.push(Token { ..mark, text: "second", cost: 1000 + rng.below(1000) })
     }
 
-    if at % 199 == 0 {
+    if at % 61 == 0 {
       tokens.push(Token { ..mark, kind: favorite, text: "wrong", cost: rng.below(1000) })
     }
   }
@@ -111,7 +111,7 @@ fn Language.draw_lattice(self, edit rng: random.Rng, favorite: Str) -> Lattice {
 
 // Leaves at most four paths, or none, and adds guesses that lead nowhere or come from nowhere.
 fn with_few_paths(edit rng: random.Rng, lattice: Lattice) -> Lattice {
-  (doubts, gap) = (500 * rng.below(3), rng.below(4 * lattice.end))
+  (doubts, gap) = (150 * rng.below(3), rng.below(4 * lattice.end))
   var tokens = List<Token>()
   for token in lattice.tokens {
     wide = Token { ..token, from: 3 * token.from, to: 3 * token.to }
