@@ -122,7 +122,7 @@ Time grows about in step with the input only while the guesses leave its structu
 
 **Write a long list as `list = list , item`.** The other way round, `list = item , list`, is only as fast if the next token always shows whether the list has ended. If any rule lets a comma follow the list, even one that the start symbol can't reach, time and memory grow with the square of its length: 10 s and 1 GB for 2,000 items.
 
-Once a phrase could start and end almost anywhere, time grows with the cube of the number of positions, and memory between the square and the cube. A very ambiguous grammar does that, and so does ordinary arithmetic if any mark might be a digit, an operator or a bracket. A high cost doesn't spare the work of a guess, so leave out the hopeless ones, or parse a long input in pieces. Time can also grow with the square of the number of readings that are returned.
+Once a phrase could start and end almost anywhere, time grows with the cube of the number of positions, and memory between the square and the cube. A very ambiguous grammar does that, and so does ordinary arithmetic if any mark might be a digit, an operator or a bracket. A high cost doesn't spare the work of a guess, so leave out the hopeless ones, or parse a long input in pieces. Time can also grow with the square of the number of readings that are returned. A count above five starts with a small parse, to find the phrases that no reading uses, which adds up to a third to the time.
 
 The grammar's size matters too:
 - Each position can take time in step with it. The lexicon below takes 0.9 s if each word has a head of its own.
@@ -149,28 +149,35 @@ A parse with prices starts with a plain parse. It returns that answer with no se
 
 A path's *floor* is the least that it could cost with one repair or more, in a *sketch* of the grammar. A sketch allows all that the grammar does and perhaps more, and is followed in one pass over the lattice and one along each reading. These are tried in turn, until one is enough:
 - **The kinds may come in any order,** and each pays a share of the rules' costs. There are one or two of these, and they add little to a plain parse.
-- **The kinds follow the rules, but nesting is forgotten.** When a phrase that can nest ends, it may go on as any use of its head does, so brackets needn't match. For arithmetic with every repair priced, this adds about twice a plain parse's time, and a larger grammar adds more.
+- **The kinds follow the rules, but nesting is forgotten.** When a phrase that can nest ends, it may go on as any use of its head does, so brackets needn't match. For arithmetic with every repair priced, the parse then takes two to five times as long as a plain one, and a larger grammar takes more.
 - **Nesting is only forgotten at a repair,** or past 64 levels of the tree, or where guesses nest in thousands of ways. This is for a grammar where the same marks cost more in one nested phrase than in another, such as a call and an array. It can take 10 to 50 times a plain parse's time. So it's only tried if a price lets some rule's first symbol be supplied, or its last be skipped.
 - **The last two, with a charge for unmatched brackets.** There are four such charges, if an opening bracket can be supplied or a closing one skipped.
 
-So a clean lattice can still wait for the search, even if that finds nothing cheaper, when:
+`Repairer` makes the sketches, which takes up to 0.2 s for a lexicon of 50,000 words. If a repaired reading really is cheaper, they're all tried in vain, which can take as long again as a fast search.
+
+A clean lattice can still wait for the search, even if that finds nothing cheaper, when:
 - **Dozens of guesses fit their neighbors, but not the nesting,** and together save more than two or three repairs cost. That seldom causes a wait if they all leave brackets open, or all close too many.
 - **A long stretch would cost less inside some other phrase,** by more than a repair's price.
 - **The grammar is too large for its rules to be followed.** That's past some 5,000 symbols in its rules' bodies. A lexicon doesn't count if each word is one token.
 - **A negative cost leaves no floor.** That can happen if its rule has only heads in its body, or if it outweighs the price of supplying a kind in that rule.
 
-| Clean input, with any skip and four supplies priced | Marks | Readings | Time | With no prices |
+| Input, with any skip and four supplies priced | Marks | Readings | Time | With no prices |
 |-|-:|-:|-:|-:|
 | A sum | 6,001 | 3 | 0.025 s | 0.02 s |
 | A sum with 500 pairs of brackets | 3,001 | 1 | 0.005 s | 0.004 s |
 | A sum, with skips at only 2 and supplies at 1 | 50,001 | 3 | 0.3 s | 0.2 s |
 | A sum with a cheaper smudge for each mark | 50,001 | 1 | 0.17 s | 0.13 s |
+| A sum of two-digit numbers | 1,199 | 1 | 0.006 s | 0.0015 s |
+| Subtractions, where a minus can also be a sign | 801 | 1 | 0.003 s | 0.001 s |
+| A sum with eleven top guesses that don't fit | 1,201 | 1 | 0.007 s | 0.0015 s |
+| A sum with one path, with two readings asked for | 801 | 1 | 0.002 s | 0.002 s |
+| A sum with a gap | 1,201 | 0 | 0.002 s | 0.002 s |
 
 test/large_clean.stet runs these.
 
 ### Which price lists are slow
 Without the quick answer, the plain parse is followed by a search for repairs. There a repair costs time wherever it could be made, and a high price spares none of that work.
-- **The fast repairs** are skipping kinds that are only here and there, such as a smudge or a full stop, and supplying kinds such as a digit, an operator or a stop. They take time and memory in step with the input's length, whatever the count. Brackets aren't among them.
+- **The fast repairs** are skipping kinds that are only here and there, such as a smudge or a full stop, and supplying kinds such as a digit, an operator or a stop. They take time and memory in step with the input's length.
 - **Each level of lists that a repair can start** makes each mark take two to four times as long, as when the operators of many precedences can all be supplied.
 - **Skips that allow long runs** take time and memory that grow at least with the square of a run's length. `other_skips` makes the whole input one run, and so does a skippable guess at every mark. A run of kinds that no rule mentions is cheap, however long it is.
 - **Skipping a closing bracket** lets each pair stay open to the end. So time and memory grow with the number of pairs times the input's length, even for one stray bracket. If both brackets can be skipped, time grows with the cube of their number.
@@ -193,13 +200,23 @@ So price only the repairs that you expect. For a long input, try a short price l
 | Skip anything | 8,001 | 20 s, and 2.5 GB |
 | Supply a ( | 2,001 | 0.35 s, and 200 MB |
 | Supply a ), of which 400 are missing | 1,201 | 1.4 s |
+| Supply a ), of which one is missing from a nest 500 deep | 2,000 | 9 s |
+| Skip a ), of which there's one too many after 1,000 pairs | 50,002 | 10 s, and 3.6 GB |
 
-These times are for lattices that aren't clean. test/large_repairs.stet runs the first three.
+| Prices for other grammars, with one fault | Marks | Time |
+|-|-:|-:|
+| Skip a stop, in sentences of 19 words | 40,001 | 0.25 s, and 90 MB |
+| The same | 400,001 | 3 s, and 740 MB |
+| Supply a stop, in one long sentence | 40,000 | 0.4 s, and 120 MB |
+| Supply a digit or a +, in one long product | 40,000 | 0.4 s, and 110 MB |
+| Supply the operators of six precedences | 4,000 | 2 s |
+
+These times are for lattices that aren't clean. test/large_repairs.stet runs the first three sums, the first stray stop, and the long sentence and product at a tenth of the length.
 
 ## What's proved, and what's tested
 The claims are on `Grammar` and `Repairer` in uncertain.stet and on `Lattice.furthest_position` in src/tokens.stet, in terms that src/promises.stet and src/repair_promises.stet define. They're about calls that return or fail, so they don't rule out a panic or a call that never ends. They assume the claims of std, `graph` and `bitset`.
 
-**Proved.** The rules about readings and `CostOverflow` rely on the checks in the next list, because building a reading's tree isn't proved.
+**Proved.** The rules about readings and `CostOverflow` rely on the checks below, because building a reading's tree isn't proved, and nor is choosing which work to leave out.
 - **No cheaper reading is left out.** Take any unbroken path, with any tree that fits the grammar. Either that path is among the readings at no greater cost, or there are `count` readings and none costs more. So a reading is found if there is one and `count` isn't 0, and each has its path's cheapest tree.
 - **With prices, no cheaper repaired reading is left out either.** That holds for the quick answer too.
 - **A clean lattice gets the plain parse's answer,** unless that would leave out a cheaper repaired reading. It has the same paths, costs, trees, order and disagreements, and no repairs. Nothing is proved about how soon it comes.
@@ -218,6 +235,8 @@ The claims are on `Grammar` and `Repairer` in uncertain.stet and on `Lattice.fur
 - Each repair is one that you priced, at its lowest price, and each supply has the right position.
 - There are at most `count` readings, cheapest first, and no two have the same token path, even if a guess was listed twice. Two can still spell the same words, if their tokens have different positions or kinds.
 
+A parse also checks the work that it leaves out. It panics if an unfinished phrase that it drops isn't outdone by those that it keeps, or if a reading needs a phrase whose paths it didn't rank.
+
 **Only tested.**
 - That those checks always pass, that nothing else panics, and that every call ends.
 - Everything about time and memory, including when the answer is quick.
@@ -228,6 +247,6 @@ The claims are on `Grammar` and `Repairer` in uncertain.stet and on `Lattice.fur
 - That a path which costs the same unrepaired comes unrepaired, and that an empty price list gives the same trees and order as a plain parse. Both are proved only for a clean lattice that gets the plain answer.
 - `tree_text`, `Lattice.text`, and how `Rule(…)` splits a body.
 
-The tests compare the parser with a model that lists every path, on thousands of small random grammars and lattices, and with a second model on hundreds of lattices of up to 41 marks. Repairs are compared with both models, the first of which tries every set of tokens to skip. The small cases are run again with their costs scaled up to the edge of 64 bits. Large inputs are tested against costs that are known in advance.
+The tests compare the parser with a model that lists every path, on thousands of small random grammars and lattices, and with a second model on hundreds of lattices of up to 41 marks. Repairs are compared with both models, the first of which tries every set of tokens to skip. The small cases are run again with their costs scaled up to the edge of 64 bits. Large inputs are tested against costs that are known in advance. test/drawn_clean.stet and test/drawn_repairs.stet draw long inputs that must be answered within limits of time and memory, and test/large_counts.stet times the largest count.
 
-To follow the main proof, start at src/proofs/best.stet. Beside it, phrases.stet shows that a chart which took every allowed step has every tree, history.stet and chart.stet show that it took them, and enough.stet shows why a few paths for each span are enough. For repairs, start at src/proofs/rivals.stet.
+To follow the main proof, start at src/proofs/best.stet. Beside it, phrases.stet shows that a chart which took every allowed step accounts for every tree, history.stet and chart.stet show that it took them, and enough.stet shows why a few paths for each span are enough. chains.stet shows why an unfinished phrase that's outdone can be dropped. For repairs, start at rivals.stet, and for the quick answer, at clean.stet.
