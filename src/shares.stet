@@ -51,6 +51,7 @@ pub fn ways_to_share(start: Str, rules: [Rule], supplies: [Price]) -> List<Share
 // one's share to the other's. But guesses that leave brackets unmatched then have to pay for them.
 // Too much would reward the opposite guesses, so these try a small and a large amount each way.
 pub fn ways_to_tilt(start: Str, rules: [Rule], list: PriceList, shares: Shares) -> List<Shares> {
+  require rules.any(rule => rule.head == start)
   claim every tilted in result { tilted.are_for(start, rules) }
 
   brackets = priced_brackets(rules, list)
