@@ -95,3 +95,13 @@ test "a path's cheaper repair wins, even if there's no other path for the readin
   tied = Grammar("sum", sums + [Rule("number", "number digit", 7002)])
   expect best(marks("1 2"), count, generous, tied) == [(7004, "1 2", [])]
 }
+
+test "a repaired reading that only ties can't make a clean lattice overflow" {
+  grammar = Grammar("s", [Rule("s", "a"), Rule("s", "t", -1), Rule("t", "b", 1)])
+  prices = Prices { skips: [Price("smudge", 0)] }
+  dearest = Int.max_value()
+  tokens: List<Token> = [word(0, 1, "b", dearest), word(1, 2, "smudge"), word(0, 2, "a", dearest)]
+  lattice = Lattice { start: 0, end: 2, tokens }
+  expect best(lattice, 1, prices, grammar) == [(dearest, "a", [])]
+  expect best(lattice, 2, prices, grammar) fails CostOverflow {}
+}

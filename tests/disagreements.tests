@@ -1,5 +1,5 @@
 import uncertain { Choice, Disagreement, Grammar, Lattice, Rule, Token }
-import ./helpers { digit, sums, word }
+import ./helpers { bracketed_sums, digit, sums, word }
 
 fn places(tokens: [Token], end: Int, count: Int) -> List<Disagreement> {
   sums().parse(Lattice { start: 0, end, tokens }, count).disagreements
@@ -47,4 +47,19 @@ test "readings agree on a token even if their trees use it differently" {
   tokens: List<Token> = [word(0, 1, "c"), word(1, 2, "a"), word(1, 2, "b")]
   found = grammar.parse(Lattice { start: 0, end: 2, tokens }, 9)
   expect found.disagreements.map(place => (place.from, place.to)) == [(1, 2)]
+}
+
+test "readings that spell the same words at different positions disagree" {
+  plus = Token { from: 1, to: 3, kind: "plus", text: "+", cost: 1 }
+  tokens: List<Token> = [
+    digit(0, 1, "1", 1),
+    plus,
+    digit(0, 2, "1", 1),
+    Token { ..plus, from: 2, cost: 2 },
+    digit(3, 4, "2", 1),
+  ]
+
+  found = bracketed_sums().parse(Lattice { start: 0, end: 4, tokens }, 5)
+  expect found.readings.map(each => (each.path, each.cost)) == [([0, 1, 4], 5), ([2, 3, 4], 6)]
+  expect found.disagreements.map(place => (place.from, place.to)) == [(0, 3)]
 }

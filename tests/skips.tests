@@ -1,7 +1,8 @@
 import uncertain {
-  Choice, CostOverflow, Disagreement, Grammar, Lattice, Price, Prices, RepairedReading, Rule,
+  Choice, CostOverflow, Disagreement, Grammar, Lattice, Price, Prices, RepairedReading, Repairer,
+  Rule, Token,
 }
-import ./helpers { bracketed_sums, digit, marks, repaired, skip, summaries, supply }
+import ./helpers { bracketed_sums, digit, marks, repaired, skip, summaries, supply, word }
 
 fn smudges(price: Int) -> Prices { Prices { skips: [Price("smudge", price)] } }
 
@@ -114,4 +115,33 @@ test "an unrepaired path isn't refused because an equally cheap repair would ove
   var lattice = marks("1 .")
   (lattice.tokens[0].cost, lattice.tokens[1].cost) = (Int.max_value(), -5)
   expect summaries(lattice, smudges(0), grammar) == [(Int.max_value() - 4, "[s 1 [t .]]", [])]
+}
+
+test "a stray stop after many sentences gets the same repair for a small count and a large one" {
+  prose = Grammar("text", [
+    Rule("text", "sentence"),
+    Rule("text", "text sentence"),
+    Rule("sentence", "words stop"),
+    Rule("words", "word"),
+    Rule("words", "words word"),
+  ])
+
+  text = "word word word stop ".repeat(30) + "stop"
+  kinds = text.words().list()
+  var lattice = Lattice {
+    start: 0,
+    end: 121,
+    tokens: List.filled_by(121, at => word(at, at + 1, kinds[at], 1)),
+  }
+
+  for at, cost in [2, 3, 5] {
+    lattice.tokens.push(Token { from: at, to: at + 1, kind: "word", text: "other", cost })
+  }
+
+  count = each(5, 6, 8, Int.max_value())
+  found = Repairer(prose, Prices { skips: [Price("stop", 10_000)] }).parse(lattice, count)
+  expect found.readings.map(reading => reading.cost)
+    == List.filled_by(min(count, 8), rank => 10_121 + rank)
+  expect found.readings.all(reading => reading.repairs == [skip(119, 10_000)])
+  expect found.disagreements.map(place => (place.from, place.to)) == [(0, 1), (1, 2), (2, 3)]
 }

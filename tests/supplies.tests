@@ -62,3 +62,9 @@ test "a path comes unrepaired even if the chart first finds an equally cheap rep
   expect summaries(lattice, Prices { supplies: [Price("unit", 1)] }, grammar)
     == [(lattice.tokens[0].cost - 4, "[s [u [v 1]]]", [])]
 }
+
+test "a supply stands at just one of its equally cheap places" {
+  found = repaired(marks("( 1 + 2"), Prices { supplies: [Price("close", 7000)] })
+  expect found.readings.map(each => (each.cost, each.repairs))
+    == [(7007, [supply("close", 2, 7000)])]
+}
