@@ -1,11 +1,7 @@
+import ../test/support/samples { sum_rules }
 import ./prices { Prices }
 
-const sums: List<Rule> = [
-  Rule("sum", "term"),
-  Rule("sum", "sum plus term", 2),
-  Rule("term", "digit"),
-  Rule("term", "open sum close", 1),
-]
+const sums = sum_rules()
 
 // For each way, gives the shares of a digit, a plus, an open and a close.
 fn shares_of_marks(rules: [Rule]) -> List<List<i128>> {

@@ -4,6 +4,7 @@
 import random
 import tasks
 import uncertain { Grammar, Lattice, Price, Prices, Repairer, Rule, Token }
+import ./support/samples { guess }
 
 data WrongReadings { seed: Int }
 data TooSlow { seeds: List<Int> }
@@ -95,7 +96,7 @@ fn Language.draw_lattice(self, edit rng: random.Rng, favorite: Str) -> Lattice {
   marks = text.words().list()
   var tokens = List<Token>()
   for at, kind in marks {
-    mark = Token { from: at, to: at + 1, kind, text: "right", cost: 1000 }
+    mark = guess(at, kind, "right", 1000)
     tokens.push(mark)
     if at % 150 == 0 {
       tokens.push(Token { ..mark, text: "second", cost: 1000 + rng.below(1000) })

@@ -4,6 +4,7 @@
 import random
 import tasks
 import uncertain { Grammar, Lattice, Price, Prices, Repairer, Rule, Token }
+import ./support/samples { guess, row }
 
 data WrongReadings { seed: Int }
 data TooSlow { seeds: List<Int> }
@@ -56,14 +57,13 @@ fn Nest.kinds(self, sizes: [Int]) -> List<Text> {
 
 // Each mark is one token, and three have a second guess, which may cost more than a repair.
 fn draw_lattice(edit rng: random.Rng, kinds: [Text]) -> Lattice {
-  var tokens =
-    List.filled_by(kinds.size, at => Token { from: at, to: at + 1, kind: kinds[at], text: "x" })
+  var seconds = List<Token>()
   for dearest in [2, 200, 20_000] {
     at = rng.below(kinds.size)
-    tokens.push(Token { ..tokens[at], text: "{dearest}", cost: rng.below(dearest) })
+    seconds.push(guess(at, kinds[at], "{dearest}", rng.below(dearest)))
   }
 
-  Lattice { start: 0, end: kinds.size, tokens }
+  row(kinds, seconds, cost: 0)
 }
 
 fn is_quick(seed: Int) -> Bool {

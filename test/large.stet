@@ -1,6 +1,7 @@
 // Runs inputs with far too many paths to list, and checks the costs against what they have to be.
 
 import uncertain { Grammar, Lattice, Rule, Token }
+import ./support/samples { guess, lexicon_rules }
 
 data WrongCosts { name: Text, costs: List<Int> }
 
@@ -9,8 +10,7 @@ fn two_guesses(size: Int, kind_at: fn(Int) -> Text) -> Lattice {
   var tokens = List<Token>()
   for at in 0..size {
     kind = kind_at(at)
-    tokens.push(Token { from: at, to: at + 1, kind, text: "x", cost: at + 1 })
-    tokens.push(Token { from: at, to: at + 1, kind, text: "y" })
+    tokens.extend([guess(at, kind, "x", at + 1), guess(at, kind, "y", 0)])
   }
 
   Lattice { start: 0, end: size, tokens }
@@ -38,17 +38,17 @@ fn run(name: Str, rules: [Rule], size: Int, count: Int, kind_at: fn(Int) -> Text
   if found.readings[0].tree_text(lattice).count("y") != size { fail WrongCosts { name, costs } }
 }
 
-fn formula(at: Int) -> Text {
+fn arithmetic_kind(at: Int) -> Text {
   if at % 2 == 0 { "digit" } else if at % 6 == 1 { "*" } else { "+" }
 }
 
-// Each mark could be any of five kinds. A formula is free, and any other guess costs one.
+// Each mark could be any of five kinds. The right one is free, and any other guess costs one.
 fn run_unsure(rules: [Rule], size: Int) {
   var tokens = List<Token>()
   for at in 0..size {
     for kind in ["digit", "+", "*", "(", ")"] {
-      cost = if kind == formula(at) { 0 } else { 1 }
-      tokens.push(Token { from: at, to: at + 1, kind, text: kind, cost })
+      cost = if kind == arithmetic_kind(at) { 0 } else { 1 }
+      tokens.push(guess(at, kind, kind, cost))
     }
   }
 
@@ -71,8 +71,8 @@ fn main() {
     Rule("factor", "digit"),
   ]
 
-  run("arithmetic", arithmetic, 50_001, 5, formula)
-  run("many readings", arithmetic, 101, 1000, formula)
+  run("arithmetic", arithmetic, 50_001, 5, arithmetic_kind)
+  run("many readings", arithmetic, 101, 1000, arithmetic_kind)
   run_unsure(arithmetic, 201)
   run("right recursion", [Rule("s", "a s"), Rule("s", "")], 50_000, 5, _ => "a")
   run("every bracketing", [Rule("s", "s s"), Rule("s", "a")], 200, 5, _ => "a")
@@ -80,7 +80,5 @@ fn main() {
   list = [Rule("s", "list"), Rule("s", "list ,"), Rule("list", "list , item"), Rule("list", "item")]
   run("trailing comma", list, 50_000, 5, at => if at % 2 == 0 { "item" } else { "," })
 
-  var lexicon: List<Rule> = [Rule("s", "s word"), Rule("s", "word")]
-  for word in 0..50_000 { lexicon.push(Rule("word", "w{word}")) }
-  run("large lexicon", lexicon, 5000, 5, at => "w{at * 7}")
+  run("large lexicon", lexicon_rules(), 5000, 5, at => "w{at * 7}")
 }

@@ -1,7 +1,8 @@
 // Parses large clean lattices with prices. A search for repairs would take minutes or more on each.
 
 import tasks
-import uncertain { Grammar, Lattice, Price, Prices, Repairer, Rule, Token }
+import uncertain { Grammar, Lattice, Repairer, Rule }
+import ./support/samples { bracketed_sums, every_repair, guess, repeated, row, sum_rules }
 
 data WrongReadings { name: Text }
 
@@ -12,32 +13,6 @@ data Expected {
   places: List<(Int, Int)> = [],
   lacking: Int = 0,
   time_limit: Duration = 10s,
-}
-
-fn sums() -> Grammar {
-  Grammar("sum", [
-    Rule("sum", "term"),
-    Rule("sum", "sum plus term", 2),
-    Rule("term", "digit"),
-    Rule("term", "open sum close", 1),
-  ])
-}
-
-fn every_repair(skip: Int, supply: Int) -> Prices {
-  supplies = ["digit", "plus", "open", "close"].map(kind => Price(kind, supply))
-  Prices { other_skips: skip, supplies }
-}
-
-fn guess(at: Int, kind: Str, text: Str, cost: Int) -> Token {
-  Token { from: at, to: at + 1, kind, text, cost }
-}
-
-// Repeats some kinds, and ends with others.
-fn formula(kinds: Str, times: Int, added: [Token] = [], last: Str = "digit") -> Lattice {
-  text = "{kinds} ".repeat(times) + last
-  marks = text.words().list()
-  tokens = List.filled_by(marks.size, at => guess(at, marks[at], "1", 1))
-  Lattice { start: 0, end: marks.size, tokens: tokens + added }
 }
 
 fn run(name: Str, repairer: Repairer, lattice: Lattice, expected: Expected) {
@@ -61,50 +36,48 @@ fn run(name: Str, repairer: Repairer, lattice: Lattice, expected: Expected) {
 // What a mark adds to the cost depends on its neighbors, or a cheap guess can't stand beside them.
 fn run_where_order_matters() {
   prices = every_repair(10_000, 7000)
-  numbers = sums().rules.filter(rule => rule.body != ["digit"])
+  numbers = sum_rules().filter(rule => rule.body != ["digit"])
     + [Rule("term", "number"), Rule("number", "digit"), Rule("number", "number digit", 700)]
-  run(
-    "two digits",
-    Repairer(Grammar("sum", numbers), prices),
-    formula("digit digit plus", 399, last: "digit digit"),
-    Expected { costs: [281_997], time_limit: 2s },
-  )
+  two_digits = repeated("digit digit plus", 399, "digit digit")
+  run("two digits", Repairer(Grammar("sum", numbers), prices), row(two_digits), Expected {
+    costs: [281_997],
+    time_limit: 2s,
+  })
 
   // Each guess fits its neighbors, and nothing closes it.
   opens = List.filled_by(400, at => guess(3 * at, "open", "(", 0))
   run(
     "unclosed guesses",
     Repairer(Grammar("sum", numbers), prices),
-    formula("digit digit plus", 399, opens, "digit digit"),
+    row(two_digits, opens),
     Expected { costs: [281_997], time_limit: 2s },
   )
 
-  signed = sums().rules + [Rule("sum", "sum minus term", 2000), Rule("term", "minus term", 1000)]
+  signed = sum_rules() + [Rule("sum", "sum minus term", 2000), Rule("term", "minus term", 1000)]
   run(
     "subtractions",
     Repairer(Grammar("sum", signed), prices),
-    formula("digit minus", 400),
+    row(repeated("digit minus", 400, "digit")),
     Expected { costs: [800_801], time_limit: 2s },
   )
 
-  var misread = formula("digit plus", 600)
-  for edit token in misread.tokens { token.cost = 1000 }
+  var misread = row(repeated("digit plus", 600, "digit"), cost: 1000)
   for at in 0..=80 by 8 { misread.tokens.push(guess(at, "open", "(", 300)) }
-  run("top guesses that don't fit", Repairer(sums(), prices), misread, Expected {
+  run("top guesses that don't fit", Repairer(bracketed_sums(), prices), misread, Expected {
     costs: [1_202_200],
     time_limit: 2s,
   })
 }
 
 fn run_with_no_more_paths() {
-  repairer = Repairer(sums(), every_repair(10_000, 7000))
-  run("one path", repairer, formula("digit plus", 400), Expected {
+  repairer = Repairer(bracketed_sums(), every_repair(10_000, 7000))
+  run("one path", repairer, row(repeated("digit plus", 400, "digit")), Expected {
     costs: [1601],
     lacking: 1,
     time_limit: 2s,
   })
 
-  var broken = formula("digit plus", 600)
+  var broken = row(repeated("digit plus", 600, "digit"))
   broken.tokens.retain(token => token.from != 1199)
   run("a gap", repairer, broken, Expected { costs: [], lacking: 2, time_limit: 2s })
 }
@@ -113,33 +86,33 @@ fn main() {
   run_with_no_more_paths()
   run_where_order_matters()
 
-  dear = Repairer(sums(), every_repair(10_000, 7000))
+  dear = Repairer(bracketed_sums(), every_repair(10_000, 7000))
   sevens = [guess(0, "digit", "7", 4), guess(2, "digit", "7", 6)]
   places: List<(Int, Int)> = [(0, 1), (2, 3)]
-  run("a sum", dear, formula("digit plus", 3000, sevens), Expected {
+  run("a sum", dear, row(repeated("digit plus", 3000, "digit"), sevens), Expected {
     costs: [12_001, 12_004, 12_006],
     places,
     time_limit: 2s,
   })
 
-  brackets = formula("open digit plus digit close plus", 500)
+  brackets = row(repeated("open digit plus digit close plus", 500, "digit"))
   run("brackets", dear, brackets, Expected { costs: [5501], time_limit: 2s })
 
   // A repair costs less than the rules do, and less than the readings differ by.
-  cheap = Repairer(sums(), every_repair(2, 1))
-  run("cheap repairs", cheap, formula("digit plus", 25_000, sevens), Expected {
+  cheap = Repairer(bracketed_sums(), every_repair(2, 1))
+  run("cheap repairs", cheap, row(repeated("digit plus", 25_000, "digit"), sevens), Expected {
     costs: [100_001, 100_004, 100_006],
     places,
   })
 
   smudges = List.filled_by(50_001, at => guess(at, "smudge", ".", 0))
-  run("cheaper smudges", dear, formula("digit plus", 25_000, smudges), Expected {
+  run("cheaper smudges", dear, row(repeated("digit plus", 25_000, "digit"), smudges), Expected {
     costs: [100_001],
   })
 
   // The tree uses 3,002 rules.
   for extra in [700, -700] {
-    grammar = Grammar("sum", sums().rules.map(rule => Rule { ..rule, cost: rule.cost + extra }))
+    grammar = Grammar("sum", sum_rules().map(rule => Rule { ..rule, cost: rule.cost + extra }))
     run(
       "each rule at {extra} more",
       Repairer(grammar, every_repair(10_000, 7000)),

@@ -1,14 +1,11 @@
 // Checks that asking for every reading takes about the time and memory of asking for just enough.
 
 import tasks
-import uncertain { Grammar, Lattice, Rule, Token }
+import uncertain { Grammar, Lattice, Rule }
+import ./support/samples { guess, repeated, row, sum_rules }
 
 data WrongReadings { name: Text }
 data TooSlow { name: Text }
-
-fn guess(at: Int, kind: Str, text: Str, cost: Int) -> Token {
-  Token { from: at, to: at + 1, kind, text, cost }
-}
 
 // Returns the costs of the readings, and how long they took.
 fn timed(grammar: Grammar, lattice: Lattice, count: Int, memory: Int) -> (List<Int>, Duration) {
@@ -24,25 +21,21 @@ fn timed(grammar: Grammar, lattice: Lattice, count: Int, memory: Int) -> (List<I
 // A word has countless paths, but no reading is one, since the last mark isn't a letter.
 fn run_sum_or_word() {
   name = "a sum or a word"
-  grammar = Grammar("line", [
-    Rule("sum", "term"),
-    Rule("sum", "sum plus term", 2),
-    Rule("term", "digit"),
-    Rule("term", "open sum close", 1),
-    Rule("line", "sum"),
-    Rule("line", "word"),
-    Rule("word", "letter"),
-    Rule("word", "word letter"),
-  ])
+  grammar = Grammar(
+    "line",
+    sum_rules() + [
+      Rule("line", "sum"),
+      Rule("line", "word"),
+      Rule("word", "letter"),
+      Rule("word", "word letter"),
+    ],
+  )
 
-  var tokens =
-    List.filled_by(801, at => guess(at, if at % 2 == 0 { "digit" } else { "plus" }, "1", 1))
-  for at in 0..9 { tokens.push(guess(2 * at, "digit", "7", 4)) }
+  var lattice = row(repeated("digit plus", 400, "digit"))
+  for at in 0..9 { lattice.tokens.push(guess(2 * at, "digit", "7", 4)) }
   for at in 0..800 {
-    tokens.extend([guess(at, "letter", "l", 2), guess(at, "letter", "t", 3)])
+    lattice.tokens.extend([guess(at, "letter", "l", 2), guess(at, "letter", "t", 3)])
   }
-
-  lattice = Lattice { start: 0, end: 801, tokens }
 
   // The machine may be busy, so this goes by the shortest of three times for each count.
   var times = [Duration.from_seconds(60); 2]

@@ -1,38 +1,19 @@
 // Repairs large inputs, and checks the costs and the times against what they have to be.
 
 import tasks
-import uncertain { Fix, Grammar, Lattice, Price, Prices, Repair, Repairer, Rule, Token }
+import uncertain { Fix, Grammar, Price, Prices, Repair, Repairer, Rule }
+import ./support/samples {
+  bracketed_sums, every_repair, lexicon_rules, prose, repeated, row, term_rules,
+}
 
 data WrongReadings { name: Text }
 data TooSlow { name: Text, time: Duration }
 
 const time_limit = 10s
 
-fn sums() -> Grammar {
-  Grammar("sum", [
-    Rule("sum", "term"),
-    Rule("sum", "sum plus term", 2),
-    Rule("term", "digit"),
-    Rule("term", "open sum close", 1),
-  ])
-}
-
-fn lattice_of(kinds: [Text]) -> Lattice {
-  tokens = List.filled_by(kinds.size, at => {
-    Token { from: at, to: at + 1, kind: kinds[at], text: "x", cost: 1 }
-  })
-
-  Lattice { start: 0, end: kinds.size, tokens }
-}
-
-// The kinds of "1 + 1 + …".
-fn formula(size: Int) -> List<Text> {
-  List.filled_by(size, at => if at % 2 == 0 { "digit" } else { "plus" })
-}
-
 // There has to be just one reading, with this cost and these repairs.
 fn run(name: Str, grammar: Grammar, prices: Prices, kinds: [Text], cost: Int, repairs: [Repair]) {
-  lattice = lattice_of(kinds)
+  lattice = row(kinds)
   start = Clock.monotonic()
   found = Repairer(grammar, prices).parse(lattice, 5)
   time = Clock.monotonic() - start
@@ -63,25 +44,15 @@ fn with_smudges(kinds: [Text], spacing: Int) -> List<Text> {
   smudged
 }
 
-// The formula ends in a plus, so it needs one more digit.
+// The sum ends in a plus, so it needs one more digit.
 fn run_unfinished(name: Str, prices: Prices, size: Int) {
   last = Repair { fix: :supply("digit", size), price: 7 }
-  run(name, sums(), prices, formula(size), 2 * size + 7, [last])
-}
-
-fn prose() -> Grammar {
-  Grammar("text", [
-    Rule("text", "sentence"),
-    Rule("text", "text sentence"),
-    Rule("sentence", "words stop"),
-    Rule("words", "word"),
-    Rule("words", "words word"),
-  ])
+  run(name, bracketed_sums(), prices, repeated("digit plus", size / 2), 2 * size + 7, [last])
 }
 
 // The best reading has to come soon, with this cost and just one of these fixes.
-fn run_one_fault(name: Str, repairer: Repairer, kinds: Str, cost: Int, fixes: [Fix]) {
-  lattice = lattice_of(kinds.words().map(kind => copy kind))
+fn run_one_fault(name: Str, repairer: Repairer, kinds: [Text], cost: Int, fixes: [Fix]) {
+  lattice = row(kinds)
   limits = tasks.Limits { cpu: :total(2s), memory: 300_000_000 }
   start = Clock.monotonic()
   found = tasks.isolated(limits: limits, () => repairer.parse(lattice, 1))
@@ -94,44 +65,52 @@ fn run_one_fault(name: Str, repairer: Repairer, kinds: Str, cost: Int, fixes: [F
 
 fn run_stray_stop() {
   repairer = Repairer(prose(), Prices { skips: [Price("stop", 10_000)] })
-  text = ("word ".repeat(19) + "stop ").repeat(2000) + "stop"
+  text = repeated("word ".repeat(19) + "stop", 2000, "stop")
   run_one_fault("a stray stop", repairer, text, 50_001, [:skip(39_999), :skip(40_000)])
 }
 
 fn run_missing_marks() {
-  products = Grammar("sum", [
-    Rule("sum", "product"),
-    Rule("sum", "sum plus product", 2),
-    Rule("product", "term"),
-    Rule("product", "product times term", 2),
-    Rule("term", "digit"),
-    Rule("term", "open sum close", 1),
-  ])
+  products = Grammar(
+    "sum",
+    [
+      Rule("sum", "product"),
+      Rule("sum", "sum plus product", 2),
+      Rule("product", "term"),
+      Rule("product", "product times term", 2),
+    ] + term_rules(),
+  )
 
   digits = Repairer(products, Prices { supplies: [Price("digit", 7000), Price("plus", 7000)] })
-  run_one_fault("a missing digit", digits, "digit times ".repeat(2000), 15_000, [
+  run_one_fault("a missing digit", digits, repeated("digit times", 2000), 15_000, [
     :supply("digit", 4000),
   ])
 
   stops = Repairer(prose(), Prices { supplies: [Price("stop", 7000)] })
-  run_one_fault("a missing stop", stops, "word ".repeat(4000), 11_000, [:supply("stop", 4000)])
+  run_one_fault("a missing stop", stops, repeated("word", 4000), 11_000, [:supply("stop", 4000)])
 }
 
 fn main() {
   run_missing_marks()
   run_stray_stop()
-  run_smudged("a few smudges", sums(), with_smudges(formula(50_001), 500), 101_101)
+  run_smudged(
+    "a few smudges",
+    bracketed_sums(),
+    with_smudges(repeated("digit plus", 25_000, "digit"), 500),
+    101_101,
+  )
 
-  blot = List<Text>.filled(20_000, "smudge")
-  run_smudged("long blots", sums(), blot + formula(10_001) + blot, 20_001 + 40_000 * 11)
+  blot = repeated("smudge", 20_000)
+  run_smudged(
+    "long blots",
+    bracketed_sums(),
+    blot + repeated("digit plus", 5000, "digit") + blot,
+    20_001 + 40_000 * 11,
+  )
 
-  var lexicon: List<Rule> = [Rule("s", "s word"), Rule("s", "word")]
-  for word in 0..50_000 { lexicon.push(Rule("word", "w{word}")) }
   words = with_smudges(List.filled_by(5000, at => "w{at * 7}"), 2)
-  run_smudged("large lexicon", Grammar("s", lexicon), words, 5000 + 2500 * 11)
+  run_smudged("large lexicon", Grammar("s", lexicon_rules()), words, 5000 + 2500 * 11)
 
-  supplies = ["digit", "plus", "open", "close"].map(kind => Price(kind, 7))
-  run_unfinished("every repair", Prices { other_skips: 10, supplies: supplies[..] }, 100)
+  run_unfinished("every repair", every_repair(10, 7), 100)
   run_unfinished(
     "supplied digits",
     Prices { supplies: [Price("digit", 7), Price("plus", 7), Price("close", 7)] },

@@ -1,12 +1,10 @@
 // A lattice is clean if a plain parse returns as many readings as were asked for.
 
 import uncertain { CostOverflow, Grammar, Lattice, Price, Prices, Repair, Repairer, Rule, Token }
-import ./helpers { bracketed_sums, digit, expect_plain, marks, skip, supply, word }
+import ../test/support/samples { bracketed_sums, every_repair }
+import ./helpers { digit, expect_plain, marks, skip, supply, word }
 
-const generous = Prices {
-  other_skips: 10_000,
-  supplies: [Price("digit", 7000), Price("plus", 7000), Price("open", 7000), Price("close", 7000)],
-}
+const generous = every_repair(10_000, 7000)
 
 // Gives each reading as its cost, its path's text and its repairs.
 fn best(

@@ -1,5 +1,6 @@
 import uncertain { Choice, Disagreement, Grammar, Lattice, Rule, Token }
-import ./helpers { bracketed_sums, digit, sums, word }
+import ../test/support/samples { bracketed_sums }
+import ./helpers { digit, sums, word }
 
 fn places(tokens: [Token], end: Int, count: Int) -> List<Disagreement> {
   sums().parse(Lattice { start: 0, end, tokens }, count).disagreements

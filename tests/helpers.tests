@@ -2,6 +2,7 @@ import uncertain {
   Grammar, Lattice, Node, Parse, Prices, Reading, Repair, RepairedParse, Repairer, Rule, Source,
   Token,
 }
+import ../test/support/samples { bracketed_sums }
 
 // A token whose kind is its text.
 pub fn word(from: Int, to: Int, text: Str, cost: Int = 0) -> Token {
@@ -25,15 +26,6 @@ pub fn sums() -> Grammar {
 pub fn trees(grammar: Grammar, lattice: Lattice, count: Int = 9) -> List<Text> {
   grammar.parse(lattice, count).readings
     .map(reading => "{reading.cost} {reading.tree_text(lattice)}")
-}
-
-pub fn bracketed_sums(plus_cost: Int = 2) -> Grammar {
-  Grammar("sum", [
-    Rule("sum", "term"),
-    Rule("sum", "sum plus term", plus_cost),
-    Rule("term", "digit"),
-    Rule("term", "open sum close", 1),
-  ])
 }
 
 table kind_of(mark: Str) -> Str {

@@ -1,5 +1,5 @@
 import uncertain { Grammar, NegativePrice, Price, Prices, Repairer, Rule }
-import ./helpers { bracketed_sums }
+import ../test/support/samples { bracketed_sums }
 
 fn with_bonus(digit_price: Int) -> Repairer {
   Repairer(bracketed_sums(-8), Prices { supplies: [Price("plus", 3), Price("digit", digit_price)] })

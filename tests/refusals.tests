@@ -1,7 +1,8 @@
 // What's refused, and the words that a failure is shown in.
 
 import uncertain { Grammar, Lattice, Price, Prices, Repairer, Rule }
-import ./helpers { bracketed_sums, digit, marks, repaired }
+import ../test/support/samples { bracketed_sums }
+import ./helpers { digit, marks, repaired }
 
 fn grammar_refusal(start: Str, added: [Rule]) -> Text? {
   _ = Grammar(start, bracketed_sums().rules + added) catch refusal { return "{refusal}" }

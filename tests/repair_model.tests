@@ -189,15 +189,7 @@ test "an empty price list gives the plain answers, down to their trees" (seed: I
   if has_negative_loop(rules) { return }
 
   grammar = Grammar("s", rules)
-  (plain, found) = (grammar.parse(lattice, 4), Repairer(grammar, Prices {}).parse(lattice, 4))
-  expect found.disagreements == plain.disagreements and found.readings.size == plain.readings.size
-  for rank, reading in found.readings {
-    other = plain.readings[rank]
-    expect reading.cost == other.cost and reading.path == other.path and reading.repairs == []
-    expect reading.tree_text(lattice) == other.tree_text(lattice)
-    expect reading.tree.map(node => (node.first, node.end, node.cost))
-      == other.tree.map(node => (node.first, node.end, node.cost))
-  }
+  expect_plain(Repairer(grammar, Prices {}).parse(lattice, 4), grammar.parse(lattice, 4))
 }
 
 // Multiplying every cost and price changes no choice, so it's known just which costs will overflow.

@@ -1,8 +1,9 @@
 import uncertain {
   Choice, CostOverflow, Disagreement, Grammar, Lattice, Price, Prices, RepairedReading, Repairer,
-  Rule, Token,
+  Rule,
 }
-import ./helpers { bracketed_sums, digit, marks, repaired, skip, summaries, supply, word }
+import ../test/support/samples { bracketed_sums, guess, prose, repeated, row }
+import ./helpers { digit, marks, repaired, skip, summaries, supply }
 
 fn smudges(price: Int) -> Prices { Prices { skips: [Price("smudge", price)] } }
 
@@ -118,28 +119,10 @@ test "an unrepaired path isn't refused because an equally cheap repair would ove
 }
 
 test "a stray stop after many sentences gets the same repair for a small count and a large one" {
-  prose = Grammar("text", [
-    Rule("text", "sentence"),
-    Rule("text", "text sentence"),
-    Rule("sentence", "words stop"),
-    Rule("words", "word"),
-    Rule("words", "words word"),
-  ])
-
-  text = "word word word stop ".repeat(30) + "stop"
-  kinds = text.words().list()
-  var lattice = Lattice {
-    start: 0,
-    end: 121,
-    tokens: List.filled_by(121, at => word(at, at + 1, kinds[at], 1)),
-  }
-
-  for at, cost in [2, 3, 5] {
-    lattice.tokens.push(Token { from: at, to: at + 1, kind: "word", text: "other", cost })
-  }
-
+  others = [guess(0, "word", "y", 2), guess(1, "word", "y", 3), guess(2, "word", "y", 5)]
+  lattice = row(repeated("word word word stop", 30, "stop"), others)
   count = each(5, 6, 8, Int.max_value())
-  found = Repairer(prose, Prices { skips: [Price("stop", 10_000)] }).parse(lattice, count)
+  found = Repairer(prose(), Prices { skips: [Price("stop", 10_000)] }).parse(lattice, count)
   expect found.readings.map(reading => reading.cost)
     == List.filled_by(min(count, 8), rank => 10_121 + rank)
   expect found.readings.all(reading => reading.repairs == [skip(119, 10_000)])
