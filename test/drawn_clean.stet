@@ -2,14 +2,11 @@
 // get the plain answer without a search for repairs, which would take far longer than the limit.
 
 import random
-import tasks
 import uncertain { Grammar, Lattice, Price, Prices, Repairer, Rule, Token }
+import ./support/checks { Limits, check, timed }
 import ./support/samples { guess }
 
-data WrongReadings { seed: Int }
-data TooSlow { seeds: List<Int> }
-
-const limits = tasks.Limits { cpu: :total(5s), memory: 100_000_000 }
+const limits = Limits { time: 5s, megabytes: 100 }
 
 // Later seeds ask for more readings than there are paths.
 const clean_seeds = 100
@@ -126,7 +123,7 @@ fn with_few_paths(edit rng: random.Rng, lattice: Lattice) -> Lattice {
   Lattice { start: 0, end: 3 * lattice.end, tokens }
 }
 
-fn is_quick(seed: Int) -> Bool {
+fn run(seed: Int) {
   var rng = random.new(seed)
   language = languages[seed % languages.size]
   rules = language.draw_rules(edit rng)
@@ -143,22 +140,12 @@ fn is_quick(seed: Int) -> Bool {
   plain = grammar.parse(lattice, count).readings.map(each => (each.cost, each.path))
   prices = Prices { other_skips: 10_000, supplies: kinds.map(kind => Price(kind, 7000)) }
   repairer = Repairer(grammar, prices)
-  found = tasks.isolated(
-    limits: limits,
-    () => repairer.parse(lattice, count),
-  ) catch tasks.StopReport(_) {
-    return false
-  }
-
-  if plain.is_empty() == (lattice.furthest_position() == lattice.end)
-      or found.readings.map(each => (each.cost, each.path)) != plain {
-    fail WrongReadings { seed }
-  }
-
-  true
+  name = "seed {seed}"
+  (found, _) = timed(name, limits, () => repairer.parse(lattice, count))
+  check(name, plain.is_empty() == (lattice.furthest_position() != lattice.end))
+  check(name, found.readings.map(each => (each.cost, each.path)) == plain)
 }
 
 fn main() {
-  seeds = List.filled_by(clean_seeds + 30, seed => seed).filter(seed => not is_quick(seed))
-  if not seeds.is_empty() { fail TooSlow { seeds } }
+  for seed in 0..clean_seeds + 30 { run(seed) }
 }

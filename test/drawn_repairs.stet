@@ -2,14 +2,11 @@
 // grew with the square of the length would go far past the limits.
 
 import random
-import tasks
 import uncertain { Grammar, Lattice, Price, Prices, Repairer, Rule, Token }
+import ./support/checks { Limits, check, timed }
 import ./support/samples { guess, row }
 
-data WrongReadings { seed: Int }
-data TooSlow { seeds: List<Int> }
-
-const limits = tasks.Limits { cpu: :total(5s), memory: 300_000_000 }
+const limits = Limits { time: 5s }
 
 // How one level's list is written. `mark` stands for the level's own kind.
 table Style | first: Str       | more: Str {
@@ -66,7 +63,7 @@ fn draw_lattice(edit rng: random.Rng, kinds: [Text]) -> Lattice {
   row(kinds, seconds, cost: 0)
 }
 
-fn is_quick(seed: Int) -> Bool {
+fn run(seed: Int) {
   var rng = random.new(seed)
   depth = 2 + rng.below(2)
   nest = Nest {
@@ -93,18 +90,11 @@ fn is_quick(seed: Int) -> Bool {
 
   repairer = Repairer(Grammar("list0", nest.draw_rules(edit rng)), prices)
   (lattice, count) = (draw_lattice(edit rng, kinds), 1 + rng.below(5))
-  found = tasks.isolated(
-    limits: limits,
-    () => repairer.parse(lattice, count),
-  ) catch tasks.StopReport(_) {
-    return false
-  }
-
-  if found.readings.size != count { fail WrongReadings { seed } }
-  true
+  name = "seed {seed}"
+  (found, _) = timed(name, limits, () => repairer.parse(lattice, count))
+  check(name, found.readings.size == count)
 }
 
 fn main() {
-  seeds = List.filled_by(40, seed => seed).filter(seed => not is_quick(seed))
-  if not seeds.is_empty() { fail TooSlow { seeds } }
+  for seed in 0..40 { run(seed) }
 }

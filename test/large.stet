@@ -1,9 +1,8 @@
 // Runs inputs with far too many paths to list, and checks the costs against what they have to be.
 
 import uncertain { Grammar, Lattice, Rule, Token }
+import ./support/checks { Limits, check, timed }
 import ./support/samples { guess, lexicon_rules }
-
-data WrongCosts { name: Text, costs: List<Int> }
 
 // Each mark has a free guess, and a second guess that costs one more than the mark's position.
 fn two_guesses(size: Int, kind_at: fn(Int) -> Text) -> Lattice {
@@ -29,13 +28,9 @@ fn lowest_sums(size: Int, count: Int) -> List<Int> {
 
 fn run(name: Str, rules: [Rule], size: Int, count: Int, kind_at: fn(Int) -> Text) {
   lattice = two_guesses(size, kind_at)
-  start = Clock.monotonic()
-  found = Grammar("s", rules).parse(lattice, count)
-  Console.print("{name}: best {count} of {size} marks in {Clock.monotonic() - start}")
-
-  costs = found.readings.map(reading => reading.cost)
-  if costs != lowest_sums(size, count) { fail WrongCosts { name, costs } }
-  if found.readings[0].tree_text(lattice).count("y") != size { fail WrongCosts { name, costs } }
+  (found, _) = timed(name, Limits {}, () => Grammar("s", rules).parse(lattice, count))
+  check(name, found.readings.map(reading => reading.cost) == lowest_sums(size, count))
+  check(name, found.readings[0].tree_text(lattice).count("y") == size)
 }
 
 fn arithmetic_kind(at: Int) -> Text {
@@ -52,13 +47,11 @@ fn run_unsure(rules: [Rule], size: Int) {
     }
   }
 
-  start = Clock.monotonic()
-  found = Grammar("s", rules).parse(Lattice { start: 0, end: size, tokens }, 5)
-  Console.print("unsure kinds: best 5 of {size} marks in {Clock.monotonic() - start}")
+  (name, lattice) = ("unsure kinds", Lattice { start: 0, end: size, tokens })
+  (found, _) = timed(name, Limits {}, () => Grammar("s", rules).parse(lattice, 5))
 
   // The runners-up each swap one operator for the other.
-  costs = found.readings.map(reading => reading.cost)
-  if costs != [0, 1, 1, 1, 1] { fail WrongCosts { name: "unsure kinds", costs } }
+  check(name, found.readings.map(reading => reading.cost) == [0, 1, 1, 1, 1])
 }
 
 fn main() {

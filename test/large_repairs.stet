@@ -1,37 +1,32 @@
 // Repairs large inputs, and checks the costs and the times against what they have to be.
 
-import tasks
-import uncertain { Fix, Grammar, Price, Prices, Repair, Repairer, Rule }
+import uncertain { Grammar, Price, Prices, Repair, Repairer, Rule }
+import ./support/checks { Limits, check, tight, timed }
 import ./support/samples {
-  bracketed_sums, every_repair, lexicon_rules, prose, repeated, row, term_rules,
+  bracketed_sums, every_repair, lexicon_rules, prose, repeated, row, skip, supply, term_rules,
 }
 
-data WrongReadings { name: Text }
-data TooSlow { name: Text, time: Duration }
+// Asking for `count` readings has to give just one, with this cost and one of these lists of
+// repairs.
+data Expected { cost: Int, one_of: List<List<Repair>>, count: Int = 5, limits: Limits = Limits {} }
 
-const time_limit = 10s
-
-// There has to be just one reading, with this cost and these repairs.
-fn run(name: Str, grammar: Grammar, prices: Prices, kinds: [Text], cost: Int, repairs: [Repair]) {
+fn run(name: Str, grammar: Grammar, prices: Prices, kinds: [Text], expected: Expected) {
   lattice = row(kinds)
-  start = Clock.monotonic()
-  found = Repairer(grammar, prices).parse(lattice, 5)
-  time = Clock.monotonic() - start
-  Console.print("{name}: {kinds.size} marks in {time}")
-
-  [reading] = found.readings else fail WrongReadings { name }
-  if reading.cost != cost or reading.repairs != repairs { fail WrongReadings { name } }
-  if lattice.furthest_position() != lattice.end { fail WrongReadings { name } }
-  if time > time_limit { fail TooSlow { name, time } }
+  (found, _) =
+    timed(name, expected.limits, () => Repairer(grammar, prices).parse(lattice, expected.count))
+  check(name, found.readings.map(each => each.cost) == [expected.cost])
+  check(name, expected.one_of.has(found.readings[0].repairs))
+  check(name, lattice.furthest_position() == lattice.end)
 }
 
 fn run_smudged(name: Str, grammar: Grammar, kinds: [Text], cost: Int) {
   var repairs = List<Repair>()
   for at, kind in kinds {
-    if kind == "smudge" { repairs.push(Repair { fix: :skip(at), price: 10 }) }
+    if kind == "smudge" { repairs.push(skip(at, 10)) }
   }
 
-  run(name, grammar, Prices { skips: [Price("smudge", 10)] }, kinds, cost, repairs)
+  prices = Prices { skips: [Price("smudge", 10)] }
+  run(name, grammar, prices, kinds, Expected { cost, one_of: [repairs] })
 }
 
 fn with_smudges(kinds: [Text], spacing: Int) -> List<Text> {
@@ -46,51 +41,44 @@ fn with_smudges(kinds: [Text], spacing: Int) -> List<Text> {
 
 // The sum ends in a plus, so it needs one more digit.
 fn run_unfinished(name: Str, prices: Prices, size: Int) {
-  last = Repair { fix: :supply("digit", size), price: 7 }
-  run(name, bracketed_sums(), prices, repeated("digit plus", size / 2), 2 * size + 7, [last])
+  expected = Expected { cost: 2 * size + 7, one_of: [[supply("digit", size, 7)]] }
+  run(name, bracketed_sums(), prices, repeated("digit plus", size / 2), expected)
 }
 
-// The best reading has to come soon, with this cost and just one of these fixes.
-fn run_one_fault(name: Str, repairer: Repairer, kinds: [Text], cost: Int, fixes: [Fix]) {
-  lattice = row(kinds)
-  limits = tasks.Limits { cpu: :total(2s), memory: 300_000_000 }
-  start = Clock.monotonic()
-  found = tasks.isolated(limits: limits, () => repairer.parse(lattice, 1))
-  Console.print("{name}: {lattice.end} marks in {Clock.monotonic() - start}")
-
-  [reading] = found.readings else fail WrongReadings { name }
-  [repair] = reading.repairs else fail WrongReadings { name }
-  if reading.cost != cost or not fixes.has(repair.fix) { fail WrongReadings { name } }
+// The best reading has to come soon, with this cost and just one of these repairs.
+fn one_fault(cost: Int, repairs: [Repair]) -> Expected {
+  Expected { cost, one_of: repairs.map(repair => [repair]), count: 1, limits: tight }
 }
 
 fn run_stray_stop() {
-  repairer = Repairer(prose(), Prices { skips: [Price("stop", 10_000)] })
-  text = repeated("word ".repeat(19) + "stop", 2000, "stop")
-  run_one_fault("a stray stop", repairer, text, 50_001, [:skip(39_999), :skip(40_000)])
+  kinds = repeated("word ".repeat(19) + "stop", 2000, "stop")
+  expected = one_fault(50_001, [skip(39_999, 10_000), skip(40_000, 10_000)])
+  run("a stray stop", prose(), Prices { skips: [Price("stop", 10_000)] }, kinds, expected)
 }
 
-fn run_missing_marks() {
-  products = Grammar(
-    "sum",
-    [
-      Rule("sum", "product"),
-      Rule("sum", "sum plus product", 2),
-      Rule("product", "term"),
-      Rule("product", "product times term", 2),
-    ] + term_rules(),
-  )
+fn run_missing_stop() {
+  prices = Prices { supplies: [Price("stop", 7000)] }
+  expected = one_fault(11_000, [supply("stop", 4000, 7000)])
+  run("a missing stop", prose(), prices, repeated("word", 4000), expected)
+}
 
-  digits = Repairer(products, Prices { supplies: [Price("digit", 7000), Price("plus", 7000)] })
-  run_one_fault("a missing digit", digits, repeated("digit times", 2000), 15_000, [
-    :supply("digit", 4000),
-  ])
+fn run_missing_digit() {
+  products: List<Rule> = [
+    Rule("sum", "product"),
+    Rule("sum", "sum plus product", 2),
+    Rule("product", "term"),
+    Rule("product", "product times term", 2),
+  ]
 
-  stops = Repairer(prose(), Prices { supplies: [Price("stop", 7000)] })
-  run_one_fault("a missing stop", stops, repeated("word", 4000), 11_000, [:supply("stop", 4000)])
+  grammar = Grammar("sum", products + term_rules())
+  prices = Prices { supplies: [Price("digit", 7000), Price("plus", 7000)] }
+  expected = one_fault(15_000, [supply("digit", 4000, 7000)])
+  run("a missing digit", grammar, prices, repeated("digit times", 2000), expected)
 }
 
 fn main() {
-  run_missing_marks()
+  run_missing_digit()
+  run_missing_stop()
   run_stray_stop()
   run_smudged(
     "a few smudges",

@@ -1,8 +1,8 @@
 // A lattice is clean if a plain parse returns as many readings as were asked for.
 
 import uncertain { CostOverflow, Grammar, Lattice, Price, Prices, Repair, Repairer, Rule, Token }
-import ../test/support/samples { bracketed_sums, every_repair }
-import ./helpers { digit, expect_plain, marks, skip, supply, word }
+import ../test/support/samples { bracketed_sums, every_repair, skip, supply }
+import ./helpers { digit, expect_plain, marks, word }
 
 const generous = every_repair(10_000, 7000)
 

@@ -65,12 +65,6 @@ pub fn summaries(
     .map(reading => (reading.cost, reading.tree_text(lattice), reading.repairs))
 }
 
-pub fn supply(kind: Str, position: Int, price: Int) -> Repair {
-  Repair { fix: :supply(kind, position), price }
-}
-
-pub fn skip(token: Int, price: Int) -> Repair { Repair { fix: :skip(token), price } }
-
 // The answer has no repairs, and is the plain one in every other way.
 pub fn expect_plain(found: RepairedParse, plain: Parse) {
   expect found.readings.all(reading => reading.repairs.is_empty())

@@ -2,8 +2,8 @@ import uncertain {
   Choice, CostOverflow, Disagreement, Grammar, Lattice, Price, Prices, RepairedReading, Repairer,
   Rule,
 }
-import ../test/support/samples { bracketed_sums, guess, prose, repeated, row }
-import ./helpers { digit, marks, repaired, skip, summaries, supply }
+import ../test/support/samples { bracketed_sums, guess, prose, repeated, row, skip, supply }
+import ./helpers { digit, marks, repaired, summaries }
 
 fn smudges(price: Int) -> Prices { Prices { skips: [Price("smudge", price)] } }
 

@@ -1,6 +1,6 @@
 import uncertain { CostOverflow, Grammar, Lattice, Price, Prices, RepairedNode, Rule }
-import ../test/support/samples { bracketed_sums }
-import ./helpers { marks, repaired, summaries, supply }
+import ../test/support/samples { bracketed_sums, supply }
+import ./helpers { marks, repaired, summaries }
 
 test "a missing bracket is supplied, if it has a price" {
   expect summaries(marks("( 1"), Prices { supplies: [Price("close", 7)] })

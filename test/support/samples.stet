@@ -1,6 +1,6 @@
-// The grammars, prices and lattices that the scripts and tests share.
+// The grammars, prices, repairs and lattices that the scripts and tests share.
 
-import uncertain { Grammar, Lattice, Price, Prices, Rule, Token }
+import uncertain { Grammar, Lattice, Price, Prices, Repair, Rule, Token }
 
 pub fn sum_rules(plus_cost: Int = 2) -> List<Rule> {
   [Rule("sum", "term"), Rule("sum", "sum plus term", plus_cost)] + term_rules()
@@ -26,10 +26,16 @@ pub fn lexicon_rules() -> List<Rule> {
 }
 
 // Any kind may be skipped, and any that a sum has may be supplied.
-pub fn every_repair(skip: Int, supply: Int) -> Prices {
-  supplies = ["digit", "plus", "open", "close"].map(kind => Price(kind, supply))
-  Prices { other_skips: skip, supplies }
+pub fn every_repair(skip_price: Int, supply_price: Int) -> Prices {
+  supplies = ["digit", "plus", "open", "close"].map(kind => Price(kind, supply_price))
+  Prices { other_skips: skip_price, supplies }
 }
+
+pub fn supply(kind: Str, position: Int, price: Int) -> Repair {
+  Repair { fix: :supply(kind, position), price }
+}
+
+pub fn skip(token: Int, price: Int) -> Repair { Repair { fix: :skip(token), price } }
 
 // A token that's one position wide.
 pub fn guess(at: Int, kind: Str, text: Str, cost: Int) -> Token {
