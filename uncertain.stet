@@ -8,7 +8,7 @@ import ./src/census { Census, has_more_paths }
 import ./src/chart
 import ./src/context { Context }
 import ./src/disagreements
-import ./src/floors { rules_out_repairs }
+import ./src/quick/floors { rules_out_repairs }
 import ./src/prices { PriceList }
 import ./src/promises {
   are_cheapest, are_right_disagreements, fits_grammar, has_bonus, has_empty_body, has_exact_cost,
@@ -20,7 +20,7 @@ import ./src/proofs/clean {
   are_best, floors_leave_nothing_out, has_empty_mending, leaves_no_unrepaired_out, needs_no_repair,
   no_path_is_left, take_every_path, unbeaten_leave_nothing_out,
 }
-import ./src/proofs/estimates { Estimate }
+import ./src/quick/proofs/estimates { Estimate }
 import ./src/proofs/pieces { Scene }
 import ./src/proofs/rivals { are_skip_prices, has_supplies, leaves_no_repair_out }
 import ./src/readings
@@ -30,7 +30,7 @@ import ./src/repair_promises {
 }
 import ./src/repairs { Mender, Mending, repaired_reading_of, unrepaired }
 import ./src/rules
-import ./src/sketch { Sketch, sketches_of }
+import ./src/quick/sketch { Sketch, sketches_of }
 import ./src/tables { Tables, tables_of }
 import ./src/tokens
 

@@ -1,15 +1,15 @@
 // Compares just when the quick answer is given with slow models.
 
 import random
-import ../tests/long_model { best_readings }
-import ../tests/model { has_negative_loop, lattice_of_size, paths_from, random_rules }
-import ../tests/repair_model { random_prices, skip_price }
-import ../uncertain { Grammar }
-import ./prices { PriceList }
-import ./repairs { unrepaired }
+import ../../tests/long_model { best_readings }
+import ../../tests/model { has_negative_loop, lattice_of_size, paths_from, random_rules }
+import ../../tests/repair_model { random_prices, skip_price }
+import ../../uncertain { Grammar }
+import ../prices { PriceList }
+import ../repairs { unrepaired }
 import ./shares { Shares }
 import ./sketch { sketches_of }
-import ./tokens { Token, columns_of }
+import ../tokens { Token, columns_of }
 
 // What the path costs in shares, for each set of its tokens to skip, and whether that set has any.
 fn estimates(shares: Shares, tokens: [Token], prices: [Int?], path: [Int]) -> List<(i128, Bool)> {

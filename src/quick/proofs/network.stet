@@ -1,4 +1,4 @@
-// What it means for the graph in src/network.stet to have a rule.
+// What it means for the graph in src/quick/network.stet to have a rule.
 
 part of network
 

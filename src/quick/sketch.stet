@@ -6,8 +6,8 @@ import ./moves {
   leads_nowhere, lower, spread,
 }
 import ./network { Line, Network, keeps_lines, network_of, single_has_rule }
-import ./prices { Price, PriceList }
-import ./rules { Rule }
+import ../prices { Price, PriceList }
+import ../rules { Rule }
 import ./shares { Shares, ways_to_share, ways_to_tilt }
 
 part proofs/sketch

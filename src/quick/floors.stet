@@ -2,14 +2,14 @@
 // would cost in a sketch of the grammar, which is never more than the grammar itself allows.
 
 import ./moves { Floors, Move, Place, Spot, State, covers, has_floor, is_under, lower, spread }
-import ./prices { Price }
-import ./promises { Walk, is_unbroken }
+import ../prices { Price }
+import ../promises { Walk, is_unbroken }
 import ./proofs/estimates { Estimate, arrives_at_once, arrives_lower }
-import ./proofs/routes { is_walk }
-import ./repair_promises { end_of_path }
-import ./repairs { RepairedReading }
+import ../proofs/routes { is_walk }
+import ../repair_promises { end_of_path }
+import ../repairs { RepairedReading }
 import ./sketch { Sketch }
-import ./tokens { Columns, Lattice }
+import ../tokens { Columns, Lattice }
 
 part proofs/floors
 

@@ -1,8 +1,8 @@
 // Shares out the rules' costs among the kinds that they mention, so that a tree's leaves show the
 // least that its rules can cost. With `sum = sum plus term` at 2, each plus has a share of 2.
 
-import ./prices { Price, PriceList }
-import ./rules { Rule }
+import ../prices { Price, PriceList }
+import ../rules { Rule }
 
 // A tree's rules cost at least `root` and the shares of its leaves.
 pub data Shares { by_symbol: Map<Text, i128>, root: i128 }

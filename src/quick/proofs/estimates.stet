@@ -7,17 +7,17 @@ import ../moves {
   leads_in_one,
 }
 import ../network { Chain, Gates }
-import ../prices { Prices }
-import ../promises {
+import ../../prices { Prices }
+import ../../promises {
   leaves, leaves_of_children, node_fits, rule_costs, rule_costs_of_children, token_costs,
 }
-import ../readings { Node }
-import ../repair_promises { but_last, gives, is_lowest, is_priced }
-import ../repairs { Repair }
-import ../rules { Rule }
+import ../../readings { Node }
+import ../../repair_promises { but_last, gives, is_lowest, is_priced }
+import ../../repairs { Repair }
+import ../../rules { Rule }
 import ../sketch { Hop, Sketch, promotes_further }
-import ../tokens { Lattice, Token, stands_for }
-import ./rivals { are_skip_prices }
+import ../../tokens { Lattice, Token, stands_for }
+import ../../proofs/rivals { are_skip_prices }
 
 // A sketch, and the tokens that a tree's leaves refer to.
 pub spec data Tracer { sketch: Sketch, tokens: List<Token> }

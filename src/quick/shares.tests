@@ -1,5 +1,5 @@
-import ../test/support/samples { sum_rules }
-import ./prices { Prices }
+import ../../test/support/samples { sum_rules }
+import ../prices { Prices }
 
 const sums = sum_rules()
 
