@@ -3,13 +3,15 @@
 
 import ../census { Census }
 import ../chart { Candidate, Found }
-import ../quick/floors { costs_at_least, have_floors }
-import ../quick/moves { Floors, Place }
 import ../prices { PriceList, Prices }
 import ../promises {
   fits_grammar, has_exact_cost, has_exact_nodes, is_one_tree, is_unbroken, rule_costs, runs_forward,
   same_guesses,
 }
+import ../quick/floors { costs_at_least, have_floors }
+import ../quick/moves { Floors, Place }
+import ../quick/proofs/estimates { Estimate, Patch, repairs_pay_floor }
+import ../quick/proofs/trails { Tracer, tree_gets_through }
 import ../readings { Reading }
 import ../repair_promises {
   end_of_path, is_allowed, is_matched_or_outranked, is_unrepaired, leaves_out_no_cheaper, shows,
@@ -20,7 +22,6 @@ import ../rules { Rule }
 import ../tables { Tables }
 import ../tokens { Columns, Lattice, stands_for }
 import ./best { has_every_root, has_guesses }
-import ../quick/proofs/estimates { Estimate, Patch, Tracer, repairs_pay_floor, tree_gets_through }
 import ./mendings { no_repairs_give_the_path }
 import ./pieces { Scene }
 import ./rivals { are_skip_prices, leaves_no_repair_out }
