@@ -1,8 +1,8 @@
 // Counts a lattice's unbroken paths, without listing them.
 
+import ./lists { but_last }
 import ./promises { Walk }
 import ./proofs/routes { is_walk }
-import ./repair_promises { but_last }
 import ./tokens { Columns }
 
 // Says whether more than `limit` paths lead from the first column to the last.

@@ -1,6 +1,7 @@
-// What the package promises about repairs, in the ticket's terms. These definitions are only used
-// by claims, and share no code with the parser.
+// What the package promises about repairs. These definitions are only used by claims, and share no
+// code with the parser.
 
+import ./lists { but_last }
 import ./prices { Price, Prices }
 import ./promises {
   end_of, fits_grammar, is_one_tree, is_unbroken, leaves, node_cost, overflows, rule_costs,
@@ -90,8 +91,6 @@ pub spec fn gives(
       and gives(lattice, tokens, path, but_last(repairs), but_last(all_leaves), false)
   }
 }
-
-pub spec fn but_last<T: Exact>(items: [T]) -> [T] { items[..max(items.size - 1, 0)] }
 
 pub spec fn end_of_path(lattice: Lattice, path: [Int]) -> Int {
   if path.last() is some(token) { end_of(lattice, token) } else { lattice.start }

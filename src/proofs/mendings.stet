@@ -1,7 +1,8 @@
 // What follows from a list of repairs giving some leaves.
 
+import ../lists { but_last }
 import ../promises { token_costs }
-import ../repair_promises { but_last, gives }
+import ../repair_promises { gives }
 import ../repairs { Repair }
 import ../tokens { Lattice, Token }
 

@@ -3,9 +3,10 @@
 // the rival's tree, and the rest is as for a plain reading.
 
 import ../chart { Found }
+import ../lists { but_last }
 import ../prices { Prices }
 import ../promises { rule_costs, runs_forward, token_costs }
-import ../repair_promises { but_last, gives, is_allowed, is_priced, is_skip_price, total_cost }
+import ../repair_promises { gives, is_allowed, is_priced, is_skip_price, total_cost }
 import ../repairs { Mending, Repair }
 import ../rules { Rule }
 import ../shortlist { Way }

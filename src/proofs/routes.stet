@@ -1,7 +1,7 @@
 // A route is a path as the chart sees it, made of edges and not tokens.
 
+import ../lists { but_last }
 import ../promises { Walk, end_of, is_unbroken, runs_forward, same_guesses, start_of }
-import ../repair_promises { but_last }
 import ../tokens { Columns, Lattice, Token, stands_for }
 
 // The edge that stands for a token, or -1 if there's none.

@@ -119,10 +119,10 @@ fn Network.add_line(edit self, line: Line, group: Int, gates: Gates, cycles: Cyc
 
   charged = min(1, body.size - 1)
   var from = gates.entry
-  spec var chain = Chain { moves: [] }
+  spec var passage = Passage { moves: [] }
   for at, symbol in body {
-    invariant @extends(old self) and @is_chain(chain, gates.entry, body[..at], from)
-    invariant chain.cost() == if at > charged { cost } else { 0 }
+    invariant @extends(old self) and @is_passage(passage, gates.entry, body[..at], from)
+    invariant passage.cost() == if at > charged { cost } else { 0 }
     invariant at < body.size or from == gates.exit
 
     spec was = self
@@ -139,7 +139,7 @@ fn Network.add_line(edit self, line: Line, group: Int, gates: Gates, cycles: Cyc
       or (at == body.size - 1 and symbol == head)
     @add_use(used, across, is_call: not recurs)
     proof keeps_uses(self, was)
-    spec chain = Chain { moves: chain.moves + [across] }
+    spec passage = Passage { moves: passage.moves + [across] }
     from = to
   }
 }

@@ -2,10 +2,11 @@
 // reading's leaves through the sketch, and the floors allow for each kept token, skip and supply
 // on the way.
 
+import ../../lists { but_last }
 import ../../prices { Prices }
 import ../../promises { leaves, token_costs }
 import ../../proofs/rivals { are_skip_prices }
-import ../../repair_promises { but_last, gives, is_lowest, is_priced }
+import ../../repair_promises { gives, is_lowest, is_priced }
 import ../../repairs { Repair }
 import ../../tokens { Lattice, Token, stands_for }
 import ../moves {

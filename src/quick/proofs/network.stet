@@ -32,27 +32,28 @@ pub spec fn Network.has_calls(self, across: Move, gates: Gates, into: Call, out:
     and @has_move(Move { from: gates.exit, to: across.to, call: out })
 }
 
-pub spec data Chain { moves: List<Move> }
+// A move across each symbol of a rule's body.
+pub spec data Passage { moves: List<Move> }
 
-pub spec fn Chain.cost(self) -> Int { @moves.sum(move => move.cost) }
+pub spec fn Passage.cost(self) -> Int { @moves.sum(move => move.cost) }
 
-// The node that a chain has reached after `count` moves.
-pub spec fn Chain.node(self, from: Int, count: Int) -> Int { @moves.get(count - 1)?.to else from }
+// The node that a passage has reached after `count` moves.
+pub spec fn Passage.node(self, from: Int, count: Int) -> Int { @moves.get(count - 1)?.to else from }
 
-// The chain leads from one node to the other, across a use of each symbol in turn.
-pub spec fn Network.is_chain(self, chain: Chain, from: Int, body: [Int], to: Int) -> Bool {
-  chain.moves.size == body.size
-    and chain.node(from, body.size) == to
-    and every at, move in chain.moves {
-      move.from == chain.node(from, at) and @has_use(body[at], move)
+// The passage leads from one node to the other, across a use of each symbol in turn.
+pub spec fn Network.is_passage(self, passage: Passage, from: Int, body: [Int], to: Int) -> Bool {
+  passage.moves.size == body.size
+    and passage.node(from, body.size) == to
+    and every at, move in passage.moves {
+      move.from == passage.node(from, at) and @has_use(body[at], move)
     }
 }
 
 pub spec fn Network.has_line(self, gates: Gates, body: [Int], cost: Int) -> Bool {
   opaque
 
-  (any chain: Chain {
-    @is_chain(chain, gates.entry, body, gates.exit) and chain.cost() <= cost
+  (any passage: Passage {
+    @is_passage(passage, gates.entry, body, gates.exit) and passage.cost() <= cost
   }) or (body.size == 0 and @moves.has_step(gates.entry, gates.exit, cost))
 }
 
@@ -135,8 +136,8 @@ pub proof fn single_has_rule(network: Network, body: [Int], cost: Int) {
   require network.is_single(), cost >= 0, every symbol in body { symbol == 0 }
   claim network.has_rule(0, body, cost)
 
-  chain = Chain { moves: body.map(_ => Move { from: 0, to: 0 }) }
-  prove network.is_chain(chain, 0, body, 0) and chain.cost() == 0
+  passage = Passage { moves: body.map(_ => Move { from: 0, to: 0 }) }
+  prove network.is_passage(passage, 0, body, 0) and passage.cost() == 0
 }
 
 pub spec fn Network.has_more_moves(self, earlier: Network) -> Bool {

@@ -1,13 +1,13 @@
 // Why a sketch allows every tree, and charges none of them more. A tree's leaves can be followed
 // through the sketch for no more than its rules cost.
 
+import ../../lists { but_last }
 import ../../promises { leaves, leaves_of_children, node_fits, rule_costs, rule_costs_of_children }
 import ../../readings { Node }
-import ../../repair_promises { but_last }
 import ../../rules { Rule }
 import ../../tokens { Token }
 import ../moves { Move, Place, leads_by, leads_in_one }
-import ../network { Chain, Gates }
+import ../network { Gates, Passage }
 import ../sketch { Hop, Sketch, promotes_further }
 
 // A sketch, and the tokens that a tree's leaves refer to.
@@ -289,14 +289,17 @@ proof fn node_is_phrase(tracer: Tracer, rules: [Rule], tree: [Node], at: Int) {
         spans_step(tracer, gates.entry, gates.exit, rest)
       }
 
-      prove every chain: Chain {
-        if sketch.network.is_chain(chain, gates.entry, body, gates.exit) and chain.cost() <= rest {
+      prove every passage: Passage {
+        if sketch.network.is_passage(passage, gates.entry, body, gates.exit)
+            and passage.cost() <= rest {
           tracer.spans(gates.entry, trail, gates.exit)
         }
       } by {
-        spare = Trail { leaves: [], cost: rest - chain.cost() }
-        children_span(tracer, rules, tree, at, children, rule.body, chain, gates.entry, gates.exit)
-        spans_both(tracer, gates.entry, under.plus(chain.cost()), gates.exit, spare, gates.exit)
+        spare = Trail { leaves: [], cost: rest - passage.cost() }
+        children_span(
+          tracer, rules, tree, at, children, rule.body, passage, gates.entry, gates.exit,
+        )
+        spans_both(tracer, gates.entry, under.plus(passage.cost()), gates.exit, spare, gates.exit)
       }
     }
   }
@@ -309,7 +312,7 @@ proof fn children_span(
   parent: Int,
   children: [Int],
   body: [Text],
-  chain: Chain,
+  passage: Passage,
   from: Int,
   to: Int,
 ) {
@@ -322,11 +325,11 @@ proof fn children_span(
       and sketch.shares.by_symbol.has(body[place])
   }
 
-  require sketch.network.is_chain(chain, from, sketch.numbers(body), to)
+  require sketch.network.is_passage(passage, from, sketch.numbers(body), to)
 
   claim tracer.spans(
     from,
-    tracer.trail_under(rules, tree, parent, children, body).plus(chain.cost()),
+    tracer.trail_under(rules, tree, parent, children, body).plus(passage.cost()),
     to,
   )
 
@@ -334,8 +337,8 @@ proof fn children_span(
 
   if children.size == 0 { return }
 
-  (last, across) = (children[children.size - 1], chain.moves[children.size - 1])
-  shorter = Chain { moves: but_last(chain.moves) }
+  (last, across) = (children[children.size - 1], passage.moves[children.size - 1])
+  shorter = Passage { moves: but_last(passage.moves) }
   first =
     tracer.trail_under(rules, tree, parent, but_last(children), but_last(body)).plus(shorter.cost())
   second = tracer.trail_of(rules, tree, last)
