@@ -1,7 +1,5 @@
 // Records how each match of a symbol was made, so that a tree can be built from it later.
 
-import ./proofs/enough { joined }
-
 pub type DerivationId = index of Derivations.all
 
 // The number in `token` is an index in the lattice's tokens. A token that's `skipped` adds nothing
