@@ -2,8 +2,8 @@
 // kept token before it, and those at the start of a path join the first one that's kept. So to the
 // rest of the chart, a kept token with its skips is just a longer token.
 
-import ./chart { apply_lift, combine }
 import ./derivations { Derivation }
+import ./offers { apply_lift, combine }
 import ./proofs/enough { joined, lifted }
 import ./proofs/pieces { Scene, last_edge }
 import ./shortlist { Match, Ranking, Way, accounts_for, follows, loses_nothing }

@@ -7,9 +7,9 @@
 // needed.
 
 import bitset { BitSet }
-import ./chart { apply_lift, combine }
 import ./context { Context, expects_first_heads }
 import ./derivations { DerivationId, Derivations }
+import ./offers { apply_lift, combine }
 import ./proofs/chains {
   Goal, Half, Thread, Waits, meets_all_outside, meets_any_outside, meets_enough, opens, wrapped,
 }
