@@ -7,7 +7,7 @@ import bitset { BitSet }
 import ./census { has_more_paths }
 import ./context { Context, Lookahead, expects_first_heads }
 import ./derivations { DerivationId, Derivations }
-import ./idle { Cell, Finished, idle_cells }
+import ./unused { Cell, Finished, unused_cells }
 import ./offers { apply_lift, combine }
 import ./paths { Paths }
 import ./proofs/best { has_every_root, has_path }
@@ -18,7 +18,7 @@ import ./proofs/history {
 }
 import ./proofs/pieces { Scene }
 import ./proofs/routes { path_of }
-import ./shortlist { Match, Ranking, Way, accounts_for, follows, is_blank }
+import ./shortlist { Match, Ranking, Way, accounts_for, follows, is_unused }
 import ./skips { Input, Skips, holds_pieces }
 import ./spans { Item, OpenSpans, Span, is_valid_span, keeps_span, span_holds, spans_hold }
 import ./tables { Lift, Pair, Tables }
@@ -36,9 +36,9 @@ const growth = 8
 // thinning left. So little time goes on it, even where it drops nothing.
 const thinning_margin = 4
 
-// What one chart is to do. A survey finds the cells that no reading uses, and a later chart leaves
-// those `idle` ones blank.
-type Plan { capacity: Int, may_thin: Bool, is_survey: Bool = false, idle: Set<Cell> = Set() }
+// What one chart is to do. A survey finds the cells that no reading uses, and a later chart doesn't
+// rank those `unused` ones.
+type Plan { capacity: Int, may_thin: Bool, is_survey: Bool = false, unused: Set<Cell> = Set() }
 
 type Chart {
   tables: read Tables,
@@ -71,12 +71,12 @@ type Chart {
   }
 
 // The start symbol's best matches over the whole lattice, and what they refer to. Only a full
-// survey has `idle` cells, and not if it was thinned, since a larger count may need what it
+// survey has `unused` cells, and not if it was thinned, since a larger count may need what it
 // dropped.
 pub data Found {
   best: List<Candidate>,
   derivations: Derivations,
-  idle: Set<Cell>? = none,
+  unused: Set<Cell>? = none,
   history: ProofOnly<History>,
 }
 
@@ -114,13 +114,13 @@ pub fn find_best(
     var found = find_up_to(tables, context, tokens, columns, plan, skip_prices)
     if plan.capacity == count or found.best.size < plan.capacity { return found }
 
-    // Runs of skips are never left blank, and nor is anything after a survey that was thinned. Then
-    // the shortlists only grow while there are readings to fill them.
-    is_bounded = found.idle is not none and skip_prices.all(price => price is none)
+    // Runs of skips are never marked unused, and nor is anything after a survey that was thinned.
+    // Then the shortlists only grow while there are readings to fill them.
+    is_bounded = found.unused is not none and skip_prices.all(price => price is none)
     is_last = is_bounded or plan.capacity > count / growth / growth
     plan.capacity = if is_last { count } else { plan.capacity * growth }
     plan.is_survey = false
-    if found.idle.take() is some(idle) { plan = Plan { ..plan, may_thin: false, idle } }
+    if found.unused.take() is some(unused) { plan = Plan { ..plan, may_thin: false, unused } }
   }
 }
 
@@ -154,15 +154,15 @@ fn find_up_to(
 
   matches = chart.fill(context, tokens, columns, skip_prices)
   best = candidates_of(chart.ranking, columns, matches)
-  var idle: Set<Cell>? = none
+  var unused: Set<Cell>? = none
   if plan.is_survey and best.size == capacity and not chart.has_dropped {
     root = Cell { origin: 0, column: columns.arriving.size - 1, symbol: tables.start }
-    idle = idle_cells(tables, chart.waiting, chart.cells, root)
+    unused = unused_cells(tables, chart.waiting, chart.cells, root)
   }
 
   Found {
     best,
-    idle,
+    unused,
     history: proof_only(chart.history),
     derivations: take chart.ranking.derivations,
   }
@@ -170,7 +170,7 @@ fn find_up_to(
 
 fn candidates_of(ranking: Ranking, columns: Columns, matches: [Match]) -> List<Candidate> {
   proved require ranking.is_valid(matches)
-  require not is_blank(matches)
+  require not is_unused(matches)
   claim every way: Way {
     if accounts_for(matches, ranking.capacity, way) {
       has_path(result, ranking.capacity, path_of(columns, way.edges), way.cost)
@@ -482,10 +482,10 @@ fn Chart.lift_all(edit self, origin: Int, edit span: Span, lookahead: Lookahead)
 
       if not (@expected[origin].has(lift.head) and lookahead.may_end(lift.parent)) { continue }
       spec before = span
-      is_idle = @is_idle(origin, lift.parent)
+      is_unused_cell = @is_unused_cell(origin, lift.parent)
       edit parents = span.get_or_insert(lift.parent, [])
-      has_changed = if is_idle {
-        @ranking.leave_blank(edit parents, children)
+      has_changed = if is_unused_cell {
+        @ranking.mark_unused(edit parents, children)
       } else {
         apply_lift(edit @ranking, edit parents, lift, children)
       }
@@ -535,10 +535,10 @@ fn Chart.complete_pairs(
     pair = waiting.pair
     if not lookahead.may_end(pair.parent) { continue }
     spec before = @open
-    is_idle = @is_idle(waiting.origin, pair.parent)
+    is_unused_cell = @is_unused_cell(waiting.origin, pair.parent)
     edit shortlist = @open.shortlist(waiting.origin, pair.parent)
-    if is_idle {
-      _ = @ranking.leave_blank(edit shortlist, rights)
+    if is_unused_cell {
+      _ = @ranking.mark_unused(edit shortlist, rights)
     } else {
       combine(edit @ranking, edit shortlist, pair.rule, pair.cost, @lefts[waiting.left], rights)
     }
@@ -548,8 +548,8 @@ fn Chart.complete_pairs(
 }
 
 // Says whether a survey found that no reading has this symbol from `origin` to the current column.
-fn Chart.is_idle(self, origin: Int, symbol: Size) -> Bool {
-  @plan.idle.has(Cell { origin, column: @expected.size, symbol })
+fn Chart.is_unused_cell(self, origin: Int, symbol: Size) -> Bool {
+  @plan.unused.has(Cell { origin, column: @expected.size, symbol })
 }
 
 // Uses a finished shortlist as the left half of each pair that starts with its symbol.

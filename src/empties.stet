@@ -32,7 +32,7 @@ pub fn empties_of(steps: Steps, rules: [Rule]) -> Empties fails GrammarError {
   claim if succeeds { result.is_settled(steps, rules) }
   claim if succeeds { result.derivations.all.size <= steps.symbol_count }
   claim never fails :no_start_rule(_)
-  claim if not has_empty_body(rules) { succeeds and result.is_blank() }
+  claim if not has_empty_body(rules) { succeeds and result.has_none() }
   claim if is_plain {
     not (fails :negative_loop(_)) and (fails or result.has_no_bonus())
   }
@@ -53,9 +53,10 @@ pub fn empties_of(steps: Steps, rules: [Rule]) -> Empties fails GrammarError {
   var rounds = 0
   loop {
     invariant empties.has_empty_rules(steps, rules)
-      and (has_empty_body(rules) or empties.is_blank())
+      and (has_empty_body(rules) or empties.has_none())
     invariant if is_plain {
-      empties.has_no_bonus() and (empties.is_idle(steps) or rounds <= empties.final_count(steps))
+      empties.has_no_bonus()
+        and (empties.has_no_step_due(steps) or rounds <= empties.final_count(steps))
     }
 
     (has_improved, too_dear) = empties.take_round(steps)
@@ -90,21 +91,21 @@ fn Empties.take_round(edit self, steps: Steps) -> (Bool, Size?) fails GrammarErr
     every step in steps.all { @has_step(step) }
   }
 
-  claim if (old self).is_blank() { @is_blank() and succeeds and result is (false, none) }
+  claim if (old self).has_none() { @has_none() and succeeds and result is (false, none) }
   claim if can_settle {
     succeeds
       and @has_no_bonus()
-      and (not result.0 or not (old self).is_idle(steps))
-      and (@is_idle(steps) or @final_count(steps) > (old self).final_count(steps))
+      and (not result.0 or not (old self).has_no_step_due(steps))
+      and (@has_no_step_due(steps) or @final_count(steps) > (old self).final_count(steps))
   }
 
   var has_improved = false, too_dear: Size? = none
   spec var lowest: Size? = none
   for at, step in steps.all {
-    invariant if (old self).is_blank() { @is_blank() and not has_improved and too_dear is none }
+    invariant if (old self).has_none() { @has_none() and not has_improved and too_dear is none }
     invariant if not has_improved { identical(self, old self) }
     invariant if can_settle {
-      @has_no_bonus() and (not has_improved or not (old self).is_idle(steps))
+      @has_no_bonus() and (not has_improved or not (old self).has_no_step_due(steps))
     }
 
     invariant if can_settle {
@@ -217,7 +218,7 @@ pub spec fn Empties.cost_by(self, step: Step) -> Int? {
   left + (try @cost_of(symbol)) + step.cost
 }
 
-pub spec fn Empties.is_blank(self) -> Bool {
+pub spec fn Empties.has_none(self) -> Bool {
   every empty in @cheapest { empty is none }
 }
 

@@ -5,7 +5,7 @@ import ./proofs/enough {
   covers_lift, covers_pair, enough_for_lift, enough_for_pair, joined, lifted, way_of,
 }
 import ./shortlist {
-  Match, Ranking, Way, accounts_for, follows, has_dummy, has_way, is_blank, loses_nothing,
+  Match, Ranking, Way, accounts_for, follows, has_unused, has_way, is_unused, loses_nothing,
 }
 import ./tables { Lift }
 
@@ -20,7 +20,7 @@ pub fn apply_lift(
   children: [Match],
 ) -> Bool {
   proved require ranking.is_valid(shortlist) and ranking.is_valid(children)
-  require not is_blank(children)
+  require not is_unused(children)
   claim improves(old ranking, old shortlist, ranking, shortlist)
   claim covers_lift(shortlist, ranking.capacity, children, lift.cost)
   claim result or identical(shortlist, old shortlist)
@@ -57,7 +57,7 @@ pub fn combine(
   proved require ranking.is_valid(shortlist)
     and ranking.is_valid(lefts)
     and ranking.is_valid(rights)
-  require not is_blank(lefts) and not is_blank(rights)
+  require not is_unused(lefts) and not is_unused(rights)
   claim improves(old ranking, old shortlist, ranking, shortlist)
   claim covers_pair(shortlist, ranking.capacity, lefts, rights, rule_cost)
   claim adds_only_pairs(old shortlist, shortlist, lefts, rights, rule_cost)

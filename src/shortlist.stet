@@ -12,7 +12,7 @@ pub data Match {
   cost: i128,
   path: PathId,
   derivation: DerivationId,
-  is_dummy: Bool = false,
+  is_unused: Bool = false,
   edges: ProofOnly<List<Int>>,
 }
 
@@ -20,18 +20,19 @@ pub data Match {
 // best first, in which no path appears twice.
 pub data Ranking { capacity: Int, paths: Paths, derivations: Derivations }
 
-// A blank shortlist only says that its symbol matches somehow. It's a bug to make anything of it
-// but another blank one.
-pub fn is_blank(shortlist: [Match]) -> Bool { shortlist.size == 1 and shortlist[0].is_dummy }
+// A shortlist is unused if no reading has its symbol over its span. Its paths aren't ranked, and
+// its one match only says that the symbol matches somehow. It's a bug to make anything of it but
+// another unused one.
+pub fn is_unused(shortlist: [Match]) -> Bool { shortlist.size == 1 and shortlist[0].is_unused }
 
-// Returns whether the shortlist changed. Any of the others will do for the dummy.
-pub fn Ranking.leave_blank(self, edit shortlist: List<Match>, others: [Match]) -> Bool {
+// Returns whether the shortlist changed. Any of the others will do for its one match.
+pub fn Ranking.mark_unused(self, edit shortlist: List<Match>, others: [Match]) -> Bool {
   proved require @is_valid(shortlist) and @is_valid(others)
   claim @is_valid(shortlist) and (result or identical(shortlist, old shortlist))
   claim every way: Way { accounts_for(shortlist, @capacity, way) }
 
-  if is_blank(shortlist) { return false }
-  shortlist = [Match { ..others[0], is_dummy: true }]
+  if is_unused(shortlist) { return false }
+  shortlist = [Match { ..others[0], is_unused: true }]
   true
 }
 
@@ -54,9 +55,9 @@ pub fn Ranking.offer(
   take derivation: Derivation,
 ) -> Outcome {
   spec was_valid = (old self).is_valid(old shortlist) and (old self).paths.has(path)
-  require not is_blank(shortlist)
+  require not is_unused(shortlist)
   claim @capacity == old @capacity and identical(@paths, old @paths)
-  claim if was_valid { @is_valid(shortlist) and not has_dummy(shortlist) }
+  claim if was_valid { @is_valid(shortlist) and not has_unused(shortlist) }
 
   // Nothing is ever dropped in favor of something dearer.
   claim if was_valid {
@@ -101,11 +102,11 @@ pub fn Ranking.offer(
 pub spec fn Ranking.is_valid(self, shortlist: [Match]) -> Bool {
   is_ranked(shortlist, @capacity)
     and has_true_ids(shortlist, @paths)
-    and (shortlist.size == 1 or not has_dummy(shortlist))
+    and (shortlist.size == 1 or not has_unused(shortlist))
 }
 
-pub spec fn has_dummy(shortlist: [Match]) -> Bool {
-  any held in shortlist { held.is_dummy }
+pub spec fn has_unused(shortlist: [Match]) -> Bool {
+  any held in shortlist { held.is_unused }
 }
 
 // A shortlist that was valid in the earlier state is valid in this one.
@@ -137,14 +138,14 @@ pub spec fn has_way(shortlist: [Match], way: Way) -> Bool {
   any held in shortlist { held.cost == way.cost and held.edges == way.edges }
 }
 
-// The path is there at no greater cost, or the shortlist is full of paths that cost no more. A
-// blank one accounts for every path.
+// The path is there at no greater cost, or the shortlist is full of paths that cost no more. An
+// unused one accounts for every path.
 pub spec fn accounts_for(shortlist: [Match], capacity: Int, way: Way) -> Bool {
   opaque
 
   (any held in shortlist { held.edges == way.edges and held.cost <= way.cost })
     or is_full(shortlist, capacity, way.cost)
-    or has_dummy(shortlist)
+    or has_unused(shortlist)
 }
 
 pub spec fn is_full(shortlist: [Match], capacity: Int, cost: Int) -> Bool {

@@ -14,7 +14,7 @@ import ./proofs/chains {
   Goal, Half, Thread, Waits, meets_all_outside, meets_any_outside, meets_enough, opens, wrapped,
 }
 import ./proofs/enough { joined, way_of }
-import ./shortlist { Match, Ranking, Way, accounts_for, follows, has_dummy }
+import ./shortlist { Match, Ranking, Way, accounts_for, follows, has_unused }
 import ./spans { Item, OpenSpans, Span, are_valid_spans, is_valid_span }
 import ./stacks { Stacks }
 import ./tables { Lift, Pair, Tables }

@@ -4,7 +4,7 @@
 
 import bitset { BitSet }
 import ../context { expects_first_heads }
-import ../shortlist { Match, Way, accounts_for, has_dummy, is_ranked }
+import ../shortlist { Match, Way, accounts_for, has_unused, is_ranked }
 import ../spans { Item }
 import ../tables { Pair, Tables }
 import ../waiting { WaitingPairs, is_waiting }
@@ -157,7 +157,7 @@ pub proof fn meets_alike(waits: Waits, other: Waits, end: Int, goal: Goal, threa
 pub proof fn meets_enough(waits: Waits, goal: Goal, shortlist: [Match], thread: Thread) {
   require waits.allows(goal),
     is_ranked(shortlist, waits.capacity),
-    not has_dummy(shortlist),
+    not has_unused(shortlist),
     accounts_for(shortlist, waits.capacity, thread.way)
   require every held in shortlist { waits.meets(goal, Thread { ..thread, way: way_of(held) }) }
   claim waits.meets(goal, thread)

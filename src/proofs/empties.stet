@@ -34,7 +34,7 @@ spec fn Empties.final_count(self, steps: Steps) -> Int {
   range_list(0, steps.head_count).count(head => @is_final(steps, head))
 }
 
-spec fn Empties.is_idle(self, steps: Steps) -> Bool {
+spec fn Empties.has_no_step_due(self, steps: Steps) -> Bool {
   every step in steps.all { not @is_due(step) }
 }
 

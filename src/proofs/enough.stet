@@ -1,7 +1,7 @@
 // Why a few paths for each span are enough. Whatever a shortlist accounts for without holding it,
 // the shortlists that are built from it account for too.
 
-import ../shortlist { Match, Way, accounts_for, has_dummy, is_full, is_ranked }
+import ../shortlist { Match, Way, accounts_for, has_unused, is_full, is_ranked }
 
 pub spec fn way_of(held: Match) -> Way { Way { cost: held.cost, edges: held.edges } }
 
@@ -35,7 +35,7 @@ pub spec fn covers_pair(
 }
 
 pub proof fn enough_for_lift(parent: [Match], capacity: Int, child: [Match], cost: Int) {
-  require is_ranked(child, capacity), not has_dummy(child), parent.size <= capacity
+  require is_ranked(child, capacity), not has_unused(child), parent.size <= capacity
   require every held in child { accounts_for(parent, capacity, lifted(way_of(held), cost)) }
   claim covers_lift(parent, capacity, child, cost)
 
@@ -56,9 +56,9 @@ pub proof fn enough_for_pair(
   cost: Int,
 ) {
   require is_ranked(lefts, capacity),
-    not has_dummy(lefts),
+    not has_unused(lefts),
     is_ranked(rights, capacity),
-    not has_dummy(rights),
+    not has_unused(rights),
     parent.size <= capacity
   require every left in lefts {
     every right in rights {
@@ -102,7 +102,7 @@ proof fn enough_rights(
   cost: Int,
 ) {
   require is_ranked(rights, capacity),
-    not has_dummy(rights),
+    not has_unused(rights),
     parent.size <= capacity,
     accounts_for(rights, capacity, right)
   require every held in rights {
@@ -126,7 +126,7 @@ proof fn enough_lefts(
   cost: Int,
 ) {
   require is_ranked(lefts, capacity),
-    not has_dummy(lefts),
+    not has_unused(lefts),
     parent.size <= capacity,
     accounts_for(lefts, capacity, left)
   require every held in lefts {
@@ -151,7 +151,7 @@ pub proof fn enough_between(
   after: Way,
 ) {
   require is_ranked(middles, capacity),
-    not has_dummy(middles),
+    not has_unused(middles),
     parent.size <= capacity,
     accounts_for(middles, capacity, middle)
   require every held in middles {
@@ -171,9 +171,9 @@ pub proof fn enough_between(
 proof fn fills_up(shortlist: [Match], capacity: Int, ways: [Way], cost: Int) {
   require shortlist.size <= capacity, ways.size == capacity, ways.all_distinct(way => way.edges)
   require every way in ways { way.cost <= cost and accounts_for(shortlist, capacity, way) }
-  claim is_full(shortlist, capacity, cost) or has_dummy(shortlist)
+  claim is_full(shortlist, capacity, cost) or has_unused(shortlist)
 
-  if has_dummy(shortlist) or any way in ways { is_full(shortlist, capacity, way.cost) } { return }
+  if has_unused(shortlist) or any way in ways { is_full(shortlist, capacity, way.cost) } { return }
   cheap = shortlist.filter(held => held.cost <= cost)
   keys = cheap.map(held => way_of(held).edges)
 

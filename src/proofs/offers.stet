@@ -6,7 +6,7 @@ part of offers
 spec fn improves(was: Ranking, before: [Match], ranking: Ranking, after: [Match]) -> Bool {
   follows(ranking, was)
     and ranking.is_valid(after)
-    and has_dummy(after) == has_dummy(before)
+    and has_unused(after) == has_unused(before)
     and loses_nothing(before, after, ranking.capacity)
 }
 

@@ -38,7 +38,7 @@ spec fn Sweep.is_valid(self, ranking: Ranking) -> Bool {
 
 spec fn Sweep.has_stacks(self) -> Bool {
   every _, span in @threads.spans {
-    every stack, shortlist in span { @stacks.has(stack) and not has_dummy(shortlist) }
+    every stack, shortlist in span { @stacks.has(stack) and not has_unused(shortlist) }
   }
 }
 

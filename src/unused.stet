@@ -12,7 +12,7 @@ pub data Finished { cell: Cell, left: Size? }
 
 // `finished` has every cell, in the order that the chart finished them. So going backward, all that
 // was made from a span has been seen before it.
-pub fn idle_cells(
+pub fn unused_cells(
   tables: Tables,
   waiting: WaitingPairs,
   finished: [Finished],
