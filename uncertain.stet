@@ -8,7 +8,6 @@ import ./src/census { Census, has_more_paths }
 import ./src/chart
 import ./src/context { Context }
 import ./src/disagreements
-import ./src/quick/floors { rules_out_repairs }
 import ./src/prices { PriceList }
 import ./src/promises {
   are_cheapest, are_right_disagreements, fits_grammar, has_bonus, has_empty_body, has_exact_cost,
@@ -20,9 +19,11 @@ import ./src/proofs/clean {
   are_best, floors_leave_nothing_out, has_empty_mending, leaves_no_unrepaired_out, needs_no_repair,
   no_path_is_left, take_every_path, unbeaten_leave_nothing_out,
 }
-import ./src/quick/proofs/estimates { Estimate }
 import ./src/proofs/pieces { Scene }
-import ./src/proofs/rivals { are_skip_prices, has_supplies, leaves_no_repair_out }
+import ./src/proofs/rivals { has_supplies, leaves_no_repair_out }
+import ./src/quick/floors { rules_out_repairs }
+import ./src/quick/proofs/estimates { Estimate }
+import ./src/quick/sketch { Sketch, sketches_of }
 import ./src/readings
 import ./src/repair_promises {
   are_cheapest_mendings, is_allowed, is_matched_or_outranked, is_negative, is_unrepaired,
@@ -30,7 +31,7 @@ import ./src/repair_promises {
 }
 import ./src/repairs { Mender, Mending, repaired_reading_of, unrepaired }
 import ./src/rules
-import ./src/quick/sketch { Sketch, sketches_of }
+import ./src/skip_prices { SkipPrices, no_skips }
 import ./src/tables { Tables, tables_of }
 import ./src/tokens
 
@@ -139,7 +140,7 @@ pub fn Grammar.parse(self, lattice: Lattice, count: Int) -> Parse
   }
 
   columns = tokens.columns_of(lattice)
-  found = chart.find_best(@tables, @context, lattice.tokens, columns, count)
+  found = chart.find_best(@tables, @context, lattice.tokens, columns, count, no_skips())
   best = found.best.map(each => {
     readings.reading_of(
       @rules,
@@ -361,7 +362,7 @@ pub fn Repairer.parse(self, lattice: Lattice, count: Int) -> RepairedParse
 
   columns = tokens.columns_of(lattice)
   full = @grammar.parse_if_full(lattice, columns, count)
-  skip_prices = lattice.tokens.map(token => @list.skip_price(token.kind))
+  skip_prices = SkipPrices(@list, lattice.tokens)
   if full is some(answer) and @is_sure_of(lattice, columns, skip_prices, answer) { return answer }
 
   Grammar { tables, context, .. } = @with_supplies
@@ -371,7 +372,7 @@ pub fn Repairer.parse(self, lattice: Lattice, count: Int) -> RepairedParse
     panic("the parser's readings are too many, repeated or out of order")
   }
 
-  spec scene = Scene { tables, tokens: lattice.tokens, columns, prices: skip_prices }
+  spec scene = Scene { tables, tokens: lattice.tokens, columns, skip_prices }
   prove every rival: Mending {
     if is_allowed(start, own_rules, @prices, lattice, rival) {
       has_guesses(
@@ -401,7 +402,8 @@ pub fn Repairer.parse(self, lattice: Lattice, count: Int) -> RepairedParse
   var mendings = found.best.map(each => mender.mending_of(found.derivations, each))
   if mendings.any(each => not each.repairs.is_empty()) {
     // A path can only rank higher among the unrepaired ones, so any that ties is among their best.
-    plain = chart.find_best(@grammar.tables, @grammar.context, lattice.tokens, columns, count)
+    plain =
+      chart.find_best(@grammar.tables, @grammar.context, lattice.tokens, columns, count, no_skips())
     mender.prefer_unrepaired(edit mendings, found.best, plain)
   }
 
@@ -458,11 +460,11 @@ fn Repairer.is_sure_of(
   self,
   lattice: Lattice,
   columns: tokens.Columns,
-  skip_prices: [Int?],
+  skip_prices: SkipPrices,
   answer: RepairedParse,
 ) -> Bool {
   proved require runs_forward(lattice) and columns.is_for(lattice)
-  proved require are_skip_prices(skip_prices, lattice.tokens, @prices)
+  proved require skip_prices.are_for(lattice.tokens, @prices)
   proved require @grammar.is_plain_answer(lattice, answer)
   claim if result {
     are_best(@grammar.start, @grammar.rules, @prices, lattice, answer.readings)
@@ -472,7 +474,7 @@ fn Repairer.is_sure_of(
   for each in @sketches {
     if not rules_out_repairs(each, lattice, columns, skip_prices, answer.readings) { continue }
 
-    spec estimate = Estimate { sketch: each, lattice, prices: skip_prices }
+    spec estimate = Estimate { sketch: each, lattice, skip_prices }
     proof floors_leave_nothing_out(
       @grammar.start, @grammar.rules, @prices, @list, estimate, columns, answer.readings,
     )

@@ -7,7 +7,6 @@ import bitset { BitSet }
 import ./census { has_more_paths }
 import ./context { Context, Lookahead, expects_first_heads }
 import ./derivations { DerivationId, Derivations }
-import ./unused { Cell, Finished, unused_cells }
 import ./offers { apply_lift, combine }
 import ./paths { Paths }
 import ./proofs/best { has_every_root, has_path }
@@ -19,11 +18,13 @@ import ./proofs/history {
 import ./proofs/pieces { Scene }
 import ./proofs/routes { path_of }
 import ./shortlist { Match, Ranking, Way, accounts_for, follows, is_unused }
+import ./skip_prices { SkipPrices }
 import ./skips { Input, Skips, holds_pieces }
 import ./spans { Item, OpenSpans, Span, is_valid_span, keeps_span, span_holds, spans_hold }
 import ./tables { Lift, Pair, Tables }
 import ./thinning { Past, meets_by_halves, thinned }
 import ./tokens { Columns, Token }
+import ./unused { Cell, Finished, unused_cells }
 import ./waiting { Waiting, WaitingPairs, is_filed, is_waiting, stands_in }
 
 part proofs/chart
@@ -84,8 +85,8 @@ pub data Found {
 pub data Candidate { cost: i128, path: List<Int>, derivation: DerivationId }
 
 // A phrase that no reading uses may have countless paths, and would fill a shortlist of any size.
-// So a large count starts with a small chart, which shows where those phrases are. `skip_prices`
-// has the price of skipping each token, or is empty if none may be. Thinning changes no path or
+// So a large count starts with a small chart, which shows where those phrases are.
+// Thinning changes no path or
 // cost, but may change which of a path's equally cheap trees is found.
 pub fn find_best(
   tables: Tables,
@@ -93,11 +94,11 @@ pub fn find_best(
   tokens: [Token],
   columns: Columns,
   count: Int,
-  skip_prices: [Int?] = [],
+  skip_prices: SkipPrices,
   may_thin: Bool = false,
 ) -> Found {
   proved require context.is_for(tables)
-  claim has_every_root(result, Scene { tables, tokens, columns, prices: skip_prices }, count)
+  claim has_every_root(result, Scene { tables, tokens, columns, skip_prices }, count)
 
   var plan = Plan { capacity: count, may_thin }
   if count > small_count {
@@ -116,7 +117,7 @@ pub fn find_best(
 
     // Runs of skips are never marked unused, and nor is anything after a survey that was thinned.
     // Then the shortlists only grow while there are readings to fill them.
-    is_bounded = found.unused is not none and skip_prices.all(price => price is none)
+    is_bounded = found.unused is not none and skip_prices.is_empty()
     is_last = is_bounded or plan.capacity > count / growth / growth
     plan.capacity = if is_last { count } else { plan.capacity * growth }
     plan.is_survey = false
@@ -131,14 +132,10 @@ fn find_up_to(
   tokens: [Token],
   columns: Columns,
   plan: Plan,
-  skip_prices: [Int?],
+  skip_prices: SkipPrices,
 ) -> Found {
   proved require context.is_for(tables)
-  claim has_every_root(
-    result,
-    Scene { tables, tokens, columns, prices: skip_prices },
-    plan.capacity,
-  )
+  claim has_every_root(result, Scene { tables, tokens, columns, skip_prices }, plan.capacity)
 
   capacity = plan.capacity
   spec history = History.new(tables, capacity)
@@ -213,9 +210,9 @@ fn Chart.fill(
   context: Context,
   tokens: [Token],
   columns: Columns,
-  skip_prices: [Int?],
+  skip_prices: SkipPrices,
 ) -> List<Match> {
-  spec scene = Scene { tables: old @tables, tokens, columns, prices: skip_prices }
+  spec scene = Scene { tables: old @tables, tokens, columns, skip_prices }
   proved require context.is_for(@tables)
     and @agrees_with(@history)
     and @expected.is_empty()
@@ -226,7 +223,7 @@ fn Chart.fill(
   claim @history.has_pieces(scene) and has_empty_roots(scene, result, @ranking.capacity)
 
   kinds = tokens.map(token => @tables.names.get(token.kind))
-  input = Input { tables: @tables, tokens, columns, prices: skip_prices }
+  input = Input { tables: @tables, tokens, columns, skip_prices }
   var matches = List<Match>(), skips = Skips.new()
   for column in 0..columns.arriving.size {
     invariant @agrees_with(@history) and @expected.size == column

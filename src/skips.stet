@@ -7,14 +7,19 @@ import ./offers { apply_lift, combine }
 import ./proofs/enough { joined, lifted }
 import ./proofs/pieces { Scene, last_edge }
 import ./shortlist { Match, Ranking, Way, accounts_for, follows, loses_nothing }
+import ./skip_prices { SkipPrices }
 import ./spans { Item, OpenSpans, are_valid_spans }
 import ./tables { Lift, Tables }
 import ./tokens { Columns, Token }
 
 part proofs/skips
 
-// `prices` has the price of skipping each token. A plain parse has no prices at all.
-pub data Input { tables: read Tables, tokens: [Token], columns: read Columns, prices: [Int?] }
+pub data Input {
+  tables: read Tables,
+  tokens: [Token],
+  columns: read Columns,
+  skip_prices: read SkipPrices,
+}
 
 // Both maps are keyed by the column where their matches end.
 pub type Skips {
@@ -48,7 +53,7 @@ pub fn Skips.leave(edit self, edit ranking: Ranking, input: Input, column: Size,
   claim follows(ranking, old ranking) and @is_valid(ranking)
   claim @has_reached(scene, capacity, column + 1)
 
-  if input.prices.is_empty() {
+  if input.skip_prices.is_empty() {
     proof has_no_skips(scene)
     return
   }
@@ -228,7 +233,9 @@ pub fn Skips.add_empty_roots(
   _ = apply_lift(edit ranking, edit roots, lift, leads)
 }
 
-fn Input.skip_cost(self, token: Int) -> i128? { i128(@tokens[token].cost) + (try @prices[token]) }
+fn Input.skip_cost(self, token: Int) -> i128? {
+  i128(@tokens[token].cost) + (try @skip_prices.get(token))
+}
 
 // A shortlist with just one edge's match.
 fn only_match(

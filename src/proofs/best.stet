@@ -8,6 +8,7 @@ import ../promises {
 import ../readings { Reading }
 import ../rules { Rule }
 import ../shortlist { Way }
+import ../skip_prices { no_skips }
 import ../tables { Tables }
 import ../tokens { Columns, Lattice, Token }
 import ./phrases { Phrase, Run, has_every_node, has_token, token_way, yields_root }
@@ -80,7 +81,7 @@ pub proof fn leaves_nothing_out(
   require tables.is_for(start, rules), runs_forward(lattice), columns.is_for(lattice), count >= 0
   require has_every_root(
     found,
-    Scene { tables, tokens: lattice.tokens, columns, prices: [] },
+    Scene { tables, tokens: lattice.tokens, columns, skip_prices: no_skips() },
     count,
   ),
     readings.size == found.best.size

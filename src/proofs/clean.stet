@@ -19,12 +19,13 @@ import ../repair_promises {
 }
 import ../repairs { Mending, RepairedReading }
 import ../rules { Rule }
+import ../skip_prices { no_skips }
 import ../tables { Tables }
 import ../tokens { Columns, Lattice, stands_for }
 import ./best { has_every_root, has_guesses }
 import ./mendings { no_repairs_give_the_path }
 import ./pieces { Scene }
-import ./rivals { are_skip_prices, leaves_no_repair_out }
+import ./rivals { leaves_no_repair_out }
 import ./routes { has_route, path_of, route_is_walk, route_of, unbroken_path_rises }
 
 pub proof fn has_empty_mending(
@@ -77,7 +78,7 @@ pub proof fn leaves_no_unrepaired_out(
   found: Found,
   plain: [Reading],
 ) {
-  spec scene = Scene { tables, tokens: lattice.tokens, columns, prices: [] }
+  spec scene = Scene { tables, tokens: lattice.tokens, columns, skip_prices: no_skips() }
 
   require tables.is_for(start, rules), runs_forward(lattice), columns.is_for(lattice), count >= 0
   require has_every_root(found, scene, count), plain.size == found.best.size
@@ -177,7 +178,7 @@ pub proof fn floors_leave_nothing_out(
 
   require list.is_for(prices), estimate.sketch.is_for(start, rules, list.supplies)
   require runs_forward(lattice), columns.is_for(lattice)
-  require are_skip_prices(estimate.prices, lattice.tokens, prices),
+  require estimate.skip_prices.are_for(lattice.tokens, prices),
     have_floors(estimate, columns, readings)
   require every reading in readings {
     is_unbroken(lattice, reading.path) and reading.cost <= readings[readings.size - 1].cost
@@ -227,7 +228,7 @@ proof fn rival_pays_floor(
   spec sketch = estimate.sketch
 
   require sketch.has_rules(start, rules), sketch.has_supplies(prices.supplies)
-  require are_skip_prices(estimate.prices, lattice.tokens, prices)
+  require estimate.skip_prices.are_for(lattice.tokens, prices)
   require is_allowed(start, rules, prices, lattice, rival), rival.repairs.size > 0
   require rival.path.size == cheapest.size,
     every at, token in rival.path {

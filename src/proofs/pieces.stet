@@ -2,13 +2,19 @@
 // skipped. A piece has one kept token, then any skips, and may begin with a lead.
 
 import ../shortlist { Way }
+import ../skip_prices { SkipPrices }
 import ../spans { Item }
 import ../tables { Tables }
 import ../tokens { Columns, Token }
 import ./history { token_item }
 
-// What one chart is given. `prices` has the price of skipping each token.
-pub spec data Scene { tables: Tables, tokens: List<Token>, columns: Columns, prices: List<Int?> }
+// What one chart is given.
+pub spec data Scene {
+  tables: Tables,
+  tokens: List<Token>,
+  columns: Columns,
+  skip_prices: SkipPrices,
+}
 
 // The match that an edge's token makes if it's kept.
 pub spec fn Scene.kept(self, at: Int) -> Item? { token_item(@tables, @tokens, @columns, at) }
@@ -16,7 +22,10 @@ pub spec fn Scene.kept(self, at: Int) -> Item? { token_item(@tables, @tokens, @c
 // The way across an edge if its token is skipped.
 pub spec fn Scene.skipped(self, at: Int) -> Way? {
   edge = try @columns.edges.get(at)
-  Way { cost: (try @tokens.get(edge.token)).cost + (try try @prices.get(edge.token)), edges: [at] }
+  Way {
+    cost: (try @tokens.get(edge.token)).cost + (try @skip_prices.price_of(edge.token)),
+    edges: [at],
+  }
 }
 
 pub spec fn last_edge(way: Way) -> Int { way.edges.last() else -1 }

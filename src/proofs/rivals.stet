@@ -6,7 +6,7 @@ import ../chart { Found }
 import ../lists { but_last }
 import ../prices { Prices }
 import ../promises { rule_costs, runs_forward, token_costs }
-import ../repair_promises { gives, is_allowed, is_priced, is_skip_price, total_cost }
+import ../repair_promises { gives, is_allowed, is_priced, total_cost }
 import ../repairs { Mending, Repair }
 import ../rules { Rule }
 import ../shortlist { Way }
@@ -147,16 +147,7 @@ proof fn is_a_piece(rival: Rival, at: Int, end: Int, kept: Item) {
 
 // The scene has the prices that the caller listed for skips.
 pub spec fn is_priced_as(scene: Scene, prices: Prices) -> Bool {
-  are_skip_prices(scene.prices, scene.tokens, prices)
-}
-
-pub spec fn are_skip_prices(by_token: [Int?], tokens: [Token], prices: Prices) -> Bool {
-  every at, token in tokens {
-    every amount: Int {
-      (by_token.get(at) is some(price) and price == amount)
-        == is_skip_price(prices, token.kind, amount)
-    }
-  }
+  scene.skip_prices.are_for(scene.tokens, prices)
 }
 
 // What the supplies among some leaves cost.

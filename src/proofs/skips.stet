@@ -3,7 +3,7 @@
 part of skips
 
 pub spec fn Input.scene(self) -> Scene {
-  Scene { tables: @tables, tokens: @tokens, columns: @columns, prices: @prices }
+  Scene { tables: @tables, tokens: @tokens, columns: @columns, skip_prices: @skip_prices }
 }
 
 pub spec fn Skips.is_valid(self, ranking: Ranking) -> Bool {
@@ -97,7 +97,7 @@ pub spec fn holds_pieces(open: OpenSpans, scene: Scene, capacity: Int, column: I
 
 // With no prices, the only pieces are single tokens.
 proof fn has_no_skips(scene: Scene) {
-  require scene.prices.size == 0
+  require every token: Int { scene.skip_prices.price_of(token) is none }
   claim every to: Int {
     every way: Way { not scene.is_lead(to, way) }
   }

@@ -1,26 +1,26 @@
 // Shows that no repair beats a plain answer, without searching for one. It asks what each path
 // would cost in a sketch of the grammar, which is never more than the grammar itself allows.
 
-import ./moves { Floors, Move, Place, Spot, State, covers, has_floor, is_under, lower, spread }
 import ../prices { Price }
 import ../promises { Walk, is_unbroken }
-import ./proofs/estimates { Estimate, arrives_at_once, arrives_lower }
 import ../proofs/routes { is_walk }
 import ../repair_promises { end_of_path }
 import ../repairs { RepairedReading }
-import ./sketch { Sketch }
+import ../skip_prices { SkipPrices }
 import ../tokens { Columns, Lattice }
+import ./moves { Floors, Move, Place, Spot, State, covers, has_floor, is_under, lower, spread }
+import ./proofs/estimates { Estimate, arrives_at_once, arrives_lower }
+import ./sketch { Sketch }
 
 part proofs/floors
 
-// `skip_prices` has the price of skipping each token, and `crossings` the moves that each kind of
-// token can make if it's kept.
+// `crossings` has the moves that each kind of token can make if it's kept.
 type Estimator {
   sketch: read Sketch,
   depth: Size,
   lattice: read Lattice,
   columns: read Columns,
-  skip_prices: [Int?],
+  skip_prices: read SkipPrices,
   crossings: read Map<Text, List<Move>>,
 }
   claim @columns.is_for(@lattice)
@@ -32,10 +32,10 @@ pub fn rules_out_repairs(
   sketch: Sketch,
   lattice: Lattice,
   columns: Columns,
-  skip_prices: [Int?],
+  skip_prices: SkipPrices,
   readings: [RepairedReading],
 ) -> Bool {
-  spec estimate = Estimate { sketch, lattice, prices: skip_prices }
+  spec estimate = Estimate { sketch, lattice, skip_prices }
   proved require columns.is_for(lattice)
     and every reading in readings { is_unbroken(lattice, reading.path) }
   claim if result { have_floors(estimate, columns, readings) }
@@ -238,10 +238,10 @@ fn Estimator.cross(self, floors: Floors, at: Int, edit onward: Floors) {
   for spot, floor in floors {
     invariant every done, least in floors {
       _rest.has(done)
-        or has_crossed(onward, done, least + token.cost, moves, @skip_prices.get(at) else none)
+        or has_crossed(onward, done, least + token.cost, moves, @skip_prices.price_of(at))
     }
 
-    cross_from(spot, floor + token.cost, moves, @skip_prices[at], edit onward)
+    cross_from(spot, floor + token.cost, moves, @skip_prices.get(at), edit onward)
   }
 
   prove estimate.crosses(floors, at, onward)

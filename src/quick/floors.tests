@@ -42,14 +42,15 @@ fn compare_with_model(seed: Int) -> Bool? {
     prices.supplies.filter_map(each => (try shares.by_symbol.get(each.kind)) + each.amount).min()
   readings = Grammar("s", rules).parse(lattice, count).readings.map(unrepaired)
   last = try readings.get(count - 1)
-  skip_prices = lattice.tokens.map(token => skip_price(prices, token.kind))
+  by_token = lattice.tokens.map(token => skip_price(prices, token.kind))
   is_quick = paths_from(lattice, lattice.start).all(path => {
     to_beat = readings.first_where(reading => reading.path == path)?.cost else last.cost
-    estimates(shares, lattice.tokens, skip_prices, path)
+    estimates(shares, lattice.tokens, by_token, path)
       .filter_map(((cost, has_skip)) => if has_skip { cost } else { cost + (try supply) })
       .all(cost => cost >= to_beat)
   })
 
+  skip_prices = SkipPrices(PriceList(prices), lattice.tokens)
   expect rules_out_repairs(sketch, lattice, columns_of(lattice), skip_prices, readings) == is_quick
   is_quick
 }
@@ -83,7 +84,7 @@ fn compare_without_nesting(seed: Int) -> Bool? {
       or readings.any(each => each.cost == cost and each.path == path)
   )
 
-  skip_prices = lattice.tokens.map(token => skip_price(prices, token.kind))
+  skip_prices = SkipPrices(PriceList(prices), lattice.tokens)
   expect is_unbeaten == sketches_of("s", rules, PriceList(prices))
     .any(sketch => rules_out_repairs(sketch, lattice, columns_of(lattice), skip_prices, readings))
   is_unbeaten

@@ -5,9 +5,9 @@
 import ../../lists { but_last }
 import ../../prices { Prices }
 import ../../promises { leaves, token_costs }
-import ../../proofs/rivals { are_skip_prices }
 import ../../repair_promises { gives, is_lowest, is_priced }
 import ../../repairs { Repair }
+import ../../skip_prices { SkipPrices }
 import ../../tokens { Lattice, Token, stands_for }
 import ../moves {
   Floors, Move, Place, Spot, State, covers, follows_lead, has_floor, is_spread, is_under,
@@ -15,8 +15,7 @@ import ../moves {
 import ../sketch { Hop, Sketch }
 import ./trails { Leg, Tracer, last_leg }
 
-// `prices` has the price of skipping each token.
-pub spec data Estimate { sketch: Sketch, lattice: Lattice, prices: List<Int?> }
+pub spec data Estimate { sketch: Sketch, lattice: Lattice, skip_prices: SkipPrices }
 
 // The later floors allow for keeping the token and for skipping it.
 pub spec fn Estimate.crosses(self, before: Floors, at: Int, after: Floors) -> Bool {
@@ -29,7 +28,7 @@ pub spec fn Estimate.crosses(self, before: Floors, at: Int, after: Floors) -> Bo
         covers(after, Spot { ..spot, node: hop.across.to }, floor + token.cost + hop.cost)
       }
     })
-      and if @prices.get(at) is some(some(price)) {
+      and if @skip_prices.price_of(at) is some(price) {
         covers(after, Spot { node: spot.node, is_repaired: true }, floor + token.cost + price)
       } else {
         true
@@ -210,7 +209,7 @@ pub proof fn repairs_pay_floor(
   spec lattice = estimate.lattice
 
   require identical(tracer.sketch, estimate.sketch), lattice.tokens.is_prefix_of(tracer.tokens)
-  require are_skip_prices(estimate.prices, lattice.tokens, prices),
+  require estimate.skip_prices.are_for(lattice.tokens, prices),
     estimate.sketch.has_supplies(prices.supplies)
   require patch.path.size == cheapest.size,
     every at, token in patch.path {
@@ -272,7 +271,7 @@ pub proof fn repairs_pay_floor(
   repair = patch.repairs.last() else return
   if repair.fix is :skip(_) {
     unskipped = Patch { path: shorter, repairs: earlier, leaves: patch.leaves }
-    prove estimate.prices.get(last) is some(some(price)) and price == repair.price
+    prove estimate.skip_prices.price_of(last) == repair.price
     prove every before: Floors {
       if estimate.arrives_from(before, cheapest, floors) {
         estimate.allows_for(floors, patch, place, cost)

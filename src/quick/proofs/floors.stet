@@ -4,7 +4,7 @@
 part of floors
 
 spec fn Estimator.estimate(self) -> Estimate {
-  Estimate { sketch: @sketch, lattice: @lattice, prices: @skip_prices }
+  Estimate { sketch: @sketch, lattice: @lattice, skip_prices: @skip_prices }
 }
 
 proof fn walk_ends(lattice: Lattice, columns: Columns, walk: Walk) {
