@@ -5,16 +5,16 @@ pub module
 
 import ./src/audit
 import ./src/census { Census, has_more_paths }
-import ./src/chart
 import ./src/context { Context }
 import ./src/disagreements
+import ./src/input { Input }
 import ./src/prices { PriceList }
 import ./src/promises {
   are_cheapest, are_right_disagreements, fits_grammar, has_bonus, has_empty_body, has_exact_cost,
   has_exact_nodes, is_one_tree, is_returned_or_outranked, is_unbroken, overflows, runs_forward,
   same_guesses,
 }
-import ./src/proofs/best { has_guesses, leaves_nothing_out }
+import ./src/proofs/best { has_every_root, has_guesses, leaves_nothing_out }
 import ./src/proofs/clean {
   are_best, floors_leave_nothing_out, has_empty_mending, leaves_no_unrepaired_out, needs_no_repair,
   no_path_is_left, take_every_path, unbeaten_leave_nothing_out,
@@ -31,6 +31,7 @@ import ./src/repair_promises {
 }
 import ./src/repairs { Mender, Mending, repaired_reading_of, unrepaired }
 import ./src/rules
+import ./src/search { Found, find_best }
 import ./src/skip_prices { SkipPrices, no_skips }
 import ./src/tables { Tables, tables_of }
 import ./src/tokens
@@ -140,7 +141,7 @@ pub fn Grammar.parse(self, lattice: Lattice, count: Int) -> Parse
   }
 
   columns = tokens.columns_of(lattice)
-  found = chart.find_best(@tables, @context, lattice.tokens, columns, count, no_skips())
+  found = @search(lattice, columns, no_skips(), count)
   best = found.best.map(each => {
     readings.reading_of(
       @rules,
@@ -184,6 +185,24 @@ pub fn Grammar.parse(self, lattice: Lattice, count: Int) -> Parse
   proof leaves_no_unrepaired_out(@start, @rules, @tables, lattice, columns, count, found, best)
   places = disagreements.disagreements_of(lattice, best.map(each => each.path))
   Parse { readings: best, disagreements: places }
+}
+
+fn Grammar.search(
+  self,
+  lattice: Lattice,
+  columns: tokens.Columns,
+  skip_prices: SkipPrices,
+  count: Int,
+  may_thin: Bool = false,
+) -> Found {
+  claim has_every_root(
+    result,
+    Scene { tables: @tables, tokens: lattice.tokens, columns, skip_prices },
+    count,
+  )
+
+  input = Input { tables: @tables, context: @context, tokens: lattice.tokens, columns, skip_prices }
+  find_best(input, count, may_thin)
 }
 
 // A grammar that may repair its input, at a price. Make it once, and use it for any number of
@@ -365,14 +384,13 @@ pub fn Repairer.parse(self, lattice: Lattice, count: Int) -> RepairedParse
   skip_prices = SkipPrices(@list, lattice.tokens)
   if full is some(answer) and @is_sure_of(lattice, columns, skip_prices, answer) { return answer }
 
-  Grammar { tables, context, .. } = @with_supplies
   may_thin = @prices != Prices {}
-  found = chart.find_best(tables, context, lattice.tokens, columns, count, skip_prices, may_thin)
+  found = @with_supplies.search(lattice, columns, skip_prices, count, may_thin)
   if found.best.size > count or not audit.is_ranked(lattice.tokens, found.best) {
     panic("the parser's readings are too many, repeated or out of order")
   }
 
-  spec scene = Scene { tables, tokens: lattice.tokens, columns, skip_prices }
+  spec scene = Scene { tables: @with_supplies.tables, tokens: lattice.tokens, columns, skip_prices }
   prove every rival: Mending {
     if is_allowed(start, own_rules, @prices, lattice, rival) {
       has_guesses(
@@ -402,8 +420,7 @@ pub fn Repairer.parse(self, lattice: Lattice, count: Int) -> RepairedParse
   var mendings = found.best.map(each => mender.mending_of(found.derivations, each))
   if mendings.any(each => not each.repairs.is_empty()) {
     // A path can only rank higher among the unrepaired ones, so any that ties is among their best.
-    plain =
-      chart.find_best(@grammar.tables, @grammar.context, lattice.tokens, columns, count, no_skips())
+    plain = @grammar.search(lattice, columns, no_skips(), count)
     mender.prefer_unrepaired(edit mendings, found.best, plain)
   }
 

@@ -1,7 +1,6 @@
 // Checks the parser's answer before the caller gets it. Each test here is local and quick, and is
 // proved to imply the promises, so the parser itself can be as clever as it likes.
 
-import ./chart { Candidate }
 import ./promises {
   cost_of, fits_grammar, has_exact_cost, has_exact_nodes, has_exact_range, is_one_tree, is_unbroken,
   leaves_of_children, node_cost, node_fits, overflows, rule_costs_of_children, runs_between,
@@ -12,6 +11,7 @@ import ./readings { Node, Reading }
 import ./repair_promises { is_matched_or_outranked, mending_overflows, total_cost }
 import ./repairs { Mender, Mending, RepairedReading, skipped_cost }
 import ./rules { Rule }
+import ./search { Candidate }
 import ./tokens { Lattice, Token }
 
 // A reading that `overflows` has a sound path and tree, but a cost that an Int can't hold.

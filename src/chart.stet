@@ -1,45 +1,43 @@
-// The parser. It fills in a shortlist of matches for each symbol over each span of the lattice.
+// Fills in one chart, which has a shortlist of matches for each symbol over each span of the
+// lattice.
 //
 // It goes through the columns in order, and finishes the spans that end at each one from the
 // shortest to the longest. So both halves of a pair are final before they're combined.
 
 import bitset { BitSet }
-import ./census { has_more_paths }
 import ./context { Context, Lookahead, expects_first_heads }
-import ./derivations { DerivationId, Derivations }
+import ./input { Input }
 import ./offers { apply_lift, combine }
 import ./paths { Paths }
-import ./proofs/best { has_every_root, has_path }
 import ./proofs/chains { Goal, Half, Waits, meets_alike, still_covers, thinner_covers }
 import ./proofs/enough { lifted }
 import ./proofs/history {
   Column, History, completed, has_empty_roots, has_roots, right_of, token_item,
 }
 import ./proofs/pieces { Scene }
-import ./proofs/routes { path_of }
-import ./shortlist { Match, Ranking, Way, accounts_for, follows, is_unused }
-import ./skip_prices { SkipPrices }
-import ./skips { Input, Skips, holds_pieces }
+import ./shortlist { Match, Ranking, Way, accounts_for, follows }
+import ./skips { Skips, holds_pieces }
 import ./spans { Item, OpenSpans, Span, is_valid_span, keeps_span, span_holds, spans_hold }
 import ./tables { Lift, Pair, Tables }
 import ./thinning { Past, meets_by_halves, thinned }
 import ./tokens { Columns, Token }
-import ./unused { Cell, Finished, unused_cells }
+import ./unused { Cell, Finished }
 import ./waiting { Waiting, WaitingPairs, is_filed, is_waiting, stands_in }
 
 part proofs/chart
-
-// A count up to this takes one chart. A larger one starts with a survey.
-const small_count = 5
-const growth = 8
 
 // The pairs that need a symbol are thinned once there are this many more than twice what the last
 // thinning left. So little time goes on it, even where it drops nothing.
 const thinning_margin = 4
 
-// What one chart is to do. A survey finds the cells that no reading uses, and a later chart doesn't
-// rank those `unused` ones.
-type Plan { capacity: Int, may_thin: Bool, is_survey: Bool = false, unused: Set<Cell> = Set() }
+// What one chart is to do. It doesn't rank the paths of the `unused` cells. A survey lists its
+// cells, so that the unused ones can be found for a later chart.
+pub data Plan {
+  capacity: Int,
+  may_thin: Bool = false,
+  is_survey: Bool = false,
+  unused: Set<Cell> = Set(),
+}
 
 type Chart {
   tables: read Tables,
@@ -71,159 +69,63 @@ type Chart {
       and (column < @expected.size or others.is_empty() or @needed.has(symbol))
   }
 
-// The start symbol's best matches over the whole lattice, and what they refer to. Only a full
-// survey has `unused` cells, and not if it was thinned, since a larger count may need what it
-// dropped.
-pub data Found {
-  best: List<Candidate>,
-  derivations: Derivations,
-  unused: Set<Cell>? = none,
+// What's left of a chart once it's filled. `roots` has the start symbol's matches over the whole
+// lattice.
+pub data Filled {
+  roots: List<Match>,
+  ranking: Ranking,
+  waiting: WaitingPairs,
+  cells: List<Finished>,
+  has_dropped: Bool,
   history: ProofOnly<History>,
 }
 
-// `path` has the indexes of the tokens that the match was ranked by.
-pub data Candidate { cost: i128, path: List<Int>, derivation: DerivationId }
-
-// A phrase that no reading uses may have countless paths, and would fill a shortlist of any size.
-// So a large count starts with a small chart, which shows where those phrases are.
-// Thinning changes no path or
-// cost, but may change which of a path's equally cheap trees is found.
-pub fn find_best(
-  tables: Tables,
-  context: Context,
-  tokens: [Token],
-  columns: Columns,
-  count: Int,
-  skip_prices: SkipPrices,
-  may_thin: Bool = false,
-) -> Found {
-  proved require context.is_for(tables)
-  claim has_every_root(result, Scene { tables, tokens, columns, skip_prices }, count)
-
-  var plan = Plan { capacity: count, may_thin }
-  if count > small_count {
-    // If the paths are few, the survey can find them all. Otherwise it's as small as it can be, and
-    // still show that there's only one reading.
-    capacity = if has_more_paths(columns, small_count) { 2 } else { small_count + 1 }
-    plan = Plan { capacity, may_thin, is_survey: true }
-  }
-
-  loop {
-    invariant plan.capacity == count or 0 < plan.capacity < count
-    decreases count - plan.capacity
-
-    var found = find_up_to(tables, context, tokens, columns, plan, skip_prices)
-    if plan.capacity == count or found.best.size < plan.capacity { return found }
-
-    // Runs of skips are never marked unused, and nor is anything after a survey that was thinned.
-    // Then the shortlists only grow while there are readings to fill them.
-    is_bounded = found.unused is not none and skip_prices.is_empty()
-    is_last = is_bounded or plan.capacity > count / growth / growth
-    plan.capacity = if is_last { count } else { plan.capacity * growth }
-    plan.is_survey = false
-    if found.unused.take() is some(unused) { plan = Plan { ..plan, may_thin: false, unused } }
-  }
+// The chart took every allowed step, and its roots account for all that those gave.
+pub spec fn Filled.is_complete(self, scene: Scene) -> Bool {
+  capacity = @ranking.capacity
+  @ranking.is_valid(@roots)
+    and @history.is_complete(scene.tables, scene.tokens, scene.columns)
+    and @history.has_pieces(scene)
+    and @history.waits.capacity == capacity
+    and has_roots(@history, scene.tables, @roots, capacity)
+    and has_empty_roots(scene, @roots, capacity)
 }
 
-// Fills in one chart.
-fn find_up_to(
-  tables: Tables,
-  context: Context,
-  tokens: [Token],
-  columns: Columns,
-  plan: Plan,
-  skip_prices: SkipPrices,
-) -> Found {
-  proved require context.is_for(tables)
-  claim has_every_root(result, Scene { tables, tokens, columns, skip_prices }, plan.capacity)
+pub fn fill_chart(input: Input, plan: Plan) -> Filled {
+  proved require input.context.is_for(input.tables) and plan.capacity > 0
+  claim result.is_complete(input.scene()) and result.ranking.capacity == plan.capacity
 
-  capacity = plan.capacity
-  spec history = History.new(tables, capacity)
-  if capacity <= 0 {
-    return Found { best: [], derivations: Derivations.new(), history: proof_only(history) }
-  }
-
-  if columns.arriving.size == 1 { return find_empty(tables) }
-
+  Input { tables, columns, .. } = input
+  spec history = History.new(tables, plan.capacity)
   paths = Paths.new(columns.edges.size)
-  ranking = Ranking { capacity, paths, derivations: tables.empties.derivations }
+  ranking = Ranking { capacity: plan.capacity, paths, derivations: tables.empties.derivations }
   var chart = Chart { tables, ranking, needed: [tables.start], plan, history: proof_only(history) }
-
-  matches = chart.fill(context, tokens, columns, skip_prices)
-  best = candidates_of(chart.ranking, columns, matches)
-  var unused: Set<Cell>? = none
-  if plan.is_survey and best.size == capacity and not chart.has_dropped {
-    root = Cell { origin: 0, column: columns.arriving.size - 1, symbol: tables.start }
-    unused = unused_cells(tables, chart.waiting, chart.cells, root)
-  }
-
-  Found {
-    best,
-    unused,
+  roots = chart.fill(input)
+  Filled {
+    roots,
+    has_dropped: chart.has_dropped,
     history: proof_only(chart.history),
-    derivations: take chart.ranking.derivations,
-  }
-}
-
-fn candidates_of(ranking: Ranking, columns: Columns, matches: [Match]) -> List<Candidate> {
-  proved require ranking.is_valid(matches)
-  require not is_unused(matches)
-  claim every way: Way {
-    if accounts_for(matches, ranking.capacity, way) {
-      has_path(result, ranking.capacity, path_of(columns, way.edges), way.cost)
-    }
-  }
-
-  var best = List<Candidate>()
-  for at, found in matches {
-    invariant best.size == at and every done, each in best {
-      each.cost == matches[done].cost and each.path == path_of(columns, matches[done].edges)
-    }
-
-    var edges = List<Int>()
-    ranking.paths.list_edges(found.path, edit edges)
-    path = edges.map(edge => columns.edges[edge].token)
-    best.push(Candidate { cost: found.cost, path, derivation: found.derivation })
-  }
-
-  best
-}
-
-// A lattice that ends where it starts has one path, with no tokens.
-fn find_empty(tables: Tables) -> Found {
-  var best = List<Candidate>()
-  if tables.empties.cheapest[tables.start] is some(empty) {
-    derivation = tables.empties.root_of(tables.start)
-    best.push(Candidate { cost: empty.cost, path: [], derivation })
-  }
-
-  Found {
-    best,
-    derivations: tables.empties.derivations,
-    history: proof_only(History.new(tables, 1)),
+    ranking: take chart.ranking,
+    waiting: take chart.waiting,
+    cells: take chart.cells,
   }
 }
 
 // Goes through all the columns, and returns the start symbol's matches from the first to the last.
-fn Chart.fill(
-  edit self,
-  context: Context,
-  tokens: [Token],
-  columns: Columns,
-  skip_prices: SkipPrices,
-) -> List<Match> {
-  spec scene = Scene { tables: old @tables, tokens, columns, skip_prices }
-  proved require context.is_for(@tables)
+fn Chart.fill(edit self, input: Input) -> List<Match> {
+  spec scene = input.scene()
+  proved require identical(input.tables, @tables)
+    and input.context.is_for(@tables)
     and @agrees_with(@history)
     and @expected.is_empty()
     and @needed.has(@tables.start)
-  claim @history.is_complete(@tables, tokens, columns) and @ranking.is_valid(result)
+  claim @history.is_complete(@tables, input.tokens, input.columns) and @ranking.is_valid(result)
   claim @history.waits.capacity == @ranking.capacity == old @ranking.capacity
     and has_roots(@history, @tables, result, @ranking.capacity)
   claim @history.has_pieces(scene) and has_empty_roots(scene, result, @ranking.capacity)
 
+  Input { context, tokens, columns, .. } = input
   kinds = tokens.map(token => @tables.names.get(token.kind))
-  input = Input { tables: @tables, tokens, columns, skip_prices }
   var matches = List<Match>(), skips = Skips.new()
   for column in 0..columns.arriving.size {
     invariant @agrees_with(@history) and @expected.size == column

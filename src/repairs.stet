@@ -1,7 +1,6 @@
 // A reading that may have repairs, as the caller gets it. It has types of its own, since another
 // field in Reading or case in Source would break the programs that match on those.
 
-import ./chart { Candidate, Found }
 import ./derivations { Derivations }
 import ./outline { Outline }
 import ./prices { PriceList, Prices }
@@ -12,6 +11,7 @@ import ./repair_promises {
   end_of_path, gives, is_priced, is_unrepaired, kept_among, runs_over, shows, total_cost,
 }
 import ./rules { Rule }
+import ./search { Candidate, Found }
 import ./tokens { Lattice, Token }
 
 // `path` has the skipped tokens as well as the kept ones. `repairs` are in order, and between two

@@ -3,23 +3,15 @@
 // rest of the chart, a kept token with its skips is just a longer token.
 
 import ./derivations { Derivation }
+import ./input { Input }
 import ./offers { apply_lift, combine }
 import ./proofs/enough { joined, lifted }
 import ./proofs/pieces { Scene, last_edge }
 import ./shortlist { Match, Ranking, Way, accounts_for, follows, loses_nothing }
-import ./skip_prices { SkipPrices }
 import ./spans { Item, OpenSpans, are_valid_spans }
 import ./tables { Lift, Tables }
-import ./tokens { Columns, Token }
 
 part proofs/skips
-
-pub data Input {
-  tables: read Tables,
-  tokens: [Token],
-  columns: read Columns,
-  skip_prices: read SkipPrices,
-}
 
 // Both maps are keyed by the column where their matches end.
 pub type Skips {
@@ -231,10 +223,6 @@ pub fn Skips.add_empty_roots(
   }
 
   _ = apply_lift(edit ranking, edit roots, lift, leads)
-}
-
-fn Input.skip_cost(self, token: Int) -> i128? {
-  i128(@tokens[token].cost) + (try @skip_prices.get(token))
 }
 
 // A shortlist with just one edge's match.

@@ -1,12 +1,12 @@
 // Why no cheaper reading is left out. This ties what the chart found to any reading of the lattice.
 
-import ../chart { Candidate, Found }
 import ../promises {
   cost_of, fits_grammar, is_returned_or_outranked, is_unbroken, runs_forward, same_guesses,
   token_costs,
 }
 import ../readings { Reading }
 import ../rules { Rule }
+import ../search { Candidate, Found }
 import ../shortlist { Way }
 import ../skip_prices { no_skips }
 import ../tables { Tables }

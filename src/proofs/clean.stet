@@ -2,7 +2,6 @@
 // that no repair is cheaper.
 
 import ../census { Census }
-import ../chart { Candidate, Found }
 import ../prices { PriceList, Prices }
 import ../promises {
   fits_grammar, has_exact_cost, has_exact_nodes, is_one_tree, is_unbroken, rule_costs, runs_forward,
@@ -19,6 +18,7 @@ import ../repair_promises {
 }
 import ../repairs { Mending, RepairedReading }
 import ../rules { Rule }
+import ../search { Candidate, Found }
 import ../skip_prices { no_skips }
 import ../tables { Tables }
 import ../tokens { Columns, Lattice, stands_for }

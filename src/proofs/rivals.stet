@@ -2,13 +2,13 @@
 // token, and the chart has each piece. A supply is an empty symbol. So the chart has each leaf of
 // the rival's tree, and the rest is as for a plain reading.
 
-import ../chart { Found }
 import ../lists { but_last }
 import ../prices { Prices }
 import ../promises { rule_costs, runs_forward, token_costs }
 import ../repair_promises { gives, is_allowed, is_priced, total_cost }
 import ../repairs { Mending, Repair }
 import ../rules { Rule }
+import ../search { Found }
 import ../shortlist { Way }
 import ../spans { Item }
 import ../tokens { Lattice, Token, stands_for }

@@ -2,10 +2,6 @@
 
 part of skips
 
-pub spec fn Input.scene(self) -> Scene {
-  Scene { tables: @tables, tokens: @tokens, columns: @columns, skip_prices: @skip_prices }
-}
-
 pub spec fn Skips.is_valid(self, ranking: Ranking) -> Bool {
   ranking.capacity > 0
     and (every _, shortlist in @leads { ranking.is_valid(shortlist) })

@@ -1,19 +1,23 @@
 import random
 import ../tests/model { has_negative_loop, lattice_of_size, random_rules }
+import ./context { Context }
 import ./rules { Rule }
 import ./skip_prices { no_skips }
 import ./tables { tables_of }
-import ./tokens { Lattice, columns_of }
+import ./tokens { Lattice, Token, columns_of }
 
 fn mark(from: Int, to: Int, kind: Str, cost: Int) -> Token {
   Token { from, to, kind, text: kind, cost }
 }
 
+fn search(rules: [Rule], lattice: Lattice, count: Int) -> Found {
+  (tables, columns) = (tables_of("s", rules), columns_of(lattice))
+  (context, skip_prices) = (Context(tables), no_skips())
+  find_best(Input { tables, context, tokens: lattice.tokens, columns, skip_prices }, count)
+}
+
 fn best_costs(rules: [Rule], end: Int, tokens: [Token], count: Int) -> List<Int> {
-  columns = columns_of(Lattice { start: 0, end, tokens })
-  tables = tables_of("s", rules)
-  find_best(tables, Context(tables), tokens, columns, count, no_skips()).best
-    .map(found => Int(found.cost))
+  search(rules, Lattice { start: 0, end, tokens }, count).best.map(found => Int(found.cost))
 }
 
 test "a cheaper path that doesn't fit the grammar is passed over" {
@@ -45,9 +49,7 @@ test "only as many matches are found as were asked for" {
 // Counts the matches that the chart makes for a row of tokens that one list covers.
 fn work_for_list(rules: [Rule], size: Int) -> Int {
   tokens = List.filled_by(size, at => mark(at, at + 1, "a", 1))
-  columns = columns_of(Lattice { start: 0, end: size, tokens })
-  tables = tables_of("s", rules)
-  found = find_best(tables, Context(tables), tokens, columns, 3, no_skips())
+  found = search(rules, Lattice { start: 0, end: size, tokens }, 3)
   expect found.best.map(best => Int(best.cost)) == [size]
   found.derivations.all.size
 }
@@ -77,10 +79,8 @@ test "any count above the number of readings takes about the same work" {
 
     rules = random_rules(edit rng) + junk
     if has_negative_loop(rules) { continue }
-    (tables, columns) = (tables_of("s", rules), columns_of(lattice))
-    all = find_best(tables, Context(tables), lattice.tokens, columns, Int.max_value(), no_skips())
-    enough =
-      find_best(tables, Context(tables), lattice.tokens, columns, all.best.size + 1, no_skips())
+    all = search(rules, lattice, Int.max_value())
+    enough = search(rules, lattice, all.best.size + 1)
     expect all.derivations.all.size <= 2 * enough.derivations.all.size
     if all.best.size > 8 { compared += 1 }
   }
