@@ -19,16 +19,12 @@ import ./shortlist { Match, Ranking, Way, accounts_for, follows }
 import ./skips { Skips, holds_pieces }
 import ./spans { Item, OpenSpans, Span, is_valid_span, keeps_span, span_holds, spans_hold }
 import ./tables { Lift, Pair, Tables }
-import ./thinning { Past, meets_by_halves, thinned }
+import ./thinning { Past, Schedule, meets_by_halves, thinned }
 import ./tokens { Columns, Token }
 import ./unused { Cell, Finished }
 import ./waiting { Waiting, WaitingPairs, is_filed, is_waiting, stands_in }
 
 part proofs/chart
-
-// The pairs that need a symbol are thinned once there are this many more than twice what the last
-// thinning left. So little time goes on it, even where it drops nothing.
-const thinning_margin = 4
 
 // What one chart is to do. It doesn't rank the paths of the `unused` cells. A survey lists its
 // cells, so that the unused ones can be found for a later chart.
@@ -53,10 +49,8 @@ type Chart {
   // For each finished column, the heads whose rules may start there. So its size is the current
   // column.
   expected: List<BitSet> = [],
-  // For each symbol, how many pairs were left waiting for it when they were last thinned.
-  survivors: Map<Size, Int> = Map(),
+  schedule: Schedule = Schedule(),
   plan: read Plan,
-  has_dropped: Bool = false,
   // This is only kept in a survey.
   cells: List<Finished> = [],
 }
@@ -103,7 +97,7 @@ pub fn fill_chart(input: Input, plan: Plan) -> Filled {
   roots = chart.fill(input)
   Filled {
     roots,
-    has_dropped: chart.has_dropped,
+    has_dropped: chart.schedule.has_dropped,
     history: proof_only(chart.history),
     ranking: take chart.ranking,
     waiting: take chart.waiting,
@@ -243,7 +237,7 @@ fn Chart.thin(edit self, context: Context, symbol: Size) {
 
   key = (Int(@expected.size), symbol)
   rivals = @waiting.get(key) else return
-  if rivals.size < 2 * (@survivors.get(symbol) else 0) + thinning_margin { return }
+  if not @schedule.is_due(symbol, rivals) { return }
 
   past = Past {
     context,
@@ -255,8 +249,7 @@ fn Chart.thin(edit self, context: Context, symbol: Size) {
 
   kept = thinned(edit @ranking, past, rivals)
   spec before = past
-  @survivors[symbol] = kept.size
-  if kept.size < rivals.size { @has_dropped = true }
+  @schedule.record(symbol, rivals, kept)
   @waiting[key] = kept
   proof thins_one(before, @waits(), key.0, symbol)
 }

@@ -22,6 +22,28 @@ import ./waiting { Waiting, WaitingPairs, is_filed, stands_in }
 
 part proofs/thinning
 
+// The pairs that need a symbol are thinned once there are this many more than twice what the last
+// thinning left. So little time goes on it, even where it drops nothing.
+const margin = 4
+
+// Decides when one chart's pairs are thinned.
+pub type Schedule {
+  // For each symbol, how many pairs were left waiting for it when they were last thinned.
+  survivors: Map<Size, Int> = Map(),
+  pub readonly has_dropped: Bool = false,
+}
+
+pub fn Schedule.new() -> Schedule { Schedule {} }
+
+pub fn Schedule.is_due(self, symbol: Size, rivals: [Waiting]) -> Bool {
+  rivals.size >= 2 * (@survivors.get(symbol) else 0) + margin
+}
+
+pub fn Schedule.record(edit self, symbol: Size, rivals: [Waiting], kept: [Waiting]) {
+  @survivors[symbol] = kept.size
+  if kept.size < rivals.size { @has_dropped = true }
+}
+
 // What the chart has found before the current column.
 pub data Past {
   context: read Context,
