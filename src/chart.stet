@@ -17,7 +17,9 @@ import ./proofs/history {
 import ./proofs/pieces { Scene }
 import ./shortlist { Match, Ranking, Way, accounts_for, follows }
 import ./skips { Skips, holds_pieces }
-import ./spans { Item, OpenSpans, Span, is_valid_span, keeps_span, span_holds, spans_hold }
+import ./spans {
+  Item, OpenSpans, Span, is_valid_span, keeps_span, open_holds, span_holds, spans_hold,
+}
 import ./tables { Lift, Pair, Tables }
 import ./thinning { Past, Schedule, meets_by_halves, thinned }
 import ./tokens { Columns, Token }
@@ -167,7 +169,7 @@ fn Chart.scan(edit self, tokens: [Token], kinds: [Size?], columns: Columns, colu
     and keeps_open(old @open, @open, @ranking.capacity, columns.arriving.size)
   claim every at, edge in columns.edges {
     if edge.to == column and token_item(@tables, tokens, columns, at) is some(item) {
-      @open.holds(@ranking.capacity, item)
+      open_holds(@open, @ranking.capacity, item)
     }
   }
 
@@ -176,7 +178,7 @@ fn Chart.scan(edit self, tokens: [Token], kinds: [Size?], columns: Columns, colu
       and keeps_open(old @open, @open, @ranking.capacity, columns.arriving.size)
     invariant every each in columns.arriving[column][..done] {
       if token_item(@tables, tokens, columns, each) is some(item) {
-        @open.holds(@ranking.capacity, item)
+        open_holds(@open, @ranking.capacity, item)
       }
     }
 
@@ -201,7 +203,7 @@ fn Chart.finish_column(edit self, context: Context, lookahead: Lookahead) -> Lis
     and identical(@history.columns[..column], old @history.columns)
   claim identical(@history.columns[column].lookahead, lookahead)
   claim every item: Item {
-    if (old @open).holds(@ranking.capacity, item) { @history.holds(column, item) }
+    if open_holds(old @open, @ranking.capacity, item) { @history.holds(column, item) }
   }
 
   claim every symbol in old @needed {
@@ -418,7 +420,7 @@ fn Chart.complete_pairs(
           if stands_in(all_waiting[done], @lefts, capacity, half)
               and lookahead.ends(half.pair.parent)
               and accounts_for(rights, capacity, right) {
-            @open.holds(capacity, completed(half, right))
+            open_holds(@open, capacity, completed(half, right))
           }
         }
       }

@@ -8,7 +8,7 @@ import ./offers { apply_lift, combine }
 import ./proofs/enough { joined, lifted }
 import ./proofs/pieces { Scene, last_edge }
 import ./shortlist { Match, Ranking, Way, accounts_for, follows, loses_nothing }
-import ./spans { Item, OpenSpans, are_valid_spans }
+import ./spans { Item, OpenSpans, are_valid_spans, open_holds }
 import ./tables { Lift, Tables }
 
 part proofs/skips
@@ -127,7 +127,7 @@ fn Skips.skip_after_kept(edit self, edit ranking: Ranking, input: Input, at: Int
   claim follows(ranking, old ranking) and @is_valid(ranking)
   claim identical(@leads, old @leads) and keeps_pieces(old self, self, capacity)
   claim every item: Item {
-    if input.scene().skipped(at) is some(skip) and open.holds(capacity, item) {
+    if input.scene().skipped(at) is some(skip) and open_holds(open, capacity, item) {
       @has_piece(capacity, input.columns.edges[at].to, Item {
         ..item,
         way: joined(item.way, skip, 0),

@@ -9,14 +9,15 @@
 import bitset { BitSet }
 import ./context { Context, expects_first_heads }
 import ./derivations { DerivationId, Derivations }
+import ./frontier { Frontier }
 import ./offers { apply_lift, combine }
 import ./proofs/chains {
   Goal, Half, Thread, Waits, meets_all_outside, meets_any_outside, meets_enough, opens, wrapped,
 }
 import ./proofs/enough { joined, way_of }
-import ./shortlist { Match, Ranking, Way, accounts_for, follows, has_unused }
-import ./spans { Item, OpenSpans, Span, are_valid_spans, is_valid_span }
-import ./stacks { Stacks }
+import ./shortlist { Match, Ranking, Way, accounts_for, follows, has_unused, has_way }
+import ./spans { Item }
+import ./stacks { StackId, Stacks }
 import ./tables { Lift, Pair, Tables }
 import ./waiting { Waiting, WaitingPairs, is_filed, stands_in }
 
@@ -53,12 +54,17 @@ pub data Past {
   waits: ProofOnly<Waits>,
 }
 
+// A shortlist for each stack, from the column where its outermost pair starts to the current one.
+type Threads = Frontier<StackId>
+
+// The threads that start at one column.
+type Bundle = Map<StackId, List<Match>>
+
 // Follows some pairs back through the pairs around them.
 type Sweep {
   past: read Past,
   stacks: Stacks = Stacks(),
-  // A shortlist for each stack, from the column where its outermost pair starts to the current one.
-  threads: OpenSpans = OpenSpans(),
+  threads: Threads = Threads(),
   // The heads that each head's rules can begin with, as far as they've been needed.
   first_heads: Map<Size, BitSet> = Map(),
   work: Int = 0,
@@ -94,21 +100,34 @@ pub fn thinned(edit ranking: Ranking, past: Past, rivals: [Waiting]) -> List<Wai
 }
 
 // Returns the derivations of the rivals' matches that the threads were made from.
-fn winners_of(derivations: Derivations, threads: OpenSpans) -> Set<DerivationId> {
+fn winners_of(derivations: Derivations, threads: Threads) -> Set<DerivationId> {
   var winners = Set<DerivationId>(), seen = Set<DerivationId>()
-  for each in threads.spans.values()
-      .flat_map(span => span.values().flat_map(shortlist => shortlist)) {
-    var id = each.derivation
-    while seen.add(id) and derivations.all[id] is :joined(parts) {
-      if parts.right is some(inner) {
-        id = inner
-      } else if parts.left is some(own) {
-        winners.add(own)
+  for _, bundle in threads.spans {
+    for _, shortlist in bundle {
+      for thread in shortlist {
+        if rival_in(derivations, thread.derivation, edit seen) is some(own) { winners.add(own) }
       }
     }
   }
 
   winners
+}
+
+// Each of a thread's pairs has the rest of the thread on its right, down to the innermost, which
+// has just the rival's match on its left. Threads share their inner parts, so this returns none on
+// meeting one that has been followed already.
+fn rival_in(
+  derivations: Derivations,
+  thread: DerivationId,
+  edit seen: Set<DerivationId>,
+) -> DerivationId? {
+  var id = thread
+  while seen.add(id) {
+    :joined(parts) = derivations.all[id] else panic("a thread is made of pairs")
+    id = parts.right else return parts.left
+  }
+
+  none
 }
 
 // Checks that these pairs alone give the same threads.
@@ -131,19 +150,19 @@ fn Sweep.only_needs(self, edit ranking: Ranking, kept: [Waiting]) -> Bool {
   is_part_of(@threads, again.threads)
 }
 
-fn is_part_of(few: OpenSpans, whole: OpenSpans) -> Bool {
+fn is_part_of(few: Threads, whole: Threads) -> Bool {
   claim every ranking: Ranking {
-    every item: Item {
+    every entry: Entry {
       if result
-          and are_valid_spans(ranking, few)
-          and are_valid_spans(ranking, whole)
-          and few.lists(item) {
-        whole.lists(item)
+          and are_valid_threads(ranking, few)
+          and are_valid_threads(ranking, whole)
+          and lists(few, entry) {
+        lists(whole, entry)
       }
     }
   }
 
-  few.spans.all((origin, span) => span.all((stack, shortlist) => {
+  few.spans.all((origin, bundle) => bundle.all((stack, shortlist) => {
     whole.spans.get(origin) is some(other)
       and other.get(stack) is some(same)
       and are_same(shortlist, same)
@@ -196,16 +215,16 @@ fn Sweep.step(edit self, edit ranking: Ranking) {
     if @past.waits.allows(goal) { @meets(goal) == (old self).meets(goal) }
   }
 
-  (origin, span) = @threads.pop() else panic("a sweep only goes on while it has threads")
+  (origin, bundle) = @threads.pop() else panic("a sweep only goes on while it has threads")
   spec rest = self
-  proof meets_in_parts(old self, rest, origin, span)
-  prove is_valid_span(ranking, span) and every stack, _ in span { @stacks.has(stack) }
-  for stack, shortlist in span {
-    invariant @follows(ranking, rest, old ranking) and is_valid_span(ranking, span)
+  proof meets_in_parts(old self, rest, origin, bundle)
+  prove is_valid_bundle(ranking, bundle) and every stack, _ in bundle { @stacks.has(stack) }
+  for stack, shortlist in bundle {
+    invariant @follows(ranking, rest, old ranking) and is_valid_bundle(ranking, bundle)
     invariant every goal: Goal {
       if @past.waits.allows(goal) {
         @meets(goal)
-          == (rest.meets(goal) and every done, matches in span {
+          == (rest.meets(goal) and every done, matches in bundle {
             _rest.has(done) or rest.shortlist_meets(goal, origin, done, matches)
           })
       }
@@ -216,7 +235,13 @@ fn Sweep.step(edit self, edit ranking: Ranking) {
 }
 
 // Adds a shortlist's threads inside each pair that waits for them.
-fn Sweep.lengthen(edit self, edit ranking: Ranking, origin: Int, stack: Size, shortlist: [Match]) {
+fn Sweep.lengthen(
+  edit self,
+  edit ranking: Ranking,
+  origin: Int,
+  stack: StackId,
+  shortlist: [Match],
+) {
   proved require @is_valid(ranking) and ranking.is_valid(shortlist)
   require 0 < origin < @past.expected.size
   claim @follows(ranking, old self, old ranking)
@@ -244,7 +269,13 @@ fn Sweep.lengthen(edit self, edit ranking: Ranking, origin: Int, stack: Size, sh
   proof meets_around(@past, origin, pairs, shortlist, around)
 }
 
-fn Sweep.add_inside(edit self, edit ranking: Ranking, outer: Waiting, stack: Size, inner: [Match]) {
+fn Sweep.add_inside(
+  edit self,
+  edit ranking: Ranking,
+  outer: Waiting,
+  stack: StackId,
+  inner: [Match],
+) {
   proved require @is_valid(ranking) and ranking.is_valid(inner)
   claim @follows(ranking, old self, old ranking)
   claim every goal: Goal {

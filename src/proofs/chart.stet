@@ -55,7 +55,7 @@ spec fn keeps_waiting(before: Chart, after: Chart) -> Bool {
 // The open spans have lost nothing, and any new one starts before `origin`.
 spec fn keeps_open(before: OpenSpans, after: OpenSpans, capacity: Int, origin: Int) -> Bool {
   (every item: Item {
-    if before.holds(capacity, item) { after.holds(capacity, item) }
+    if open_holds(before, capacity, item) { open_holds(after, capacity, item) }
   }) and every other, _ in after.spans { before.spans.has(other) or other < origin }
 }
 
@@ -81,7 +81,7 @@ spec fn has_completed(
           and half.pair.right == symbol
           and lookahead.ends(half.pair.parent)
           and accounts_for(rights, capacity, right) {
-        open.holds(capacity, completed(half, right))
+        open_holds(open, capacity, completed(half, right))
       }
     }
   }
@@ -112,7 +112,7 @@ spec fn Chart.has_begun(
 spec fn Chart.has_used_finished(self, was: Chart, lookahead: Lookahead) -> Bool {
   capacity = @ranking.capacity
   (every item: Item {
-    if was.open.holds(capacity, item) { @has_matched(item) }
+    if open_holds(was.open, capacity, item) { @has_matched(item) }
   })
     and (every origin, span in @finished {
       @expected.get(origin) is some(heads)
@@ -138,7 +138,7 @@ spec fn Chart.has_used_finished(self, was: Chart, lookahead: Lookahead) -> Bool 
 }
 
 spec fn Chart.has_matched(self, item: Item) -> Bool {
-  spans_hold(@finished, @ranking.capacity, item) or @open.holds(@ranking.capacity, item)
+  spans_hold(@finished, @ranking.capacity, item) or open_holds(@open, @ranking.capacity, item)
 }
 
 // Between columns, the history is closed, and has the pairs that are waiting.

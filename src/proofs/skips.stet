@@ -11,7 +11,7 @@ pub spec fn Skips.is_valid(self, ranking: Ranking) -> Bool {
 // The spans are still valid, and have lost nothing.
 spec fn grows(was: Ranking, before: OpenSpans, ranking: Ranking, after: OpenSpans) -> Bool {
   follows(ranking, was) and are_valid_spans(ranking, after) and every item: Item {
-    if before.holds(ranking.capacity, item) { after.holds(ranking.capacity, item) }
+    if open_holds(before, ranking.capacity, item) { open_holds(after, ranking.capacity, item) }
   }
 }
 
@@ -26,7 +26,7 @@ spec fn has_joined(
   every left: Way {
     every right: Way {
       if accounts_for(lefts, capacity, left) and accounts_for(rights, capacity, right) {
-        spans.holds(capacity, Item { origin, symbol, way: joined(left, right, 0) })
+        open_holds(spans, capacity, Item { origin, symbol, way: joined(left, right, 0) })
       }
     }
   }
@@ -37,7 +37,7 @@ pub spec fn Skips.has_lead(self, capacity: Int, to: Int, way: Way) -> Bool {
 }
 
 pub spec fn Skips.has_piece(self, capacity: Int, to: Int, item: Item) -> Bool {
-  @ahead.get(to) is some(open) and open.holds(capacity, item)
+  @ahead.get(to) is some(open) and open_holds(open, capacity, item)
 }
 
 spec fn keeps_leads(before: Skips, after: Skips, capacity: Int) -> Bool {
@@ -87,7 +87,7 @@ pub spec fn Skips.has_reached(self, scene: Scene, capacity: Int, column: Int) ->
 
 pub spec fn holds_pieces(open: OpenSpans, scene: Scene, capacity: Int, column: Int) -> Bool {
   every item: Item {
-    if scene.is_piece(column, item) { open.holds(capacity, item) }
+    if scene.is_piece(column, item) { open_holds(open, capacity, item) }
   }
 }
 

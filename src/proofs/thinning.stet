@@ -29,16 +29,40 @@ spec fn are_first_heads(first_heads: Map<Size, BitSet>, tables: Tables) -> Bool 
   }
 }
 
+spec fn is_valid_bundle(ranking: Ranking, bundle: Bundle) -> Bool {
+  every _, shortlist in bundle { ranking.is_valid(shortlist) }
+}
+
+spec fn are_valid_threads(ranking: Ranking, threads: Threads) -> Bool {
+  every _, bundle in threads.spans { is_valid_bundle(ranking, bundle) }
+}
+
+// One way to have a stack of pairs from `origin` to the current column.
+spec data Entry { origin: Int, stack: StackId, way: Way }
+
+spec fn holds(threads: Threads, capacity: Int, entry: Entry) -> Bool {
+  threads.spans.get(entry.origin) is some(bundle)
+    and bundle.get(entry.stack) is some(shortlist)
+    and accounts_for(shortlist, capacity, entry.way)
+}
+
+// The entry itself is in its shortlist.
+spec fn lists(threads: Threads, entry: Entry) -> Bool {
+  threads.spans.get(entry.origin) is some(bundle)
+    and bundle.get(entry.stack) is some(shortlist)
+    and has_way(shortlist, entry.way)
+}
+
 spec fn Sweep.is_valid(self, ranking: Ranking) -> Bool {
   @past.is_valid(ranking)
-    and are_valid_spans(ranking, @threads)
+    and are_valid_threads(ranking, @threads)
     and are_first_heads(@first_heads, @past.waits.tables)
     and @has_stacks()
 }
 
 spec fn Sweep.has_stacks(self) -> Bool {
-  every _, span in @threads.spans {
-    every stack, shortlist in span { @stacks.has(stack) and not has_unused(shortlist) }
+  every _, bundle in @threads.spans {
+    every stack, shortlist in bundle { @stacks.has(stack) and not has_unused(shortlist) }
   }
 }
 
@@ -46,15 +70,15 @@ spec fn Sweep.follows(self, ranking: Ranking, earlier: Sweep, was: Ranking) -> B
   follows(ranking, was) and @is_valid(ranking) and @stacks.extends(earlier.stacks)
 }
 
-spec fn Sweep.thread_of(self, item: Item) -> Thread {
-  Thread { origin: item.origin, pairs: @stacks.pairs(item.symbol), way: item.way }
+spec fn Sweep.thread_of(self, entry: Entry) -> Thread {
+  Thread { origin: entry.origin, pairs: @stacks.pairs(entry.stack), way: entry.way }
 }
 
 spec fn Sweep.meets(self, goal: Goal) -> Bool {
   opaque
 
-  every item: Item {
-    if @threads.lists(item) { @past.waits.meets(goal, @thread_of(item)) }
+  every entry: Entry {
+    if lists(@threads, entry) { @past.waits.meets(goal, @thread_of(entry)) }
   }
 }
 
@@ -152,16 +176,16 @@ spec fn Sweep.shortlist_meets(
   self,
   goal: Goal,
   origin: Int,
-  stack: Size,
+  stack: StackId,
   shortlist: [Match],
 ) -> Bool {
   @past.matches_meet(goal, origin, @stacks.pairs(stack), shortlist)
 }
 
-proof fn meets_in_parts(whole: Sweep, rest: Sweep, origin: Int, span: Span) {
+proof fn meets_in_parts(whole: Sweep, rest: Sweep, origin: Int, bundle: Bundle) {
   require identical(whole.past, rest.past), identical(whole.stacks, rest.stacks)
   require whole.threads.spans.has(origin),
-    identical(whole.threads.spans[origin], span),
+    identical(whole.threads.spans[origin], bundle),
     not rest.threads.spans.has(origin)
   require every other: Int {
     other == origin or identical(rest.threads.spans.get(other), whole.threads.spans.get(other))
@@ -169,13 +193,14 @@ proof fn meets_in_parts(whole: Sweep, rest: Sweep, origin: Int, span: Span) {
 
   claim every goal: Goal {
     whole.meets(goal)
-      == (rest.meets(goal)
-        and every stack, shortlist in span { rest.shortlist_meets(goal, origin, stack, shortlist) })
+      == (rest.meets(goal) and every stack, shortlist in bundle {
+        rest.shortlist_meets(goal, origin, stack, shortlist)
+      })
   }
 
-  prove every stack, shortlist in span {
+  prove every stack, shortlist in bundle {
     every held in shortlist {
-      whole.threads.lists(Item { origin, symbol: stack, way: way_of(held) })
+      lists(whole.threads, Entry { origin, stack, way: way_of(held) })
     }
   }
 }
@@ -186,7 +211,7 @@ proof fn meets_with_more(
   now: Sweep,
   ranking: Ranking,
   origin: Int,
-  stack: Size,
+  stack: StackId,
   left: Size,
   cost: Int,
   rights: [Way],
@@ -198,25 +223,25 @@ proof fn meets_with_more(
     was.has_stacks(),
     now.is_valid(ranking),
     now.stacks.extends(was.stacks)
-  require every item: Item {
-    if was.threads.holds(capacity, item) { now.threads.holds(capacity, item) }
+  require every entry: Entry {
+    if holds(was.threads, capacity, entry) { holds(now.threads, capacity, entry) }
   }
 
   require every way: Way {
     every right in rights {
       if past.has_left(left, way) {
-        now.threads.holds(capacity, Item { origin, symbol: stack, way: joined(way, right, cost) })
+        holds(now.threads, capacity, Entry { origin, stack, way: joined(way, right, cost) })
       }
     }
   }
 
-  require every item: Item {
-    if now.threads.lists(item) and not was.threads.lists(item) {
-      item.origin == origin
-        and item.symbol == stack
+  require every entry: Entry {
+    if lists(now.threads, entry) and not lists(was.threads, entry) {
+      entry.origin == origin
+        and entry.stack == stack
         and past.lefts.get(left) is some(lefts)
         and any held in lefts {
-          any right in rights { item.way == joined(way_of(held), right, cost) }
+          any right in rights { entry.way == joined(way_of(held), right, cost) }
         }
     }
   }
@@ -230,9 +255,9 @@ proof fn meets_with_more(
   } by {
     unfold past.joins_meet(goal, origin, now.stacks.pairs(stack), left, cost, rights)
     if now.meets(goal) { meets_all_held(now, ranking, goal) }
-    prove every item: Item {
-      if was.threads.lists(item) {
-        was.threads.holds(capacity, item) and was.thread_of(item) == now.thread_of(item)
+    prove every entry: Entry {
+      if lists(was.threads, entry) {
+        holds(was.threads, capacity, entry) and was.thread_of(entry) == now.thread_of(entry)
       }
     }
   }
@@ -243,12 +268,12 @@ proof fn meets_all_held(sweep: Sweep, ranking: Ranking, goal: Goal) {
 
   require sweep.is_valid(ranking), waits.allows(goal), sweep.meets(goal)
 
-  claim every item: Item {
-    if sweep.threads.holds(ranking.capacity, item) { waits.meets(goal, sweep.thread_of(item)) }
+  claim every entry: Entry {
+    if holds(sweep.threads, ranking.capacity, entry) { waits.meets(goal, sweep.thread_of(entry)) }
   } by {
-    shortlist = sweep.threads.spans[item.origin][item.symbol]
-    prove every held in shortlist { sweep.threads.lists(Item { ..item, way: way_of(held) }) }
-    meets_enough(waits, goal, shortlist, sweep.thread_of(item))
+    shortlist = sweep.threads.spans[entry.origin][entry.stack]
+    prove every held in shortlist { lists(sweep.threads, Entry { ..entry, way: way_of(held) }) }
+    meets_enough(waits, goal, shortlist, sweep.thread_of(entry))
   }
 }
 
