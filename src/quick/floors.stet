@@ -1,7 +1,6 @@
 // Shows that no repair beats a plain answer, without searching for one. It asks what each path
 // would cost in a sketch of the grammar, which is never more than the grammar itself allows.
 
-import ../prices { Price }
 import ../promises { Walk, is_unbroken }
 import ../proofs/routes { is_walk }
 import ../repair_promises { end_of_path }
@@ -44,7 +43,7 @@ pub fn rules_out_repairs(
   var crossings = Map<Text, List<Move>>()
   for token in lattice.tokens {
     if crossings.has(token.kind) { continue }
-    crossings[token.kind] = sketch.crossings_of([Price(token.kind, 0)])
+    crossings[token.kind] = sketch.crossings_if_kept(token.kind)
   }
 
   sketch.depths.any(

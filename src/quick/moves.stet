@@ -51,7 +51,7 @@ pub fn lower(edit floors: Floors, spot: Spot, cost: i128) -> Bool {
 
 // Takes moves until none lowers a floor. No move costs less than nothing, so this ends. A spot
 // remembers up to `depth` returns.
-pub fn spread(edit floors: Floors, moves: Moves, depth: Size = 0) {
+pub fn spread(edit floors: Floors, moves: Moves, depth: Size) {
   claim is_spread(floors, moves) and is_under(floors, old floors)
 
   var due = floors.keys(), next = 0

@@ -1,13 +1,14 @@
 // A rough copy of a grammar and its supplies, which can be followed in one pass over a lattice. It
 // allows every tree that the grammar does, and charges none of them more.
 
-import ./moves {
-  Floors, Move, Moves, Place, Spot, State, covers, follows_lead, has_floor, leads_in_one,
-  leads_nowhere, lower, spread,
-}
-import ./network { Line, Network, keeps_lines, network_of, single_has_rule }
 import ../prices { Price, PriceList }
 import ../rules { Rule }
+import ./moves { Move }
+import ./network { Line, Network, keeps_lines, network_of, single_has_rule }
+import ./promotions {
+  Promotions, SymbolCosts, costs_at_most, lower_cost, promotes_by_line, promotes_to_itself,
+  promotion_shows,
+}
 import ./shares { Shares, ways_to_share, ways_to_tilt }
 
 part proofs/sketch
@@ -22,9 +23,7 @@ pub type Sketch {
   // How many returns to remember, on each try.
   pub readonly depths: List<Size> = [0],
   symbols: Map<Text, Size> = Map(),
-  // For each rule with one symbol in its body, a move from that symbol to the head. So a phrase of
-  // one token crosses the network in one move, and a lexicon adds no nodes to it.
-  promotions: Moves = Moves(),
+  promotions: Promotions = Promotions([]),
 }
 
 // The sketches to try, quickest first.
@@ -61,7 +60,7 @@ fn Sketch.in_any_order(take shares: Shares, supplies: [Price]) -> Sketch {
   prove every rule: Rule {
     if sketch.shares.left_of(rule) >= 0 { sketch.has_rule(rule) }
   } by {
-    leads_nowhere(sketch.promotions, Place { node: 0 }, sketch.shares.left_of(rule))
+    promotes_to_itself(sketch.promotions, 0, sketch.shares.left_of(rule))
     single_has_rule(sketch.network, sketch.numbers(rule.body), sketch.shares.left_of(rule))
   }
 
@@ -85,7 +84,7 @@ fn Sketch.in_order(
   for name, _ in sketch.shares.by_symbol { sketch.symbols[name] = sketch.symbols.size }
 
   lines = rules.map(rule => sketch.line_of(rule))
-  sketch.promotions = promotions_of(lines)
+  sketch.promotions = Promotions(lines)
   long = long_lines(lines, sketch.promotions)
   sketch.network = try network_of(sketch.symbol_of(start), long, sketch.symbols.size)
   prove every at, rule in rules { sketch.has_rule(rule) } by {
@@ -94,7 +93,12 @@ fn Sketch.in_order(
       and line.body == sketch.numbers(rule.body)
       and line.cost == sketch.shares.left_of(rule)
     if line.body.size == 1 {
-      leads_in_one(sketch.promotions, Place { node: line.body[0] }, line.head, line.cost)
+      promotes_by_line(
+        sketch.promotions,
+        line,
+        sketch.number(rule.body[0]),
+        sketch.number(rule.head),
+      )
     }
 
     unfold sketch.has_rule(rule)
@@ -115,59 +119,18 @@ fn Sketch.line_of(self, rule: Rule) -> Line {
   Line { head: @symbol_of(rule.head), body, cost: @shares.rest_of(rule) }
 }
 
-fn promotions_of(lines: [Line]) -> Moves {
-  claim every line in lines { is_promoted(result, line) }
-
-  var promotions = Moves()
-  for line in lines {
-    [from] = line.body else continue
-    promotions.add(from, Move { from, to: line.head, cost: line.cost })
-  }
-
-  promotions
-}
-
 // Returns the rules that can match anything but one token, by their heads.
-fn long_lines(lines: [Line], promotions: Moves) -> Map<Int, List<Line>> {
-  proved require every line in lines { is_promoted(promotions, line) }
+fn long_lines(lines: [Line], promotions: Promotions) -> Map<Int, List<Line>> {
+  proved require every line in lines { promotions.has_line(line) }
   claim every line in lines {
     if line.body.size != 1 or result.has(line.body[0]) {
       result.get(line.head) is some(own) and own.has(line)
     }
   }
 
-  var heads = Floors()
-  for at, line in lines {
-    invariant every done in lines[..at] {
-      done.body.size == 1 or heads.has(Spot { node: done.head })
-    }
-
-    if line.body.size != 1 { heads[Spot { node: line.head }] = 0 }
-  }
-
-  spread(edit heads, promotions)
-  prove every line in lines {
-    if line.body.size != 1 or heads.has(Spot { node: line.body[0] }) {
-      heads.has(Spot { node: line.head })
-    }
-  } by {
-    if line.body.size == 1 {
-      from = Place { node: line.body[0] }
-      leads_in_one(promotions, from, line.head, line.cost)
-      follows_lead(
-        heads,
-        promotions,
-        State { place: from },
-        heads[Spot { node: line.body[0] }],
-        Place { node: line.head },
-        line.cost,
-      )
-    }
-  }
-
-  lines
-    .filter(line => line.body.size != 1 or heads.has(Spot { node: line.body[0] }))
-    .group_by(line => line.head)
+  heads =
+    promotions.reach(lines.filter_map(line => if line.body.size == 1 { none } else { line.head }))
+  lines.filter(line => line.body.size != 1 or heads.has(line.body[0])).group_by(line => line.head)
 }
 
 fn Sketch.add_supplies(edit self, supplies: [Price]) {
@@ -177,7 +140,7 @@ fn Sketch.add_supplies(edit self, supplies: [Price]) {
     }
   }
 
-  crossings = @crossings_of(supplies)
+  crossings = @crossings_if_supplied(supplies)
   for at, move in crossings {
     invariant @network.has_more_moves(old @network)
     invariant every done in crossings[..at] { @network.has_move(Move { ..done, is_repair: true }) }
@@ -192,50 +155,64 @@ fn Sketch.add_supplies(edit self, supplies: [Price]) {
   }
 }
 
-// Returns the moves that one leaf can make, if it has one of these kinds at its price.
-pub fn Sketch.crossings_of(self, leaves: [Price]) -> List<Move> {
-  claim every leaf in leaves { @are_crossings(result, leaf.kind, leaf.amount) }
+// Returns the moves that a token of this kind can make if it's kept.
+pub fn Sketch.crossings_if_kept(self, kind: Str) -> List<Move> {
+  claim @are_crossings(result, kind, 0)
 
-  var by_symbol = Floors()
-  for at, leaf in leaves {
-    invariant every done in leaves[..at] {
-      not @shares.by_symbol.has(done.kind)
-        or covers(by_symbol, Spot { node: @number(done.kind) }, @shares.of(done.kind) + done.amount)
-    }
+  share = @shares.by_symbol.get(kind) else return []
+  var costs = SymbolCosts()
+  costs[@symbol_of(kind)] = share
+  @crossings_of(costs)
+}
 
-    share = @shares.by_symbol.get(leaf.kind) else continue
-    _ = lower(edit by_symbol, Spot { node: @symbol_of(leaf.kind) }, share + leaf.amount)
+// Returns the moves that any one of these supplies can make, at its price.
+fn Sketch.crossings_if_supplied(self, supplies: [Price]) -> List<Move> {
+  claim every price in supplies { @are_crossings(result, price.kind, price.amount) }
+
+  var costs = SymbolCosts()
+  for at, price in supplies {
+    invariant every done in supplies[..at] { @has_leaf(costs, done.kind, done.amount) }
+
+    share = @shares.by_symbol.get(price.kind) else continue
+    _ = lower_cost(edit costs, @symbol_of(price.kind), share + price.amount)
   }
 
-  spread(edit by_symbol, @promotions)
+  @crossings_of(costs)
+}
+
+// Returns the moves that one leaf can make, if it's any of these symbols at that symbol's cost.
+fn Sketch.crossings_of(self, take costs: SymbolCosts) -> List<Move> {
+  claim every kind: Text {
+    every price: Int {
+      if @has_leaf(old costs, kind, price) { @are_crossings(result, kind, price) }
+    }
+  }
+
+  @promotions.apply(edit costs)
   var crossings = List<Move>()
-  for symbol, floor in by_symbol {
-    invariant every done, least in by_symbol {
-      _rest.has(done) or @has_uses(crossings, done.node, least)
-    }
+  for symbol, cost in costs {
+    invariant every done, least in costs { _rest.has(done) or @has_uses(crossings, done, least) }
 
-    crossings += @network.uses.under(symbol.node)
-      .map(across => Move { from: across.from, to: across.to, cost: floor + across.cost })
+    crossings += @network.uses.under(symbol)
+      .map(across => Move { from: across.from, to: across.to, cost: cost + across.cost })
   }
 
-  prove every leaf in leaves {
-    every hop: Hop {
-      if @may_hop(leaf.kind, hop) {
-        has_floor(
-          by_symbol,
-          State { place: Place { node: hop.symbol } },
-          leaf.amount + hop.cost - hop.across.cost,
-        )
+  prove every kind: Text {
+    every price: Int {
+      every hop: Hop {
+        if @has_leaf(old costs, kind, price) and @may_hop(kind, hop) {
+          costs_at_most(costs, hop.symbol, price + hop.cost - hop.across.cost)
+        }
       }
     }
   } by {
-    (own, share) = (State { place: Place { node: @number(leaf.kind) } }, @shares.of(leaf.kind))
-    follows_lead(
-      by_symbol,
+    share = @shares.of(kind)
+    promotion_shows(
       @promotions,
-      own,
-      share + leaf.amount,
-      Place { node: hop.symbol },
+      costs,
+      @number(kind),
+      share + price,
+      hop.symbol,
       hop.cost - hop.across.cost - share,
     )
   }

@@ -124,11 +124,6 @@ pub proof fn follows_lead(
   claim has_floor(floors, State { ..state, place: to }, before + cost)
 }
 
-pub proof fn leads_nowhere(moves: Moves, place: Place, cost: Int) {
-  require cost >= 0
-  claim moves.lead(place, place, cost)
-}
-
 pub proof fn leads_by(moves: Moves, from: Place, move: Move, to: Place, cost: Int) {
   require moves.has(from.node, move), from.after(move) == to, move.cost <= cost, not move.is_repair
   claim moves.lead(from, to, cost)

@@ -7,11 +7,8 @@ pub spec data Hop { symbol: Size, across: Move, cost: Int }
 
 pub spec fn Sketch.number(self, name: Str) -> Size { @symbols.get(name) else 0 }
 
-spec fn Sketch.place(self, name: Str) -> Place { Place { node: @number(name) } }
-
 pub spec fn Sketch.promotes(self, kind: Str, symbol: Size, cost: Int) -> Bool {
-  @shares.by_symbol.has(kind)
-    and @promotions.lead(@place(kind), Place { node: symbol }, cost - @shares.of(kind))
+  @shares.by_symbol.has(kind) and @promotions.lead(@number(kind), symbol, cost - @shares.of(kind))
 }
 
 pub spec fn Sketch.may_hop(self, kind: Str, hop: Hop) -> Bool {
@@ -55,7 +52,7 @@ pub spec fn Sketch.has_rule(self, rule: Rule) -> Bool {
   opaque
 
   (head, body, cost) = (@number(rule.head), @numbers(rule.body), @shares.left_of(rule))
-  (body.size != 1 or @promotions.lead(@place(rule.body[0]), @place(rule.head), cost))
+  (body.size != 1 or @promotions.lead(@number(rule.body[0]), @number(rule.head), cost))
     and ((body.size == 1 and not @network.heads.has(body[0]))
       or @network.has_rule(head, body, cost))
 }
@@ -79,8 +76,9 @@ pub proof fn promotes_further(sketch: Sketch, kind: Str, rule: Rule, cost: Int) 
   claim sketch.promotes(kind, sketch.number(rule.head), cost + sketch.shares.left_of(rule))
 }
 
-spec fn is_promoted(promotions: Moves, line: Line) -> Bool {
-  line.body.size != 1 or promotions.has_step(line.body[0], line.head, line.cost)
+// The costs allow for a leaf of this kind, which pays its share and this price.
+spec fn Sketch.has_leaf(self, costs: SymbolCosts, kind: Str, price: Int) -> Bool {
+  not @shares.by_symbol.has(kind) or costs_at_most(costs, @number(kind), @shares.of(kind) + price)
 }
 
 spec fn Sketch.has_uses(self, crossings: [Move], symbol: Int, extra: Int) -> Bool {
