@@ -36,7 +36,8 @@ fn compare_with_model(seed: Int) -> Bool? {
   (rules, lattice) = (random_rules(edit rng), lattice_of_size(edit rng, size))
   if has_negative_loop(rules) { return none }
 
-  sketch = try sketches_of("s", rules, PriceList(prices)).last_where(each => each.network.last == 0)
+  sketch =
+    try sketches_of("s", rules, PriceList(prices)).last_where(each => each.order is :any_order)
   shares = sketch.shares
   supply =
     prices.supplies.filter_map(each => (try shares.by_symbol.get(each.kind)) + each.amount).min()

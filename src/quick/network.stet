@@ -96,12 +96,14 @@ fn lay_out(start: Int, lines: Map<Int, List<Line>>, cycles: Cycles, most: Int) -
   network
 }
 
-// One node, where one symbol may come any number of times.
+pub const only_symbol = 0
+
+// One node, where `only_symbol` may come any number of times.
 pub fn Network.single() -> Network {
   claim result.is_single()
 
-  var network = Network { last: 0, heads: Set.of([0]), node_count: 1 }
-  only = Replica { head: 0, group: 0 }
+  var network = Network { last: 0, heads: Set.of([only_symbol]), node_count: 1 }
+  only = Replica { head: only_symbol, group: 0 }
   network.gates[only] = Gates { entry: 0, exit: 0 }
   network.add_use(only, Move { from: 0, to: 0 })
   network

@@ -4,7 +4,7 @@
 import ../prices { Price, PriceList }
 import ../rules { Rule }
 import ./moves { Move }
-import ./network { Line, Network, keeps_lines, network_of, single_has_rule }
+import ./network { Line, Network, keeps_lines, network_of, only_symbol, single_has_rule }
 import ./promotions {
   Promotions, SymbolCosts, costs_at_most, lower_cost, promotes_by_line, promotes_to_itself,
   promotion_shows,
@@ -16,13 +16,17 @@ part proofs/sketch
 // Each phrase that's remembered can add to the spots at a column.
 const most_returns = 64
 
+// A sketch either lets the kinds come in any order, by treating all names as one symbol, or follows
+// the rules, with a symbol for each name.
+pub type Order = any_order | by_rules(Map<Text, Size>)
+
 // Each leaf pays its kind's share, and the moves charge what the shares leave of the rules' costs.
 pub type Sketch {
   pub readonly shares: Shares,
   pub readonly network: Network,
   // How many returns to remember, on each try.
   pub readonly depths: List<Size> = [0],
-  symbols: Map<Text, Size> = Map(),
+  pub readonly order: Order,
   promotions: Promotions = Promotions([]),
 }
 
@@ -48,7 +52,7 @@ fn may_lengthen_phrases(rules: [Rule], list: PriceList) -> Bool {
   )
 }
 
-// This treats all symbols as one, so it's small however large the grammar is.
+// This has just one symbol, so it's small however large the grammar is.
 fn Sketch.in_any_order(take shares: Shares, supplies: [Price]) -> Sketch {
   claim every start: Text {
     every rules: List<Rule> {
@@ -56,11 +60,11 @@ fn Sketch.in_any_order(take shares: Shares, supplies: [Price]) -> Sketch {
     }
   }
 
-  var sketch = Sketch { shares, network: Network.single() }
+  var sketch = Sketch { shares, network: Network.single(), order: :any_order }
   prove every rule: Rule {
     if sketch.shares.left_of(rule) >= 0 { sketch.has_rule(rule) }
   } by {
-    promotes_to_itself(sketch.promotions, 0, sketch.shares.left_of(rule))
+    promotes_to_itself(sketch.promotions, only_symbol, sketch.shares.left_of(rule))
     single_has_rule(sketch.network, sketch.numbers(rule.body), sketch.shares.left_of(rule))
   }
 
@@ -80,13 +84,15 @@ fn Sketch.in_order(
     sketch.is_for(start, rules, supplies)
   }
 
-  var sketch = Sketch { shares, network: Network.single(), depths }
-  for name, _ in sketch.shares.by_symbol { sketch.symbols[name] = sketch.symbols.size }
+  var symbols = Map<Text, Size>()
+  for name, _ in shares.by_symbol { symbols[name] = symbols.size }
 
+  symbol_count = symbols.size
+  var sketch = Sketch { shares, network: Network.single(), depths, order: :by_rules(symbols) }
   lines = rules.map(rule => sketch.line_of(rule))
   sketch.promotions = Promotions(lines)
   long = long_lines(lines, sketch.promotions)
-  sketch.network = try network_of(sketch.symbol_of(start), long, sketch.symbols.size)
+  sketch.network = try network_of(sketch.symbol_of(start), long, symbol_count)
   prove every at, rule in rules { sketch.has_rule(rule) } by {
     line = lines[at]
     prove line.head == sketch.number(rule.head)
@@ -108,7 +114,15 @@ fn Sketch.in_order(
   sketch
 }
 
-fn Sketch.symbol_of(self, name: Str) -> Size { @symbols.get(name) else 0 }
+// The name has to be one that the rules mention.
+fn Sketch.symbol_of(self, name: Str) -> Size {
+  claim result == @number(name)
+
+  match @order {
+    :any_order => only_symbol
+    :by_rules(symbols) => symbols[name]
+  }
+}
 
 fn Sketch.line_of(self, rule: Rule) -> Line {
   claim result.head == @number(rule.head)

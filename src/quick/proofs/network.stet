@@ -82,8 +82,8 @@ pub spec fn Network.has_rule(self, head: Int, body: [Int], cost: Int) -> Bool {
 }
 
 pub spec fn Network.is_single(self) -> Bool {
-  @last == 0 and @has_start(0) and @heads.has(0) and every gates: Gates {
-    if @has_gates(0, gates) { gates == Gates { entry: 0, exit: 0 } }
+  @last == 0 and @has_start(only_symbol) and @heads.has(only_symbol) and every gates: Gates {
+    if @has_gates(only_symbol, gates) { gates == Gates { entry: 0, exit: 0 } }
   }
 }
 
@@ -133,8 +133,8 @@ pub proof fn keeps_lines(network: Network, earlier: Network) {
 }
 
 pub proof fn single_has_rule(network: Network, body: [Int], cost: Int) {
-  require network.is_single(), cost >= 0, every symbol in body { symbol == 0 }
-  claim network.has_rule(0, body, cost)
+  require network.is_single(), cost >= 0, every symbol in body { symbol == only_symbol }
+  claim network.has_rule(only_symbol, body, cost)
 
   passage = Passage { moves: body.map(_ => Move { from: 0, to: 0 }) }
   prove network.is_passage(passage, 0, body, 0) and passage.cost() == 0

@@ -5,7 +5,12 @@ part of sketch
 // One leaf crosses a use of `symbol`. The cost has the leaf's share, its promotions and the use.
 pub spec data Hop { symbol: Size, across: Move, cost: Int }
 
-pub spec fn Sketch.number(self, name: Str) -> Size { @symbols.get(name) else 0 }
+pub spec fn Sketch.number(self, name: Str) -> Size {
+  match @order {
+    :any_order => only_symbol
+    :by_rules(symbols) => symbols.get(name) else 0
+  }
+}
 
 pub spec fn Sketch.promotes(self, kind: Str, symbol: Size, cost: Int) -> Bool {
   @shares.by_symbol.has(kind) and @promotions.lead(@number(kind), symbol, cost - @shares.of(kind))
