@@ -31,10 +31,12 @@ import ./src/repair_promises {
 }
 import ./src/repairs { Mender, Mending, repaired_reading_of, unrepaired }
 import ./src/rules
-import ./src/search { Found, find_best }
+import ./src/search { Candidate, Found, find_best }
 import ./src/skip_prices { SkipPrices, no_skips }
 import ./src/tables { Tables, tables_of }
-import ./src/tokens
+import ./src/tokens { Columns, columns_of }
+
+part src/plain_parse, src/repaired_parse, src/quick/answer, src/proofs/stages
 
 pub type Token = tokens.Token
 pub type Lattice = tokens.Lattice
@@ -140,69 +142,7 @@ pub fn Grammar.parse(self, lattice: Lattice, count: Int) -> Parse
     are_right_disagreements(lattice, result.readings.map(each => each.path), result.disagreements)
   }
 
-  columns = tokens.columns_of(lattice)
-  found = @search(lattice, columns, no_skips(), count)
-  best = found.best.map(each => {
-    readings.reading_of(
-      @rules,
-      lattice.tokens,
-      readings.visits_of(found.derivations, each.derivation),
-    )
-  })
-
-  var has_overflow = false
-  for at, reading in best {
-    invariant not has_overflow or any done in best { overflows(@rules, lattice.tokens, done) }
-    invariant has_overflow or every done in best[..at] {
-      has_exact_cost(@rules, lattice.tokens, done) and has_exact_nodes(@rules, lattice.tokens, done)
-    }
-
-    match audit.judge(@start, @rules, lattice, reading, found.best[at].cost) {
-      :sound => {}
-      :overflows => has_overflow = true
-      :broken => panic("the parser made a reading that breaks its promises")
-    }
-  }
-
-  if best.size > count or not audit.is_ranked(lattice.tokens, found.best) {
-    panic("the parser's readings are too many, repeated or out of order")
-  }
-
-  if not audit.are_as_ranked(best, found.best) {
-    panic("a reading isn't the one that the chart ranked")
-  }
-
-  prove every rival: Reading {
-    if is_unbroken(lattice, rival.path) and fits_grammar(@start, @rules, lattice.tokens, rival) {
-      is_returned_or_outranked(@rules, lattice.tokens, best, count, rival)
-    }
-  } by {
-    leaves_nothing_out(@start, @rules, @tables, lattice, columns, count, found, best, rival)
-  }
-
-  prove are_cheapest(@start, @rules, lattice, best, count)
-  if has_overflow { fail CostOverflow {} }
-  proof leaves_no_unrepaired_out(@start, @rules, @tables, lattice, columns, count, found, best)
-  places = disagreements.disagreements_of(lattice, best.map(each => each.path))
-  Parse { readings: best, disagreements: places }
-}
-
-fn Grammar.search(
-  self,
-  lattice: Lattice,
-  columns: tokens.Columns,
-  skip_prices: SkipPrices,
-  count: Int,
-  may_thin: Bool = false,
-) -> Found {
-  claim has_every_root(
-    result,
-    Scene { tables: @tables, tokens: lattice.tokens, columns, skip_prices },
-    count,
-  )
-
-  input = Input { tables: @tables, context: @context, tokens: lattice.tokens, columns, skip_prices }
-  find_best(input, count, may_thin)
+  @answer(Request(lattice, count))
 }
 
 // A grammar that may repair its input, at a price. Make it once, and use it for any number of
@@ -246,69 +186,6 @@ spec fn RepairedParse.is_same_as(self, plain: Parse) -> Bool {
   @disagreements == plain.disagreements
     and @readings.size == plain.readings.size
     and every at, reading in @readings { is_unrepaired(reading, plain.readings[at]) }
-}
-
-// The answer would be right if no repair had a price.
-spec fn Grammar.is_plain_answer(self, lattice: Lattice, answer: RepairedParse) -> Bool {
-  best = answer.readings
-  (every reading in best { needs_no_repair(@start, @rules, lattice, reading) })
-    and are_best(@start, @rules, Prices {}, lattice, best)
-    and (every at, later in best {
-      every earlier in best[..at] {
-        earlier.cost <= later.cost and not same_guesses(lattice.tokens, earlier.path, later.path)
-      }
-    })
-    and are_right_disagreements(lattice, best.map(each => each.path), answer.disagreements)
-}
-
-// Gives the plain answer with no repairs, if repairs could add no readings to it. That's so if it
-// has `count` already, which makes the lattice clean, or if it takes every path.
-fn Grammar.parse_if_full(
-  self,
-  lattice: Lattice,
-  columns: tokens.Columns,
-  count: Int,
-) -> RepairedParse? fails LatticeError {
-  proved require runs_forward(lattice) and columns.is_for(lattice)
-  claim succeeds
-    and if result is some(answer) {
-      answer.readings.size <= count
-        and @is_plain_answer(lattice, answer)
-        and (answer.readings.size == count or take_every_path(lattice, answer.readings))
-    }
-
-  claim if succeeds
-      and (@parse(lattice, count) catch _ { none }) is some(parsed)
-      and parsed.readings.size == count {
-    result is some(answer) and answer.is_same_as(parsed)
-  }
-
-  plain = @parse(lattice, count) catch CostOverflow(_) { return none }
-  if plain.readings.size < count and has_more_paths(columns, plain.readings.size) { return none }
-
-  // Each plain tree is freed once it's converted, so the answer is never in memory twice.
-  var best = List<RepairedReading>()
-  spec all = plain.readings
-  for at, reading in take plain.readings {
-    invariant best.size == at and every done, each in best { is_unrepaired(each, all[done]) }
-
-    best.push(unrepaired(reading))
-  }
-
-  prove every at, reading in best { needs_no_repair(@start, @rules, lattice, reading) } by {
-    has_empty_mending(@start, @rules, lattice, reading, all[at])
-  }
-
-  prove every census: Census {
-    if census.is_whole(columns) and census.paths.size <= best.size {
-      take_every_path(lattice, best)
-    }
-  } by {
-    no_path_is_left(lattice, columns, census, best)
-  }
-
-  prove best.map(each => each.path) == all.map(each => each.path)
-  RepairedParse { readings: best, disagreements: plain.disagreements }
 }
 
 // Does what `Grammar.parse` does, with each path repaired in its cheapest way. A path that costs
@@ -379,124 +256,11 @@ pub fn Repairer.parse(self, lattice: Lattice, count: Int) -> RepairedParse
     }
   }
 
-  columns = tokens.columns_of(lattice)
-  full = @grammar.parse_if_full(lattice, columns, count)
+  request = Request(lattice, count)
   skip_prices = SkipPrices(@list, lattice.tokens)
-  if full is some(answer) and @is_sure_of(lattice, columns, skip_prices, answer) { return answer }
-
-  may_thin = @prices != Prices {}
-  found = @with_supplies.search(lattice, columns, skip_prices, count, may_thin)
-  if found.best.size > count or not audit.is_ranked(lattice.tokens, found.best) {
-    panic("the parser's readings are too many, repeated or out of order")
+  match @grammar.plain_outcome(request) {
+    :clean(plain) => @answer_clean(request, skip_prices, plain)
+    :every_path(plain) if @is_sure_of(request, skip_prices, plain) => plain
+    :every_path(_) | :lacking => @mend(request, @search(request, skip_prices))
   }
-
-  spec scene = Scene { tables: @with_supplies.tables, tokens: lattice.tokens, columns, skip_prices }
-  prove every rival: Mending {
-    if is_allowed(start, own_rules, @prices, lattice, rival) {
-      has_guesses(
-        lattice.tokens,
-        found.best,
-        count,
-        rival.path,
-        total_cost(own_rules, lattice, rival),
-      )
-    }
-  } by {
-    leaves_no_repair_out(
-      start, own_rules, @with_supplies.rules, @prices, lattice, scene, count, found, rival,
-    )
-  }
-
-  if full is some(answer)
-      and answer.readings.size == count
-      and audit.are_unbeaten(lattice, answer.readings, found.best) {
-    proof unbeaten_leave_nothing_out(
-      start, own_rules, @prices, lattice, answer.readings, found.best,
-    )
-    return answer
-  }
-
-  mender = Mender(@grammar.rules, @list, lattice)
-  var mendings = found.best.map(each => mender.mending_of(found.derivations, each))
-  if mendings.any(each => not each.repairs.is_empty()) {
-    // A path can only rank higher among the unrepaired ones, so any that ties is among their best.
-    plain = @grammar.search(lattice, columns, no_skips(), count)
-    mender.prefer_unrepaired(edit mendings, found.best, plain)
-  }
-
-  var best = List<RepairedReading>(), has_overflow = false
-  for at, mending in mendings {
-    invariant every done in 0..at {
-      is_allowed(start, own_rules, @prices, lattice, mendings[done])
-        and is_one_tree(mendings[done].mended.tree)
-        and total_cost(own_rules, lattice, mendings[done]) == found.best[done].cost
-    }
-
-    invariant not has_overflow
-      or any done in mendings { mending_overflows(own_rules, lattice, done) }
-    invariant has_overflow
-      or (best.size == at
-        and every done, reading in best { shows(own_rules, lattice, reading, mendings[done]) })
-
-    total = found.best[at].cost
-    match audit.judge_mending(@grammar.start, mender, mending, total) {
-      :sound => best.push(repaired_reading_of(lattice, mending, Int(total)))
-      :overflows => has_overflow = true
-      :broken => panic("the parser made a reading that breaks its promises")
-    }
-  }
-
-  // A clean lattice only gets here if one of these mendings beats its plain answer.
-  prove if full is some(answer) and answer.readings.size == count {
-    any rival in mendings {
-      not is_matched_or_outranked(
-        lattice,
-        answer.readings,
-        count,
-        rival.path,
-        total_cost(own_rules, lattice, rival),
-      )
-    }
-  }
-
-  prove every parsed: Parse {
-    if full is some(answer) and answer.is_same_as(parsed) and parsed.readings.size == count {
-      not leaves_out_no_cheaper(start, own_rules, @prices, lattice, parsed.readings, count)
-    }
-  }
-
-  prove are_cheapest_mendings(start, own_rules, @prices, lattice, mendings, count)
-  if has_overflow { fail CostOverflow {} }
-  prove every at, each in found.best { best[at].path == each.path and best[at].cost == each.cost }
-  places = disagreements.disagreements_of(lattice, best.map(each => each.path))
-  RepairedParse { readings: best, disagreements: places }
-}
-
-// Says whether the floors show that no repair beats a plain answer, which spares the search.
-fn Repairer.is_sure_of(
-  self,
-  lattice: Lattice,
-  columns: tokens.Columns,
-  skip_prices: SkipPrices,
-  answer: RepairedParse,
-) -> Bool {
-  proved require runs_forward(lattice) and columns.is_for(lattice)
-  proved require skip_prices.are_for(lattice.tokens, @prices)
-  proved require @grammar.is_plain_answer(lattice, answer)
-  claim if result {
-    are_best(@grammar.start, @grammar.rules, @prices, lattice, answer.readings)
-  }
-
-  if answer.readings.is_empty() { return true }
-  for each in @sketches {
-    if not rules_out_repairs(each, lattice, columns, skip_prices, answer.readings) { continue }
-
-    spec estimate = Estimate { sketch: each, lattice, skip_prices }
-    proof floors_leave_nothing_out(
-      @grammar.start, @grammar.rules, @prices, @list, estimate, columns, answer.readings,
-    )
-    return true
-  }
-
-  false
 }

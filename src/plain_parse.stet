@@ -1,0 +1,98 @@
+// The stages of `Grammar.parse`: a search for the best paths, and an audit of their readings.
+
+part of uncertain
+
+// A lattice that has been accepted, and how many of its readings are wanted.
+type Request { lattice: read Lattice, columns: Columns, count: Int }
+  claim runs_forward(@lattice) and @columns.is_for(@lattice) and @count >= 0
+
+fn Request.new(lattice: Lattice, count: Int) -> Request fails LatticeError {
+  proved require count >= 0
+
+  Request { lattice, columns: columns_of(lattice), count }
+}
+
+fn Grammar.answer(self, request: Request) -> Parse fails CostOverflow {
+  claim if succeeds { @is_right_answer(request.lattice, request.count, result) }
+  claim if succeeds {
+    every rival: Reading {
+      if is_unbroken(request.lattice, rival.path)
+          and fits_grammar(@start, @rules, request.lattice.tokens, rival) {
+        is_returned_or_outranked(
+          @rules, request.lattice.tokens, result.readings, request.count, rival,
+        )
+      }
+    }
+  }
+
+  claim if fails {
+    any cheapest: List<Reading> {
+      are_cheapest(@start, @rules, request.lattice, cheapest, request.count)
+        and any reading in cheapest { overflows(@rules, request.lattice.tokens, reading) }
+    }
+  }
+
+  Request { lattice, columns, count } = request
+  found = @search(request, no_skips())
+  request.check_ranking(found.best)
+  best = found.best.map(each => {
+    readings.reading_of(
+      @rules,
+      lattice.tokens,
+      readings.visits_of(found.derivations, each.derivation),
+    )
+  })
+
+  var has_overflow = false
+  for at, reading in best {
+    invariant not has_overflow or any done in best { overflows(@rules, lattice.tokens, done) }
+    invariant has_overflow or every done in best[..at] {
+      has_exact_cost(@rules, lattice.tokens, done) and has_exact_nodes(@rules, lattice.tokens, done)
+    }
+
+    match audit.judge(@start, @rules, lattice, reading, found.best[at].cost) {
+      :sound => {}
+      :overflows => has_overflow = true
+      :broken => panic("the parser made a reading that breaks its promises")
+    }
+  }
+
+  if not audit.are_as_ranked(best, found.best) {
+    panic("a reading isn't the one that the chart ranked")
+  }
+
+  prove every rival: Reading {
+    if is_unbroken(lattice, rival.path) and fits_grammar(@start, @rules, lattice.tokens, rival) {
+      is_returned_or_outranked(@rules, lattice.tokens, best, count, rival)
+    }
+  } by {
+    leaves_nothing_out(@start, @rules, @tables, lattice, columns, count, found, best, rival)
+  }
+
+  prove are_cheapest(@start, @rules, lattice, best, count)
+  if has_overflow { fail CostOverflow {} }
+  proof leaves_no_unrepaired_out(@start, @rules, @tables, lattice, columns, count, found, best)
+  places = disagreements.disagreements_of(lattice, best.map(each => each.path))
+  Parse { readings: best, disagreements: places }
+}
+
+fn Grammar.search(
+  self,
+  request: Request,
+  skip_prices: SkipPrices,
+  may_thin: Bool = false,
+) -> Found {
+  claim has_every_root(result, @scene(request, skip_prices), request.count)
+
+  Request { lattice, columns, count } = request
+  input = Input { tables: @tables, context: @context, tokens: lattice.tokens, columns, skip_prices }
+  find_best(input, count, may_thin)
+}
+
+fn Request.check_ranking(self, best: [Candidate]) {
+  claim @is_ranked(best)
+
+  if best.size > @count or not audit.is_ranked(@lattice.tokens, best) {
+    panic("the parser's readings are too many, repeated or out of order")
+  }
+}
