@@ -10,24 +10,24 @@ import ./src/disagreements
 import ./src/input { Input }
 import ./src/prices { PriceList }
 import ./src/promises {
-  are_cheapest, are_right_disagreements, fits_grammar, has_bonus, has_empty_body, has_exact_cost,
-  has_exact_nodes, is_one_tree, is_returned_or_outranked, is_unbroken, overflows, runs_forward,
-  same_guesses,
+  added_up, are_cheapest, are_right_disagreements, fits_grammar, has_bonus, has_empty_body,
+  has_exact_cost, has_exact_nodes, is_one_tree, is_unbroken, leaves_out_no_cheaper, overflows,
+  plain_paths, runs_forward, same_guesses,
 }
-import ./src/proofs/best { has_every_root, has_guesses, leaves_nothing_out }
+import ./src/proofs/best { has_every_root, ranked_paths }
 import ./src/proofs/clean {
-  are_best, floors_leave_nothing_out, has_empty_mending, leaves_no_unrepaired_out, needs_no_repair,
+  are_best, covers_plain_rivals, floors_leave_nothing_out, has_empty_mending, needs_no_repair,
   no_path_is_left, take_every_path, unbeaten_leave_nothing_out,
 }
 import ./src/proofs/pieces { Scene }
-import ./src/proofs/rivals { has_supplies, leaves_no_repair_out }
+import ./src/proofs/rivals { has_supplies, leaves_nothing_out }
 import ./src/quick/floors { rules_out_repairs }
 import ./src/quick/proofs/estimates { Estimate }
 import ./src/quick/sketch { Sketch, sketches_of }
 import ./src/readings
 import ./src/repair_promises {
-  are_cheapest_mendings, is_allowed, is_matched_or_outranked, is_negative, is_unrepaired,
-  leaves_out_no_cheaper, mending_overflows, shows, total_cost,
+  are_cheapest_mendings, is_allowed, is_negative, is_unrepaired, leaves_out_no_cheaper_mending,
+  mending_added_up, mending_overflows, repaired_paths, shows, total_cost,
 }
 import ./src/repairs { Mender, Mending, repaired_reading_of, unrepaired }
 import ./src/rules
@@ -115,18 +115,8 @@ pub fn Grammar.parse(self, lattice: Lattice, count: Int) -> Parse
     }
   }
 
-  // No cheaper reading is left out. A rival is any path and tree that fit the lattice and grammar.
   claim if succeeds {
-    every rival: Reading {
-      if is_unbroken(lattice, rival.path) and fits_grammar(@start, @rules, lattice.tokens, rival) {
-        is_returned_or_outranked(@rules, lattice.tokens, result.readings, count, rival)
-      }
-    }
-  }
-
-  // The same, in the terms that `Repairer.parse` uses for a rival.
-  claim if succeeds {
-    leaves_out_no_cheaper(@start, @rules, Prices {}, lattice, result.readings, count)
+    leaves_out_no_cheaper(@start, @rules, lattice, plain_paths(result.readings), count)
   }
 
   claim if succeeds { result.readings.size <= count }
@@ -220,19 +210,15 @@ pub fn Repairer.parse(self, lattice: Lattice, count: Int) -> RepairedParse
     }
   }
 
-  // No cheaper reading is left out. A rival is any path, with any priced repairs or with none.
   claim if succeeds {
-    every rival: Mending {
-      if is_allowed(start, own_rules, @prices, lattice, rival) {
-        is_matched_or_outranked(
-          lattice,
-          result.readings,
-          count,
-          rival.path,
-          total_cost(own_rules, lattice, rival),
-        )
-      }
-    }
+    leaves_out_no_cheaper_mending(
+      start,
+      own_rules,
+      @prices,
+      lattice,
+      repaired_paths(result.readings),
+      count,
+    )
   }
 
   claim if succeeds { result.readings.size <= count }
@@ -251,7 +237,14 @@ pub fn Repairer.parse(self, lattice: Lattice, count: Int) -> RepairedParse
   // A clean lattice gets the plain answer in full, unless that would leave out a cheaper reading.
   claim if (@grammar.parse(lattice, count) catch _ { none }) is some(parsed) {
     if parsed.readings.size == count
-        and leaves_out_no_cheaper(start, own_rules, @prices, lattice, parsed.readings, count) {
+        and leaves_out_no_cheaper_mending(
+          start,
+          own_rules,
+          @prices,
+          lattice,
+          plain_paths(parsed.readings),
+          count,
+        ) {
       succeeds and result.is_same_as(parsed)
     }
   }

@@ -2,13 +2,14 @@
 // proved to imply the promises, so the parser itself can be as clever as it likes.
 
 import ./promises {
-  cost_of, fits_grammar, has_exact_cost, has_exact_nodes, has_exact_range, is_one_tree, is_unbroken,
-  leaves_of_children, node_cost, node_fits, overflows, rule_costs_of_children, runs_between,
-  same_guesses, times_a_child, token_costs,
+  cost_of, fits_grammar, has_exact_cost, has_exact_nodes, has_exact_range, is_one_tree,
+  is_returned_or_outranked, is_unbroken, leaves_of_children, node_cost, node_fits, overflows,
+  rule_costs_of_children, runs_between, same_guesses, times_a_child, token_costs,
 }
+import ./proofs/best { ranked_path }
 import ./proofs/mendings { costs_add_up }
 import ./readings { Node, Reading }
-import ./repair_promises { is_matched_or_outranked, mending_overflows, total_cost }
+import ./repair_promises { mending_overflows, repaired_paths, total_cost }
 import ./repairs { Mender, Mending, RepairedReading, skipped_cost }
 import ./rules { Rule }
 import ./search { Candidate }
@@ -252,7 +253,12 @@ pub fn is_ranked(tokens: [Token], candidates: [Candidate]) -> Bool {
 // Says whether these readings leave out no candidate that's cheaper.
 pub fn are_unbeaten(lattice: Lattice, readings: [RepairedReading], rivals: [Candidate]) -> Bool {
   claim result == every rival in rivals {
-    is_matched_or_outranked(lattice, readings, readings.size, rival.path, rival.cost)
+    is_returned_or_outranked(
+      lattice.tokens,
+      repaired_paths(readings),
+      readings.size,
+      ranked_path(rival),
+    )
   }
 
   dearest = readings.map(reading => reading.cost).max() else return true

@@ -15,14 +15,13 @@ fn Request.new(lattice: Lattice, count: Int) -> Request fails LatticeError {
 fn Grammar.answer(self, request: Request) -> Parse fails CostOverflow {
   claim if succeeds { @is_right_answer(request.lattice, request.count, result) }
   claim if succeeds {
-    every rival: Reading {
-      if is_unbroken(request.lattice, rival.path)
-          and fits_grammar(@start, @rules, request.lattice.tokens, rival) {
-        is_returned_or_outranked(
-          @rules, request.lattice.tokens, result.readings, request.count, rival,
-        )
-      }
-    }
+    leaves_out_no_cheaper(
+      @start,
+      @rules,
+      request.lattice,
+      plain_paths(result.readings),
+      request.count,
+    )
   }
 
   claim if fails {
@@ -32,8 +31,9 @@ fn Grammar.answer(self, request: Request) -> Parse fails CostOverflow {
     }
   }
 
-  Request { lattice, columns, count } = request
-  found = @search(request, no_skips())
+  Request { lattice, count, .. } = request
+  skip_prices = no_skips()
+  found = @search(request, skip_prices)
   request.check_ranking(found.best)
   best = found.best.map(each => {
     readings.reading_of(
@@ -61,17 +61,21 @@ fn Grammar.answer(self, request: Request) -> Parse fails CostOverflow {
     panic("a reading isn't the one that the chart ranked")
   }
 
-  prove every rival: Reading {
-    if is_unbroken(lattice, rival.path) and fits_grammar(@start, @rules, lattice.tokens, rival) {
-      is_returned_or_outranked(@rules, lattice.tokens, best, count, rival)
-    }
-  } by {
-    leaves_nothing_out(@start, @rules, @tables, lattice, columns, count, found, best, rival)
-  }
-
+  proof leaves_nothing_out(
+    @start,
+    @rules,
+    @rules,
+    Prices {},
+    lattice,
+    @scene(request, skip_prices),
+    count,
+    found,
+  )
+  proof covers_plain_rivals(@start, @rules, lattice, ranked_paths(found.best), count)
+  prove best.map(each => added_up(@rules, lattice.tokens, each)) == ranked_paths(found.best)
   prove are_cheapest(@start, @rules, lattice, best, count)
   if has_overflow { fail CostOverflow {} }
-  proof leaves_no_unrepaired_out(@start, @rules, @tables, lattice, columns, count, found, best)
+  prove plain_paths(best) == ranked_paths(found.best)
   places = disagreements.disagreements_of(lattice, best.map(each => each.path))
   Parse { readings: best, disagreements: places }
 }

@@ -119,21 +119,49 @@ pub spec fn cost_of(rules: [Rule], tokens: [Token], reading: Reading) -> Int {
   token_costs(tokens, reading.path) + rule_costs(rules, reading.tree, reading.tree.size - 1)
 }
 
-// The rival's path is among the readings at no greater cost, or there are `count` of them and none
-// costs more than the rival does.
+// All that the main promise needs to know of a reading, repaired or not.
+pub spec data CostedPath { path: List<Int>, cost: Int }
+
+// The main promise. The rival's path is returned at no greater cost, or else `count` paths are
+// returned and none costs more than the rival does.
 pub spec fn is_returned_or_outranked(
-  rules: [Rule],
   tokens: [Token],
-  readings: [Reading],
+  answer: [CostedPath],
   count: Int,
-  rival: Reading,
+  rival: CostedPath,
 ) -> Bool {
-  cost = cost_of(rules, tokens, rival)
-  (any reading in readings {
-    same_guesses(tokens, reading.path, rival.path) and cost_of(rules, tokens, reading) <= cost
-  })
-    or (readings.size == count
-      and every reading in readings { cost_of(rules, tokens, reading) <= cost })
+  (any each in answer {
+    same_guesses(tokens, each.path, rival.path) and each.cost <= rival.cost
+  }) or (answer.size == count and every each in answer { each.cost <= rival.cost })
+}
+
+// The promise holds for any path and tree that fit the lattice and the grammar.
+pub spec fn leaves_out_no_cheaper(
+  start: Str,
+  rules: [Rule],
+  lattice: Lattice,
+  answer: [CostedPath],
+  count: Int,
+) -> Bool {
+  every rival: Reading {
+    if is_unbroken(lattice, rival.path) and fits_grammar(start, rules, lattice.tokens, rival) {
+      is_returned_or_outranked(
+        lattice.tokens,
+        answer,
+        count,
+        added_up(rules, lattice.tokens, rival),
+      )
+    }
+  }
+}
+
+pub spec fn added_up(rules: [Rule], tokens: [Token], reading: Reading) -> CostedPath {
+  CostedPath { path: reading.path, cost: cost_of(rules, tokens, reading) }
+}
+
+// The paths and costs that the caller sees.
+pub spec fn plain_paths(readings: [Reading]) -> [CostedPath] {
+  readings.map(each => CostedPath { path: each.path, cost: each.cost })
 }
 
 // These would be a right answer, if a cost could be of any size.
@@ -153,11 +181,13 @@ pub spec fn are_cheapest(
           not same_guesses(lattice.tokens, earlier.path, reading.path)
         }
     })
-    and every rival: Reading {
-      if is_unbroken(lattice, rival.path) and fits_grammar(start, rules, lattice.tokens, rival) {
-        is_returned_or_outranked(rules, lattice.tokens, readings, count, rival)
-      }
-    }
+    and leaves_out_no_cheaper(
+      start,
+      rules,
+      lattice,
+      readings.map(each => added_up(rules, lattice.tokens, each)),
+      count,
+    )
 }
 
 // Each node names the part of the path that's under it, and has the cost of all that's under it.

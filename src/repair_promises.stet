@@ -4,8 +4,8 @@
 import ./lists { but_last }
 import ./prices { Price, Prices }
 import ./promises {
-  end_of, fits_grammar, is_one_tree, is_unbroken, leaves, node_cost, overflows, rule_costs,
-  same_guesses, token_costs,
+  CostedPath, end_of, fits_grammar, is_one_tree, is_returned_or_outranked, is_unbroken, leaves,
+  node_cost, overflows, rule_costs, same_guesses, token_costs,
 }
 import ./readings { Node, Reading, Source }
 import ./repairs { Mending, Repair, RepairedNode, RepairedReading, RepairedSource }
@@ -103,6 +103,36 @@ pub spec fn total_cost(rules: [Rule], lattice: Lattice, mending: Mending) -> Int
     + rule_costs(rules, mending.mended.tree, mending.mended.tree.size - 1)
 }
 
+// The main promise holds for any path, with any priced repairs or with none.
+pub spec fn leaves_out_no_cheaper_mending(
+  start: Str,
+  rules: [Rule],
+  prices: Prices,
+  lattice: Lattice,
+  answer: [CostedPath],
+  count: Int,
+) -> Bool {
+  every rival: Mending {
+    if is_allowed(start, rules, prices, lattice, rival) {
+      is_returned_or_outranked(
+        lattice.tokens,
+        answer,
+        count,
+        mending_added_up(rules, lattice, rival),
+      )
+    }
+  }
+}
+
+pub spec fn mending_added_up(rules: [Rule], lattice: Lattice, mending: Mending) -> CostedPath {
+  CostedPath { path: mending.path, cost: total_cost(rules, lattice, mending) }
+}
+
+// The paths and costs that the caller sees.
+pub spec fn repaired_paths(readings: [RepairedReading]) -> [CostedPath] {
+  readings.map(each => CostedPath { path: each.path, cost: each.cost })
+}
+
 // These would be a right answer, if a cost could be of any size.
 pub spec fn are_cheapest_mendings(
   start: Str,
@@ -120,50 +150,14 @@ pub spec fn are_cheapest_mendings(
           not same_guesses(lattice.tokens, earlier.path, mending.path)
         }
     })
-    and every rival: Mending {
-      if is_allowed(start, rules, prices, lattice, rival) {
-        (any each in mendings {
-          same_guesses(lattice.tokens, each.path, rival.path)
-            and total_cost(rules, lattice, each) <= total_cost(rules, lattice, rival)
-        })
-          or (mendings.size == count and every each in mendings {
-            total_cost(rules, lattice, each) <= total_cost(rules, lattice, rival)
-          })
-      }
-    }
-}
-
-// The path is among the readings at this cost or less, or there are `count` of them and none costs
-// more.
-pub spec fn is_matched_or_outranked(
-  lattice: Lattice,
-  readings: [RepairedReading],
-  count: Int,
-  path: [Int],
-  cost: Int,
-) -> Bool {
-  (any reading in readings {
-    same_guesses(lattice.tokens, reading.path, path) and reading.cost <= cost
-  }) or (readings.size == count and every reading in readings { reading.cost <= cost })
-}
-
-// No path is cheaper than these plain readings allow, with any priced repairs or with none.
-pub spec fn leaves_out_no_cheaper(
-  start: Str,
-  rules: [Rule],
-  prices: Prices,
-  lattice: Lattice,
-  plain: [Reading],
-  count: Int,
-) -> Bool {
-  every rival: Mending {
-    if is_allowed(start, rules, prices, lattice, rival) {
-      cost = total_cost(rules, lattice, rival)
-      (any each in plain {
-        same_guesses(lattice.tokens, each.path, rival.path) and each.cost <= cost
-      }) or (plain.size == count and every each in plain { each.cost <= cost })
-    }
-  }
+    and leaves_out_no_cheaper_mending(
+      start,
+      rules,
+      prices,
+      lattice,
+      mendings.map(each => mending_added_up(rules, lattice, each)),
+      count,
+    )
 }
 
 // The total doesn't fit in 64 bits, or a node's cost doesn't.

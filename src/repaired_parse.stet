@@ -60,6 +60,7 @@ fn Grammar.without_repairs(self, request: Request, take plain: Parse) -> Repaire
     has_empty_mending(@start, @rules, lattice, reading, all[at])
   }
 
+  prove repaired_paths(best) == plain_paths(all)
   prove best.map(each => each.path) == all.map(each => each.path)
   RepairedParse { readings: best, disagreements: plain.disagreements }
 }
@@ -110,23 +111,10 @@ fn Repairer.search(self, request: Request, skip_prices: SkipPrices) -> Found {
   request.check_ranking(found.best)
 
   spec scene = @with_supplies.scene(request, skip_prices)
-  prove every rival: Mending {
-    if is_allowed(@grammar.start, @grammar.rules, @prices, lattice, rival) {
-      has_guesses(
-        lattice.tokens,
-        found.best,
-        request.count,
-        rival.path,
-        total_cost(@grammar.rules, lattice, rival),
-      )
-    }
-  } by {
-    leaves_no_repair_out(
-      @grammar.start, @grammar.rules, @with_supplies.rules, @prices, lattice, scene, request.count,
-      found, rival,
-    )
-  }
-
+  proof leaves_nothing_out(
+    @grammar.start, @grammar.rules, @with_supplies.rules, @prices, lattice, scene, request.count,
+    found,
+  )
   found
 }
 
@@ -145,6 +133,8 @@ fn Repairer.mend(self, request: Request, found: Found) -> RepairedParse fails Co
   mender = Mender(@grammar.rules, @list, request.lattice)
   mendings = @mendings_of(request, mender, found)
   audited = @audit(mender, mendings, found.best)
+  prove mendings.map(each => mending_added_up(@grammar.rules, lattice, each))
+    == ranked_paths(found.best)
   prove are_cheapest_mendings(
     @grammar.start, @grammar.rules, @prices, lattice, mendings, request.count,
   )
@@ -152,6 +142,7 @@ fn Repairer.mend(self, request: Request, found: Found) -> RepairedParse fails Co
 
   best = audited else fail CostOverflow {}
   prove every at, each in found.best { best[at].path == each.path and best[at].cost == each.cost }
+  prove repaired_paths(best) == ranked_paths(found.best)
   places = disagreements.disagreements_of(request.lattice, best.map(each => each.path))
   RepairedParse { readings: best, disagreements: places }
 }

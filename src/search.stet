@@ -7,7 +7,7 @@ import ./census { has_more_paths }
 import ./chart { Filled, Plan, fill_chart }
 import ./derivations { DerivationId, Derivations }
 import ./input { Input }
-import ./proofs/best { has_every_root, has_path }
+import ./proofs/best { answers_way, has_every_root }
 import ./proofs/history { History }
 import ./proofs/routes { path_of }
 import ./shortlist { Match, Ranking, Way, accounts_for, is_unused }
@@ -112,20 +112,20 @@ fn found_in(input: Input, take filled: Filled) -> Found {
   claim has_every_root(result, input.scene(), old filled.ranking.capacity)
   claim result.best.size == old filled.roots.size
 
-  Found {
-    best: candidates_of(filled.ranking, input.columns, filled.roots),
-    history: proof_only(filled.history),
-    derivations: take filled.ranking.derivations,
+  best = candidates_of(filled.ranking, input.columns, filled.roots)
+  spec capacity = filled.ranking.capacity
+  prove every way: Way {
+    if accounts_for(filled.roots, capacity, way) { answers_way(best, input.scene(), capacity, way) }
   }
+
+  Found { best, history: proof_only(filled.history), derivations: take filled.ranking.derivations }
 }
 
 fn candidates_of(ranking: Ranking, columns: Columns, matches: [Match]) -> List<Candidate> {
   proved require ranking.is_valid(matches)
   require not is_unused(matches)
-  claim every way: Way {
-    if accounts_for(matches, ranking.capacity, way) {
-      has_path(result, ranking.capacity, path_of(columns, way.edges), way.cost)
-    }
+  claim result.size == matches.size and every at, each in result {
+    each.cost == matches[at].cost and each.path == path_of(columns, matches[at].edges)
   }
 
   var best = List<Candidate>()

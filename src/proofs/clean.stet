@@ -4,7 +4,8 @@
 import ../census { Census }
 import ../prices { PriceList, Prices }
 import ../promises {
-  fits_grammar, has_exact_cost, has_exact_nodes, is_one_tree, is_unbroken, rule_costs, runs_forward,
+  CostedPath, added_up, fits_grammar, has_exact_cost, has_exact_nodes, is_one_tree,
+  is_returned_or_outranked, is_unbroken, leaves_out_no_cheaper, rule_costs, runs_forward,
   same_guesses,
 }
 import ../quick/floors { costs_at_least, have_floors }
@@ -13,20 +14,20 @@ import ../quick/proofs/estimates { Estimate, Patch, repairs_pay_floor }
 import ../quick/proofs/trails { Tracer, tree_gets_through }
 import ../readings { Reading }
 import ../repair_promises {
-  end_of_path, is_allowed, is_matched_or_outranked, is_unrepaired, leaves_out_no_cheaper, shows,
-  total_cost,
+  end_of_path, is_allowed, is_unrepaired, leaves_out_no_cheaper_mending, mending_added_up,
+  repaired_paths, shows, total_cost,
 }
 import ../repairs { Mending, RepairedReading }
 import ../rules { Rule }
-import ../search { Candidate, Found }
-import ../skip_prices { no_skips }
-import ../tables { Tables }
+import ../search { Candidate }
 import ../tokens { Columns, Lattice, stands_for }
-import ./best { has_every_root, has_guesses }
+import ./best { ranked_path, ranked_paths }
 import ./mendings { no_repairs_give_the_path }
-import ./pieces { Scene }
-import ./rivals { leaves_no_repair_out }
 import ./routes { has_route, path_of, route_is_walk, route_of, unbroken_path_rises }
+
+spec fn empty_mending(lattice: Lattice, plain: Reading) -> Mending {
+  Mending { path: plain.path, repairs: [], mended: plain, tokens: proof_only(lattice.tokens) }
+}
 
 pub proof fn has_empty_mending(
   start: Str,
@@ -41,13 +42,7 @@ pub proof fn has_empty_mending(
     has_exact_nodes(rules, lattice.tokens, plain)
   claim needs_no_repair(start, rules, lattice, reading)
 
-  mending = Mending {
-    path: plain.path,
-    repairs: [],
-    mended: plain,
-    tokens: proof_only(lattice.tokens),
-  }
-
+  mending = empty_mending(lattice, plain)
   no_repairs_give_the_path(lattice, plain.path)
   prove is_allowed(start, rules, Prices {}, lattice, mending)
   prove shows(rules, lattice, reading, mending)
@@ -67,33 +62,31 @@ pub spec fn needs_no_repair(
   }
 }
 
-// A plain search is a search with an empty price list.
-pub proof fn leaves_no_unrepaired_out(
+// A plain rival is a mending with no repairs.
+pub proof fn covers_plain_rivals(
   start: Str,
   rules: [Rule],
-  tables: Tables,
   lattice: Lattice,
-  columns: Columns,
+  answer: [CostedPath],
   count: Int,
-  found: Found,
-  plain: [Reading],
 ) {
-  spec scene = Scene { tables, tokens: lattice.tokens, columns, skip_prices: no_skips() }
+  require leaves_out_no_cheaper_mending(start, rules, Prices {}, lattice, answer, count)
+  claim leaves_out_no_cheaper(start, rules, lattice, answer, count)
 
-  require tables.is_for(start, rules), runs_forward(lattice), columns.is_for(lattice), count >= 0
-  require has_every_root(found, scene, count), plain.size == found.best.size
-  require every at, each in found.best {
-    plain[at].path == each.path and plain[at].cost == each.cost
-  }
-
-  claim leaves_out_no_cheaper(start, rules, Prices {}, lattice, plain, count)
-
-  prove every rival: Mending {
-    if is_allowed(start, rules, Prices {}, lattice, rival) {
-      has_guesses(lattice.tokens, found.best, count, rival.path, total_cost(rules, lattice, rival))
+  prove every rival: Reading {
+    if is_unbroken(lattice, rival.path) and fits_grammar(start, rules, lattice.tokens, rival) {
+      is_returned_or_outranked(
+        lattice.tokens,
+        answer,
+        count,
+        added_up(rules, lattice.tokens, rival),
+      )
     }
   } by {
-    leaves_no_repair_out(start, rules, rules, Prices {}, lattice, scene, count, found, rival)
+    mending = empty_mending(lattice, rival)
+    no_repairs_give_the_path(lattice, rival.path)
+    prove is_allowed(start, rules, Prices {}, lattice, mending)
+    prove mending_added_up(rules, lattice, mending) == added_up(rules, lattice.tokens, rival)
   }
 }
 
@@ -105,19 +98,24 @@ pub spec fn are_best(
   lattice: Lattice,
   readings: [RepairedReading],
 ) -> Bool {
-  every rival: Mending {
-    if is_allowed(start, rules, prices, lattice, rival) { answers(rules, lattice, readings, rival) }
-  }
+  leaves_out_no_cheaper_mending(
+    start,
+    rules,
+    prices,
+    lattice,
+    repaired_paths(readings),
+    readings.size,
+  )
 }
 
-spec fn answers(
+pub spec fn answers(
   rules: [Rule],
   lattice: Lattice,
   readings: [RepairedReading],
   rival: Mending,
 ) -> Bool {
-  cost = total_cost(rules, lattice, rival)
-  is_matched_or_outranked(lattice, readings, readings.size, rival.path, cost)
+  costed = mending_added_up(rules, lattice, rival)
+  is_returned_or_outranked(lattice.tokens, repaired_paths(readings), readings.size, costed)
 }
 
 pub spec fn take_every_path(lattice: Lattice, readings: [RepairedReading]) -> Bool {
@@ -271,31 +269,32 @@ pub proof fn unbeaten_leave_nothing_out(
   best: [Candidate],
 ) {
   require are_all_answered(lattice, readings, best)
-  require every rival: Mending {
-    if is_allowed(start, rules, prices, lattice, rival) {
-      has_guesses(
-        lattice.tokens,
-        best,
-        readings.size,
-        rival.path,
-        total_cost(rules, lattice, rival),
-      )
-    }
-  }
-
+  require leaves_out_no_cheaper_mending(
+    start,
+    rules,
+    prices,
+    lattice,
+    ranked_paths(best),
+    readings.size,
+  )
   claim are_best(start, rules, prices, lattice, readings)
 
   prove every rival: Mending {
     if is_allowed(start, rules, prices, lattice, rival) { answers(rules, lattice, readings, rival) }
   } by {
-    answers_path(lattice, readings, best, rival.path, total_cost(rules, lattice, rival))
+    answers_path(lattice, readings, best, mending_added_up(rules, lattice, rival))
   }
 }
 
 // The candidates have different paths, and the readings leave out none that's cheaper.
 spec fn are_all_answered(lattice: Lattice, readings: [RepairedReading], best: [Candidate]) -> Bool {
   every at, each in best {
-    is_matched_or_outranked(lattice, readings, readings.size, each.path, each.cost)
+    is_returned_or_outranked(
+      lattice.tokens,
+      repaired_paths(readings),
+      readings.size,
+      ranked_path(each),
+    )
       and every earlier in 0..at {
         not same_guesses(lattice.tokens, best[earlier].path, each.path)
       }
@@ -307,18 +306,17 @@ proof fn answers_path(
   lattice: Lattice,
   readings: [RepairedReading],
   best: [Candidate],
-  path: [Int],
-  cost: Int,
+  rival: CostedPath,
 ) {
   spec count = readings.size
 
   require are_all_answered(lattice, readings, best)
-  require has_guesses(lattice.tokens, best, count, path, cost)
+  require is_returned_or_outranked(lattice.tokens, ranked_paths(best), count, rival)
 
-  claim is_matched_or_outranked(lattice, readings, count, path, cost)
+  claim is_returned_or_outranked(lattice.tokens, repaired_paths(readings), count, rival)
 
-  if every reading in readings { reading.cost <= cost } { return }
-  if best.size == count and every each in best { each.cost <= cost } {
+  if every reading in readings { reading.cost <= rival.cost } { return }
+  if best.size == count and every each in best { each.cost <= rival.cost } {
     ranks = best.map(each => rank_of(lattice, readings, each))
     pigeonhole_in_range(ranks, rank => rank, 0, count)
   }

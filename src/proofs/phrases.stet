@@ -12,8 +12,8 @@ import ../tables { Pair, Tables, has_lift, has_pair, is_indexed }
 import ../tokens { Columns, Token }
 import ./chains { Chain, Goal, Half, covered_meets, needed_by, opens, stays_nested, wrapped }
 import ./enough { joined, lifted }
-import ./history { History, completed, has_roots, right_of, token_item }
-import ./routes { edge_for, from_of, is_route, route_splits, runs_on, to_of }
+import ./history { History, completed, has_roots, right_of }
+import ./routes { from_of, is_route, route_splits, runs_on, to_of }
 import ./ways { along, along_both, way_at }
 
 // One call of the parser. A lattice with a single column needs no chart. `ways` has the way
@@ -391,27 +391,6 @@ pub spec fn Run.has_leaf(self, tokens: [Token], leaf: Int) -> Bool {
   token = tokens.get(leaf) else return true
   symbol = @tables.names.get(token.kind) else return true
   @has(Phrase { symbol, head: symbol, way: way_at(@ways, leaf) })
-}
-
-// The way that a token is matched when nothing is skipped.
-pub spec fn token_way(columns: Columns, tokens: [Token], token: Int) -> Way {
-  Way { cost: tokens.get(token)?.cost else 0, edges: [edge_for(columns, tokens, token)] }
-}
-
-pub proof fn has_token(run: Run, token: Int, symbol: Size) {
-  require run.is_complete(),
-    0 <= token < run.tokens.size,
-    run.tables.names.get(run.tokens[token].kind) == symbol
-
-  spec phrase = Phrase { symbol, head: symbol, way: token_way(run.columns, run.tokens, token) }
-  claim run.has(phrase)
-
-  at = edge_for(run.columns, run.tokens, token)
-  if token_item(run.tables, run.tokens, run.columns, at) is some(item) {
-    kept = Phrase { symbol, head: symbol, way: item.way }
-    has_held(run, kept)
-    has_if_dearer(run, kept, phrase.way.cost)
-  }
 }
 
 proof fn one_more_child(

@@ -1,23 +1,26 @@
-// Why no cheaper repaired reading is left out. A rival's path is cut into one piece for each kept
-// token, and the chart has each piece. A supply is an empty symbol. So the chart has each leaf of
-// the rival's tree, and the rest is as for a plain reading.
+// Why no cheaper reading is left out, which is `leaves_nothing_out`. A rival's path is cut into one
+// piece for each kept token, and the chart has each piece. A supply is an empty symbol. So the
+// chart has each leaf of the rival's tree, and phrases.stet does the rest. A plain search is just
+// one with an empty price list.
 
 import ../lists { but_last }
 import ../prices { Prices }
-import ../promises { rule_costs, runs_forward, token_costs }
-import ../repair_promises { gives, is_allowed, is_priced, total_cost }
+import ../promises { is_returned_or_outranked, rule_costs, runs_forward, token_costs }
+import ../repair_promises {
+  gives, is_allowed, is_priced, leaves_out_no_cheaper_mending, mending_added_up,
+}
 import ../repairs { Mending, Repair }
 import ../rules { Rule }
 import ../search { Found }
 import ../shortlist { Way }
 import ../spans { Item }
 import ../tokens { Lattice, Token, stands_for }
-import ./best { has_every_root, has_guesses, has_path }
+import ./best { answers_way, has_every_root, ranked_paths }
 import ./enough { joined, lifted }
 import ./mendings { leaves_are_on_path }
 import ./phrases { Phrase, Run, has_every_node, has_held, yields_root }
 import ./pieces { Scene, without }
-import ./routes { edge_for, from_of, has_route, path_of, route_of, to_of, unbroken_path_rises }
+import ./routes { edge_for, from_of, has_route, route_of, to_of, unbroken_path_rises }
 import ./ways { along, no_way, way_at }
 
 // A path, and the leaves that it's repaired into. `tokens` has the scene's, and then the supplies'.
@@ -250,7 +253,7 @@ pub spec fn has_supplies(all_rules: [Rule], rules: [Rule], prices: Prices) -> Bo
   }
 }
 
-pub proof fn leaves_no_repair_out(
+proof fn answers_mending(
   start: Str,
   rules: [Rule],
   all_rules: [Rule],
@@ -270,12 +273,11 @@ pub proof fn leaves_no_repair_out(
   require count >= 0,
     has_every_root(found, scene, count),
     is_allowed(start, rules, prices, lattice, mending)
-  claim has_guesses(
+  claim is_returned_or_outranked(
     lattice.tokens,
-    found.best,
+    ranked_paths(found.best),
     count,
-    mending.path,
-    total_cost(rules, lattice, mending),
+    mending_added_up(rules, lattice, mending),
   )
 
   if count == 0 { return }
@@ -313,5 +315,45 @@ pub proof fn leaves_no_repair_out(
 
   // If every token is skipped, the root is empty and the whole path is a lead.
   if path.size > 0 and rival.next_kept(0) == path.size { is_a_lead(rival, path.size) }
-  prove has_path(found.best, count, path_of(columns, whole.edges), whole.cost + rest)
+  prove answers_way(found.best, scene, count, lifted(whole, rest))
+}
+
+pub proof fn leaves_nothing_out(
+  start: Str,
+  rules: [Rule],
+  all_rules: [Rule],
+  prices: Prices,
+  lattice: Lattice,
+  scene: Scene,
+  count: Int,
+  found: Found,
+) {
+  require scene.tables.is_for(start, all_rules),
+    has_supplies(all_rules, rules, prices),
+    is_priced_as(scene, prices)
+  require runs_forward(lattice),
+    scene.columns.is_for(lattice),
+    identical(scene.tokens, lattice.tokens)
+  require count >= 0, has_every_root(found, scene, count)
+  claim leaves_out_no_cheaper_mending(
+    start,
+    rules,
+    prices,
+    lattice,
+    ranked_paths(found.best),
+    count,
+  )
+
+  prove every rival: Mending {
+    if is_allowed(start, rules, prices, lattice, rival) {
+      is_returned_or_outranked(
+        lattice.tokens,
+        ranked_paths(found.best),
+        count,
+        mending_added_up(rules, lattice, rival),
+      )
+    }
+  } by {
+    answers_mending(start, rules, all_rules, prices, lattice, scene, count, found, rival)
+  }
 }

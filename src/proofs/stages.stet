@@ -23,7 +23,7 @@ spec fn Grammar.is_right_answer(self, lattice: Lattice, count: Int, answer: Pars
       and has_exact_cost(@rules, lattice.tokens, reading)
       and has_exact_nodes(@rules, lattice.tokens, reading)
   })
-    and leaves_out_no_cheaper(@start, @rules, Prices {}, lattice, best, count)
+    and leaves_out_no_cheaper_mending(@start, @rules, Prices {}, lattice, plain_paths(best), count)
     and best.size <= count
     and (every at, later in best {
       every earlier in best[..at] {
@@ -49,17 +49,15 @@ spec fn Grammar.is_plain_answer(self, lattice: Lattice, answer: RepairedParse) -
 // The candidates are in order, and leave out no cheaper path, however it's repaired.
 spec fn Repairer.are_best_paths(self, request: Request, best: [Candidate]) -> Bool {
   Request { lattice, count, .. } = request
-  request.is_ranked(best) and every rival: Mending {
-    if is_allowed(@grammar.start, @grammar.rules, @prices, lattice, rival) {
-      has_guesses(
-        lattice.tokens,
-        best,
-        count,
-        rival.path,
-        total_cost(@grammar.rules, lattice, rival),
-      )
-    }
-  }
+  request.is_ranked(best)
+    and leaves_out_no_cheaper_mending(
+      @grammar.start,
+      @grammar.rules,
+      @prices,
+      lattice,
+      ranked_paths(best),
+      count,
+    )
 }
 
 spec fn Repairer.is_mending_of(self, lattice: Lattice, mending: Mending, found: Candidate) -> Bool {
@@ -94,17 +92,14 @@ spec fn Repairer.is_right_answer(
         and shows(@grammar.rules, lattice, reading, mending)
     }
   })
-    and (every rival: Mending {
-      if is_allowed(@grammar.start, @grammar.rules, @prices, lattice, rival) {
-        is_matched_or_outranked(
-          lattice,
-          best,
-          count,
-          rival.path,
-          total_cost(@grammar.rules, lattice, rival),
-        )
-      }
-    })
+    and leaves_out_no_cheaper_mending(
+      @grammar.start,
+      @grammar.rules,
+      @prices,
+      lattice,
+      repaired_paths(best),
+      count,
+    )
     and best.size <= count
     and (every at, later in best {
       every earlier in best[..at] {
