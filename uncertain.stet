@@ -16,12 +16,13 @@ import ./src/promises {
 }
 import ./src/proofs/best { has_every_root, ranked_paths }
 import ./src/proofs/clean {
-  are_best, covers_plain_rivals, floors_leave_nothing_out, has_empty_mending, needs_no_repair,
-  no_path_is_left, take_every_path, unbeaten_leave_nothing_out,
+  are_best, covers_plain_rivals, has_empty_mending, needs_no_repair, no_path_is_left,
+  take_every_path, unbeaten_leave_nothing_out,
 }
 import ./src/proofs/pieces { Scene }
 import ./src/proofs/rivals { has_supplies, leaves_nothing_out }
 import ./src/quick/floors { rules_out_repairs }
+import ./src/quick/proofs/answer { floors_leave_nothing_out }
 import ./src/quick/proofs/estimates { Estimate }
 import ./src/quick/sketch { Sketch, sketches_of }
 import ./src/readings

@@ -1,29 +1,23 @@
-// Why the plain answer keeps the promises about repairs, once the floors or the search have shown
-// that no repair is cheaper.
+// Why a plain answer keeps the promises about repairs, once a search has shown that no repair is
+// cheaper. src/quick/proofs/answer.stet shows the same from floors, with no search.
 
 import ../census { Census }
-import ../prices { PriceList, Prices }
+import ../prices { Prices }
 import ../promises {
   CostedPath, added_up, fits_grammar, has_exact_cost, has_exact_nodes, is_one_tree,
-  is_returned_or_outranked, is_unbroken, leaves_out_no_cheaper, rule_costs, runs_forward,
-  same_guesses,
+  is_returned_or_outranked, is_unbroken, leaves_out_no_cheaper, runs_forward, same_guesses,
 }
-import ../quick/floors { costs_at_least, have_floors }
-import ../quick/moves { Floors, Place }
-import ../quick/proofs/estimates { Estimate, Patch, repairs_pay_floor }
-import ../quick/proofs/trails { Tracer, tree_gets_through }
 import ../readings { Reading }
 import ../repair_promises {
-  end_of_path, is_allowed, is_unrepaired, leaves_out_no_cheaper_mending, mending_added_up,
-  repaired_paths, shows, total_cost,
+  is_allowed, is_unrepaired, leaves_out_no_cheaper_mending, mending_added_up, repaired_paths, shows,
 }
 import ../repairs { Mending, RepairedReading }
 import ../rules { Rule }
 import ../search { Candidate }
-import ../tokens { Columns, Lattice, stands_for }
+import ../tokens { Columns, Lattice }
 import ./best { ranked_path, ranked_paths }
 import ./mendings { no_repairs_give_the_path }
-import ./routes { has_route, path_of, route_is_walk, route_of, unbroken_path_rises }
+import ./routes { has_route, path_of, route_is_walk, route_of }
 
 spec fn empty_mending(lattice: Lattice, plain: Reading) -> Mending {
   Mending { path: plain.path, repairs: [], mended: plain, tokens: proof_only(lattice.tokens) }
@@ -160,103 +154,6 @@ pub proof fn no_path_is_left(
     }
 
     if cheapest.all_distinct(path => path) { pigeonhole(cheapest, path => path, census.paths) }
-  }
-}
-
-pub proof fn floors_leave_nothing_out(
-  start: Str,
-  rules: [Rule],
-  prices: Prices,
-  list: PriceList,
-  estimate: Estimate,
-  columns: Columns,
-  readings: [RepairedReading],
-) {
-  spec lattice = estimate.lattice
-
-  require list.is_for(prices), estimate.sketch.is_for(start, rules, list.supplies)
-  require runs_forward(lattice), columns.is_for(lattice)
-  require estimate.skip_prices.are_for(lattice.tokens, prices),
-    have_floors(estimate, columns, readings)
-  require every reading in readings {
-    is_unbroken(lattice, reading.path) and reading.cost <= readings[readings.size - 1].cost
-  }
-
-  require are_best(start, rules, Prices {}, lattice, readings)
-
-  claim are_best(start, rules, prices, lattice, readings)
-
-  if readings.size == 0 { return }
-  unfold have_floors(estimate, columns, readings)
-  prove every rival: Mending {
-    if is_allowed(start, rules, prices, lattice, rival) and rival.repairs.size > 0 {
-      answers(rules, lattice, readings, rival)
-    }
-  } by {
-    path = rival.path
-    route = route_of(columns, lattice.tokens, path)
-    cheapest = path_of(columns, route)
-    has_route(lattice, columns, path)
-    route_is_walk(columns, route)
-    prove end_of_path(lattice, cheapest) == lattice.end
-    prove every reading in readings {
-      if cheapest.is_prefix_of(reading.path) { reading.path == cheapest }
-    } by {
-      unbroken_path_rises(lattice, reading.path)
-    }
-
-    prove every cost: Int {
-      if costs_at_least(estimate, cheapest, cost) { cost <= total_cost(rules, lattice, rival) }
-    } by {
-      rival_pays_floor(start, rules, prices, estimate, rival, cheapest, cost)
-    }
-  }
-}
-
-proof fn rival_pays_floor(
-  start: Str,
-  rules: [Rule],
-  prices: Prices,
-  estimate: Estimate,
-  rival: Mending,
-  cheapest: [Int],
-  floor: Int,
-) {
-  spec lattice = estimate.lattice
-  spec sketch = estimate.sketch
-
-  require sketch.has_rules(start, rules), sketch.has_supplies(prices.supplies)
-  require estimate.skip_prices.are_for(lattice.tokens, prices)
-  require is_allowed(start, rules, prices, lattice, rival), rival.repairs.size > 0
-  require rival.path.size == cheapest.size,
-    every at, token in rival.path {
-      stands_for(lattice.tokens, cheapest[at], lattice.tokens[token])
-    }
-
-  require costs_at_least(estimate, cheapest, floor)
-
-  claim floor <= total_cost(rules, lattice, rival)
-
-  tree = rival.mended.tree
-  tracer = Tracer { sketch, tokens: rival.tokens }
-  patch = Patch { path: rival.path, repairs: rival.repairs, leaves: rival.mended.path }
-  cost = rule_costs(rules, tree, tree.size - 1) - sketch.shares.root
-  tree_gets_through(tracer, start, rules, tree)
-  prove every floors: Floors {
-    if estimate.arrives(cheapest, floors) and estimate.is_spread(floors) {
-      estimate.allows_for(floors, patch, Place { node: sketch.network.last }, cost)
-    }
-  } by {
-    repairs_pay_floor(
-      estimate,
-      prices,
-      tracer,
-      cheapest,
-      patch,
-      floors,
-      Place { node: sketch.network.last },
-      cost,
-    )
   }
 }
 
