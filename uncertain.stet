@@ -1,29 +1,20 @@
 // Finds the cheapest grammatical readings through a lattice of alternative tokens, such as the
 // competing guesses of a handwriting, scanning or speech recognizer.
+//
+// This file has the public calls and their claims, in terms that src/promises.stet and
+// src/repair_promises.stet define. Its parts have the stages of each parse.
 
 pub module
 
-import ./src/audit
-import ./src/census { Census, has_more_paths }
 import ./src/context { Context }
 import ./src/disagreements
-import ./src/input { Input }
 import ./src/prices { PriceList }
 import ./src/promises {
   added_up, are_cheapest, are_right_disagreements, fits_grammar, has_bonus, has_empty_body,
   has_exact_cost, has_exact_nodes, is_one_tree, is_unbroken, leaves_out_no_cheaper, overflows,
   plain_paths, runs_forward, same_guesses,
 }
-import ./src/proofs/best { has_every_root, ranked_paths }
-import ./src/proofs/clean {
-  are_best, covers_plain_rivals, has_empty_mending, needs_no_repair, no_path_is_left,
-  take_every_path, unbeaten_leave_nothing_out,
-}
-import ./src/proofs/pieces { Scene }
 import ./src/proofs/rivals { has_supplies, leaves_nothing_out }
-import ./src/quick/floors { rules_out_repairs }
-import ./src/quick/proofs/answer { floors_leave_nothing_out }
-import ./src/quick/proofs/estimates { Estimate }
 import ./src/quick/sketch { Sketch, sketches_of }
 import ./src/readings
 import ./src/repair_promises {
@@ -32,7 +23,6 @@ import ./src/repair_promises {
 }
 import ./src/repairs { Mender, Mending, repaired_reading_of, unrepaired }
 import ./src/rules
-import ./src/search { Candidate, Found, find_best }
 import ./src/skip_prices { SkipPrices, no_skips }
 import ./src/tables { Tables, tables_of }
 import ./src/tokens { Columns, columns_of }

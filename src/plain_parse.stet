@@ -2,6 +2,15 @@
 
 part of uncertain
 
+import ./audit
+import ./input { Input }
+import ./proofs/best { has_every_root, ranked_paths }
+import ./proofs/clean {
+  are_best, covers_plain_rivals, has_empty_mending, needs_no_repair, no_path_is_left,
+  take_every_path, unbeaten_leave_nothing_out,
+}
+import ./search { Candidate, Found, find_best }
+
 // A lattice that has been accepted, and how many of its readings are wanted.
 type Request { lattice: read Lattice, columns: Columns, count: Int }
   claim runs_forward(@lattice) and @columns.is_for(@lattice) and @count >= 0

@@ -4,6 +4,9 @@
 
 part of uncertain
 
+import ./census { Census, has_more_paths }
+import ./quick/proofs/answer { floors_leave_nothing_out }
+
 // A plain answer is `clean` if it has as many readings as were asked for. It may have fewer, and
 // yet take `every_path`. Repairs can add no reading to either, though they may give cheaper ones.
 // Any other is `lacking`, as is a plain parse that overflows.

@@ -2,6 +2,8 @@
 
 part of uncertain
 
+import ./pieces { Scene }
+
 spec fn Request.is_ranked(self, best: [Candidate]) -> Bool {
   best.size <= @count and every at, later in best {
     every earlier in best[..at] {

@@ -2,6 +2,9 @@
 
 part of uncertain
 
+import ./floors { rules_out_repairs }
+import ./proofs/estimates { Estimate }
+
 // Says whether the floors show that no repair beats a plain answer, which spares the search.
 fn Repairer.is_sure_of(
   self,
