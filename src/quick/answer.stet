@@ -1,4 +1,11 @@
-// The quick answer: a plain answer that's shown to need no search for repairs.
+// The quick answer is a plain answer that's shown to need no search for repairs. That's so if no
+// path's floor is under the cost that it has to beat, which is its plain cost if it's one of the
+// readings, and otherwise the last reading's.
+//
+// A path's floor is the least that it could cost with one repair or more, in a sketch of the
+// grammar. floors.stet finds the floors in one pass over the lattice and one along each reading.
+// sketch.stet makes the sketches, each from shares of the rules' costs, promotions and a network of
+// moves.
 
 part of uncertain
 

@@ -30,7 +30,15 @@ pub type Sketch {
   promotions: Promotions = Promotions([]),
 }
 
-// The sketches to try, quickest first.
+// The sketches to try in turn, until one is enough:
+// - The kinds may come in any order, and each pays a share of the rules' costs. There are up to two
+//   of these, and they add little to a plain parse.
+// - The kinds follow the rules. On the first try, nesting is forgotten: a phrase that can nest may
+//   go on as any use of its head does, so brackets needn't match. On the second, it's only
+//   forgotten at a repair, or past `most_returns` levels, or where guesses nest in thousands of
+//   ways. That's for a grammar where the same marks cost more in one nested phrase than in another,
+//   such as a call and an array.
+// - The same, with each of four charges for unmatched brackets, if a bracket has a price.
 pub fn sketches_of(start: Str, rules: [Rule], list: PriceList) -> List<Sketch> {
   require rules.any(rule => rule.head == start)
   claim every sketch in result { sketch.is_for(start, rules, list.supplies) }
