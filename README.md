@@ -137,7 +137,7 @@ Time grows about in step with the input while the guesses leave its structure cl
 - **Empty rules that double,** as `b = a a` and `c = b b` do for an empty `a`, double the tree too. Forty of them make a tree that no memory can hold, and nothing refuses them, so don't stack such rules.
 
 ### When faultless input waits for repairs
-A parse with prices starts with a plain parse. If the lattice is clean, or the plain readings take every unbroken path, it then tries to rule out repairs without searching for them. This *quick answer* usually takes up to five times as long as a plain parse, and up to 50 times where the same marks cost more in one nested phrase than in another. Trying in vain can double the time of a fast search. Make each `Repairer` once, since that takes 0.2 seconds for a large lexicon.
+A parse with prices starts with a plain parse. If the lattice is clean, or the plain readings take every unbroken path, it then tries to rule out repairs without searching for them. This *quick answer* takes up to five times as long as a plain parse for arithmetic, longer for a larger grammar, and up to 50 times as long where the same marks cost more in one nested phrase than in another. Trying in vain can double the time of a fast search. Make each `Repairer` once, since that takes 0.2 seconds for a large lexicon.
 
 The search can still run, even though it finds nothing cheaper, in these cases.
 - **Too few paths fit the grammar, and another path doesn't fit.** Ask for fewer readings.
