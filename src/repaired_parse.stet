@@ -64,7 +64,6 @@ fn Grammar.without_repairs(self, request: Request, take plain: Parse) -> Repaire
   }
 
   prove repaired_paths(best) == plain_paths(all)
-  prove best.map(each => each.path) == all.map(each => each.path)
   RepairedParse { readings: best, disagreements: plain.disagreements }
 }
 
@@ -138,14 +137,13 @@ fn Repairer.mend(self, request: Request, found: Found) -> RepairedParse fails Co
   audited = @audit(mender, mendings, found.best)
   prove mendings.map(each => mending_added_up(@grammar.rules, lattice, each))
     == ranked_paths(found.best)
+
+  // So an overflow is in a reading that would have been returned.
   prove are_cheapest_mendings(
     @grammar.start, @grammar.rules, @prices, lattice, mendings, request.count,
   )
-  prove every at, each in found.best { @is_mending_of(lattice, mendings[at], each) }
-
   best = audited else fail CostOverflow {}
   prove every at, each in found.best { best[at].path == each.path and best[at].cost == each.cost }
-  prove repaired_paths(best) == ranked_paths(found.best)
   places = disagreements.disagreements_of(request.lattice, best.map(each => each.path))
   RepairedParse { readings: best, disagreements: places }
 }
@@ -185,8 +183,6 @@ fn Repairer.audit(
   var best = List<RepairedReading>(), has_overflow = false
   for at, mending in mendings {
     invariant every done in 0..at { @is_mending_of(lattice, mendings[done], ranked[done]) }
-    invariant not has_overflow
-      or any done in mendings { mending_overflows(own_rules, lattice, done) }
     invariant has_overflow
       or (best.size == at
         and every done, reading in best { shows(own_rules, lattice, reading, mendings[done]) })

@@ -86,7 +86,6 @@ fn find_by_growing(input: Input, count: Int, take plan: Plan) -> Found {
   claim has_every_root(result, input.scene(), count)
 
   while plan.capacity <= count / growth / growth {
-    invariant 0 < plan.capacity < count
     decreases count - plan.capacity
 
     plan.capacity *= growth

@@ -80,7 +80,6 @@ pub proof fn covers_plain_rivals(
     mending = empty_mending(lattice, rival)
     no_repairs_give_the_path(lattice, rival.path)
     prove is_allowed(start, rules, Prices {}, lattice, mending)
-    prove mending_added_up(rules, lattice, mending) == added_up(rules, lattice.tokens, rival)
   }
 }
 

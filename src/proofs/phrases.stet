@@ -137,7 +137,6 @@ pub proof fn yields_root(run: Run, root: Phrase) {
       }
     } by {
       goal = Goal { stack: [], rest: Way { cost: 0, edges: [] }, roots }
-      prove run.wants(root, goal)
       prove run.has_chain(Chain { halves: [] }, ahead_of(root.way, goal), 0)
     }
   }
@@ -179,9 +178,7 @@ proof fn has_lifted(run: Run, step: Step, child: Phrase, extra: Int) {
       run.meets_at(ahead_of(parent.way, goal), from)
     }
   } by {
-    inner = costlier(goal, step.cost + extra)
     meets_before_lift(run, step, child.symbol, extra, goal, to)
-    prove identical(ahead_of(child.way, inner), ahead_of(parent.way, goal))
   }
 }
 
@@ -230,7 +227,6 @@ proof fn completes_chain(run: Run, pair: Pair, goal: Goal, chain: Chain, item: I
   (half, shorter) = (chain.halves[chain.halves.size - 1], chain.shorter())
   parent = completed(half, item.way)
   prove half.pair == pair and right_of(half, item.way) == item
-  prove joined(chain.way(), item.way, 0) == joined(shorter.way(), parent.way, 0)
   if shorter.stack() != goal.stack { completes_chain(run, pair, goal, shorter, parent, to) }
 }
 

@@ -253,7 +253,6 @@ proof fn meets_with_more(
           and past.joins_meet(goal, origin, now.stacks.pairs(stack), left, cost, rights))
     }
   } by {
-    unfold past.joins_meet(goal, origin, now.stacks.pairs(stack), left, cost, rights)
     if now.meets(goal) { meets_all_held(now, ranking, goal) }
     prove every entry: Entry {
       if lists(was.threads, entry) {

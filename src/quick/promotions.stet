@@ -17,9 +17,7 @@ pub fn Promotions.new(lines: [Line]) -> Promotions {
   claim every line in lines { result.has_line(line) }
 
   var promotions = Promotions {}
-  for at, line in lines {
-    invariant every done in lines[..at] { promotions.has_line(done) }
-
+  for line in lines {
     [symbol] = line.body else continue
     promotions.add(symbol, Promotion { head: line.head, cost: line.cost })
   }

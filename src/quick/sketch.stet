@@ -5,10 +5,7 @@ import ../prices { Price, PriceList }
 import ../rules { Rule }
 import ./moves { Move }
 import ./network { Line, Network, keeps_lines, network_of, only_symbol, single_has_rule }
-import ./promotions {
-  Promotions, SymbolCosts, costs_at_most, lower_cost, promotes_by_line, promotes_to_itself,
-  promotion_shows,
-}
+import ./promotions { Promotions, SymbolCosts, costs_at_most, lower_cost, promotes_by_line }
 import ./shares { Shares, ways_to_share, ways_to_tilt }
 
 part proofs/sketch
@@ -72,7 +69,6 @@ fn Sketch.in_any_order(take shares: Shares, supplies: [Price]) -> Sketch {
   prove every rule: Rule {
     if sketch.shares.left_of(rule) >= 0 { sketch.has_rule(rule) }
   } by {
-    promotes_to_itself(sketch.promotions, only_symbol, sketch.shares.left_of(rule))
     single_has_rule(sketch.network, sketch.numbers(rule.body), sketch.shares.left_of(rule))
   }
 
@@ -227,16 +223,6 @@ fn Sketch.crossings_of(self, take costs: SymbolCosts) -> List<Move> {
         }
       }
     }
-  } by {
-    share = @shares.of(kind)
-    promotion_shows(
-      @promotions,
-      costs,
-      @number(kind),
-      share + price,
-      hop.symbol,
-      hop.cost - hop.across.cost - share,
-    )
   }
 
   crossings

@@ -106,7 +106,6 @@ pub proof fn arrives_lower(estimate: Estimate, path: [Int], floors: Floors, lowe
   require estimate.arrives(path, floors), is_under(lowered, floors)
   claim estimate.arrives(path, lowered)
 
-  last_token(estimate, path, floors)
   token = path.last() else return
   prove every before: Floors {
     if estimate.arrives_from(before, path, floors) { estimate.arrives(path, lowered) }
@@ -187,12 +186,6 @@ proof fn supply_takes_leg(
     sketch.may_hop(kind, leg.hop)
 
   claim has_floor(floors, after, before + price + leg.hop.cost)
-
-  prove every move: Move {
-    if sketch.network.has_move(move) and leg.hop.is_made_by(move, price, true) {
-      has_floor(floors, after, before + price + leg.hop.cost)
-    }
-  }
 }
 
 // `cheapest` is the path with the cheapest copy of each of its guesses.

@@ -59,26 +59,7 @@ pub spec fn Promotions.lead(self, from: Size, to: Size, cost: Int) -> Bool {
   }
 }
 
-pub proof fn promotes_to_itself(promotions: Promotions, symbol: Size, cost: Int) {
-  require cost >= 0
-  claim promotions.lead(symbol, symbol, cost)
-}
-
 pub proof fn promotes_by_line(promotions: Promotions, line: Line, from: Size, to: Size) {
   require promotions.has_line(line), line.body.size == 1, line.body[0] == from, line.head == to
   claim promotions.lead(from, to, line.cost)
-}
-
-pub proof fn promotion_shows(
-  promotions: Promotions,
-  costs: SymbolCosts,
-  from: Size,
-  before: Int,
-  to: Size,
-  cost: Int,
-) {
-  require promotions.are_applied(costs),
-    costs_at_most(costs, from, before),
-    promotions.lead(from, to, cost)
-  claim costs_at_most(costs, to, before + cost)
 }

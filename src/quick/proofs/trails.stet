@@ -277,7 +277,6 @@ proof fn node_is_phrase(tracer: Tracer, rules: [Rule], tree: [Node], at: Int) {
     under = tracer.trail_under(rules, tree, at, children, rule.body)
     if children.size == 1 and not sketch.network.heads.has(body[0]) {
       node_is_phrase(tracer, rules, tree, children[0])
-      prove under == tracer.trail_of(rules, tree, children[0])
       promotes_further(sketch, tracer.kind(under.leaves[0]), rule, under.cost)
       return
     }
